@@ -5,12 +5,13 @@ part rules
 import server/members
 import server/saved_state
 import server/store
-import ./holdings { Name, Work }
+import ./holdings { Name, Volume, Work }
 import ./roles { Role }
 
 pub type State {
-  pub names: store.Table<Text, Name> = store.Table(),  // by account id
-  pub works: store.Table<Text, Work> = store.Table(),  // by id
+  pub names: store.Table<Text, Name> = store.Table(),     // by account id
+  pub works: store.Table<Text, Work> = store.Table(),     // by id
+  pub volumes: store.Table<Int, Volume> = store.Table(),  // by part number
 }
 
 pub State is store.Tables
