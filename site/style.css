@@ -41,3 +41,31 @@ h2 { font-size: 1.35rem; font-weight: 700 }
 .sign-in-again > .row { order: -1 }
 .sign-in-again::backdrop { background: var(--background) }
 fieldset[name=code] { display: contents }
+
+/* The manual's type */
+cite { font-family: var(--font-book); font-size: 1.1em; font-style: italic }
+.part-number { font: .85rem var(--font-part); white-space: nowrap }
+.tab-number { display: inline-block; min-width: 1.6em; margin-inline-end: .5em; padding: 0 .35em; background: var(--foreground); color: var(--background); text-align: center; print-color-adjust: exact }
+.two-lines { display: grid; gap: .1rem; padding-block: .3rem; justify-items: start; text-align: start }
+.two-lines small { color: var(--muted-foreground) }
+.two-lines a { color: inherit; text-decoration: none }
+.two-lines a:hover { color: var(--primary-text); text-decoration: underline }
+section.ruled { display: grid; grid-template-columns: minmax(0, 1fr); gap: .75rem; padding-top: 0; border-top: 0; scroll-margin-top: 5rem }
+section.ruled > * { margin: 0 }
+section.ruled > header { display: flex; flex-wrap: wrap; gap: .25rem 1rem; align-items: center; padding-bottom: .4rem; border-bottom: 2px solid var(--foreground) }
+section.ruled > header > * { margin: 0 }
+section.ruled > header > h2 { flex: 1 1 auto }
+
+/* The table of contents, and the tabs along a chapter's edge */
+.contents { columns: 26rem; column-gap: 3.5rem }
+.contents section { margin-bottom: 2rem; break-inside: avoid }
+.contents h2 { padding-bottom: .4rem; border-bottom: 2px solid }
+.contents a { color: inherit; text-decoration: none }
+.contents a:hover { color: var(--primary-text) }
+.contents ol { margin: .5rem 0 0; padding: 0; list-style: none }
+.contents li a { display: flex; gap: .75rem; align-items: baseline; padding-block: .25rem }
+.contents small { margin-inline-start: .25rem; color: var(--muted-foreground) }
+.leader { flex: 1; border-bottom: 2px dotted var(--border) }
+.thumb-index { display: flex; gap: 3px; overflow-x: auto; border-bottom: 2px solid var(--foreground) }
+.thumb-index a { padding: .4rem .9rem; background: var(--secondary); color: inherit; font: 600 1rem var(--font-heading); text-decoration: none; white-space: nowrap }
+.thumb-index a[aria-current] { background: var(--foreground); color: var(--background) }

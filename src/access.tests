@@ -12,6 +12,7 @@ test "each route keeps users apart" with scenarios {
   access_test.run(play, set_up_users, [
     :shared("/_calls/account/join"),
     :shared("/_calls/reset/*"),
+    :shared("/_calls/catalog/*"),
     :shared("/_calls/works/list"),
   ])
 }
@@ -49,7 +50,8 @@ fn set_up_users(name: Str) -> Customer {
     people: [user],
     staff: [copy admin, copy clerk],  // They may see every user's data.
     staff_only: [
-      "/_calls/cataloging/*", "/_calls/people/*", "/_calls/works/add", "/_calls/works/update",
+      "/_calls/cataloging/*", "/_calls/people/*", "/_calls/samples/*", "/_calls/works/add",
+      "/_calls/works/update",
     ],
     refused: [(signed_out, "/_calls/account/my_name"), (clerk, only_for_admins)],
     leavers: [(leaver, admin.new_call(Server.people.set_disabled(leaver_id, true)))],

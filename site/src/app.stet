@@ -1,15 +1,21 @@
 // The page. Each screen is a view with an address. To add one, write it in a file of its own and
 // import that file here.
 import calls { CallError }
+import router
 import site
-import ./layout { Layout }
+import ./layout { Layout, Shell }
 import ./account_screen
 import ./catalog_screen
+import ./chapter_screen
 import ./people_screen
 import ./reset_screens
 import ./sign_in { Welcome }
 
 const config = site.Config {}
+
+view Home() at "/" in Shell {
+  task go_on { router.replace("/catalog") }
+}
 
 // This takes a screen's place if there's no such address, or if a query that the screen awaits is
 // refused.

@@ -1,13 +1,80 @@
-// The catalog's table of contents.
-import ../../src/works
+// The catalog's table of contents, and its search.
+import calls
+import icons { Icon }
+import ../../src/account
+import ../../src/catalog { Chapter }
+import ../../src/samples
 import ./layout { Shell }
+import ./parts_list { PartsList }
 
-view CatalogScreen() at "/" in Shell {
-  live listed = await Server.works.list()
+view CatalogScreen(edit search: Text = "") at "/catalog" in Shell {
+  live chapters = await Server.catalog.contents()
+  live is_librarian = await Server.account.is_librarian()
 
   <title>"Catalog"</title>
-  <h1>"Catalog"</h1>
-  <ul class="list">
-    for entry in @listed { <li>"{entry.work.author}: {entry.work.title}"</li> }
-  </ul>
+  <header>
+    <hgroup><p class="eyebrow">"Workshop manual"</p><h1>"Catalog"</h1></hgroup>
+  </header>
+  if @chapters.is_empty() {
+    <div class="empty">
+      <p>"Nothing has been cataloged yet."</p>
+      if @is_librarian {
+        <button on.click={await Server.samples.load()}>"Load the sample holdings"</button>
+      }
+    </div>
+  } else {
+    <div class="input">
+      <Icon name={icons.search}/>
+      <input
+        type="search"
+        aria-label="Search the catalog"
+        placeholder="Title, author, translator or part number"
+        value={edit @search}
+      />
+    </div>
+    if @search.is_blank() {
+      <div class="contents">
+        for chapter in @chapters { <ChapterContents chapter={chapter}/> }
+      </div>
+    } else {
+      <SearchResults words={@search}/>
+    }
+  }
+}
+
+view ChapterContents(chapter: Chapter) {
+  <section>
+    <h2>
+      <a href="/catalog/{chapter.language.name}">
+        <span class="tab-number">"{chapter.number}"</span>{chapter.language.label()}
+      </a>
+    </h2>
+    <ol>
+      for section in chapter.sections {
+        <li>
+          <a href="/catalog/{chapter.language.name}#section-{section.number}">
+            <span class="part-number">{section.number}</span>
+            if section.work is some(listed) {
+              <span><cite>{listed.work.title}</cite><small>" {listed.work.author}"</small></span>
+            } else {
+              <span>"Dictionaries and tools"</span>
+            }
+            <span class="leader"></span>
+            <span class="part-number">
+              {section.volume_numbers.size.with_noun("vol.", "vols.")}
+            </span>
+          </a>
+        </li>
+      }
+    </ol>
+  </section>
+}
+
+view SearchResults(words: Str) {
+  live latest = Server.catalog.search(words)
+  live found = calls.keep_previous(@latest)
+
+  if @found.value is some(listings) {
+    <PartsList listings={listings} label="Search results" empty="No volume matches that."/>
+  }
 }

@@ -34,7 +34,9 @@ pub view Shell(children: view()) in Layout {
     <header>
       <a class="brand" href="/"><Icon name={icons.book_lock}/>"Retranslator’s Library"</a>
       <nav>
-        <a href="/" aria-current={current("catalog")}><Icon name={icons.library_big}/>"Catalog"</a>
+        <a href="/catalog" aria-current={current("catalog")}>
+          <Icon name={icons.library_big}/>"Catalog"
+        </a>
         if @is_librarian {
           <a href="/people" aria-current={current("people")}><Icon name={icons.users}/>"People"</a>
         }

@@ -1,0 +1,54 @@
+// One chapter of the catalog, with a parts list for each of its works.
+import ../../share/languages { Language }
+import ../../src/catalog { Listing, Section }
+import ./layout { Shell }
+import ./parts_list { PartsList }
+
+view ChapterScreen(language: Language) at "/catalog/{language}" in Shell {
+  live chapters = await Server.catalog.contents()
+  live open = await Server.catalog.chapter(language)
+
+  <title>"{language.label()} · Catalog"</title>
+  <nav class="thumb-index" aria-label="Chapters">
+    <a href="/catalog">"Contents"</a>
+    for chapter in @chapters {
+      <a
+        href="/catalog/{chapter.language.name}"
+        aria-current={if chapter.language == language { "page" }}
+      >
+        "{chapter.number} {chapter.language.label()}"
+      </a>
+    }
+  </nav>
+  <hgroup>
+    <p class="eyebrow">"Chapter {@open.chapter.number}"</p><h1>{language.label()}</h1>
+  </hgroup>
+  for section in @open.chapter.sections {
+    <CatalogSection
+      section={section}
+      listings={@open.listings.filter(it => section.volume_numbers.has(it.number))}
+    />
+  }
+}
+
+view CatalogSection(section: Section, listings: List<Listing>) {
+  <section class="ruled" id="section-{section.number}">
+    <header>
+      <h2>
+        <span class="tab-number">{section.number}</span>
+        {section.work?.work.title else "Dictionaries and tools"}
+      </h2>
+      if section.work is some(listed) {
+        <p class="muted">
+          {listed.work.author} if not listed.work.written.is_empty() { " · {listed.work.written}" }
+        </p>
+      }
+    </header>
+    <PartsList
+      listings={listings}
+      label="Section {section.number}"
+      work_id={section.work?.id}
+      empty="The library has no volume of this yet."
+    />
+  </section>
+}

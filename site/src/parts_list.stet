@@ -1,0 +1,66 @@
+// A table of volumes, as a manual lists its parts.
+import extra/data_table
+import ../../share/shelfmarks { part_number }
+import ../../src/catalog { ListedPart, Listing }
+
+// With a `work_id`, each row says what its volume has of that work, and counts the other parts.
+pub view PartsList(listings: List<Listing>, label: Str, empty: Str, work_id: Text? = none) {
+  live columns = [
+    data_table.column("number", "Part", width: 84, cell_class: "card-top"),
+    data_table.column("title", "Volume", width: 340, cell_class: "wrap"),
+    data_table.column("contains", "Contains", cell_class: "wrap", has_data: false),
+    data_table.column("copy_count", "Copies", width: 120),
+  ]
+  live table = data_table.table(listings, it => "{it.number}", @columns)
+
+  <data_table.Table table={@table} label={label} empty={empty} class="parts-list">
+    view cell(listing, field) {
+      match field {
+        "number" => <span class="part-number">{part_number(listing.number)}</span>
+        "title" => <VolumeName listing={listing}/>
+        "contains" => <Contains listing={listing} work_id={work_id}/>
+        else => "{listing.copy_count}"
+      }
+    }
+  </data_table.Table>
+  if @table.page_count > 1 { <data_table.Footer table={@table}/> }
+}
+
+pub view VolumeName(listing: Listing) {
+  <div class="two-lines">
+    <a href="/volumes/{listing.number}"><cite>{listing.title}</cite></a>
+    <small>{with_dots([listing.kind.label, listing.imprint])}</small>
+  </div>
+}
+
+view Contains(listing: Listing, work_id: Text?) {
+  live shown = listing.parts.filter(part => work_id is none or work_id == part.work_id)
+  live others = listing.parts.size - @shown.size
+
+  <div class="two-lines">
+    for i, part in @shown key i {
+      <span>
+        if work_id is none { <cite>"{part.title}: "</cite> }
+        {with_dots([describe(part), part.extent])}
+      </span>
+    }
+    if listing.tool_for is some(language) { <span>"A tool for {language.label()}"</span> }
+    if @others > 0 {
+      <small>"and {@others.with_noun("other part", "other parts")}"</small>
+    }
+  </div>
+}
+
+pub fn describe(part: ListedPart) -> Text {
+  (noun, verb) = match part.form {
+    :original => ("text", ", edited by")
+    :translation => ("translation", " by")
+    :commentary => ("commentary", " by")
+  }
+
+  name = "{part.language.label()} {noun}"
+  if part.credit.is_blank() { name } else { "{name}{verb} {part.credit}" }
+}
+
+// Joins the pieces that aren't blank.
+pub fn with_dots(pieces: [Str]) -> Text { pieces.filter(it => not it.is_blank()).join(" · ") }

@@ -1,0 +1,115 @@
+// The catalog as a manual: a chapter for each source language, a numbered section for each work,
+// and a last section for that language's tools.
+import calls
+import fields
+import text_search
+import server/backend { User }
+import ../share/languages { Language }
+import ../share/shelfmarks { part_number }
+import ./holdings { Form, Kind, Part, Volume }
+import ./state { State }
+import ./works { ListedWork }
+
+pub data ListedPart {
+  work_id: Text,
+  author: Text,
+  title: Text,
+  form: Form,
+  language: Language,
+  credit: Text,
+  extent: Text,
+}
+
+// A volume as a reader sees it.
+pub data Listing {
+  key number: Int,
+  title: Text,
+  imprint: Text,
+  kind: Kind,
+  note: Text,
+  tool_for: Language?,
+  parts: List<ListedPart>,
+  copy_count: Int,
+}
+
+pub Listing is fields.Fields
+
+// `work` is none for the section of tools.
+pub data Section { key number: Text, work: ListedWork?, volume_numbers: List<Int> }
+pub data Chapter { key language: Language, number: Int, sections: List<Section> }
+pub data OpenChapter { chapter: Chapter, listings: List<Listing> }
+
+export query contents(_: User, db: State) -> List<Chapter> { chapters(db) }
+
+export query chapter(_: User, db: State, language: Language) -> OpenChapter {
+  found = chapters(db).first_where(it => it.language == language)
+    else fail calls.not_found("The catalog has nothing in {language.label()}.")
+  numbers = Set.of(found.sections.flat_map(section => section.volume_numbers))
+  OpenChapter { chapter: found, listings: listings(db, (number, _) => numbers.has(number)) }
+}
+
+export query search(_: User, db: State, words: Text) -> List<Listing> {
+  listings(db, (_, _) => true).filter(it => matches(it, words))
+}
+
+fn chapters(db: State) -> List<Chapter> {
+  var by_work = Map<Text, List<Int>>(), tools = Map<Language, List<Int>>()
+  for (number, volume) in db.volumes.all().to_list() {
+    for work_id in Set.of(volume.parts.map(part => part.work_id)) {
+      by_work.get_or_insert(work_id, []).push(number)
+    }
+
+    if volume.tool_for is some(language) { tools.get_or_insert(language, []).push(number) }
+  }
+
+  all_works = works.in_order(db)
+  var found = List<Chapter>()
+  for language in Language.all {
+    number = found.size + 1
+    var sections = List<Section>()
+    for i, work in all_works.filter(it => it.work.language == language) {
+      sections.push(Section {
+        number: "{number}.{i + 1}",
+        work,
+        volume_numbers: by_work.get(work.id) else [],
+      })
+    }
+
+    if tools.get(language) is some(volume_numbers) {
+      sections.push(Section { number: "{number}.T", work: none, volume_numbers })
+    }
+
+    if not sections.is_empty() { found.push(Chapter { language, number, sections }) }
+  }
+
+  found
+}
+
+pub fn listings(db: State, is_wanted: fn(Int, Volume) -> Bool) -> List<Listing> {
+  var found = List<Listing>()
+  for (number, volume) in db.volumes.all().to_list() {
+    if is_wanted(number, volume) { found.push(listing(db, number, volume)) }
+  }
+
+  found
+}
+
+fn listing(db: State, number: Int, volume: Volume) -> Listing {
+  Volume { title, imprint, kind, note, tool_for, .. } = volume
+  parts = volume.parts.map(part => listed_part(db, part))
+  copy_count = volume.copies.count(it => it is :in_service)
+  Listing { number, title, imprint, kind, note, tool_for, parts, copy_count }
+}
+
+fn listed_part(db: State, part: Part) -> ListedPart {
+  Part { work_id, form, language, credit, extent, .. } = part
+  work = db.works.get(work_id) else panic("a work is never removed")
+  ListedPart { work_id, author: work.author, title: work.title, form, language, credit, extent }
+}
+
+fn matches(listed: Listing, words: Str) -> Bool {
+  parts = listed.parts.map(it => "{it.author} {it.title} {it.credit} {it.language.label()}")
+  tool_for = listed.tool_for?.label() else ""
+  text = "{part_number(listed.number)} {listed.title} {listed.imprint} {listed.kind.label} {tool_for} {parts.join(" ")}"
+  words.words().list().all(word => text_search.contains(text, word))
+}

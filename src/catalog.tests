@@ -1,0 +1,55 @@
+import test_tabs { css }
+import server/scenarios
+import ./account { joined, signed_in }
+import ./main { play }
+import ./samples { stocked }
+
+with scenarios, test_tabs
+
+test "only a librarian loads the samples, and only once" {
+  play(() => {
+    (ann, librarian) = (joined("ann"), signed_in("admin"))
+    tab = ann.open_tab("/catalog")
+    expect tab.is_visible("Nothing has been cataloged yet.")
+    expect not tab.is_visible("Load the sample holdings")
+    expect ann.send(Server.samples.load()) fails e and e.kind is :forbidden
+
+    office = librarian.open_tab("/catalog")
+    office.click("Load the sample holdings")
+    expect office.texts(css("h2")) == ["1French", "2German", "3Italian", "4Russian"]
+    expect librarian.send(Server.samples.load()) fails e and e.message.contains("empty catalog")
+  })
+}
+
+test "the contents number the works by author, and count a volume once for each work" {
+  play(() => {
+    tab = stocked().open_tab("/catalog")
+    french = ".contents section:first-child"
+    expect tab.texts(css("{french} cite"))
+      == ["Les Fleurs du mal", "Madame Bovary", "Un cœur simple"]
+    expect tab.texts(css("{french} .part-number"))
+      == ["1.1", "3 vols.", "1.2", "6 vols.", "1.3", "3 vols.", "1.T", "2 vols."]
+  })
+}
+
+test "a chapter lists an anthology under each work that it contains" {
+  play(() => {
+    tab = stocked().open_tab("/catalog/russian")
+    expect tab.texts(css(".parts-list .part-number")) == ["0022", "0023", "0022", "0023", "0024"]
+    expect tab.count(css("small", text: "and 3 other parts")) == 2
+    tab.visit("/catalog/welsh")
+    expect tab.is_visible("The catalog has nothing in Welsh.")
+  })
+}
+
+test "a search looks inside volumes, and ignores accents" {
+  play(() => {
+    tab = stocked().open_tab("/catalog")
+    tab.type("Search the catalog", "kafka english")
+    expect tab.texts(css(".parts-list .part-number")) == ["0013", "0014", "0023"]
+    tab.type("Search the catalog", "galvan")
+    expect tab.texts(css(".parts-list .part-number")) == ["0015"]
+    tab.type("Search the catalog", "tolstoy")
+    expect tab.is_visible("No volume matches that.")
+  })
+}
