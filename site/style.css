@@ -12,7 +12,7 @@
 }
 
 h1 { font-size: 2.25rem; font-weight: 700; line-height: 1.1; overflow-wrap: anywhere }
-h2 { font-size: 1.35rem; font-weight: 700 }
+h2 { font: 700 1.5rem var(--font-heading) }
 .shell > header { border-bottom: 3px solid var(--foreground) }
 .brand { font-family: var(--font-heading); font-size: 1.15rem; text-transform: uppercase; letter-spacing: .03em }
 .eyebrow { font: 600 .75rem var(--font-part); letter-spacing: .08em; text-transform: uppercase; color: var(--primary-text) }
@@ -57,7 +57,7 @@ section.ruled > header > * { margin: 0 }
 section.ruled > header > h2 { flex: 1 1 auto }
 
 /* The table of contents, and the tabs along a chapter's edge */
-.contents { columns: 26rem; column-gap: 3.5rem }
+.contents { margin-top: 2rem; columns: 26rem; column-gap: 3.5rem }
 .contents section { margin-bottom: 2rem; break-inside: avoid }
 .contents h2 { padding-bottom: .4rem; border-bottom: 2px solid }
 .contents a { color: inherit; text-decoration: none }
@@ -69,3 +69,10 @@ section.ruled > header > h2 { flex: 1 1 auto }
 .thumb-index { display: flex; gap: 3px; overflow-x: auto; border-bottom: 2px solid var(--foreground) }
 .thumb-index a { padding: .4rem .9rem; background: var(--secondary); color: inherit; font: 600 1rem var(--font-heading); text-decoration: none; white-space: nowrap }
 .thumb-index a[aria-current] { background: var(--foreground); color: var(--background) }
+
+/* Forms, and notes in the margin */
+.fields { display: grid; grid-template-columns: repeat(auto-fit, minmax(min(100%, 11rem), 1fr)); gap: 1rem; align-items: start }
+@media (min-width: 60rem) { .fields.part { grid-template-columns: 3fr 1.5fr 1.5fr 2fr 2fr auto } }
+.fields > button { align-self: end; justify-self: start }
+.note { padding: .6rem .9rem; border-inline-start: 3px solid var(--foreground); background: var(--secondary); white-space: pre-line; overflow-wrap: anywhere }
+.note b { margin-inline-end: .6rem; font: 700 .8rem var(--font-part); text-transform: uppercase }

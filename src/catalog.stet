@@ -6,6 +6,7 @@ import text_search
 import server/backend { User }
 import ../share/languages { Language }
 import ../share/shelfmarks { part_number }
+import ./cataloging
 import ./holdings { Form, Kind, Part, Volume }
 import ./state { State }
 import ./works { ListedWork }
@@ -50,6 +51,10 @@ export query chapter(_: User, db: State, language: Language) -> OpenChapter {
 
 export query search(_: User, db: State, words: Text) -> List<Listing> {
   listings(db, (_, _) => true).filter(it => matches(it, words))
+}
+
+export query volume(_: User, db: State, number: Int) -> Listing {
+  listing(db, number, cataloging.find(db, number))
 }
 
 fn chapters(db: State) -> List<Chapter> {

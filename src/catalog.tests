@@ -53,3 +53,17 @@ test "a search looks inside volumes, and ignores accents" {
     expect tab.is_visible("No volume matches that.")
   })
 }
+
+test "a volume is drawn with a numbered gathering for each part" {
+  play(() => {
+    _ = stocked()
+    tab = joined("ann").open_tab("/volumes/6")
+    expect tab.count(css(".gathering")) == 3
+    expect tab.texts(css(".procedure cite"))
+      == ["Les Fleurs du mal", "Madame Bovary", "Un cœur simple"]
+    expect tab.is_visible("English translation by Alec Tennant · Part II, chapter 8")
+    expect not tab.is_visible("Correct the entry")
+    tab.visit("/volumes/99")
+    expect tab.is_visible("That volume isn't in the catalog.")
+  })
+}

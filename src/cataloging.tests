@@ -1,3 +1,4 @@
+import test_tabs { css }
 import server/scenarios { TestClient }
 import ./account { joined, signed_in }
 import ./holdings { Work }
@@ -63,5 +64,41 @@ test "a volume has no more copies than there are letters" {
     librarian.send(Server.cataloging.add_copy(number))
     expect librarian.send(Server.cataloging.add_copy(number)) fails e
       and e.message.contains("up to 26")
+  })
+}
+
+test "a librarian adds a work and a volume of it, and corrects both" with test_tabs {
+  play(() => {
+    tab = signed_in("admin").open_tab("/catalog")
+    tab.click("Add a work")
+    tab.type("Author, surname first", "Ibsen, Henrik")
+    tab.type("Original title", "Vildanden")
+    tab.type("Written in", "Norwegian")
+    tab.click("Save")
+
+    tab.click("Enter a volume")
+    tab.type("Title", "The Wild Duck")
+    tab.type("Kind", "Translation")
+    tab.click("Add a part")
+    tab.type("Work", "Vildanden (Ibsen, Henrik)")
+    tab.type("Printed as", "original")
+    tab.type("In", "English")
+    tab.click("Add to the catalog")
+    expect tab.has_text(css("form"), "a text of it in English is a translation")
+    tab.type("Printed as", "translation")
+    tab.click("Add to the catalog")
+    expect tab.address() == "/volumes/1" and tab.is_visible("English translation")
+
+    tab.click("Correct the entry")
+    expect tab.value("Work") == "Vildanden (Ibsen, Henrik)"
+    tab.type("Translator or editor", "Una Berg")
+    tab.click("Save")
+    expect tab.is_visible("English translation by Una Berg")
+
+    tab.visit("/catalog/norwegian")
+    tab.click("Correct Vildanden")
+    tab.type("Date", "1884")
+    tab.click("Save")
+    expect tab.is_visible("Ibsen, Henrik · 1884")
   })
 }

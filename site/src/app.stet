@@ -10,6 +10,8 @@ import ./chapter_screen
 import ./people_screen
 import ./reset_screens
 import ./sign_in { Welcome }
+import ./volume_form
+import ./volume_screen
 
 const config = site.Config {}
 

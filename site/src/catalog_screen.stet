@@ -1,20 +1,26 @@
 // The catalog's table of contents, and its search.
 import calls
-import icons { Icon }
 import ../../src/account
 import ../../src/catalog { Chapter }
 import ../../src/samples
 import ./layout { Shell }
 import ./parts_list { PartsList }
+import ./work_dialog { NewWorkDialog }
 
 view CatalogScreen(edit search: Text = "") at "/catalog" in Shell {
   live chapters = await Server.catalog.contents()
   live is_librarian = await Server.account.is_librarian()
+  var is_adding_work = false
 
   <title>"Catalog"</title>
   <header>
     <hgroup><p class="eyebrow">"Workshop manual"</p><h1>"Catalog"</h1></hgroup>
+    if @is_librarian {
+      <button on.click={@is_adding_work = true}>"Add a work"</button>
+      <a class="button primary" href="/cataloging">"Enter a volume"</a>
+    }
   </header>
+  if @is_adding_work { <NewWorkDialog on.close={@is_adding_work = false}/> }
   if @chapters.is_empty() {
     <div class="empty">
       <p>"Nothing has been cataloged yet."</p>
@@ -23,15 +29,12 @@ view CatalogScreen(edit search: Text = "") at "/catalog" in Shell {
       }
     </div>
   } else {
-    <div class="input">
-      <Icon name={icons.search}/>
-      <input
-        type="search"
-        aria-label="Search the catalog"
-        placeholder="Title, author, translator or part number"
-        value={edit @search}
-      />
-    </div>
+    <input
+      type="search"
+      aria-label="Search the catalog"
+      placeholder="Title, author, translator or part number"
+      value={edit @search}
+    />
     if @search.is_blank() {
       <div class="contents">
         for chapter in @chapters { <ChapterContents chapter={chapter}/> }

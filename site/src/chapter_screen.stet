@@ -1,12 +1,15 @@
 // One chapter of the catalog, with a parts list for each of its works.
 import ../../share/languages { Language }
+import ../../src/account
 import ../../src/catalog { Listing, Section }
 import ./layout { Shell }
 import ./parts_list { PartsList }
+import ./work_dialog { EditWorkDialog }
 
 view ChapterScreen(language: Language) at "/catalog/{language}" in Shell {
   live chapters = await Server.catalog.contents()
   live open = await Server.catalog.chapter(language)
+  live is_librarian = await Server.account.is_librarian()
 
   <title>"{language.label()} · Catalog"</title>
   <nav class="thumb-index" aria-label="Chapters">
@@ -26,12 +29,15 @@ view ChapterScreen(language: Language) at "/catalog/{language}" in Shell {
   for section in @open.chapter.sections {
     <CatalogSection
       section={section}
+      may_edit={@is_librarian}
       listings={@open.listings.filter(it => section.volume_numbers.has(it.number))}
     />
   }
 }
 
-view CatalogSection(section: Section, listings: List<Listing>) {
+view CatalogSection(section: Section, listings: List<Listing>, may_edit: Bool) {
+  var is_editing = false
+
   <section class="ruled" id="section-{section.number}">
     <header>
       <h2>
@@ -42,8 +48,20 @@ view CatalogSection(section: Section, listings: List<Listing>) {
         <p class="muted">
           {listed.work.author} if not listed.work.written.is_empty() { " · {listed.work.written}" }
         </p>
+        if may_edit {
+          <button
+            class="small"
+            aria-label="Correct {listed.work.title}"
+            on.click={@is_editing = true}
+          >
+            "Correct"
+          </button>
+        }
       }
     </header>
+    if @is_editing and section.work is some(listed) {
+      <EditWorkDialog listed={listed} on.close={@is_editing = false}/>
+    }
     <PartsList
       listings={listings}
       label="Section {section.number}"
