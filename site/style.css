@@ -76,3 +76,16 @@ section.ruled > header > h2 { flex: 1 1 auto }
 .fields > button { align-self: end; justify-self: start }
 .note { padding: .6rem .9rem; border-inline-start: 3px solid var(--foreground); background: var(--secondary); white-space: pre-line; overflow-wrap: anywhere }
 .note b { margin-inline-end: .6rem; font: 700 .8rem var(--font-part); text-transform: uppercase }
+
+/* Projects. Hazard tape marks whatever is sealed. */
+.card.taped { padding-top: calc(1.25rem + 10px); background: var(--hazard) top / 100% 10px no-repeat, var(--card) }
+.job-cards { display: grid; grid-template-columns: repeat(auto-fill, minmax(min(100%, 20rem), 1fr)); gap: 1rem }
+.job-cards:empty { display: none }
+.job-card { display: grid; gap: .6rem; align-content: start; justify-items: start; color: inherit; text-decoration: none; overflow-wrap: anywhere }
+.job-card:hover { border-color: var(--foreground) }
+.job-card > * { margin: 0 }
+.seal-panel { display: flex; flex-wrap: wrap; gap: 1rem; align-items: center }
+.seal-panel > svg { width: 2.25rem; height: 2.25rem }
+.seal-panel > div { flex: 1 1 14rem }
+.seal-panel :is(h2, p) { margin: 0 }
+tr:has(.sealed) { --row-background: var(--warning-soft) }

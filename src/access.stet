@@ -1,7 +1,53 @@
 // Who may see and do what. Queries and mutations get their rows from these functions, and don't
 // test the user themselves. Everyone who is signed in may read the catalog, and an export that
 // takes `Staff` is for librarians.
+import calls
 import server/backend { User }
+import server/private_rows { Private, Reader }
 import ./roles { Role }
+import ./seal { Project }
+import ./state { State }
+
+// A private row that the user may see. `owner` is its translator.
+pub data Opened<T> { id: Text, owner: Text, row: T }
 
 pub fn is_librarian(user: User) -> Bool { user.role >= Role.staff.rank() }
+
+// This is the only way for a query or a mutation to look inside a private row (see main.stet).
+pub fn reader_for(user: User, owner: Str) -> Reader? {
+  claim (result is not none) == (user.id == owner or user.role >= Role.staff.rank())
+  claim if result is some(reader) { reader.owner == owner }
+
+  if user.id == owner or is_librarian(user) { private_rows.read_as(owner) } else { none }
+}
+
+fn open<T: Copy + Owned>(user: User, id: Str, stored: Private<T>) -> Opened<T>? {
+  reader = try reader_for(user, stored.owner)
+  Opened { id, owner: stored.owner, row: try stored.read(reader) }
+}
+
+// ## Projects
+
+// A stranger gets the same answer as for a project that doesn't exist.
+pub fn project(db: State, user: User, id: Str) -> Opened<Project> {
+  stored = db.projects.get(id) else fail calls.not_found()
+  open(user, id, stored) else fail calls.not_found()
+}
+
+// For a change that only its translator may make.
+pub fn own_project(db: State, user: User, id: Str) -> Project {
+  opened = project(db, user, id)
+  if opened.owner != user.id {
+    fail calls.forbidden("Only the project's translator can do that.")
+  }
+
+  opened.row
+}
+
+pub fn own_projects(db: State, user: User) -> List<Opened<Project>> {
+  db.projects.all_with_key(it => it.owner, user.id).keys().map(id => project(db, user, id))
+}
+
+pub fn projects_of(db: State, user: User, owner: Str) -> List<Project> {
+  db.projects.all_with_key(it => it.owner, owner).keys().map(id => project(db, user, id).row)
+}

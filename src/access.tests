@@ -4,16 +4,19 @@ import server/two_worlds
 import ./account { joined, signed_in }
 import ./main { play }
 import ./people { invited }
+import ./projects { begun, work_id }
+import ./samples { stocked }
 
 // This fails if a user can see or change what's another's, or use what's only for staff. It finds
 // each export by itself. What's meant to be shared is listed here.
 test "each route keeps users apart" with scenarios {
   set_time_limit(5m)
-  access_test.run(play, set_up_users, [
+  access_test.run(play_stocked, set_up_users, [
     :shared("/_calls/account/join"),
     :shared("/_calls/reset/*"),
     :shared("/_calls/catalog/*"),
     :shared("/_calls/works/list"),
+    :shared_input("/_calls/projects/begin", "name"),  // Two projects may have the same name.
   ])
 }
 
@@ -33,11 +36,33 @@ test "only staff can tell what a member's email address is" with scenarios {
   })
 }
 
+test "an outsider can't tell what she's translating" with scenarios {
+  set_time_limit(5m)
+  two_worlds.run(play_stocked, worlds => {
+    (ann, bo) = (joined("ann"), joined("bo"))
+    _ = begun(bo, "Madame Bovary")
+    (bovary, inferno) = (work_id(ann, "Madame Bovary"), work_id(ann, "Inferno"))
+    _ = worlds.secretly_either(
+      owner: ann,
+      outsiders: [bo, anonymous()],
+      () => ann.post_call(Server.projects.begin("Emma", bovary, :english)),
+      () => ann.post_call(Server.projects.begin("Down", inferno, :german)),
+    )
+  })
+}
+
 // List what a lower role may use after `except`, so that a route that's added later is refused too.
 const only_for_admins = """
   /_calls/people/* except /_calls/people/list /_calls/people/invite /_calls/people/withdraw
   /_calls/people/set_disabled
   """
+
+fn play_stocked(scene: fn()) {
+  play(() => {
+    _ = stocked()
+    scene()
+  })
+}
 
 // This is called for each of two users, on one server. If the test can't make an export work, it
 // prints a line to add here, and a release waits for that.
@@ -46,12 +71,13 @@ fn set_up_users(name: Str) -> Customer {
   expect signed_out.post("/_calls/sign_out", "").status() == 204
   ((clerk, _), (leaver, leaver_id)) =
     (invited("clerk-{name}", :staff), invited("left-{name}", :staff))
+  _ = user.send(Server.projects.begin("{name}'s Emma", work_id(user, "Madame Bovary"), :english))
   Customer {
     people: [user],
     staff: [copy admin, copy clerk],  // They may see every user's data.
     staff_only: [
-      "/_calls/cataloging/*", "/_calls/people/*", "/_calls/samples/*", "/_calls/works/add",
-      "/_calls/works/update",
+      "/_calls/cataloging/*", "/_calls/people/*", "/_calls/projects/everyones", "/_calls/samples/*",
+      "/_calls/works/add", "/_calls/works/update",
     ],
     refused: [(signed_out, "/_calls/account/my_name"), (clerk, only_for_admins)],
     leavers: [(leaver, admin.new_call(Server.people.set_disabled(leaver_id, true)))],

@@ -6,8 +6,10 @@ import text_search
 import server/backend { User }
 import ../share/languages { Language }
 import ../share/shelfmarks { part_number }
+import ./access
 import ./cataloging
 import ./holdings { Form, Kind, Part, Volume }
+import ./seal { Project }
 import ./state { State }
 import ./works { ListedWork }
 
@@ -19,9 +21,11 @@ pub data ListedPart {
   language: Language,
   credit: Text,
   extent: Text,
+  is_sealed: Bool,
 }
 
-// A volume as a reader sees it.
+// A volume as one reader sees it. If it's sealed for her, its note is left out, since that may
+// discuss the translation.
 pub data Listing {
   key number: Int,
   title: Text,
@@ -31,6 +35,7 @@ pub data Listing {
   tool_for: Language?,
   parts: List<ListedPart>,
   copy_count: Int,
+  is_sealed: Bool,
 }
 
 pub Listing is fields.Fields
@@ -42,19 +47,21 @@ pub data OpenChapter { chapter: Chapter, listings: List<Listing> }
 
 export query contents(_: User, db: State) -> List<Chapter> { chapters(db) }
 
-export query chapter(_: User, db: State, language: Language) -> OpenChapter {
+export query chapter(user: User, db: State, language: Language) -> OpenChapter {
   found = chapters(db).first_where(it => it.language == language)
     else fail calls.not_found("The catalog has nothing in {language.label()}.")
   numbers = Set.of(found.sections.flat_map(section => section.volume_numbers))
-  OpenChapter { chapter: found, listings: listings(db, (number, _) => numbers.has(number)) }
+  seals = access.projects_of(db, user, user.id)
+  OpenChapter { chapter: found, listings: listings(db, seals, (number, _) => numbers.has(number)) }
 }
 
-export query search(_: User, db: State, words: Text) -> List<Listing> {
-  listings(db, (_, _) => true).filter(it => matches(it, words))
+export query search(user: User, db: State, words: Text) -> List<Listing> {
+  listings(db, access.projects_of(db, user, user.id), (_, _) => true)
+    .filter(it => matches(it, words))
 }
 
-export query volume(_: User, db: State, number: Int) -> Listing {
-  listing(db, number, cataloging.find(db, number))
+export query volume(user: User, db: State, number: Int) -> Listing {
+  listing(db, access.projects_of(db, user, user.id), number, cataloging.find(db, number))
 }
 
 fn chapters(db: State) -> List<Chapter> {
@@ -90,26 +97,39 @@ fn chapters(db: State) -> List<Chapter> {
   found
 }
 
-pub fn listings(db: State, is_wanted: fn(Int, Volume) -> Bool) -> List<Listing> {
+// `seals` has the projects of the reader that they're for.
+pub fn listings(db: State, seals: [Project], is_wanted: fn(Int, Volume) -> Bool) -> List<Listing> {
   var found = List<Listing>()
   for (number, volume) in db.volumes.all().to_list() {
-    if is_wanted(number, volume) { found.push(listing(db, number, volume)) }
+    if is_wanted(number, volume) { found.push(listing(db, seals, number, volume)) }
   }
 
   found
 }
 
-fn listing(db: State, number: Int, volume: Volume) -> Listing {
-  Volume { title, imprint, kind, note, tool_for, .. } = volume
-  parts = volume.parts.map(part => listed_part(db, part))
+fn listing(db: State, seals: [Project], number: Int, volume: Volume) -> Listing {
+  Volume { title, imprint, kind, tool_for, .. } = volume
+  is_sealed = seals.any(project => project.seals(volume))
+  note: Text = if is_sealed { "" } else { volume.note }
+  parts = volume.parts.map(part => listed_part(db, seals, part))
   copy_count = volume.copies.count(it => it is :in_service)
-  Listing { number, title, imprint, kind, note, tool_for, parts, copy_count }
+  Listing { number, title, imprint, kind, note, tool_for, parts, copy_count, is_sealed }
 }
 
-fn listed_part(db: State, part: Part) -> ListedPart {
+fn listed_part(db: State, seals: [Project], part: Part) -> ListedPart {
   Part { work_id, form, language, credit, extent, .. } = part
   work = db.works.get(work_id) else panic("a work is never removed")
-  ListedPart { work_id, author: work.author, title: work.title, form, language, credit, extent }
+  is_sealed = seals.any(project => project.lifted_at is none and project.is_translated_by(part))
+  ListedPart {
+    work_id,
+    author: work.author,
+    title: work.title,
+    form,
+    language,
+    credit,
+    extent,
+    is_sealed,
+  }
 }
 
 fn matches(listed: Listing, words: Str) -> Bool {

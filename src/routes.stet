@@ -6,6 +6,7 @@ import ./account_mail
 import ./catalog
 import ./cataloging
 import ./people
+import ./projects
 import ./reset
 import ./samples
 import ./state { database }
@@ -24,6 +25,7 @@ pub fn add(edit router: backend.Router) {
   catalog.add_routes(edit router)
   cataloging.add_routes(edit router)
   people.add_routes(edit router)
+  projects.add_routes(edit router)
   reset.add_routes(edit router)
   samples.add_routes(edit router)
   works.add_routes(edit router)

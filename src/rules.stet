@@ -10,7 +10,7 @@ pub State is saved_state.Stored {
 
   fn rules(before: State, after: State, edit tx: saved_state.Tx) {
     // A new table won't compile until it's listed here.
-    State { names, works, volumes } = after
+    State { names, works, volumes, projects } = after
     is_librarian = tx.role >= Role.staff.rank()
 
     only_own_name = names.all_changes(before.names, (member_id, _, _) => member_id == tx.user_id)
@@ -27,9 +27,54 @@ pub State is saved_state.Stored {
     kept_catalog =
       tx.keeps_rule("only a librarian changes the catalog, and nothing leaves it", catalog_is_kept)
     proved require kept_catalog
+
+    projects_stay = projects.all_changes(
+      before.projects,
+      (_, old_row, new_row) => keeps_project(old_row, new_row, tx),
+    )
+    kept_projects = tx.keeps_rule(
+      "a project is its translator's alone, and stays what it was begun as",
+      projects_stay,
+    )
+    proved require kept_projects
+
+    seal_dates_stand = projects.all_changes(
+      before.projects,
+      (_, old_row, new_row) => keeps_seal_date(old_row, new_row, tx),
+    )
+    kept_seal_dates =
+      tx.keeps_rule("only she lifts her seal, and its date is never rewritten", seal_dates_stand)
+    proved require kept_seal_dates
   }
 }
 
 fn keeps_copies(before: Volume?, after: Volume?) -> Bool {
   after is some(volume) and volume.copies.size >= (before?.copies.size else 0)
+}
+
+fn keeps_project(before: Private<Project>?, after: Private<Project>?, tx: saved_state.Tx) -> Bool {
+  stored = after else return false
+  if stored.owner != tx.user_id { return false }
+  project = inside(stored)
+  earlier = before else return project.begun_at == tx.now
+
+  // Only the name and the seal may differ.
+  earlier.owner == stored.owner
+    and project == Project { ..inside(earlier), name: project.name, lifted_at: project.lifted_at }
+}
+
+fn keeps_seal_date(
+  before: Private<Project>?,
+  after: Private<Project>?,
+  tx: saved_state.Tx,
+) -> Bool {
+  stored = after else return false
+  earlier = before else return inside(stored).lifted_at is none
+  (was, is_now) = (inside(earlier).lifted_at, inside(stored).lifted_at)
+  is_now == was or (was is none and is_now == tx.now and earlier.owner == tx.user_id)
+}
+
+// The rules judge everyone's rows. The claim in main.stet keeps any other code from calling this.
+fn inside<T: Copy + Owned>(stored: Private<T>) -> T {
+  stored.read(private_rows.read_as(stored.owner)) else panic("that's its owner's reader")
 }

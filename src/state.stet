@@ -3,15 +3,26 @@
 part rules
 
 import server/members
+import server/private_rows { Private }
 import server/saved_state
 import server/store
 import ./holdings { Name, Volume, Work }
 import ./roles { Role }
+import ./seal { Project }
+
+pub data ProjectIndexes { owner: store.Index<Text> }
+
+pub ProjectIndexes is store.Indexes<Text, Private<Project>> {
+  fn add_keys(edit self, _id: Text, stored: Private<Project>) { @owner.add(stored.owner) }
+}
 
 pub type State {
   pub names: store.Table<Text, Name> = store.Table(),     // by account id
   pub works: store.Table<Text, Work> = store.Table(),     // by id
   pub volumes: store.Table<Int, Volume> = store.Table(),  // by part number
+
+  // By id. A project's owner is its translator.
+  pub projects: store.Table<Text, Private<Project>, store.InMemory, ProjectIndexes> = store.Table(),
 }
 
 pub State is store.Tables

@@ -1,6 +1,7 @@
 // These tests break each rule in rules.stet on purpose. The mutations never do, so nothing else
 // would notice if a rule were weakened or removed.
 
+import ../share/languages { Language }
 import ./holdings { Part }
 
 const bovary = Work { author: "Flaubert", title: "Madame Bovary", language: :french }
@@ -27,10 +28,25 @@ fn english_bovary() -> Volume {
   }
 }
 
+const last_year = Moment.epoch() + 24h
+const now = last_year + 8_760h
+
+fn project_of(
+  owner: Str,
+  lifted_at: Moment? = none,
+  begun_at: Moment = last_year,
+  language: Language = :english,
+) -> Private<Project> {
+  Private(owner, Project { name: "Emma", work_id: "bovary", language, begun_at, lifted_at })
+}
+
+// Ann and Bo both translate Madame Bovary into English. Ann's seal is on, and Bo has lifted his.
 fn sample_state() -> State {
   var sample = State {}
   sample.works.insert("bovary", bovary)
   sample.volumes.insert(1, english_bovary())
+  sample.projects.insert("anns", project_of("ann"))
+  sample.projects.insert("bos", project_of("bo", lifted_at: last_year))
   sample
 }
 
@@ -38,7 +54,7 @@ fn sample_state() -> State {
 fn is_allowed(user_id: Str, make_edit: fn(edit State)) -> Bool {
   before = sample_state()
   role = if user_id == "lena" { Role.staff } else { Role.member }
-  var after = copy before, tx = saved_state.fake_tx(user_id, Moment.epoch(), role.rank())
+  var after = copy before, tx = saved_state.fake_tx(user_id, now, role.rank())
   make_edit(edit after)
   saved_state.run_rules(before, after, edit tx)
   tx.broken_rule is none
@@ -61,4 +77,25 @@ test "only a librarian changes the catalog, and nothing leaves it" {
     ..english_bovary(),
     copies: [:in_service],
   }))
+}
+
+test "a project is its translator's alone, and stays what it was begun as" {
+  expect is_allowed("ann", db => db.projects.put("new", project_of("ann", begun_at: now)))
+  expect not is_allowed("ann", db => db.projects.put("new", project_of("ann")))
+  expect not is_allowed("lena", db => db.projects.put("new", project_of("ann", begun_at: now)))
+  expect not is_allowed("bo", db => db.projects.put("anns", project_of("bo")))
+  expect not is_allowed("ann", db => db.projects.put("anns", project_of("ann", language: :german)))
+  expect not is_allowed(each("ann", "lena"), db => db.projects.remove("anns"))
+}
+
+test "only she lifts her seal, and its date is never rewritten" {
+  expect is_allowed("ann", db => db.projects.put("anns", project_of("ann", now)))
+  expect not is_allowed(each("bo", "lena"), db => db.projects.put("anns", project_of("ann", now)))
+  expect not is_allowed(
+    "ann",
+    db => db.projects.put("anns", project_of("ann", each(now - 1ms, now + 1ms))),
+  )
+  expect not is_allowed("ann", db => db.projects.put("new", project_of("ann", last_year, now)))
+  expect not is_allowed("bo", db => db.projects.put("bos", project_of("bo", now)))
+  expect not is_allowed("bo", db => db.projects.put("bos", project_of("bo", none)))
 }

@@ -32,7 +32,7 @@ test "a work can't be entered twice, however it's spelled" {
 test "a sign-out clears every tab" with test_tabs {
   play(() => {
     _ = signed_in("admin").send(Server.works.add(bovary))
-    tab = open_tab("/")
+    tab = open_tab("/catalog")
     join_by_form(tab, "ann")
     expect tab.has_text(css("main"), "Madame Bovary")
     open_tab("/").click("Sign out")

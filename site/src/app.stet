@@ -8,6 +8,8 @@ import ./account_screen
 import ./catalog_screen
 import ./chapter_screen
 import ./people_screen
+import ./project_screen
+import ./projects_screen
 import ./reset_screens
 import ./sign_in { Welcome }
 import ./volume_form
@@ -16,7 +18,7 @@ import ./volume_screen
 const config = site.Config {}
 
 view Home() at "/" in Shell {
-  task go_on { router.replace("/catalog") }
+  task go_on { router.replace("/projects") }
 }
 
 // This takes a screen's place if there's no such address, or if a query that the screen awaits is

@@ -7,3 +7,6 @@ circle, .face, .label { fill: var(--card) }
 .board .face { fill: var(--chart-1) }
 .axis { stroke: var(--muted-foreground); stroke-width: .75; stroke-dasharray: 14 4 2 4 }
 .print { stroke: var(--input); stroke-width: 1 }
+.sealed .face { fill: var(--warning-soft) }
+.tape { stroke: #f2b705; stroke-width: 20 }
+.stripes { stroke: #26211c; stroke-dasharray: 8.35 }

@@ -16,7 +16,11 @@ pub view ExplodedView(listing: Listing) {
       <path class="axis" d="M4 150 H{@back + 106}"/>
       <Slab x={@back} thickness={4} class="board"/>
       for i in reverse 0..@gatherings {
-        <Gathering x={30 + (i + 1) * pitch} number={i + 1}/>
+        <Gathering
+          x={30 + (i + 1) * pitch}
+          number={i + 1}
+          is_sealed={listing.parts.get(i)?.is_sealed else false}
+        />
       }
       <Slab x={30} thickness={4} class="board"/>
       <path class="label" d="M44 118 l40 -19 v26 l-40 19 z"/>
@@ -25,11 +29,16 @@ pub view ExplodedView(listing: Listing) {
   </figure>
 }
 
-view Gathering(x: Int, number: Int) {
-  <g class="gathering">
+view Gathering(x: Int, number: Int, is_sealed: Bool) {
+  <g class="gathering" class.sealed={is_sealed}>
     <Slab x={x} thickness={13}/>
-    for line in 0..7 {
-      <path class="print" d="M{x + 12} {114 + line * 14} l44 -21"/>
+    if is_sealed {
+      <path class="tape" d="M{x} 166 l68 -32"/>
+      <path class="tape stripes" d="M{x} 166 l68 -32"/>
+    } else {
+      for line in 0..7 {
+        <path class="print" d="M{x + 12} {114 + line * 14} l44 -21"/>
+      }
     }
     <path d="M{x + 50} 72 V36"/>
     <circle cx={x + 50} cy="22" r="13"/>

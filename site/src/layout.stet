@@ -34,6 +34,9 @@ pub view Shell(children: view()) in Layout {
     <header>
       <a class="brand" href="/"><Icon name={icons.book_lock}/>"Retranslator’s Library"</a>
       <nav>
+        <a href="/projects" aria-current={current("projects")}>
+          <Icon name={icons.pen_line}/>"Projects"
+        </a>
         <a href="/catalog" aria-current={current("catalog")}>
           <Icon name={icons.library_big}/>"Catalog"
         </a>

@@ -1,4 +1,5 @@
 // A table of volumes, as a manual lists its parts.
+import icons { Icon }
 import extra/data_table
 import ../../share/shelfmarks { part_number }
 import ../../src/catalog { ListedPart, Listing }
@@ -19,11 +20,15 @@ pub view PartsList(listings: List<Listing>, label: Str, empty: Str, work_id: Tex
         "number" => <span class="part-number">{part_number(listing.number)}</span>
         "title" => <VolumeName listing={listing}/>
         "contains" => <Contains listing={listing} work_id={work_id}/>
-        else => "{listing.copy_count}"
+        else => if listing.is_sealed { <Sealed/> } else { "{listing.copy_count}" }
       }
     }
   </data_table.Table>
   if @table.page_count > 1 { <data_table.Footer table={@table}/> }
+}
+
+pub view Sealed() {
+  <span class="badge warning sealed"><Icon name={icons.lock}/>"Sealed"</span>
 }
 
 pub view VolumeName(listing: Listing) {

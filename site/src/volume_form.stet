@@ -80,12 +80,17 @@ view EntryFields(edit entry: Draft<Entry>, all_works: List<ListedWork>) {
       "List every translation, even a chapter in an anthology or an appendix. Seals go by this list."
     </p>
     for i, part in @entry.parts {
-      <PartFields
-        part={edit @entry.parts[i]}
-        number={i + 1}
-        all_works={all_works}
-        on.remove={_ = @entry.parts.remove(i)}
-      />
+      <div class="card fields part" role="group" aria-label="Part {i + 1}">
+        <PartFields part={edit @entry.parts[i]} all_works={all_works}/>
+        <button
+          type="button"
+          class="ghost icon"
+          aria-label="Remove part {i + 1}"
+          on.click={_ = @entry.parts.remove(i)}
+        >
+          <Icon name={icons.trash_2}/>
+        </button>
+      </div>
     }
     <div>
       <button type="button" on.click={@entry.parts.add().id.set(Random.below(1 << 50))}>
@@ -95,39 +100,29 @@ view EntryFields(edit entry: Draft<Entry>, all_works: List<ListedWork>) {
   </section>
 }
 
-view PartFields(edit part: Draft<PartEntry>, number: Int, all_works: List<ListedWork>, on.remove) {
+view PartFields(edit part: Draft<PartEntry>, all_works: List<ListedWork>) {
   var typed = ""
   live saved = work_options(all_works, "").first_where(it => @part.work_id.text() == it.value)
 
-  <div class="card fields part" role="group" aria-label="Part {number}">
-    <label>
-      "Work"
-      <combobox.SelectField
-        value={edit @part.work_id}
-        options={work_options(all_works, @typed)}
-        saved={@saved}
-        no_options="Add the work to the catalog first."
-        on.search={@typed = value}
-        required
-      />
-    </label>
-    <label>
-      "Printed as"
-      <select value={edit @part.form} required>
-        <option value="">"Choose…"</option>
-        for choice in Form.all { <option value={choice.name}>{choice.name}</option> }
-      </select>
-    </label>
-    <label>"In" <select value={edit @part.language} required><LanguageOptions/></select></label>
-    <Field label="Translator or editor" value={edit @part.credit}/>
-    <Field label="Extent, if not whole" value={edit @part.extent}/>
-    <button
-      type="button"
-      class="ghost icon"
-      aria-label="Remove part {number}"
-      on.click={on.remove()}
-    >
-      <Icon name={icons.trash_2}/>
-    </button>
-  </div>
+  <label>
+    "Work"
+    <combobox.SelectField
+      value={edit @part.work_id}
+      options={work_options(all_works, @typed)}
+      saved={@saved}
+      no_options="Add the work to the catalog first."
+      on.search={@typed = value}
+      required
+    />
+  </label>
+  <label>
+    "Printed as"
+    <select value={edit @part.form} required>
+      <option value="">"Choose…"</option>
+      for choice in Form.all { <option value={choice.name}>{choice.name}</option> }
+    </select>
+  </label>
+  <label>"In" <select value={edit @part.language} required><LanguageOptions/></select></label>
+  <Field label="Translator or editor" value={edit @part.credit}/>
+  <Field label="Extent, if not whole" value={edit @part.extent}/>
 }

@@ -4,7 +4,7 @@ import ../../src/account
 import ../../src/catalog { Listing }
 import ./exploded_view { ExplodedView }
 import ./layout { Shell }
-import ./parts_list { describe, with_dots }
+import ./parts_list { Sealed, describe, with_dots }
 
 view VolumeScreen(number: Int) at "/volumes/{number}" in Shell {
   live listing = await Server.catalog.volume(number)
@@ -36,6 +36,7 @@ view Contents(listing: Listing) {
           <div class="two-lines">
             <span><cite>{part.title}</cite><small>" {part.author}"</small></span>
             <span>{with_dots([describe(part), part.extent])}</span>
+            if part.is_sealed { <Sealed/> }
           </div>
         </li>
       }

@@ -1,0 +1,111 @@
+// One project: its seal, and what the catalog has for it.
+import editing { Draft }
+import icons { Icon }
+import locale
+import widgets/dialog
+import ../../src/projects { Summary }
+import ./layout { Field, Shell }
+import ./parts_list { PartsList }
+import ./projects_screen { Subject }
+
+view ProjectScreen(id: Text) at "/projects/{id}" in Shell {
+  live project = await Server.projects.one(id)
+  live bench = await Server.projects.bench(id)
+  var is_renaming = false
+
+  <title>{@project.name}</title>
+  <header>
+    <hgroup>
+      <p class="eyebrow">"{@project.translator} · begun {locale.date(@project.begun)}"</p>
+      <h1>{@project.name}</h1>
+      <Subject project={@project}/>
+    </hgroup>
+    if @project.is_mine {
+      <button class="ghost" on.click={@is_renaming = true}>"Rename"</button>
+    }
+  </header>
+  if @is_renaming {
+    <RenameDialog project={@project} on.close={@is_renaming = false}/>
+  }
+  <SealPanel project={@project} volume_count={@bench.translations.size}/>
+  <section class="ruled" id="tools">
+    <header><h2>"Sources and tools"</h2></header>
+    <PartsList
+      listings={@bench.tools}
+      label="Sources and tools"
+      work_id={@project.work_id}
+      empty="The library has nothing else for this work yet."
+    />
+  </section>
+  <section class="ruled" id="translations">
+    <header><h2>"Earlier translations into {@project.language.label()}"</h2></header>
+    <PartsList
+      listings={@bench.translations}
+      label="Earlier translations"
+      work_id={@project.work_id}
+      empty="The library has none."
+    />
+  </section>
+}
+
+view SealPanel(project: Summary, volume_count: Int) {
+  action lift() {
+    skip if running
+
+    is_sure = await dialog.confirm(
+      "Lift the seal?",
+      detail: "This records that your draft is finished, as of now. The date can never be changed, and the seal can’t be put back.",
+      accept: "My draft is finished",
+      decline: "Keep it sealed",
+    )
+
+    if is_sure { await Server.projects.lift_seal(project.id) }
+  }
+
+  <div class="card seal-panel" class.taped={project.lifted is none}>
+    if project.lifted is some(lifted) {
+      <Icon name={icons.lock_open}/>
+      <div>
+        <h2>"Seal lifted"</h2>
+        <p>
+          "The draft was declared finished on {locale.date(lifted.date, :long)}, at {locale.time(lifted.time)}. That date is permanent."
+        </p>
+      </div>
+    } else {
+      <Icon name={icons.lock}/>
+      <div>
+        <h2>"Sealed while drafting"</h2>
+        <p>
+          "{volume_count.with_noun("volume is", "volumes are")} held back until "
+          if project.is_mine {
+            "you lift the seal."
+          } else {
+            "{project.translator} lifts the seal."
+          }
+        </p>
+      </div>
+      if project.is_mine { <button on.click={lift()}>"Lift the seal"</button> }
+    }
+  </div>
+}
+
+view RenameDialog(project: Summary, on.close) {
+  var draft = Draft.of(project.name)
+
+  <dialog.Dialog aria-label="Rename the project" on.close={on.close()}>
+    <form
+      edits={edit @draft}
+      key={project.id}
+      on.submit={
+        await Server.projects.rename(project.id, form)
+        on.close()
+      }
+    >
+      <Field label="Project name" value={edit @draft} required/>
+      <footer>
+        <button class="primary">"Save"</button>
+        <button type="button" on.click={on.close()}>"Cancel"</button>
+      </footer>
+    </form>
+  </dialog.Dialog>
+}

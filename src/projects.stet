@@ -1,0 +1,128 @@
+// A translator's projects, and lifting a seal.
+import calls { Edit }
+import fields
+import time { Date, TimeOfDay }
+import server/backend { ServerZone, Staff, Tx, User }
+import server/private_rows { Private }
+import ../share/languages { Language }
+import ./access { Opened }
+import ./account
+import ./catalog { Listing }
+import ./holdings { Title, Work }
+import ./seal { Project }
+import ./state { State }
+import ./works
+
+// A moment as the library's own calendar and clock showed it.
+pub data Stamp { date: Date, time: TimeOfDay }
+
+pub data Summary {
+  key id: Text,
+  name: Title,
+  translator: Text,
+  is_mine: Bool,
+  work_id: Text,
+  work: Work,
+  language: Language,
+  begun: Date,
+  lifted: Stamp?,
+}
+
+pub Summary is fields.Fields
+
+// What the catalog has for a project. `tools` is all that isn't a translation into her language.
+pub data Bench { tools: List<Listing>, translations: List<Listing> }
+
+export query mine(user: User, db: State, zone: ServerZone) -> List<Summary> {
+  access.own_projects(db, user).reversed().map(opened => summary(db, user, zone, opened))
+}
+
+export query everyones(staff: Staff, db: State, zone: ServerZone) -> List<Summary> {
+  user = User.of_staff(staff)
+  db.projects.all()
+    .reversed()
+    .keys()
+    .map(id => summary(db, user, zone, access.project(db, user, id)))
+}
+
+export query one(user: User, db: State, zone: ServerZone, id: Text) -> Summary {
+  summary(db, user, zone, access.project(db, user, id))
+}
+
+// Seals are shown as they are for the project's translator, even to a librarian.
+export query bench(user: User, db: State, id: Text) -> Bench {
+  Opened { owner, row: project, .. } = access.project(db, user, id)
+  source = works.find(db, project.work_id).language
+  seals = access.projects_of(db, user, owner)
+  var tools = catalog.listings(db, seals, (_, volume) => {
+    (volume.has_work(project.work_id) or volume.tool_for == source)
+      and not project.is_translated_in(volume)
+  })
+
+  tools.sort_by(listing => Int(listing.kind))
+  Bench {
+    tools,
+    translations: catalog.listings(db, seals, (_, volume) => project.is_translated_in(volume)),
+  }
+}
+
+export mutation begin(
+  user: User,
+  edit db: State,
+  edit tx: Tx,
+  name: Title,
+  work_id: Text,
+  language: Language,
+) -> Text {
+  work = works.find(db, work_id)
+  if language == work.language {
+    fail calls.invalid("{work.title} is already in {language.label()}.", field: "language")
+  }
+
+  // With two such projects, lifting one seal would open nothing.
+  for other in access.projects_of(db, user, user.id) {
+    if other.work_id == work_id and other.language == language and other.lifted_at is none {
+      fail calls.invalid("You're already drafting that, in “{other.name}”.")
+    }
+  }
+
+  id = tx.new_id()
+  db.projects.insert(id, Private(user.id, Project { name, work_id, language, begun_at: tx.now }))
+  id
+}
+
+export mutation rename(user: User, edit db: State, id: Text, change: Edit<Title>) -> Title {
+  project = access.own_project(db, user, id)
+  name = change.over(project.name)
+  db.projects.put(id, Private(user.id, Project { ..project, name }))
+  name
+}
+
+export mutation lift_seal(user: User, edit db: State, edit tx: Tx, id: Text) {
+  project = access.own_project(db, user, id)
+  if project.lifted_at is not none {
+    fail calls.invalid("You've already lifted this seal, and its date stands.")
+  }
+
+  db.projects.put(id, Private(user.id, Project { ..project, lifted_at: tx.now }))
+}
+
+pub fn summary(db: State, user: User, zone: ServerZone, opened: Opened<Project>) -> Summary {
+  Opened { id, owner, row: project } = opened
+  Summary {
+    id,
+    name: project.name,
+    translator: account.name_of(db, owner),
+    is_mine: owner == user.id,
+    work_id: project.work_id,
+    work: works.find(db, project.work_id),
+    language: project.language,
+    begun: zone.to_local(project.begun_at).date,
+    lifted: project.lifted_at.map(moment => stamp(zone, moment)),
+  }
+}
+
+pub fn stamp(zone: ServerZone, moment: Moment) -> Stamp {
+  local = zone.to_local(moment)
+  Stamp { date: local.date, time: local.time }
+}
