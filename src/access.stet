@@ -4,6 +4,8 @@
 import calls
 import server/backend { User }
 import server/private_rows { Private, Reader }
+import ./holdings { Volume }
+import ./loan { Loan }
 import ./roles { Role }
 import ./seal { Project }
 import ./state { State }
@@ -50,4 +52,23 @@ pub fn own_projects(db: State, user: User) -> List<Opened<Project>> {
 
 pub fn projects_of(db: State, user: User, owner: Str) -> List<Project> {
   db.projects.all_with_key(it => it.owner, owner).keys().map(id => project(db, user, id).row)
+}
+
+pub fn is_sealed(db: State, user: User, owner: Str, volume: Volume) -> Bool {
+  db.is_sealed_for(reader_for(user, owner) else fail calls.not_found(), volume)
+}
+
+// ## Loans
+
+pub fn loan(db: State, user: User, id: Str) -> Opened<Loan> {
+  // A booking is removed when its set is moved, so an old screen may still ask for it.
+  stored = db.loans.get(id) else fail calls.not_found(no_such_loan)
+  open(user, id, stored) else fail calls.not_found(no_such_loan)
+}
+
+const no_such_loan = "That booking is no longer there."
+
+// Oldest first.
+pub fn loans_of(db: State, user: User, owner: Str) -> List<Opened<Loan>> {
+  db.loans.all_with_key(it => it.owner, owner).keys().map(id => loan(db, user, id))
 }

@@ -2,6 +2,7 @@ import server/access_test { Customer }
 import server/scenarios { anonymous }
 import server/two_worlds
 import ./account { joined, signed_in }
+import ./booking { march }
 import ./main { play }
 import ./people { invited }
 import ./projects { begun, work_id }
@@ -71,7 +72,9 @@ fn set_up_users(name: Str) -> Customer {
   expect signed_out.post("/_calls/sign_out", "").status() == 204
   ((clerk, _), (leaver, leaver_id)) =
     (invited("clerk-{name}", :staff), invited("left-{name}", :staff))
-  _ = user.send(Server.projects.begin("{name}'s Emma", work_id(user, "Madame Bovary"), :english))
+  project_id =
+    user.send(Server.projects.begin("{name}'s Emma", work_id(user, "Madame Bovary"), :english))
+  _ = user.send(Server.booking.book(1, project_id, march(1), march(9)))
   Customer {
     people: [user],
     staff: [copy admin, copy clerk],  // They may see every user's data.

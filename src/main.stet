@@ -18,8 +18,13 @@ import ./routes
 import ./state { database }
 
 // Only the rules, and someone who has a Reader from access.reader_for, can look inside a private
-// row. This doesn't cover a copy that's been read out of one.
-claim never uses private_rows.read_as except [access.reader_for, state.State.rules]
+// row. `holds_on` gives just a loan's copy and days. This doesn't cover what's been read out of a
+// row.
+claim never uses private_rows.read_as except [
+  access.reader_for,
+  state.State.rules,
+  state.State.holds_on,
+]
 
 fn main() {
   system.private_file_modes()  // so that this machine's other users can't read what it saves

@@ -10,7 +10,7 @@ pub State is saved_state.Stored {
 
   fn rules(before: State, after: State, edit tx: saved_state.Tx) {
     // A new table won't compile until it's listed here.
-    State { names, works, volumes, projects } = after
+    State { names, works, volumes, projects, loans } = after
     is_librarian = tx.role >= Role.staff.rank()
 
     only_own_name = names.all_changes(before.names, (member_id, _, _) => member_id == tx.user_id)
@@ -45,6 +45,24 @@ pub State is saved_state.Stored {
     kept_seal_dates =
       tx.keeps_rule("only she lifts her seal, and its date is never rewritten", seal_dates_stand)
     proved require kept_seal_dates
+
+    only_own_loans = loans.all_changes(
+      before.loans,
+      (_, old_row, new_row) => keeps_borrower(after, old_row, new_row, tx),
+    )
+    kept_borrowers = tx.keeps_rule(
+      "she books in her own name, and only she or a librarian changes her loan",
+      only_own_loans,
+    )
+    proved require kept_borrowers
+
+    no_clashes = loans.all_changes(
+      before.loans,
+      (id, _, row) => row is none
+        or (row is some(stored) and not after.has_clash(id, inside(stored))),
+    )
+    kept_promises = tx.keeps_rule("no copy is promised twice for the same day", no_clashes)
+    proved require kept_promises
   }
 }
 
@@ -74,7 +92,31 @@ fn keeps_seal_date(
   is_now == was or (was is none and is_now == tx.now and earlier.owner == tx.user_id)
 }
 
-// The rules judge everyone's rows. The claim in main.stet keeps any other code from calling this.
-fn inside<T: Copy + Owned>(stored: Private<T>) -> T {
-  stored.read(private_rows.read_as(stored.owner)) else panic("that's its owner's reader")
+fn keeps_borrower(
+  db: State,
+  before: Private<Loan>?,
+  after: Private<Loan>?,
+  tx: saved_state.Tx,
+) -> Bool {
+  earlier = before
+    else return after is some(added)
+      and added.owner == tx.user_id
+      and db.projects.get(inside(added).project_id)?.owner == tx.user_id
+
+  stored = after else return earlier.owner == tx.user_id
+  (was, loan) = (inside(earlier), inside(stored))
+  (earlier.owner == tx.user_id or tx.role >= Role.staff.rank())
+    and stored.owner == earlier.owner
+    and loan.project_id == was.project_id
+    and loan.volume_number == was.volume_number
+}
+
+fn State.has_clash(self, id: Str, loan: Loan) -> Bool {
+  // Going by the index misses no loan.
+  claim result == any other_id: Text {
+    other_id != id and @loans.row(other_id) is some(other) and inside(other).clashes_with(loan)
+  }
+
+  others = @loans.all_with_key(it => it.open_by_volume, loan.volume_number).to_list()
+  others.any(((other_id, other)) => other_id != id and inside(other).clashes_with(loan))
 }

@@ -3,10 +3,12 @@
 part rules
 
 import server/members
-import server/private_rows { Private }
+import server/private_rows { Private, Reader }
 import server/saved_state
 import server/store
+import ../share/shelf { Promise }
 import ./holdings { Name, Volume, Work }
+import ./loan { Loan }
 import ./roles { Role }
 import ./seal { Project }
 
@@ -16,13 +18,24 @@ pub ProjectIndexes is store.Indexes<Text, Private<Project>> {
   fn add_keys(edit self, _id: Text, stored: Private<Project>) { @owner.add(stored.owner) }
 }
 
+pub data LoanIndexes { owner: store.Index<Text>, open_by_volume: store.Index<Int> }
+
+pub LoanIndexes is store.Indexes<Text, Private<Loan>> {
+  fn add_keys(edit self, _id: Text, stored: Private<Loan>) {
+    @owner.add(stored.owner)
+    loan = stored.read_for_index(@open_by_volume)
+    if loan.is_open() { @open_by_volume.add(loan.volume_number) }
+  }
+}
+
 pub type State {
   pub names: store.Table<Text, Name> = store.Table(),     // by account id
   pub works: store.Table<Text, Work> = store.Table(),     // by id
   pub volumes: store.Table<Int, Volume> = store.Table(),  // by part number
 
-  // By id. A project's owner is its translator.
+  // By id. The owner of a project or a loan is its translator.
   pub projects: store.Table<Text, Private<Project>, store.InMemory, ProjectIndexes> = store.Table(),
+  pub loans: store.Table<Text, Private<Loan>, store.InMemory, LoanIndexes> = store.Table(),
 }
 
 pub State is store.Tables
@@ -36,4 +49,38 @@ pub const store_options: saved_state.Options = saved_state.Options {
     names: :confirmed_emails,
     top_role: Role.admin.rank(),  // so that a head librarian who leaves can be removed by another
   },
+}
+
+// Whether any of a translator's projects seals the volume, whichever she would borrow it for.
+pub fn State.is_sealed_for(self, reader: Reader, volume: Volume) -> Bool {
+  // The rules and the desk both call this, so only this claim would notice a mistake in it.
+  claim result == any id: Text {
+    @projects.row(id) is some(stored)
+      and stored.read(reader) is some(project)
+      and project.seals(volume)
+  }
+
+  theirs = @projects.all_with_key(it => it.owner, reader.owner).values()
+  theirs.any(stored => stored.read(reader) is some(project) and project.seals(volume))
+}
+
+// The part of an open loan that any code may know. It says nothing of the borrower or her project.
+pub data Hold { loan_id: Text, promise: Promise, is_out: Bool }
+
+fn Hold.new(loan_id: Str, loan: Loan) -> Hold {
+  Hold {
+    loan_id,
+    promise: Promise { copy_index: loan.copy_index, days: loan.days },
+    is_out: loan.stage is :out(_),
+  }
+}
+
+pub fn State.holds_on(self, volume_number: Int) -> List<Hold> {
+  rows = @loans.all_with_key(it => it.open_by_volume, volume_number).to_list()
+  rows.map(((id, stored)) => Hold(id, inside(stored)))
+}
+
+// The claim in main.stet lets only the rules and `holds_on` call this.
+fn inside<T: Copy + Owned>(stored: Private<T>) -> T {
+  stored.read(private_rows.read_as(stored.owner)) else panic("that's its owner's reader")
 }

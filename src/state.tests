@@ -2,7 +2,10 @@
 // would notice if a rule were weakened or removed.
 
 import ../share/languages { Language }
+import ../share/days { Days }
+import ./booking { march }
 import ./holdings { Part }
+import ./loan { Stage }
 
 const bovary = Work { author: "Flaubert", title: "Madame Bovary", language: :french }
 
@@ -40,13 +43,28 @@ fn project_of(
   Private(owner, Project { name: "Emma", work_id: "bovary", language, begun_at, lifted_at })
 }
 
+// A loan of that volume, for days in March.
+fn loan_to(
+  owner: Str,
+  copy_index: Int,
+  first: Int,
+  last: Int,
+  stage: Stage = :booked,
+) -> Private<Loan> {
+  days = Days { first: march(first), last: march(last) }
+  Private(owner, Loan { project_id: "{owner}s", volume_number: 1, copy_index, days, stage })
+}
+
 // Ann and Bo both translate Madame Bovary into English. Ann's seal is on, and Bo has lifted his.
+// Each has booked a copy.
 fn sample_state() -> State {
   var sample = State {}
   sample.works.insert("bovary", bovary)
   sample.volumes.insert(1, english_bovary())
   sample.projects.insert("anns", project_of("ann"))
   sample.projects.insert("bos", project_of("bo", lifted_at: last_year))
+  sample.loans.insert("anns", loan_to("ann", 0, 10, 20))
+  sample.loans.insert("bos", loan_to("bo", 1, 10, 20))
   sample
 }
 
@@ -98,4 +116,26 @@ test "only she lifts her seal, and its date is never rewritten" {
   expect not is_allowed("ann", db => db.projects.put("new", project_of("ann", last_year, now)))
   expect not is_allowed("bo", db => db.projects.put("bos", project_of("bo", now)))
   expect not is_allowed("bo", db => db.projects.put("bos", project_of("bo", none)))
+}
+
+test "she books in her own name, and only she or a librarian changes her loan" {
+  expect is_allowed("ann", db => db.loans.put("new", loan_to("ann", 0, 1, 2)))
+  expect not is_allowed(each("bo", "lena"), db => db.loans.put("new", loan_to("ann", 0, 1, 2)))
+  expect not is_allowed(
+    "bo",
+    db => db.loans.put("new", Private("bo", inside(loan_to("ann", 0, 1, 2)))),
+  )
+
+  canceled = loan_to("ann", 0, 10, 20, :canceled)
+  expect is_allowed(each("ann", "lena"), db => db.loans.put("anns", canceled))
+  expect not is_allowed("bo", db => db.loans.put("anns", canceled))
+  expect not is_allowed("bo", db => db.loans.remove("anns"))
+  expect not is_allowed("lena", db => db.loans.put("anns", loan_to("bo", 0, 10, 20)))
+}
+
+test "no copy is promised twice for the same day" {
+  expect is_allowed("bo", db => db.loans.put("new", loan_to("bo", 0, 21, 30)))
+  expect not is_allowed("bo", db => db.loans.put("new", loan_to("bo", 0, 20, 30)))
+  expect not is_allowed("bo", db => db.loans.put("new", loan_to("bo", 0, 1, 10)))
+  expect not is_allowed("bo", db => db.loans.put("bos", loan_to("bo", 0, 10, 20)))
 }

@@ -1,0 +1,10 @@
+// The library's lending rules, which the server enforces and the page explains.
+
+pub const usual_loan_days = 28
+pub const max_loan_weeks = 12
+
+// A draft can take a long time, and its comparison weeks come after it.
+pub const max_days_ahead = 730
+
+// This counts what she has out and what she has booked.
+pub const max_open_loans = 40

@@ -1,0 +1,109 @@
+// Booking a volume, and canceling a booking.
+import calls
+import time { Date }
+import server/backend { Now, ServerZone, Tx, User }
+import server/private_rows { Private }
+import ../share/days { Days, days_from }
+import ../share/policy { max_days_ahead, max_loan_weeks, max_open_loans }
+import ../share/shelf { Shelf }
+import ./access
+import ./cataloging
+import ./loan { Loan }
+import ./shelves { shelf_of }
+import ./state { State }
+
+// `own_days` has the promises that are to the reader who asks.
+pub data Availability { today: Date, shelf: Shelf, own_days: List<Days> }
+
+export query availability(
+  user: User,
+  db: State,
+  now: Now,
+  zone: ServerZone,
+  volume_number: Int,
+) -> Availability {
+  today = zone.to_local(now).date
+  own = current_loans(db, user, today).filter(it => it.volume_number == volume_number)
+  Availability {
+    today,
+    shelf: shelf_of(db, volume_number, today),
+    own_days: own.map(it => it.days),
+  }
+}
+
+export mutation book(
+  user: User,
+  edit db: State,
+  edit tx: Tx,
+  zone: ServerZone,
+  volume_number: Int,
+  project_id: Text,
+  first: Date,
+  last: Date,
+) -> Text {
+  today = zone.to_local(tx.now).date
+  _ = access.own_project(db, user, project_id)
+  volume = cataloging.find(db, volume_number)
+  if access.is_sealed(db, user, user.id, volume) {
+    fail calls.invalid("That volume is sealed for you. Book it in your comparison set.")
+  }
+
+  days = Days.between(first, last)
+    else fail calls.invalid("The last day can't be before the first.", field: "last")
+  check_days(days, today)
+  check_borrower(db, user, today, [volume_number], days)
+  copy_index = shelf_of(db, volume_number, today).free_copy(days)
+    else fail calls.invalid("No copy is free for all of those days.")
+
+  id = tx.new_id()
+  db.loans.insert(id, Private(user.id, Loan { project_id, volume_number, copy_index, days }))
+  id
+}
+
+// She may cancel her own booking, and a librarian anyone's.
+export mutation cancel(user: User, edit db: State, id: Text) {
+  opened = access.loan(db, user, id)
+  if opened.row.stage is :canceled { return }
+  if opened.row.stage is not :booked {
+    fail calls.invalid("That has been handed over, so it can't be canceled.")
+  }
+
+  db.loans.put(id, Private(opened.owner, Loan { ..opened.row, stage: :canceled }))
+}
+
+pub fn check_days(days: Days, today: Date) {
+  if days.first < today {
+    fail calls.invalid("That day has already passed.", field: "first")
+  }
+
+  if days_from(today, days.first) > max_days_ahead {
+    fail calls.invalid("You can book up to two years ahead.", field: "first")
+  }
+
+  if days.count() > 7 * max_loan_weeks {
+    fail calls.invalid("A loan can last up to {max_loan_weeks} weeks.")
+  }
+}
+
+// Refuses if what she already has stands in the way of booking these volumes.
+pub fn check_borrower(db: State, user: User, today: Date, volume_numbers: [Int], days: Days) {
+  current = current_loans(db, user, today)
+  for held in current {
+    title = cataloging.find(db, held.volume_number).title
+    if held.is_overdue(today) {
+      fail calls.invalid("Please return “{title}” first. It's overdue.")
+    }
+
+    if volume_numbers.has(held.volume_number) and held.days.overlaps(days) {
+      fail calls.invalid("You already have “{title}” for some of those days.")
+    }
+  }
+
+  if current.size + volume_numbers.size > max_open_loans {
+    fail calls.invalid("You can have up to {max_open_loans} volumes out or booked at once.")
+  }
+}
+
+fn current_loans(db: State, user: User, today: Date) -> List<Loan> {
+  access.loans_of(db, user, user.id).map(it => it.row).filter(it => it.is_current(today))
+}

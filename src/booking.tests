@@ -1,0 +1,125 @@
+import tasks
+import server/scenarios { TestClient, kill, start, wait }
+import ./account { joined }
+import ./main { play }
+import ./projects { begun }
+import ./samples { stocked }
+
+with scenarios
+
+// A scene begins on March 1, so `march(1)` is its first day, and `march(32)` is April 1.
+pub fn march(day: Int) -> Date {
+  Date.of(2027, 3, 1)?.plus_days(day - 1) else panic("no such day")
+}
+
+// Someone who has a project.
+pub data Translator { client: TestClient, project_id: Text }
+
+pub fn translator(name: Str, title: Str = "Madame Bovary") -> Translator {
+  client = joined(name)
+  Translator { project_id: begun(client, title), client }
+}
+
+pub fn Translator.book(self, volume_number: Int, first: Int, last: Int) -> Text {
+  @client.send(Server.booking.book(volume_number, @project_id, march(first), march(last)))
+}
+
+// The days that a volume is promised for, as the copy and two days of March.
+pub fn promised(reader: TestClient, volume_number: Int) -> List<(Int, Int, Int)> {
+  reader.send(Server.booking.availability(volume_number)).shelf.promises.map(it => {
+    (it.copy_index, days_from(march(0), it.days.first), days_from(march(0), it.days.last))
+  })
+}
+
+test "a copy is promised to one person at a time, to the day" {
+  play(() => {
+    (_, ann, bo) = (stocked(), translator("ann"), translator("bo"))
+    _ = ann.book(2, 10, 20)
+    for (first, last) in [(1, 10), (20, 25), (12, 13), (5, 25), (10, 20)] {
+      expect bo.book(2, first, last) fails e
+        and e.message == "No copy is free for all of those days."
+    }
+
+    _ = (bo.book(2, 1, 9), bo.book(2, 21, 21))
+    expect promised(bo.client, 2) == [(0, 10, 20), (0, 1, 9), (0, 21, 21)]
+  })
+}
+
+test "five people race for two copies, and exactly two get one" {
+  play(() => {
+    simulate(only: [], () => {
+      librarian = stocked()
+      everyone = ["ann", "bo", "cy", "di", "flo"].map(name => translator(name))
+      replies = tasks.map_index(everyone.size, i => {
+        everyone[i].client.post_call(
+          Server.booking.book(1, everyone[i].project_id, march(2), march(9))
+        )
+      })
+
+      expect replies.count(reply => reply.status() == 200) == 2
+      expect promised(librarian, 1) == [(0, 2, 9), (1, 2, 9)]
+    })
+  })
+}
+
+test "days that have passed, run backward, last too long or are too far off are refused" {
+  play(() => {
+    (_, ann) = (stocked(), translator("ann"))
+    expect ann.book(1, 0, 5) fails e and e.message == "That day has already passed."
+    expect ann.book(1, 6, 5) fails e and e.message.contains("before the first")
+    expect ann.book(1, 1, 85) fails e and e.message.contains("up to 12 weeks")
+    expect ann.book(1, 732, 733) fails e and e.message.contains("two years")
+    expect ann.book(99, 1, 2) fails e and e.kind is :not_found
+    _ = (ann.book(1, 1, 84), ann.book(1, 731, 731))
+  })
+}
+
+test "she can't take both copies, or more than forty volumes" {
+  play(() => {
+    (_, ann) = (stocked(), translator("ann"))
+    for day in 1..=40 { _ = ann.book(1, day, day) }
+    expect ann.book(1, 40, 41) fails e and e.message.contains("You already have")
+    expect ann.book(2, 1, 1) fails e and e.message.contains("up to 40")
+    wait(24h)
+    _ = ann.book(2, 2, 2)  // The booking for the first day has lapsed.
+  })
+}
+
+test "a sealed volume can't be booked by itself, even for another project of hers" {
+  play(() => {
+    (_, ann) = (stocked(), translator("ann"))
+    other = Translator { ..ann, project_id: begun(ann.client, "Un cœur simple", :german) }
+    expect ann.book(3, 1, 5) fails e and e.message.contains("sealed for you")
+    expect other.book(6, 1, 5) fails e and e.message.contains("sealed for you")
+    _ = ann.book(5, 1, 5)  // This one is in German.
+    ann.client.send(Server.projects.lift_seal(ann.project_id))
+    _ = other.book(6, 1, 5)
+  })
+}
+
+test "nobody books for someone else's project, and only she or a librarian cancels" {
+  play(() => {
+    (librarian, ann, bo) = (stocked(), translator("ann"), translator("bo"))
+    expect Translator { ..ann, client: bo.client }.book(2, 1, 5) fails e and e.kind is :not_found
+    expect Translator { ..ann, client: librarian }.book(2, 1, 5) fails e and e.kind is :forbidden
+
+    id = ann.book(2, 1, 5)
+    expect bo.client.send(Server.booking.cancel(id)) fails e and e.kind is :not_found
+    ann.client.send(Server.booking.cancel(id))
+    librarian.send(Server.booking.cancel(bo.book(2, 1, 5)))
+    expect promised(librarian, 2) == []
+  })
+}
+
+test "a booking is saved once, even if the server crashes or its disk fails" {
+  play(() => {
+    (_, ann) = (stocked(), translator("ann"))
+    same_call = ann.client.with_header("idempotency-key", "first-booking")
+    call = Server.booking.book(1, ann.project_id, march(2), march(9))
+    _ = simulate(() => same_call.post_call(call))
+    _ = same_call.send(call)
+    kill()
+    start([])
+    expect promised(ann.client, 1) == [(0, 2, 9)]
+  })
+}

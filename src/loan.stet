@@ -1,0 +1,36 @@
+// A loan, from the day that it's booked until its copy is back.
+import time { Date }
+import ../share/days { Days }
+
+pub type Stage =
+  | booked
+  | canceled
+  | out(handed_at: Moment)
+  | returned(handed_at: Moment, closed_at: Moment)
+  | lost(handed_at: Moment, closed_at: Moment)
+
+pub data Loan {
+  project_id: Text,
+  volume_number: Int,
+  copy_index: Int,
+  days: Days,
+  stage: Stage = :booked,
+}
+
+// Only an open loan is a promise of its copy, so an early return frees the rest of its days.
+pub fn Loan.is_open(self) -> Bool { @stage is :booked | :out(_) }
+
+pub fn Loan.is_overdue(self, today: Date) -> Bool { @stage is :out(_) and @days.last < today }
+
+// Its days went by, and she never collected it.
+pub fn Loan.is_missed(self, today: Date) -> Bool { @stage is :booked and @days.last < today }
+
+pub fn Loan.is_current(self, today: Date) -> Bool { @is_open() and not @is_missed(today) }
+
+pub fn Loan.clashes_with(self, other: Loan) -> Bool {
+  @is_open()
+    and other.is_open()
+    and @volume_number == other.volume_number
+    and @copy_index == other.copy_index
+    and @days.overlaps(other.days)
+}

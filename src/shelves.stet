@@ -1,0 +1,29 @@
+// Works out a volume's Shelf from everyone's loans. This is all that a reader learns of those.
+import time { Date }
+import ../share/shelf { Promise, Shelf, Standing }
+import ./cataloging
+import ./holdings { Condition }
+import ./state { Hold, State }
+
+// `ignoring` has the ids of loans that are being changed, and so aren't in their own way.
+pub fn shelf_of(db: State, volume_number: Int, today: Date, ignoring: [Text] = []) -> Shelf {
+  holds = db.holds_on(volume_number)
+  var copies = List<Standing>()
+  for copy_index, condition in cataloging.find(db, volume_number).copies {
+    copies.push(
+      standing(
+        condition,
+        holds.first_where(it => it.is_out and it.promise.copy_index == copy_index),
+        today,
+      )
+    )
+  }
+
+  Shelf { copies, promises: holds.filter(it => not ignoring.has(it.loan_id)).map(it => it.promise) }
+}
+
+fn standing(condition: Condition, loan_out: Hold?, today: Date) -> Standing {
+  if condition is :withdrawn { return :withdrawn }
+  hold = loan_out else return :on_shelf
+  if hold.promise.days.last < today { :overdue } else { :out }
+}
