@@ -1,6 +1,8 @@
 // Where a volume's copies are, and when they're promised. It names nobody, so any reader may see
 // it.
-import ./days { Days }
+import time { Date }
+import ./days { Days, days_from }
+import ./policy { max_days_ahead }
 
 pub type Standing = on_shelf | out | overdue | withdrawn
 pub data Promise { copy_index: Int, days: Days }
@@ -22,6 +24,20 @@ pub fn Shelf.free_copy(self, days: Days) -> Int? {
 
   for copy_index in 0..@copies.size {
     if @is_free(copy_index, days) { return copy_index }
+  }
+
+  none
+}
+
+// The first run of days, as long as `wanted` and no earlier, for which each shelf has a free copy.
+pub fn next_free_days(shelves: [Shelf], wanted: Days, today: Date) -> Days? {
+  claim if result is some(days) {
+    every shelf in shelves { shelf.free_copy(days) is not none }
+  }
+
+  for offset in max(0, days_from(today, wanted.first))..=max_days_ahead {
+    days = try Days.starting(try today.plus_days(offset), wanted.count())
+    if shelves.all(shelf => shelf.free_copy(days) is not none) { return days }
   }
 
   none

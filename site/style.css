@@ -89,3 +89,20 @@ section.ruled > header > h2 { flex: 1 1 auto }
 .seal-panel > div { flex: 1 1 14rem }
 .seal-panel :is(h2, p) { margin: 0 }
 tr:has(.sealed) { --row-background: var(--warning-soft) }
+
+/* The chart of promises. A track is twenty weeks long. */
+.timeline { display: grid; gap: .35rem }
+.timeline-row { display: grid; grid-template-columns: 9.5rem 1fr; gap: .75rem; align-items: center }
+.standing { margin-inline-start: .5rem; color: var(--muted-foreground) }
+.scale { display: grid; grid-auto-flow: column; grid-auto-columns: 1fr; font: .75rem var(--font-part); white-space: nowrap }
+.scale span { padding-inline-start: .3rem; border-inline-start: 1px solid }
+.track { position: relative; height: 1.6rem; border: 1px solid var(--input); background: linear-gradient(to right, transparent calc(100% - 1px), var(--border) 0) 0 / 5% 100%, var(--card) }
+.track.unavailable { background: repeating-linear-gradient(-45deg, var(--accent) 0 4px, transparent 4px 8px) }
+.track .bar { position: absolute; inset-block: 4px }
+.track .bar.wanted { inset-block: -3px; pointer-events: none }
+.bar.taken { background: var(--muted-foreground); outline: 1px solid var(--card) }
+.bar.own { background: var(--success-mark); outline: 1px solid var(--card) }
+.bar.wanted { border: 2px solid var(--chart-1); background: color-mix(in srgb, var(--chart-1) 12%, transparent) }
+.legend { display: flex; flex-wrap: wrap; gap: .25rem 1.25rem; justify-content: end; margin: .25rem 0 0; color: var(--muted-foreground); font-size: .8rem }
+.legend .bar { display: inline-block; width: 1.2rem; height: .7rem; margin-inline-end: .4rem }
+@media (max-width: 40rem) { .timeline-row { grid-template-columns: 1fr; gap: .15rem } }

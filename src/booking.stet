@@ -5,15 +5,15 @@ import server/backend { Now, ServerZone, Tx, User }
 import server/private_rows { Private }
 import ../share/days { Days, days_from }
 import ../share/policy { max_days_ahead, max_loan_weeks, max_open_loans }
-import ../share/shelf { Shelf }
+import ../share/shelf { Promise, Shelf }
 import ./access
 import ./cataloging
 import ./loan { Loan }
 import ./shelves { shelf_of }
 import ./state { State }
 
-// `own_days` has the promises that are to the reader who asks.
-pub data Availability { today: Date, shelf: Shelf, own_days: List<Days> }
+// `own` has the promises that are to the reader who asks.
+pub data Availability { today: Date, shelf: Shelf, own: List<Promise> }
 
 export query availability(
   user: User,
@@ -27,7 +27,7 @@ export query availability(
   Availability {
     today,
     shelf: shelf_of(db, volume_number, today),
-    own_days: own.map(it => it.days),
+    own: own.map(it => it.promise()),
   }
 }
 
@@ -48,8 +48,8 @@ export mutation book(
     fail calls.invalid("That volume is sealed for you. Book it in your comparison set.")
   }
 
-  days = Days.between(first, last)
-    else fail calls.invalid("The last day can't be before the first.", field: "last")
+  days =
+    Days.between(first, last) else fail calls.invalid("The last day can't be before the first.")
   check_days(days, today)
   check_borrower(db, user, today, [volume_number], days)
   copy_index = shelf_of(db, volume_number, today).free_copy(days)
@@ -72,12 +72,10 @@ export mutation cancel(user: User, edit db: State, id: Text) {
 }
 
 pub fn check_days(days: Days, today: Date) {
-  if days.first < today {
-    fail calls.invalid("That day has already passed.", field: "first")
-  }
+  if days.first < today { fail calls.invalid("That day has already passed.") }
 
   if days_from(today, days.first) > max_days_ahead {
-    fail calls.invalid("You can book up to two years ahead.", field: "first")
+    fail calls.invalid("You can book up to two years ahead.")
   }
 
   if days.count() > 7 * max_loan_weeks {

@@ -1,4 +1,5 @@
 import tasks
+import test_tabs { css, role }
 import server/scenarios { TestClient, kill, start, wait }
 import ./account { joined }
 import ./main { play }
@@ -121,5 +122,52 @@ test "a booking is saved once, even if the server crashes or its disk fails" {
     kill()
     start([])
     expect promised(ann.client, 1) == [(0, 2, 9)]
+  })
+}
+
+// ## Through the page
+
+test "she sees when a copy is taken, is offered the next free days, and books them" with test_tabs {
+  play(() => {
+    (_, ann, bo) = (stocked(), translator("ann"), translator("bo"))
+    _ = (bo.book(2, 15, 28), bo.book(2, 36, 42))
+    tab = ann.client.open_tab("/volumes/2")
+
+    // The chart is 140 days long, and March 15 is 14 days into it.
+    style = tab.attribute(role(:img, "Promised: Mar 15 – Mar 28, 2027"), "style") else ""
+    expect style.contains("left: 10%") and style.contains("width: 10%")
+    expect tab.is_visible("Every copy is taken for some of those days.")
+    expect not tab.received_text().contains(bo.project_id)
+    tab.click("Book a copy")
+    expect tab.is_visible("No copy is free for all of those days.")
+
+    // The week between Bo's bookings is too short.
+    tab.click("Try Apr 12 – May 9, 2027")
+    tab.set_network(each(:ok, :lost_reply(1)))
+    tab.click("Book a copy")
+    wait(45s)
+    expect promised(ann.client, 2) == [(0, 15, 28), (0, 36, 42), (0, 43, 70)]
+    tab.visit("/volumes/2")
+    expect tab.count(css(".track .own")) == 1 and tab.count(css(".track .taken")) == 2
+  })
+}
+
+test "a day that has passed is explained" with test_tabs {
+  play(() => {
+    (_, ann) = (stocked(), translator("ann"))
+    tab = ann.client.open_tab("/volumes/2")
+    tab.type("First day", "2027-02-28")
+    tab.click("Book a copy")
+    expect tab.is_visible("That day has already passed.")
+  })
+}
+
+test "there's no form for a sealed volume, or for someone with no project" with test_tabs {
+  play(() => {
+    (librarian, ann) = (stocked(), translator("ann"))
+    tab = ann.client.open_tab("/volumes/6")
+    expect tab.has_text(css(".taped"), "It has Madame Bovary in English")
+    expect not tab.is_visible("Book a copy")
+    expect librarian.open_tab("/volumes/6").has_text(css(".note"), "first begin a project")
   })
 }

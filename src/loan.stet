@@ -1,6 +1,7 @@
 // A loan, from the day that it's booked until its copy is back.
 import time { Date }
 import ../share/days { Days }
+import ../share/shelf { Promise }
 
 pub type Stage =
   | booked
@@ -16,6 +17,8 @@ pub data Loan {
   days: Days,
   stage: Stage = :booked,
 }
+
+pub fn Loan.promise(self) -> Promise { Promise { copy_index: @copy_index, days: @days } }
 
 // Only an open loan is a promise of its copy, so an early return frees the rest of its days.
 pub fn Loan.is_open(self) -> Bool { @stage is :booked | :out(_) }

@@ -68,11 +68,7 @@ pub fn State.is_sealed_for(self, reader: Reader, volume: Volume) -> Bool {
 pub data Hold { loan_id: Text, promise: Promise, is_out: Bool }
 
 fn Hold.new(loan_id: Str, loan: Loan) -> Hold {
-  Hold {
-    loan_id,
-    promise: Promise { copy_index: loan.copy_index, days: loan.days },
-    is_out: loan.stage is :out(_),
-  }
+  Hold { loan_id, promise: loan.promise(), is_out: loan.stage is :out(_) }
 }
 
 pub fn State.holds_on(self, volume_number: Int) -> List<Hold> {

@@ -2,12 +2,17 @@
 import ../../share/shelfmarks { part_number }
 import ../../src/account
 import ../../src/catalog { Listing }
+import ../../src/booking
+import ../../src/projects
+import ./borrow_panel { BorrowPanel }
 import ./exploded_view { ExplodedView }
 import ./layout { Shell }
 import ./parts_list { Sealed, describe, with_dots }
 
 view VolumeScreen(number: Int) at "/volumes/{number}" in Shell {
   live listing = await Server.catalog.volume(number)
+  live availability = await Server.booking.availability(number)
+  live own_projects = await Server.projects.mine()
   live is_librarian = await Server.account.is_librarian()
 
   <title>{@listing.title}</title>
@@ -25,6 +30,7 @@ view VolumeScreen(number: Int) at "/volumes/{number}" in Shell {
     <ExplodedView listing={@listing}/>
     <Contents listing={@listing}/>
   </div>
+  <BorrowPanel listing={@listing} availability={@availability} own_projects={@own_projects}/>
 }
 
 view Contents(listing: Listing) {

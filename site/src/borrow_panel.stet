@@ -1,0 +1,121 @@
+// The part of a volume's screen that shows when its copies are free, and books one.
+import locale
+import router
+import time { Date }
+import widgets/toasts
+import ../../share/days { Days }
+import ../../share/policy { max_loan_weeks, usual_loan_days }
+import ../../share/shelf { next_free_days }
+import ../../src/booking { Availability }
+import ../../src/catalog { Listing }
+import ../../src/projects { Summary }
+import ./layout { Field }
+import ./timeline { CopyTracks, Timeline, describe_days, window_for }
+
+pub view BorrowPanel(listing: Listing, availability: Availability, own_projects: List<Summary>) {
+  var first: Date? = availability.today
+  var last: Date? = availability.today.plus_days(usual_loan_days - 1)
+  live may_book = not listing.is_sealed and not own_projects.is_empty()
+  live wanted = if @may_book and @first is some(first) and @last is some(last) {
+    Days.between(first, last)
+  } else {
+    none
+  }
+
+  live window = window_for(availability.today, @wanted)
+
+  action book(project_id: Text) {
+    skip if running
+
+    (some(from), some(until)) = (@first, @last) else return
+    _ = await Server.booking.book(listing.number, project_id, from, until)
+    toasts.show("Booked. Collect it at the desk from {locale.date(from)}.", kind: :success)
+    router.push("/projects/{project_id}")
+  }
+
+  <section class="ruled">
+    <header><h2>"Copies"</h2></header>
+    <Timeline window={@window}>
+      <CopyTracks
+        volume_number={listing.number}
+        shelf={availability.shelf}
+        window={@window}
+        wanted={@wanted}
+        own={availability.own}
+      />
+    </Timeline>
+    if listing.is_sealed {
+      <Caution listing={listing} own_projects={own_projects}/>
+    } else if own_projects.is_empty() {
+      <p class="note">
+        <b>"Note"</b>"To borrow this, first " <a href="/projects">"begin a project"</a> "."
+      </p>
+    } else {
+      // allow(unchecked-edit): the dates are only suggestions, and nothing is replaced.
+      <form class="card" on.submit={book(form)}>
+        <div class="fields">
+          <label>
+            "For the project"
+            <select name="project_id">
+              for project in likeliest_first(own_projects, listing) {
+                <option value={project.id}>{project.name}</option>
+              }
+            </select>
+          </label>
+          <Field label="First day" type="date" value={edit @first} required/>
+          <Field label="Last day" type="date" value={edit @last} required/>
+          <button class="primary">"Book a copy"</button>
+        </div>
+        if @wanted is some(days) {
+          <Verdict
+            availability={availability}
+            days={days}
+            on.choose={(@first, @last) = (value.first, value.last)}
+          />
+        }
+      </form>
+    }
+  </section>
+}
+
+fn likeliest_first(own_projects: [Summary], listing: Listing) -> List<Summary> {
+  own_projects.sorted_by(project => not listing.parts.any(part => part.work_id == project.work_id))
+}
+
+view Verdict(availability: Availability, days: Days, on.choose: Days) {
+  <p class="row" role="status">
+    if availability.shelf.free_copy(days) is not none {
+      <span class="muted">
+        "A copy is free for those {days.count().with_noun("day", "days")}. A loan can last up to {max_loan_weeks} weeks."
+      </span>
+    } else {
+      <span class="danger">"Every copy is taken for some of those days."</span>
+      if next_free_days([availability.shelf], days, availability.today) is some(free) {
+        <button type="button" class="link" on.click={on.choose(free)}>
+          "Try {describe_days(free)}"
+        </button>
+      }
+    }
+  </p>
+}
+
+view Caution(listing: Listing, own_projects: List<Summary>) {
+  live sealing = own_projects.filter(project => {
+    project.lifted is none
+      and listing.parts.any(
+        it => it.is_sealed and it.work_id == project.work_id and it.language == project.language
+      )
+  })
+
+  <div class="card taped stack">
+    <h2>"Caution: sealed for you"</h2>
+    for project in @sealing {
+      <p>
+        "It has "
+        <cite>{project.work.title}</cite>
+        " in {project.language.label()}, so it’s held back until you lift the seal on "
+        <a href="/projects/{project.id}">{project.name}</a> "."
+      </p>
+    }
+  </div>
+}
