@@ -8,3 +8,6 @@ pub const max_days_ahead = 730
 
 // This counts what she has out and what she has booked.
 pub const max_open_loans = 40
+
+// How long before its first day a booking can be collected, if a copy is free.
+pub const max_days_early = 3

@@ -14,6 +14,10 @@ pub fn Shelf.is_free(self, copy_index: Int, days: Days) -> Bool {
     and not @promises.any(it => it.copy_index == copy_index and it.days.overlaps(days))
 }
 
+pub fn Shelf.can_hand_over(self, copy_index: Int, days: Days) -> Bool {
+  @copies.get(copy_index) == :on_shelf and @is_free(copy_index, days)
+}
+
 pub fn Shelf.free_copy(self, days: Days) -> Int? {
   // She's turned away only if no copy is free.
   claim if result is some(copy_index) {

@@ -79,8 +79,9 @@ fn set_up_users(name: Str) -> Customer {
     people: [user],
     staff: [copy admin, copy clerk],  // They may see every user's data.
     staff_only: [
-      "/_calls/cataloging/*", "/_calls/people/*", "/_calls/projects/everyones", "/_calls/samples/*",
-      "/_calls/works/add", "/_calls/works/update",
+      "/_calls/cataloging/*", "/_calls/desk/*", "/_calls/loans/current", "/_calls/people/*",
+      "/_calls/projects/everyones", "/_calls/samples/*", "/_calls/works/add",
+      "/_calls/works/update",
     ],
     refused: [(signed_out, "/_calls/account/my_name"), (clerk, only_for_admins)],
     leavers: [(leaver, admin.new_call(Server.people.set_disabled(leaver_id, true)))],

@@ -23,6 +23,20 @@ pub fn Loan.promise(self) -> Promise { Promise { copy_index: @copy_index, days: 
 // Only an open loan is a promise of its copy, so an early return frees the rest of its days.
 pub fn Loan.is_open(self) -> Bool { @stage is :booked | :out(_) }
 
+pub fn Loan.handed_at(self) -> Moment? {
+  match @stage {
+    :out(moment) | :returned(moment, _) | :lost(moment, _) => moment
+    :booked | :canceled => none
+  }
+}
+
+pub fn Loan.closed_at(self) -> Moment? {
+  match @stage {
+    :returned(_, moment) | :lost(_, moment) => moment
+    :booked | :canceled | :out(_) => none
+  }
+}
+
 pub fn Loan.is_overdue(self, today: Date) -> Bool { @stage is :out(_) and @days.last < today }
 
 // Its days went by, and she never collected it.

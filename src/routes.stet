@@ -6,6 +6,8 @@ import ./account_mail
 import ./booking
 import ./catalog
 import ./cataloging
+import ./desk
+import ./loans
 import ./people
 import ./projects
 import ./reset
@@ -26,6 +28,8 @@ pub fn add(edit router: backend.Router) {
   booking.add_routes(edit router)
   catalog.add_routes(edit router)
   cataloging.add_routes(edit router)
+  desk.add_routes(edit router)
+  loans.add_routes(edit router)
   people.add_routes(edit router)
   projects.add_routes(edit router)
   reset.add_routes(edit router)

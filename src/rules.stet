@@ -63,6 +63,19 @@ pub State is saved_state.Stored {
     )
     kept_promises = tx.keeps_rule("no copy is promised twice for the same day", no_clashes)
     proved require kept_promises
+
+    seals_hold =
+      loans.all_changes(before.loans, (_, old_row, new_row) => keeps_seals(after, old_row, new_row))
+    kept_seals = tx.keeps_rule("a sealed volume is never handed to her", seals_hold)
+    proved require kept_seals
+
+    history_stands =
+      loans.all_changes(before.loans, (_, old_row, new_row) => keeps_history(old_row, new_row, tx))
+    kept_history = tx.keeps_rule(
+      "only a librarian records a handover or a return, and it's never rewritten",
+      history_stands,
+    )
+    proved require kept_history
   }
 }
 
@@ -109,6 +122,31 @@ fn keeps_borrower(
     and stored.owner == earlier.owner
     and loan.project_id == was.project_id
     and loan.volume_number == was.volume_number
+}
+
+fn keeps_seals(db: State, before: Private<Loan>?, after: Private<Loan>?) -> Bool {
+  stored = after else return true
+  was_handed = before is some(earlier) and inside(earlier).handed_at() is not none
+  if was_handed or inside(stored).handed_at() is none { return true }
+  volume = db.volumes.get(inside(stored).volume_number) else return false
+  not db.is_sealed_for(private_rows.read_as(stored.owner), volume)
+}
+
+fn keeps_history(before: Private<Loan>?, after: Private<Loan>?, tx: saved_state.Tx) -> Bool {
+  earlier = before else return after is some(added) and inside(added).stage is :booked
+  stored = after else return inside(earlier).stage is :booked
+  (was, loan) = (inside(earlier), inside(stored))
+  is_librarian = tx.role >= Role.staff.rank()
+  match (was.stage, loan.stage) {
+    (:booked, :booked | :canceled) => true
+    (:booked, :out(handed_at)) => is_librarian and handed_at == tx.now
+    (:out(_), :out(_)) => loan.stage == was.stage and loan.copy_index == was.copy_index
+    (:out(_), :returned(_, closed_at) | :lost(_, closed_at)) => is_librarian
+      and closed_at == tx.now
+      and loan.handed_at() == was.handed_at()
+      and loan.copy_index == was.copy_index
+    else => loan == was
+  }
 }
 
 fn State.has_clash(self, id: Str, loan: Loan) -> Bool {

@@ -18,13 +18,20 @@ pub ProjectIndexes is store.Indexes<Text, Private<Project>> {
   fn add_keys(edit self, _id: Text, stored: Private<Project>) { @owner.add(stored.owner) }
 }
 
-pub data LoanIndexes { owner: store.Index<Text>, open_by_volume: store.Index<Int> }
+pub data LoanIndexes {
+  owner: store.Index<Text>,
+  open_by_volume: store.Index<Int>,
+  out: store.Index<(Int, Int)>,
+}
 
 pub LoanIndexes is store.Indexes<Text, Private<Loan>> {
   fn add_keys(edit self, _id: Text, stored: Private<Loan>) {
     @owner.add(stored.owner)
     loan = stored.read_for_index(@open_by_volume)
     if loan.is_open() { @open_by_volume.add(loan.volume_number) }
+
+    // The store refuses a change that would have one copy out on two loans.
+    if loan.stage is :out(_) { @out.add_unique((loan.volume_number, loan.copy_index)) }
   }
 }
 

@@ -69,8 +69,7 @@ fn sample_state() -> State {
 }
 
 // Returns whether the rules let someone make this edit. Lena is the librarian.
-fn is_allowed(user_id: Str, make_edit: fn(edit State)) -> Bool {
-  before = sample_state()
+fn is_allowed(user_id: Str, before: State = sample_state(), make_edit: fn(edit State)) -> Bool {
   role = if user_id == "lena" { Role.staff } else { Role.member }
   var after = copy before, tx = saved_state.fake_tx(user_id, now, role.rank())
   make_edit(edit after)
@@ -138,4 +137,45 @@ test "no copy is promised twice for the same day" {
   expect not is_allowed("bo", db => db.loans.put("new", loan_to("bo", 0, 20, 30)))
   expect not is_allowed("bo", db => db.loans.put("new", loan_to("bo", 0, 1, 10)))
   expect not is_allowed("bo", db => db.loans.put("bos", loan_to("bo", 0, 10, 20)))
+}
+
+test "a sealed volume is never handed to her" {
+  expect is_allowed("lena", db => db.loans.put("bos", loan_to("bo", 1, 10, 20, :out(now))))
+  handed = loan_to("ann", 0, 10, 20, :out(now))
+  expect not is_allowed("lena", db => db.loans.put("anns", handed))
+
+  // The seal is hers, so it holds when the project that she borrows for is another one.
+  var two_projects = sample_state()
+  two_projects.projects.put("anns", project_of("ann", language: :german))
+  expect is_allowed("lena", two_projects, db => db.loans.put("anns", handed))
+  two_projects.projects.put("second", project_of("ann"))
+  expect not is_allowed("lena", two_projects, db => db.loans.put("anns", handed))
+}
+
+fn may_move(user_id: Str, from: Stage, to: Stage?, copy_index: Int = 1) -> Bool {
+  var before = sample_state()
+  before.loans.put("bos", loan_to("bo", 1, 1, 2, from))
+  is_allowed(user_id, before, db => {
+    if to is some(stage) {
+      db.loans.put("bos", loan_to("bo", copy_index, 1, 2, stage))
+    } else {
+      db.loans.remove("bos")
+    }
+  })
+}
+
+test "only a librarian records a handover or a return, and it's never rewritten" {
+  (out, back) = (Stage.out(last_year), Stage.returned(last_year, now))
+  expect may_move("lena", :booked, :out(now)) and may_move("lena", out, back)
+  expect not may_move("bo", :booked, :out(now)) and not may_move("bo", out, back)
+  expect not may_move("lena", :booked, each(out, back))
+  expect not may_move(
+    "lena",
+    out,
+    each(Stage.booked, :canceled, :out(now), :returned(now, now), :returned(last_year, last_year)),
+  )
+  expect not may_move("lena", out, each(out, back), copy_index: 0)
+  expect not may_move("lena", back, each(out, :lost(last_year, now)))
+  expect not may_move("bo", each(out, back), none)
+  expect not is_allowed("bo", db => db.loans.put("new", loan_to("bo", 0, 1, 2, :out(now))))
 }

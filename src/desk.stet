@@ -1,0 +1,101 @@
+// The librarian's desk, where handovers and returns are recorded.
+import calls
+import time { Date }
+import server/backend { ServerZone, Staff, Tx, User }
+import server/private_rows { Private }
+import ../share/days { Days, days_from }
+import ../share/policy { max_days_early }
+import ../share/shelfmarks { shelfmark }
+import ./access { Opened }
+import ./account
+import ./cataloging
+import ./loan { Loan }
+import ./shelves { shelf_of }
+import ./state { State }
+
+// The librarian names the copy that's in her hand, so an old screen can't record a different one.
+pub data Handover { loan_id: Text, copy_index: Int }
+
+// If one of these is refused, none is recorded.
+export mutation hand_over(
+  staff: Staff,
+  edit db: State,
+  edit tx: Tx,
+  zone: ServerZone,
+  handovers: List<Handover>,
+) {
+  today = zone.to_local(tx.now).date
+  for Handover { loan_id, copy_index } in handovers {
+    opened = access.loan(db, User.of_staff(staff), loan_id)
+    days = check_handover(db, User.of_staff(staff), opened, copy_index, today)
+    db.loans.put(loan_id, Private(opened.owner, Loan {
+      ..opened.row,
+      copy_index,
+      days,
+      stage: :out(tx.now),
+    }))
+  }
+}
+
+export mutation take_back(staff: Staff, edit db: State, edit tx: Tx, loan_ids: List<Text>) {
+  for id in loan_ids {
+    Opened { owner, row: loan, .. } = access.loan(db, User.of_staff(staff), id)
+    :out(handed_at) = loan.stage else fail calls.invalid(
+      "{shelfmark(loan.volume_number, loan.copy_index)} is no longer out on that loan."
+    )
+    db.loans.put(id, Private(owner, Loan { ..loan, stage: :returned(handed_at, tx.now) }))
+  }
+}
+
+// Returns the days that the loan will run for.
+fn check_handover(
+  db: State,
+  librarian: User,
+  opened: Opened<Loan>,
+  copy_index: Int,
+  today: Date,
+) -> Days {
+  Opened { id, owner, row: loan } = opened
+  volume = cataloging.find(db, loan.volume_number)
+  if loan.stage is :canceled {
+    fail calls.invalid("The booking of “{volume.title}” was canceled.")
+  }
+
+  if loan.stage is not :booked {
+    fail calls.invalid("“{volume.title}” has already been handed over.")
+  }
+
+  if access.is_sealed(db, librarian, owner, volume) {
+    fail calls.invalid(
+      "“{volume.title}” is sealed for {account.name_of(db, owner)}, who has to lift the seal first."
+    )
+  }
+
+  days = days_if_collected(loan, today)
+    else fail calls.invalid("“{volume.title}” isn't booked for today.")
+  if not shelf_of(db, loan.volume_number, today, ignoring: [id]).can_hand_over(copy_index, days) {
+    fail calls.invalid(
+      "{shelfmark(loan.volume_number, copy_index)} is out, withdrawn or promised to someone else."
+    )
+  }
+
+  days
+}
+
+// A loan runs from the day that it's collected. That can be a little early, if a copy is free.
+fn days_if_collected(loan: Loan, today: Date) -> Days? {
+  if days_from(today, loan.days.first) > max_days_early { return none }
+  Days.between(today, loan.days.last)
+}
+
+// The copy to fetch for a booking today. That's the promised one, or else any other that's free.
+pub fn copy_to_fetch(db: State, id: Str, loan: Loan, today: Date) -> Int? {
+  days = try days_if_collected(loan, today)
+  shelf = shelf_of(db, loan.volume_number, today, ignoring: [id])
+  if shelf.can_hand_over(loan.copy_index, days) { return loan.copy_index }
+  for copy_index in 0..shelf.copies.size {
+    if shelf.can_hand_over(copy_index, days) { return copy_index }
+  }
+
+  none
+}

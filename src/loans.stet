@@ -1,0 +1,128 @@
+// Loans as the screens list them, for one project or for the whole desk.
+import fields
+import time { Date }
+import server/backend { Now, ServerZone, Staff, User }
+import ../share/days { Days }
+import ./access { Opened }
+import ./account
+import ./cataloging
+import ./desk
+import ./loan { Loan }
+import ./state { State }
+
+pub type Status =
+  | upcoming
+  | ready    // It can be handed over now.
+  | held     // It's booked, and waits for her to lift a seal.
+  | delayed  // Its copy is late or withdrawn, and no other can take its place yet.
+  | out
+  | recalled  // She has it, and it has since become sealed for her.
+  | overdue
+  | returned
+  | lost
+  | missed
+  | canceled
+
+// If a loan is ready, `copy_index` is the copy to fetch.
+pub data ListedLoan {
+  key id: Text,
+  translator: Text,
+  project_id: Text,
+  project_name: Text,
+  volume_number: Int,
+  copy_index: Int,
+  title: Text,
+  days: Days,
+  status: Status,
+  closed: Date?,
+}
+
+pub ListedLoan is fields.Fields
+
+pub data LoanList { today: Date, loans: List<ListedLoan> }
+
+export query of_project(
+  user: User,
+  db: State,
+  now: Now,
+  zone: ServerZone,
+  project_id: Text,
+) -> LoanList {
+  owner = access.project(db, user, project_id).owner
+  loan_list(
+    db,
+    user,
+    now,
+    zone,
+    access.loans_of(db, user, owner).filter(it => it.row.project_id == project_id),
+  )
+}
+
+// Everyone's loans that are out or still to be collected.
+export query current(staff: Staff, db: State, now: Now, zone: ServerZone) -> LoanList {
+  (user, today) = (User.of_staff(staff), zone.to_local(now).date)
+  open = db.loans.all_by(it => it.open_by_volume).keys().map(id => access.loan(db, user, id))
+  loan_list(db, user, now, zone, open.filter(it => it.row.is_current(today)))
+}
+
+fn loan_list(
+  db: State,
+  user: User,
+  now: Moment,
+  zone: ServerZone,
+  loans: [Opened<Loan>],
+) -> LoanList {
+  today = zone.to_local(now).date
+  LoanList { today, loans: loans.map(opened => listed(db, user, today, zone, opened)) }
+}
+
+fn listed(
+  db: State,
+  user: User,
+  today: Date,
+  zone: ServerZone,
+  opened: Opened<Loan>,
+) -> ListedLoan {
+  Opened { id, owner, row: loan } = opened
+  volume = cataloging.find(db, loan.volume_number)
+  to_fetch = if loan.stage is :booked { desk.copy_to_fetch(db, id, loan, today) } else { none }
+  facts = Facts {
+    is_sealed: access.is_sealed(db, user, owner, volume),
+    has_copy_to_fetch: to_fetch is not none,
+    is_copy_withdrawn: volume.copies.get(loan.copy_index) == :withdrawn,
+  }
+
+  ListedLoan {
+    id,
+    translator: account.name_of(db, owner),
+    project_id: loan.project_id,
+    project_name: access.project(db, user, loan.project_id).row.name,
+    volume_number: loan.volume_number,
+    copy_index: to_fetch else loan.copy_index,
+    title: volume.title,
+    days: loan.days,
+    status: status_of(loan, today, facts),
+    closed: loan.closed_at().map(moment => zone.to_local(moment).date),
+  }
+}
+
+data Facts { is_sealed: Bool, has_copy_to_fetch: Bool, is_copy_withdrawn: Bool }
+
+fn status_of(loan: Loan, today: Date, facts: Facts) -> Status {
+  // Nobody is told that a sealed volume is waiting for them.
+  claim if facts.is_sealed { result != :ready }
+
+  match loan.stage {
+    :booked if loan.is_missed(today) => :missed
+    :booked if facts.is_sealed => :held
+    :booked if facts.has_copy_to_fetch => :ready
+    :booked if facts.is_copy_withdrawn or loan.days.has(today) => :delayed
+    :booked => :upcoming
+    :out(_) if loan.is_overdue(today) => :overdue
+    :out(_) if facts.is_sealed => :recalled
+    :out(_) => :out
+    :returned(_, _) => :returned
+    :lost(_, _) => :lost
+    :canceled => :canceled
+  }
+}
