@@ -106,3 +106,5 @@ tr:has(.sealed) { --row-background: var(--warning-soft) }
 .legend { display: flex; flex-wrap: wrap; gap: .25rem 1.25rem; justify-content: end; margin: .25rem 0 0; color: var(--muted-foreground); font-size: .8rem }
 .legend .bar { display: inline-block; width: 1.2rem; height: .7rem; margin-inline-end: .4rem }
 @media (max-width: 40rem) { .timeline-row { grid-template-columns: 1fr; gap: .15rem } }
+
+.row-buttons { display: flex; gap: .4rem; justify-content: end }

@@ -35,6 +35,7 @@ pub data Listing {
   tool_for: Language?,
   parts: List<ListedPart>,
   copy_count: Int,
+  copies_in: Int,
   is_sealed: Bool,
 }
 
@@ -113,7 +114,8 @@ fn listing(db: State, seals: [Project], number: Int, volume: Volume) -> Listing 
   note: Text = if is_sealed { "" } else { volume.note }
   parts = volume.parts.map(part => listed_part(db, seals, part))
   copy_count = volume.copies.count(it => it is :in_service)
-  Listing { number, title, imprint, kind, note, tool_for, parts, copy_count, is_sealed }
+  copies_in = copy_count - db.holds_on(number).count(hold => hold.is_out)
+  Listing { number, title, imprint, kind, note, tool_for, parts, copy_count, copies_in, is_sealed }
 }
 
 fn listed_part(db: State, seals: [Project], part: Part) -> ListedPart {

@@ -3,10 +3,12 @@
 import calls { CallError }
 import router
 import site
+import ../../src/account
 import ./layout { Layout, Shell }
 import ./account_screen
 import ./catalog_screen
 import ./chapter_screen
+import ./desk_screen
 import ./people_screen
 import ./project_screen
 import ./projects_screen
@@ -18,7 +20,11 @@ import ./volume_screen
 const config = site.Config {}
 
 view Home() at "/" in Shell {
-  task go_on { router.replace("/projects") }
+  live is_librarian = await Server.account.is_librarian()
+
+  task go_on {
+    router.replace(if @is_librarian { "/desk" } else { "/projects" })
+  }
 }
 
 // This takes a screen's place if there's no such address, or if a query that the screen awaits is

@@ -34,6 +34,9 @@ pub view Shell(children: view()) in Layout {
     <header>
       <a class="brand" href="/"><Icon name={icons.book_lock}/>"Retranslator’s Library"</a>
       <nav>
+        if @is_librarian {
+          <a href="/desk" aria-current={current("desk")}><Icon name={icons.stamp}/>"Desk"</a>
+        }
         <a href="/projects" aria-current={current("projects")}>
           <Icon name={icons.pen_line}/>"Projects"
         </a>

@@ -10,7 +10,7 @@ pub view PartsList(listings: List<Listing>, label: Str, empty: Str, work_id: Tex
     data_table.column("number", "Part", width: 84, cell_class: "card-top"),
     data_table.column("title", "Volume", width: 340, cell_class: "wrap"),
     data_table.column("contains", "Contains", cell_class: "wrap", has_data: false),
-    data_table.column("copy_count", "Copies", width: 120),
+    data_table.column("copies_in", "Copies", width: 120),
   ]
   live table = data_table.table(listings, it => "{it.number}", @columns)
 
@@ -20,7 +20,13 @@ pub view PartsList(listings: List<Listing>, label: Str, empty: Str, work_id: Tex
         "number" => <span class="part-number">{part_number(listing.number)}</span>
         "title" => <VolumeName listing={listing}/>
         "contains" => <Contains listing={listing} work_id={work_id}/>
-        else => if listing.is_sealed { <Sealed/> } else { "{listing.copy_count}" }
+        else => if listing.is_sealed {
+          <Sealed/>
+        } else {
+          <span class="stock" class.muted={listing.copies_in == 0}>
+            "{listing.copies_in} of {listing.copy_count} in"
+          </span>
+        }
       }
     }
   </data_table.Table>

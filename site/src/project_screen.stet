@@ -3,14 +3,17 @@ import editing { Draft }
 import icons { Icon }
 import locale
 import widgets/dialog
+import ../../src/loans
 import ../../src/projects { Summary }
 import ./layout { Field, Shell }
 import ./parts_list { PartsList }
+import ./project_loans { ProjectLoans }
 import ./projects_screen { Subject }
 
 view ProjectScreen(id: Text) at "/projects/{id}" in Shell {
   live project = await Server.projects.one(id)
   live bench = await Server.projects.bench(id)
+  live loan_list = await Server.loans.of_project(id)
   var is_renaming = false
 
   <title>{@project.name}</title>
@@ -28,6 +31,7 @@ view ProjectScreen(id: Text) at "/projects/{id}" in Shell {
     <RenameDialog project={@project} on.close={@is_renaming = false}/>
   }
   <SealPanel project={@project} volume_count={@bench.translations.size}/>
+  <ProjectLoans list={@loan_list}/>
   <section class="ruled" id="tools">
     <header><h2>"Sources and tools"</h2></header>
     <PartsList

@@ -1,0 +1,146 @@
+// The librarian's desk: what to hand over, what's out, and what's booked for later.
+import locale
+import time { Date }
+import extra/data_table
+import widgets/tabs
+import widgets/toasts
+import ../../src/desk { Handover }
+import ../../src/loans { ListedLoan, Status }
+import ./layout { Shell }
+import ./loan_cells { CancelButton, LoanStatus, LoanVolume }
+import ./timeline { describe_days }
+
+table Tray | label: Str     | when_empty: Str {
+  ready    | "To hand over" | "Nothing is waiting to be collected."
+  out      | "Out"          | "Every copy is in."
+  booked   | "Booked"       | "Nothing else is booked."
+}
+
+table tray_for(status: Status) -> Tray {
+  :ready                        => :ready
+  :out or :recalled or :overdue => :out
+  else                          => :booked
+}
+
+view DeskScreen(edit tray: Tray = :ready) at "/desk" in Shell {
+  live list = await Server.loans.current()
+
+  fn in_tray(which: Tray) -> List<ListedLoan> {
+    @list.loans.filter(it => tray_for(it.status) == which)
+  }
+
+  fn count(status: Status) -> Int { @list.loans.count(it => it.status == status) }
+
+  <title>"Desk"</title>
+  <hgroup><p class="eyebrow">{locale.date(@list.today, :full)}</p><h1>"Desk"</h1></hgroup>
+  <dl class="stats">
+    <div>
+      <dt>"Due back today"</dt><dd>"{in_tray(:out).count(it => it.days.last == @list.today)}"</dd>
+    </div>
+    <div><dt>"Overdue"</dt><dd class.danger={count(:overdue) > 0}>"{count(:overdue)}"</dd></div>
+    <div>
+      <dt>"Out, but now sealed"</dt>
+      <dd class.danger={count(:recalled) > 0}>"{count(:recalled)}"</dd>
+    </div>
+    <div><dt>"Waiting for a copy"</dt><dd>"{count(:delayed)}"</dd></div>
+    <div><dt>"Held under seal"</dt><dd>"{count(:held)}"</dd></div>
+  </dl>
+  <tabs.Tabs
+    id="trays"
+    aria-label="Loans"
+    items={Tray.all}
+    selected={@tray}
+    on.select={@tray = value}
+  >
+    view label(which) { "{which.label} ({in_tray(which).size})" }
+  </tabs.Tabs>
+  <tabs.Panel id="trays">
+    <TrayTable key={@tray} tray={@tray} loans={in_tray(@tray)} today={@list.today}/>
+  </tabs.Panel>
+}
+
+view TrayTable(tray: Tray, loans: List<ListedLoan>, today: Date) {
+  live date_field = if tray is :out { "days.last" } else { "days.first" }
+  live columns = [
+    data_table.column("title", "Volume", cell_class: "wrap", also_shows: ["volume_number"]),
+    data_table.column("translator", "Translator", filter: true, cell_class: "wrap", also_shows: [
+      "project_name",
+    ]),
+    data_table.column(@date_field, "Days"),
+    data_table.column("status", "Status", searchable: false),
+    data_table.actions_column("Actions", width: 190),
+  ]
+  live table = data_table.table(
+    loans,
+    it => it.id,
+    @columns,
+    default_sort: @date_field,
+    selectable: tray != :booked,
+  )
+
+  <data_table.DataTable table={@table} label={tray.label} empty={tray.when_empty}>
+    view cell(loan, field) {
+      match field {
+        "title" => <LoanVolume loan={loan}/>
+        "translator" => <Borrower loan={loan}/>
+        "status" => <LoanStatus loan={loan} today={today}/>
+        "actions" => <RowButtons tray={tray} loan={loan}/>
+        else => "{describe_days(loan.days)}"
+      }
+    }
+    view buttons() {
+      if not @table.selected.is_empty() {
+        <button
+          class="primary"
+          on.click={
+            await record(tray, @table.selected_rows())
+            @table.clear_selection()
+          }
+        >
+          "{verb_for(tray)} {@table.selected.size} selected"
+        </button>
+      }
+    }
+  </data_table.DataTable>
+}
+
+view Borrower(loan: ListedLoan) {
+  <div class="two-lines">
+    <span>{loan.translator}</span>
+    <small><a href="/projects/{loan.project_id}">{loan.project_name}</a></small>
+  </div>
+}
+
+view RowButtons(tray: Tray, loan: ListedLoan) {
+  <div class="row-buttons">
+    if tray != :out { <CancelButton loan={loan}/> }
+    if tray != :booked {
+      <button
+        class="small"
+        aria-label="{verb_for(tray)} {loan.title}"
+        on.click={await record(tray, [loan])}
+      >
+        {verb_for(tray)}
+      </button>
+    }
+  </div>
+}
+
+fn verb_for(tray: Tray) -> Str {
+  if tray is :out { "Take back" } else { "Hand over" }
+}
+
+fn record(tray: Tray, loans: List<ListedLoan>) {
+  volumes = loans.size.with_noun("volume", "volumes")
+  if tray is :out {
+    await Server.desk.take_back(loans.map(it => it.id))
+    toasts.show("Took back {volumes}.", kind: :success)
+  } else {
+    await Server.desk.hand_over(loans.map(it => Handover {
+      loan_id: it.id,
+      copy_index: it.copy_index,
+    }))
+
+    toasts.show("Handed over {volumes}.", kind: :success)
+  }
+}

@@ -1,0 +1,62 @@
+// What a row says about a loan, at the desk and on a project's screen.
+import locale
+import time { Date }
+import widgets/dialog
+import ../../share/days { days_from }
+import ../../share/shelfmarks { shelfmark }
+import ../../src/booking
+import ../../src/loans { ListedLoan, Status }
+
+pub view LoanVolume(loan: ListedLoan) {
+  <div class="two-lines">
+    <a href="/volumes/{loan.volume_number}"><cite>{loan.title}</cite></a>
+    <small class="part-number">{shelfmark(loan.volume_number, loan.copy_index)}</small>
+  </div>
+}
+
+pub view LoanStatus(loan: ListedLoan, today: Date) {
+  <span class="badge loan-status {tone(loan.status)}">{describe(loan, today)}</span>
+}
+
+fn describe(loan: ListedLoan, today: Date) -> Text {
+  closed = locale.date(loan.closed else today)
+  match loan.status {
+    :upcoming => "Booked"
+    :ready => "Ready to collect"
+    :held => "Held under seal"
+    :delayed => "Waiting for a copy"
+    :out => "Out"
+    :recalled => "Now sealed: return unread"
+    :overdue => "{days_from(loan.days.last, today).with_noun("day", "days")} overdue"
+    :returned => "Returned {closed}"
+    :lost => "Lost {closed}"
+    :missed => "Not collected"
+    :canceled => "Canceled"
+  }
+}
+
+table tone(status: Status) -> Literal {
+  :ready                => "success"
+  :held or :delayed     => "warning"
+  :recalled or :overdue => "danger"
+  :out                  => "primary"
+  else                  => "plain-tone"
+}
+
+pub view CancelButton(loan: ListedLoan) {
+  action cancel() {
+    skip if running
+
+    is_sure = await dialog.confirm(
+      "Cancel the booking of “{loan.title}”?",
+      detail: "Anyone can then book its days.",
+      accept: "Cancel the booking",
+      decline: "Keep it",
+      is_destructive: true,
+    )
+
+    if is_sure { await Server.booking.cancel(loan.id) }
+  }
+
+  <button class="ghost small" aria-label="Cancel {loan.title}" on.click={cancel()}>"Cancel"</button>
+}

@@ -1,0 +1,81 @@
+// What the desk and a project's screen show of loans.
+import test_tabs { css, in_row }
+import server/scenarios { wait }
+import ./booking { translator }
+import ./desk { find_translation_in, hand, statuses }
+import ./main { play }
+import ./projects { begun }
+import ./samples { stocked }
+
+with scenarios, test_tabs
+
+test "the desk counts what needs attention, and sorts each loan into its tray" {
+  play(() => {
+    (librarian, ann, bo) = (stocked(), translator("ann"), translator("bo", "Inferno"))
+    for id in [ann.book(1, 1, 2), ann.book(2, 1, 20), ann.book(10, 1, 3), bo.book(19, 1, 4)] {
+      hand(librarian, id)
+    }
+
+    _ = (ann.book(5, 1, 1), ann.book(11, 4, 9), bo.book(21, 30, 39), bo.book(23, 4, 9))
+    _ = translator("cy", "Shinel").book(24, 20, 29)
+    _ = begun(bo.client, "Shinel")
+    find_translation_in(librarian, 2)
+    wait(72h)
+
+    tab = librarian.open_tab("/")
+    expect tab.address() == "/desk" and tab.is_visible("Thursday, March 4, 2027")
+    expect tab.texts(css(".stats dd")) == ["1", "2", "1", "0", "1"]
+    expect tab.texts(css("[role=tab]")) == ["To hand over (1)", "Out (4)", "Booked (3)"]
+    expect tab.texts(css("tbody .part-number")) == ["0011-A"]
+    tab.click("Out (4)")
+    expect tab.texts(css(".loan-status"))
+      == ["2 days overdue", "1 day overdue", "Out", "Now sealed: return unread"]
+    tab.click("Booked (3)")
+    expect tab.texts(css(".loan-status")) == ["Held under seal", "Booked", "Booked"]
+    expect tab.count(css("button", text: "Hand over")) == 0
+  })
+}
+
+test "a librarian hands over several at once and takes one back, and her screen follows" {
+  play(() => {
+    (librarian, ann) = (stocked(), translator("ann"))
+    _ = (ann.book(1, 1, 9), ann.book(2, 1, 20), ann.book(10, 2, 9))
+    (desk, hers) = (librarian.open_tab("/desk"), ann.client.open_tab("/projects/{ann.project_id}"))
+    desk.click(in_row("0001-A", css("input")))
+    desk.click(in_row("0002-A", css("input")))
+    desk.click("Hand over 2 selected")
+    desk.click("Out (2)")
+    desk.click("Take back Lire Madame Bovary")
+    wait(15s)
+    expect hers.texts(css("#loans .loan-status")) == ["Out", "Ready to collect"]
+    expect hers.texts(css("#tools .stock"))
+      == ["1 of 2 in", "1 of 1 in", "2 of 2 in", "1 of 1 in", "1 of 1 in"]
+    hers.click("1 earlier booking")
+    expect hers.is_visible("Returned Mar 1, 2027")
+  })
+}
+
+test "she cancels a booking while the desk is handing it over, and the desk is told" {
+  play(() => {
+    (librarian, ann) = (stocked(), translator("ann"))
+    _ = ann.book(2, 1, 9)
+    (desk, hers) = (librarian.open_tab("/desk"), ann.client.open_tab("/projects/{ann.project_id}"))
+    desk.set_network(:late_request(5s))
+    desk.click("Hand over Lire Madame Bovary")
+    hers.click("Cancel Lire Madame Bovary")
+    hers.click("Cancel the booking")
+    wait(6s)
+    expect desk.has_text(css("body"), "The booking of “Lire Madame Bovary” was canceled.")
+    expect statuses(ann.client, ann.project_id) == [:canceled]
+  })
+}
+
+test "a translator has no desk" {
+  play(() => {
+    (_, ann) = (stocked(), translator("ann"))
+    tab = ann.client.open_tab("/")
+    expect tab.address() == "/projects" and not tab.is_visible("Desk")
+    tab.visit("/desk")
+    expect not tab.has_text(css("body"), "To hand over")
+  })
+}
