@@ -84,10 +84,10 @@ section.ruled > header > h2 { flex: 1 1 auto }
 .job-card { display: grid; gap: .6rem; align-content: start; justify-items: start; color: inherit; text-decoration: none; overflow-wrap: anywhere }
 .job-card:hover { border-color: var(--foreground) }
 .job-card > * { margin: 0 }
-.seal-panel { display: flex; flex-wrap: wrap; gap: 1rem; align-items: center }
-.seal-panel > svg { width: 2.25rem; height: 2.25rem }
-.seal-panel > div { flex: 1 1 14rem }
-.seal-panel :is(h2, p) { margin: 0 }
+.panel { display: flex; flex-wrap: wrap; gap: 1rem; align-items: center }
+.panel > svg { width: 2.25rem; height: 2.25rem }
+.panel > div { flex: 1 1 14rem }
+.panel :is(h2, p) { margin: 0 }
 tr:has(.sealed) { --row-background: var(--warning-soft) }
 
 /* The chart of promises. A track is twenty weeks long. */
@@ -108,3 +108,8 @@ tr:has(.sealed) { --row-background: var(--warning-soft) }
 @media (max-width: 40rem) { .timeline-row { grid-template-columns: 1fr; gap: .15rem } }
 
 .row-buttons { display: flex; gap: .4rem; justify-content: end }
+
+/* The planner, and the steps on a project's screen */
+.planner { max-width: none }
+.candidate { display: flex; flex-wrap: wrap; gap: .25rem 1rem; align-items: center; margin-top: .5rem; padding-top: .75rem; border-top: 1px solid var(--border) }
+.candidate label { flex: 1 1 16rem }

@@ -1,3 +1,4 @@
+import calls { Seen }
 import server/access_test { Customer }
 import server/scenarios { anonymous }
 import server/two_worlds
@@ -7,6 +8,7 @@ import ./main { play }
 import ./people { invited }
 import ./projects { begun, work_id }
 import ./samples { stocked }
+import ./comparison
 
 // This fails if a user can see or change what's another's, or use what's only for staff. It finds
 // each export by itself. What's meant to be shared is listed here.
@@ -75,6 +77,7 @@ fn set_up_users(name: Str) -> Customer {
   project_id =
     user.send(Server.projects.begin("{name}'s Emma", work_id(user, "Madame Bovary"), :english))
   _ = user.send(Server.booking.book(1, project_id, march(1), march(9)))
+  user.send(Server.comparison.book(project_id, Seen.of(none), [4], march(1), 1))
   Customer {
     people: [user],
     staff: [copy admin, copy clerk],  // They may see every user's data.

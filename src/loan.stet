@@ -15,6 +15,7 @@ pub data Loan {
   volume_number: Int,
   copy_index: Int,
   days: Days,
+  is_in_set: Bool = false,  // whether it was booked in her comparison set
   stage: Stage = :booked,
 }
 

@@ -33,6 +33,7 @@ pub data ListedLoan {
   copy_index: Int,
   title: Text,
   days: Days,
+  is_in_set: Bool,
   status: Status,
   closed: Date?,
 }
@@ -101,6 +102,7 @@ fn listed(
     copy_index: to_fetch else loan.copy_index,
     title: volume.title,
     days: loan.days,
+    is_in_set: loan.is_in_set,
     status: status_of(loan, today, facts),
     closed: loan.closed_at().map(moment => zone.to_local(moment).date),
   }

@@ -6,6 +6,7 @@ import ./account_mail
 import ./booking
 import ./catalog
 import ./cataloging
+import ./comparison
 import ./desk
 import ./loans
 import ./people
@@ -28,6 +29,7 @@ pub fn add(edit router: backend.Router) {
   booking.add_routes(edit router)
   catalog.add_routes(edit router)
   cataloging.add_routes(edit router)
+  comparison.add_routes(edit router)
   desk.add_routes(edit router)
   loans.add_routes(edit router)
   people.add_routes(edit router)

@@ -8,6 +8,7 @@ import ./layout { Layout, Shell }
 import ./account_screen
 import ./catalog_screen
 import ./chapter_screen
+import ./comparison_screen
 import ./desk_screen
 import ./people_screen
 import ./project_screen

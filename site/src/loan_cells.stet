@@ -7,6 +7,9 @@ import ../../share/shelfmarks { shelfmark }
 import ../../src/booking
 import ../../src/loans { ListedLoan, Status }
 
+// It's booked, and can still be collected.
+pub fn is_waiting(loan: ListedLoan) -> Bool { loan.status is :upcoming | :ready | :held | :delayed }
+
 pub view LoanVolume(loan: ListedLoan) {
   <div class="two-lines">
     <a href="/volumes/{loan.volume_number}"><cite>{loan.title}</cite></a>

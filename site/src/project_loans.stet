@@ -2,7 +2,7 @@
 import time { Date }
 import extra/data_table
 import ../../src/loans { ListedLoan, LoanList }
-import ./loan_cells { CancelButton, LoanStatus, LoanVolume }
+import ./loan_cells { CancelButton, LoanStatus, LoanVolume, is_waiting }
 import ./timeline { describe_days }
 
 pub view ProjectLoans(list: LoanList) {
@@ -41,7 +41,7 @@ view LoanTable(loans: List<ListedLoan>, today: Date, label: Str) {
         "title" => <LoanVolume loan={loan}/>
         "days.first" => "{describe_days(loan.days)}"
         "status" => <LoanStatus loan={loan} today={today}/>
-        else => if loan.status is :upcoming | :ready | :held | :delayed {
+        else => if is_waiting(loan) {
           <CancelButton loan={loan}/>
         }
       }

@@ -3,12 +3,14 @@ import editing { Draft }
 import icons { Icon }
 import locale
 import widgets/dialog
-import ../../src/loans
+import ../../src/loans { ListedLoan }
 import ../../src/projects { Summary }
 import ./layout { Field, Shell }
+import ./loan_cells { is_waiting }
 import ./parts_list { PartsList }
 import ./project_loans { ProjectLoans }
 import ./projects_screen { Subject }
+import ./timeline { describe_days }
 
 view ProjectScreen(id: Text) at "/projects/{id}" in Shell {
   live project = await Server.projects.one(id)
@@ -31,6 +33,7 @@ view ProjectScreen(id: Text) at "/projects/{id}" in Shell {
     <RenameDialog project={@project} on.close={@is_renaming = false}/>
   }
   <SealPanel project={@project} volume_count={@bench.translations.size}/>
+  if not @bench.translations.is_empty() { <SetPanel project={@project} loans={@loan_list.loans}/> }
   <ProjectLoans list={@loan_list}/>
   <section class="ruled" id="tools">
     <header><h2>"Sources and tools"</h2></header>
@@ -66,7 +69,7 @@ view SealPanel(project: Summary, volume_count: Int) {
     if is_sure { await Server.projects.lift_seal(project.id) }
   }
 
-  <div class="card seal-panel" class.taped={project.lifted is none}>
+  <div class="card panel seal-panel" class.taped={project.lifted is none}>
     if project.lifted is some(lifted) {
       <Icon name={icons.lock_open}/>
       <div>
@@ -89,6 +92,32 @@ view SealPanel(project: Summary, volume_count: Int) {
         </p>
       </div>
       if project.is_mine { <button on.click={lift()}>"Lift the seal"</button> }
+    }
+  </div>
+}
+
+view SetPanel(project: Summary, loans: List<ListedLoan>) {
+  live waiting = loans.filter(it => it.is_in_set and is_waiting(it))
+  live out = loans.count(it => it.is_in_set and it.status is :out | :recalled | :overdue)
+
+  <div class="card panel">
+    <Icon name={icons.calendar_range}/>
+    <div>
+      <h2>"Comparison weeks"</h2>
+      <p>
+        if @waiting.first() is some(first) {
+          "{@waiting.size.with_noun("volume is", "volumes are")} booked for {describe_days(first.days)}."
+        } else if @out > 0 {
+          "{@out.with_noun("volume is", "volumes are")} out for comparison."
+        } else {
+          "No set of earlier translations is booked."
+        }
+      </p>
+    </div>
+    if project.is_mine {
+      <a class="button" href="/projects/{project.id}/comparison">
+        if @waiting.is_empty() { "Book the set" } else { "Change the set" }
+      </a>
     }
   </div>
 }

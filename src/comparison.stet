@@ -1,0 +1,143 @@
+// Booking a project's earlier translations as one set, for her comparison weeks. A mutation is one
+// transaction, so a refusal here leaves everything as it was.
+import calls { Seen }
+import time { Date }
+import server/backend { Now, ServerZone, Tx, User }
+import server/private_rows { Private }
+import ../share/days { Days }
+import ../share/policy { max_loan_weeks }
+import ../share/shelf { Shelf }
+import ./access { Opened }
+import ./booking
+import ./catalog { Listing }
+import ./cataloging
+import ./loan { Loan }
+import ./seal { Project }
+import ./shelves { shelf_of }
+import ./state { State }
+
+pub type Weeks = Int where 1 <= it <= max_loan_weeks, "Choose from 1 to 12 weeks."
+
+// The part of her set that she hasn't collected yet.
+pub data BookedSet { days: Days, loan_ids: List<Text>, volume_numbers: List<Int> }
+
+// `shelf` leaves out her own set, since a new one would replace that.
+pub data Candidate { listing: Listing, shelf: Shelf, has_other_seal: Bool }
+
+pub data Plan { today: Date, booked: BookedSet?, candidates: List<Candidate> }
+
+export query plan(user: User, db: State, now: Now, zone: ServerZone, project_id: Text) -> Plan {
+  today = zone.to_local(now).date
+  project = access.own_project(db, user, project_id)
+  booked = booked_set(db, user, project_id, today)
+  others = access.own_projects(db, user).filter(it => it.id != project_id).map(it => it.row)
+
+  listings = catalog.listings(
+    db,
+    access.projects_of(db, user, user.id),
+    (_, volume) => project.is_translated_in(volume),
+  )
+  candidates = listings.map(listing => Candidate {
+    shelf: shelf_of(db, listing.number, today, ignoring: booked?.loan_ids else []),
+    has_other_seal: others.any(other => other.seals(cataloging.find(db, listing.number))),
+    listing,
+  })
+
+  Plan { today, booked, candidates }
+}
+
+// This takes the place of the set that she has booked, which `seen` has as her screen showed it.
+export mutation book(
+  user: User,
+  edit db: State,
+  edit tx: Tx,
+  zone: ServerZone,
+  project_id: Text,
+  seen: Seen<BookedSet?>,
+  volume_numbers: List<Int>,
+  first: Date,
+  weeks: Weeks,
+) {
+  today = zone.to_local(tx.now).date
+  check_volumes(db, access.own_project(db, user, project_id), volume_numbers)
+  days = Days.starting(first, 7 * weeks) else fail calls.invalid("That's too far ahead.")
+  booking.check_days(days, today)
+
+  release(edit db, user, project_id, seen, today)
+  booking.check_borrower(db, user, today, volume_numbers, days)
+  for (volume_number, copy_index) in copies_for(db, volume_numbers, days, today) {
+    db.loans.insert(
+      tx.new_id(),
+      Private(user.id, Loan { project_id, volume_number, copy_index, days, is_in_set: true }),
+    )
+  }
+}
+
+export mutation cancel(
+  user: User,
+  edit db: State,
+  now: Now,
+  zone: ServerZone,
+  project_id: Text,
+  seen: Seen<BookedSet?>,
+) {
+  _ = access.own_project(db, user, project_id)
+  release(edit db, user, project_id, seen, zone.to_local(now).date)
+}
+
+fn release(edit db: State, user: User, project_id: Str, seen: Seen<BookedSet?>, today: Date) {
+  booked = booked_set(db, user, project_id, today)
+  seen.check_unchanged(
+    booked,
+    message: "Your set has changed since you saw it. Look again, and then decide.",
+  )
+  for id in booked?.loan_ids else [] { db.loans.remove(id) }
+}
+
+fn booked_set(db: State, user: User, project_id: Str, today: Date) -> BookedSet? {
+  waiting = access.loans_of(db, user, user.id).filter(it => {
+    it.row.project_id == project_id
+      and it.row.is_in_set
+      and it.row.stage is :booked
+      and not it.row.is_missed(today)
+  })
+
+  BookedSet {
+    days: (try waiting.first()).row.days,
+    loan_ids: waiting.map(it => it.id),
+    volume_numbers: waiting.map(it => it.row.volume_number),
+  }
+}
+
+fn check_volumes(db: State, project: Project, volume_numbers: [Int]) {
+  if volume_numbers.is_empty() { fail calls.invalid("Choose at least one volume.") }
+  if Set.of(volume_numbers).size < volume_numbers.size {
+    fail calls.invalid("Choose each volume once.")
+  }
+
+  for number in volume_numbers {
+    volume = cataloging.find(db, number)
+    if not project.is_translated_in(volume) {
+      fail calls.invalid("“{volume.title}” has no translation of your work into your language.")
+    }
+  }
+}
+
+// Finds a free copy of every volume, or else refuses and names each one that has none.
+fn copies_for(db: State, volume_numbers: [Int], days: Days, today: Date) -> List<(Int, Int)> {
+  var copies = List<(Int, Int)>(), taken = List<Text>()
+  for number in volume_numbers {
+    match shelf_of(db, number, today).free_copy(days) {
+      some(copy_index) => copies.push((number, copy_index))
+      none => taken.push("“{cataloging.find(db, number).title}”")
+    }
+  }
+
+  if not taken.is_empty() {
+    fail calls.invalid(
+      "Nothing was changed, because no copy of {taken.join(" or ")} is free for those weeks."
+    )
+  }
+
+  copies
+}

@@ -1,0 +1,171 @@
+import tasks
+import test_tabs { css }
+import server/scenarios { wait }
+import ./booking { Translator, march, promised, translator }
+import ./desk { hand, statuses }
+import ./main { play }
+import ./projects { begun }
+import ./samples { stocked }
+
+with scenarios
+
+// Volumes 3, 4 and 6 have Madame Bovary in English, and only volume 4 has two copies.
+const all_three: List<Int> = [3, 4, 6]
+
+pub fn booked_set_of(who: Translator) -> BookedSet? {
+  who.client.send(Server.comparison.plan(who.project_id)).booked
+}
+
+pub fn book_set(who: Translator, first: Int, weeks: Weeks = 2, volumes: List<Int> = all_three) {
+  seen = Seen.of(booked_set_of(who))
+  who.client.send(Server.comparison.book(who.project_id, seen, volumes, march(first), weeks))
+}
+
+fn all_promises(who: Translator) -> List<List<(Int, Int, Int)>> {
+  all_three.map(number => promised(who.client, number))
+}
+
+test "a set is booked under seal, and handed over only once she has lifted it" {
+  play(() => {
+    (librarian, ann) = (stocked(), translator("ann"))
+    book_set(ann, 1)
+    expect all_promises(ann) == [[(0, 1, 14)], [(0, 1, 14)], [(0, 1, 14)]]
+    expect statuses(ann.client, ann.project_id) == [:held, :held, :held]
+    ids = booked_set_of(ann)?.loan_ids else []
+    for id in ids {
+      expect hand(librarian, id) fails e and e.message.contains("is sealed for ann")
+    }
+
+    ann.client.send(Server.projects.lift_seal(ann.project_id))
+    for id in ids { hand(librarian, id) }
+    expect statuses(ann.client, ann.project_id) == [:out, :out, :out]
+  })
+}
+
+test "if one volume is taken, nothing is booked, and the set that she had stands" {
+  play(() => {
+    (_, ann, bo) = (stocked(), translator("ann"), translator("bo", "Inferno"))
+    _ = bo.book(6, 30, 35)
+    expect book_set(ann, 17) fails e
+      and e.message.contains("no copy of “A Century of French Writing” is free")
+    expect all_promises(ann) == [[], [], [(0, 30, 35)]]
+
+    book_set(ann, 10)
+    (before, promises_before) = (booked_set_of(ann), all_promises(ann))
+    expect book_set(ann, 17) fails e and e.message.starts_with("Nothing was changed")
+    expect booked_set_of(ann) == before and all_promises(ann) == promises_before
+
+    book_set(ann, 16)  // Her own set isn't in the way.
+    expect all_promises(ann) == [[(0, 16, 29)], [(0, 16, 29)], [(0, 30, 35), (0, 16, 29)]]
+  })
+}
+
+test "changing a set leaves what she has collected, her other bookings and her other sets" {
+  play(() => {
+    (librarian, ann) = (stocked(), translator("ann"))
+    dante = Translator { ..ann, project_id: begun(ann.client, "Inferno") }
+    book_set(dante, 1, volumes: [20])
+    _ = ann.book(1, 1, 5)
+    book_set(ann, 1)
+    ann.client.send(Server.projects.lift_seal(ann.project_id))
+    hand(librarian, booked_set_of(ann)?.loan_ids.first() else "")
+    book_set(ann, 20, volumes: [4])
+    expect all_promises(ann) == [[(0, 1, 14)], [(0, 20, 33)], []]
+    expect promised(librarian, 1) == [(0, 1, 5)] and promised(librarian, 20) == [(0, 1, 14)]
+  })
+}
+
+test "a set has only her work's translations, each once, and is hers alone to book" {
+  play(() => {
+    (librarian, ann, bo) = (stocked(), translator("ann"), translator("bo"))
+    expect book_set(ann, 1, volumes: []) fails e and e.message.contains("at least one")
+    expect book_set(ann, 1, volumes: [4, 4]) fails e and e.message.contains("once")
+    expect book_set(ann, 1, volumes: [3, each(1, 5)]) fails e
+      and e.message.contains("no translation")
+    expect book_set(ann, 0) fails e and e.message.contains("already passed")
+
+    call = Server.comparison.book(ann.project_id, Seen.of(none), all_three, march(1), 2)
+    expect bo.client.send(call) fails e and e.kind is :not_found
+    expect librarian.send(call) fails e and e.kind is :forbidden
+    ann.client.send(call)
+    expect ann.client.send(call) fails e and e.code == "changed_elsewhere"
+    expect bo.client.send(
+      Server.comparison.cancel(ann.project_id, Seen.of(booked_set_of(ann)))
+    ) fails e and e.kind is :not_found
+  })
+}
+
+test "of three who race for the same weeks, one gets the whole set and the others get nothing" {
+  play(() => {
+    simulate(only: [], () => {
+      _ = stocked()
+      everyone = ["ann", "bo", "cy"].map(name => translator(name))
+      _ = tasks.map_index(everyone.size, i => {
+        volumes = if i == 0 { all_three } else { all_three.reversed() }
+        everyone[i].client.post_call(
+          Server.comparison.book(everyone[i].project_id, Seen.of(none), volumes, march(8 + i), 2)
+        )
+      })
+
+      expect everyone.map(it => booked_set_of(it)?.loan_ids.size else 0).sorted() == [0, 0, 3]
+    })
+  })
+}
+
+test "a crash while a set is being moved leaves all of the old one or all of the new" {
+  play(() => {
+    (_, ann) = (stocked(), translator("ann"))
+    book_set(ann, 1)
+    call =
+      Server.comparison.book(ann.project_id, Seen.of(booked_set_of(ann)), all_three, march(8), 2)
+    _ = simulate(() => ann.client.post_call(call))
+    promises = all_promises(ann)
+    expect promises.all(it => it == [(0, 1, 14)]) or promises.all(it => it == [(0, 8, 21)])
+  })
+}
+
+// ## Through the page
+
+test "the planner shows what's taken, finds weeks when all are free, and books them"
+    with test_tabs {
+  play(() => {
+    (_, ann, bo) = (stocked(), translator("ann"), translator("bo", "Inferno"))
+    _ = (
+      bo.book(3, 1, 10),
+      bo.book(4, 1, 60),
+      bo.book(6, 25, 31),
+      begun(ann.client, "Les Fleurs du mal"),
+    )
+    tab = ann.client.open_tab("/projects/{ann.project_id}")
+    tab.click("Book the set")
+    expect tab.texts(css(".verdict")) == ["Taken", "Free", "Free"]
+    expect tab.texts(css(".candidate:has(.badge) cite")) == ["A Century of French Writing"]
+    expect tab.is_visible("1 of 3 can’t be had for Mar 1 – Mar 21, 2027.")
+    tab.click("Try Apr 1 – Apr 21, 2027")
+    tab.click("Book the set")
+    expect tab.is_visible("3 volumes are booked for Apr 1 – Apr 21, 2027.")
+
+    tab.click("Change the set")
+    tab.click("Madame Bovary: Provincial Manners")
+    tab.type("Weeks", "1")
+    tab.click("Change the set")
+    expect tab.is_visible("2 volumes are booked for Apr 1 – Apr 7, 2027.")
+
+    tab.click("Change the set")
+    tab.click("Cancel the set")
+    tab.click("Cancel it")
+    expect booked_set_of(ann) is none
+  })
+}
+
+test "she's told if someone takes a volume while her set is on its way" with test_tabs {
+  play(() => {
+    (_, ann, bo) = (stocked(), translator("ann"), translator("bo", "Inferno"))
+    tab = ann.client.open_tab("/projects/{ann.project_id}/comparison")
+    tab.set_network(:late_request(5s))
+    tab.click("Book the set")
+    _ = bo.book(6, 21, 22)
+    wait(20s)
+    expect tab.has_text(css("form"), "Nothing was changed") and booked_set_of(ann) is none
+  })
+}
