@@ -44,13 +44,14 @@ fieldset[name=code] { display: contents }
 
 /* The manual's type */
 cite { font-family: var(--font-book); font-size: 1.1em; font-style: italic }
+cite + small { margin-inline-start: .3rem }
 .part-number { font: .85rem var(--font-part); white-space: nowrap }
 .tab-number { display: inline-block; min-width: 1.6em; margin-inline-end: .5em; padding: 0 .35em; background: var(--foreground); color: var(--background); text-align: center; print-color-adjust: exact }
 .two-lines { display: grid; gap: .1rem; padding-block: .3rem; justify-items: start; text-align: start }
 .two-lines small { color: var(--muted-foreground) }
 .two-lines a { color: inherit; text-decoration: none }
 .two-lines a:hover { color: var(--primary-text); text-decoration: underline }
-section.ruled { display: grid; grid-template-columns: minmax(0, 1fr); gap: .75rem; padding-top: 0; border-top: 0; scroll-margin-top: 5rem }
+section.ruled { display: grid; grid-template-columns: minmax(0, 1fr); align-content: start; gap: .75rem; padding-top: 0; border-top: 0; scroll-margin-top: 5rem }
 section.ruled > * { margin: 0 }
 section.ruled > header { display: flex; flex-wrap: wrap; gap: .25rem 1rem; align-items: center; padding-bottom: .4rem; border-bottom: 2px solid var(--foreground) }
 section.ruled > header > * { margin: 0 }
@@ -73,6 +74,7 @@ section.ruled > header > h2 { flex: 1 1 auto }
 /* Forms, and notes in the margin */
 .fields { display: grid; grid-template-columns: repeat(auto-fit, minmax(min(100%, 11rem), 1fr)); gap: 1rem; align-items: start }
 @media (min-width: 60rem) { .fields.part { grid-template-columns: 3fr 1.5fr 1.5fr 2fr 2fr auto } }
+label [role=combobox], label > :has([role=combobox]) { width: 100% }
 .fields > button { align-self: end; justify-self: start }
 .note { padding: .6rem .9rem; border-inline-start: 3px solid var(--foreground); background: var(--secondary); white-space: pre-line; overflow-wrap: anywhere }
 .note b { margin-inline-end: .6rem; font: 700 .8rem var(--font-part); text-transform: uppercase }
@@ -84,6 +86,7 @@ section.ruled > header > h2 { flex: 1 1 auto }
 .job-card { display: grid; gap: .6rem; align-content: start; justify-items: start; color: inherit; text-decoration: none; overflow-wrap: anywhere }
 .job-card:hover { border-color: var(--foreground) }
 .job-card > * { margin: 0 }
+.panels { display: grid; grid-template-columns: repeat(auto-fit, minmax(min(100%, 28rem), 1fr)); gap: 1rem }
 .panel { display: flex; flex-wrap: wrap; gap: 1rem; align-items: center }
 .panel > svg { width: 2.25rem; height: 2.25rem }
 .panel > div { flex: 1 1 14rem }
@@ -103,7 +106,7 @@ tr:has(.sealed) { --row-background: var(--warning-soft) }
 .bar.taken { background: var(--muted-foreground); outline: 1px solid var(--card) }
 .bar.own { background: var(--success-mark); outline: 1px solid var(--card) }
 .bar.wanted { border: 2px solid var(--chart-1); background: color-mix(in srgb, var(--chart-1) 12%, transparent) }
-.legend { display: flex; flex-wrap: wrap; gap: .25rem 1.25rem; justify-content: end; margin: .25rem 0 0; color: var(--muted-foreground); font-size: .8rem }
+.legend { display: flex; flex-wrap: wrap; gap: .25rem 1.25rem; justify-content: end; max-width: none; margin: .25rem 0 0; color: var(--muted-foreground); font-size: .8rem }
 .legend .bar { display: inline-block; width: 1.2rem; height: .7rem; margin-inline-end: .4rem }
 @media (max-width: 40rem) { .timeline-row { grid-template-columns: 1fr; gap: .15rem } }
 

@@ -3,6 +3,7 @@ import fields
 import time { Date }
 import server/backend { Now, ServerZone, Staff, User }
 import ../share/days { Days }
+import ../share/shelfmarks
 import ./access { Opened }
 import ./account
 import ./cataloging
@@ -31,6 +32,7 @@ pub data ListedLoan {
   project_name: Text,
   volume_number: Int,
   copy_index: Int,
+  shelfmark: Text,
   title: Text,
   days: Days,
   is_in_set: Bool,
@@ -87,6 +89,7 @@ fn listed(
   Opened { id, owner, row: loan } = opened
   volume = cataloging.find(db, loan.volume_number)
   to_fetch = if loan.stage is :booked { desk.copy_to_fetch(db, id, loan, today) } else { none }
+  copy_index = to_fetch else loan.copy_index
   facts = Facts {
     is_sealed: access.is_sealed(db, user, owner, volume),
     has_copy_to_fetch: to_fetch is not none,
@@ -99,7 +102,8 @@ fn listed(
     project_id: loan.project_id,
     project_name: access.project(db, user, loan.project_id).row.name,
     volume_number: loan.volume_number,
-    copy_index: to_fetch else loan.copy_index,
+    copy_index,
+    shelfmark: shelfmarks.shelfmark(loan.volume_number, copy_index),
     title: volume.title,
     days: loan.days,
     is_in_set: loan.is_in_set,

@@ -30,6 +30,8 @@ test "the desk counts what needs attention, and sorts each loan into its tray" {
     tab.click("Out (4)")
     expect tab.texts(css(".loan-status"))
       == ["2 days overdue", "1 day overdue", "Out", "Now sealed: return unread"]
+    tab.type(css("input[type=search]"), "0010-a")
+    expect tab.texts(css("tbody .part-number")) == ["0010-A"]
     tab.click("Booked (3)")
     expect tab.texts(css(".loan-status")) == ["Held under seal", "Booked", "Booked"]
     expect tab.count(css("button", text: "Hand over")) == 0

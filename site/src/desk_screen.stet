@@ -62,7 +62,7 @@ view DeskScreen(edit tray: Tray = :ready) at "/desk" in Shell {
 view TrayTable(tray: Tray, loans: List<ListedLoan>, today: Date) {
   live date_field = if tray is :out { "days.last" } else { "days.first" }
   live columns = [
-    data_table.column("title", "Volume", cell_class: "wrap", also_shows: ["volume_number"]),
+    data_table.column("title", "Volume", cell_class: "wrap", also_shows: ["shelfmark"]),
     data_table.column("translator", "Translator", filter: true, cell_class: "wrap", also_shows: [
       "project_name",
     ]),

@@ -4,7 +4,7 @@ import ../../share/shelfmarks { part_number }
 import ../../src/catalog { Listing }
 
 // How far apart the pieces are drawn.
-const pitch = 74
+const pitch = 94
 
 pub view ExplodedView(listing: Listing) {
   // A dictionary may list no parts, but it still has pages.

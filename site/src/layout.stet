@@ -35,16 +35,18 @@ pub view Shell(children: view()) in Layout {
       <a class="brand" href="/"><Icon name={icons.book_lock}/>"Retranslator’s Library"</a>
       <nav>
         if @is_librarian {
-          <a href="/desk" aria-current={current("desk")}><Icon name={icons.stamp}/>"Desk"</a>
+          <a href="/desk" aria-current={current(["desk"])}><Icon name={icons.stamp}/>"Desk"</a>
         }
-        <a href="/projects" aria-current={current("projects")}>
+        <a href="/projects" aria-current={current(["projects"])}>
           <Icon name={icons.pen_line}/>"Projects"
         </a>
-        <a href="/catalog" aria-current={current("catalog")}>
+        <a href="/catalog" aria-current={current(["catalog", "cataloging", "volumes"])}>
           <Icon name={icons.library_big}/>"Catalog"
         </a>
         if @is_librarian {
-          <a href="/people" aria-current={current("people")}><Icon name={icons.users}/>"People"</a>
+          <a href="/people" aria-current={current(["people"])}>
+            <Icon name={icons.users}/>"People"
+          </a>
         }
       </nav>
       <div class="row">
@@ -59,8 +61,8 @@ pub view Shell(children: view()) in Layout {
   </div>
 }
 
-fn current(section: Str) -> Literal? {
-  if router.segments().first() == section { "page" } else { none }
+fn current(sections: [Str]) -> Literal? {
+  if sections.has(router.segments().first() else "") { "page" } else { none }
 }
 
 // An input and its label. If what's typed is refused, Stet puts the reason after the label, inside

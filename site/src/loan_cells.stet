@@ -3,7 +3,6 @@ import locale
 import time { Date }
 import widgets/dialog
 import ../../share/days { days_from }
-import ../../share/shelfmarks { shelfmark }
 import ../../src/booking
 import ../../src/loans { ListedLoan, Status }
 
@@ -13,7 +12,7 @@ pub fn is_waiting(loan: ListedLoan) -> Bool { loan.status is :upcoming | :ready 
 pub view LoanVolume(loan: ListedLoan) {
   <div class="two-lines">
     <a href="/volumes/{loan.volume_number}"><cite>{loan.title}</cite></a>
-    <small class="part-number">{shelfmark(loan.volume_number, loan.copy_index)}</small>
+    <small class="part-number">{loan.shelfmark}</small>
   </div>
 }
 
@@ -42,8 +41,8 @@ table tone(status: Status) -> Literal {
   :ready                => "success"
   :held or :delayed     => "warning"
   :recalled or :overdue => "danger"
-  :out                  => "primary"
-  else                  => "plain-tone"
+  :out                  => "hue-1"
+  else                  => ""
 }
 
 pub view CancelButton(loan: ListedLoan) {

@@ -32,8 +32,12 @@ view ProjectScreen(id: Text) at "/projects/{id}" in Shell {
   if @is_renaming {
     <RenameDialog project={@project} on.close={@is_renaming = false}/>
   }
-  <SealPanel project={@project} volume_count={@bench.translations.size}/>
-  if not @bench.translations.is_empty() { <SetPanel project={@project} loans={@loan_list.loans}/> }
+  <div class="panels">
+    <SealPanel project={@project} volume_count={@bench.translations.size}/>
+    if not @bench.translations.is_empty() {
+      <SetPanel project={@project} loans={@loan_list.loans}/>
+    }
+  </div>
   <ProjectLoans list={@loan_list}/>
   <section class="ruled" id="tools">
     <header><h2>"Sources and tools"</h2></header>
