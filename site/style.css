@@ -116,3 +116,17 @@ tr:has(.sealed) { --row-background: var(--warning-soft) }
 .planner { max-width: none }
 .candidate { display: flex; flex-wrap: wrap; gap: .25rem 1rem; align-items: center; margin-top: .5rem; padding-top: .75rem; border-top: 1px solid var(--border) }
 .candidate label { flex: 1 1 16rem }
+
+/* The printed account */
+.sheet { display: grid; grid-template-columns: minmax(0, 1fr); gap: 1.5rem; width: 100%; max-width: 52rem; margin-inline: auto; padding: clamp(1rem, 5vw, 3rem); border: 1px solid var(--input); background: var(--card) }
+.sheet > * { max-width: none; margin: 0 }
+.title-block { display: grid; grid-template-columns: repeat(auto-fit, minmax(9rem, 1fr)); gap: 0; border: solid var(--foreground); border-width: 1px 0 0 1px }
+.title-block > div { display: block; padding: .5rem .75rem; border: solid var(--foreground); border-width: 0 1px 1px 0; overflow-wrap: anywhere }
+.title-block dt { font: .7rem var(--font-part); text-transform: uppercase }
+.title-block dd { margin: 0; font-weight: 600 }
+.seal-line { display: flex; gap: .6rem; align-items: center; justify-content: center; padding: .6rem; border-block: 3px double; font: 700 .85rem var(--font-part); text-transform: uppercase }
+@media print {
+  .screen-only, .shell > header { display: none }
+  .sheet { display: block; max-width: none; padding: 0; border: 0 }
+  .sheet > * + * { margin-top: 1.5rem }
+}

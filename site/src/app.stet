@@ -15,6 +15,7 @@ import ./project_screen
 import ./projects_screen
 import ./reset_screens
 import ./sign_in { Welcome }
+import ./statement_screen
 import ./volume_form
 import ./volume_screen
 

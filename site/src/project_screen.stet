@@ -28,6 +28,9 @@ view ProjectScreen(id: Text) at "/projects/{id}" in Shell {
     if @project.is_mine {
       <button class="ghost" on.click={@is_renaming = true}>"Rename"</button>
     }
+    <a class="button" href="/projects/{id}/account">
+      <Icon name={icons.printer}/>"Account of borrowing"
+    </a>
   </header>
   if @is_renaming {
     <RenameDialog project={@project} on.close={@is_renaming = false}/>

@@ -1,0 +1,96 @@
+// Her dated account of what she borrowed before and after drafting.
+import fields
+import time { Date }
+import server/backend { Now, ServerZone, User }
+import ../share/shelfmarks { shelfmark }
+import ./access { Opened }
+import ./cataloging
+import ./holdings { Kind }
+import ./loan { Loan }
+import ./projects { Summary }
+import ./seal { Project }
+import ./state { State }
+
+// One volume that was handed to her. `translated_by` has an item for each translation in it of her
+// work into her language, which is blank if the catalog doesn't name its translator.
+pub data Line {
+  key id: Text,
+  shelfmark: Text,
+  title: Text,
+  imprint: Text,
+  kind: Kind,
+  translated_by: List<Text>,
+  is_for_other_project: Bool,
+  handed: Date,
+  closed: Date?,
+  is_lost: Bool,
+}
+
+pub Line is fields.Fields
+
+pub data Statement {
+  project: Summary,
+  issued: Date,
+  before: List<Line> = [],
+  after: List<Line> = [],
+}
+
+// Besides this project's loans, it lists any earlier translation that she had for another project.
+// Otherwise it could say that she had seen none when she had.
+export query of_project(
+  user: User,
+  db: State,
+  now: Now,
+  zone: ServerZone,
+  project_id: Text,
+) -> Statement {
+  opened = access.project(db, user, project_id)
+  var statement = Statement {
+    project: projects.summary(db, user, zone, opened),
+    issued: zone.to_local(now).date,
+  }
+
+  for loan in access.loans_of(db, user, opened.owner)
+      .sorted_by(it => it.row.handed_at()?.ms() else 0) {
+    handed_at = loan.row.handed_at() else continue
+    line = line_for(db, zone, opened, loan, handed_at)
+    if line.is_for_other_project and line.translated_by.is_empty() { continue }
+    if is_before_lifting(opened.row, handed_at) {
+      statement.before.push(line)
+    } else {
+      statement.after.push(line)
+    }
+  }
+
+  statement
+}
+
+fn is_before_lifting(project: Project, handed_at: Moment) -> Bool {
+  lifted_at = project.lifted_at else return true
+  handed_at < lifted_at
+}
+
+fn line_for(
+  db: State,
+  zone: ServerZone,
+  project: Opened<Project>,
+  opened: Opened<Loan>,
+  handed_at: Moment,
+) -> Line {
+  loan = opened.row
+  volume = cataloging.find(db, loan.volume_number)
+  Line {
+    id: opened.id,
+    shelfmark: shelfmark(loan.volume_number, loan.copy_index),
+    title: volume.title,
+    imprint: volume.imprint,
+    kind: volume.kind,
+    translated_by: volume.parts
+      .filter(part => project.row.is_translated_by(part))
+      .map(part => Text(part.credit)),
+    is_for_other_project: loan.project_id != project.id,
+    handed: zone.to_local(handed_at).date,
+    closed: loan.closed_at().map(moment => zone.to_local(moment).date),
+    is_lost: loan.stage is :lost(_, _),
+  }
+}

@@ -1,0 +1,90 @@
+import test_tabs { css }
+import server/scenarios { wait }
+import ./booking { Translator, march, translator }
+import ./desk { find_translation_in, hand }
+import ./main { play, play_with }
+import ./projects { begun }
+import ./samples { stocked }
+
+with scenarios, test_tabs
+
+test "the account has what was handed over, in that order, on each side of the seal" {
+  play(() => {
+    (librarian, ann, bo) = (stocked(), translator("ann"), translator("bo", "Inferno"))
+    (dictionary, source, _) = (ann.book(10, 3, 9), ann.book(1, 1, 20), ann.book(2, 1, 9))
+    hand(librarian, source)
+    hand(librarian, bo.book(3, 1, 9))
+    hand(librarian, Translator { ..ann, project_id: begun(ann.client, "Inferno") }.book(19, 1, 9))
+    wait(48h)
+    hand(librarian, dictionary)
+    wait(1h)
+    ann.client.send(Server.projects.lift_seal(ann.project_id))
+    wait(1h)
+    hand(librarian, ann.book(6, 3, 9))  // This is later on the same day.
+    wait(24h)
+    librarian.send(Server.desk.take_back([source]))
+
+    tab = ann.client.open_tab("/projects/{ann.project_id}")
+    tab.click("Account of borrowing")
+    expect tab.texts(css(".title-block dd"))
+      == ["ann", "My Madame Bovary", "March 1, 2027", "March 4, 2027"]
+    expect tab.texts(css("#before cite"))
+      == ["Madame Bovary: mœurs de province", "Trésor de la langue du XIXe siècle"]
+    expect tab.texts(css("#before td:first-child")) == ["Mar 1, 2027", "Mar 3, 2027"]
+    expect tab.texts(css("#before td:last-child")) == ["Mar 4, 2027", "Still out"]
+    expect tab.has_text(css(".seal-line"), "Seal lifted on March 3, 2027, at 10:0")
+    expect tab.texts(css("#after cite")) == ["A Century of French Writing"]
+    expect tab.texts(css("#after b")) == ["Earlier translation by Alec Tennant"]
+    expect tab.has_text(
+      css(".finding"),
+      "no loan of an earlier English translation to ann before the seal was lifted.",
+    )
+  })
+}
+
+test "it owns up to a translation that she had for another project, or that was found later" {
+  play(() => {
+    (librarian, dante) = (stocked(), translator("ann", "Inferno"))
+    earlier = dante.book(3, 1, 9)
+    hand(librarian, earlier)
+    librarian.send(Server.desk.take_back([earlier]))
+    ann = Translator { ..dante, project_id: begun(dante.client, "Madame Bovary") }
+    hand(librarian, ann.book(2, 1, 9))
+    find_translation_in(librarian, 2)
+
+    tab = librarian.open_tab("/projects/{ann.project_id}/account")
+    expect tab.texts(css("#before b"))
+      == ["Earlier translation by Edith Marlowe", "Earlier translation"]
+    expect tab.count(css("small", text: "Borrowed for another project")) == 1
+    expect tab.has_text(css(".finding"), "2 loans of an earlier English translation to ann so far.")
+    expect tab.is_visible("The seal has not been lifted") and tab.count(css("#after")) == 0
+    expect translator("bo").client.send(Server.statement.of_project(ann.project_id)) fails e
+      and e.kind is :not_found
+  })
+}
+
+test "a long account isn't cut into pages" {
+  play(() => {
+    (librarian, ann) = (stocked(), translator("ann"))
+    for _ in 0..27 {
+      id = ann.book(1, 1, 1)
+      hand(librarian, id)
+      librarian.send(Server.desk.take_back([id]))
+    }
+
+    expect ann.client.open_tab("/projects/{ann.project_id}/account").count(css("#before cite"))
+      == 27
+  })
+}
+
+test "days are those of the library's own time zone" {
+  // A scene starts at 09:00 UTC on March 1, when it's still February in Hawaii.
+  play_with(["TZ=HST10"], () => {
+    (librarian, ann) = (stocked(), translator("ann"))
+    hand(librarian, ann.book(1, 0, 0))
+    ann.client.send(Server.projects.lift_seal(ann.project_id))
+    statement = ann.client.send(Server.statement.of_project(ann.project_id))
+    expect statement.project.lifted?.date == march(0) and statement.issued == march(0)
+    expect statement.before.map(line => line.handed) == [march(0)]
+  })
+}
