@@ -4,11 +4,14 @@ import server/scenarios { anonymous }
 import server/two_worlds
 import ./account { joined, signed_in }
 import ./booking { march }
+import ./desk { hand }
 import ./main { play }
 import ./people { invited }
 import ./projects { begun, work_id }
 import ./samples { stocked }
 import ./comparison
+import ./loans
+import ./renewal
 
 // This fails if a user can see or change what's another's, or use what's only for staff. It finds
 // each export by itself. What's meant to be shared is listed here.
@@ -78,6 +81,13 @@ fn set_up_users(name: Str) -> Customer {
     user.send(Server.projects.begin("{name}'s Emma", work_id(user, "Madame Bovary"), :english))
   _ = user.send(Server.booking.book(1, project_id, march(1), march(9)))
   user.send(Server.comparison.book(project_id, Seen.of(none), [4], march(1), 1))
+  loan_id = user.send(Server.booking.book(19, project_id, march(1), march(2)))
+  hand(
+    admin,
+    loan_id,
+    user.send(Server.loans.of_project(project_id)).loans.last()?.copy_index else 0,
+  )
+  user.send(Server.renewal.renew(loan_id, march(3)))
   Customer {
     people: [user],
     staff: [copy admin, copy clerk],  // They may see every user's data.

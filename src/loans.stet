@@ -9,6 +9,7 @@ import ./account
 import ./cataloging
 import ./desk
 import ./loan { Loan }
+import ./renewal
 import ./state { State }
 
 pub type Status =
@@ -38,6 +39,7 @@ pub data ListedLoan {
   is_in_set: Bool,
   status: Status,
   closed: Date?,
+  renewable_until: Date?,
 }
 
 pub ListedLoan is fields.Fields
@@ -109,6 +111,7 @@ fn listed(
     is_in_set: loan.is_in_set,
     status: status_of(loan, today, facts),
     closed: loan.closed_at().map(moment => zone.to_local(moment).date),
+    renewable_until: renewal.offer(db, user, opened, today),
   }
 }
 

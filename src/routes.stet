@@ -11,6 +11,7 @@ import ./desk
 import ./loans
 import ./people
 import ./projects
+import ./renewal
 import ./reset
 import ./samples
 import ./state { database }
@@ -35,6 +36,7 @@ pub fn add(edit router: backend.Router) {
   loans.add_routes(edit router)
   people.add_routes(edit router)
   projects.add_routes(edit router)
+  renewal.add_routes(edit router)
   reset.add_routes(edit router)
   samples.add_routes(edit router)
   statement.add_routes(edit router)

@@ -5,6 +5,7 @@ import widgets/dialog
 import ../../share/days { days_from }
 import ../../src/booking
 import ../../src/loans { ListedLoan, Status }
+import ../../src/renewal
 
 // It's booked, and can still be collected.
 pub fn is_waiting(loan: ListedLoan) -> Bool { loan.status is :upcoming | :ready | :held | :delayed }
@@ -61,4 +62,16 @@ pub view CancelButton(loan: ListedLoan) {
   }
 
   <button class="ghost small" aria-label="Cancel {loan.title}" on.click={cancel()}>"Cancel"</button>
+}
+
+pub view RenewButton(loan: ListedLoan) {
+  last = loan.renewable_until else return
+
+  <button
+    class="small"
+    aria-label="Renew {loan.title}"
+    on.click={await Server.renewal.renew(loan.id, last)}
+  >
+    "Renew to {locale.date(last, :month_and_day)}"
+  </button>
 }

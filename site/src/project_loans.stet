@@ -2,7 +2,7 @@
 import time { Date }
 import extra/data_table
 import ../../src/loans { ListedLoan, LoanList }
-import ./loan_cells { CancelButton, LoanStatus, LoanVolume, is_waiting }
+import ./loan_cells { CancelButton, LoanStatus, LoanVolume, RenewButton, is_waiting }
 import ./timeline { describe_days }
 
 pub view ProjectLoans(list: LoanList) {
@@ -43,6 +43,8 @@ view LoanTable(loans: List<ListedLoan>, today: Date, label: Str) {
         "status" => <LoanStatus loan={loan} today={today}/>
         else => if is_waiting(loan) {
           <CancelButton loan={loan}/>
+        } else {
+          <RenewButton loan={loan}/>
         }
       }
     }

@@ -1,0 +1,70 @@
+// Keeping a volume longer, for as long as nobody else has been promised its copy.
+import calls
+import time { Date }
+import server/backend { Now, ServerZone, User }
+import server/private_rows { Private }
+import ../share/days { Days, days_from }
+import ../share/policy { usual_loan_days }
+import ./access { Opened }
+import ./cataloging
+import ./loan { Loan }
+import ./shelves { shelf_of }
+import ./state { State }
+
+export mutation renew(
+  user: User,
+  edit db: State,
+  now: Now,
+  zone: ServerZone,
+  id: Text,
+  last: Date,
+) {
+  today = zone.to_local(now).date
+  opened = access.loan(db, user, id)
+  days = check_renewal(db, user, opened, last, today)
+  db.loans.put(id, Private(opened.owner, Loan { ..opened.row, days }))
+}
+
+// The latest day that a loan can be renewed until, if it can be at all.
+pub fn offer(db: State, user: User, opened: Opened<Loan>, today: Date) -> Date? {
+  if opened.row.stage is not :out(_) { return none }
+  for ahead in reverse 1..=usual_loan_days {
+    last = try today.plus_days(ahead)
+    if last <= opened.row.days.last { return none }
+    _ = check_renewal(db, user, opened, last, today) catch _ { continue }
+    return last
+  }
+
+  none
+}
+
+// Returns the days that the loan will run for.
+fn check_renewal(db: State, user: User, opened: Opened<Loan>, last: Date, today: Date) -> Days {
+  Opened { id, owner, row: loan } = opened
+  if loan.stage is not :out(_) {
+    fail calls.invalid("Only a volume that's out can be renewed.")
+  }
+
+  if loan.is_overdue(today) {
+    fail calls.invalid("That's overdue, so it has to come back.")
+  }
+
+  if access.is_sealed(db, user, owner, cataloging.find(db, loan.volume_number)) {
+    fail calls.invalid("That has become sealed, so it has to come back.")
+  }
+
+  if days_from(loan.days.last, last) <= 0 {
+    fail calls.invalid("The loan already runs until then.")
+  }
+
+  if days_from(today, last) > usual_loan_days {
+    fail calls.invalid("A renewal runs for up to four weeks from today.")
+  }
+
+  days = Days { first: loan.days.first, last }
+  if not shelf_of(db, loan.volume_number, today, ignoring: [id]).is_free(loan.copy_index, days) {
+    fail calls.invalid("That copy is promised to someone for some of those days.")
+  }
+
+  days
+}
