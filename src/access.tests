@@ -92,8 +92,8 @@ fn set_up_users(name: Str) -> Customer {
     people: [user],
     staff: [copy admin, copy clerk],  // They may see every user's data.
     staff_only: [
-      "/_calls/cataloging/*", "/_calls/desk/*", "/_calls/loans/current", "/_calls/people/*",
-      "/_calls/projects/everyones", "/_calls/samples/*", "/_calls/works/add",
+      "/_calls/cataloging/*", "/_calls/copies/*", "/_calls/desk/*", "/_calls/loans/current",
+      "/_calls/people/*", "/_calls/projects/everyones", "/_calls/samples/*", "/_calls/works/add",
       "/_calls/works/update",
     ],
     refused: [(signed_out, "/_calls/account/my_name"), (clerk, only_for_admins)],

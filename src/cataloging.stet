@@ -53,16 +53,6 @@ export mutation update(_: Staff, edit db: State, number: Int, change: Edit<Entry
   entry_of(volume)
 }
 
-export mutation add_copy(_: Staff, edit db: State, number: Int) {
-  var volume = find(db, number)
-  if volume.copies.size >= max_copies {
-    fail calls.invalid("A volume can have up to {max_copies} copies.")
-  }
-
-  volume.copies.push(:in_service)
-  db.volumes.put(number, volume)
-}
-
 fn entry_of(volume: Volume) -> Entry {
   Volume { title, imprint, kind, note, tool_for, .. } = volume
   parts = volume.parts.map(part => {

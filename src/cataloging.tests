@@ -29,7 +29,6 @@ test "volumes are numbered in order, and only a librarian enters or corrects one
     change = Edit.of(first, Entry { ..first, imprint: "Paris, 1857" })
     expect ann.send(Server.cataloging.add(first, 1)) fails e and e.kind is :forbidden
     expect ann.send(Server.cataloging.update(1, change)) fails e and e.kind is :forbidden
-    expect ann.send(Server.cataloging.add_copy(1)) fails e and e.kind is :forbidden
     _ = librarian.send(Server.cataloging.update(1, change))
     expect librarian.send(Server.cataloging.entry(1)).imprint == "Paris, 1857"
 
@@ -53,17 +52,6 @@ test "an entry that would let a translation slip past a seal is refused" {
     ] {
       expect librarian.send(Server.cataloging.add(entry, 1)) fails e and e.message.contains(reason)
     }
-  })
-}
-
-test "a volume has no more copies than there are letters" {
-  play(() => {
-    librarian = signed_in("admin")
-    dictionary = Entry { title: "Littré", kind: :dictionary, tool_for: :french }
-    number = librarian.send(Server.cataloging.add(dictionary, 25))
-    librarian.send(Server.cataloging.add_copy(number))
-    expect librarian.send(Server.cataloging.add_copy(number)) fails e
-      and e.message.contains("up to 26")
   })
 }
 

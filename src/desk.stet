@@ -40,11 +40,16 @@ export mutation hand_over(
 export mutation take_back(staff: Staff, edit db: State, edit tx: Tx, loan_ids: List<Text>) {
   for id in loan_ids {
     Opened { owner, row: loan, .. } = access.loan(db, User.of_staff(staff), id)
-    :out(handed_at) = loan.stage else fail calls.invalid(
-      "{shelfmark(loan.volume_number, loan.copy_index)} is no longer out on that loan."
-    )
-    db.loans.put(id, Private(owner, Loan { ..loan, stage: :returned(handed_at, tx.now) }))
+    db.loans.put(id, Private(owner, Loan { ..loan, stage: :returned(out_since(loan), tx.now) }))
   }
+}
+
+// Refuses a loan that isn't out, as when another librarian has just taken it back.
+pub fn out_since(loan: Loan) -> Moment {
+  if loan.stage is :out(handed_at) { return handed_at }
+  fail calls.invalid(
+    "{shelfmark(loan.volume_number, loan.copy_index)} is no longer out on that loan."
+  )
 }
 
 // Returns the days that the loan will run for.

@@ -7,6 +7,7 @@ import ./booking
 import ./catalog
 import ./cataloging
 import ./comparison
+import ./copies
 import ./desk
 import ./loans
 import ./people
@@ -32,6 +33,7 @@ pub fn add(edit router: backend.Router) {
   catalog.add_routes(edit router)
   cataloging.add_routes(edit router)
   comparison.add_routes(edit router)
+  copies.add_routes(edit router)
   desk.add_routes(edit router)
   loans.add_routes(edit router)
   people.add_routes(edit router)

@@ -8,6 +8,7 @@ import ../../src/desk { Handover }
 import ../../src/loans { ListedLoan, Status }
 import ./layout { Shell }
 import ./loan_cells { CancelButton, LoanStatus, LoanVolume }
+import ./stock_controls { LostButton }
 import ./timeline { describe_days }
 
 table Tray | label: Str     | when_empty: Str {
@@ -113,7 +114,7 @@ view Borrower(loan: ListedLoan) {
 
 view RowButtons(tray: Tray, loan: ListedLoan) {
   <div class="row-buttons">
-    if tray != :out { <CancelButton loan={loan}/> }
+    if tray is :out { <LostButton loan={loan}/> } else { <CancelButton loan={loan}/> }
     if tray != :booked {
       <button
         class="small"

@@ -8,6 +8,7 @@ import ./borrow_panel { BorrowPanel }
 import ./exploded_view { ExplodedView }
 import ./layout { Shell }
 import ./parts_list { Sealed, describe, with_dots }
+import ./stock_controls { StockControls }
 
 view VolumeScreen(number: Int) at "/volumes/{number}" in Shell {
   live listing = await Server.catalog.volume(number)
@@ -31,6 +32,9 @@ view VolumeScreen(number: Int) at "/volumes/{number}" in Shell {
     <Contents listing={@listing}/>
   </div>
   <BorrowPanel listing={@listing} availability={@availability} own_projects={@own_projects}/>
+  if @is_librarian {
+    <StockControls volume_number={number} shelf={@availability.shelf}/>
+  }
 }
 
 view Contents(listing: Listing) {

@@ -1,0 +1,99 @@
+// How a librarian adds a copy, or takes one out of service because it's damaged or lost.
+import calls
+import time { Date }
+import server/backend { ServerZone, Staff, Tx, User }
+import server/private_rows { Private }
+import ../share/shelfmarks { max_copies, shelfmark }
+import ./access { Opened }
+import ./cataloging
+import ./desk
+import ./holdings { Condition }
+import ./loan { Loan }
+import ./shelves { shelf_of }
+import ./state { State }
+
+export mutation add(_: Staff, edit db: State, volume_number: Int) {
+  var volume = cataloging.find(db, volume_number)
+  if volume.copies.size >= max_copies {
+    fail calls.invalid("A volume can have up to {max_copies} copies.")
+  }
+
+  volume.copies.push(:in_service)
+  db.volumes.put(volume_number, volume)
+}
+
+// Returns how many of its bookings couldn't be moved to another copy.
+export mutation withdraw(
+  staff: Staff,
+  edit db: State,
+  edit tx: Tx,
+  zone: ServerZone,
+  volume_number: Int,
+  copy_index: Int,
+) -> Int {
+  if db.holds_on(volume_number).any(hold => hold.is_out and hold.promise.copy_index == copy_index) {
+    fail calls.invalid(
+      "{shelfmark(volume_number, copy_index)} is out. Take it back, or record it as lost, at the desk."
+    )
+  }
+
+  set_condition(edit db, volume_number, copy_index, :withdrawn)
+  move_bookings(
+    edit db,
+    User.of_staff(staff),
+    volume_number,
+    copy_index,
+    zone.to_local(tx.now).date,
+  )
+}
+
+export mutation restore(_: Staff, edit db: State, volume_number: Int, copy_index: Int) {
+  set_condition(edit db, volume_number, copy_index, :in_service)
+}
+
+// Ends a loan whose copy won't come back, and withdraws that. It returns what `withdraw` does.
+export mutation record_lost(
+  staff: Staff,
+  edit db: State,
+  edit tx: Tx,
+  zone: ServerZone,
+  loan_id: Text,
+) -> Int {
+  librarian = User.of_staff(staff)
+  Opened { owner, row: loan, .. } = access.loan(db, librarian, loan_id)
+  db.loans.put(loan_id, Private(owner, Loan { ..loan, stage: :lost(desk.out_since(loan), tx.now) }))
+  set_condition(edit db, loan.volume_number, loan.copy_index, :withdrawn)
+  move_bookings(edit db, librarian, loan.volume_number, loan.copy_index, zone.to_local(tx.now).date)
+}
+
+fn set_condition(edit db: State, volume_number: Int, copy_index: Int, condition: Condition) {
+  var volume = cataloging.find(db, volume_number)
+  if not 0 <= copy_index < volume.copies.size { fail calls.not_found("There's no such copy.") }
+  volume.copies[copy_index] = condition
+  db.volumes.put(volume_number, volume)
+}
+
+// Whoever booked first is moved first. A booking that can't be moved stays, in case a copy comes
+// free by its day, and this returns how many did.
+fn move_bookings(
+  edit db: State,
+  librarian: User,
+  volume_number: Int,
+  from_index: Int,
+  today: Date,
+) -> Int {
+  var left = 0
+  for hold in db.holds_on(volume_number) {
+    Opened { id, owner, row: loan } = access.loan(db, librarian, hold.loan_id)
+    if loan.copy_index != from_index or loan.stage is not :booked or loan.is_missed(today) {
+      continue
+    }
+
+    match shelf_of(db, loan.volume_number, today).free_copy(loan.days) {
+      some(copy_index) => db.loans.put(id, Private(owner, Loan { ..loan, copy_index }))
+      none => left += 1
+    }
+  }
+
+  left
+}
