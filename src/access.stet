@@ -61,12 +61,9 @@ pub fn is_sealed(db: State, user: User, owner: Str, volume: Volume) -> Bool {
 // ## Loans
 
 pub fn loan(db: State, user: User, id: Str) -> Opened<Loan> {
-  // A booking is removed when its set is moved, so an old screen may still ask for it.
-  stored = db.loans.get(id) else fail calls.not_found(no_such_loan)
-  open(user, id, stored) else fail calls.not_found(no_such_loan)
+  stored = db.loans.get(id) else fail calls.not_found()
+  open(user, id, stored) else fail calls.not_found()
 }
-
-const no_such_loan = "That booking is no longer there."
 
 // Oldest first.
 pub fn loans_of(db: State, user: User, owner: Str) -> List<Opened<Loan>> {

@@ -64,6 +64,10 @@ export mutation book(
 export mutation cancel(user: User, edit db: State, id: Text) {
   opened = access.loan(db, user, id)
   if opened.row.stage is :canceled { return }
+  if opened.row.stage is :replaced {
+    fail calls.invalid("That set has been changed since you saw it.")
+  }
+
   if opened.row.stage is not :booked {
     fail calls.invalid("That has been handed over, so it can't be canceled.")
   }

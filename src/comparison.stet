@@ -11,7 +11,7 @@ import ./access { Opened }
 import ./booking
 import ./catalog { Listing }
 import ./cataloging
-import ./loan { Loan }
+import ./loan { Loan, Stage }
 import ./seal { Project }
 import ./shelves { shelf_of }
 import ./state { State }
@@ -63,7 +63,7 @@ export mutation book(
   days = Days.starting(first, 7 * weeks) else fail calls.invalid("That's too far ahead.")
   booking.check_days(days, today)
 
-  release(edit db, user, project_id, seen, today)
+  release(edit db, user, project_id, seen, :replaced, today)
   booking.check_borrower(db, user, today, volume_numbers, days)
   for (volume_number, copy_index) in copies_for(db, volume_numbers, days, today) {
     db.loans.insert(
@@ -82,16 +82,25 @@ export mutation cancel(
   seen: Seen<BookedSet?>,
 ) {
   _ = access.own_project(db, user, project_id)
-  release(edit db, user, project_id, seen, zone.to_local(now).date)
+  release(edit db, user, project_id, seen, :canceled, zone.to_local(now).date)
 }
 
-fn release(edit db: State, user: User, project_id: Str, seen: Seen<BookedSet?>, today: Date) {
+fn release(
+  edit db: State,
+  user: User,
+  project_id: Str,
+  seen: Seen<BookedSet?>,
+  stage: Stage,
+  today: Date,
+) {
   booked = booked_set(db, user, project_id, today)
   seen.check_unchanged(
     booked,
     message: "Your set has changed since you saw it. Look again, and then decide.",
   )
-  for id in booked?.loan_ids else [] { db.loans.remove(id) }
+  for id in booked?.loan_ids else [] {
+    db.loans.put(id, Private(user.id, Loan { ..access.loan(db, user, id).row, stage }))
+  }
 }
 
 fn booked_set(db: State, user: User, project_id: Str, today: Date) -> BookedSet? {

@@ -124,6 +124,20 @@ test "a crash while a set is being moved leaves all of the old one or all of the
   })
 }
 
+test "a booking in a set that has been changed is no longer listed, handed over or canceled" {
+  play(() => {
+    (librarian, ann) = (stocked(), translator("ann"))
+    ann.client.send(Server.projects.lift_seal(ann.project_id))
+    book_set(ann, 1)
+    id = copy (booked_set_of(ann)?.loan_ids.first() else "")
+    book_set(ann, 20)
+    expect statuses(ann.client, ann.project_id) == [:upcoming, :upcoming, :upcoming]
+    expect hand(librarian, id) fails e and e.message.contains("has been changed")
+    expect ann.client.send(Server.booking.cancel(id)) fails e
+      and e.message.contains("has been changed")
+  })
+}
+
 // ## Through the page
 
 test "the planner shows what's taken, finds weeks when all are free, and books them"

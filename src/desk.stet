@@ -66,6 +66,10 @@ fn check_handover(
     fail calls.invalid("The booking of “{volume.title}” was canceled.")
   }
 
+  if loan.stage is :replaced {
+    fail calls.invalid("The set with “{volume.title}” has been changed.")
+  }
+
   if loan.stage is not :booked {
     fail calls.invalid("“{volume.title}” has already been handed over.")
   }

@@ -6,6 +6,7 @@ import ../share/shelf { Promise }
 pub type Stage =
   | booked
   | canceled
+  | replaced  // It was in a set that she has since changed.
   | out(handed_at: Moment)
   | returned(handed_at: Moment, closed_at: Moment)
   | lost(handed_at: Moment, closed_at: Moment)
@@ -27,14 +28,14 @@ pub fn Loan.is_open(self) -> Bool { @stage is :booked | :out(_) }
 pub fn Loan.handed_at(self) -> Moment? {
   match @stage {
     :out(moment) | :returned(moment, _) | :lost(moment, _) => moment
-    :booked | :canceled => none
+    :booked | :canceled | :replaced => none
   }
 }
 
 pub fn Loan.closed_at(self) -> Moment? {
   match @stage {
     :returned(_, moment) | :lost(_, moment) => moment
-    :booked | :canceled | :out(_) => none
+    :booked | :canceled | :replaced | :out(_) => none
   }
 }
 

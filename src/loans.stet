@@ -59,7 +59,8 @@ export query of_project(
     user,
     now,
     zone,
-    access.loans_of(db, user, owner).filter(it => it.row.project_id == project_id),
+    access.loans_of(db, user, owner)
+      .filter(it => it.row.project_id == project_id and it.row.stage is not :replaced),
   )
 }
 
@@ -132,6 +133,6 @@ fn status_of(loan: Loan, today: Date, facts: Facts) -> Status {
     :out(_) => :out
     :returned(_, _) => :returned
     :lost(_, _) => :lost
-    :canceled => :canceled
+    :canceled | :replaced => :canceled
   }
 }

@@ -116,7 +116,7 @@ fn keeps_borrower(
       and added.owner == tx.user_id
       and db.projects.get(inside(added).project_id)?.owner == tx.user_id
 
-  stored = after else return earlier.owner == tx.user_id
+  stored = after else return false
   (was, loan) = (inside(earlier), inside(stored))
   (earlier.owner == tx.user_id or tx.role >= Role.staff.rank())
     and stored.owner == earlier.owner
@@ -134,11 +134,11 @@ fn keeps_seals(db: State, before: Private<Loan>?, after: Private<Loan>?) -> Bool
 
 fn keeps_history(before: Private<Loan>?, after: Private<Loan>?, tx: saved_state.Tx) -> Bool {
   earlier = before else return after is some(added) and inside(added).stage is :booked
-  stored = after else return inside(earlier).stage is :booked
+  stored = after else return false
   (was, loan) = (inside(earlier), inside(stored))
   is_librarian = tx.role >= Role.staff.rank()
   match (was.stage, loan.stage) {
-    (:booked, :booked | :canceled) => true
+    (:booked, :booked | :canceled | :replaced) => true
     (:booked, :out(handed_at)) => is_librarian and handed_at == tx.now
     (:out(_), :out(_)) => loan.stage == was.stage and loan.copy_index == was.copy_index
     (:out(_), :returned(_, closed_at) | :lost(_, closed_at)) => is_librarian

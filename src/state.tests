@@ -176,6 +176,6 @@ test "only a librarian records a handover or a return, and it's never rewritten"
   )
   expect not may_move("lena", out, each(out, back), copy_index: 0)
   expect not may_move("lena", back, each(out, :lost(last_year, now)))
-  expect not may_move("bo", each(out, back), none)
+  expect not may_move("bo", each(Stage.booked, out, back), none)
   expect not is_allowed("bo", db => db.loans.put("new", loan_to("bo", 0, 1, 2, :out(now))))
 }
