@@ -2,18 +2,27 @@
 // test the user themselves. Everyone who is signed in may read the catalog, and an export that
 // takes `Staff` is for librarians.
 import calls
-import server/backend { User }
+import server/backend { Staff, Tx, User }
 import server/private_rows { Private, Reader }
 import ./holdings { Volume }
 import ./loan { Loan }
 import ./roles { Role }
 import ./seal { Project }
-import ./state { State }
+import ./state { Author, State }
 
 // A private row that the user may see. `owner` is its translator.
 pub data Opened<T> { id: Text, owner: Text, row: T }
 
 pub fn is_librarian(user: User) -> Bool { user.role >= Role.staff.rank() }
+
+// The Author of a change to loans, for `State.save_loan`.
+pub fn author(user: User, now: Moment) -> Author {
+  Author { user_id: user.id, is_librarian: is_librarian(user), now }
+}
+
+pub fn at_desk(_: Staff, tx: Tx) -> Author {
+  Author { user_id: tx.user_id, is_librarian: true, now: tx.now }
+}
 
 // This is the only way for a query or a mutation to look inside a private row (see main.stet).
 pub fn reader_for(user: User, owner: Str) -> Reader? {
@@ -55,7 +64,7 @@ pub fn projects_of(db: State, user: User, owner: Str) -> List<Project> {
 }
 
 pub fn is_sealed(db: State, user: User, owner: Str, volume: Volume) -> Bool {
-  db.is_sealed_for(reader_for(user, owner) else fail calls.not_found(), volume)
+  state.is_sealed_for(db.projects, reader_for(user, owner) else fail calls.not_found(), volume)
 }
 
 // ## Loans

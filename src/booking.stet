@@ -10,7 +10,7 @@ import ./access
 import ./cataloging
 import ./loan { Loan }
 import ./shelves { shelf_of }
-import ./state { State }
+import ./state { Author, State }
 
 // `own` has the promises that are to the reader who asks.
 pub data Availability { today: Date, shelf: Shelf, own: List<Promise> }
@@ -52,16 +52,37 @@ export mutation book(
     Days.between(first, last) else fail calls.invalid("The last day can't be before the first.")
   check_days(days, today)
   check_borrower(db, user, today, [volume_number], days)
-  copy_index = shelf_of(db, volume_number, today).free_copy(days)
-    else fail calls.invalid("No copy is free for all of those days.")
-
   id = tx.new_id()
-  db.loans.insert(id, Private(user.id, Loan { project_id, volume_number, copy_index, days }))
+  if not reserve(
+    edit db,
+    access.author(user, tx.now),
+    id,
+    Wanted { project_id, volume_number, days },
+    today,
+  ) {
+    fail calls.invalid("No copy is free for all of those days.")
+  }
+
   id
 }
 
+pub data Wanted { project_id: Text, volume_number: Int, days: Days, is_in_set: Bool = false }
+
+// Promises a copy under a new id, or returns false if none is free.
+pub fn reserve(edit db: State, author: Author, id: Str, wanted: Wanted, today: Date) -> Bool {
+  proved require db.projects.row(wanted.project_id)?.owner == author.user_id
+  claim if succeeds { db.is_step_from(old db, author) }
+
+  if db.loans.has(id) { panic("a new id is never one that's in use") }
+  Wanted { project_id, volume_number, days, is_in_set } = wanted
+  copy_index = shelf_of(db, volume_number, today).free_copy(days) else return false
+  loan = Loan { project_id, volume_number, copy_index, days, is_in_set }
+  db.save_loan(author, id, Private(author.user_id, loan))
+  true
+}
+
 // She may cancel her own booking, and a librarian anyone's.
-export mutation cancel(user: User, edit db: State, id: Text) {
+export mutation cancel(user: User, edit db: State, edit tx: Tx, id: Text) {
   opened = access.loan(db, user, id)
   if opened.row.stage is :canceled { return }
   if opened.row.stage is :replaced {
@@ -72,7 +93,10 @@ export mutation cancel(user: User, edit db: State, id: Text) {
     fail calls.invalid("That has been handed over, so it can't be canceled.")
   }
 
-  db.loans.put(id, Private(opened.owner, Loan { ..opened.row, stage: :canceled }))
+  db.save_loan(access.author(user, tx.now), id, Private(opened.owner, Loan {
+    ..opened.row,
+    stage: :canceled,
+  }))
 }
 
 pub fn check_days(days: Days, today: Date) {

@@ -14,7 +14,7 @@ import ./cataloging
 import ./loan { Loan, Stage }
 import ./seal { Project }
 import ./shelves { shelf_of }
-import ./state { State }
+import ./state { Author, State }
 
 pub type Weeks = Int where 1 <= it <= max_loan_weeks, "Choose from 1 to 12 weeks."
 
@@ -58,17 +58,26 @@ export mutation book(
   first: Date,
   weeks: Weeks,
 ) {
-  today = zone.to_local(tx.now).date
+  (author, today) = (access.author(user, tx.now), zone.to_local(tx.now).date)
   check_volumes(db, access.own_project(db, user, project_id), volume_numbers)
   days = Days.starting(first, 7 * weeks) else fail calls.invalid("That's too far ahead.")
   booking.check_days(days, today)
 
-  release(edit db, user, project_id, seen, :replaced, today)
+  release(edit db, author, user, project_id, seen, :replaced, today)
   booking.check_borrower(db, user, today, volume_numbers, days)
-  for (volume_number, copy_index) in copies_for(db, volume_numbers, days, today) {
-    db.loans.insert(
-      tx.new_id(),
-      Private(user.id, Loan { project_id, volume_number, copy_index, days, is_in_set: true }),
+  var taken = List<Text>()
+  for volume_number in volume_numbers {
+    invariant db.follows(old db, author)
+
+    wanted = booking.Wanted { project_id, volume_number, days, is_in_set: true }
+    if not booking.reserve(edit db, author, tx.new_id(), wanted, today) {
+      taken.push("“{cataloging.find(db, volume_number).title}”")
+    }
+  }
+
+  if not taken.is_empty() {
+    fail calls.invalid(
+      "Nothing was changed, because no copy of {taken.join(" or ")} is free for those weeks."
     )
   }
 }
@@ -76,30 +85,46 @@ export mutation book(
 export mutation cancel(
   user: User,
   edit db: State,
-  now: Now,
+  edit tx: Tx,
   zone: ServerZone,
   project_id: Text,
   seen: Seen<BookedSet?>,
 ) {
   _ = access.own_project(db, user, project_id)
-  release(edit db, user, project_id, seen, :canceled, zone.to_local(now).date)
+  release(
+    edit db,
+    access.author(user, tx.now),
+    user,
+    project_id,
+    seen,
+    :canceled,
+    zone.to_local(tx.now).date,
+  )
 }
 
 fn release(
   edit db: State,
+  author: Author,
   user: User,
   project_id: Str,
   seen: Seen<BookedSet?>,
   stage: Stage,
   today: Date,
 ) {
+  proved require author.user_id == user.id and stage is :canceled | :replaced
+  claim if succeeds { db.follows(old db, author) }
+
   booked = booked_set(db, user, project_id, today)
   seen.check_unchanged(
     booked,
     message: "Your set has changed since you saw it. Look again, and then decide.",
   )
   for id in booked?.loan_ids else [] {
-    db.loans.put(id, Private(user.id, Loan { ..access.loan(db, user, id).row, stage }))
+    invariant db.follows(old db, author)
+
+    Opened { owner, row: loan, .. } = access.loan(db, user, id)
+    if owner != user.id or loan.stage is not :booked { panic("her set has only her own bookings") }
+    db.save_loan(author, id, Private(owner, Loan { ..loan, stage }))
   }
 }
 
@@ -130,23 +155,4 @@ fn check_volumes(db: State, project: Project, volume_numbers: [Int]) {
       fail calls.invalid("“{volume.title}” has no translation of your work into your language.")
     }
   }
-}
-
-// Finds a free copy of every volume, or else refuses and names each one that has none.
-fn copies_for(db: State, volume_numbers: [Int], days: Days, today: Date) -> List<(Int, Int)> {
-  var copies = List<(Int, Int)>(), taken = List<Text>()
-  for number in volume_numbers {
-    match shelf_of(db, number, today).free_copy(days) {
-      some(copy_index) => copies.push((number, copy_index))
-      none => taken.push("“{cataloging.find(db, number).title}”")
-    }
-  }
-
-  if not taken.is_empty() {
-    fail calls.invalid(
-      "Nothing was changed, because no copy of {taken.join(" or ")} is free for those weeks."
-    )
-  }
-
-  copies
 }

@@ -10,7 +10,7 @@ import ./desk
 import ./holdings { Condition }
 import ./loan { Loan }
 import ./shelves { shelf_of }
-import ./state { State }
+import ./state { Author, State }
 
 export mutation add(_: Staff, edit db: State, volume_number: Int) {
   var volume = cataloging.find(db, volume_number)
@@ -40,6 +40,7 @@ export mutation withdraw(
   set_condition(edit db, volume_number, copy_index, :withdrawn)
   move_bookings(
     edit db,
+    access.at_desk(staff, tx),
     User.of_staff(staff),
     volume_number,
     copy_index,
@@ -59,11 +60,19 @@ export mutation record_lost(
   zone: ServerZone,
   loan_id: Text,
 ) -> Int {
-  librarian = User.of_staff(staff)
+  (author, librarian) = (access.at_desk(staff, tx), User.of_staff(staff))
+  Loan { volume_number, copy_index, .. } = access.loan(db, librarian, loan_id).row
+  set_condition(edit db, volume_number, copy_index, :withdrawn)
+  left =
+    move_bookings(edit db, author, librarian, volume_number, copy_index, zone.to_local(tx.now).date)
+
   Opened { owner, row: loan, .. } = access.loan(db, librarian, loan_id)
-  db.loans.put(loan_id, Private(owner, Loan { ..loan, stage: :lost(desk.out_since(loan), tx.now) }))
-  set_condition(edit db, loan.volume_number, loan.copy_index, :withdrawn)
-  move_bookings(edit db, librarian, loan.volume_number, loan.copy_index, zone.to_local(tx.now).date)
+  db.save_loan(author, loan_id, Private(owner, Loan {
+    ..loan,
+    stage: :lost(desk.out_since(loan), tx.now),
+  }))
+
+  left
 }
 
 fn set_condition(edit db: State, volume_number: Int, copy_index: Int, condition: Condition) {
@@ -77,20 +86,26 @@ fn set_condition(edit db: State, volume_number: Int, copy_index: Int, condition:
 // free by its day, and this returns how many did.
 fn move_bookings(
   edit db: State,
+  author: Author,
   librarian: User,
   volume_number: Int,
   from_index: Int,
   today: Date,
 ) -> Int {
+  proved require author.is_librarian
+  claim if succeeds { db.follows(old db, author) }
+
   var left = 0
   for hold in db.holds_on(volume_number) {
+    invariant db.follows(old db, author)
+
     Opened { id, owner, row: loan } = access.loan(db, librarian, hold.loan_id)
     if loan.copy_index != from_index or loan.stage is not :booked or loan.is_missed(today) {
       continue
     }
 
     match shelf_of(db, loan.volume_number, today).free_copy(loan.days) {
-      some(copy_index) => db.loans.put(id, Private(owner, Loan { ..loan, copy_index }))
+      some(copy_index) => db.save_loan(author, id, Private(owner, Loan { ..loan, copy_index }))
       none => left += 1
     }
   }

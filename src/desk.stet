@@ -11,7 +11,7 @@ import ./account
 import ./cataloging
 import ./loan { Loan }
 import ./shelves { shelf_of }
-import ./state { State }
+import ./state { Author, State }
 
 // The librarian names the copy that's in her hand, so an old screen can't record a different one.
 pub data Handover { loan_id: Text, copy_index: Int }
@@ -24,23 +24,41 @@ export mutation hand_over(
   zone: ServerZone,
   handovers: List<Handover>,
 ) {
-  today = zone.to_local(tx.now).date
-  for Handover { loan_id, copy_index } in handovers {
-    opened = access.loan(db, User.of_staff(staff), loan_id)
-    days = check_handover(db, User.of_staff(staff), opened, copy_index, today)
-    db.loans.put(loan_id, Private(opened.owner, Loan {
-      ..opened.row,
-      copy_index,
-      days,
-      stage: :out(tx.now),
-    }))
+  (author, today) = (access.at_desk(staff, tx), zone.to_local(tx.now).date)
+  for handover in handovers {
+    invariant db.follows(old db, author)
+
+    record_handover(edit db, author, User.of_staff(staff), handover, today)
   }
 }
 
+fn record_handover(
+  edit db: State,
+  author: Author,
+  librarian: User,
+  handover: Handover,
+  today: Date,
+) {
+  proved require author.is_librarian
+  claim if succeeds { db.is_step_from(old db, author) }
+
+  Handover { loan_id, copy_index } = handover
+  opened = access.loan(db, librarian, loan_id)
+  days = check_handover(db, librarian, opened, copy_index, today)
+  loan = Loan { ..opened.row, copy_index, days, stage: :out(author.now) }
+  db.save_loan(author, loan_id, Private(opened.owner, loan))
+}
+
 export mutation take_back(staff: Staff, edit db: State, edit tx: Tx, loan_ids: List<Text>) {
+  author = access.at_desk(staff, tx)
   for id in loan_ids {
+    invariant db.follows(old db, author)
+
     Opened { owner, row: loan, .. } = access.loan(db, User.of_staff(staff), id)
-    db.loans.put(id, Private(owner, Loan { ..loan, stage: :returned(out_since(loan), tx.now) }))
+    db.save_loan(author, id, Private(owner, Loan {
+      ..loan,
+      stage: :returned(out_since(loan), tx.now),
+    }))
   }
 }
 

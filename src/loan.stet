@@ -47,6 +47,17 @@ pub fn Loan.is_missed(self, today: Date) -> Bool { @stage is :booked and @days.l
 pub fn Loan.is_current(self, today: Date) -> Bool { @is_open() and not @is_missed(today) }
 
 pub fn Loan.clashes_with(self, other: Loan) -> Bool {
+  // Two people who would both expect the same copy on some day always clash.
+  claim every day: Date {
+    if @stage is :booked | :out(_)
+        and other.stage is :booked | :out(_)
+        and (@volume_number, @copy_index) == (other.volume_number, other.copy_index)
+        and @days.has(day)
+        and other.days.has(day) {
+      result
+    }
+  }
+
   @is_open()
     and other.is_open()
     and @volume_number == other.volume_number

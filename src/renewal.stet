@@ -1,7 +1,7 @@
 // Keeping a volume longer, for as long as nobody else has been promised its copy.
 import calls
 import time { Date }
-import server/backend { Now, ServerZone, User }
+import server/backend { ServerZone, Tx, User }
 import server/private_rows { Private }
 import ../share/days { Days, days_from }
 import ../share/policy { usual_loan_days }
@@ -14,15 +14,15 @@ import ./state { State }
 export mutation renew(
   user: User,
   edit db: State,
-  now: Now,
+  edit tx: Tx,
   zone: ServerZone,
   id: Text,
   last: Date,
 ) {
-  today = zone.to_local(now).date
+  today = zone.to_local(tx.now).date
   opened = access.loan(db, user, id)
   days = check_renewal(db, user, opened, last, today)
-  db.loans.put(id, Private(opened.owner, Loan { ..opened.row, days }))
+  db.save_loan(access.author(user, tx.now), id, Private(opened.owner, Loan { ..opened.row, days }))
 }
 
 // The latest day that a loan can be renewed until, if it can be at all.

@@ -7,6 +7,15 @@ import ./state { Hold, State }
 
 // `ignoring` has the ids of loans that are being changed, and so aren't in their own way.
 pub fn shelf_of(db: State, volume_number: Int, today: Date, ignoring: [Text] = []) -> Shelf {
+  // A copy that the Shelf shows as free really is.
+  claim if succeeds {
+    every wanted: Promise {
+      if result.is_free(wanted.copy_index, wanted.days) {
+        db.is_unpromised(volume_number, wanted, ignoring)
+      }
+    }
+  }
+
   holds = db.holds_on(volume_number)
   var copies = List<Standing>()
   for copy_index, condition in cataloging.find(db, volume_number).copies {

@@ -1,5 +1,7 @@
 // What the server saves. Rows are held in memory, and each change is synced to a log on disk before
 // the reply is sent. rules.stet has what every change must obey.
+part loan_rules
+part loan_steps
 part rules
 
 import server/members
@@ -35,14 +37,18 @@ pub LoanIndexes is store.Indexes<Text, Private<Loan>> {
   }
 }
 
+pub type Volumes = store.Table<Int, Volume>
+pub type Projects = store.Table<Text, Private<Project>, store.InMemory, ProjectIndexes>
+pub type Loans = store.Table<Text, Private<Loan>, store.InMemory, LoanIndexes>
+
 pub type State {
-  pub names: store.Table<Text, Name> = store.Table(),     // by account id
-  pub works: store.Table<Text, Work> = store.Table(),     // by id
-  pub volumes: store.Table<Int, Volume> = store.Table(),  // by part number
+  pub names: store.Table<Text, Name> = store.Table(),  // by account id
+  pub works: store.Table<Text, Work> = store.Table(),  // by id
+  pub volumes: Volumes = store.Table(),                // by part number
 
   // By id. The owner of a project or a loan is its translator.
-  pub projects: store.Table<Text, Private<Project>, store.InMemory, ProjectIndexes> = store.Table(),
-  pub loans: store.Table<Text, Private<Loan>, store.InMemory, LoanIndexes> = store.Table(),
+  pub projects: Projects = store.Table(),
+  pub loans: Loans = store.Table(),
 }
 
 pub State is store.Tables
@@ -59,15 +65,15 @@ pub const store_options: saved_state.Options = saved_state.Options {
 }
 
 // Whether any of a translator's projects seals the volume, whichever she would borrow it for.
-pub fn State.is_sealed_for(self, reader: Reader, volume: Volume) -> Bool {
+pub fn is_sealed_for(projects: Projects, reader: Reader, volume: Volume) -> Bool {
   // The rules and the desk both call this, so only this claim would notice a mistake in it.
   claim result == any id: Text {
-    @projects.row(id) is some(stored)
+    projects.row(id) is some(stored)
       and stored.read(reader) is some(project)
       and project.seals(volume)
   }
 
-  theirs = @projects.all_with_key(it => it.owner, reader.owner).values()
+  theirs = projects.all_with_key(it => it.owner, reader.owner).values()
   theirs.any(stored => stored.read(reader) is some(project) and project.seals(volume))
 }
 
@@ -78,8 +84,38 @@ fn Hold.new(loan_id: Str, loan: Loan) -> Hold {
   Hold { loan_id, promise: loan.promise(), is_out: loan.stage is :out(_) }
 }
 
+// The hold that a loan has on this volume, if it has one.
+pub spec fn State.hold_of(self, loan_id: Str, volume_number: Int) -> Hold? {
+  loan = inside(try @loans.row(loan_id))
+  if loan.is_open() and loan.volume_number == volume_number { Hold(loan_id, loan) } else { none }
+}
+
+// No loan has that copy on any of those days, unless it's one of `ignoring`.
+pub spec fn State.is_unpromised(
+  self,
+  volume_number: Int,
+  wanted: Promise,
+  ignoring: [Text],
+) -> Bool {
+  every id: Text {
+    if @hold_of(id, volume_number) is some(hold) and not ignoring.has(id) {
+      hold.promise.copy_index != wanted.copy_index or not hold.promise.days.overlaps(wanted.days)
+    }
+  }
+}
+
 pub fn State.holds_on(self, volume_number: Int) -> List<Hold> {
+  claim every id: Text {
+    if @hold_of(id, volume_number) is some(hold) { result.has(hold) }
+  }
+
   rows = @loans.all_with_key(it => it.open_by_volume, volume_number).to_list()
+  prove every id: Text {
+    if @hold_of(id, volume_number) is some(hold) {
+      any i in 0..rows.size { rows[i].0 == id and Hold(id, inside(rows[i].1)) == hold }
+    }
+  }
+
   rows.map(((id, stored)) => Hold(id, inside(stored)))
 }
 

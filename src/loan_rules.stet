@@ -1,0 +1,66 @@
+// What `State.rules` asks of each loan that changes.
+part of state
+
+// Who is making a change, and when.
+pub data Author { user_id: Text, is_librarian: Bool, now: Moment }
+
+fn Author.new(tx: saved_state.Tx) -> Author {
+  Author { user_id: tx.user_id, is_librarian: tx.role >= Role.staff.rank(), now: tx.now }
+}
+
+fn keeps_borrower(
+  projects: Projects,
+  before: Private<Loan>?,
+  after: Private<Loan>,
+  author: Author,
+) -> Bool {
+  loan = inside(after)
+  earlier = before
+    else return after.owner == author.user_id
+      and projects.get(loan.project_id)?.owner == author.user_id
+
+  (earlier.owner == author.user_id or author.is_librarian)
+    and after.owner == earlier.owner
+    and loan.project_id == inside(earlier).project_id
+    and loan.volume_number == inside(earlier).volume_number
+}
+
+fn keeps_seals(
+  projects: Projects,
+  volumes: Volumes,
+  before: Private<Loan>?,
+  after: Private<Loan>,
+) -> Bool {
+  was_handed = before is some(earlier) and inside(earlier).handed_at() is not none
+  if was_handed or inside(after).handed_at() is none { return true }
+  volume = volumes.get(inside(after).volume_number) else return false
+  not is_sealed_for(projects, private_rows.read_as(after.owner), volume)
+}
+
+fn keeps_history(before: Private<Loan>?, after: Private<Loan>, author: Author) -> Bool {
+  loan = inside(after)
+  if before is some(earlier) {
+    was = inside(earlier)
+    if not was.is_open() { return loan == was }
+    if was.handed_at() is not none {
+      return loan.handed_at() == was.handed_at()
+        and loan.copy_index == was.copy_index
+        and may_record(author, loan.closed_at())
+    }
+  }
+
+  may_record(author, loan.handed_at()) and may_record(author, loan.closed_at())
+}
+
+fn may_record(author: Author, moment: Moment?) -> Bool {
+  moment is none or (author.is_librarian and moment == author.now)
+}
+
+// Whether a loan other than `id` has the same copy on any of the same days.
+fn has_clash(loans: Loans, id: Str, loan: Loan) -> Bool {
+  // Going by the index misses no loan.
+  claim result == clashes(loans, id, loan)
+
+  others = loans.all_with_key(it => it.open_by_volume, loan.volume_number).to_list()
+  others.any(((other_id, other)) => other_id != id and inside(other).clashes_with(loan))
+}

@@ -1,0 +1,144 @@
+// The one function that saves a loan, and the proof that every mutation keeps loan_rules.stet.
+//
+// `save_loan` makes its caller prove that its step is allowed, and that its copy is free. The
+// lemmas show that any run of such steps keeps the rules, which covers a mutation that saves many
+// loans.
+part of state
+
+pub fn State.save_loan(edit self, author: Author, id: Str, stored: Private<Loan>) {
+  proved require @allows(@loans.row(id), stored, author)
+  proved require not inside(stored).is_open()
+    or @is_unpromised(inside(stored).volume_number, inside(stored).promise(), [id])
+  claim @is_step_from(old self, author)
+
+  spec before = self
+  prove not clashes(@loans, id, inside(stored))
+  @loans.put(id, stored)
+  proof step_follows(before, before, self, id, stored, author)
+  prove every start: State {
+    if before.follows(start, author) { @follows(start, author) }
+  } by {
+    step_follows(start, before, self, id, stored, author)
+  }
+}
+
+spec fn clashes(loans: Loans, id: Str, loan: Loan) -> Bool {
+  any other_id: Text {
+    other_id != id and loans.row(other_id) is some(other) and inside(other).clashes_with(loan)
+  }
+}
+
+spec fn State.allows(self, before: Private<Loan>?, after: Private<Loan>, author: Author) -> Bool {
+  keeps_borrower(@projects, before, after, author)
+    and keeps_seals(@projects, @volumes, before, after)
+    and keeps_history(before, after, author)
+}
+
+// This loan is as it was in `start`, or has changed in a way that the rules allow.
+spec fn State.loan_follows(self, start: Loans, id: Text, author: Author) -> Bool {
+  identical(@loans.row(id), start.row(id))
+    or (@loans.row(id) is some(stored)
+      and @allows(start.row(id), stored, author)
+      and not clashes(@loans, id, inside(stored)))
+}
+
+spec fn State.keeps_loan_rules(self, start: Loans, author: Author) -> Bool {
+  every id: Text { @loan_follows(start, id, author) }
+}
+
+// Only loans have changed since `start`, and only as the rules allow.
+pub spec fn State.follows(self, start: State, author: Author) -> Bool {
+  identical(self, State { ..start, loans: @loans }) and @keeps_loan_rules(start.loans, author)
+}
+
+// The step from `earlier` keeps the rules, by itself or at the end of a run that has kept them.
+pub spec fn State.is_step_from(self, earlier: State, author: Author) -> Bool {
+  @follows(earlier, author) and every start: State {
+    if earlier.follows(start, author) { @follows(start, author) }
+  }
+}
+
+// `after` is `before` with one loan saved, on a copy that was free.
+spec fn saves_one(
+  before: State,
+  after: State,
+  id: Text,
+  stored: Private<Loan>,
+  author: Author,
+) -> Bool {
+  identical(after, State { ..before, loans: after.loans })
+    and after.loans.differs_only_at(before.loans, id)
+    and identical(after.loans.row(id), some(stored))
+    and before.allows(before.loans.row(id), stored, author)
+    and not clashes(before.loans, id, inside(stored))
+}
+
+proof fn steps_add_up(
+  db: State,
+  first: Private<Loan>?,
+  second: Private<Loan>,
+  third: Private<Loan>,
+  author: Author,
+) {
+  require db.allows(first, second, author) and db.allows(second, third, author)
+  claim db.allows(first, third, author)
+}
+
+proof fn step_makes_no_clash(
+  before: Loans,
+  after: Loans,
+  id: Text,
+  stored: Private<Loan>,
+  other_id: Text,
+  other: Private<Loan>,
+) {
+  require after.differs_only_at(before, id) and identical(after.row(id), some(stored))
+  require not clashes(before, id, inside(stored))
+  require identical(after.row(other_id), some(other))
+    and not clashes(before, other_id, inside(other))
+  claim not clashes(after, other_id, inside(other))
+}
+
+proof fn step_keeps_loan(
+  start: State,
+  before: State,
+  after: State,
+  id: Text,
+  stored: Private<Loan>,
+  other_id: Text,
+  author: Author,
+) {
+  require saves_one(before, after, id, stored, author)
+  require identical(before, State { ..start, loans: before.loans })
+    and before.loan_follows(start.loans, other_id, author)
+  claim after.loan_follows(start.loans, other_id, author)
+
+  if other_id == id {
+    step_makes_no_clash(before.loans, after.loans, id, stored, id, stored)
+    if not identical(before.loans.row(id), start.loans.row(id))
+        and before.loans.row(id) is some(middle) {
+      steps_add_up(start, start.loans.row(id), middle, stored, author)
+    }
+  } else if not identical(before.loans.row(other_id), start.loans.row(other_id))
+      and before.loans.row(other_id) is some(other) {
+    step_makes_no_clash(before.loans, after.loans, id, stored, other_id, other)
+  }
+}
+
+proof fn step_follows(
+  start: State,
+  before: State,
+  after: State,
+  id: Text,
+  stored: Private<Loan>,
+  author: Author,
+) {
+  require saves_one(before, after, id, stored, author)
+  claim if before.follows(start, author) { after.follows(start, author) }
+
+  if before.follows(start, author) {
+    prove every other_id: Text { after.loan_follows(start.loans, other_id, author) } by {
+      step_keeps_loan(start, before, after, id, stored, other_id, author)
+    }
+  }
+}
