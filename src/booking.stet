@@ -68,10 +68,26 @@ export mutation book(
 
 pub data Wanted { project_id: Text, volume_number: Int, days: Days, is_in_set: Bool = false }
 
+pub spec fn is_booked(db: State, owner: Str, wanted: Wanted) -> Bool {
+  any id: Text {
+    db.loans.row(id) is some(stored)
+      and stored.read(private_rows.read_as(owner)) is some(loan)
+      and loan.stage is :booked
+      and (loan.project_id, loan.volume_number, loan.days)
+        == (wanted.project_id, wanted.volume_number, wanted.days)
+  }
+}
+
 // Promises a copy under a new id, or returns false if none is free.
 pub fn reserve(edit db: State, author: Author, id: Str, wanted: Wanted, today: Date) -> Bool {
   proved require db.projects.row(wanted.project_id)?.owner == author.user_id
   claim if succeeds { db.is_step_from(old db, author) }
+  claim if succeeds and result { is_booked(db, author.user_id, wanted) }
+  claim every other: Wanted {
+    if succeeds and is_booked(old db, author.user_id, other) {
+      is_booked(db, author.user_id, other)
+    }
+  }
 
   if db.loans.has(id) { panic("a new id is never one that's in use") }
   Wanted { project_id, volume_number, days, is_in_set } = wanted

@@ -8,7 +8,7 @@ import ../share/days { Days }
 import ../share/policy { max_loan_weeks }
 import ../share/shelf { Shelf }
 import ./access { Opened }
-import ./booking
+import ./booking { Wanted, is_booked }
 import ./catalog { Listing }
 import ./cataloging
 import ./loan { Loan, Stage }
@@ -65,13 +65,38 @@ export mutation book(
 
   release(edit db, author, user, project_id, seen, :replaced, today)
   booking.check_borrower(db, user, today, volume_numbers, days)
-  var taken = List<Text>()
-  for volume_number in volume_numbers {
-    invariant db.follows(old db, author)
+  reserve_all(
+    edit db,
+    edit tx,
+    author,
+    volume_numbers.map(volume_number => Wanted {
+      project_id,
+      volume_number,
+      days,
+      is_in_set: true,
+    }),
+    today,
+  )
+}
 
-    wanted = booking.Wanted { project_id, volume_number, days, is_in_set: true }
+// Books every volume of the set, or else refuses and names each one that has no free copy.
+fn reserve_all(edit db: State, edit tx: Tx, author: Author, set: [Wanted], today: Date) {
+  proved require every wanted in set { db.projects.row(wanted.project_id)?.owner == author.user_id }
+  claim if succeeds {
+    every wanted in set { is_booked(db, author.user_id, wanted) }
+  }
+
+  claim if succeeds { db.is_step_from(old db, author) }
+
+  var taken = List<Text>()
+  for done, wanted in set {
+    invariant db.is_step_from(old db, author)
+    invariant if taken.is_empty() {
+      every earlier in set[..done] { is_booked(db, author.user_id, earlier) }
+    }
+
     if not booking.reserve(edit db, author, tx.new_id(), wanted, today) {
-      taken.push("“{cataloging.find(db, volume_number).title}”")
+      taken.push("“{cataloging.find(db, wanted.volume_number).title}”")
     }
   }
 
