@@ -1,15 +1,16 @@
-import calls { Seen }
+import calls { Edit, Seen }
 import server/access_test { Customer }
+import server/request_search
 import server/scenarios { anonymous }
 import server/two_worlds
 import ./account { joined, signed_in }
-import ./booking { march }
+import ./booking { march, translator }
 import ./desk { hand }
 import ./main { play }
 import ./people { invited }
 import ./projects { begun, work_id }
 import ./samples { stocked }
-import ./comparison
+import ./comparison { book_set, booked_set_of }
 import ./loans
 import ./renewal
 
@@ -55,6 +56,47 @@ test "an outsider can't tell what she's translating" with scenarios {
       () => ann.post_call(Server.projects.begin("Down", inferno, :german)),
     )
   })
+}
+
+test "an outsider can see that a copy is taken, but not who has it or what for" with scenarios {
+  set_time_limit(5m)
+  two_worlds.run(play_stocked, worlds => {
+    (ann, cy, bo) = (translator("ann"), translator("cy", "Inferno"), translator("bo"))
+    _ = worlds.secretly_either(
+      owner: ann.client,
+      outsiders: [copy bo.client, anonymous()],
+      () => ann.client.post_call(Server.booking.book(10, ann.project_id, march(1), march(9))),
+      () => cy.client.post_call(Server.booking.book(10, cy.project_id, march(1), march(9))),
+    )
+
+    _ = bo.book(10, 1, 9)
+    book_set(bo, 1)
+    bo.client.send(Server.comparison.cancel(bo.project_id, Seen.of(booked_set_of(bo))))
+  })
+}
+
+test "an outsider can't tell that she has lifted her seal" with scenarios {
+  set_time_limit(5m)
+  two_worlds.run(play_stocked, worlds => {
+    (ann, bo) = (translator("ann"), translator("bo"))
+    book_set(ann, 1)
+    _ = worlds.secretly_either(
+      owner: ann.client,
+      outsiders: [copy bo.client, anonymous()],
+      () => ann.client.post_call(Server.projects.lift_seal(ann.project_id)),
+      () => ann.client.post_call(
+        Server.projects.rename(ann.project_id, Edit.of("My Madame Bovary", "Emma"))
+      ),
+    )
+
+    expect book_set(bo, 1) fails _
+  })
+}
+
+// This sends generated requests, moves the clock and restarts the server.
+test "no request breaks a rule, or panics" (seed: request_search.Seed) with scenarios {
+  set_time_limit(10m)
+  request_search.run(play_stocked, seed, set_up_users)
 }
 
 // List what a lower role may use after `except`, so that a route that's added later is refused too.
