@@ -14,7 +14,7 @@
 h1 { font-size: 2.25rem; font-weight: 700; line-height: 1.1; overflow-wrap: anywhere }
 h2 { font: 700 1.5rem var(--font-heading) }
 .shell > header { border-bottom: 3px solid var(--foreground) }
-.brand { font-family: var(--font-heading); font-size: 1.15rem; text-transform: uppercase; letter-spacing: .03em }
+.brand { font-family: var(--font-heading); font-size: 1.15rem; line-height: 1; text-transform: uppercase; letter-spacing: .03em }
 .eyebrow { font: 600 .75rem var(--font-part); letter-spacing: .08em; text-transform: uppercase; color: var(--primary-text) }
 .slim { max-width: 28rem }
 
@@ -44,7 +44,7 @@ fieldset[name=code] { display: contents }
 
 /* The manual's type */
 cite { font-family: var(--font-book); font-size: 1.1em; font-style: italic }
-cite + small { margin-inline-start: .3rem }
+span > cite + small { margin-inline-start: .3rem }
 .part-number { font: .85rem var(--font-part); white-space: nowrap }
 .tab-number { display: inline-block; min-width: 1.6em; margin-inline-end: .5em; padding: 0 .35em; background: var(--foreground); color: var(--background); text-align: center; print-color-adjust: exact }
 .two-lines { display: grid; gap: .1rem; padding-block: .3rem; justify-items: start; text-align: start }
@@ -56,6 +56,7 @@ section.ruled > * { margin: 0 }
 section.ruled > header { display: flex; flex-wrap: wrap; gap: .25rem 1rem; align-items: center; padding-bottom: .4rem; border-bottom: 2px solid var(--foreground) }
 section.ruled > header > * { margin: 0 }
 section.ruled > header > h2 { flex: 1 1 auto }
+@media (max-width: 40rem) { .parts-list td.card-top { flex: 1 1 100%; margin-inline: 0 } }
 
 /* The table of contents, and the tabs along a chapter's edge */
 .contents { margin-top: 2rem; columns: 26rem; column-gap: 3.5rem }
@@ -110,15 +111,17 @@ tr:has(.sealed) { --row-background: var(--warning-soft) }
 .legend .bar { display: inline-block; width: 1.2rem; height: .7rem; margin-inline-end: .4rem }
 @media (max-width: 40rem) { .timeline-row { grid-template-columns: 1fr; gap: .15rem } }
 
+/* The desk */
+@media (max-width: 40rem) { .stats { grid-template-columns: repeat(3, 1fr); gap: .75rem } }
 .row-buttons { display: flex; gap: .4rem; justify-content: end }
 
 /* The planner, and the steps on a project's screen */
-.planner { max-width: none }
+.planner, .borrow { max-width: none }
 .candidate { display: flex; flex-wrap: wrap; gap: .25rem 1rem; align-items: center; margin-top: .5rem; padding-top: .75rem; border-top: 1px solid var(--border) }
 .candidate label { flex: 1 1 16rem }
 
 /* The printed account */
-.sheet { display: grid; grid-template-columns: minmax(0, 1fr); gap: 1.5rem; width: 100%; max-width: 52rem; margin-inline: auto; padding: clamp(1rem, 5vw, 3rem); border: 1px solid var(--input); background: var(--card) }
+.sheet { --background: var(--card); display: grid; grid-template-columns: minmax(0, 1fr); gap: 1.5rem; width: 100%; max-width: 52rem; margin-inline: auto; padding: clamp(1rem, 5vw, 3rem); border: 1px solid var(--input); background: var(--card) }
 .sheet > * { max-width: none; margin: 0 }
 .title-block { display: grid; grid-template-columns: repeat(auto-fit, minmax(9rem, 1fr)); gap: 0; border: solid var(--foreground); border-width: 1px 0 0 1px }
 .title-block > div { display: block; padding: .5rem .75rem; border: solid var(--foreground); border-width: 0 1px 1px 0; overflow-wrap: anywhere }
@@ -126,6 +129,7 @@ tr:has(.sealed) { --row-background: var(--warning-soft) }
 .title-block dd { margin: 0; font-weight: 600 }
 .seal-line { display: flex; gap: .6rem; align-items: center; justify-content: center; padding: .6rem; border-block: 3px double; font: 700 .85rem var(--font-part); text-transform: uppercase }
 @media print {
+  :root { --background: white; --card: white }
   .screen-only, .shell > header { display: none }
   .sheet { display: block; max-width: none; padding: 0; border: 0 }
   .sheet > * + * { margin-top: 1.5rem }

@@ -171,3 +171,15 @@ test "there's no form for a sealed volume, or for someone with no project" with 
     expect librarian.open_tab("/volumes/6").has_text(css(".note"), "first begin a project")
   })
 }
+
+test "the form suggests the project that the volume is for" with test_tabs {
+  play(() => {
+    (_, ann) = (stocked(), translator("ann"))
+    dante = begun(ann.client, "Inferno")
+    expect ann.client.open_tab("/volumes/{each(1, 10)}").texts(css("option"))[0]
+      == "My Madame Bovary"
+    tab = ann.client.open_tab("/volumes/21")
+    tab.click("Book a copy")
+    expect tab.address() == "/projects/{dante}"
+  })
+}

@@ -6,7 +6,7 @@ import server/backend { Now, ServerZone, Tx, User }
 import server/private_rows { Private }
 import ../share/days { Days }
 import ../share/policy { max_loan_weeks }
-import ../share/shelf { Shelf }
+import ../share/shelf { Promise, Shelf }
 import ./access { Opened }
 import ./booking { Wanted, is_booked }
 import ./catalog { Listing }
@@ -21,8 +21,9 @@ pub type Weeks = Int where 1 <= it <= max_loan_weeks, "Choose from 1 to 12 weeks
 // The part of her set that she hasn't collected yet.
 pub data BookedSet { days: Days, loan_ids: List<Text>, volume_numbers: List<Int> }
 
-// `shelf` leaves out her own set, since a new one would replace that.
-pub data Candidate { listing: Listing, shelf: Shelf, has_other_seal: Bool }
+// `shelf` leaves out her own set, since a new one would replace that. `own` has her other
+// promises of the volume, such as one that she has already collected.
+pub data Candidate { listing: Listing, shelf: Shelf, own: List<Promise>, has_other_seal: Bool }
 
 pub data Plan { today: Date, booked: BookedSet?, candidates: List<Candidate> }
 
@@ -30,6 +31,9 @@ export query plan(user: User, db: State, now: Now, zone: ServerZone, project_id:
   today = zone.to_local(now).date
   project = access.own_project(db, user, project_id)
   booked = booked_set(db, user, project_id, today)
+  set_ids = booked?.loan_ids else []
+  outside_set = access.loans_of(db, user, user.id)
+    .filter(it => it.row.is_current(today) and not set_ids.has(it.id))
   others = access.own_projects(db, user).filter(it => it.id != project_id).map(it => it.row)
 
   listings = catalog.listings(
@@ -38,7 +42,10 @@ export query plan(user: User, db: State, now: Now, zone: ServerZone, project_id:
     (_, volume) => project.is_translated_in(volume),
   )
   candidates = listings.map(listing => Candidate {
-    shelf: shelf_of(db, listing.number, today, ignoring: booked?.loan_ids else []),
+    shelf: shelf_of(db, listing.number, today, ignoring: set_ids),
+    own: outside_set
+      .filter(it => it.row.volume_number == listing.number)
+      .map(it => it.row.promise()),
     has_other_seal: others.any(other => other.seals(cataloging.find(db, listing.number))),
     listing,
   })

@@ -183,3 +183,20 @@ test "she's told if someone takes a volume while her set is on its way" with tes
     expect tab.has_text(css("form"), "Nothing was changed") and booked_set_of(ann) is none
   })
 }
+
+test "the planner leaves out a volume that she already has, and explains a mistake" with test_tabs {
+  play(() => {
+    (librarian, ann) = (stocked(), translator("ann"))
+    ann.client.send(Server.projects.lift_seal(ann.project_id))
+    hand(librarian, ann.book(3, 1, 9))
+    tab = ann.client.open_tab("/projects/{ann.project_id}/comparison")
+    expect not tab.is_checked("Madame Bovary: Provincial Manners")
+      and tab.count(css(".track .own")) == 1
+    tab.type("Weeks", "13")
+    tab.click("Book the set")
+    expect tab.has_text(css("form"), "Choose from 1 to 12 weeks.") and booked_set_of(ann) is none
+    tab.type("Weeks", "2")
+    tab.click("Book the set")
+    expect booked_set_of(ann)?.volume_numbers == [4, 6]
+  })
+}

@@ -37,7 +37,7 @@ test "the account has what was handed over, in that order, on each side of the s
     expect tab.texts(css("#after b")) == ["Earlier translation by Alec Tennant"]
     expect tab.has_text(
       css(".finding"),
-      "no loan of an earlier English translation to ann before the seal was lifted.",
+      "no loan of an earlier English translation of this work to ann before the seal was lifted.",
     )
   })
 }
@@ -56,7 +56,10 @@ test "it owns up to a translation that she had for another project, or that was 
     expect tab.texts(css("#before b"))
       == ["Earlier translation by Edith Marlowe", "Earlier translation"]
     expect tab.count(css("small", text: "Borrowed for another project")) == 1
-    expect tab.has_text(css(".finding"), "2 loans of an earlier English translation to ann so far.")
+    expect tab.has_text(
+      css(".finding"),
+      "2 loans of an earlier English translation of this work to ann so far.",
+    )
     expect tab.is_visible("The seal has not been lifted") and tab.count(css("#after")) == 0
     expect translator("bo").client.send(Server.statement.of_project(ann.project_id)) fails e
       and e.kind is :not_found

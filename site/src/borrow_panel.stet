@@ -52,7 +52,7 @@ pub view BorrowPanel(listing: Listing, availability: Availability, own_projects:
       </p>
     } else {
       // allow(unchecked-edit): the dates are only suggestions, and nothing is replaced.
-      <form class="card" on.submit={book(form)}>
+      <form class="card borrow" on.submit={book(form)}>
         <div class="fields">
           <label>
             "For the project"
@@ -66,7 +66,7 @@ pub view BorrowPanel(listing: Listing, availability: Availability, own_projects:
           <Field label="Last day" type="date" value={edit @last} required/>
           <button class="primary">"Book a copy"</button>
         </div>
-        if @wanted is some(days) {
+        if @wanted is some(days) and days.first >= availability.today {
           <Verdict
             availability={availability}
             days={days}
@@ -79,7 +79,10 @@ pub view BorrowPanel(listing: Listing, availability: Availability, own_projects:
 }
 
 fn likeliest_first(own_projects: [Summary], listing: Listing) -> List<Summary> {
-  own_projects.sorted_by(project => not listing.parts.any(part => part.work_id == project.work_id))
+  own_projects.sorted_by(project => {
+    has_work = listing.parts.any(part => part.work_id == project.work_id)
+    (not has_work, listing.tool_for != project.work.language)
+  })
 }
 
 view Verdict(availability: Availability, days: Days, on.choose: Days) {

@@ -38,8 +38,8 @@ view ComparisonScreen(id: Text) at "/projects/{id}/comparison" in Shell {
 view Planner(project_id: Text, plan: Plan) {
   var first: Date? = max(plan.today, plan.booked?.days.first else plan.today)
   var weeks: Weeks? = Weeks.of((plan.booked?.days.count() else 21) / 7)
-  var ticked: List<Int> =
-    plan.booked?.volume_numbers else plan.candidates.map(it => it.listing.number)
+  var ticked: List<Int> = plan.booked?.volume_numbers
+    else plan.candidates.filter(it => it.own.is_empty()).map(it => it.listing.number)
   live decision = calls.deciding_on(plan.booked)
   live chosen = plan.candidates.filter(it => @ticked.has(it.listing.number))
   live wanted = if @first is some(first) and @weeks is some(weeks) {
@@ -91,7 +91,10 @@ view Planner(project_id: Text, plan: Plan) {
       <Field label="First day" type="date" value={edit @first} required/>
       <Field label="Weeks" type="number" min="1" max={max_loan_weeks} value={edit @weeks} required/>
     </div>
-    <Timeline window={@window} shows_own={false}>
+    if @weeks is none {
+      <p class="danger">"Choose from 1 to {max_loan_weeks} weeks."</p>
+    }
+    <Timeline window={@window}>
       for candidate in plan.candidates key candidate.listing.number {
         number = candidate.listing.number
         is_ticked = @ticked.has(number)
@@ -104,12 +107,13 @@ view Planner(project_id: Text, plan: Plan) {
         <CopyTracks
           volume_number={number}
           shelf={candidate.shelf}
+          own={candidate.own}
           window={@window}
           wanted={if is_ticked { @wanted } else { none }}
         />
       }
     </Timeline>
-    if @wanted is some(days) and not @chosen.is_empty() {
+    if @wanted is some(days) and days.first >= plan.today and not @chosen.is_empty() {
       <Verdict chosen={@chosen} days={days} today={plan.today} on.choose={@first = value.first}/>
     }
     <footer>

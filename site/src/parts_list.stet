@@ -7,10 +7,10 @@ import ../../src/catalog { ListedPart, Listing }
 // With a `work_id`, each row says what its volume has of that work, and counts the other parts.
 pub view PartsList(listings: List<Listing>, label: Str, empty: Str, work_id: Text? = none) {
   live columns = [
-    data_table.column("number", "Part", width: 84, cell_class: "card-top"),
-    data_table.column("title", "Volume", width: 340, cell_class: "wrap"),
+    data_table.column("number", "Part", sortable: false, width: 84),
+    data_table.column("title", "Volume", sortable: false, width: 340, cell_class: "wrap card-top"),
     data_table.column("contains", "Contains", cell_class: "wrap", has_data: false),
-    data_table.column("copies_in", "Copies", width: 120),
+    data_table.column("copies_in", "Copies", sortable: false, width: 120),
   ]
   live table = data_table.table(listings, it => "{it.number}", @columns)
 

@@ -48,7 +48,7 @@ fn finding(statement: Statement) -> Text {
   early = statement.before.count(line => not line.translated_by.is_empty())
   loans = if early == 0 { "no loan" } else { early.with_noun("loan", "loans") }
   when = if statement.project.lifted is none { "so far" } else { "before the seal was lifted" }
-  "The library’s records show {loans} of an earlier {statement.project.language.label()} translation to {statement.project.translator} {when}."
+  "The library’s records show {loans} of an earlier {statement.project.language.label()} translation of this work to {statement.project.translator} {when}."
 }
 
 view Period(heading: Str, lines: List<Line>, ...section) {

@@ -20,7 +20,7 @@ pub fn describe_days(days: Days) -> Text {
   "{locale.date(days.first, if is_one_year { :month_and_day } else { :medium })} – {locale.date(days.last)}"
 }
 
-pub view Timeline(window: Days, shows_own: Bool = true, children: view()) {
+pub view Timeline(window: Days, children: view()) {
   <div class="timeline">
     <div class="timeline-row" aria-hidden="true">
       <span></span>
@@ -35,7 +35,7 @@ pub view Timeline(window: Days, shows_own: Bool = true, children: view()) {
     children()
     <p class="legend">
       <span><i class="bar taken"></i>"Promised"</span>
-      if shows_own { <span><i class="bar own"></i>"Yours"</span> }
+      <span><i class="bar own"></i>"Yours"</span>
       <span><i class="bar wanted"></i>"The days you’ve chosen"</span>
     </p>
   </div>
@@ -47,7 +47,7 @@ pub view CopyTracks(
   shelf: Shelf,
   window: Days,
   wanted: Days?,
-  own: List<Promise> = [],
+  own: List<Promise>,
 ) {
   for copy_index, standing in shelf.copies key copy_index {
     <div class="timeline-row">
