@@ -160,6 +160,7 @@ test "the planner shows what's taken, finds weeks when all are free, and books t
     expect tab.is_visible("3 volumes are booked for Apr 1 – Apr 21, 2027.")
 
     tab.click("Change the set")
+    expect tab.texts(css(".verdict")) == ["Free", "Free", "Free"]  // Her own set isn't in the way.
     tab.click("Madame Bovary: Provincial Manners")
     tab.type("Weeks", "1")
     tab.click("Change the set")
@@ -198,5 +199,20 @@ test "the planner leaves out a volume that she already has, and explains a mista
     tab.type("Weeks", "2")
     tab.click("Book the set")
     expect booked_set_of(ann)?.volume_numbers == [4, 6]
+  })
+}
+
+test "a project's screen counts the set apart from her other loans" with test_tabs {
+  play(() => {
+    (librarian, ann) = (stocked(), translator("ann"))
+    hand(librarian, ann.book(1, 1, 9))
+    _ = ann.book(2, 1, 9)
+    book_set(ann, 2)
+    tab = ann.client.open_tab("/projects/{ann.project_id}")
+    expect tab.is_visible("3 volumes are booked for Mar 2 – Mar 15, 2027.")
+    ann.client.send(Server.projects.lift_seal(ann.project_id))
+    for id in booked_set_of(ann)?.loan_ids else [] { hand(librarian, id) }
+    wait(15s)
+    expect tab.is_visible("3 volumes are out for comparison.")
   })
 }

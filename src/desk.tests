@@ -105,6 +105,7 @@ test "an overdue copy goes to nobody else, and its borrower books nothing until 
     hand(librarian, anns)
     wait(24h)
     expect statuses(ann.client, ann.project_id) == [:out]
+    expect librarian.send(Server.booking.availability(2)).shelf.copies == [:out]
     wait(24h)
     expect statuses(ann.client, ann.project_id) == [:overdue]
     expect statuses(bo.client, bo.project_id) == [:delayed]

@@ -1,7 +1,7 @@
 // What the desk and a project's screen show of loans.
 import test_tabs { css, in_row }
 import server/scenarios { wait }
-import ./booking { translator }
+import ./booking { Translator, translator }
 import ./desk { find_translation_in, hand, statuses }
 import ./main { play }
 import ./projects { begun }
@@ -79,5 +79,18 @@ test "a translator has no desk" {
     expect tab.address() == "/projects" and not tab.is_visible("Desk")
     tab.visit("/desk")
     expect not tab.has_text(css("body"), "To hand over")
+  })
+}
+
+test "the desk records the copy that it shows, and a project lists only its own loans" {
+  play(() => {
+    (librarian, ann) = (stocked(), translator("ann"))
+    _ = (translator("bo").book(1, 5, 9), ann.book(1, 1, 9))
+    _ = Translator { ..ann, project_id: begun(ann.client, "Inferno") }.book(19, 1, 9)
+    desk = librarian.open_tab("/desk")
+    desk.click(in_row("0001-B", "Hand over Madame Bovary: mœurs de province"))
+    hers = ann.client.open_tab("/projects/{ann.project_id}")
+    expect hers.texts(css("#loans .part-number")) == ["0001-B"]
+    expect hers.texts(css("#loans .loan-status")) == ["Out"]
   })
 }
