@@ -46,6 +46,8 @@ pub data Section { key number: Text, work: ListedWork?, volume_numbers: List<Int
 pub data Chapter { key language: Language, number: Int, sections: List<Section> }
 pub data OpenChapter { chapter: Chapter, listings: List<Listing> }
 
+export query is_empty(_: User, db: State) -> Bool { db.volumes.size() == 0 }
+
 export query contents(_: User, db: State) -> List<Chapter> { chapters(db) }
 
 export query chapter(user: User, db: State, language: Language) -> OpenChapter {

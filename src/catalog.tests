@@ -14,7 +14,8 @@ test "only a librarian loads the samples, and only once" {
     expect not tab.is_visible("Load the sample holdings")
     expect ann.send(Server.samples.load()) fails e and e.kind is :forbidden
 
-    office = librarian.open_tab("/catalog")
+    office = librarian.open_tab("/")
+    office.click("Enter volumes, or load the samples")
     office.click("Load the sample holdings")
     expect office.texts(css("h2")) == ["1French", "2German", "3Italian", "4Russian"]
     expect librarian.send(Server.samples.load()) fails e and e.message.contains("empty catalog")

@@ -66,6 +66,7 @@ export mutation record_lost(
   left =
     move_bookings(edit db, author, librarian, volume_number, copy_index, zone.to_local(tx.now).date)
 
+  // If the loan isn't out, this refuses, which undoes the withdrawal too.
   Opened { owner, row: loan, .. } = access.loan(db, librarian, loan_id)
   db.save_loan(author, loan_id, Private(owner, Loan {
     ..loan,

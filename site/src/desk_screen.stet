@@ -4,6 +4,7 @@ import time { Date }
 import extra/data_table
 import widgets/tabs
 import widgets/toasts
+import ../../src/catalog
 import ../../src/desk { Handover }
 import ../../src/loans { ListedLoan, Status }
 import ./layout { Shell }
@@ -25,6 +26,7 @@ table tray_for(status: Status) -> Tray {
 
 view DeskScreen(edit tray: Tray = :ready) at "/desk" in Shell {
   live list = await Server.loans.current()
+  live has_no_volumes = await Server.catalog.is_empty()
 
   fn in_tray(which: Tray) -> List<ListedLoan> {
     @list.loans.filter(it => tray_for(it.status) == which)
@@ -34,6 +36,9 @@ view DeskScreen(edit tray: Tray = :ready) at "/desk" in Shell {
 
   <title>"Desk"</title>
   <hgroup><p class="eyebrow">{locale.date(@list.today, :full)}</p><h1>"Desk"</h1></hgroup>
+  if @has_no_volumes {
+    <p class="note"><b>"Start here"</b>"There’s nothing to lend yet. " <a href="/catalog">"Enter volumes, or load the samples"</a> "."</p>
+  }
   <dl class="stats">
     <div>
       <dt>"Due back today"</dt><dd>"{in_tray(:out).count(it => it.days.last == @list.today)}"</dd>
