@@ -3,6 +3,7 @@
 ## Open questions
 - **Is a seal hers, or her project's?** The brief gives a translator one project. Here she may have several, and a seal follows *her*: a volume that one project seals can't be borrowed for another.
 - **What if she already has the volume when it becomes sealed,** because she begins a project or the librarian finds a translation in it? Neither is refused. She and the desk are told that it should come back, it can't be renewed, and her account says that she had it.
+- **May a librarian correct an entry so that it's no longer sealed?** She may, since the catalog has to be true. Seals and accounts go by the catalog as it is today, though no date changes.
 - **May others see that a copy is taken?** They have to, to plan around it. They see the days, and never who has it or what for. They could still guess that *someone* is at work on a book.
 - **Who may join?** Anyone with an email address, as a translator. To make it by invitation only, change share/joining.stet.
 
@@ -10,8 +11,8 @@
 ### Who may see and do what
 - A **visitor** sees only the sign-in form.
 - A **translator** reads the catalog, begins projects, books volumes for them, cancels and renews her own loans, lifts her own seals, and prints her own accounts.
-- A **librarian** also keeps the catalog, sees every project, records handovers and returns, and can cancel a booking. A librarian who translates is under her seal like anyone else.
-- A **head librarian** also gives out roles.
+- A **librarian** also keeps the catalog, sees every project, records handovers and returns, and can cancel or renew anyone's loan. A librarian who translates is under her seal like anyone else.
+- A librarian can invite and disable translators, and a **head librarian** also gives out roles.
 - Only she and the librarians see her project and her loans. To anyone else they don't exist.
 
 ### The seal
@@ -19,7 +20,7 @@
 - A sealed volume is never handed to her.
 - Nobody but she can lift her seal, not even a librarian.
 - The seal is dated at the moment that she lifts it. That date is never changed, and the seal is never put back.
-- There's no way round a seal: a project is never removed, and never changes its owner, work, language or starting date.
+- A project is never removed, and never changes its owner, work, language or starting date.
 
 ### Lending
 - No copy is promised to two people for the same day.
@@ -27,4 +28,18 @@
 - A set is booked whole, or not at all. If it's refused, everything stays as it was, including the set that it would have replaced.
 - Nobody books in someone else's name.
 - Only a librarian records a handover or a return. Each is dated when it's recorded, and is never changed or removed.
-- Only a librarian changes the catalog. Nothing is ever removed from it, so an old loan always has its volume.
+- Only a librarian changes the catalog. No work, volume or copy is ever removed from it, so an old loan always has its volume.
+
+## Other rules
+- A loan lasts up to 12 weeks, includes its first and last days, and can be booked up to two years ahead. She can have 40 volumes out or booked, and one copy of a volume at a time.
+- A sealed volume can be booked only in a comparison set, and its librarian's note is hidden from her. A translation into another language isn't sealed.
+- A project has one set waiting at a time. Booking another replaces what she hasn't collected. She can also cancel one volume of it.
+- A booking can be collected up to three days early if a copy is free, and until its last day, after which it has lapsed. If its copy is late, the desk offers another that's free.
+- An early return frees the rest of a loan's days.
+- She can renew until four weeks from today, or the day before that copy's next booking, as often as she likes. An overdue loan can't be renewed.
+- There are no fines. While she has something overdue she can't book or change a set, and nobody can book that copy.
+- When a copy is withdrawn or lost, its bookings move to another copy if one is free. The rest wait for one.
+- She can't begin a project for the same work and language as one of hers that's still sealed.
+- Her account lists what was handed to her, and not what she only booked. It includes any earlier translation of the work that she borrowed for another project.
+- A work can't be entered twice. An entry is refused if it calls a translation the original, or is a translation or a facing-page edition that lists none.
+- The sample holdings can only be loaded into an empty catalog.
