@@ -62,5 +62,11 @@ fn has_clash(loans: Loans, id: Str, loan: Loan) -> Bool {
   claim result == clashes(loans, id, loan)
 
   others = loans.all_with_key(it => it.open_by_volume, loan.volume_number).to_list()
+  prove every other_id: Text {
+    if loans.row(other_id) is some(other) and inside(other).clashes_with(loan) {
+      any i in 0..others.size { others[i].0 == other_id and identical(others[i].1, other) }
+    }
+  }
+
   others.any(((other_id, other)) => other_id != id and inside(other).clashes_with(loan))
 }

@@ -37,7 +37,11 @@ view DeskScreen(edit tray: Tray = :ready) at "/desk" in Shell {
   <title>"Desk"</title>
   <hgroup><p class="eyebrow">{locale.date(@list.today, :full)}</p><h1>"Desk"</h1></hgroup>
   if @has_no_volumes {
-    <p class="note"><b>"Start here"</b>"There’s nothing to lend yet. " <a href="/catalog">"Enter volumes, or load the samples"</a> "."</p>
+    <p class="note">
+      <b>"Start here"</b>
+      "There’s nothing to lend yet. "
+      <a href="/catalog">"Enter volumes, or load the samples"</a> "."
+    </p>
   }
   <dl class="stats">
     <div>
