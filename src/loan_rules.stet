@@ -31,6 +31,8 @@ fn keeps_seals(
   before: Private<Loan>?,
   after: Private<Loan>,
 ) -> Bool {
+  claim result == respects_seals(projects, volumes, before, after)
+
   was_handed = before is some(earlier) and inside(earlier).handed_at() is not none
   if was_handed or inside(after).handed_at() is none { return true }
   volume = volumes.get(inside(after).volume_number) else return false

@@ -29,9 +29,26 @@ spec fn clashes(loans: Loans, id: Str, loan: Loan) -> Bool {
   }
 }
 
+// If this step is a handover, the volume isn't sealed for her. `keeps_seals` is the same rule as
+// code. It walks an index, so a claim that called it would have to assume that it returns.
+spec fn respects_seals(
+  projects: Projects,
+  volumes: Volumes,
+  before: Private<Loan>?,
+  after: Private<Loan>,
+) -> Bool {
+  was_handed = before is some(earlier) and inside(earlier).handed_at() is not none
+  if inside(after).handed_at() is not none and not was_handed {
+    volumes.row(inside(after).volume_number) is some(volume)
+      and not has_seal_on(projects, after.owner, volume)
+  } else {
+    true
+  }
+}
+
 spec fn State.allows(self, before: Private<Loan>?, after: Private<Loan>, author: Author) -> Bool {
   keeps_borrower(@projects, before, after, author)
-    and keeps_seals(@projects, @volumes, before, after)
+    and respects_seals(@projects, @volumes, before, after)
     and keeps_history(before, after, author)
 }
 

@@ -65,13 +65,15 @@ pub const store_options: saved_state.Options = saved_state.Options {
 }
 
 // Whether any of a translator's projects seals the volume, whichever she would borrow it for.
+pub spec fn has_seal_on(projects: Projects, owner: Str, volume: Volume) -> Bool {
+  any id: Text {
+    projects.row(id) is some(stored) and stored.owner == owner and inside(stored).seals(volume)
+  }
+}
+
 pub fn is_sealed_for(projects: Projects, reader: Reader, volume: Volume) -> Bool {
   // The rules and the desk both call this, so only this claim would notice a mistake in it.
-  claim result == any id: Text {
-    projects.row(id) is some(stored)
-      and stored.read(reader) is some(project)
-      and project.seals(volume)
-  }
+  claim result == has_seal_on(projects, reader.owner, volume)
 
   theirs = projects.all_with_key(it => it.owner, reader.owner).values()
   theirs.any(stored => stored.read(reader) is some(project) and project.seals(volume))
