@@ -1,16 +1,18 @@
 import calls { Edit, Seen }
+import json
 import server/access_test { Customer }
 import server/request_search
-import server/scenarios { anonymous }
+import server/scenarios { TestClient, anonymous }
 import server/two_worlds
 import ./account { joined, signed_in }
 import ./booking { march, translator }
 import ./desk { hand }
+import ./holdings { Title }
 import ./main { play }
 import ./people { invited }
 import ./projects { begun, work_id }
 import ./samples { stocked }
-import ./comparison { book_set, booked_set_of }
+import ./comparison { BookedSet, book_set, booked_set_of }
 import ./loans
 import ./renewal
 
@@ -43,18 +45,67 @@ test "only staff can tell what a member's email address is" with scenarios {
   })
 }
 
+// two_worlds can't make up a set or a name that matches hers, so an outsider sends those here. Each
+// guess is right in only one world, and the replies have to be the same in both.
+fn guess_at(outsider: TestClient, project_id: Str, names: [Title], sets: [BookedSet?]) {
+  for name in names {
+    _ = outsider.post_call(Server.projects.rename(project_id, Edit.of(name, "Mine now")))
+  }
+
+  for set in sets {
+    _ = outsider.post_call(Server.comparison.cancel(project_id, Seen.of(set)))
+    _ = outsider.post_call(Server.comparison.book(project_id, Seen.of(set), [4], march(50), 1))
+  }
+}
+
+test "an outsider can't tell that she has a project" with scenarios {
+  set_time_limit(5m)
+  two_worlds.run(play_stocked, worlds => {
+    (ann, bo) = (joined("ann"), translator("bo"))
+    bovary = work_id(ann, "Madame Bovary")
+    reply = worlds.secretly(
+      owner: ann,
+      outsiders: [copy bo.client, anonymous()],
+      () => ann.post_call(Server.projects.begin("Emma", bovary, :english)),
+    )
+
+    guess_at(bo.client, json.decode<Text>(reply.body), ["Emma", "Down"], [none])
+  })
+}
+
+test "an outsider can't tell which of two people has booked a set" with scenarios {
+  set_time_limit(5m)
+  two_worlds.run(play_stocked, worlds => {
+    (ann, cy, bo) = (translator("ann"), translator("cy"), translator("bo"))
+    _ = worlds.secretly_either(
+      owner: ann.client,
+      outsiders: [copy bo.client, anonymous()],
+      () => ann.client.post_call(
+        Server.comparison.book(ann.project_id, Seen.of(none), [3, 4], march(1), 2)
+      ),
+      () => cy.client.post_call(
+        Server.comparison.book(cy.project_id, Seen.of(none), [3, 4], march(1), 2)
+      ),
+    )
+
+    guess_at(bo.client, ann.project_id, ["My Madame Bovary"], [none])
+  })
+}
+
 test "an outsider can't tell what she's translating" with scenarios {
   set_time_limit(5m)
   two_worlds.run(play_stocked, worlds => {
     (ann, bo) = (joined("ann"), joined("bo"))
     _ = begun(bo, "Madame Bovary")
     (bovary, inferno) = (work_id(ann, "Madame Bovary"), work_id(ann, "Inferno"))
-    _ = worlds.secretly_either(
+    reply = worlds.secretly_either(
       owner: ann,
-      outsiders: [bo, anonymous()],
+      outsiders: [copy bo, anonymous()],
       () => ann.post_call(Server.projects.begin("Emma", bovary, :english)),
       () => ann.post_call(Server.projects.begin("Down", inferno, :german)),
     )
+
+    guess_at(bo, json.decode<Text>(reply.body), ["Emma", "Down"], [none])
   })
 }
 
@@ -69,6 +120,7 @@ test "an outsider can see that a copy is taken, but not who has it or what for" 
       () => cy.client.post_call(Server.booking.book(10, cy.project_id, march(1), march(9))),
     )
 
+    guess_at(bo.client, ann.project_id, ["My Madame Bovary"], [none])
     _ = bo.book(10, 1, 9)
     book_set(bo, 1)
     bo.client.send(Server.comparison.cancel(bo.project_id, Seen.of(booked_set_of(bo))))
@@ -80,6 +132,7 @@ test "an outsider can't tell that she has lifted her seal" with scenarios {
   two_worlds.run(play_stocked, worlds => {
     (ann, bo) = (translator("ann"), translator("bo"))
     book_set(ann, 1)
+    set = booked_set_of(ann)
     _ = worlds.secretly_either(
       owner: ann.client,
       outsiders: [copy bo.client, anonymous()],
@@ -89,6 +142,7 @@ test "an outsider can't tell that she has lifted her seal" with scenarios {
       ),
     )
 
+    guess_at(bo.client, ann.project_id, ["My Madame Bovary", "Emma"], [none, set])
     expect book_set(bo, 1) fails _
   })
 }
