@@ -1,0 +1,94 @@
+// Proves that a stranger who has the id of her project or her loan can do nothing with it, and
+// can't even tell that it exists. Nothing calls this code.
+import calls { CallError, Edit, Seen }
+import time { Date }
+import server/backend { Now, ServerZone, Tx, User }
+import ./booking
+import ./comparison { BookedSet, Weeks }
+import ./holdings { Title }
+import ./loans
+import ./projects
+import ./renewal
+import ./roles { Role }
+import ./state { State }
+import ./statement
+
+// Each export that a translator may call with a project's id, and its other arguments. Add a case
+// for a new one.
+pub type ProjectCall =
+  | one
+  | bench
+  | rename(change: Edit<Title>)
+  | lift_seal
+  | list_loans
+  | print_account
+  | book(volume_number: Int, first: Date, last: Date)
+  | plan_set
+  | book_set(seen: Seen<BookedSet?>, volume_numbers: List<Int>, first: Date, weeks: Weeks)
+  | cancel_set(seen: Seen<BookedSet?>)
+
+// The same for a loan's id.
+pub type LoanCall = cancel | renew(last: Date)
+
+// The refusal is the same whether the project is someone else's or there's no such project.
+pub fn project_is_hidden(
+  user: User,
+  edit db: State,
+  edit tx: Tx,
+  now: Now,
+  zone: ServerZone,
+  id: Text,
+  call: ProjectCall,
+) -> ProofOnly<Bool> fails nothing {
+  claim result
+
+  if db.projects.get(id) is some(stored) and is_insider(user, stored.owner) {
+    return proof_only(true)
+  }
+
+  spec before = db
+  match call {
+    :one => _ = projects.one(user, db, zone, id)
+    :bench => _ = projects.bench(user, db, id)
+    :rename(change) => _ = projects.rename(user, edit db, id, change)
+    :lift_seal => projects.lift_seal(user, edit db, edit tx, id)
+    :list_loans => _ = loans.of_project(user, db, now, zone, id)
+    :print_account => _ = statement.of_project(user, db, now, zone, id)
+    :book(volume_number, first, last) =>
+      _ = booking.book(user, edit db, edit tx, zone, volume_number, id, first, last)
+    :plan_set => _ = comparison.plan(user, db, now, zone, id)
+    :book_set(seen, volume_numbers, first, weeks) =>
+      comparison.book(user, edit db, edit tx, zone, id, seen, volume_numbers, first, weeks)
+    :cancel_set(seen) => comparison.cancel(user, edit db, edit tx, zone, id, seen)
+  } catch refusal {
+    return proof_only(refusal is CallError(e) and e == calls.not_found() and identical(db, before))
+  }
+
+  proof_only(false)
+}
+
+pub fn loan_is_hidden(
+  user: User,
+  edit db: State,
+  edit tx: Tx,
+  zone: ServerZone,
+  id: Text,
+  call: LoanCall,
+) -> ProofOnly<Bool> fails nothing {
+  claim result
+
+  if db.loans.get(id) is some(stored) and is_insider(user, stored.owner) { return proof_only(true) }
+
+  spec before = db
+  match call {
+    :cancel => booking.cancel(user, edit db, edit tx, id)
+    :renew(last) => renewal.renew(user, edit db, edit tx, zone, id, last)
+  } catch refusal {
+    return proof_only(refusal is CallError(e) and e == calls.not_found() and identical(db, before))
+  }
+
+  proof_only(false)
+}
+
+// This doesn't call access.stet, or a mistake there would change the rule along with the code.
+fn is_insider(user: User, owner: Str) -> Bool { user.id == owner or user.role >= Role.staff.rank() }
