@@ -31,7 +31,7 @@
 - Only a librarian changes the catalog. No work, volume or copy is ever removed from it, so an old loan always has its volume.
 
 ## Other rules
-- A loan lasts up to 12 weeks, includes its first and last days, and can be booked up to two years ahead. She can have 40 volumes out or booked, and one copy of a volume at a time.
+- A loan lasts up to 12 weeks, includes its first and last days, and can be booked up to two years ahead. She can have 40 volumes out or booked, and one copy of a volume at a time. So a renewal stops short of her own next booking of it, and that isn't handed over until the first copy is back.
 - A sealed volume can be booked only in a comparison set, and its librarian's note is hidden from her. A translation into another language isn't sealed.
 - A project has one set waiting at a time. Booking another replaces what she hasn't collected. She can also cancel one volume of it.
 - A booking can be collected up to three days early if a copy is free, and until its last day, after which it has lapsed. If its copy is late, the desk offers another that's free.

@@ -6,7 +6,7 @@ import server/private_rows { Private }
 import ../share/days { Days, days_from }
 import ../share/policy { max_days_ahead, max_loan_weeks, max_open_loans }
 import ../share/shelf { Promise, Shelf }
-import ./access
+import ./access { Opened }
 import ./cataloging
 import ./loan { Loan }
 import ./shelves { shelf_of }
@@ -144,6 +144,15 @@ pub fn check_borrower(db: State, user: User, today: Date, volume_numbers: [Int],
   if current.size + volume_numbers.size > max_open_loans {
     fail calls.invalid("You can have up to {max_open_loans} volumes out or booked at once.")
   }
+}
+
+// Whether running this loan for those days would leave its borrower with two copies of the volume.
+pub fn has_another_copy(db: State, opened: Opened<Loan>, days: Days) -> Bool {
+  db.holds_on(opened.row.volume_number).any(hold => {
+    hold.loan_id != opened.id
+      and (hold.is_out or hold.promise.days.overlaps(days))
+      and db.loans.get(hold.loan_id)?.owner == opened.owner
+  })
 }
 
 fn current_loans(db: State, user: User, today: Date) -> List<Loan> {

@@ -8,6 +8,7 @@ import ../share/policy { max_days_early }
 import ../share/shelfmarks { shelfmark }
 import ./access { Opened }
 import ./account
+import ./booking
 import ./cataloging
 import ./loan { Loan }
 import ./shelves { shelf_of }
@@ -106,6 +107,10 @@ fn check_handover(
     )
   }
 
+  if booking.has_another_copy(db, opened, days) {
+    fail calls.invalid("{account.name_of(db, owner)} already has “{volume.title}”, out or booked.")
+  }
+
   days
 }
 
@@ -116,8 +121,10 @@ fn days_if_collected(loan: Loan, today: Date) -> Days? {
 }
 
 // The copy to fetch for a booking today. That's the promised one, or else any other that's free.
-pub fn copy_to_fetch(db: State, id: Str, loan: Loan, today: Date) -> Int? {
+pub fn copy_to_fetch(db: State, opened: Opened<Loan>, today: Date) -> Int? {
+  Opened { id, row: loan, .. } = opened
   days = try days_if_collected(loan, today)
+  if booking.has_another_copy(db, opened, days) { return none }
   shelf = shelf_of(db, loan.volume_number, today, ignoring: [id])
   if shelf.can_hand_over(loan.copy_index, days) { return loan.copy_index }
   for copy_index in 0..shelf.copies.size {

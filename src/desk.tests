@@ -133,6 +133,21 @@ test "if her copy is late, the desk offers another" {
   })
 }
 
+test "she isn't handed a second copy, early or while her first is overdue" {
+  play(() => {
+    (librarian, ann) = (stocked(), translator("ann"))
+    (first, next) = (ann.book(1, 1, 2), ann.book(1, 3, 9))
+    expect statuses(ann.client, ann.project_id) == [:ready, :upcoming]
+    hand(librarian, first)
+    expect hand(librarian, next, 1) fails e and e.message.contains("ann already has")
+    wait(48h)
+    expect statuses(ann.client, ann.project_id) == [:overdue, :delayed]
+    expect hand(librarian, next, 1) fails e and e.message.contains("ann already has")
+    librarian.send(Server.desk.take_back([first]))
+    hand(librarian, next, 1)
+  })
+}
+
 test "if one handover of several is refused, none is recorded" {
   play(() => {
     (librarian, ann) = (stocked(), translator("ann"))

@@ -91,7 +91,7 @@ fn listed(
 ) -> ListedLoan {
   Opened { id, owner, row: loan } = opened
   volume = cataloging.find(db, loan.volume_number)
-  to_fetch = if loan.stage is :booked { desk.copy_to_fetch(db, id, loan, today) } else { none }
+  to_fetch = if loan.stage is :booked { desk.copy_to_fetch(db, opened, today) } else { none }
   copy_index = to_fetch else loan.copy_index
   facts = Facts {
     is_sealed: access.is_sealed(db, user, owner, volume),

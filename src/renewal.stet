@@ -5,7 +5,9 @@ import server/backend { ServerZone, Tx, User }
 import server/private_rows { Private }
 import ../share/days { Days, days_from }
 import ../share/policy { usual_loan_days }
+import ../share/shelf { Promise }
 import ./access { Opened }
+import ./booking
 import ./cataloging
 import ./loan { Loan }
 import ./shelves { shelf_of }
@@ -40,6 +42,11 @@ pub fn offer(db: State, user: User, opened: Opened<Loan>, today: Date) -> Date? 
 
 // Returns the days that the loan will run for.
 fn check_renewal(db: State, user: User, opened: Opened<Loan>, last: Date, today: Date) -> Days {
+  claim if succeeds {
+    wanted = Promise { copy_index: opened.row.copy_index, days: result }
+    opened.row.stage is :out(_) and db.is_unpromised(opened.row.volume_number, wanted, [opened.id])
+  }
+
   Opened { id, owner, row: loan } = opened
   if loan.stage is not :out(_) {
     fail calls.invalid("Only a volume that's out can be renewed.")
@@ -64,6 +71,10 @@ fn check_renewal(db: State, user: User, opened: Opened<Loan>, last: Date, today:
   days = Days { first: loan.days.first, last }
   if not shelf_of(db, loan.volume_number, today, ignoring: [id]).is_free(loan.copy_index, days) {
     fail calls.invalid("That copy is promised to someone for some of those days.")
+  }
+
+  if booking.has_another_copy(db, opened, days) {
+    fail calls.invalid("Another copy is booked for the same borrower on some of those days.")
   }
 
   days

@@ -39,6 +39,20 @@ test "a renewal is refused if it isn't hers, isn't out, is too long, or takes so
   })
 }
 
+test "a renewal stops short of her own booking of another copy" {
+  play(() => {
+    (librarian, ann, bo) = (stocked(), translator("ann"), translator("bo"))
+    id = ann.book(1, 1, 5)
+    hand(librarian, id)
+    _ = (bo.book(1, 20, 29), ann.book(1, 10, 25))
+    expect promised(librarian, 1) == [(0, 1, 5), (0, 20, 29), (1, 10, 25)]
+    expect renewed(ann, id, 10) fails e and e.message.contains("Another copy is booked")
+    expect ann.client.send(Server.loans.of_project(ann.project_id)).loans[0].renewable_until
+      == march(9)
+    renewed(ann, id, 9)
+  })
+}
+
 test "a volume that's sealed or overdue can't be renewed" {
   play(() => {
     (librarian, ann) = (stocked(), translator("ann"))
