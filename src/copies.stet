@@ -3,6 +3,7 @@ import calls
 import time { Date }
 import server/backend { ServerZone, Staff, Tx, User }
 import server/private_rows { Private }
+import ../share/days { Days }
 import ../share/shelfmarks { max_copies, shelfmark }
 import ./access { Opened }
 import ./cataloging
@@ -101,12 +102,13 @@ fn move_bookings(
     invariant db.follows(old db, author)
 
     Opened { id, owner, row: loan } = access.loan(db, librarian, hold.loan_id)
-    if loan.copy_index != from_index or loan.stage is not :booked or loan.is_missed(today) {
-      continue
-    }
+    if loan.copy_index != from_index or loan.stage is not :booked { continue }
 
-    match shelf_of(db, loan.volume_number, today).free_copy(loan.days) {
-      some(copy_index) => db.save_loan(author, id, Private(owner, Loan { ..loan, copy_index }))
+    // Only the days that are left move, since a lapsed booking may still have the others.
+    days = Days.between(max(today, loan.days.first), loan.days.last) else continue
+    match shelf_of(db, loan.volume_number, today).free_copy(days) {
+      some(copy_index) =>
+        db.save_loan(author, id, Private(owner, Loan { ..loan, copy_index, days }))
       none => left += 1
     }
   }

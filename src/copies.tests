@@ -1,5 +1,5 @@
 import test_tabs { css }
-import server/scenarios
+import server/scenarios { wait }
 import ./booking { promised, translator }
 import ./desk { hand, statuses }
 import ./main { play }
@@ -34,6 +34,17 @@ test "a withdrawn copy's bookings move where there's room, and the rest wait" wi
     tab.click("Add a copy")
     expect tab.texts(css(".standing")) == ["in", "in", "in"]
     expect not ann.client.open_tab("/volumes/1").is_visible("Add a copy")
+  })
+}
+
+test "a booking that has lapsed doesn't keep another from moving to its copy" {
+  play(() => {
+    (librarian, ann, bo) = (stocked(), translator("ann"), translator("bo"))
+    _ = (ann.book(1, 1, 10), bo.book(1, 1, 2))
+    wait(48h)
+    expect librarian.send(Server.copies.withdraw(1, 0)) == 0
+    expect promised(librarian, 1) == [(1, 3, 10), (1, 1, 2)]
+    expect translator("cy").book(1, 3, 4) fails e and e.message.contains("No copy is free")
   })
 }
 
