@@ -91,10 +91,12 @@ fn listed(
 ) -> ListedLoan {
   Opened { id, owner, row: loan } = opened
   volume = cataloging.find(db, loan.volume_number)
-  to_fetch = if loan.stage is :booked { desk.copy_to_fetch(db, opened, today) } else { none }
+  is_sealed = access.is_sealed(db, user, owner, volume)
+  may_collect = loan.stage is :booked and not is_sealed
+  to_fetch = if may_collect { desk.copy_to_fetch(db, opened, today) } else { none }
   copy_index = to_fetch else loan.copy_index
   facts = Facts {
-    is_sealed: access.is_sealed(db, user, owner, volume),
+    is_sealed,
     has_copy_to_fetch: to_fetch is not none,
     is_copy_withdrawn: volume.copies.get(loan.copy_index) == :withdrawn,
   }

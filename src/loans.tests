@@ -2,6 +2,7 @@
 import test_tabs { css, in_row }
 import server/scenarios { wait }
 import ./booking { Translator, translator }
+import ./comparison { book_set }
 import ./desk { find_translation_in, hand, statuses }
 import ./main { play }
 import ./projects { begun }
@@ -93,5 +94,15 @@ test "the desk records the copy that it shows, and a project lists only its own 
     hers = ann.client.open_tab("/projects/{ann.project_id}")
     expect hers.texts(css("#loans .part-number")) == ["0001-B"]
     expect hers.texts(css("#loans .loan-status")) == ["Out"]
+  })
+}
+
+test "a booking that's held under seal shows the copy that she was promised" {
+  play(() => {
+    (librarian, ann, bo) = (stocked(), translator("ann"), translator("bo", "Inferno"))
+    hand(librarian, bo.book(4, 1, 2))
+    book_set(ann, 3, volumes: [4])
+    listed = ann.client.send(Server.loans.of_project(ann.project_id)).loans
+    expect listed.map(it => (it.status, it.copy_index)) == [(:held, 0)]
   })
 }
