@@ -1,0 +1,201 @@
+// A plain model of the library, written from NOTES.md. It shares no code or constant with the
+// server, and weeks.tests compares the two. A day is a number, which counts from March 1 as 1.
+
+// What a project translates, and so what it seals.
+pub type Subject = english_bovary | german_bovary | english_fleurs
+
+pub data ModelVolume { translations: List<Subject>, in_service: List<Bool> }
+pub data ModelProject { owner: Int, subject: Subject, is_lifted: Bool = false }
+pub type ModelStage = booked | canceled | replaced | out | returned | lost
+
+pub data ModelLoan {
+  project: Int,
+  volume: Int,
+  copy_index: Int,
+  first: Int,
+  last: Int,
+  is_in_set: Bool,
+  stage: ModelStage = :booked,
+}
+
+// A person, a project or a loan is known by its place in a list, and a volume by its number.
+pub type Action =
+  | begin(owner: Int, subject: Subject)
+  | lift(project: Int)
+  | book(project: Int, volume: Int, first: Int, last: Int)
+  | book_set(project: Int, volumes: List<Int>, first: Int, weeks: Int)
+  | cancel_set(project: Int)
+  | cancel(loan: Int)
+  | hand_over(loan: Int, copy_index: Int)
+  | renew(loan: Int, last: Int)
+  | take_back(loan: Int)
+  | lose(loan: Int)
+  | withdraw(volume: Int, copy_index: Int)
+  | restore(volume: Int, copy_index: Int)
+  | list_translations(volume: Int, translations: List<Subject>)
+  | pass_days(count: Int)
+
+pub data Model {
+  volumes: Map<Int, ModelVolume>,
+  projects: List<ModelProject> = [],
+  loans: List<ModelLoan> = [],
+  today: Int = 1,
+}
+
+// Returns none if the library should refuse.
+pub fn Model.after(self, action: Action) -> Model? {
+  var next = copy self
+  next.apply(action) catch _ { return none }
+  next
+}
+
+type Refusal {}
+
+fn need(holds: Bool) {
+  if not holds { fail Refusal {} }
+}
+
+fn Model.apply(edit self, action: Action) {
+  match action {
+    :begin(owner, subject) => {
+      need(not @projects.has(ModelProject { owner, subject }))
+      @projects.push(ModelProject { owner, subject })
+    }
+    :lift(project) => {
+      need(not @projects[project].is_lifted)
+      @projects[project].is_lifted = true
+    }
+    :book(project, volume, first, last) => {
+      need(not @is_sealed(@projects[project].owner, volume))
+      @book(ModelLoan { project, volume, copy_index: 0, first, last, is_in_set: false })
+    }
+    :book_set(project, volumes, first, weeks) => {
+      need(not volumes.is_empty())
+      @release_set(project, :replaced)
+      for volume in volumes {
+        need(@volume(volume).translations.has(@projects[project].subject))
+        last = first + 7 * weeks - 1
+        @book(ModelLoan { project, volume, copy_index: 0, first, last, is_in_set: true })
+      }
+    }
+    :cancel_set(project) => @release_set(project, :canceled)
+    :cancel(i) => {
+      need(@loans[i].stage is :booked | :canceled)
+      @loans[i].stage = :canceled
+    }
+    :hand_over(i, copy_index) => {
+      loan = ModelLoan { ..@loans[i], copy_index, first: @today, stage: :out }
+      need(@loans[i].stage is :booked and @loans[i].first - 3 <= @today <= loan.last)
+      need(not @is_out(loan.volume, copy_index))
+      @run(i, loan)
+    }
+    :renew(i, last) => {
+      need(@loans[i].stage is :out and @today <= @loans[i].last < last <= @today + 28)
+      @run(i, ModelLoan { ..@loans[i], last })
+    }
+    :take_back(i) => @close(i, :returned)
+    :lose(i) => {
+      @close(i, :lost)
+      @withdraw(copy @loans[i].volume, copy @loans[i].copy_index)
+    }
+    :withdraw(volume, copy_index) => @withdraw(volume, copy_index)
+    :restore(volume, copy_index) => @set_in_service(volume, copy_index, true)
+    :list_translations(volume, translations) =>
+      @volumes[volume] = ModelVolume { ..@volume(volume), translations }
+    :pass_days(count) => @today += count
+  }
+}
+
+fn Model.book(edit self, loan: ModelLoan) {
+  need(@today <= loan.first <= @today + 730 and loan.first <= loan.last < loan.first + 84)
+  hers = @current().filter(it => @owner(it) == @owner(loan))
+  need(hers.size < 40 and not hers.any(it => @is_overdue(it)))
+  need(not hers.any(it => it.volume == loan.volume and share_a_day(it, loan)))
+  @loans.push(@on_free_copy(loan) else fail Refusal {})
+}
+
+fn Model.release_set(edit self, project: Int, stage: ModelStage) {
+  for i in @waiting_set(project) { @loans[i].stage = stage }
+}
+
+// Puts `loan` in the place of loan `i`, as a volume that she has in her hands.
+fn Model.run(edit self, i: Int, loan: ModelLoan) {
+  @loans[i].stage = :canceled  // so that it isn't in its own way
+  need(not @is_sealed(@owner(loan), loan.volume) and @is_free(loan))
+  same_volume = @current().filter(it => @owner(it) == @owner(loan) and it.volume == loan.volume)
+  need(not same_volume.any(it => it.stage is :out or share_a_day(it, loan)))
+  @loans[i] = loan
+}
+
+fn Model.close(edit self, i: Int, stage: ModelStage) {
+  need(@loans[i].stage is :out)
+  @loans[i].stage = stage
+}
+
+fn Model.withdraw(edit self, volume: Int, copy_index: Int) {
+  need(not @is_out(volume, copy_index))
+  @set_in_service(volume, copy_index, false)
+  for i in 0..@loans.size {
+    loan = copy @loans[i]
+    if @is_current(loan) and (loan.volume, loan.copy_index) == (volume, copy_index) {
+      @loans[i] = @on_free_copy(ModelLoan { ..loan, first: max(loan.first, @today) }) else loan
+    }
+  }
+}
+
+fn Model.set_in_service(edit self, volume: Int, copy_index: Int, is_in_service: Bool) {
+  var changed = @volume(volume)
+  need(copy_index < changed.in_service.size)
+  changed.in_service[copy_index] = is_in_service
+  @volumes[volume] = changed
+}
+
+// ## Questions
+
+pub fn Model.volume(self, number: Int) -> ModelVolume {
+  @volumes.get(number) else panic("the model has no such volume")
+}
+
+pub fn Model.owner(self, loan: ModelLoan) -> Int { @projects[loan.project].owner }
+
+pub fn Model.is_sealed(self, owner: Int, volume: Int) -> Bool {
+  @volume(volume).translations.any(subject => @projects.has(ModelProject { owner, subject }))
+}
+
+pub fn Model.loans_where(self, is_wanted: fn(ModelLoan) -> Bool) -> List<Int> {
+  List.filled_by(@loans.size, i => i).filter(i => is_wanted(@loans[i]))
+}
+
+pub fn Model.waiting_set(self, project: Int) -> List<Int> {
+  @loans_where(it => it.project == project and it.is_in_set and @is_waiting(it))
+}
+
+pub fn Model.is_waiting(self, loan: ModelLoan) -> Bool {
+  loan.stage is :booked and @today <= loan.last
+}
+
+pub fn Model.is_overdue(self, loan: ModelLoan) -> Bool { loan.stage is :out and loan.last < @today }
+
+pub fn Model.is_current(self, loan: ModelLoan) -> Bool { loan.stage is :out or @is_waiting(loan) }
+
+fn Model.current(self) -> List<ModelLoan> { @loans.filter(it => @is_current(it)) }
+
+fn Model.is_out(self, volume: Int, copy_index: Int) -> Bool {
+  @loans.any(it => it.stage is :out and (it.volume, it.copy_index) == (volume, copy_index))
+}
+
+fn Model.is_free(self, loan: ModelLoan) -> Bool {
+  on_copy = @current().filter(it => (it.volume, it.copy_index) == (loan.volume, loan.copy_index))
+  @volume(loan.volume).in_service.get(loan.copy_index) == true
+    and not on_copy.any(it => @is_overdue(it) or share_a_day(it, loan))
+}
+
+fn Model.on_free_copy(self, loan: ModelLoan) -> ModelLoan? {
+  for copy_index in 0..@volume(loan.volume).in_service.size {
+    if @is_free(ModelLoan { ..loan, copy_index }) { return ModelLoan { ..loan, copy_index } }
+  }
+
+  none
+}
+
+fn share_a_day(a: ModelLoan, b: ModelLoan) -> Bool { max(a.first, b.first) <= min(a.last, b.last) }
