@@ -35,11 +35,15 @@ pub type Action =
   | list_translations(volume: Int, translations: List<Subject>)
   | pass_days(count: Int)
 
+// What the desk's daybook would record.
+pub type Event = handed(loan: Int) | closed(loan: Int) | lifted(project: Int)
+
 pub data Model {
   volumes: Map<Int, ModelVolume>,
   projects: List<ModelProject> = [],
   loans: List<ModelLoan> = [],
   today: Int = 1,
+  daybook: List<(Event, Int)> = [],  // each event and its day, oldest first
 }
 
 // Returns none if the library should refuse.
@@ -64,6 +68,7 @@ fn Model.apply(edit self, action: Action) {
     :lift(project) => {
       need(not @projects[project].is_lifted)
       @projects[project].is_lifted = true
+      @daybook.push((:lifted(project), @today))
     }
     :book(project, volume, first, last) => {
       need(not @is_sealed(@projects[project].owner, volume))
@@ -73,7 +78,7 @@ fn Model.apply(edit self, action: Action) {
       need(not volumes.is_empty())
       @release_set(project, :replaced)
       for volume in volumes {
-        need(@volume(volume).translations.has(@projects[project].subject))
+        need(@is_translation_for(project, volume))
         last = first + 7 * weeks - 1
         @book(ModelLoan { project, volume, copy_index: 0, first, last, is_in_set: true })
       }
@@ -88,6 +93,7 @@ fn Model.apply(edit self, action: Action) {
       need(@loans[i].stage is :booked and @loans[i].first - 3 <= @today <= loan.last)
       need(not @is_out(loan.volume, copy_index))
       @run(i, loan)
+      @daybook.push((:handed(i), @today))
     }
     :renew(i, last) => {
       need(@loans[i].stage is :out and @today <= @loans[i].last < last <= @today + 28)
@@ -130,6 +136,7 @@ fn Model.run(edit self, i: Int, loan: ModelLoan) {
 fn Model.close(edit self, i: Int, stage: ModelStage) {
   need(@loans[i].stage is :out)
   @loans[i].stage = stage
+  @daybook.push((:closed(i), @today))
 }
 
 fn Model.withdraw(edit self, volume: Int, copy_index: Int) {
@@ -177,6 +184,27 @@ pub fn Model.is_waiting(self, loan: ModelLoan) -> Bool {
 pub fn Model.is_overdue(self, loan: ModelLoan) -> Bool { loan.stage is :out and loan.last < @today }
 
 pub fn Model.is_current(self, loan: ModelLoan) -> Bool { loan.stage is :out or @is_waiting(loan) }
+
+pub fn Model.day_of(self, event: Event) -> Int? { @daybook.first_where(it => it.0 == event)?.1 }
+
+pub fn Model.is_translation_for(self, project: Int, volume: Int) -> Bool {
+  @volume(volume).translations.has(@projects[project].subject)
+}
+
+// The loans in a project's account, before and after its seal was lifted.
+pub fn Model.account(self, project: Int) -> (List<Int>, List<Int>) {
+  var before = List<Int>(), after = List<Int>(), is_lifted = false
+  for (event, _) in @daybook {
+    if event == :lifted(project) { is_lifted = true }
+    :handed(i) = event else continue
+    loan = @loans[i]
+    if @owner(loan) != @projects[project].owner { continue }
+    if loan.project != project and not @is_translation_for(project, loan.volume) { continue }
+    if is_lifted { after.push(i) } else { before.push(i) }
+  }
+
+  (before, after)
+}
 
 fn Model.current(self) -> List<ModelLoan> { @loans.filter(it => @is_current(it)) }
 

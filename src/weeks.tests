@@ -18,6 +18,7 @@ import ./projects { begun, work_id }
 import ./renewal
 import ./samples { stocked }
 import ./catalog
+import ./statement
 
 // ## The steps
 
@@ -197,6 +198,7 @@ fn Library.list_translations(self, volume: Int, translations: [Subject]) {
 
 // Returns whether it was accepted.
 fn Library.act(edit self, action: Action) -> Bool {
+  wait(1s)  // so that no two events have the same time
   expected = @model.after(action)
   @send(action) catch refusal {
     expect expected is none and refusal.kind is :invalid | :not_found
@@ -219,6 +221,7 @@ fn Library.expect_same_as_model(self) {
     expected = @model.loans_where(it => it.project == project and it.stage is not :replaced)
     expect listed.map(it => it.id) == expected.map(i => @loan_ids[i])
     for at, i in expected { expect_same_loan(@model, i, listed[at]) }
+    @expect_same_account(project)
   }
 
   for owner, reader in @people {
@@ -226,6 +229,25 @@ fn Library.expect_same_as_model(self) {
     for listing in listings.filter(it => volume_numbers.has(it.number)) {
       expect listing.is_sealed == @model.is_sealed(owner, listing.number)
     }
+  }
+}
+
+fn Library.expect_same_account(self, project: Int) {
+  account = @translator(project).client.send(Server.statement.of_project(@project_ids[project]))
+  (before, after) = @model.account(project)
+  expect account.before.map(it => it.id) == before.map(i => @loan_ids[i])
+  expect account.after.map(it => it.id) == after.map(i => @loan_ids[i])
+  expect account.project.lifted?.date == @model.day_of(:lifted(project)).map(day => march(day))
+
+  lines = account.before + account.after
+  for at, i in before + after {
+    (line, loan) = (lines[at], @model.loans[i])
+    expect line.shelfmark == "000{loan.volume}-{["A", "B"][loan.copy_index]}"
+    expect line.handed == @model.day_of(:handed(i)).map(day => march(day))
+    expect line.closed == @model.day_of(:closed(i)).map(day => march(day))
+    expect line.is_lost == (loan.stage is :lost)
+    expect line.is_for_other_project == (loan.project != project)
+    expect line.translated_by.is_empty() != @model.is_translation_for(project, loan.volume)
   }
 }
 
