@@ -70,11 +70,33 @@ pub fn is_sealed(db: State, user: User, owner: Str, volume: Volume) -> Bool {
 // ## Loans
 
 pub fn loan(db: State, user: User, id: Str) -> Opened<Loan> {
+  claim if succeeds {
+    result.id == id and identical(db.loan_of(result.owner, id), some(result.row))
+  }
+
   stored = db.loans.get(id) else fail calls.not_found()
   open(user, id, stored) else fail calls.not_found()
 }
 
 // Oldest first.
 pub fn loans_of(db: State, user: User, owner: Str) -> List<Opened<Loan>> {
+  claim if succeeds {
+    every opened in result {
+      opened.owner == owner and db.loan_of(owner, opened.id) == opened.row
+    }
+  }
+
+  claim every id: Text {
+    if succeeds and db.loan_of(owner, id) is not none {
+      any opened in result { opened.id == id }
+    }
+  }
+
+  claim if succeeds {
+    every i in 0..result.size {
+      every j in 0..i { result[i].id != result[j].id }
+    }
+  }
+
   db.loans.all_with_key(it => it.owner, owner).keys().map(id => loan(db, user, id))
 }

@@ -41,6 +41,12 @@ export mutation book(
   first: Date,
   last: Date,
 ) -> Text {
+  claim if succeeds {
+    Days.between(first, last) is some(days)
+      and (days.first, days.last) == (first, last)
+      and adds_booking(old db, db, user.id, result, Wanted { project_id, volume_number, days })
+  }
+
   today = zone.to_local(tx.now).date
   _ = access.own_project(db, user, project_id)
   volume = cataloging.find(db, volume_number)
@@ -68,24 +74,25 @@ export mutation book(
 
 pub data Wanted { project_id: Text, volume_number: Int, days: Days, is_in_set: Bool = false }
 
-pub spec fn is_booked(db: State, owner: Str, wanted: Wanted) -> Bool {
-  any id: Text {
-    db.loans.row(id) is some(stored)
-      and stored.read(private_rows.read_as(owner)) is some(loan)
-      and loan.stage is :booked
-      and (loan.project_id, loan.volume_number, loan.days)
-        == (wanted.project_id, wanted.volume_number, wanted.days)
-  }
+// The only change is a new booking in her name, which is for just what she wanted.
+spec fn adds_booking(before: State, after: State, owner: Str, id: Text, wanted: Wanted) -> Bool {
+  Wanted { project_id, volume_number, days, is_in_set } = wanted
+  identical(after, State { ..before, loans: after.loans })
+    and after.loans.differs_only_at(before.loans, id)
+    and before.loans.row(id) is none
+    and after.loan_of(owner, id) is some(loan)
+    and loan == Loan { project_id, volume_number, copy_index: loan.copy_index, days, is_in_set }
 }
 
 // Promises a copy under a new id, or returns false if none is free.
 pub fn reserve(edit db: State, author: Author, id: Str, wanted: Wanted, today: Date) -> Bool {
   proved require db.projects.row(wanted.project_id)?.owner == author.user_id
   claim if succeeds { db.is_step_from(old db, author) }
-  claim if succeeds and result { is_booked(db, author.user_id, wanted) }
-  claim every other: Wanted {
-    if succeeds and is_booked(old db, author.user_id, other) {
-      is_booked(db, author.user_id, other)
+  claim if succeeds {
+    if result {
+      adds_booking(old db, db, author.user_id, id, wanted)
+    } else {
+      identical(db, old db)
     }
   }
 

@@ -1,5 +1,7 @@
 // Booking a project's earlier translations as one set, for her comparison weeks. A mutation is one
 // transaction, so a refusal here leaves everything as it was.
+part comparison_specs
+
 import calls { Seen }
 import time { Date }
 import server/backend { Now, ServerZone, Tx, User }
@@ -8,7 +10,7 @@ import ../share/days { Days }
 import ../share/policy { max_loan_weeks }
 import ../share/shelf { Promise, Shelf }
 import ./access { Opened }
-import ./booking { Wanted, is_booked }
+import ./booking { Wanted }
 import ./catalog { Listing }
 import ./cataloging
 import ./loan { Loan, Stage }
@@ -65,6 +67,20 @@ export mutation book(
   first: Date,
   weeks: Weeks,
 ) {
+  // The new loans are the volumes and weeks that she chose, all of them and no others.
+  claim if succeeds {
+    any days: Days {
+      days.first == first
+        and days.count() == 7 * weeks
+        and adds_set(old db, db, user.id, project_id, volume_numbers, days)
+    }
+  }
+
+  // They replace what was waiting in this project's set, and nothing else changes.
+  claim if succeeds {
+    releases_set(old db, db, user.id, project_id, :replaced, zone.to_local(old tx.now).date)
+  }
+
   (author, today) = (access.author(user, tx.now), zone.to_local(tx.now).date)
   check_volumes(db, access.own_project(db, user, project_id), volume_numbers)
   days = Days.starting(first, 7 * weeks) else fail calls.invalid("That's too far ahead.")
@@ -72,38 +88,37 @@ export mutation book(
 
   release(edit db, author, user, project_id, seen, :replaced, today)
   booking.check_borrower(db, user, today, volume_numbers, days)
-  reserve_all(
-    edit db,
-    edit tx,
-    author,
-    volume_numbers.map(volume_number => Wanted {
-      project_id,
-      volume_number,
-      days,
-      is_in_set: true,
-    }),
-    today,
-  )
+  reserve_all(edit db, edit tx, author, project_id, volume_numbers, days, today)
 }
 
 // Books every volume of the set, or else refuses and names each one that has no free copy.
-fn reserve_all(edit db: State, edit tx: Tx, author: Author, set: [Wanted], today: Date) {
-  proved require every wanted in set { db.projects.row(wanted.project_id)?.owner == author.user_id }
+fn reserve_all(
+  edit db: State,
+  edit tx: Tx,
+  author: Author,
+  project_id: Str,
+  volume_numbers: [Int],
+  days: Days,
+  today: Date,
+) {
+  proved require db.projects.row(project_id)?.owner == author.user_id
+  proved require has_no_repeats(volume_numbers)
   claim if succeeds {
-    every wanted in set { is_booked(db, author.user_id, wanted) }
+    adds_set(old db, db, author.user_id, project_id, volume_numbers, days)
   }
 
-  claim if succeeds { db.is_step_from(old db, author) }
+  claim if succeeds { keeps_loans(old db, db) and db.is_step_from(old db, author) }
 
   var taken = List<Text>()
-  for done, wanted in set {
-    invariant db.is_step_from(old db, author)
+  for done, volume_number in volume_numbers {
+    invariant keeps_loans(old db, db) and db.is_step_from(old db, author)
     invariant if taken.is_empty() {
-      every earlier in set[..done] { is_booked(db, author.user_id, earlier) }
+      adds_set(old db, db, author.user_id, project_id, volume_numbers[..done], days)
     }
 
+    wanted = Wanted { project_id, volume_number, days, is_in_set: true }
     if not booking.reserve(edit db, author, tx.new_id(), wanted, today) {
-      taken.push("“{cataloging.find(db, wanted.volume_number).title}”")
+      taken.push("“{cataloging.find(db, volume_number).title}”")
     }
   }
 
@@ -122,6 +137,12 @@ export mutation cancel(
   project_id: Text,
   seen: Seen<BookedSet?>,
 ) {
+  // It cancels all that's waiting in this project's set, and changes nothing else.
+  claim if succeeds {
+    releases_set(old db, db, user.id, project_id, :canceled, zone.to_local(old tx.now).date)
+      and adds_no_loan(old db, db)
+  }
+
   _ = access.own_project(db, user, project_id)
   release(
     edit db,
@@ -145,22 +166,51 @@ fn release(
 ) {
   proved require author.user_id == user.id and stage is :canceled | :replaced
   claim if succeeds { db.follows(old db, author) }
+  claim if succeeds {
+    releases_set(old db, db, user.id, project_id, stage, today) and adds_no_loan(old db, db)
+  }
 
   booked = booked_set(db, user, project_id, today)
   seen.check_unchanged(
     booked,
     message: "Your set has changed since you saw it. Look again, and then decide.",
   )
-  for id in booked?.loan_ids else [] {
+  ids = booked?.loan_ids else []
+  for done, id in ids {
     invariant db.follows(old db, author)
+    invariant every other: Text {
+      if ids[..done].has(other) {
+        has_moved_to(old db, db, user.id, other, stage)
+      } else {
+        identical(db.loans.row(other), (old db).loans.row(other))
+      }
+    }
 
-    Opened { owner, row: loan, .. } = access.loan(db, user, id)
-    if owner != user.id or loan.stage is not :booked { panic("her set has only her own bookings") }
-    db.save_loan(author, id, Private(owner, Loan { ..loan, stage }))
+    end_booking(edit db, author, user, id, stage)
   }
 }
 
+fn end_booking(edit db: State, author: Author, user: User, id: Text, stage: Stage) {
+  proved require author.user_id == user.id and stage is :canceled | :replaced
+  claim if succeeds {
+    db.is_step_from(old db, author) and db.loans.differs_only_at(old db.loans, id)
+  }
+
+  claim if succeeds { has_moved_to(old db, db, user.id, id, stage) }
+
+  Opened { owner, row: loan, .. } = access.loan(db, user, id)
+  if owner != user.id or loan.stage is not :booked { panic("her set has only her own bookings") }
+  db.save_loan(author, id, Private(owner, Loan { ..loan, stage }))
+}
+
 fn booked_set(db: State, user: User, project_id: Str, today: Date) -> BookedSet? {
+  claim every id: Text {
+    if succeeds {
+      (result is some(set) and set.loan_ids.has(id))
+        == is_waiting_in_set(db, user.id, project_id, id, today)
+    }
+  }
+
   waiting = access.loans_of(db, user, user.id).filter(it => {
     it.row.project_id == project_id
       and it.row.is_in_set
@@ -176,6 +226,8 @@ fn booked_set(db: State, user: User, project_id: Str, today: Date) -> BookedSet?
 }
 
 fn check_volumes(db: State, project: Project, volume_numbers: [Int]) {
+  claim if succeeds { has_no_repeats(volume_numbers) }
+
   if volume_numbers.is_empty() { fail calls.invalid("Choose at least one volume.") }
   if Set.of(volume_numbers).size < volume_numbers.size {
     fail calls.invalid("Choose each volume once.")

@@ -11,6 +11,7 @@ pub fn State.save_loan(edit self, author: Author, id: Str, stored: Private<Loan>
     or @is_unpromised(inside(stored).volume_number, inside(stored).promise(), [id])
   claim @is_step_from(old self, author)
   claim @loans.differs_only_at(old @loans, id) and identical(@loans.row(id), some(stored))
+  claim identical(@loan_of(stored.owner, id), some(inside(stored)))
 
   spec before = self
   prove not clashes(@loans, id, inside(stored))

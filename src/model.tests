@@ -106,8 +106,10 @@ fn Model.apply(edit self, action: Action) {
     }
     :withdraw(volume, copy_index) => @withdraw(volume, copy_index)
     :restore(volume, copy_index) => @set_in_service(volume, copy_index, true)
-    :list_translations(volume, translations) =>
-      @volumes[volume] = ModelVolume { ..@volume(volume), translations }
+    :list_translations(volume, translations) => @volumes[volume] = ModelVolume {
+      ..@volume(volume),
+      translations,
+    }
     :pass_days(count) => @today += count
   }
 }

@@ -79,6 +79,12 @@ pub fn is_sealed_for(projects: Projects, reader: Reader, volume: Volume) -> Bool
   theirs.any(stored => stored.read(reader) is some(project) and project.seals(volume))
 }
 
+// The loan with that id, if it's hers.
+pub spec fn State.loan_of(self, owner: Str, id: Str) -> Loan? {
+  stored = try @loans.row(id)
+  if stored.owner == owner { inside(stored) } else { none }
+}
+
 // The part of an open loan that any code may know. It says nothing of the borrower or her project.
 pub data Hold { loan_id: Text, promise: Promise, is_out: Bool }
 
