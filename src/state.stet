@@ -79,6 +79,12 @@ pub fn is_sealed_for(projects: Projects, reader: Reader, volume: Volume) -> Bool
   theirs.any(stored => stored.read(reader) is some(project) and project.seals(volume))
 }
 
+// A project, and its translator's id.
+pub spec fn State.project_with_id(self, id: Str) -> (Text, Project)? {
+  stored = try @projects.row(id)
+  (stored.owner, inside(stored))
+}
+
 // The loan with that id, if it's hers.
 pub spec fn State.loan_of(self, owner: Str, id: Str) -> Loan? {
   stored = try @loans.row(id)

@@ -1,4 +1,6 @@
 // Her dated account of what she borrowed before and after drafting.
+part statement_specs
+
 import fields
 import time { Date }
 import server/backend { Now, ServerZone, User }
@@ -44,14 +46,55 @@ export query of_project(
   zone: ServerZone,
   project_id: Text,
 ) -> Statement {
+  // Each handover that belongs in it is listed once, on its own side of the seal, and nothing else
+  // is.
+  claim every id: Text {
+    if succeeds {
+      lists_once_if(result.before, id, side_of(db, project_id, id) == :before)
+        and lists_once_if(result.after, id, side_of(db, project_id, id) == :after)
+    }
+  }
+
+  claim if succeeds {
+    (every line in result.before { is_true_line(db, zone, project_id, line) })
+      and (every line in result.after { is_true_line(db, zone, project_id, line) })
+  }
+
+  // The date that's printed between the two sides is the seal's own.
+  claim if succeeds {
+    db.project_with_id(project_id) is some((_, project))
+      and result.project.lifted?.date == project.lifted_at.map(moment => zone.to_local(moment).date)
+      and result.project.lifted?.time == project.lifted_at.map(moment => zone.to_local(moment).time)
+  }
+
   opened = access.project(db, user, project_id)
   var statement = Statement {
     project: projects.summary(db, user, zone, opened),
     issued: zone.to_local(now).date,
   }
 
-  for loan in access.loans_of(db, user, opened.owner)
-      .sorted_by(it => it.row.handed_at()?.ms() else 0) {
+  loans = access.loans_of(db, user, opened.owner).sorted_by(it => it.row.handed_at()?.ms() else 0)
+  prove every i in 0..loans.size {
+    every j in 0..i { loans[i].id != loans[j].id }
+  }
+
+  prove every loan in loans { db.loan_of(opened.owner, loan.id) == loan.row }
+  prove every id: Text {
+    if db.loan_of(opened.owner, id) is not none {
+      any loan in loans { loan.id == id }
+    }
+  }
+
+  for done, loan in loans {
+    invariant every id: Text {
+      is_done = any i in 0..done { loans[i].id == id }
+      lists_once_if(statement.before, id, is_done and side_of(db, project_id, id) == :before)
+        and lists_once_if(statement.after, id, is_done and side_of(db, project_id, id) == :after)
+    }
+
+    invariant every line in statement.before { is_true_line(db, zone, project_id, line) }
+    invariant every line in statement.after { is_true_line(db, zone, project_id, line) }
+
     handed_at = loan.row.handed_at() else continue
     line = line_for(db, zone, opened, loan, handed_at)
     if line.is_for_other_project and line.translated_by.is_empty() { continue }
@@ -77,6 +120,11 @@ fn line_for(
   opened: Opened<Loan>,
   handed_at: Moment,
 ) -> Line {
+  proved require handover_of(opened.row) == handed_at
+  claim if succeeds {
+    result.id == opened.id and describes(db, zone, project.id, project.row, opened.row, result)
+  }
+
   loan = opened.row
   volume = cataloging.find(db, loan.volume_number)
   Line {
