@@ -5,6 +5,7 @@ import server/backend { ServerZone, Staff, Tx, User }
 import server/private_rows { Private }
 import ../share/days { Days, days_from }
 import ../share/policy { max_days_early }
+import ../share/shelf { Promise }
 import ../share/shelfmarks { shelfmark }
 import ./access { Opened }
 import ./account
@@ -79,6 +80,15 @@ fn check_handover(
   copy_index: Int,
   today: Date,
 ) -> Days {
+  claim if succeeds {
+    number = opened.row.volume_number
+    opened.row.stage is :booked
+      and db.volumes.row(number) is some(volume)
+      and not state.has_seal_on(db.projects, opened.owner, volume)
+      and db.is_in(number, copy_index)
+      and db.is_unpromised(number, Promise { copy_index, days: result }, [opened.id])
+  }
+
   Opened { id, owner, row: loan } = opened
   volume = cataloging.find(db, loan.volume_number)
   if loan.stage is :canceled {

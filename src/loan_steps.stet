@@ -9,6 +9,11 @@ pub fn State.save_loan(edit self, author: Author, id: Str, stored: Private<Loan>
   proved require @allows(@loans.row(id), stored, author)
   proved require not inside(stored).is_open()
     or @is_unpromised(inside(stored).volume_number, inside(stored).promise(), [id])
+
+  // A copy that's out isn't handed to anyone else, even if its loan's days are over.
+  proved require inside(stored).stage is not :out(_)
+    or @loan_of(stored.owner, id)?.stage is some(:out(_))
+    or @is_in(inside(stored).volume_number, inside(stored).copy_index)
   claim @is_step_from(old self, author)
   claim @loans.differs_only_at(old @loans, id) and identical(@loans.row(id), some(stored))
   claim identical(@loan_of(stored.owner, id), some(inside(stored)))

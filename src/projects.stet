@@ -99,6 +99,17 @@ export mutation rename(user: User, edit db: State, id: Text, change: Edit<Title>
 }
 
 export mutation lift_seal(user: User, edit db: State, edit tx: Tx, id: Text) {
+  // Nothing can stop her from lifting it, and no other seal is lifted with it.
+  claim succeeds
+    == ((old db).project_with_id(id) is some((owner, was))
+      and owner == user.id
+      and was.lifted_at is none)
+  claim if succeeds {
+    db.project_with_id(id) is some((_, lifted))
+      and lifted.lifted_at == tx.now
+      and db.projects.differs_only_at(old db.projects, id)
+  }
+
   project = access.own_project(db, user, id)
   if project.lifted_at is not none {
     fail calls.invalid("You've already lifted this seal, and its date stands.")

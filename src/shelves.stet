@@ -16,9 +16,21 @@ pub fn shelf_of(db: State, volume_number: Int, today: Date, ignoring: [Text] = [
     }
   }
 
+  // A copy that it shows as on the shelf isn't out.
+  claim if succeeds {
+    every copy_index, it in result.copies {
+      if it is :on_shelf { db.is_in(volume_number, copy_index) }
+    }
+  }
+
   holds = db.holds_on(volume_number)
   var copies = List<Standing>()
   for copy_index, condition in cataloging.find(db, volume_number).copies {
+    invariant copies.size == copy_index
+    invariant every i, it in copies {
+      if it is :on_shelf { db.is_in(volume_number, i) }
+    }
+
     copies.push(
       standing(
         condition,

@@ -118,6 +118,15 @@ pub spec fn State.is_unpromised(
   }
 }
 
+// No loan has that copy out.
+pub spec fn State.is_in(self, volume_number: Int, copy_index: Int) -> Bool {
+  every id: Text {
+    if @hold_of(id, volume_number) is some(hold) and hold.is_out {
+      hold.promise.copy_index != copy_index
+    }
+  }
+}
+
 pub fn State.holds_on(self, volume_number: Int) -> List<Hold> {
   claim every id: Text {
     if @hold_of(id, volume_number) is some(hold) { result.has(hold) }

@@ -139,6 +139,14 @@ test "no copy is promised twice for the same day" {
   expect not is_allowed("bo", db => db.loans.put("bos", loan_to("bo", 0, 10, 20)))
 }
 
+test "a copy is never out on two loans, even on different days" {
+  var db = sample_state()
+  db.loans.put("late", loan_to("ann", 1, 1, 2, :out(last_year)))
+  expect db.loans.has_conflict("next", loan_to("bo", 1, 3, 4, :out(now)))
+  expect not db.loans.has_conflict("next", loan_to("bo", 0, 3, 4, :out(now)))
+  expect not db.loans.has_conflict("next", loan_to("bo", 1, 3, 4))
+}
+
 test "a sealed volume is never handed to her" {
   expect is_allowed("lena", db => db.loans.put("bos", loan_to("bo", 1, 10, 20, :out(now))))
   handed = loan_to("ann", 0, 10, 20, :out(now))
