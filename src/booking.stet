@@ -96,6 +96,14 @@ pub fn reserve(edit db: State, author: Author, id: Str, wanted: Wanted, today: D
     }
   }
 
+  // She's turned away only if every copy that's in service is taken.
+  claim every copy_index: Int {
+    number = wanted.volume_number
+    if succeeds and not result and db.volumes.row(number)?.copies.get(copy_index) == :in_service {
+      db.is_taken(number, Promise { copy_index, days: wanted.days }, today)
+    }
+  }
+
   if db.loans.has(id) { panic("a new id is never one that's in use") }
   Wanted { project_id, volume_number, days, is_in_set } = wanted
   copy_index = shelf_of(db, volume_number, today).free_copy(days) else return false

@@ -71,7 +71,7 @@ export mutation book(
   claim if succeeds {
     any days: Days {
       days.first == first
-        and days.count() == 7 * weeks
+        and days.last.day_number() == first.day_number() + 7 * weeks - 1
         and adds_set(old db, db, user.id, project_id, volume_numbers, days)
     }
   }

@@ -95,6 +95,18 @@ test "a set has only her work's translations, each once, and is hers alone to bo
   })
 }
 
+test "a set counts toward her forty volumes, and the one that it replaces doesn't" {
+  play(() => {
+    (_, ann) = (stocked(), translator("ann"))
+    for day in 1..=38 { _ = ann.book(1, day, day) }
+    expect book_set(ann, 1) fails e and e.message.contains("up to 40")
+    book_set(ann, 1, volumes: [3, 4])
+    book_set(ann, 731, weeks: 12, volumes: [4, 6])
+    expect book_set(ann, 1) fails e and e.message.contains("up to 40")
+    expect all_promises(ann) == [[], [(0, 731, 814)], [(0, 731, 814)]]
+  })
+}
+
 test "of three who race for the same weeks, one gets the whole set and the others get nothing" {
   play(() => {
     simulate(only: [], () => {

@@ -4,6 +4,7 @@ import time { Date }
 import server/backend { ServerZone, Staff, Tx, User }
 import server/private_rows { Private }
 import ../share/days { Days }
+import ../share/shelf { Promise }
 import ../share/shelfmarks { max_copies, shelfmark }
 import ./access { Opened }
 import ./cataloging
@@ -106,11 +107,13 @@ fn move_bookings(
 
     // Only the days that are left move, since a lapsed booking may still have the others.
     days = Days.between(max(today, loan.days.first), loan.days.last) else continue
-    match shelf_of(db, loan.volume_number, today).free_copy(days) {
-      some(copy_index) =>
-        db.save_loan(author, id, Private(owner, Loan { ..loan, copy_index, days }))
-      none => left += 1
+    copy_index = shelf_of(db, loan.volume_number, today).free_copy(days) else {
+      left += 1
+      continue
     }
+
+    prove db.is_unpromised(loan.volume_number, Promise { copy_index, days }, [])
+    db.save_loan(author, id, Private(owner, Loan { ..loan, copy_index, days }))
   }
 
   left

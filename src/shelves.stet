@@ -16,6 +16,13 @@ pub fn shelf_of(db: State, volume_number: Int, today: Date, ignoring: [Text] = [
     }
   }
 
+  // A copy that's in service is shown as free unless it's taken.
+  claim every wanted: Promise {
+    if succeeds and db.volumes.row(volume_number)?.copies.get(wanted.copy_index) == :in_service {
+      result.is_free(wanted.copy_index, wanted.days) or db.is_taken(volume_number, wanted, today)
+    }
+  }
+
   // A copy that it shows as on the shelf isn't out.
   claim if succeeds {
     every copy_index, it in result.copies {
@@ -27,6 +34,15 @@ pub fn shelf_of(db: State, volume_number: Int, today: Date, ignoring: [Text] = [
   var copies = List<Standing>()
   for copy_index, condition in cataloging.find(db, volume_number).copies {
     invariant copies.size == copy_index
+    invariant every i, it in copies {
+      if db.volumes.row(volume_number)?.copies.get(i) == :in_service
+          and it is :withdrawn | :overdue {
+        any hold in holds {
+          hold.is_out and hold.promise.copy_index == i and hold.promise.days.last < today
+        }
+      }
+    }
+
     invariant every i, it in copies {
       if it is :on_shelf { db.is_in(volume_number, i) }
     }

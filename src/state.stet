@@ -4,6 +4,7 @@ part loan_rules
 part loan_steps
 part rules
 
+import time { Date }
 import server/members
 import server/private_rows { Private, Reader }
 import server/saved_state
@@ -121,9 +122,23 @@ pub spec fn State.is_unpromised(
 // No loan has that copy out.
 pub spec fn State.is_in(self, volume_number: Int, copy_index: Int) -> Bool {
   every id: Text {
-    if @hold_of(id, volume_number) is some(hold) and hold.is_out {
-      hold.promise.copy_index != copy_index
+    if @loans.row(id) is some(stored) and inside(stored).stage is :out(_) {
+      (inside(stored).volume_number, inside(stored).copy_index) != (volume_number, copy_index)
     }
+  }
+}
+
+// A loan has that copy on some of those days, or is overdue with it.
+pub spec fn State.is_taken(self, volume_number: Int, wanted: Promise, today: Date) -> Bool {
+  any id: Text {
+    @loans.row(id) is some(stored)
+      and (inside(stored).volume_number, inside(stored).copy_index)
+        == (volume_number, wanted.copy_index)
+      and match inside(stored).stage {
+        :booked => inside(stored).days.overlaps(wanted.days)
+        :out(_) => inside(stored).days.overlaps(wanted.days) or inside(stored).days.last < today
+        else => false
+      }
   }
 }
 
@@ -131,6 +146,8 @@ pub fn State.holds_on(self, volume_number: Int) -> List<Hold> {
   claim every id: Text {
     if @hold_of(id, volume_number) is some(hold) { result.has(hold) }
   }
+
+  claim every hold in result { @hold_of(hold.loan_id, volume_number) == hold }
 
   rows = @loans.all_with_key(it => it.open_by_volume, volume_number).to_list()
   prove every id: Text {
