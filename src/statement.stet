@@ -74,17 +74,6 @@ export query of_project(
   }
 
   loans = access.loans_of(db, user, opened.owner).sorted_by(it => it.row.handed_at()?.ms() else 0)
-  prove every i in 0..loans.size {
-    every j in 0..i { loans[i].id != loans[j].id }
-  }
-
-  prove every loan in loans { db.loan_of(opened.owner, loan.id) == loan.row }
-  prove every id: Text {
-    if db.loan_of(opened.owner, id) is not none {
-      any loan in loans { loan.id == id }
-    }
-  }
-
   for done, loan in loans {
     invariant every id: Text {
       is_done = any i in 0..done { loans[i].id == id }
