@@ -5,6 +5,7 @@
 - **What if she already has the volume when it becomes sealed,** because she begins a project or the librarian finds a translation in it? Neither is refused. She and the desk are told that it should come back, it can't be renewed, and her account says that she had it.
 - **May a librarian correct an entry so that it's no longer sealed?** She may, since the catalog has to be true. Seals and accounts go by the catalog as it is today, though no date changes.
 - **May others see that a copy is taken?** They have to, to plan around it. They see the days, and never who has it or what for. They could still guess that *someone* is at work on a book.
+- **What if the server's clock is set back?** Dates come from it and are never rewritten. So if it goes back by over a minute just after she lifts her seal, a handover can be dated earlier, and her account lists it as before. Refusing that handover would let a clock that once ran fast lock her out, so it isn't refused.
 - **Who may join?** Anyone with an email address, as a translator. To make it by invitation only, change share/joining.stet.
 
 ## Rules that always hold
@@ -32,6 +33,7 @@
 
 ## Other rules
 - A loan lasts up to 12 weeks, includes its first and last days, and can be booked up to two years ahead. She can have 40 volumes out or booked, and one copy of a volume at a time. So a renewal stops short of her own next booking of it, and that isn't handed over until the first copy is back.
+- A booking gets the first copy, by letter, that's free for all of its days.
 - A sealed volume can be booked only in a comparison set, and its librarian's note is hidden from her. A translation into another language isn't sealed.
 - A project has one set waiting at a time. Booking another replaces what she hasn't collected. She can also cancel one volume of it.
 - A booking can be collected up to three days early if a copy is free, and until its last day, after which it has lapsed. If its copy is late, the desk offers another that's free.

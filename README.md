@@ -12,7 +12,7 @@ Open http://127.0.0.1:8081, sign in as that head librarian, and load the sample 
 NOTES.md has the rules and the open questions. Start reading at src/seal.stet, src/rules.stet and src/access.stet. The other files in src/ export what the screens in site/src/ call, and share/ has what both sides use.
 
 ## What's proved
-These hold for every mutation, including any that's added later. The server also checks them on every change. The proofs trust Stet's store and its sign-in.
+These hold for every mutation, including any that's added later. The server also checks them on every change.
 - A volume is never handed to someone while a project of hers seals it. A project seals each volume that the catalog lists as having a translation of her work into her language.
 - Only she lifts her seal. It's dated then, and that date never changes. A project is never removed, and keeps its owner, work and language.
 - No change promises a copy for a day on which another loan has it.
@@ -20,16 +20,29 @@ These hold for every mutation, including any that's added later. The server also
 - Only a librarian records a handover or a return. It's dated then, and is never rewritten or removed.
 - Only a librarian changes the catalog, and no work, volume or copy leaves it.
 
-Two more are about single functions:
-- `reserve_all`, which books a set, succeeds only if every volume that it's given has been booked. Passing it the volumes and weeks that she chose is only tested.
-- `reader_for` lets a caller look inside a project or a loan only if it's hers or she's a librarian. The compiler checks that there's no other way in, but for the rules and `holds_on`, which gives just a loan's id, copy and days, and whether it's out.
+These are about particular calls.
+- **A set.** If `comparison.book` accepts it, she has one new booking in that project's set for each volume that she chose, for the weeks that she chose. What was waiting in that set is released, and no other loan, project or entry changes. `comparison.cancel` does just the releasing.
+- **One volume.** If `booking.book` accepts it, it adds just the booking that she asked for. `reserve`, which finds the copy here and for a set, finds none only if each is withdrawn, overdue, or promised for some of those days.
+- **Her account.** `statement.of_project` lists each handover for the project once, and each that she had for another project of a volume with an earlier translation. It lists nothing else. Each is on the side of the seal's date that its own date puts it, and a tie counts as after. Each line has its volume's title and its loan's dates, and says whether it was lost, for another project or an earlier translation. The seal's date is the saved one.
+- **Lifting.** `projects.lift_seal` accepts just when the project is hers and still sealed, and changes no other project.
+- **A copy that's out** isn't handed to anyone else by a mutation that uses `save_loan`, as they all do today. The store checks this on every change too.
+- **Strangers.** A call with the id of someone else's project or loan changes nothing, and gets the same refusal as for one that doesn't exist, unless it's a librarian's. That covers the exports that src/privacy.stet lists, which today is every one that lets a translator pass such an id.
+- **Looking inside.** `reader_for` lets a caller look inside a project or a loan only if it's hers or she's a librarian. The compiler checks that there's no other way in, but for the rules and `holds_on`, which gives just a loan's id, copy and days, and whether it's out.
+
+Where the proofs stop:
+- They trust Stet's store and its sign-in, and go by the server's clock.
+- They say nothing of a call that panics, which saves nothing.
+- The first list is about changes. Nothing checks the rows that an upgrade converts or another release saved.
+- They end at what the server saves and returns, so they don't cover the screens or the paper.
 
 ## What's only tested
-- That a refused set disturbs nothing. That rests on each mutation being one transaction, and is tested with races, crashes and generated weeks at the library.
-- That no reply tells an outsider what she's translating, who has a copy, or that a seal was lifted.
-- That a copy is never out on two loans, which the store checks on every change.
-- That a fair request is accepted, and the lending policy: lengths, limits, renewals and overdue copies.
-- The printed account, and all else that the screens show.
+- That a fair request is accepted, beyond the two cases above, and the lending policy: lengths, limits, renewals, overdue copies and one copy at a time. src/weeks.tests plays generated weeks, in which people have several projects and entries are corrected. The server has to accept just what the plain model in src/model.tests does, and show the same loans, seals and accounts.
+- That a refused set disturbs nothing. That rests on each mutation being one transaction, and is tested with races, crashes and those weeks.
+- That no other reply tells an outsider that she has a project, what she's translating, who has a copy or a set, or that a seal was lifted. How long a reply takes isn't tested.
+- That a set has only translations of her work, and that the desk records the loans and copies that it was given.
+- The order of her account's lines, their shelfmarks and translators' names, the sentence that sums it up, and all else that the screens show.
+
+That only a librarian sets someone else's name is checked on every change, and isn't proved.
 
 A seal is only as good as the catalog. Nothing can notice a translation that a librarian didn't list.
 
