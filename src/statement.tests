@@ -1,5 +1,5 @@
 import test_tabs { css }
-import server/scenarios { wait }
+import server/scenarios { move_clock, wait }
 import ./booking { Translator, march, translator }
 import ./desk { find_translation_in, hand }
 import ./main { play, play_with }
@@ -89,5 +89,30 @@ test "days are those of the library's own time zone" {
     statement = ann.client.send(Server.statement.of_project(ann.project_id))
     expect statement.project.lifted?.date == march(0) and statement.issued == march(0)
     expect statement.before.map(line => line.handed) == [march(0)]
+  })
+}
+
+test "a translation that she had while drafting stays before the seal, if the clock is set back" {
+  play(() => {
+    (librarian, dante) = (stocked(), translator("ann", "Inferno"))
+    id = dante.book(3, 1, 9)
+    hand(librarian, id)
+    move_clock(each(-30s, -1h))
+    bovary = begun(dante.client, "Madame Bovary")
+    dante.client.send(Server.projects.lift_seal(bovary))
+    statement = dante.client.send(Server.statement.of_project(bovary))
+    expect statement.before.map(line => line.id) == [id] and statement.after.is_empty()
+  })
+}
+
+test "a translation that she had after lifting the seal stays after it, if the clock is set back" {
+  play(() => {
+    (librarian, ann) = (stocked(), translator("ann"))
+    ann.client.send(Server.projects.lift_seal(ann.project_id))
+    move_clock(-1h)
+    id = ann.book(3, 1, 9)
+    hand(librarian, id)
+    statement = ann.client.send(Server.statement.of_project(ann.project_id))
+    expect statement.before.is_empty() and statement.after.map(line => line.id) == [id]
   })
 }
