@@ -1,5 +1,6 @@
 import test_tabs { css }
 import server/scenarios { move_clock, wait }
+import ./account { signed_in }
 import ./booking { Translator, march, translator }
 import ./desk { find_translation_in, hand }
 import ./main { play, play_with }
@@ -114,5 +115,53 @@ test "a translation that she had after lifting the seal stays after it, if the c
     hand(librarian, id)
     statement = ann.client.send(Server.statement.of_project(ann.project_id))
     expect statement.before.is_empty() and statement.after.map(line => line.id) == [id]
+  })
+}
+
+type Happening = borrow | lift | set_clock(by: ClockStep)
+
+table ClockStep | length: Duration {
+  seconds_back  | -30s
+  hours_back    | -2h
+  days_back     | -48h
+  hours_on      | 2h
+  days_on       | 48h
+}
+
+type Happenings = List<Happening> where 6 <= it.size <= 12
+
+// She lifts a seal on Madame Bovary again and again, by beginning a new project each time.
+test "whatever the clock does, each account has the order that things happened in" (
+  happenings: Happenings,
+) {
+  play(() => {
+    var librarian = stocked(), dante = translator("ann", "Inferno")
+    var handed = List<Text>(), handed_by_lifting = Map<Text, List<Text>>()
+    for happening in happenings {
+      match happening {
+        :borrow => {
+          today = dante.client.send(Server.booking.availability(3)).today
+          id = dante.client.send(Server.booking.book(3, dante.project_id, today, today))
+          hand(librarian, id)
+          librarian.send(Server.desk.take_back([id]))
+          handed.push(id)
+        }
+        :lift => {
+          id = begun(dante.client, "Madame Bovary")
+          dante.client.send(Server.projects.lift_seal(id))
+          handed_by_lifting[id] = handed
+        }
+        :set_clock(by) => {
+          move_clock(by.length)
+          (librarian, dante.client) = (signed_in("admin"), signed_in("ann"))
+        }
+      }
+    }
+
+    for project_id, earlier in handed_by_lifting {
+      statement = dante.client.send(Server.statement.of_project(project_id))
+      expect statement.before.map(line => line.id).sorted() == earlier.sorted()
+      expect statement.after.map(line => line.id).sorted() == handed[earlier.size..].sorted()
+    }
   })
 }
