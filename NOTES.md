@@ -5,7 +5,7 @@
 - **What if she already has the volume when it becomes sealed,** because she begins a project or the librarian finds a translation in it? Neither is refused. She and the desk are told that it should come back, it can't be renewed, and her account says that she had it.
 - **May a librarian correct an entry so that it's no longer sealed?** She may, since the catalog has to be true. Seals and accounts go by the catalog as it is today, though no date changes.
 - **May others see that a copy is taken?** They have to, to plan around it. They see the days, and never who has it or what for. They could still guess that *someone* is at work on a book.
-- **What if the server's clock is set back?** Dates come from it and are never rewritten. So if it goes back by over a minute just after she lifts her seal, a handover can be dated earlier, and her account lists it as before. Refusing that handover would let a clock that once ran fast lock her out, so it isn't refused.
+- **What if the server's clock or time zone is wrong?** Dates come from the clock and are never rewritten, so a wrong one stays, though each loan is still on the right side of the seal. They're printed in the server's present time zone, which the account doesn't name, so changing TZ changes how a seal's date reads.
 - **Who may join?** Anyone with an email address, as a translator. To make it by invitation only, change share/joining.stet.
 
 ## Rules that always hold
@@ -42,6 +42,6 @@
 - There are no fines. While she has something overdue she can't book or change a set, and nobody can book that copy.
 - When a copy is withdrawn or lost, its bookings move to another copy if one is free for the days that they have left. The rest wait for one.
 - She can't begin a project for the same work and language as one of hers that's still sealed.
-- Her account lists what was handed to her, and not what she only booked. It includes any earlier translation of the work that she borrowed for another project.
+- Her account lists what was handed to her, and not what she only booked. Before and after go by the order in which things were recorded, and the lines on each side by their dates. It includes any earlier translation of the work that she borrowed for another project.
 - A work can't be entered twice. An entry is refused if it calls a translation the original, or is a translation or a facing-page edition that lists none.
 - The sample holdings can only be loaded into an empty catalog.

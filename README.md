@@ -15,6 +15,7 @@ NOTES.md has the rules and the open questions. Start reading at src/seal.stet, s
 These hold for every mutation, including any that's added later. The server also checks them on every change.
 - A volume is never handed to someone while a project of hers seals it. A project seals each volume that the catalog lists as having a translation of her work into her language.
 - Only she lifts her seal. It's dated then, and that date never changes. A project is never removed, and keeps its owner, work and language.
+- The change that lifts a seal also saves a record of what she had by then, which is never rewritten or removed.
 - No change promises a copy for a day on which another loan has it.
 - She books only in her own name and for her own projects, and only she or a librarian changes her loan.
 - Only a librarian records a handover or a return. It's dated then, and is never rewritten or removed.
@@ -23,8 +24,8 @@ These hold for every mutation, including any that's added later. The server also
 These are about particular calls.
 - **A set.** If `comparison.book` accepts it, she has one new booking in that project's set for each volume that she chose, for the weeks that she chose. What was waiting in that set is released, and no other loan, project or entry changes. `comparison.cancel` does just the releasing.
 - **One volume.** If `booking.book` accepts it, it adds just the booking that she asked for. `reserve`, which finds the copy here and for a set, finds none only if each is withdrawn, overdue, or promised for some of those days.
-- **Her account.** `statement.of_project` lists each handover for the project once, and each that she had for another project of a volume with an earlier translation. It lists nothing else. Each is on the side of the seal's date that its own date puts it, and a tie counts as after. Each line has its volume's title and its loan's dates, and says whether it was lost, for another project or an earlier translation. The seal's date is the saved one.
-- **Lifting.** `projects.lift_seal` accepts just when the project is hers and still sealed, and changes no other project.
+- **Her account.** `statement.of_project` lists each handover for the project once, and each that she had for another project of a volume with an earlier translation. It lists nothing else. Once the seal is lifted, each is before it just if it's among the loans that were recorded then, whatever the clock said. A seal that an earlier release lifted has no such record, so its account goes by the dates, and a tie counts as after. Each line has its volume's title and its loan's dates, and says whether it was lost, for another project or an earlier translation. The seal's date is the saved one.
+- **Lifting.** `projects.lift_seal` accepts just when the project is hers and still sealed, and changes no other project. It records just the loans that she has been handed so far.
 - **A copy that's out** isn't handed to anyone else by a mutation that uses `save_loan`, as they all do today. The store checks this on every change too.
 - **Strangers.** A call with the id of someone else's project or loan changes nothing, and gets the same refusal as for one that doesn't exist, unless it's a librarian's. That covers the exports that src/privacy.stet lists, which today is every one that lets a translator pass such an id.
 - **Looking inside.** `reader_for` lets a caller look inside a project or a loan only if it's hers or she's a librarian. The compiler checks that there's no other way in, but for the rules and `holds_on`, which gives just a loan's id, copy and days, and whether it's out.

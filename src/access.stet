@@ -7,7 +7,7 @@ import server/private_rows { Private, Reader }
 import ./holdings { Volume }
 import ./loan { Loan }
 import ./roles { Role }
-import ./seal { Project }
+import ./seal { Lifting, Project }
 import ./state { Author, State }
 
 // A private row that the user may see. `owner` is its translator.
@@ -61,6 +61,11 @@ pub fn own_projects(db: State, user: User) -> List<Opened<Project>> {
 
 pub fn projects_of(db: State, user: User, owner: Str) -> List<Project> {
   db.projects.all_with_key(it => it.owner, owner).keys().map(id => project(db, user, id).row)
+}
+
+pub fn lifting(db: State, user: User, project_id: Str) -> Lifting? {
+  stored = try db.liftings.get(project_id)
+  (open(user, project_id, stored) else fail calls.not_found()).row
 }
 
 pub fn is_sealed(db: State, user: User, owner: Str, volume: Volume) -> Bool {

@@ -9,7 +9,7 @@ import ./access { Opened }
 import ./account
 import ./catalog { Listing }
 import ./holdings { Title, Work }
-import ./seal { Project }
+import ./seal { Lifting, Project }
 import ./state { State }
 import ./works
 
@@ -105,9 +105,17 @@ export mutation lift_seal(user: User, edit db: State, edit tx: Tx, id: Text) {
       and owner == user.id
       and was.lifted_at is none)
   claim if succeeds {
-    db.project_with_id(id) is some((_, lifted))
-      and lifted.lifted_at == tx.now
+    (old db).project_with_id(id) is some((owner, was))
+      and identical(db.project_with_id(id), some((owner, Project { ..was, lifted_at: tx.now })))
       and db.projects.differs_only_at(old db.projects, id)
+  }
+
+  // It records just the loans that she has been handed so far.
+  claim every loan_id: Text {
+    if succeeds {
+      db.lifting_of(id) is some(lifting)
+        and lifting.handed_before.has(loan_id) == was_handed(old db, user.id, loan_id)
+    }
   }
 
   project = access.own_project(db, user, id)
@@ -115,7 +123,21 @@ export mutation lift_seal(user: User, edit db: State, edit tx: Tx, id: Text) {
     fail calls.invalid("You've already lifted this seal, and its date stands.")
   }
 
+  lifting = Lifting { handed_before: handed_so_far(db, user) }
+  db.liftings.put(id, Private(user.id, lifting))
   db.projects.put(id, Private(user.id, Project { ..project, lifted_at: tx.now }))
+}
+
+spec fn was_handed(db: State, owner: Str, loan_id: Str) -> Bool {
+  db.loan_of(owner, loan_id)?.stage is some(:out(_) | :returned(_, _) | :lost(_, _))
+}
+
+fn handed_so_far(db: State, user: User) -> List<Text> {
+  claim every id: Text {
+    if succeeds { result.has(id) == was_handed(db, user.id, id) }
+  }
+
+  access.loans_of(db, user, user.id).filter(it => it.row.handed_at() is not none).map(it => it.id)
 }
 
 pub fn summary(db: State, user: User, zone: ServerZone, opened: Opened<Project>) -> Summary {

@@ -10,7 +10,7 @@ pub State is saved_state.Stored {
 
   fn rules(before: State, after: State, edit tx: saved_state.Tx) {
     // A new table won't compile until it's listed here.
-    State { names, works, volumes, projects, loans: _ } = after
+    State { names, works, volumes, projects, loans: _, liftings } = after
     author = Author(tx)
     is_librarian = author.is_librarian
 
@@ -46,6 +46,20 @@ pub State is saved_state.Stored {
     kept_seal_dates =
       tx.keeps_rule("only she lifts her seal, and its date is never rewritten", seal_dates_stand)
     proved require kept_seal_dates
+
+    liftings_stand = projects.all_changes(
+      before.projects,
+      (id, _, _) => liftings.has(id) or not is_lifted_between(before, after, id),
+    )
+      and liftings.all_changes(
+        before.liftings,
+        (id, _, row) => row?.owner == tx.user_id and is_lifted_between(before, after, id),
+      )
+    kept_liftings = tx.keeps_rule(
+      "what she had by then is recorded as she lifts her seal, and is never rewritten",
+      liftings_stand,
+    )
+    proved require kept_liftings
 
     // The guards run on every change. The last line has the same five rules proved together.
     guard_loans(before.loans, after, edit tx)
@@ -89,6 +103,13 @@ fn guard_loans(before: Loans, after: State, edit tx: saved_state.Tx) {
     "only a librarian records a handover or a return, and it's never rewritten",
     history_stands,
   )
+}
+
+fn is_lifted_between(before: State, after: State, project_id: Str) -> Bool {
+  before.projects.get(project_id) is some(earlier)
+    and after.projects.get(project_id) is some(stored)
+    and inside(earlier).lifted_at is none
+    and inside(stored).lifted_at is not none
 }
 
 fn keeps_copies(before: Volume?, after: Volume?) -> Bool {

@@ -11,6 +11,10 @@ pub data Project {
   lifted_at: Moment? = none,
 }
 
+// The ids of all the loans that she had been handed when she lifted a seal. Dates can't tell us
+// that, since a clock can stand still or be set back.
+pub data Lifting { handed_before: List<Text> }
+
 // A text in her language counts even if it's listed as the original, since a librarian may have
 // corrected the work's language after listing it.
 pub fn Project.is_translated_by(self, part: Part) -> Bool {

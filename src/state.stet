@@ -13,7 +13,7 @@ import ../share/shelf { Promise }
 import ./holdings { Name, Volume, Work }
 import ./loan { Loan }
 import ./roles { Role }
-import ./seal { Project }
+import ./seal { Lifting, Project }
 
 pub data ProjectIndexes { owner: store.Index<Text> }
 
@@ -50,6 +50,9 @@ pub type State {
   // By id. The owner of a project or a loan is its translator.
   pub projects: Projects = store.Table(),
   pub loans: Loans = store.Table(),
+
+  // By project id. A seal that was lifted before this table was added has no row.
+  pub liftings: store.Table<Text, Private<Lifting>> = store.Table(),
 }
 
 pub State is store.Tables
@@ -84,6 +87,10 @@ pub fn is_sealed_for(projects: Projects, reader: Reader, volume: Volume) -> Bool
 pub spec fn State.project_with_id(self, id: Str) -> (Text, Project)? {
   stored = try @projects.row(id)
   (stored.owner, inside(stored))
+}
+
+pub spec fn State.lifting_of(self, project_id: Str) -> Lifting? {
+  inside(try @liftings.row(project_id))
 }
 
 // The loan with that id, if it's hers.

@@ -105,13 +105,32 @@ test "a project is its translator's alone, and stays what it was begun as" {
   expect not is_allowed(each("ann", "lena"), db => db.projects.remove("anns"))
 }
 
+fn lifting_by(owner: Str, handed_before: List<Text> = []) -> Private<Lifting> {
+  Private(owner, Lifting { handed_before })
+}
+
+fn lift_anns(edit db: State, user_id: Str, lifted_at: Moment) {
+  db.projects.put("anns", project_of("ann", lifted_at))
+  db.liftings.put("anns", lifting_by(user_id))
+}
+
+test "what she had by then is recorded as she lifts her seal, and is never rewritten" {
+  expect not is_allowed("ann", db => db.projects.put("anns", project_of("ann", now)))
+  expect not is_allowed("ann", db => db.liftings.put("anns", lifting_by("ann")))
+  expect not is_allowed("ann", db => lift_anns(edit db, "bo", now))
+  expect not is_allowed("bo", db => db.liftings.put("bos", lifting_by("bo")))
+
+  var lifted = sample_state()
+  lifted.liftings.put("bos", lifting_by("bo", ["bos"]))
+  expect not is_allowed("bo", lifted, db => db.liftings.put("bos", lifting_by("bo")))
+  expect not is_allowed(each("bo", "lena"), lifted, db => db.liftings.remove("bos"))
+}
+
 test "only she lifts her seal, and its date is never rewritten" {
-  expect is_allowed("ann", db => db.projects.put("anns", project_of("ann", now)))
-  expect not is_allowed(each("bo", "lena"), db => db.projects.put("anns", project_of("ann", now)))
-  expect not is_allowed(
-    "ann",
-    db => db.projects.put("anns", project_of("ann", each(now - 1ms, now + 1ms))),
-  )
+  expect is_allowed("ann", db => lift_anns(edit db, "ann", now))
+  other = each("bo", "lena")
+  expect not is_allowed(other, db => lift_anns(edit db, other, now))
+  expect not is_allowed("ann", db => lift_anns(edit db, "ann", each(now - 1ms, now + 1ms)))
   expect not is_allowed("ann", db => db.projects.put("new", project_of("ann", last_year, now)))
   expect not is_allowed("bo", db => db.projects.put("bos", project_of("bo", now)))
   expect not is_allowed("bo", db => db.projects.put("bos", project_of("bo", none)))

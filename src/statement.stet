@@ -10,7 +10,7 @@ import ./cataloging
 import ./holdings { Kind }
 import ./loan { Loan }
 import ./projects { Summary }
-import ./seal { Project }
+import ./seal { Lifting, Project }
 import ./state { State }
 
 // One volume that was handed to her. `translated_by` has an item for each translation in it of her
@@ -68,6 +68,7 @@ export query of_project(
   }
 
   opened = access.project(db, user, project_id)
+  lifting = access.lifting(db, user, project_id)
   var statement = Statement {
     project: projects.summary(db, user, zone, opened),
     issued: zone.to_local(now).date,
@@ -87,7 +88,7 @@ export query of_project(
     handed_at = loan.row.handed_at() else continue
     line = line_for(db, zone, opened, loan, handed_at)
     if line.is_for_other_project and line.translated_by.is_empty() { continue }
-    if is_before_lifting(opened.row, handed_at) {
+    if is_before_lifting(opened.row, lifting, loan.id, handed_at) {
       statement.before.push(line)
     } else {
       statement.after.push(line)
@@ -97,9 +98,18 @@ export query of_project(
   statement
 }
 
-fn is_before_lifting(project: Project, handed_at: Moment) -> Bool {
+fn is_before_lifting(
+  project: Project,
+  lifting: Lifting?,
+  loan_id: Text,
+  handed_at: Moment,
+) -> Bool {
   lifted_at = project.lifted_at else return true
-  handed_at < lifted_at
+  if lifting is some(recorded) {
+    recorded.handed_before.has(loan_id)
+  } else {
+    handed_at < lifted_at
+  }
 }
 
 fn line_for(

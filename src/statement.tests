@@ -118,6 +118,20 @@ test "a translation that she had after lifting the seal stays after it, if the c
   })
 }
 
+test "a seal that was lifted with no record of what she had goes by its date" {
+  lifted_at = Moment.epoch() + 24h
+  project = Project {
+    name: "Emma",
+    work_id: "",
+    language: :english,
+    begun_at: lifted_at,
+    lifted_at,
+  }
+
+  expect is_before_lifting(project, none, "loan", lifted_at - 1ms)
+  expect not is_before_lifting(project, none, "loan", lifted_at)
+}
+
 type Happening = borrow | lift | set_clock(by: ClockStep)
 
 table ClockStep | length: Duration {

@@ -17,7 +17,13 @@ spec fn side_of(db: State, project_id: Str, loan_id: Str) -> Side? {
     return none
   }
 
-  if project.lifted_at is some(lifted_at) and lifted_at <= handed_at { :after } else { :before }
+  lifted_at = project.lifted_at else return :before
+  if db.lifting_of(project_id) is some(lifting) {
+    return if lifting.handed_before.has(loan_id) { :before } else { :after }
+  }
+
+  // A seal that an earlier release lifted has only its date to go by.
+  if lifted_at <= handed_at { :after } else { :before }
 }
 
 spec fn handover_of(loan: Loan) -> Moment? {

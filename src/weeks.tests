@@ -198,7 +198,7 @@ fn Library.list_translations(self, volume: Int, translations: [Subject]) {
 
 // Returns whether it was accepted.
 fn Library.act(edit self, action: Action) -> Bool {
-  wait(1s)  // so that no two events have the same time
+  wait(1s)  // so that an account's lines, which go by their dates, never tie
   expected = @model.after(action)
   @send(action) catch refusal {
     expect expected is none and refusal.kind is :invalid | :not_found
