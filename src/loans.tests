@@ -106,3 +106,17 @@ test "a booking that's held under seal shows the copy that she was promised" {
     expect listed.map(it => (it.status, it.copy_index)) == [(:held, 0)]
   })
 }
+
+test "the desk never records another copy than the one that was ticked" {
+  play(() => {
+    (librarian, ann, bo) = (stocked(), translator("ann"), translator("bo"))
+    _ = ann.book(1, 2, 9)
+    desk = librarian.open_tab("/desk")
+    desk.click(in_row("0001-A", css("input")))
+    _ = bo.book(1, 1, 1)  // Ann can now only have copy B today.
+    wait(15s)
+    desk.click("Hand over 1 selected")
+    expect desk.has_text(css("body"), "0001-A is out, withdrawn or promised to someone else.")
+    expect statuses(ann.client, ann.project_id) == [:ready]
+  })
+}
