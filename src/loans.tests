@@ -3,6 +3,7 @@ import test_tabs { css, in_row }
 import server/scenarios { wait }
 import ./booking { Translator, translator }
 import ./comparison { book_set }
+import ./copies
 import ./desk { find_translation_in, hand, statuses }
 import ./main { play }
 import ./projects { begun }
@@ -118,5 +119,42 @@ test "the desk never records another copy than the one that was ticked" {
     desk.click("Hand over 1 selected")
     expect desk.has_text(css("body"), "0001-A is out, withdrawn or promised to someone else.")
     expect statuses(ann.client, ann.project_id) == [:ready]
+  })
+}
+
+type Meanwhile =
+  | copy_is_booked
+  | copy_is_withdrawn
+  | she_cancels
+  | she_begins_a_project
+  | nothing_happens
+
+// The librarian ticks two rows and goes to the shelves for those copies.
+test "whatever happens after the ticks, the desk records no copy that wasn't ticked" {
+  play(() => {
+    (librarian, ann, bo) = (stocked(), translator("ann", "Inferno"), translator("bo", "Inferno"))
+    (id, _) = (ann.book(4, 2, 9), ann.book(10, 2, 9))
+    desk = librarian.open_tab("/desk")
+    for mark in ["0004-A", "0010-A"] { desk.click(in_row(mark, css("input"))) }
+    meanwhile = Meanwhile.all[each(0..Meanwhile.all.size)]
+    match meanwhile {
+      :copy_is_booked => _ = bo.book(4, 1, 1)
+      :copy_is_withdrawn => _ = librarian.send(Server.copies.withdraw(4, 0))
+      :she_cancels => ann.client.send(Server.booking.cancel(id))
+      :she_begins_a_project => _ = begun(ann.client, "Madame Bovary")
+      :nothing_happens => {}
+    }
+
+    // A row that leaves the tray loses its tick. One that stays is recorded as it was, or refused.
+    expected: (Int, List<Text>) = match meanwhile {
+      :nothing_happens => (2, ["0004-A", "0010-A"])
+      :she_cancels | :she_begins_a_project => (1, ["0010-A"])
+      :copy_is_booked | :copy_is_withdrawn => (2, [])
+    }
+
+    wait(15s)
+    desk.click("Hand over {expected.0} selected")
+    out = librarian.send(Server.loans.current()).loans.filter(it => it.status is :out)
+    expect out.map(it => it.shelfmark) == expected.1
   })
 }
