@@ -37,6 +37,7 @@
 - A sealed volume can be booked only in a comparison set, and its librarian's note is hidden from her. A translation into another language isn't sealed.
 - A project has one set waiting at a time. Booking another replaces what she hasn't collected. She can also cancel one volume of it.
 - A booking can be collected up to three days early if a copy is free, and until its last day, after which it has lapsed. If its copy is late, the desk offers another that's free.
+- The desk records the copies that were ticked, or else none. A row that leaves its tray, as when it's canceled, loses its tick.
 - An early return frees the rest of a loan's days.
 - She can renew until four weeks from today, or the day before that copy's next booking, as often as she likes. An overdue loan can't be renewed.
 - There are no fines. While she has something overdue she can't book or change a set, and nobody can book that copy.

@@ -119,6 +119,10 @@ test "the desk never records another copy than the one that was ticked" {
     desk.click("Hand over 1 selected")
     expect desk.has_text(css("body"), "0001-A is out, withdrawn or promised to someone else.")
     expect statuses(ann.client, ann.project_id) == [:ready]
+
+    for _ in 0..2 { desk.click(in_row("0001-B", css("input"))) }  // She ticks it afresh.
+    desk.click("Hand over 1 selected")
+    expect statuses(ann.client, ann.project_id) == [:out]
   })
 }
 

@@ -103,7 +103,8 @@ view TrayTable(tray: Tray, loans: List<ListedLoan>, today: Date) {
         <button
           class="primary"
           on.click={
-            await record(tray, @table.selected_rows())
+            // A row may offer another copy by now, but she has fetched the one that she ticked.
+            await record(tray, @table.rows_when_selected())
             @table.clear_selection()
           }
         >
