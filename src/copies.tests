@@ -1,6 +1,7 @@
 import test_tabs { css }
 import server/scenarios { wait }
 import ./booking { promised, translator }
+import ./comparison { book_set }
 import ./desk { hand, statuses }
 import ./main { play }
 import ./samples { stocked }
@@ -67,5 +68,27 @@ test "a copy that's out can't be withdrawn, but it can be recorded as lost" with
     expect tab.is_visible("Lost Mar 1, 2027")
     tab.visit("/projects/{ann.project_id}")
     expect tab.texts(css(".stock"))[0] == "1 of 1 in"
+  })
+}
+
+test "a replacement copy goes to the booking that was waiting for one, and not to a latecomer" {
+  play(() => {
+    (librarian, ann, bo) = (stocked(), translator("ann"), translator("bo", "Inferno"))
+    book_set(ann, 10)
+    expect librarian.send(Server.copies.withdraw(3, 0)) == 1
+    librarian.send(Server.copies.add(3))
+    expect bo.book(3, 10, 20) fails e and e.message.contains("No copy is free")
+    expect promised(librarian, 3) == [(1, 10, 23)]
+  })
+}
+
+test "a copy that's put back goes to a booking that was waiting on another" {
+  play(() => {
+    (librarian, ann) = (stocked(), translator("ann"))
+    _ = ann.book(1, 10, 19)
+    for copy_index in [0, 1] { _ = librarian.send(Server.copies.withdraw(1, copy_index)) }
+    librarian.send(Server.copies.restore(1, 0))
+    expect promised(librarian, 1) == [(0, 10, 19)]
+    expect statuses(ann.client, ann.project_id) == [:upcoming]
   })
 }
