@@ -32,6 +32,7 @@ pub type Action =
   | lose(loan: Int)
   | withdraw(volume: Int, copy_index: Int)
   | restore(volume: Int, copy_index: Int)
+  | add_copy(volume: Int)
   | list_translations(volume: Int, translations: List<Subject>)
   | pass_days(count: Int)
 
@@ -106,6 +107,12 @@ fn Model.apply(edit self, action: Action) {
     }
     :withdraw(volume, copy_index) => @withdraw(volume, copy_index)
     :restore(volume, copy_index) => @set_in_service(volume, copy_index, true)
+    :add_copy(volume) => {
+      var stocked = @volume(volume)
+      need(stocked.in_service.size < 26)
+      stocked.in_service.push(true)
+      @restock(volume, stocked)
+    }
     :list_translations(volume, translations) => @volumes[volume] = ModelVolume {
       ..@volume(volume),
       translations,
@@ -144,19 +151,23 @@ fn Model.close(edit self, i: Int, stage: ModelStage) {
 fn Model.withdraw(edit self, volume: Int, copy_index: Int) {
   need(not @is_out(volume, copy_index))
   @set_in_service(volume, copy_index, false)
-  for i in 0..@loans.size {
-    loan = copy @loans[i]
-    if @is_current(loan) and (loan.volume, loan.copy_index) == (volume, copy_index) {
-      @loans[i] = @on_free_copy(ModelLoan { ..loan, first: max(loan.first, @today) }) else loan
-    }
-  }
 }
 
 fn Model.set_in_service(edit self, volume: Int, copy_index: Int, is_in_service: Bool) {
   var changed = @volume(volume)
   need(copy_index < changed.in_service.size)
   changed.in_service[copy_index] = is_in_service
+  @restock(volume, changed)
+}
+
+fn Model.restock(edit self, volume: Int, changed: ModelVolume) {
   @volumes[volume] = changed
+  for i in 0..@loans.size {
+    loan = copy @loans[i]
+    if @is_waiting(loan) and loan.volume == volume and not changed.in_service[loan.copy_index] {
+      @loans[i] = @on_free_copy(ModelLoan { ..loan, first: max(loan.first, @today) }) else loan
+    }
+  }
 }
 
 // ## Questions

@@ -39,6 +39,7 @@ type Step =
   | lose(loan: Small)
   | withdraw(volume: Small, copy_index: Small)
   | restore(volume: Small)
+  | add_copy(volume: Small)
   | correct_entry(volume: Small, subject: Subject)
   | pass_days(count: Small)
 
@@ -65,7 +66,7 @@ const opening: List<Action> = [
   :lift(1),
 ]
 
-// Returns none if there's no loan for the step to be about.
+// Returns none if there's nothing for the step to be about.
 fn action_for(model: Model, step: Step) -> Action? {
   (today, projects) = (model.today, model.projects.size)
   action: Action = match step {
@@ -91,6 +92,12 @@ fn action_for(model: Model, step: Step) -> Action? {
     :lose(loan) => :lose(try pick(model, loan, it => it.stage is :out))
     :withdraw(volume, copy_index) => :withdraw([1, 4, 2][volume % 3], copy_index % 2)
     :restore(volume) => :restore(volume_numbers[volume], 0)
+    :add_copy(volume) => {
+      // Copies stay scarce, or nobody would ever be turned away.
+      number = [1, 4, 2][volume % 3]
+      if model.volume(number).in_service.count(it => it) > 1 { return none }
+      :add_copy(number)
+    }
     :correct_entry(volume, subject) => {
       // These three stay valid entries with or without a translation.
       number = [2, 6, 1][volume % 3]
@@ -170,6 +177,7 @@ fn Library.send(edit self, action: Action) {
     :lose(loan) => _ = @librarian.send(Server.copies.record_lost(@loan_ids[loan]))
     :withdraw(volume, copy_index) => _ = @librarian.send(Server.copies.withdraw(volume, copy_index))
     :restore(volume, copy_index) => @librarian.send(Server.copies.restore(volume, copy_index))
+    :add_copy(volume) => @librarian.send(Server.copies.add(volume))
     :list_translations(volume, translations) => @list_translations(volume, translations)
     :pass_days(count) => {
       wait(24h * count)
@@ -208,6 +216,10 @@ fn Library.act(edit self, action: Action) -> Bool {
 
   expect expected is not none
   if expected is some(model) { @model = model }
+  if action is :add_copy(volume) | :restore(volume, _) | :withdraw(volume, _) {
+    @expect_nobody_waits_needlessly(volume)
+  }
+
   @expect_same_as_model()
   @expect_no_harm()
   true
@@ -242,7 +254,7 @@ fn Library.expect_same_account(self, project: Int) {
   lines = account.before + account.after
   for at, i in before + after {
     (line, loan) = (lines[at], @model.loans[i])
-    expect line.shelfmark == "000{loan.volume}-{["A", "B"][loan.copy_index]}"
+    expect line.shelfmark == "000{loan.volume}-{Char(u8(65 + loan.copy_index))}"
     expect line.handed == @model.day_of(:handed(i)).map(day => march(day))
     expect line.closed == @model.day_of(:closed(i)).map(day => march(day))
     expect line.is_lost == (loan.stage is :lost)
@@ -271,10 +283,11 @@ fn expect_same_loan(model: Model, i: Int, listed: ListedLoan) {
 fn expected_status(model: Model, i: Int) -> Status {
   loan = model.loans[i]
   is_sealed = model.is_sealed(model.owner(loan), loan.volume)
+  copy_indexes = List.filled_by(model.volume(loan.volume).in_service.size, it => it)
   match loan.stage {
     :booked if not model.is_waiting(loan) => :missed
     :booked if is_sealed => :held
-    :booked if [0, 1].any(it => model.after(:hand_over(i, it)) is not none) => :ready
+    :booked if copy_indexes.any(it => model.after(:hand_over(i, it)) is not none) => :ready
     :booked if loan.first <= model.today => :delayed
     :booked if not model.volume(loan.volume).in_service[loan.copy_index] => :delayed
     :booked => :upcoming
@@ -302,6 +315,17 @@ fn Library.expect_no_harm(self) {
   out = current.filter(it => it.status is :out | :overdue | :recalled)
   expect Set.of(out.map(it => it.shelfmark)).size == out.size
   expect Set.of(out.map(it => (it.translator, it.volume_number))).size == out.size
+}
+
+// No booking is left on a withdrawn copy while a newcomer could have another for the same days.
+fn Library.expect_nobody_waits_needlessly(self, volume: Int) {
+  availability = @librarian.send(Server.booking.availability(volume))
+  for promise in availability.shelf.promises {
+    if availability.shelf.copies[promise.copy_index] is not :withdrawn { continue }
+    left =
+      Days.between(max(availability.today, promise.days.first), promise.days.last) else continue
+    expect availability.shelf.free_copy(left) is none
+  }
 }
 
 type Steps = List<Step> where 40 <= it.size <= 80
