@@ -41,7 +41,7 @@
 - An early return frees the rest of a loan's days.
 - She can renew until four weeks from today, or the day before that copy's next booking, as often as she likes. An overdue loan can't be renewed.
 - There are no fines. While she has something overdue she can't book or change a set, and nobody can book that copy.
-- When a copy is withdrawn or lost, its bookings move to another copy if one is free for the days that they have left. The rest wait for one.
+- When a copy is withdrawn or lost, its bookings move to another copy if one is free for the days that they have left. The rest wait, and move when a copy is added or put back, earliest booked first.
 - She can't begin a project for the same work and language as one of hers that's still sealed.
 - Her account lists what was handed to her, and not what she only booked. Before and after go by the order in which things were recorded, and the lines on each side by their dates. It includes any earlier translation of the work that she borrowed for another project.
 - A work can't be entered twice. An entry is refused if it calls a translation the original, or is a translation or a facing-page edition that lists none.
