@@ -29,6 +29,22 @@ test "a work can't be entered twice, however it's spelled" {
   })
 }
 
+test "a hyphen, a full stop or an invisible character doesn't make it another work" {
+  play(() => {
+    librarian = signed_in("admin")
+    work = Work { author: "Saint-Exupéry, A. de", title: "Vol de nuit", language: :french }
+    _ = librarian.send(Server.works.add(work))
+    again = each(
+      Work { ..work, author: "Saint Exupéry, A de" },
+      Work { ..work, title: "Vol de nuit." },
+      Work { ..work, title: "«Vol de nuit»" },
+      Work { ..work, title: "Vol de nuit\u{200b}" },
+    )
+
+    expect librarian.send(Server.works.add(again)) fails e and e.message.contains("already in")
+  })
+}
+
 test "a sign-out clears every tab" with test_tabs {
   play(() => {
     _ = signed_in("admin").send(Server.works.add(bovary))
