@@ -45,6 +45,55 @@ test "a hyphen, a full stop or an invisible character doesn't make it another wo
   })
 }
 
+// What may stand between or around words, and what may be pasted inside one without showing.
+const gaps: List<Text> = [
+  " ",
+  ", ",
+  ".",
+  "-",
+  " – ",
+  "’",
+  "'",
+  ": ",
+  "/",
+  "«",
+  "”",
+  "(",
+  "?",
+  "…",
+  "\u{a0}",
+  "、",
+  "・",
+]
+
+const invisibles: List<Text> = ["", "\u{ad}", "\u{200b}", "\u{200e}", "\u{2060}", "\u{feff}"]
+
+// Some of these differ only by a mark that isn't an accent.
+const words: List<(Text, Text)> = [
+  ("no", "ir"), ("nu", "it"), ("1", "1"), ("1", "2"), ("мо", "й"), ("мо", "и"), ("か", "ぎ"),
+  ("か", "き"), ("कु", "ल"), ("क", "ल"),
+]
+
+data TypedWord { word: u8, gap: u8, invisible: u8 }
+type Typed = List<TypedWord> where 1 <= it.size <= 3
+
+fn work_titled(typed: Typed) -> Work {
+  pieces = typed.map(it => {
+    (start, end) = words[it.word % words.size]
+    "{start}{invisibles[it.invisible % invisibles.size]}{end}{gaps[it.gap % gaps.size]}"
+  })
+
+  Work { ..bovary, title: pieces.join("") }
+}
+
+test "two titles are the same work just if they have the same words" (one: Typed, other: Typed) {
+  has_same_words = one.map(it => it.word % words.size) == other.map(it => it.word % words.size)
+  expect (spelling_key(work_titled(one)) == spelling_key(work_titled(other))) == has_same_words
+
+  plain = one.map(it => TypedWord { word: it.word, gap: 0, invisible: 0 })
+  expect spelling_key(work_titled(one)) == spelling_key(work_titled(plain))
+}
+
 test "a sign-out clears every tab" with test_tabs {
   play(() => {
     _ = signed_in("admin").send(Server.works.add(bovary))
