@@ -44,5 +44,6 @@
 - When a copy is withdrawn or lost, its bookings move to another copy if one is free for the days that they have left. The rest wait, and move when a copy is added or put back, earliest booked first.
 - She can't begin a project for the same work and language as one of hers that's still sealed.
 - Her account lists what was handed to her, and not what she only booked. Before and after go by the order in which things were recorded, and the lines on each side by their dates. It includes any earlier translation of the work that she borrowed for another project.
-- A work can't be entered twice. An entry is refused if it calls a translation the original, or is a translation or a facing-page edition that lists none.
+- A work is refused if another has the same words in its title and its author's name, whatever their case, accents and punctuation.
+- An entry is refused if it calls a translation the original, or is a translation or a facing-page edition that lists none.
 - The sample holdings can only be loaded into an empty catalog.

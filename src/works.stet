@@ -1,6 +1,7 @@
 // The works that the catalog knows. A project is about one, and so is each part of a volume.
 import calls { Edit }
 import text_search
+import unicode
 import extra/text_order
 import server/backend { Staff, Tx, User }
 import ./holdings { Work }
@@ -52,11 +53,17 @@ fn check_is_only_entry(db: State, id: Str, work: Work) {
   }
 }
 
-// This ignores case, accents, spacing and the order of the author's names.
+// This ignores case, accents, punctuation, spacing and the order of the author's names.
 fn spelling_key(work: Work) -> (List<Text>, List<Text>) {
   (plain_words(work.author).sorted(), plain_words(work.title))
 }
 
 fn plain_words(text: Str) -> List<Text> {
-  text_search.fold(text).replace(",", " ").words().list().map(word => Text(word))
+  var plain = ""
+  for c in text_search.fold(text).chars {
+    if unicode.is_default_ignorable(c) { continue }
+    plain.push_char(if unicode.is_punctuation_or_symbol(c) { ' ' } else { c })
+  }
+
+  unicode.words(plain).map(word => Text(word))
 }
