@@ -55,6 +55,19 @@ test "a search looks inside volumes, and ignores accents" {
   })
 }
 
+test "a search may be 500 characters long, and no longer" {
+  play(() => {
+    (_, ann) = (stocked(), joined("ann"))
+    for (length, status) in [(500, 200), (501, 400), (50_000, 400)] {
+      words = "é ".repeat(length / 2) + "é".repeat(length % 2)
+      expect ann.post("/_calls/catalog/search", "\{\"words\":\"{words}\"\}").status() == status
+    }
+
+    tab = ann.open_tab("/catalog?search={"a".repeat(501)}")
+    expect tab.is_visible("Keep the search to 500 characters.")
+  })
+}
+
 test "a volume is drawn with a numbered gathering for each part" {
   play(() => {
     _ = stocked()
