@@ -46,4 +46,5 @@
 - Her account lists what was handed to her, and not what she only booked. Before and after go by the order in which things were recorded, and the lines on each side by their dates. It includes any earlier translation of the work that she borrowed for another project.
 - A work is refused if another has the same words in its title and its author's name, whatever their case, accents and punctuation.
 - An entry is refused if it calls a translation the original, or is a translation or a facing-page edition that lists none.
+- A search can have up to 500 characters.
 - The sample holdings can only be loaded into an empty catalog.

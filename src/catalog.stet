@@ -58,7 +58,10 @@ export query chapter(user: User, db: State, language: Language) -> OpenChapter {
   OpenChapter { chapter: found, listings: listings(db, seals, (number, _) => numbers.has(number)) }
 }
 
-export query search(user: User, db: State, words: Text) -> List<Listing> {
+// Each word is looked for in each volume. This has room for a whole title, author and imprint.
+pub type SearchWords = Text where it.char_count() <= 500
+
+export query search(user: User, db: State, words: SearchWords) -> List<Listing> {
   listings(db, access.projects_of(db, user, user.id), (_, _) => true)
     .filter(it => matches(it, words))
 }

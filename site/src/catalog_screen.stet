@@ -1,7 +1,7 @@
 // The catalog's table of contents, and its search.
 import calls
 import ../../src/account
-import ../../src/catalog { Chapter }
+import ../../src/catalog { Chapter, SearchWords }
 import ../../src/samples
 import ./layout { Shell }
 import ./parts_list { PartsList }
@@ -39,8 +39,10 @@ view CatalogScreen(edit search: Text = "") at "/catalog" in Shell {
       <div class="contents">
         for chapter in @chapters { <ChapterContents chapter={chapter}/> }
       </div>
+    } else if SearchWords.of(@search) is some(words) {
+      <SearchResults words={words}/>
     } else {
-      <SearchResults words={@search}/>
+      <p class="danger" role="status">"Keep the search to 500 characters."</p>
     }
   }
 }
@@ -73,7 +75,7 @@ view ChapterContents(chapter: Chapter) {
   </section>
 }
 
-view SearchResults(words: Str) {
+view SearchResults(words: SearchWords) {
   live latest = Server.catalog.search(words)
   live found = calls.keep_previous(@latest)
 
