@@ -2,6 +2,7 @@ import tasks
 import test_tabs { css }
 import server/scenarios { wait }
 import ./booking { Translator, march, promised, translator }
+import ./copies
 import ./desk { hand, statuses }
 import ./main { play }
 import ./projects { begun }
@@ -226,5 +227,15 @@ test "a project's screen counts the set apart from her other loans" with test_ta
     for id in booked_set_of(ann)?.loan_ids else [] { hand(librarian, id) }
     wait(15s)
     expect tab.is_visible("3 volumes are out for comparison.")
+  })
+}
+
+test "the planner opens with her weeks after a volume has moved to another copy" with test_tabs {
+  play(() => {
+    (librarian, ann) = (stocked(), translator("ann"))
+    book_set(ann, 1, weeks: 3, volumes: [4, 6])
+    wait(48h)
+    _ = librarian.send(Server.copies.withdraw(4, 0))
+    expect ann.client.open_tab("/projects/{ann.project_id}/comparison").value("Weeks") == "3"
   })
 }
