@@ -1,6 +1,7 @@
 import tasks
 import test_tabs { css }
-import server/scenarios { wait }
+import server/scenarios { move_clock, wait }
+import ./account { signed_in }
 import ./booking { Translator, march, promised, translator }
 import ./copies
 import ./desk { hand, statuses }
@@ -237,5 +238,23 @@ test "the planner opens with her weeks after a volume has moved to another copy"
     wait(48h)
     _ = librarian.send(Server.copies.withdraw(4, 0))
     expect ann.client.open_tab("/projects/{ann.project_id}/comparison").value("Weeks") == "3"
+  })
+}
+
+test "saving the planner as it opens never costs her a day" (
+  weeks: Weeks,
+  passed: u8,
+  is_moved: Bool,
+) with test_tabs {
+  play(() => {
+    (_, ann) = (stocked(), translator("ann"))
+    book_set(ann, 1, weeks: weeks, volumes: [4, 6])
+    move_clock(24h * (passed % (7 * weeks)))
+    if is_moved { _ = signed_in("admin").send(Server.copies.withdraw(4, 0)) }
+    later = Translator { ..ann, client: signed_in("ann") }
+    tab = later.client.open_tab("/projects/{ann.project_id}/comparison")
+    tab.click("Change the set")
+    expect tab.address() == "/projects/{ann.project_id}"
+    expect booked_set_of(later) is some(set) and set.days.last >= march(7 * weeks)
   })
 }
