@@ -37,7 +37,9 @@ view ComparisonScreen(id: Text) at "/projects/{id}/comparison" in Shell {
 
 view Planner(project_id: Text, plan: Plan) {
   var first: Date? = max(plan.today, plan.booked?.days.first else plan.today)
-  var weeks: Weeks? = Weeks.of((plan.booked?.days.count() else 21) / 7)
+
+  // A booking that has moved to another copy has only the days that were left, so this rounds up.
+  var weeks: Weeks? = Weeks.of((plan.booked?.days.count() else 21).ceil_div(7))
   var ticked: List<Int> = plan.booked?.volume_numbers
     else plan.candidates.filter(it => it.own.is_empty()).map(it => it.listing.number)
   live decision = calls.deciding_on(plan.booked)
