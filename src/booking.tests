@@ -152,6 +152,21 @@ test "she sees when a copy is taken, is offered the next free days, and books th
   })
 }
 
+test "the keyboard can find out the days of every bar that the mouse can" with test_tabs {
+  play(() => {
+    (_, ann, bo) = (stocked(), translator("ann"), translator("bo", "Inferno"))
+    ann.client.send(Server.projects.lift_seal(ann.project_id))
+    _ = (bo.book(3, 15, 28), ann.book(3, 36, 42))
+    tab = ann.client.open_tab(each("/volumes/3", "/projects/{ann.project_id}/comparison"))
+    for label in ["Promised: Mar 15 – Mar 28, 2027", "Yours: Apr 5 – Apr 11, 2027"] {
+      expect tab.attribute(role(:img, label), "tabindex") == "0"
+      tab.focus(role(:img, label))
+      wait(1s)
+      expect tab.texts(css("[role=tooltip]")) == [label]
+    }
+  })
+}
+
 test "a day that has passed is explained" with test_tabs {
   play(() => {
     (_, ann) = (stocked(), translator("ann"))
