@@ -48,7 +48,7 @@ That only a librarian sets someone else's name is checked on every change, and i
 A seal is only as good as the catalog. Nothing can notice a translation that a librarian didn't list.
 
 ## Stet's parts
-The page uses the starter's look, data_table, dialog, toasts, tabs, combobox and icons. It leaves out tree_view, since the catalog's contents are two levels of links that are always open, like a manual's. There's no part for charts, so the chart of promises and the exploded view are drawn by hand.
+The page uses the starter's look, data_table, dialog, toasts, tooltips, tabs, combobox and icons. It leaves out tree_view, since the catalog's contents are two levels of links that are always open, like a manual's. There's no part for charts, so the chart of promises and the exploded view are drawn by hand.
 
 ## Putting it online
 Stet's pages are experimental, and `stet doc KNOWN.pages` lists their known bugs.

@@ -92,7 +92,8 @@ view Bar(days: Days, window: Days, kind: BarKind) {
     class="bar {kind.name}"
     role="img"
     aria-label={label}
-    title={label}
+    data-tip={label}
+    tabindex={if kind != :wanted { 0 }}
     style.left="{percent(days_from(window.first, shown.first), window)}%"
     style.width="{percent(shown.count(), window)}%"
   ></i>
