@@ -28,7 +28,7 @@ These are about particular calls.
 - **Lifting.** `projects.lift_seal` accepts just when the project is hers and still sealed, and changes no other project. It records just the loans that she has been handed so far.
 - **A copy that's out** isn't handed to anyone else by a mutation that uses `save_loan`, as they all do today. The store checks this on every change too.
 - **Strangers.** A call with the id of someone else's project or loan changes nothing, and gets the same refusal as for one that doesn't exist, unless it's a librarian's. That covers the exports that src/privacy.stet lists, which today is every one that lets a translator pass such an id.
-- **Looking inside.** `reader_for` lets a caller look inside a project or a loan only if it's hers or she's a librarian. The compiler checks that there's no other way in, but for the rules and `holds_on`, which gives just a loan's id, copy and days, and whether it's out.
+- **Looking inside.** `reader_for` lets a caller look inside a project or a loan only if it's hers or she's a librarian. The compiler checks that there's no other way in, but for the rules, the loans' index, and `holds_on`, which gives just a loan's id, copy and days, and whether it's out. Whose a project or a loan is isn't hidden from the code, so only tests keep a reply from saying who has a copy.
 
 Where the proofs stop:
 - They trust Stet's store and its sign-in, and go by the server's clock.

@@ -27,6 +27,9 @@ claim never uses private_rows.read_as except [
   state.State.holds_on,
 ]
 
+// This looks inside a row with no Reader, so it's kept for the index that needs it.
+claim never uses private_rows.Private.read_for_index except [state.LoanIndexes.add_keys]
+
 fn main() {
   system.private_file_modes()  // so that this machine's other users can't read what it saves
   host = settings.host("HOST") else "127.0.0.1"
