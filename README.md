@@ -20,6 +20,7 @@ These hold for every mutation, including any that's added later. The server also
 - She books only in her own name and for her own projects, and only she or a librarian changes her loan.
 - Only a librarian records a handover or a return. It's dated then, and is never rewritten or removed.
 - Only a librarian changes the catalog, and no work, volume or copy leaves it.
+- Only a librarian sets someone else's name.
 
 These are about particular calls.
 - **A set.** If `comparison.book` accepts it, she has one new booking in that project's set for each volume that she chose, for the weeks that she chose. What was waiting in that set is released, and no other loan, project or entry changes. `comparison.cancel` does just the releasing.
@@ -42,8 +43,6 @@ Where the proofs stop:
 - That no other reply tells an outsider that she has a project, what she's translating, who has a copy or a set, or that a seal was lifted. How long a reply takes isn't tested.
 - That a set has only translations of her work, and that the desk records the loans and copies that it was given.
 - The order of her account's lines, their shelfmarks and translators' names, the sentence that sums it up, and all else that the screens show.
-
-That only a librarian sets someone else's name is checked on every change, and isn't proved.
 
 A seal is only as good as the catalog. Nothing can notice a translation that a librarian didn't list.
 

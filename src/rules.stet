@@ -15,7 +15,9 @@ pub State is saved_state.Stored {
     is_librarian = author.is_librarian
 
     only_own_name = names.all_changes(before.names, (member_id, _, _) => member_id == tx.user_id)
-    tx.guard_rule("only a librarian sets someone else's name", only_own_name or is_librarian)
+    kept_names =
+      tx.keeps_rule("only a librarian sets someone else's name", only_own_name or is_librarian)
+    proved require kept_names
 
     catalog_is_kept = works.all_changes(
       before.works,
