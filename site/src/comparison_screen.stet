@@ -24,7 +24,7 @@ view ComparisonScreen(id: Text) at "/projects/{id}/comparison" in Shell {
     <p>
       "A set is booked whole or not at all. "
       if @project.lifted is none {
-        "The desk holds it until you lift the seal, and you can move it if your draft runs late."
+        "You can collect it once you lift the seal. It lapses when its weeks end, so move it if your draft runs late."
       }
     </p>
   </hgroup>
