@@ -15,7 +15,7 @@ NOTES.md has the rules and the open questions. Start reading at src/seal.stet, s
 These hold for every mutation, including any that's added later. The server also checks them on every change.
 - A volume is never handed to someone while a project of hers seals it. A project seals each volume that the catalog lists as having a translation of her work into her language.
 - Only she lifts her seal. It's dated then, and that date never changes. A project is never removed, and keeps its owner, work and language.
-- The change that lifts a seal also saves a record of what she had by then, which is never rewritten or removed.
+- The change that lifts a seal also saves a record for her account, which is never rewritten or removed. What's in it is under Lifting, below.
 - No change promises a copy for a day on which another loan has it.
 - She books only in her own name and for her own projects, and only she or a librarian changes her loan.
 - Only a librarian records a handover or a return. It's dated then, and is never rewritten or removed.
@@ -32,19 +32,19 @@ These are about particular calls.
 - **Looking inside.** `reader_for` lets a caller look inside a project or a loan only if it's hers or she's a librarian. The compiler checks that there's no other way in, but for the rules, the loans' index, and `holds_on`, which gives just a loan's id, copy and days, and whether it's out. Whose a project or a loan is isn't hidden from the code, so only tests keep a reply from saying who has a copy.
 
 Where the proofs stop:
-- They trust Stet's store and its sign-in, and go by the server's clock.
+- They trust Stet's store and its sign-in, and their dates come from the server's clock.
 - They say nothing of a call that panics, which saves nothing.
 - The first list is about changes. Nothing checks the rows that an upgrade converts or another release saved.
 - They end at what the server saves and returns, so they don't cover the screens or the paper.
 
 ## What's only tested
-- That a fair request is accepted, beyond the two cases above, and the lending policy: lengths, limits, renewals, overdue copies and one copy at a time. src/weeks.tests plays generated weeks, in which people have several projects and entries are corrected. The server has to accept just what the plain model in src/model.tests does, and show the same loans, seals and accounts.
+- That a fair request is accepted, beyond the two cases above, and the lending policy: lengths, limits, renewals, overdue copies, one copy at a time, and moving bookings off a withdrawn copy. src/weeks.tests plays generated weeks, in which people have several projects and entries are corrected. The server has to accept just what the plain model in src/model.tests does, and show the same loans, seals and accounts.
 - That a refused set disturbs nothing. That rests on each mutation being one transaction, and is tested with races, crashes and those weeks.
 - That no other reply tells an outsider that she has a project, what she's translating, who has a copy or a set, or that a seal was lifted. How long a reply takes isn't tested.
 - That a set has only translations of her work, and that the desk records the loans and copies that it was given.
 - The order of her account's lines, their shelfmarks and translators' names, the sentence that sums it up, and all else that the screens show.
 
-A seal is only as good as the catalog. Nothing can notice a translation that a librarian didn't list.
+A seal is only as good as the catalog. Nothing can notice a translation that a librarian didn't list, or took off the list.
 
 ## Stet's parts
 The page uses the starter's look, data_table, dialog, toasts, tooltips, tabs, combobox and icons. It leaves out tree_view, since the catalog's contents are two levels of links that are always open, like a manual's. There's no part for charts, so the chart of promises and the exploded view are drawn by hand.
