@@ -49,6 +49,7 @@ pub State is saved_state.Stored {
       tx.keeps_rule("only she lifts her seal, and its date is never rewritten", seal_dates_stand)
     proved require kept_seal_dates
 
+    // A project's row in `liftings` is written by the change that lifts its seal, and by no other.
     liftings_stand = projects.all_changes(
       before.projects,
       (id, _, _) => liftings.has(id) or not is_lifted_between(before, after, id),
