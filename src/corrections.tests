@@ -1,13 +1,15 @@
 // What her account says about corrections to the catalog.
 import calls { Edit }
 import test_tabs { BrowserTab, css }
-import server/scenarios { TestClient, wait }
+import server/scenarios { TestClient, move_clock, wait }
+import ../share/languages { Language }
+import ./account { signed_in }
 import ./booking { Translator, translator }
-import ./cataloging { Entry }
+import ./cataloging { Entry, PartEntry }
 import ./desk { hand }
-import ./holdings { Work }
+import ./holdings { Form, Work }
 import ./main { play }
-import ./projects { work_id }
+import ./projects { begun, work_id }
 import ./samples { stocked }
 import ./works
 
@@ -71,4 +73,115 @@ test "it says that her work was retitled" {
     expect tab.texts(css("#corrections .change"))
       == ["Title changed from “Madame Bovary” to “Salammbô”"]
   })
+}
+
+// ## Any run of corrections
+
+type Third = Int where 0 <= it <= 2
+
+// A part is put in the place of another, under the same id or a new one, or else at the end.
+type Slip =
+  | remove_part(volume: Third, at: Third)
+  | put_part(volume: Third, at: Third, is_new: Bool, part: PartChoice)
+  | retitle(words: Third)
+  | change_author(words: Third)
+  | change_language(words: Third)
+
+type PartChoice = english | other_work | german | commentary
+
+type Happening = correct(Slip) | borrow(volume: Third, is_for_inferno: Bool) | lift | set_clock_back
+type Happenings = List<Happening> where 12 <= it.size <= 20
+
+// These stay valid entries with or without a translation.
+const volume_numbers: List<Int> = [anthology, 2, 1]
+
+fn make_slip(librarian: TestClient, bovary: Str, slip: Slip, new_id: Int) {
+  match slip {
+    :remove_part(volume, at) => correct_entry(librarian, volume_numbers[volume], entry => {
+      if entry.parts.size > 1 { _ = entry.parts.remove(at % entry.parts.size) }
+    })
+    :put_part(volume, at, is_new, choice) => correct_entry(
+      librarian,
+      volume_numbers[volume],
+      entry => {
+        id = if is_new { new_id } else { entry.parts.get(at)?.id else new_id }
+        part = PartEntry {
+          id,
+          work_id: if choice is :other_work { work_id(librarian, "Shinel") } else { Text(bovary) },
+          form: if choice is :commentary { :commentary } else { :translation },
+          language: if choice is :german { :german } else { :english },
+          // A part keeps its translator, since a change of name is one that isn't listed.
+          credit: entry.parts.first_where(it => it.id == id)?.credit else "Translator {id}",
+        }
+
+        if at < entry.parts.size { entry.parts[at] = part } else { entry.parts.push(part) }
+      },
+    )
+    :retitle(words) => correct_work(librarian, bovary, work => { work.title = "Title {words}" })
+    :change_author(words) =>
+      correct_work(librarian, bovary, work => { work.author = "Author {words}" })
+    :change_language(words) => correct_work(librarian, bovary, work => {
+      work.language = [Language.french, :latin, :english][words]
+    })
+  }
+}
+
+// What a publisher reads: the work, the translations that she had, and what was corrected.
+data Printout { work: List<Text>, translations: List<Text>, changes: List<Text> }
+
+fn printout(who: Translator) -> Printout {
+  tab = account_of(who)
+  printed = Printout {
+    work: tab.texts(css("hgroup p:has(cite)")),
+    translations: tab.texts(css("#before b, #after b")).sorted(),
+    changes: tab.texts(css("#corrections .change")),
+  }
+
+  tab.close()
+  printed
+}
+
+// This doesn't ask which corrections ought to be listed, but only what a reader would notice.
+test "no correction changes the work or the translations on her account, unless it says so" (
+  happenings: Happenings,
+) {
+  set_time_limit(5m)
+  play(() => {
+    var librarian = stocked(), ann = translator("ann", "Inferno")
+    (inferno, bovary) = (copy ann.project_id, work_id(librarian, "Madame Bovary"))
+    lend(librarian, ann, anthology)
+    ann.project_id = begun(ann.client, "Madame Bovary")
+    for step, happening in happenings {
+      // A sealed volume, a second lifting or an entry that contradicts itself is refused.
+      match happening {
+        :correct(slip) => {
+          was = printout(ann)
+          make_slip(librarian, bovary, slip, 100 + step)
+          now = printout(ann)
+          expect now.changes.size >= was.changes.size
+            and now.changes[..was.changes.size] == was.changes
+          expect now.changes.size > was.changes.size or now == was
+        }
+        :borrow(volume, is_for_inferno) => {
+          who = if is_for_inferno { Translator { ..ann, project_id: inferno } } else { ann }
+          lend(librarian, who, volume_numbers[volume])
+        }
+        :lift => ann.client.send(Server.projects.lift_seal(ann.project_id))
+        :set_clock_back => {
+          move_clock(-2h)
+          (librarian, ann.client) = (signed_in("admin"), signed_in("ann"))
+        }
+      } catch refusal {
+        expect refusal.kind is :invalid
+      }
+    }
+  })
+}
+
+// She's handed the volume, and brings it back.
+fn lend(librarian: TestClient, who: Translator, volume_number: Int) {
+  today = who.client.send(Server.booking.availability(volume_number)).today
+  id = who.client.send(Server.booking.book(volume_number, who.project_id, today, today))
+  hand(librarian, id)
+  librarian.send(Server.desk.take_back([id]))
 }
