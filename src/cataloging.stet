@@ -1,7 +1,7 @@
 // How a librarian enters and corrects volumes. A seal is only as good as a volume's list of parts,
 // so an entry that contradicts itself is refused.
 import calls { Edit }
-import server/backend { Staff }
+import server/backend { Staff, Tx }
 import ../share/languages { Language }
 import ../share/shelfmarks { max_copies }
 import ./holdings { Condition, Form, Kind, Note, Part, Remark, Title, Volume }
@@ -46,10 +46,20 @@ pub fn accession(edit db: State, entry: Entry, copy_count: CopyCount) -> Int {
   number
 }
 
-export mutation update(_: Staff, edit db: State, number: Int, change: Edit<Entry>) -> Entry {
+export mutation update(
+  _: Staff,
+  edit db: State,
+  edit tx: Tx,
+  number: Int,
+  change: Edit<Entry>,
+) -> Entry {
   saved = find(db, number)
   volume = volume_from(db, change.over(entry_of(saved)), saved.copies)
   db.volumes.put(number, volume)
+  if volume.parts != saved.parts {
+    db.record_correction(tx, :parts(number, saved.parts, volume.parts))
+  }
+
   entry_of(volume)
 }
 

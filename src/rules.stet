@@ -10,7 +10,7 @@ pub State is saved_state.Stored {
 
   fn rules(before: State, after: State, edit tx: saved_state.Tx) {
     // A new table won't compile until it's listed here.
-    State { names, works, volumes, projects, loans: _, liftings } = after
+    State { names, works, volumes, corrections, projects, loans: _, liftings } = after
     author = Author(tx)
     is_librarian = author.is_librarian
 
@@ -30,6 +30,32 @@ pub State is saved_state.Stored {
     kept_catalog =
       tx.keeps_rule("only a librarian changes the catalog, and nothing leaves it", catalog_is_kept)
     proved require kept_catalog
+
+    is_on_record = works.all_changes(before.works, (id, old_work, work) => {
+      (some(was), some(now)) = (old_work, work) else return true
+      was == now or is_recorded(before, after, :work(id, was, now))
+    })
+      and volumes.all_changes(before.volumes, (number, old_volume, volume) => {
+        (some(was), some(now)) = (old_volume, volume) else return true
+        was.parts == now.parts or is_recorded(before, after, :parts(number, was.parts, now.parts))
+      })
+
+    kept_on_record =
+      tx.keeps_rule("each correction to a work or to a volume's parts is recorded", is_on_record)
+    proved require kept_on_record
+
+    records_stand = corrections.all_changes(before.corrections, (number, old_row, row) => {
+      old_row is none
+        and before.corrections.size() < number <= corrections.size()
+        and row is some(correction)
+        and correction.librarian_id == tx.user_id
+        and correction.made_at == tx.now
+        and is_made_between(before, after, correction.change)
+    })
+
+    kept_records =
+      tx.keeps_rule("a correction's record is true, and is never changed or removed", records_stand)
+    proved require kept_records
 
     projects_stay = projects.all_changes(
       before.projects,
@@ -106,6 +132,19 @@ fn guard_loans(before: Loans, after: State, edit tx: saved_state.Tx) {
     "only a librarian records a handover or a return, and it's never rewritten",
     history_stands,
   )
+}
+
+fn is_recorded(before: State, after: State, change: Change) -> Bool {
+  after.corrections.all().after(before.corrections.size()).values().any(it => it.change == change)
+}
+
+fn is_made_between(before: State, after: State, change: Change) -> Bool {
+  match change {
+    :work(id, was, now) => was != now and before.works.get(id) == was and after.works.get(id) == now
+    :parts(number, was, now) => was != now
+      and before.volumes.get(number)?.parts == was
+      and after.volumes.get(number)?.parts == now
+  }
 }
 
 fn is_lifted_between(before: State, after: State, project_id: Str) -> Bool {

@@ -10,6 +10,7 @@ import server/private_rows { Private, Reader }
 import server/saved_state
 import server/store
 import ../share/shelf { Promise }
+import ./correction { Change, Correction }
 import ./holdings { Name, Volume, Work }
 import ./loan { Loan }
 import ./roles { Role }
@@ -47,6 +48,9 @@ pub type State {
   pub works: store.Table<Text, Work> = store.Table(),  // by id
   pub volumes: Volumes = store.Table(),                // by part number
 
+  // By number. A correction that was made before this table was added has no row.
+  pub corrections: store.Table<Int, Correction> = store.Table(),
+
   // By id. The owner of a project or a loan is its translator.
   pub projects: Projects = store.Table(),
   pub loans: Loans = store.Table(),
@@ -66,6 +70,12 @@ pub const store_options: saved_state.Options = saved_state.Options {
     names: :confirmed_emails,
     top_role: Role.admin.rank(),  // so that a head librarian who leaves can be removed by another
   },
+}
+
+// Call this in the change that corrects a work, or a volume's list of parts.
+pub fn State.record_correction(edit self, tx: saved_state.Tx, take change: Change) {
+  correction = Correction { librarian_id: tx.user_id, made_at: tx.now, change }
+  @corrections.insert(@corrections.size() + 1, correction)
 }
 
 // Whether any of a translator's projects seals the volume, whichever she would borrow it for.

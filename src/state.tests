@@ -96,6 +96,50 @@ test "only a librarian changes the catalog, and nothing leaves it" {
   }))
 }
 
+const salammbo = Work { ..bovary, title: "Salammbô" }
+
+fn retitling() -> Correction {
+  Correction { librarian_id: "lena", made_at: now, change: :work("bovary", bovary, salammbo) }
+}
+
+fn retitle(edit db: State, record: Correction, number: Int = 1) {
+  db.works.put("bovary", salammbo)
+  db.corrections.put(number, record)
+}
+
+test "each correction to a work or to a volume's parts is recorded" {
+  expect is_allowed("lena", db => retitle(edit db, retitling()))
+  expect not is_allowed("lena", db => db.works.put("bovary", salammbo))
+
+  emptied = Volume { ..english_bovary(), parts: [] }
+  expect not is_allowed("lena", db => db.volumes.put(1, emptied))
+  expect is_allowed("lena", db => db.volumes.put(1, Volume { ..english_bovary(), note: "Foxed" }))
+  expect is_allowed("lena", db => {
+    db.volumes.put(1, emptied)
+    db.corrections.put(1, Correction {
+      ..retitling(),
+      change: :parts(1, english_bovary().parts, []),
+    })
+  })
+}
+
+test "a correction's record is true, and is never changed or removed" {
+  expect not is_allowed(each("ann", "lena"), db => db.corrections.put(1, retitling()))
+  expect not is_allowed("lena", db => retitle(edit db, retitling(), number: each(0, 2)))
+  untrue = each(
+    Correction { ..retitling(), librarian_id: "ann" },
+    Correction { ..retitling(), made_at: last_year },
+    Correction { ..retitling(), change: :work("bovary", salammbo, bovary) },
+  )
+  expect not is_allowed("lena", db => retitle(edit db, untrue))
+
+  var corrected = sample_state()
+  corrected.corrections.put(1, Correction { ..retitling(), made_at: last_year })
+  expect is_allowed("lena", corrected, db => retitle(edit db, retitling(), number: 2))
+  expect not is_allowed("lena", corrected, db => retitle(edit db, retitling()))
+  expect not is_allowed("lena", corrected, db => db.corrections.remove(1))
+}
+
 test "a project is its translator's alone, and stays what it was begun as" {
   expect is_allowed("ann", db => db.projects.put("new", project_of("ann", begun_at: now)))
   expect not is_allowed("ann", db => db.projects.put("new", project_of("ann")))

@@ -37,10 +37,18 @@ export mutation add(_: Staff, edit db: State, edit tx: Tx, work: Work) -> Text {
 }
 
 // allow(mass-assignment): a librarian sets every field of a work.
-export mutation update(_: Staff, edit db: State, id: Text, change: Edit<Work>) -> Work {
-  work = change.over(find(db, id))
+export mutation update(
+  _: Staff,
+  edit db: State,
+  edit tx: Tx,
+  id: Text,
+  change: Edit<Work>,
+) -> Work {
+  saved = find(db, id)
+  work = change.over(saved)
   check_is_only_entry(db, id, work)
   db.works.put(id, work)
+  if work != saved { db.record_correction(tx, :work(id, saved, work)) }
   work
 }
 
