@@ -47,7 +47,14 @@ fn record_handover(
   Handover { loan_id, copy_index } = handover
   opened = access.loan(db, librarian, loan_id)
   days = check_handover(db, librarian, opened, copy_index, today)
-  loan = Loan { ..opened.row, copy_index, days, stage: :out(author.now) }
+  loan = Loan {
+    ..opened.row,
+    copy_index,
+    days,
+    stage: :out(author.now),
+    corrections_before: db.corrections.size(),
+  }
+
   db.save_loan(author, loan_id, Private(opened.owner, loan))
 }
 

@@ -18,6 +18,7 @@ pub data Loan {
   days: Days,
   is_in_set: Bool = false,  // whether it was booked in her comparison set
   stage: Stage = :booked,
+  corrections_before: Int = 0,  // how many corrections were on record when it was handed over
 }
 
 pub fn Loan.promise(self) -> Promise { Promise { copy_index: @copy_index, days: @days } }

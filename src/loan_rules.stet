@@ -39,7 +39,12 @@ fn keeps_seals(
   not is_sealed_for(projects, private_rows.read_as(after.owner), volume)
 }
 
-fn keeps_history(before: Private<Loan>?, after: Private<Loan>, author: Author) -> Bool {
+fn keeps_history(
+  before: Private<Loan>?,
+  after: Private<Loan>,
+  author: Author,
+  correction_count: Int,
+) -> Bool {
   loan = inside(after)
   if before is some(earlier) {
     was = inside(earlier)
@@ -47,11 +52,14 @@ fn keeps_history(before: Private<Loan>?, after: Private<Loan>, author: Author) -
     if was.handed_at() is not none {
       return loan.handed_at() == was.handed_at()
         and loan.copy_index == was.copy_index
+        and loan.corrections_before == was.corrections_before
         and may_record(author, loan.closed_at())
     }
   }
 
-  may_record(author, loan.handed_at()) and may_record(author, loan.closed_at())
+  may_record(author, loan.handed_at())
+    and may_record(author, loan.closed_at())
+    and (loan.handed_at() is none or loan.corrections_before == correction_count)
 }
 
 fn may_record(author: Author, moment: Moment?) -> Bool {

@@ -55,7 +55,7 @@ spec fn respects_seals(
 spec fn State.allows(self, before: Private<Loan>?, after: Private<Loan>, author: Author) -> Bool {
   keeps_borrower(@projects, before, after, author)
     and respects_seals(@projects, @volumes, before, after)
-    and keeps_history(before, after, author)
+    and keeps_history(before, after, author, @corrections.size())
 }
 
 // This loan is as it was in `start`, or has changed in a way that the rules allow.

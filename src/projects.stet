@@ -87,7 +87,15 @@ export mutation begin(
   }
 
   id = tx.new_id()
-  db.projects.insert(id, Private(user.id, Project { name, work_id, language, begun_at: tx.now }))
+  project = Project {
+    name,
+    work_id,
+    language,
+    begun_at: tx.now,
+    corrections_before: db.corrections.size(),
+  }
+
+  db.projects.insert(id, Private(user.id, project))
   id
 }
 

@@ -59,7 +59,7 @@ pub State is saved_state.Stored {
 
     projects_stay = projects.all_changes(
       before.projects,
-      (_, old_row, new_row) => keeps_project(old_row, new_row, tx),
+      (_, old_row, new_row) => keeps_project(old_row, new_row, tx, corrections.size()),
     )
     kept_projects = tx.keeps_rule(
       "a project is its translator's alone, and stays what it was begun as",
@@ -99,7 +99,7 @@ pub State is saved_state.Stored {
 }
 
 fn guard_loans(before: Loans, after: State, edit tx: saved_state.Tx) {
-  State { volumes, projects, loans, .. } = after
+  State { volumes, corrections, projects, loans, .. } = after
   author = Author(tx)
   tx.guard_rule(
     "a loan is never removed",
@@ -126,7 +126,7 @@ fn guard_loans(before: Loans, after: State, edit tx: saved_state.Tx) {
 
   history_stands = loans.all_changes(
     before,
-    (_, old_row, row) => keeps_history(old_row, row else return true, author),
+    (_, old_row, row) => keeps_history(old_row, row else return true, author, corrections.size()),
   )
   tx.guard_rule(
     "only a librarian records a handover or a return, and it's never rewritten",
@@ -158,11 +158,17 @@ fn keeps_copies(before: Volume?, after: Volume?) -> Bool {
   after is some(volume) and volume.copies.size >= (before?.copies.size else 0)
 }
 
-fn keeps_project(before: Private<Project>?, after: Private<Project>?, tx: saved_state.Tx) -> Bool {
+fn keeps_project(
+  before: Private<Project>?,
+  after: Private<Project>?,
+  tx: saved_state.Tx,
+  correction_count: Int,
+) -> Bool {
   stored = after else return false
   if stored.owner != tx.user_id { return false }
   project = inside(stored)
-  earlier = before else return project.begun_at == tx.now
+  earlier =
+    before else return project.begun_at == tx.now and project.corrections_before == correction_count
 
   // Only the name and the seal may differ.
   earlier.owner == stored.owner

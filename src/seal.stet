@@ -9,6 +9,7 @@ pub data Project {
   language: Language,
   begun_at: Moment,
   lifted_at: Moment? = none,
+  corrections_before: Int = 0,  // how many corrections were on record when she began it
 }
 
 // The ids of all the loans that she had been handed when she lifted a seal. Dates can't tell us

@@ -250,3 +250,23 @@ test "only a librarian records a handover or a return, and it's never rewritten"
   expect not may_move("bo", each(Stage.booked, out, back), none)
   expect not is_allowed("bo", db => db.loans.put("new", loan_to("bo", 0, 1, 2, :out(now))))
 }
+
+test "a project and a handover each keep their true place among the corrections" {
+  var corrected = sample_state()
+  corrected.corrections.put(1, retitling())
+  corrections_before = each(0..=2)
+  project = Project { ..inside(project_of("ann", begun_at: now)), corrections_before }
+  expect is_allowed("ann", corrected, db => db.projects.put("new", Private("ann", project)))
+    == (corrections_before == 1)
+  handed = Private("bo", Loan { ..inside(loan_to("bo", 1, 10, 20, :out(now))), corrections_before })
+  expect is_allowed("lena", corrected, db => db.loans.put("bos", handed))
+    == (corrections_before == 1)
+
+  // Neither can be moved afterwards.
+  moved = Private("ann", Project { ..inside(project_of("ann")), corrections_before })
+  expect is_allowed("ann", corrected, db => db.projects.put("anns", moved))
+    == (corrections_before == 0)
+  corrected.loans.put("bos", loan_to("bo", 1, 10, 20, :out(now)))
+  expect is_allowed("lena", corrected, db => db.loans.put("bos", handed))
+    == (corrections_before == 0)
+}
