@@ -9,6 +9,7 @@ import ./cataloging { Entry, PartEntry }
 import ./desk { hand }
 import ./holdings { Form, Work }
 import ./main { play }
+import ./people { invited }
 import ./projects { begun, work_id }
 import ./samples { stocked }
 import ./works
@@ -72,6 +73,122 @@ test "it says that her work was retitled" {
     expect tab.texts(css("hgroup cite")) == ["Salammbô"]
     expect tab.texts(css("#corrections .change"))
       == ["Title changed from “Madame Bovary” to “Salammbô”"]
+  })
+}
+
+test "a correction isn't listed if it came before she began, or she never had the volume" {
+  play(() => {
+    (librarian, ann) = (stocked(), translator("ann"))
+    wait(24h)
+    take_chapter_off(librarian)
+    correct_work(librarian, work_id(librarian, "Madame Bovary"), work => { work.written = "1856" })
+    _ = ann.book(anthology, 20, 29)
+    move_clock(each(0s, -1h))
+    bo = translator("bo")
+    hand(signed_in("admin"), bo.book(anthology, 2, 9))
+    for who in [bo, Translator { ..ann, client: signed_in("ann") }] {
+      tab = account_of(who)
+      expect tab.has_text(css(".finding"), "no loan") and tab.count(css("#corrections")) == 0
+    }
+  })
+}
+
+test "other corrections aren't listed, and a retitling is, though the clock was set back" {
+  play(() => {
+    (librarian, ann) = (stocked(), translator("ann"))
+    bovary = work_id(librarian, "Madame Bovary")
+    hand(librarian, ann.book(2, 1, 9))
+    wait(24h)
+    correct_entry(librarian, 2, entry => {
+      (entry.note, entry.imprint, entry.title) = ("Foxed.", "Lyon: Traboule, 2009", "Relire Bovary")
+      entry.parts.push(PartEntry { id: 9, work_id: bovary, form: :translation, language: :german })
+    })
+
+    correct_work(librarian, work_id(librarian, "Inferno"), work => { work.title = "Commedia" })
+    expect account_of(ann).count(css("#corrections")) == 0
+
+    move_clock(-48h)
+    correct_work(signed_in("admin"), bovary, work => { work.title = "Salammbô" })
+    tab = account_of(Translator { ..ann, client: signed_in("ann") })
+    expect tab.texts(css("hgroup cite")) == ["Salammbô"]
+    expect tab.texts(css("#corrections td:first-child")) == ["Feb 28, 2027"]
+    expect tab.texts(css("#corrections .change"))
+      == ["Title changed from “Madame Bovary” to “Salammbô”"]
+  })
+}
+
+test "a change of author or language is listed, even after the lifting, but not before she began" {
+  play(() => {
+    librarian = stocked()
+    bovary = work_id(librarian, "Madame Bovary")
+    correct_work(librarian, bovary, work => { work.author = "Flaubert, G." })
+    ann = translator("ann")
+    ann.client.send(Server.projects.lift_seal(ann.project_id))
+    correct_work(librarian, bovary, work => { (work.author, work.language) = ("Colet", :latin) })
+    expect account_of(ann).texts(css("#corrections .change"))
+      == ["Author changed from “Flaubert, G.” to “Colet”", "Language changed from French to Latin"]
+  })
+}
+
+test "a librarian may correct an entry for her own project, and its account says that she did" {
+  play(() => {
+    (_, (client, _), ann) = (stocked(), invited("di", :staff), translator("ann"))
+    di = Translator { project_id: begun(client, "Madame Bovary"), client }
+    take_chapter_off(di.client)
+    lend(di.client, di, anthology)
+    lend(di.client, ann, anthology)
+    expect account_of(di).texts(css("#corrections td:last-child :is(span, b)"))
+      == ["di", "This project’s own translator"]
+    expect account_of(ann).texts(css("#corrections td:last-child")) == ["di"]
+  })
+}
+
+fn changes_to_anthology(correct: fn(edit List<PartEntry>)) -> List<Text> {
+  (librarian, ann) = (stocked(), translator("ann"))
+  ann.client.send(Server.projects.lift_seal(ann.project_id))
+  lend(librarian, ann, anthology)
+  correct_entry(librarian, anthology, entry => correct(edit entry.parts))
+  account_of(ann).texts(css("#corrections .change"))
+}
+
+type PartEdit = work | language | form | name | order | replacement | swap | same_id
+
+test "a part is listed just when it starts or stops being a translation of her work" {
+  play(() => {
+    part_edit = PartEdit.all[each(0..PartEdit.all.size)]
+    changes = changes_to_anthology(parts => match part_edit {
+      :work => parts[1].work_id = parts[0].work_id
+      :language => parts[1].language = :german
+      :form => parts[1].form = :commentary
+      :name => (parts[1].credit, parts[1].extent) = ("Alex Tennant", "Part II")
+      :order => parts.reverse()
+      :replacement => (parts[1].id, parts[1].credit) = (9, "")
+      :swap => (parts[0].work_id, parts[1].work_id) = (parts[1].work_id, parts[0].work_id)
+      :same_id => parts.insert(0, PartEntry { ..parts[1], credit: "Una Berg" })
+    })
+
+    taken_off: Text = "Translation by Alec Tennant taken off"
+    expected: List<Text> = match part_edit {
+      :work | :language | :form => [taken_off]
+      :name | :order => []
+      :replacement => [taken_off, "Translation added"]
+      :swap => [taken_off, "Translation by Hugh Penrose added"]
+      :same_id => ["Translation by Una Berg added"]
+    }
+
+    expect changes == expected
+  })
+}
+
+test "a long list of corrections isn't cut into pages" {
+  play(() => {
+    (librarian, ann) = (stocked(), translator("ann"))
+    bovary = work_id(librarian, "Madame Bovary")
+    for n in 0..27 {
+      correct_work(librarian, bovary, work => { work.title = "Title {n}" })
+    }
+
+    expect account_of(ann).count(css("#corrections .change")) == 27
   })
 }
 

@@ -7,6 +7,7 @@ import server/backend { Now, ServerZone, User }
 import ../share/shelfmarks { shelfmark }
 import ./access { Opened }
 import ./cataloging
+import ./corrections { ListedCorrection }
 import ./holdings { Kind }
 import ./loan { Loan }
 import ./projects { Summary }
@@ -33,6 +34,7 @@ pub Line is fields.Fields
 pub data Statement {
   project: Summary,
   issued: Date,
+  corrections: List<ListedCorrection>,
   before: List<Line> = [],
   after: List<Line> = [],
 }
@@ -69,12 +71,13 @@ export query of_project(
 
   opened = access.project(db, user, project_id)
   lifting = access.lifting(db, user, project_id)
+  loans = access.loans_of(db, user, opened.owner).sorted_by(it => it.row.handed_at()?.ms() else 0)
   var statement = Statement {
     project: projects.summary(db, user, zone, opened),
     issued: zone.to_local(now).date,
+    corrections: corrections.of_project(db, zone, opened, loans),
   }
 
-  loans = access.loans_of(db, user, opened.owner).sorted_by(it => it.row.handed_at()?.ms() else 0)
   for done, loan in loans {
     invariant every id: Text {
       is_done = any i in 0..done { loans[i].id == id }

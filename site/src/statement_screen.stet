@@ -3,6 +3,7 @@ import icons { Icon }
 import locale
 import extra/data_table { Query }
 import ../../src/statement { Line, Statement }
+import ./corrections_section { CorrectionsSection }
 import ./layout { Shell }
 import ./parts_list { with_dots }
 import ./projects_screen { Subject }
@@ -40,6 +41,9 @@ view StatementScreen(id: Text) at "/projects/{id}/account" in Shell {
       <Period id="after" heading="After the draft was finished" lines={@statement.after}/>
     } else {
       <p class="seal-line"><Icon name={icons.lock}/>"The seal has not been lifted"</p>
+    }
+    if not @statement.corrections.is_empty() {
+      <CorrectionsSection corrections={@statement.corrections}/>
     }
   </article>
 }
