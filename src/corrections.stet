@@ -27,6 +27,10 @@ pub data ListedCorrection {
 
 pub ListedCorrection is fields.Fields
 
+pub fn ListedCorrection.is_of_volume(self, volume_number: Int) -> Bool {
+  @effect is :volume(number, _, _, _) and number == volume_number
+}
+
 // In the order in which they were made. `loans` is all of hers, for any project.
 pub fn of_project(
   db: State,

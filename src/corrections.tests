@@ -1,12 +1,12 @@
 // What her account says about corrections to the catalog.
 import calls { Edit }
 import test_tabs { BrowserTab, css }
-import server/scenarios { TestClient, move_clock, wait }
+import server/scenarios { TestClient, kill, move_clock, start, wait }
 import ../share/languages { Language }
 import ./account { signed_in }
 import ./booking { Translator, translator }
 import ./cataloging { Entry, PartEntry }
-import ./desk { hand }
+import ./desk { find_translation_in, hand }
 import ./holdings { Form, Work }
 import ./main { play }
 import ./people { invited }
@@ -30,7 +30,7 @@ fn take_chapter_off(librarian: TestClient) {
   correct_entry(librarian, anthology, entry => { _ = entry.parts.remove(1) })
 }
 
-fn correct_work(librarian: TestClient, id: Str, correct: fn(edit Work)) {
+pub fn correct_work(librarian: TestClient, id: Str, correct: fn(edit Work)) {
   listed = librarian.send(Server.works.list()).first_where(it => it.id == id)
   work = listed?.work else panic("no such work")
   var corrected = copy work
@@ -38,8 +38,24 @@ fn correct_work(librarian: TestClient, id: Str, correct: fn(edit Work)) {
   _ = librarian.send(Server.works.update(id, Edit.of(work, corrected)))
 }
 
+// She's handed the volume, and brings it back.
+fn lend(librarian: TestClient, who: Translator, volume_number: Int) {
+  today = who.client.send(Server.booking.availability(volume_number)).today
+  id = who.client.send(Server.booking.book(volume_number, who.project_id, today, today))
+  hand(librarian, id)
+  librarian.send(Server.desk.take_back([id]))
+}
+
 fn account_of(who: Translator) -> BrowserTab {
   who.client.open_tab("/projects/{who.project_id}/account")
+}
+
+fn summary(loans: Str, when: Str, name: Str = "ann") -> Text {
+  "The library’s records show {loans} of an earlier English translation of this work to {name} {when}."
+}
+
+fn caveat(loans: Str) -> Text {
+  "Apart from that, {loans} of a volume that used to list one: see “Corrections to the catalog”, below."
 }
 
 test "it says that a translation was taken off a volume that she was then handed" {
@@ -59,6 +75,65 @@ test "it says that a translation was taken off a volume that she was then handed
     expect tab.texts(css("#corrections cite")) == ["A Century of French Writing"]
     expect tab.texts(css("#corrections .change")) == ["Translation by Alec Tennant taken off"]
     expect tab.texts(css("#corrections td:last-child")) == ["Head librarian"]
+    expect tab.texts(css(".finding"))
+      == ["{summary("no loan", "before the seal was lifted")} {caveat("1 loan was")}"]
+  })
+}
+
+test "a translation that's put back is counted again, and both corrections outlast a restart" {
+  play(() => {
+    (librarian, ann) = (stocked(), translator("ann"))
+    parts = librarian.send(Server.cataloging.entry(anthology)).parts
+    wait(24h)
+    take_chapter_off(librarian)
+    hand(librarian, ann.book(anthology, 2, 9))
+    wait(24h)
+    ann.client.send(Server.projects.lift_seal(ann.project_id))
+    wait(24h)
+    correct_entry(librarian, anthology, entry => { entry.parts = parts })
+    if each(false, true) {
+      kill()
+      start([])
+    }
+
+    tab = account_of(ann)
+    expect tab.texts(css("#before b")) == ["Earlier translation by Alec Tennant"]
+    expect tab.texts(css(".finding")) == [summary("1 loan", "before the seal was lifted")]
+    expect tab.texts(css("#corrections td:first-child")) == ["Mar 2, 2027", "Mar 4, 2027"]
+    expect tab.texts(css("#corrections .change"))
+      == ["Translation by Alec Tennant taken off", "Translation by Alec Tennant added"]
+  })
+}
+
+test "it has a volume that she had for another project, and that was corrected before she began" {
+  play(() => {
+    (librarian, dante) = (stocked(), translator("cy", "Inferno"))
+    hand(librarian, dante.book(anthology, 1, 9))
+    wait(24h)
+    take_chapter_off(librarian)
+    wait(24h)
+    tab = account_of(Translator { ..dante, project_id: begun(dante.client, "Madame Bovary") })
+    expect tab.texts(css("#corrections .change")) == ["Translation by Alec Tennant taken off"]
+    expect tab.texts(css("#before cite")) == ["A Century of French Writing"]
+    expect tab.count(css("small", text: "Borrowed for another project")) == 1
+    expect tab.texts(css(".finding"))
+      == ["{summary("no loan", "so far", "cy")} {caveat("1 loan was")}"]
+
+    tab.visit("/projects/{dante.project_id}/account")
+    expect tab.count(css("#before cite")) == 1 and tab.count(css("#corrections")) == 0
+  })
+}
+
+test "the summary counts each such loan before the lifting, and none after it" {
+  play(() => {
+    (librarian, ann) = (stocked(), translator("ann"))
+    take_chapter_off(librarian)
+    for number in [anthology, 1, anthology, 2] { lend(librarian, ann, number) }
+    find_translation_in(librarian, 2)
+    ann.client.send(Server.projects.lift_seal(ann.project_id))
+    lend(librarian, ann, anthology)
+    expect account_of(ann).texts(css(".finding"))
+      == ["{summary("1 loan", "before the seal was lifted")} {caveat("2 loans were")}"]
   })
 }
 
@@ -293,12 +368,4 @@ test "no correction changes the work or the translations on her account, unless 
       }
     }
   })
-}
-
-// She's handed the volume, and brings it back.
-fn lend(librarian: TestClient, who: Translator, volume_number: Int) {
-  today = who.client.send(Server.booking.availability(volume_number)).today
-  id = who.client.send(Server.booking.book(volume_number, who.project_id, today, today))
-  hand(librarian, id)
-  librarian.send(Server.desk.take_back([id]))
 }

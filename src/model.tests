@@ -34,10 +34,18 @@ pub type Action =
   | restore(volume: Int, copy_index: Int)
   | add_copy(volume: Int)
   | list_translations(volume: Int, translations: List<Subject>)
+  | rename_work(subject: Subject)
   | pass_days(count: Int)
 
 // What the desk's daybook would record.
-pub type Event = handed(loan: Int) | closed(loan: Int) | lifted(project: Int)
+pub type Event =
+  | begun(project: Int)
+  | handed(loan: Int)
+  | closed(loan: Int)
+  | lifted(project: Int)
+  | corrected(subject: Subject, what: ModelCorrection)
+
+pub type ModelCorrection = renamed | added(volume: Int) | taken_off(volume: Int)
 
 pub data Model {
   volumes: Map<Int, ModelVolume>,
@@ -64,6 +72,7 @@ fn Model.apply(edit self, action: Action) {
   match action {
     :begin(owner, subject) => {
       need(not @projects.has(ModelProject { owner, subject }))
+      @daybook.push((:begun(@projects.size), @today))
       @projects.push(ModelProject { owner, subject })
     }
     :lift(project) => {
@@ -113,9 +122,21 @@ fn Model.apply(edit self, action: Action) {
       stocked.in_service.push(true)
       @restock(volume, stocked)
     }
-    :list_translations(volume, translations) => @volumes[volume] = ModelVolume {
-      ..@volume(volume),
-      translations,
+    :list_translations(volume, translations) => {
+      entry = @volume(volume)
+      for subject in Subject.all {
+        if entry.translations.has(subject) == translations.has(subject) { continue }
+        what: ModelCorrection = if translations.has(subject) { :added(volume) } else { :taken_off(volume) }
+        @daybook.push((:corrected(subject, what), @today))
+      }
+
+      @volumes[volume] = ModelVolume { ..entry, translations }
+    }
+    :rename_work(subject) => {
+      for other in Subject.all {
+        if (other is :english_fleurs) != (subject is :english_fleurs) { continue }  // another work
+        @daybook.push((:corrected(other, :renamed), @today))
+      }
     }
     :pass_days(count) => @today += count
   }
@@ -212,11 +233,36 @@ pub fn Model.account(self, project: Int) -> (List<Int>, List<Int>) {
     :handed(i) = event else continue
     loan = @loans[i]
     if @owner(loan) != @projects[project].owner { continue }
-    if loan.project != project and not @is_translation_for(project, loan.volume) { continue }
+    is_of_interest = @is_translation_for(project, loan.volume) or @is_corrected_for(project, loan.volume)
+    if loan.project != project and not is_of_interest { continue }
     if is_lifted { after.push(i) } else { before.push(i) }
   }
 
   (before, after)
+}
+
+// The corrections in a project's account, each with its day.
+pub fn Model.corrections(self, project: Int) -> List<(ModelCorrection, Int)> {
+  ModelProject { owner, subject, .. } = @projects[project]
+  ever_had = @loans.filter(it => @owner(it) == owner and it.stage is :out | :returned | :lost).map(it => it.volume)
+  var listed = List<(ModelCorrection, Int)>(), is_begun = false, had_so_far = List<Int>()
+  for (event, day) in @daybook {
+    if event == :begun(project) { is_begun = true }
+    if event is :handed(i) and @owner(@loans[i]) == owner { had_so_far.push(@loans[i].volume) }
+    :corrected(about, what) = event else continue
+    is_listed = match what {
+      :renamed => is_begun
+      :added(volume) | :taken_off(volume) => had_so_far.has(volume) or (is_begun and ever_had.has(volume))
+    }
+
+    if about == subject and is_listed { listed.push((what, day)) }
+  }
+
+  listed
+}
+
+pub fn Model.is_corrected_for(self, project: Int, volume: Int) -> Bool {
+  @corrections(project).any(((what, _)) => what == :added(volume) or what == :taken_off(volume))
 }
 
 fn Model.current(self) -> List<ModelLoan> { @loans.filter(it => @is_current(it)) }

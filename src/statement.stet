@@ -24,6 +24,7 @@ pub data Line {
   kind: Kind,
   translated_by: List<Text>,
   is_for_other_project: Bool,
+  is_corrected: Bool,  // whether its volume is among the account's corrections
   handed: Date,
   closed: Date?,
   is_lost: Bool,
@@ -39,8 +40,9 @@ pub data Statement {
   after: List<Line> = [],
 }
 
-// Besides this project's loans, it lists any earlier translation that she had for another project.
-// Otherwise it could say that she had seen none when she had.
+// Besides this project's loans, it lists any that she had for another project of an earlier
+// translation, or of a volume in its corrections. Otherwise it could say that she had seen none
+// when she had.
 export query of_project(
   user: User,
   db: State,
@@ -72,10 +74,11 @@ export query of_project(
   opened = access.project(db, user, project_id)
   lifting = access.lifting(db, user, project_id)
   loans = access.loans_of(db, user, opened.owner).sorted_by(it => it.row.handed_at()?.ms() else 0)
+  listed = corrections.of_project(db, zone, opened, loans)
   var statement = Statement {
     project: projects.summary(db, user, zone, opened),
     issued: zone.to_local(now).date,
-    corrections: corrections.of_project(db, zone, opened, loans),
+    corrections: listed,
   }
 
   for done, loan in loans {
@@ -89,8 +92,11 @@ export query of_project(
     invariant every line in statement.after { is_true_line(db, zone, project_id, line) }
 
     handed_at = loan.row.handed_at() else continue
-    line = line_for(db, zone, opened, loan, handed_at)
-    if line.is_for_other_project and line.translated_by.is_empty() { continue }
+    line = line_for(db, zone, opened, listed, loan, handed_at)
+    if line.is_for_other_project and line.translated_by.is_empty() and not line.is_corrected {
+      continue
+    }
+
     if is_before_lifting(opened.row, lifting, loan.id, handed_at) {
       statement.before.push(line)
     } else {
@@ -119,6 +125,7 @@ fn line_for(
   db: State,
   zone: ServerZone,
   project: Opened<Project>,
+  listed: [ListedCorrection],
   opened: Opened<Loan>,
   handed_at: Moment,
 ) -> Line {
@@ -139,6 +146,7 @@ fn line_for(
       .filter(part => project.row.is_translated_by(part))
       .map(part => Text(part.credit)),
     is_for_other_project: loan.project_id != project.id,
+    is_corrected: listed.any(it => it.is_of_volume(loan.volume_number)),
     handed: zone.to_local(handed_at).date,
     closed: loan.closed_at().map(moment => zone.to_local(moment).date),
     is_lost: loan.stage is :lost(_, _),

@@ -10,10 +10,11 @@ import ./booking { Translator, march }
 import ./cataloging { PartEntry }
 import ./comparison { book_set, booked_set_of }
 import ./copies
+import ./corrections { correct_work }
 import ./desk { hand }
 import ./loans { ListedLoan, Status }
 import ./main { play }
-import ./model { Action, Model, ModelLoan, ModelProject, ModelVolume, Subject }
+import ./model { Action, Model, ModelCorrection, ModelLoan, ModelProject, ModelVolume, Subject }
 import ./projects { begun, work_id }
 import ./renewal
 import ./samples { stocked }
@@ -41,6 +42,7 @@ type Step =
   | restore(volume: Small)
   | add_copy(volume: Small)
   | correct_entry(volume: Small, subject: Subject)
+  | rename_work(subject: Subject)
   | pass_days(count: Small)
 
 const names: List<Text> = ["ann", "bo", "cy"]
@@ -105,6 +107,7 @@ fn action_for(model: Model, step: Step) -> Action? {
       others = listed.filter(it => it != subject)
       :list_translations(number, if listed.has(subject) { others } else { others + [subject] })
     }
+    :rename_work(subject) => :rename_work(subject)
     :pass_days(count) => :pass_days([1, 1, 2, 3, 5, 8][count])
   }
 
@@ -179,6 +182,11 @@ fn Library.send(edit self, action: Action) {
     :restore(volume, copy_index) => @librarian.send(Server.copies.restore(volume, copy_index))
     :add_copy(volume) => @librarian.send(Server.copies.add(volume))
     :list_translations(volume, translations) => @list_translations(volume, translations)
+    :rename_work(subject) => {
+      // The author changes, since these tests find a work by its title.
+      id = work_id(@librarian, describe(subject).0)
+      correct_work(@librarian, id, work => { work.author = "Author {@model.daybook.size}" })
+    }
     :pass_days(count) => {
       wait(24h * count)
       @librarian = signed_in("admin")  // A session doesn't last for ever.
@@ -190,15 +198,21 @@ fn Library.send(edit self, action: Action) {
 fn Library.list_translations(self, volume: Int, translations: [Subject]) {
   entry = @librarian.send(Server.cataloging.entry(volume))
   var corrected = copy entry
-  corrected.parts.retain(part => part.form is not :translation)
-  for subject in translations {
+  for subject in Subject.all {
     (title, language) = describe(subject)
-    corrected.parts.push(PartEntry {
-      id: 10 + Int(subject),
-      work_id: work_id(@librarian, title),
-      form: :translation,
-      language,
-    })
+    id = work_id(@librarian, title)
+    if not translations.has(subject) {
+      corrected.parts.retain(
+        it => (it.work_id, it.form, it.language) != (id, :translation, language)
+      )
+    } else if not @model.volume(volume).translations.has(subject) {
+      corrected.parts.push(PartEntry {
+        id: 10 + Int(subject),
+        work_id: id,
+        form: :translation,
+        language,
+      })
+    }
   }
 
   _ = @librarian.send(Server.cataloging.update(volume, Edit.of(entry, corrected)))
@@ -260,7 +274,22 @@ fn Library.expect_same_account(self, project: Int) {
     expect line.is_lost == (loan.stage is :lost)
     expect line.is_for_other_project == (loan.project != project)
     expect line.translated_by.is_empty() != @model.is_translation_for(project, loan.volume)
+    expect line.is_corrected == @model.is_corrected_for(project, loan.volume)
   }
+
+  var listed = List<(ModelCorrection, Int)>()
+  for correction in account.corrections {
+    day = days.days_from(march(0), correction.date)
+    match correction.effect {
+      :work(_, _) => listed.push((:renamed, day))
+      :volume(number, _, taken_off, added) => {
+        for _ in taken_off { listed.push((:taken_off(number), day)) }
+        for _ in added { listed.push((:added(number), day)) }
+      }
+    }
+  }
+
+  expect listed == @model.corrections(project)
 }
 
 // The screens have to offer just what the library would accept.

@@ -3,7 +3,7 @@ import icons { Icon }
 import locale
 import extra/data_table { Query }
 import ../../src/statement { Line, Statement }
-import ./corrections_section { CorrectionsSection }
+import ./corrections_section { CorrectionsSection, corrections_heading }
 import ./layout { Shell }
 import ./parts_list { with_dots }
 import ./projects_screen { Subject }
@@ -52,7 +52,14 @@ fn finding(statement: Statement) -> Text {
   early = statement.before.count(line => not line.translated_by.is_empty())
   loans = if early == 0 { "no loan" } else { early.with_noun("loan", "loans") }
   when = if statement.project.lifted is none { "so far" } else { "before the seal was lifted" }
-  "The library’s records show {loans} of an earlier {statement.project.language.label()} translation of this work to {statement.project.translator} {when}."
+  "The library’s records show {loans} of an earlier {statement.project.language.label()} translation of this work to {statement.project.translator} {when}.{caveat(statement)}"
+}
+
+// A volume that's among the corrections, and lists no such translation today, has lost one.
+fn caveat(statement: Statement) -> Text {
+  count = statement.before.count(line => line.is_corrected and line.translated_by.is_empty())
+  if count == 0 { return "" }
+  " Apart from that, {count.with_noun("loan was", "loans were")} of a volume that used to list one: see “{corrections_heading}”, below."
 }
 
 view Period(heading: Str, lines: List<Line>, ...section) {
