@@ -1,21 +1,22 @@
 // Which corrections to the catalog her account has to own up to.
+part corrections_specs
+
 import fields
 import time { Date }
 import server/backend { ServerZone }
 import ./access { Opened }
 import ./account
 import ./cataloging
-import ./correction { Correction }
+import ./correction { Change, Correction }
 import ./holdings { Part, Work }
 import ./loan { Loan }
 import ./seal { Project }
 import ./state { State }
 
-// `taken_off` and `added` have the translator of each translation of her work into her language,
-// which is blank if the catalog didn't name one.
+// `taken_off` and `added` have only translations of her work into her language.
 pub type Effect =
   | work(was: Work, now: Work)
-  | volume(number: Int, title: Text, taken_off: List<Text>, added: List<Text>)
+  | volume(number: Int, title: Text, taken_off: List<Part>, added: List<Part>)
 
 pub data ListedCorrection {
   key number: Int,
@@ -38,9 +39,28 @@ pub fn of_project(
   project: Opened<Project>,
   loans: [Opened<Loan>],
 ) -> List<ListedCorrection> {
+  proved require db.project_with_id(project.id) == some((project.owner, project.row))
+  proved require are_all_loans_of(db, project.owner, loans)
+  claim if succeeds { is_true_list(db, zone, project.id, result) }
+
   var listed = List<ListedCorrection>()
-  for (number, correction) in db.corrections.all().to_list() {
-    effect = effect_on(db, project.row, loans, number, correction) else continue
+  rows = db.corrections.all().to_list()
+  for done, (number, correction) in rows {
+    invariant every i in 0..done {
+      if belongs(db, project.id, rows[i].0) {
+        any item in listed { item.number == rows[i].0 }
+      }
+    }
+
+    invariant every item in listed {
+      belongs(db, project.id, item.number)
+        and is_true_item(db, zone, project.id, item)
+        and any i in 0..done { rows[i].0 == item.number }
+    }
+
+    invariant is_in_order(listed)
+
+    effect = effect_on(db, project, loans, number, correction) else continue
     listed.push(ListedCorrection {
       number,
       date: zone.to_local(correction.made_at).date,
@@ -56,11 +76,21 @@ pub fn of_project(
 // Returns none if the correction doesn't belong on the project's account.
 fn effect_on(
   db: State,
-  project: Project,
+  opened: Opened<Project>,
   loans: [Opened<Loan>],
   number: Int,
   correction: Correction,
 ) -> Effect? {
+  proved require are_all_loans_of(db, opened.owner, loans)
+  claim if succeeds {
+    (result is not none) == concerns(db, opened.owner, opened.row, number, correction.change)
+  }
+
+  claim if succeeds and result is some(effect) {
+    is_true_effect(db, opened.row, correction.change, effect)
+  }
+
+  project = opened.row
   is_since_begun = number > project.corrections_before
   match correction.change {
     :work(id, was, now) => {
@@ -68,11 +98,13 @@ fn effect_on(
       if id != project.work_id or not is_since_begun or not is_renamed { return none }
       :work(was, now)
     }
-    :parts(volume_number, old_parts, new_parts) => {
-      was = old_parts.filter(part => project.is_translated_by(part))
-      now = new_parts.filter(part => project.is_translated_by(part))
-      (taken_off, added) = (translators_missing(was, now), translators_missing(now, was))
+    :parts(volume_number, was, now) => {
+      (taken_off, added) = differences(project, was, now)
       if taken_off.is_empty() and added.is_empty() { return none }
+      spec example = if taken_off.is_empty() { added[0] } else { taken_off[0] }
+      prove count_translations(project, was, example.id)
+        != count_translations(project, now, example.id)
+
       is_hers = loans.any(it => {
         it.row.volume_number == volume_number
           and it.row.handed_at() is not none
@@ -85,27 +117,52 @@ fn effect_on(
   }
 }
 
-// The translator of each of `parts` that isn't among `others`. A part is known by its id, so a new
-// name doesn't make it another. Nothing keeps ids distinct, so unchanged parts are paired off
-// first.
-fn translators_missing(parts: [Part], others: [Part]) -> List<Text> {
-  changed = unpaired(parts, others, part => (part.id, part.credit))
-  changed_others = unpaired(others, parts, part => (part.id, part.credit))
-  unpaired(changed, changed_others, part => part.id).map(part => Text(part.credit))
+// The translations that were taken off, and those that were added. A part is known by its id, so a
+// new name doesn't make it another. Two parts may share an id, so unchanged ones are paired first.
+fn differences(project: Project, was: [Part], now: [Part]) -> (List<Part>, List<Part>) {
+  claim are_missing_from(project, now, was, result.0)
+    and are_missing_from(project, was, now, result.1)
+
+  var taken_off = was.filter(part => project.is_translated_by(part))
+  var added = now.filter(part => project.is_translated_by(part))
+  pair_off(edit taken_off, edit added, only_equal: true)
+  pair_off(edit taken_off, edit added, only_equal: false)
+  (taken_off, added)
 }
 
-// What's left of `parts` once each of `others` has taken away one that has the same key.
-fn unpaired<K: Key + Copy + Owned>(
-  parts: [Part],
-  others: [Part],
-  key_of: fn(Part) -> K,
-) -> List<Part> {
-  var spare = Map<K, Int>(), left = List<Part>()
-  for other in others { spare.get_or_insert(key_of(other), 0) += 1 }
-  for part in parts {
-    edit count = spare.get_or_insert(key_of(part), 0)
-    if count > 0 { count -= 1 } else { left.push(part) }
+// Removes pairs of parts that have the same id, one from each list.
+fn pair_off(edit parts: List<Part>, edit others: List<Part>, only_equal: Bool = false) {
+  claim every id: Int {
+    count_id(parts, id) - count_id(others, id) == count_id(old parts, id) - count_id(old others, id)
   }
 
-  left
+  claim every id: Int {
+    only_equal or count_id(parts, id) == 0 or count_id(others, id) == 0
+  }
+
+  claim every part in parts { (old parts).has(part) }
+  claim every part in others { (old others).has(part) }
+
+  var left = List<Part>()
+  for done, part in parts {
+    invariant every id: Int {
+      count_id(left, id) - count_id(others, id)
+        == count_id(parts[..done], id) - count_id(old others, id)
+    }
+
+    invariant every id: Int {
+      only_equal or count_id(left, id) == 0 or count_id(others, id) == 0
+    }
+
+    invariant every kept in left { parts.has(kept) }
+    invariant every other in others { (old others).has(other) }
+
+    if others.find_where(it => it.id == part.id and (it == part or not only_equal)) is some(at) {
+      _ = others.remove(at)
+    } else {
+      left.push(part)
+    }
+  }
+
+  parts = left
 }

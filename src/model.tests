@@ -126,7 +126,12 @@ fn Model.apply(edit self, action: Action) {
       entry = @volume(volume)
       for subject in Subject.all {
         if entry.translations.has(subject) == translations.has(subject) { continue }
-        what: ModelCorrection = if translations.has(subject) { :added(volume) } else { :taken_off(volume) }
+        what: ModelCorrection = if translations.has(subject) {
+          :added(volume)
+        } else {
+          :taken_off(volume)
+        }
+
         @daybook.push((:corrected(subject, what), @today))
       }
 
@@ -233,7 +238,8 @@ pub fn Model.account(self, project: Int) -> (List<Int>, List<Int>) {
     :handed(i) = event else continue
     loan = @loans[i]
     if @owner(loan) != @projects[project].owner { continue }
-    is_of_interest = @is_translation_for(project, loan.volume) or @is_corrected_for(project, loan.volume)
+    is_of_interest =
+      @is_translation_for(project, loan.volume) or @is_corrected_for(project, loan.volume)
     if loan.project != project and not is_of_interest { continue }
     if is_lifted { after.push(i) } else { before.push(i) }
   }
@@ -244,7 +250,9 @@ pub fn Model.account(self, project: Int) -> (List<Int>, List<Int>) {
 // The corrections in a project's account, each with its day.
 pub fn Model.corrections(self, project: Int) -> List<(ModelCorrection, Int)> {
   ModelProject { owner, subject, .. } = @projects[project]
-  ever_had = @loans.filter(it => @owner(it) == owner and it.stage is :out | :returned | :lost).map(it => it.volume)
+  ever_had = @loans
+    .filter(it => @owner(it) == owner and it.stage is :out | :returned | :lost)
+    .map(it => it.volume)
   var listed = List<(ModelCorrection, Int)>(), is_begun = false, had_so_far = List<Int>()
   for (event, day) in @daybook {
     if event == :begun(project) { is_begun = true }
@@ -252,7 +260,8 @@ pub fn Model.corrections(self, project: Int) -> List<(ModelCorrection, Int)> {
     :corrected(about, what) = event else continue
     is_listed = match what {
       :renamed => is_begun
-      :added(volume) | :taken_off(volume) => had_so_far.has(volume) or (is_begun and ever_had.has(volume))
+      :added(volume) | :taken_off(volume) =>
+        had_so_far.has(volume) or (is_begun and ever_had.has(volume))
     }
 
     if about == subject and is_listed { listed.push((what, day)) }

@@ -64,6 +64,10 @@ export query of_project(
       and (every line in result.after { is_true_line(db, zone, project_id, line) })
   }
 
+  claim if succeeds {
+    corrections.is_true_list(db, zone, project_id, result.corrections)
+  }
+
   // The date that's printed between the two sides is the seal's own.
   claim if succeeds {
     db.project_with_id(project_id) is some((_, project))
@@ -129,6 +133,7 @@ fn line_for(
   opened: Opened<Loan>,
   handed_at: Moment,
 ) -> Line {
+  proved require corrections.is_true_list(db, zone, project.id, listed)
   proved require handover_of(opened.row) == handed_at
   claim if succeeds {
     result.id == opened.id and describes(db, zone, project.id, project.row, opened.row, result)

@@ -13,7 +13,9 @@ spec fn side_of(db: State, project_id: Str, loan_id: Str) -> Side? {
   (owner, project) = try db.project_with_id(project_id)
   loan = try db.loan_of(owner, loan_id)
   handed_at = try handover_of(loan)
-  if loan.project_id != project_id and not has_earlier_translation(db, loan, project) {
+  if loan.project_id != project_id
+      and not has_earlier_translation(db, loan, project)
+      and not corrections.is_corrected_volume(db, project_id, loan.volume_number) {
     return none
   }
 
@@ -63,5 +65,6 @@ spec fn describes(
     and line.handed == zone.to_local(handed_at).date
     and has_its_end
     and line.is_for_other_project == (loan.project_id != project_id)
+    and line.is_corrected == corrections.is_corrected_volume(db, project_id, loan.volume_number)
     and line.translated_by.is_empty() != has_earlier_translation(db, loan, project)
 }

@@ -14,12 +14,9 @@ pub view CorrectionsSection(corrections: List<ListedCorrection>) {
   ]
 
   // Paper has no Next button, so every correction is on the one page.
-  live table = data_table.table(
-    corrections,
-    it => "{it.number}",
-    @columns,
-    Query { page_size: max(1, corrections.size) },
-  )
+  live table = data_table.table(corrections, it => "{it.number}", @columns, Query {
+    page_size: max(1, corrections.size),
+  })
 
   <section class="ruled" id="corrections">
     <header><h2>{corrections_heading}</h2></header>
@@ -51,7 +48,10 @@ fn describe(effect: Effect) -> List<Text> {
   var changes = List<Text>()
   match effect {
     :work(was, now) => {
-      if was.title != now.title { changes.push("Title changed from “{was.title}” to “{now.title}”") }
+      if was.title != now.title {
+        changes.push("Title changed from “{was.title}” to “{now.title}”")
+      }
+
       if was.author != now.author {
         changes.push("Author changed from “{was.author}” to “{now.author}”")
       }
@@ -61,8 +61,8 @@ fn describe(effect: Effect) -> List<Text> {
       }
     }
     :volume(_, _, taken_off, added) => {
-      for name in taken_off { changes.push("{translation_by(name)} taken off") }
-      for name in added { changes.push("{translation_by(name)} added") }
+      for part in taken_off { changes.push("{translation_by(part.credit)} taken off") }
+      for part in added { changes.push("{translation_by(part.credit)} added") }
     }
   }
 
