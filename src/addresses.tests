@@ -1,11 +1,14 @@
 // How two translators who have the same name are told apart.
 import test_tabs { css }
-import server/scenarios
+import server/scenarios { TestClient, wait }
 import ./account { joined_as }
 import ./booking { Translator, translator }
+import ./comparison { book_set }
+import ./desk { find_translation_in, hand }
 import ./main { play }
 import ./projects { begun }
 import ./samples { stocked }
+import ./loans
 
 with scenarios, test_tabs
 
@@ -43,5 +46,53 @@ test "the desk, the list of projects and her account show her address, and Bo is
     received = tab.received_text()
     expect received.contains("bo@example.com")
     expect not received.contains("ann@example.com") and not received.contains("lee@example.com")
+  })
+}
+
+// Gives her a loan in each state that the desk shows, and returns two that it won't hand over.
+fn fill_the_trays(librarian: TestClient, who: Translator, copy_index: Int) -> List<Text> {
+  for id in [who.book(1, 1, 1), who.book(10, 1, 9), who.book(19, 1, 9)] {
+    hand(librarian, id, copy_index)
+  }
+
+  book_set(who, 1, volumes: [4])
+  held = who.client.send(Server.loans.of_project(who.project_id)).loans.last()?.id else ""
+  _ = (who.book(8, 1, 9), who.book(12, 20, 29))
+  [held, who.book(1, 2, 9)]
+}
+
+test "whatever names her to a librarian has her address, and not her namesake's" {
+  play(() => {
+    librarian = stocked()
+    people = [("ann", ann_lee("ann")), ("lee", ann_lee("lee"))]
+    var refused = List<List<Text>>()
+    for copy_index, (_, who) in people { refused.push(fill_the_trays(librarian, who, copy_index)) }
+    find_translation_in(librarian, 19)
+    wait(24h)
+
+    tab = librarian.open_tab("/")
+    for i, (name, who) in people {
+      (hers, the_others) = ("{name}@example.com", "{people[1 - i].0}@example.com")
+      var shown = List<Text>()
+      for path in ["/desk?tray=ready", "/desk?tray=out", "/desk?tray=booked", "/projects"] {
+        tab.visit(path)
+        rows = tab.texts(css("tr:has([href='/projects/{who.project_id}'])"))
+        expect not rows.is_empty()
+        shown.append(rows)
+      }
+
+      for screen in ["", "/account"] {
+        tab.visit("/projects/{who.project_id}{screen}")
+        shown.append(tab.texts(css("main")))
+      }
+
+      for id in refused[i] {
+        hand(librarian, id) catch refusal { shown.push(refusal.message) }
+      }
+
+      for text in shown {
+        expect text.contains("Ann Lee") and text.contains(hers) and not text.contains(the_others)
+      }
+    }
   })
 }
