@@ -16,6 +16,7 @@ h2 { font: 700 1.5rem var(--font-heading) }
 .shell > header { border-bottom: 3px solid var(--foreground) }
 .brand { font-family: var(--font-heading); font-size: 1.15rem; line-height: 1; text-transform: uppercase; letter-spacing: .03em }
 .eyebrow { font: 600 .75rem var(--font-part); letter-spacing: .08em; text-transform: uppercase; color: var(--primary-text) }
+.address { text-transform: none; overflow-wrap: anywhere }
 .slim { max-width: 28rem }
 
 /* Numbered steps */
@@ -127,6 +128,7 @@ tr:has(.sealed) { --row-background: var(--warning-soft) }
 .title-block > div { display: block; padding: .5rem .75rem; border: solid var(--foreground); border-width: 0 1px 1px 0; overflow-wrap: anywhere }
 .title-block dt { font: .7rem var(--font-part); text-transform: uppercase }
 .title-block dd { margin: 0; font-weight: 600 }
+.title-block dd.address { font-size: .85rem; font-weight: 400 }
 .seal-line { display: flex; gap: .6rem; align-items: center; justify-content: center; padding: .6rem; border-block: 3px double; font: 700 .85rem var(--font-part); text-transform: uppercase }
 @media print {
   :root { --background: white; --card: white }

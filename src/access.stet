@@ -68,6 +68,12 @@ pub fn lifting(db: State, user: User, project_id: Str) -> Lifting? {
   (open(user, project_id, stored) else fail calls.not_found()).row
 }
 
+// The email address of someone who has a project.
+pub fn address(db: State, user: User, owner: Str) -> Text {
+  stored = db.addresses.get(owner) else panic("it's saved when she begins a project")
+  (open(user, owner, stored) else fail calls.not_found()).row
+}
+
 pub fn is_sealed(db: State, user: User, owner: Str, volume: Volume) -> Bool {
   state.is_sealed_for(db.projects, reader_for(user, owner) else fail calls.not_found(), volume)
 }

@@ -1,6 +1,8 @@
 // Joining, signing in, and a user's own account.
 import calls
-import server/backend { Password, Session, User }
+import server/backend { Password, Session, Tx, User }
+import server/private_rows { Private }
+import server/rules
 import ../share/joining { anyone_may_join }
 import ./access
 import ./account_mail
@@ -11,6 +13,33 @@ import ./state { database, State }
 pub type UserName = holdings.Name
 
 pub fn name_of(db: State, user_id: Str) -> Text { db.names.get(user_id) else "" }
+
+// Two people may have the same name, so this is how the desk names a translator.
+pub fn name_and_address(db: State, user: User, owner: Str) -> Text {
+  "{name_of(db, owner)} ({access.address(db, user, owner)})"
+}
+
+pub fn save_address(edit db: State, tx: Tx, user_id: Str) {
+  member = tx.members.get(user_id) else panic("an account that has been used is never removed")
+  address = Private(user_id, member.name)
+  if db.addresses.get(user_id) != address { db.addresses.put(user_id, address) }
+}
+
+// An earlier release didn't save a translator's address when she began a project.
+pub fn save_missing_addresses() {
+  database.change(rules.no_caller(), (db, tx) => {
+    spec before = db
+    for stored in db.projects.all().values() {
+      invariant identical(db, State { ..before, addresses: db.addresses })
+      invariant every id: Text {
+        identical(db.addresses.row(id), before.addresses.row(id))
+          or (tx.members.get(id) is some(member) and identical(db.addresses.row(id), some(Private(id, member.name))))
+      }
+
+      save_address(edit db, tx, stored.owner)
+    }
+  })
+}
 
 export query my_name(user: User, db: State) -> Text { name_of(db, user.id) }
 

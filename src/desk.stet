@@ -112,7 +112,7 @@ fn check_handover(
 
   if access.is_sealed(db, librarian, owner, volume) {
     fail calls.invalid(
-      "“{volume.title}” is sealed for {account.name_of(db, owner)}, who has to lift the seal first."
+      "“{volume.title}” is sealed for {account.name_and_address(db, librarian, owner)}, who has to lift the seal first."
     )
   }
 
@@ -125,7 +125,9 @@ fn check_handover(
   }
 
   if booking.has_another_copy(db, opened, days) {
-    fail calls.invalid("{account.name_of(db, owner)} already has “{volume.title}”, out or booked.")
+    fail calls.invalid(
+      "{account.name_and_address(db, librarian, owner)} already has “{volume.title}”, out or booked."
+    )
   }
 
   days

@@ -139,10 +139,12 @@ test "she isn't handed a second copy, early or while her first is overdue" {
     (first, next) = (ann.book(1, 1, 2), ann.book(1, 3, 9))
     expect statuses(ann.client, ann.project_id) == [:ready, :upcoming]
     hand(librarian, first)
-    expect hand(librarian, next, 1) fails e and e.message.contains("ann already has")
+    expect hand(librarian, next, 1) fails e
+      and e.message.contains("ann (ann@example.com) already has")
     wait(48h)
     expect statuses(ann.client, ann.project_id) == [:overdue, :delayed]
-    expect hand(librarian, next, 1) fails e and e.message.contains("ann already has")
+    expect hand(librarian, next, 1) fails e
+      and e.message.contains("ann (ann@example.com) already has")
     librarian.send(Server.desk.take_back([first]))
     hand(librarian, next, 1)
   })

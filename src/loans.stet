@@ -28,7 +28,7 @@ pub type Status =
 // If a loan is ready, `copy_index` is the copy to fetch.
 pub data ListedLoan {
   key id: Text,
-  translator: Text,
+  translator: Text,  // her name and her email address
   project_id: Text,
   project_name: Text,
   volume_number: Int,
@@ -103,7 +103,7 @@ fn listed(
 
   ListedLoan {
     id,
-    translator: account.name_of(db, owner),
+    translator: account.name_and_address(db, user, owner),
     project_id: loan.project_id,
     project_name: access.project(db, user, loan.project_id).row.name,
     volume_number: loan.volume_number,

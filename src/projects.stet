@@ -20,6 +20,7 @@ pub data Summary {
   key id: Text,
   name: Title,
   translator: Text,
+  address: Text,  // her email address
   is_mine: Bool,
   work_id: Text,
   work: Work,
@@ -96,6 +97,7 @@ export mutation begin(
   }
 
   db.projects.insert(id, Private(user.id, project))
+  account.save_address(edit db, tx, user.id)
   id
 }
 
@@ -154,6 +156,7 @@ pub fn summary(db: State, user: User, zone: ServerZone, opened: Opened<Project>)
     id,
     name: project.name,
     translator: account.name_of(db, owner),
+    address: access.address(db, user, owner),
     is_mine: owner == user.id,
     work_id: project.work_id,
     work: works.find(db, project.work_id),

@@ -10,7 +10,7 @@ pub State is saved_state.Stored {
 
   fn rules(before: State, after: State, edit tx: saved_state.Tx) {
     // A new table won't compile until it's listed here.
-    State { names, works, volumes, corrections, projects, loans: _, liftings } = after
+    State { names, works, volumes, corrections, projects, loans: _, liftings, addresses } = after
     author = Author(tx)
     is_librarian = author.is_librarian
 
@@ -18,6 +18,16 @@ pub State is saved_state.Stored {
     kept_names =
       tx.keeps_rule("only a librarian sets someone else's name", only_own_name or is_librarian)
     proved require kept_names
+
+    addresses_are_true = addresses.all_changes(before.addresses, (member_id, _, row) => {
+      row is some(stored)
+        and stored.owner == member_id
+        and tx.members.get(member_id)?.name == inside(stored)
+    })
+
+    kept_addresses =
+      tx.keeps_rule("a saved address is her own, and is private to her", addresses_are_true)
+    proved require kept_addresses
 
     catalog_is_kept = works.all_changes(
       before.works,

@@ -57,6 +57,10 @@ pub type State {
 
   // By project id. A seal that was lifted before this table was added has no row.
   pub liftings: store.Table<Text, Private<Lifting>> = store.Table(),
+
+  // The email address of each translator who has a project, by account id. It's a copy of her
+  // account's, which a query that reads this State can't reach.
+  pub addresses: store.Table<Text, Private<Text>> = store.Table(),
 }
 
 pub State is store.Tables

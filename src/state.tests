@@ -82,6 +82,14 @@ test "only a librarian sets someone else's name" {
   expect not is_allowed("bo", db => db.names.put("ann", "Ann"))
 }
 
+test "nobody saves an address that isn't that account's, or removes one" {
+  user_id = each("ann", "lena")
+  expect not is_allowed(user_id, db => db.addresses.put("ann", Private("ann", "lee@example.com")))
+  var saved = sample_state()
+  saved.addresses.put("ann", Private("ann", "ann@example.com"))
+  expect not is_allowed(user_id, saved, db => db.addresses.remove("ann"))
+}
+
 test "only a librarian changes the catalog, and nothing leaves it" {
   expect is_allowed("lena", db => db.works.put("another", bovary))
   expect not is_allowed("ann", db => db.works.put("another", bovary))

@@ -28,7 +28,7 @@ test "the account has what was handed over, in that order, on each side of the s
     tab = ann.client.open_tab("/projects/{ann.project_id}")
     tab.click("Account of borrowing")
     expect tab.texts(css(".title-block dd"))
-      == ["ann", "My Madame Bovary", "March 1, 2027", "March 4, 2027"]
+      == ["ann", "ann@example.com", "My Madame Bovary", "March 1, 2027", "March 4, 2027"]
     expect tab.texts(css("#before cite"))
       == ["Madame Bovary: mœurs de province", "Trésor de la langue du XIXe siècle"]
     expect tab.texts(css("#before td:first-child")) == ["Mar 1, 2027", "Mar 3, 2027"]

@@ -21,7 +21,11 @@ view ProjectScreen(id: Text) at "/projects/{id}" in Shell {
   <title>{@project.name}</title>
   <header>
     <hgroup>
-      <p class="eyebrow">"{@project.translator} · begun {locale.date(@project.begun)}"</p>
+      <p class="eyebrow">
+        "{@project.translator} "
+        <span class="address">"({@project.address})"</span>
+        " · begun {locale.date(@project.begun)}"
+      </p>
       <h1>{@project.name}</h1>
       <Subject project={@project}/>
     </hgroup>

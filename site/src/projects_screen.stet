@@ -71,7 +71,7 @@ view EveryonesProjects() {
   live everyones = Server.projects.everyones()
   live columns = [
     data_table.column("name", "Project", cell_class: "wrap"),
-    data_table.column("translator", "Translator"),
+    data_table.column("translator", "Translator", cell_class: "wrap", also_shows: ["address"]),
     data_table.column("work.title", "Work", cell_class: "wrap"),
     data_table.column("language", "Into"),
     data_table.column("begun", "Seal"),
@@ -86,7 +86,10 @@ view EveryonesProjects() {
     view cell(project, field) {
       match field {
         "name" => <a class="row-link" href="/projects/{project.id}">{project.name}</a>
-        "translator" => "{project.translator}"
+        "translator" => <div class="two-lines">
+          <span>{project.translator}</span>
+          <small class="address">{project.address}</small>
+        </div>
         "work.title" => <cite>{project.work.title}</cite>
         "language" => "{project.language.label()}"
         else => <SealBadge project={project}/>

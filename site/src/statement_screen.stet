@@ -26,7 +26,11 @@ view StatementScreen(id: Text) at "/projects/{id}/account" in Shell {
       <Subject project={@project}/>
     </hgroup>
     <dl class="title-block">
-      <div><dt>"Translator"</dt><dd>{@project.translator}</dd></div>
+      <div>
+        <dt>"Translator"</dt>
+        <dd>{@project.translator}</dd>
+        <dd class="address">{@project.address}</dd>
+      </div>
       <div><dt>"Project"</dt><dd>{@project.name}</dd></div>
       <div><dt>"Begun"</dt><dd>{locale.date(@project.begun, :long)}</dd></div>
       <div><dt>"Issued"</dt><dd>{locale.date(@statement.issued, :long)}</dd></div>
