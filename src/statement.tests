@@ -93,6 +93,23 @@ test "days are those of the library's own time zone" {
   })
 }
 
+const berlin = "CET-1CEST,M3.5.0,M10.5.0/3"
+
+test "the seal's time has the offset from UTC that applied then, whenever it's printed" {
+  (zone, expected) = each(
+    ("HST10", "February 28, 2027, at 11:00 PM UTC-10:00"),
+    (berlin, "March 1, 2027, at 10:00 AM UTC+01:00"),
+  )
+
+  play_with(["TZ={zone}"], () => {
+    (_, ann) = (stocked(), translator("ann"))
+    ann.client.send(Server.projects.lift_seal(ann.project_id))
+    move_clock(24h * each(0, 130))  // The second is in July.
+    tab = signed_in("ann").open_tab("/projects/{ann.project_id}/account")
+    expect tab.texts(css(".seal-line")) == ["Seal lifted on {expected}"]
+  })
+}
+
 test "a translation that she had while drafting stays before the seal, if the clock is set back" {
   play(() => {
     (librarian, dante) = (stocked(), translator("ann", "Inferno"))
