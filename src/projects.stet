@@ -13,8 +13,9 @@ import ./seal { Lifting, Project }
 import ./state { State }
 import ./works
 
-// A moment as the library's own calendar and clock showed it.
-pub data Stamp { date: Date, time: TimeOfDay }
+// A moment as the library's own calendar and clock showed it. `offset` is how far that clock was
+// from UTC then, as in "UTC+01:00".
+pub data Stamp { date: Date, time: TimeOfDay, offset: Text }
 
 pub data Summary {
   key id: Text,
@@ -168,5 +169,5 @@ pub fn summary(db: State, user: User, zone: ServerZone, opened: Opened<Project>)
 
 pub fn stamp(zone: ServerZone, moment: Moment) -> Stamp {
   local = zone.to_local(moment)
-  Stamp { date: local.date, time: local.time }
+  Stamp { date: local.date, time: local.time, offset: zone.format("UTC%:z", moment) }
 }

@@ -93,12 +93,13 @@ test "days are those of the library's own time zone" {
   })
 }
 
-const berlin = "CET-1CEST,M3.5.0,M10.5.0/3"
-
 test "the seal's time has the offset from UTC that applied then, whenever it's printed" {
   (zone, expected) = each(
     ("HST10", "February 28, 2027, at 11:00 PM UTC-10:00"),
-    (berlin, "March 1, 2027, at 10:00 AM UTC+01:00"),
+    ("CET-1CEST,M3.5.0,M10.5.0/3", "March 1, 2027, at 10:00 AM UTC+01:00"),
+    ("NST3:30NDT,M3.2.0,M11.1.0", "March 1, 2027, at 5:30 AM UTC-03:30"),
+    ("NZST-12NZDT,M9.5.0,M4.1.0/3", "March 1, 2027, at 10:00 PM UTC+13:00"),  // in its summer
+    ("UTC0", "March 1, 2027, at 9:00 AM UTC+00:00"),
   )
 
   play_with(["TZ={zone}"], () => {
@@ -107,6 +108,8 @@ test "the seal's time has the offset from UTC that applied then, whenever it's p
     move_clock(24h * each(0, 130))  // The second is in July.
     tab = signed_in("ann").open_tab("/projects/{ann.project_id}/account")
     expect tab.texts(css(".seal-line")) == ["Seal lifted on {expected}"]
+    tab.click("Back to the project")
+    expect tab.has_text(css(".seal-panel"), "declared finished on {expected}.")
   })
 }
 

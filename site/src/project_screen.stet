@@ -86,7 +86,7 @@ view SealPanel(project: Summary, volume_count: Int) {
       <div>
         <h2>"Seal lifted"</h2>
         <p>
-          "The draft was declared finished on {locale.date(lifted.date, :long)}, at {locale.time(lifted.time)}. That date is permanent."
+          "The draft was declared finished on {locale.date(lifted.date, :long)}, at {locale.time(lifted.time)} {lifted.offset}. That date is permanent."
         </p>
       </div>
     } else {

@@ -40,7 +40,7 @@ view StatementScreen(id: Text) at "/projects/{id}/account" in Shell {
     if @project.lifted is some(lifted) {
       <p class="seal-line">
         <Icon name={icons.lock_open}/>
-        "Seal lifted on {locale.date(lifted.date, :long)}, at {locale.time(lifted.time)}"
+        "Seal lifted on {locale.date(lifted.date, :long)}, at {locale.time(lifted.time)} {lifted.offset}"
       </p>
       <Period id="after" heading="After the draft was finished" lines={@statement.after}/>
     } else {
