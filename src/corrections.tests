@@ -1,5 +1,6 @@
 // What her account says about corrections to the catalog.
 import calls { Edit }
+import tasks
 import test_tabs { BrowserTab, css }
 import server/scenarios { TestClient, kill, move_clock, start, wait }
 import ../share/languages { Language }
@@ -13,6 +14,7 @@ import ./people { invited }
 import ./projects { begun, work_id }
 import ./samples { stocked }
 import ./works
+import ./statement
 
 with scenarios, test_tabs
 
@@ -264,6 +266,24 @@ test "a long list of corrections isn't cut into pages" {
     }
 
     expect account_of(ann).count(css("#corrections .change")) == 27
+  })
+}
+
+test "when two corrections race a handover, her account has both" {
+  play(() => {
+    (librarian, ann) = (stocked(), translator("ann"))
+    ann.client.send(Server.projects.lift_seal(ann.project_id))
+    (bovary, loan_id) = (work_id(librarian, "Madame Bovary"), ann.book(anthology, 1, 9))
+    simulate(only: [], () => {
+      _ = tasks.map_index(3, i => match i {
+        0 => take_chapter_off(librarian)
+        1 => correct_work(librarian, bovary, work => { work.title = "Salammbô" })
+        else => hand(librarian, loan_id)
+      })
+    })
+
+    listed = ann.client.send(Server.statement.of_project(ann.project_id)).corrections
+    expect listed.size == 2 and listed.count(it => it.is_of_volume(anthology)) == 1
   })
 }
 

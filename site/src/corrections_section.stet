@@ -38,7 +38,8 @@ pub view CorrectionsSection(corrections: List<ListedCorrection>) {
 view Changes(effect: Effect) {
   <div class="two-lines">
     if effect is :volume(number, title, _, _) {
-      <span><cite>{title}</cite><small class="part-number">{part_number(number)}</small></span>
+      <cite>{title}</cite>
+      <small class="part-number">{part_number(number)}</small>
     }
     for i, change in describe(effect) key i { <span class="change">{change}</span> }
   </div>
