@@ -1,6 +1,6 @@
 # Retranslator's Lending Library
 
-A catalog and lending desk for a translators' center. A translator names her project and borrows source editions, commentaries and dictionaries. Earlier translations into her language stay sealed, even inside an anthology, until she says that her draft is finished. She books them as a set for her comparison weeks, and can print a dated account of what she had before and after. Librarians keep the catalog, and record handovers and returns.
+A catalog and lending desk for a translators' center. A translator names her project and borrows source editions, commentaries and dictionaries. Earlier translations into her language stay sealed, even inside an anthology, until she says that her draft is finished. She books them as a set for her comparison weeks, and can print a dated account of what she had before and after, which owns up to any correction of the catalog that bears on it. Librarians keep the catalog, and record handovers and returns.
 
     ADMIN_EMAIL=you@example.com ADMIN_PASSWORD=choose-one stet run --watch
 
@@ -20,16 +20,19 @@ These hold for every mutation, including any that's added later. The server also
 - She books only in her own name and for her own projects, and only she or a librarian changes her loan.
 - Only a librarian records a handover or a return. It's dated then, and is never rewritten or removed.
 - Only a librarian changes the catalog, and no work, volume or copy leaves it.
-- Only a librarian sets someone else's name.
+- Each change to a work, or to a volume's list of parts, is recorded with what it was before and after, who made it and when. No other record is added, and none is changed or removed.
+- A project and a handover each save how many corrections came before them, and that number never changes.
+- Only a librarian sets someone else's name. A saved email address is that of its owner's account.
 
 These are about particular calls.
 - **A set.** If `comparison.book` accepts it, she has one new booking in that project's set for each volume that she chose, for the weeks that she chose. What was waiting in that set is released, and no other loan, project or entry changes. `comparison.cancel` does just the releasing.
 - **One volume.** If `booking.book` accepts it, it adds just the booking that she asked for. `reserve`, which finds the copy here and for a set, finds none only if each is withdrawn, overdue, or promised for some of those days.
-- **Her account.** `statement.of_project` lists each handover for the project once, and each that she had for another project of a volume with an earlier translation. It lists nothing else. Once the seal is lifted, each is before it just if it's among the loans that were recorded then, whatever the clock said. A seal that an earlier release lifted has no such record, so its account goes by the dates, and a tie counts as after. Each line has its volume's title and its loan's dates, and says whether it was lost, for another project or an earlier translation. The seal's date is the saved one.
+- **Her account.** `statement.of_project` lists each handover for the project once, and each that she had for another project of a volume that has an earlier translation or is among its corrections. It lists no other loan. Once the seal is lifted, each is before it just if it's among the loans that were recorded then, whatever the clock said. A seal that an earlier release lifted has no such record, so its account goes by the dates, and a tie counts as after. Each line has its volume's title and its loan's dates, and says whether it was lost, for another project, an earlier translation or of a corrected volume. The seal's date is the saved one.
+- **Its corrections** are just the recorded ones that NOTES.md says it lists, once each and in the order in which they were made, whatever the clock said. Each has its date, its librarian's name and whether she made it herself. It has the work before and after, or else the volume and the translations that were taken off and added. A translation is known by its part's id. If two parts share one, how many came or went is proved, and which of them is named is only tested.
 - **Lifting.** `projects.lift_seal` accepts just when the project is hers and still sealed, and changes no other project. It records just the loans that she has been handed so far.
 - **A copy that's out** isn't handed to anyone else by a mutation that uses `save_loan`, as they all do today. The store checks this on every change too.
 - **Strangers.** A call with the id of someone else's project or loan changes nothing, and gets the same refusal as for one that doesn't exist, unless it's a librarian's. That covers the exports that src/privacy.stet lists, which today is every one that lets a translator pass such an id.
-- **Looking inside.** `reader_for` lets a caller look inside a project or a loan only if it's hers or she's a librarian. The compiler checks that there's no other way in, but for the rules, the loans' index, and `holds_on`, which gives just a loan's id, copy and days, and whether it's out. Whose a project or a loan is isn't hidden from the code, so only tests keep a reply from saying who has a copy.
+- **Looking inside.** `reader_for` lets a caller look inside a project, a loan or a saved address only if it's hers or she's a librarian. The compiler checks that there's no other way in, but for the rules, the loans' index, and `holds_on`, which gives just a loan's id, copy and days, and whether it's out. Whose a project or a loan is isn't hidden from the code, and nor are the accounts, so only tests keep a reply from saying who has a copy, or giving away an address.
 
 Where the proofs stop:
 - They trust Stet's store and its sign-in, and their dates come from the server's clock.
@@ -38,13 +41,15 @@ Where the proofs stop:
 - They end at what the server saves and returns, so they don't cover the screens or the paper.
 
 ## What's only tested
-- That a fair request is accepted, beyond the two cases above, and the lending policy: lengths, limits, renewals, overdue copies, one copy at a time, and moving bookings off a withdrawn copy. src/weeks.tests plays generated weeks, in which people have several projects and entries are corrected. The server has to accept just what the plain model in src/model.tests does, and show the same loans, seals and accounts.
+- That a fair request is accepted, beyond the two cases above, and the lending policy: lengths, limits, renewals, overdue copies, one copy at a time, and moving bookings off a withdrawn copy. src/weeks.tests plays generated weeks, in which people have several projects and entries are corrected. The server has to accept just what the plain model in src/model.tests does, and show the same loans, seals, accounts and corrections.
 - That a refused set disturbs nothing. That rests on each mutation being one transaction, and is tested with races, crashes and those weeks.
-- That no other reply tells an outsider that she has a project, what she's translating, who has a copy or a set, or that a seal was lifted. How long a reply takes isn't tested.
+- That the printed account never changes its work or its earlier translations without listing a correction. src/corrections.tests compares it before and after each of a generated run of them.
+- That her address is saved, and shown with her name.
+- That no other reply tells an outsider her address, that she has a project, what she's translating, who has a copy or a set, or that a seal was lifted. How long a reply takes isn't tested.
 - That a set has only translations of her work, and that the desk records the loans and copies that it was given.
-- The order of her account's lines, their shelfmarks and translators' names, the sentence that sums it up, and all else that the screens show.
+- The order of her account's lines, their shelfmarks and translators' names, the sentence that sums it up, the seal's offset from UTC, and all else that the screens show.
 
-A seal is only as good as the catalog. Nothing can notice a translation that a librarian didn't list, or took off the list.
+A seal is only as good as the catalog. Nothing can notice a translation that a librarian didn't list. **Corrections made before this release, the first to record them, aren't known,** so no account lists them.
 
 ## Stet's parts
 The page uses the starter's look, data_table, dialog, toasts, tooltips, tabs, combobox and icons. It leaves out tree_view, since the catalog's contents are two levels of links that are always open, like a manual's. There's no part for charts, so the chart of promises and the exploded view are drawn by hand.
@@ -59,3 +64,5 @@ For a hosting service, run `stet release --verify --target x86_64-linux-gnu` and
 - TZ is the center's time zone, such as Europe/Berlin. Due dates and accounts go by it. Without it, the server uses the machine's.
 - ADMIN_EMAIL and ADMIN_PASSWORD add a head librarian. Use an address that's yours, since its mail can reset the password. If no head librarian can sign in, a new address adds another. Any of them can demote or disable the rest.
 - SMTP is the mail relay's HOST:PORT, and SMTP_LOGIN is user:password@HOST if it needs a login. MAIL_FROM is the sender's address, and SITE_URL is where a mail's links lead.
+
+Back up before upgrading. This release opens older data, but an earlier release won't start on what this one has saved.
