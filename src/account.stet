@@ -33,7 +33,8 @@ pub fn save_missing_addresses() {
       invariant identical(db, State { ..before, addresses: db.addresses })
       invariant every id: Text {
         identical(db.addresses.row(id), before.addresses.row(id))
-          or (tx.members.get(id) is some(member) and identical(db.addresses.row(id), some(Private(id, member.name))))
+          or (tx.members.get(id) is some(member)
+            and identical(db.addresses.row(id), some(Private(id, member.name))))
       }
 
       save_address(edit db, tx, stored.owner)
