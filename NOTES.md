@@ -1,18 +1,18 @@
 # Notes
 
 ## Open questions
-- **Should a new translator's name on a part be listed?** It isn't, as the ticket says. So a librarian can type one name over another, or retitle the volume, and the account marks the same loan as an earlier translation under the new words. The alternative is to list those too, which the record already allows for a name.
-- **Should a correction tell two librarians of one name apart?** It gives only the name, since a librarian may be a translator too, and no other translator learns her address.
+- **Should an eleventh request be accepted if it could be booked at once?** It's refused like any other, since she can book those days by hand.
+- **Should a disabled translator be mailed when her request lapses?** She is, since the ticket makes no exception, though she can't sign in to ask again.
 
 ## Rules that always hold
 ### Who may see and do what
 - A **visitor** sees only the sign-in form.
-- A **translator** reads the catalog, begins projects, books volumes for them, cancels and renews her own loans, lifts her own seals, and prints her own accounts.
-- A **librarian** also keeps the catalog, sees every project, records handovers and returns, and can cancel or renew anyone's loan. A librarian who translates isn't handed a volume that's sealed for her either.
+- A **translator** reads the catalog, begins projects, books volumes for them or waits in line for those, cancels and renews her own loans, cancels her own requests, lifts her own seals, and prints her own accounts.
+- A **librarian** also keeps the catalog, sees every project, records handovers and returns, and can cancel or renew anyone's loan and cancel anyone's request. A librarian who translates isn't handed a volume that's sealed for her either.
 - A librarian can invite and disable translators, and a **head librarian** also gives out roles.
-- Only she and the librarians see her project, her loans and her email address. To anyone else they don't exist.
+- Only she and the librarians see her project, her loans, her requests and her email address. To anyone else they don't exist.
 - Others see the days for which a copy is taken, and never who has it or what for.
-- Anyone with an email address may join, as a translator. Two people may have the same name, so her address goes with it wherever a librarian sees whose project or loan it is, and on her account.
+- Anyone with an email address may join, as a translator. Two people may have the same name, so her address goes with it wherever a librarian sees whose project, loan or request it is, and on her account.
 
 ### The seal
 - A volume is sealed for her if any part of it translates her work into her language, and she hasn't lifted that project's seal.
@@ -31,14 +31,18 @@
 - No copy is promised to two people for the same day.
 - A copy that's out isn't handed to anyone else until it's back.
 - A set is booked whole, or not at all. If it's refused, everything stays as it was, including the set that it would have replaced.
-- Nobody books in someone else's name.
+- Nobody books or asks in someone else's name. Serving the line is the only way in which one person's action books for another, or one translator's changes another's booking.
 - Only a librarian records a handover or a return. Each is dated when it's recorded, and is never changed or removed.
 - Only a librarian changes the catalog. No work, volume or copy is ever removed from it, so an old loan always has its volume.
+
+### The line
+- Nobody jumps the line. No request is left in it while it could be booked, and of two that could be, the older goes first.
+- The line books only what she asked for, once, and only what she could have booked herself at that moment.
+- Mail never holds up or undoes a booking.
 
 ## Other rules
 - A booking is for up to 12 weeks, includes its first and last days, and can be made up to two years ahead. She can have 40 volumes out or booked, and one copy of a volume at a time. So a renewal stops short of her own next booking of it, and that isn't handed over until the first copy is back.
 - A booking gets the first copy, by letter, that's free for all of its days.
-- A copy that a cancellation or a return frees goes to whoever books it first, even if an earlier booking is waiting for one.
 - There's no quota on how many projects she begins, or how often she books and cancels.
 - A sealed volume can be booked only in a comparison set, and its librarian's note is hidden from her. A translation into another language isn't sealed.
 - A project has one set waiting at a time. Booking another replaces what she hasn't collected. She can also cancel one volume of it.
@@ -47,12 +51,22 @@
 - An early return frees the rest of a loan's days.
 - She can renew until four weeks from today, or the day before that copy's next booking, as often as she likes. An overdue loan can't be renewed.
 - There are no fines. While she has something overdue she can't book or change a set, and nobody can book that copy.
-- When a copy is withdrawn or lost, its bookings move to another copy if one is free for the days that they have left. The rest wait, and move when a copy is added or put back, earliest booked first.
+- Wherever no copy is free for a volume or a set, she's offered a place in line. A request has her project, the volumes, the length (in weeks, for a set), and the earliest and latest first day that would suit her. Those are from 0 to 84 days apart, and neither is past or over two years ahead. It's also refused for whatever would refuse that booking on the earliest day, except that no copy is free.
+- She can have 10 requests in line. Asking again for the same single volume, for any of her projects, or for the same project's set, replaces the request and goes to the back.
+- A request holds no copy, isn't among her 40, and is never on her account. Booking by hand leaves it in line.
+- The line is served as soon as anything allows it, including a new request or a new day, and before anyone books, renews or is handed a copy. When she moves her own set, she gets her new weeks before the line gets the old ones.
+  1. First come bookings whose copy is withdrawn or lost, or is overdue once their days have begun. Earliest booked first, each moves to a copy that's free for the days that it has left, if there is one.
+  2. Then the oldest request that she could now book herself, under every rule, is booked for her. It gets its full length, from the earliest first day that's possible and suits her. A set is booked whole, and replaces what she hasn't collected of that project's set. Then it starts again from 1.
+- A request that can't be booked is passed over and keeps its place, and so is a disabled translator's. It lapses once its latest first day has passed.
+- She's mailed when a request lapses or is booked after waiting, with its titles and days. There's no mail if it's booked as she asks, replaced or canceled, or if a booking moves. Mail that can't be sent is tried again until it is, also after a restart.
+- Her project's screen lists its requests, and what each is waiting for if it began as early as it still could: anything of her own that's in the way, or else the volumes that have no free copy.
+- The desk shows the whole line, oldest first. After a return, it says whom the line has just booked that volume for.
 - She can't begin a project for the same work and language as one of hers that's still sealed.
 - Her account lists what was handed to her, and not what she only booked. Before and after go by the order in which things were recorded, and the lines on each side by their dates. It includes her loans for other projects, if the volume has an earlier translation of the work or is among the account's corrections.
 - Her account has a section of corrections, unless there are none. They're in the order in which they were made, each with its date and its librarian, and marked if she made it herself. "After" goes by the order in which things were recorded, and a correction after the lifting counts too. It lists only these:
   - A change to her work's title, author or language after she began the project, with the old words and the new.
   - A translation of her work into her language that was added to, or taken off, a volume that she has been handed for any project. It has to have come after she began this project or was first handed that volume, whichever was earlier. Changing a part's work, language or form counts, if the part starts or stops being such a translation. So does removing a part and entering it afresh.
+- Typing one translator's name over another, or retitling a volume, isn't listed. A correction gives only its librarian's name, even if two have the same.
 - What one save changed is one row of that section, and a volume there has today's title.
 - If a volume in that section lists no such translation today, the account's summary also counts her loans of it before the lifting, or so far, and points to the section.
 - Dates come from the server's clock, and a wrong one stays. They're printed in the server's present time zone, and a seal's time is followed by the offset from UTC that applied there at that moment.
