@@ -57,7 +57,11 @@ section.ruled > * { margin: 0 }
 section.ruled > header { display: flex; flex-wrap: wrap; gap: .25rem 1rem; align-items: center; padding-bottom: .4rem; border-bottom: 2px solid var(--foreground) }
 section.ruled > header > * { margin: 0 }
 section.ruled > header > h2 { flex: 1 1 auto }
-@media (max-width: 40rem) { .parts-list td.card-top { flex: 1 1 100%; margin-inline: 0 } }
+@media (max-width: 40rem) {
+  .parts-list td.card-top { flex: 1 1 100%; margin-inline: 0 }
+  /* This keeps the words off the edge of a sealed row's tint, and the other rows in line with them. */
+  .parts-list tbody tr { padding-inline: .75rem }
+}
 
 /* The table of contents, and the tabs along a chapter's edge */
 .contents { margin-top: 2rem; columns: 26rem; column-gap: 3.5rem }

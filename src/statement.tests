@@ -67,6 +67,15 @@ test "it owns up to a translation that she had for another project, or that was 
   })
 }
 
+test "a period in which nothing was borrowed takes one line" {
+  play(() => {
+    (_, ann) = (stocked(), translator("ann"))
+    tab = ann.client.open_tab("/projects/{ann.project_id}/account")
+    expect tab.texts(css("#before p")) == ["Nothing was borrowed."]
+    expect tab.count(css("#before table")) == 0
+  })
+}
+
 test "a long account isn't cut into pages" {
   play(() => {
     (librarian, ann) = (stocked(), translator("ann"))

@@ -79,15 +79,19 @@ view Period(heading: Str, lines: List<Line>, ...section) {
 
   <section class="ruled" ...>
     <header><h2>{heading}</h2></header>
-    <data_table.Table table={@table} label={heading} empty="Nothing was borrowed.">
-      view cell(line, field) {
-        match field {
-          "handed" => "{locale.date(line.handed)}"
-          "title" => <Citation line={line}/>
-          else => "{describe_return(line)}"
+    if lines.is_empty() {
+      <p>"Nothing was borrowed."</p>
+    } else {
+      <data_table.Table table={@table} label={heading}>
+        view cell(line, field) {
+          match field {
+            "handed" => "{locale.date(line.handed)}"
+            "title" => <Citation line={line}/>
+            else => "{describe_return(line)}"
+          }
         }
-      }
-    </data_table.Table>
+      </data_table.Table>
+    }
   </section>
 }
 
