@@ -68,7 +68,9 @@ test "whatever names her to a librarian has her address, and not her namesake's"
     people = [("ann", ann_lee("ann")), ("lee", ann_lee("lee"))]
     var refused = List<List<Text>>()
     for copy_index, (_, who) in people { refused.push(fill_the_trays(librarian, who, copy_index)) }
-    librarian.send(Server.copies.add(1))  // so that a copy is free, though each of them has one
+
+    // a free copy each, though she has one
+    for _ in people { librarian.send(Server.copies.add(1)) }
     find_translation_in(librarian, 19)
     wait(24h)
 
@@ -89,7 +91,7 @@ test "whatever names her to a librarian has her address, and not her namesake's"
       }
 
       for id in refused[i] {
-        hand(librarian, id, 2) catch refusal { shown.push(refusal.message) }
+        hand(librarian, id, 2 + i) catch refusal { shown.push(refusal.message) }
       }
 
       for text in shown {

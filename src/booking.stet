@@ -8,6 +8,7 @@ import ../share/policy { max_days_ahead, max_loan_weeks, max_open_loans }
 import ../share/shelf { Promise, Shelf }
 import ./access { Opened }
 import ./cataloging
+import ./line
 import ./loan { Loan }
 import ./shelves { shelf_of }
 import ./state { Author, State }
@@ -49,6 +50,7 @@ export mutation book(
 
   today = zone.to_local(tx.now).date
   _ = access.own_project(db, user, project_id)
+  line.catch_up(edit db, edit tx, zone)
   volume = cataloging.find(db, volume_number)
   if access.is_sealed(db, user, user.id, volume) {
     fail calls.invalid("That volume is sealed for you. Book it in your comparison set.")
@@ -113,7 +115,7 @@ pub fn reserve(edit db: State, author: Author, id: Str, wanted: Wanted, today: D
 }
 
 // She may cancel her own booking, and a librarian anyone's.
-export mutation cancel(user: User, edit db: State, edit tx: Tx, id: Text) {
+export mutation cancel(user: User, edit db: State, edit tx: Tx, zone: ServerZone, id: Text) {
   opened = access.loan(db, user, id)
   if opened.row.stage is :canceled { return }
   if opened.row.stage is :replaced {
@@ -128,6 +130,8 @@ export mutation cancel(user: User, edit db: State, edit tx: Tx, id: Text) {
     ..opened.row,
     stage: :canceled,
   }))
+
+  line.serve(edit db, edit tx, zone)
 }
 
 pub fn check_days(days: Days, today: Date) {

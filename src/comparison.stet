@@ -13,6 +13,7 @@ import ./access { Opened }
 import ./booking { Wanted }
 import ./catalog { Listing }
 import ./cataloging
+import ./line
 import ./loan { Loan, Stage }
 import ./seal { Project }
 import ./shelves { shelf_of }
@@ -57,6 +58,23 @@ export query plan(user: User, db: State, now: Now, zone: ServerZone, project_id:
 
 // This takes the place of the set that she has booked, which `seen` has as her screen showed it.
 export mutation book(
+  user: User,
+  edit db: State,
+  edit tx: Tx,
+  zone: ServerZone,
+  project_id: Text,
+  seen: Seen<BookedSet?>,
+  volume_numbers: List<Int>,
+  first: Date,
+  weeks: Weeks,
+) {
+  _ = access.own_project(db, user, project_id)  // A stranger is refused before anything is done.
+  line.catch_up(edit db, edit tx, zone)
+  replace_set(user, edit db, edit tx, zone, project_id, seen, volume_numbers, first, weeks)
+  line.serve(edit db, edit tx, zone)
+}
+
+fn replace_set(
   user: User,
   edit db: State,
   edit tx: Tx,
@@ -137,22 +155,10 @@ export mutation cancel(
   project_id: Text,
   seen: Seen<BookedSet?>,
 ) {
-  // It cancels all that's waiting in this project's set, and changes nothing else.
-  claim if succeeds {
-    releases_set(old db, db, user.id, project_id, :canceled, zone.to_local(old tx.now).date)
-      and adds_no_loan(old db, db)
-  }
-
   _ = access.own_project(db, user, project_id)
-  release(
-    edit db,
-    access.author(user, tx.now),
-    user,
-    project_id,
-    seen,
-    :canceled,
-    zone.to_local(tx.now).date,
-  )
+  (author, today) = (access.author(user, tx.now), zone.to_local(tx.now).date)
+  release(edit db, author, user, project_id, seen, :canceled, today)
+  line.serve(edit db, edit tx, zone)
 }
 
 fn release(
@@ -166,6 +172,8 @@ fn release(
 ) {
   proved require author.user_id == user.id and stage is :canceled | :replaced
   claim if succeeds { db.follows(old db, author) }
+
+  // It releases all that's waiting in this project's set, and changes nothing else.
   claim if succeeds {
     releases_set(old db, db, user.id, project_id, stage, today) and adds_no_loan(old db, db)
   }

@@ -11,6 +11,7 @@ import ./access { Opened }
 import ./account
 import ./booking
 import ./cataloging
+import ./line
 import ./loan { Loan }
 import ./shelves { shelf_of }
 import ./state { Author, State }
@@ -27,11 +28,14 @@ export mutation hand_over(
   handovers: List<Handover>,
 ) {
   (author, today) = (access.at_desk(staff, tx), zone.to_local(tx.now).date)
+  line.catch_up(edit db, edit tx, zone)
   for handover in handovers {
     invariant db.follows(old db, author)
 
     record_handover(edit db, author, User.of_staff(staff), handover, today)
   }
+
+  line.serve(edit db, edit tx, zone)  // Handing over another copy frees the one that was promised.
 }
 
 fn record_handover(
@@ -58,7 +62,13 @@ fn record_handover(
   db.save_loan(author, loan_id, Private(opened.owner, loan))
 }
 
-export mutation take_back(staff: Staff, edit db: State, edit tx: Tx, loan_ids: List<Text>) {
+export mutation take_back(
+  staff: Staff,
+  edit db: State,
+  edit tx: Tx,
+  zone: ServerZone,
+  loan_ids: List<Text>,
+) {
   author = access.at_desk(staff, tx)
   for id in loan_ids {
     invariant db.follows(old db, author)
@@ -69,6 +79,8 @@ export mutation take_back(staff: Staff, edit db: State, edit tx: Tx, loan_ids: L
       stage: :returned(out_since(loan), tx.now),
     }))
   }
+
+  line.serve(edit db, edit tx, zone)
 }
 
 // Refuses a loan that isn't out, as when another librarian has just taken it back.

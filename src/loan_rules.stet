@@ -4,25 +4,21 @@ part of state
 // Who is making a change, and when.
 pub data Author { user_id: Text, is_librarian: Bool, now: Moment }
 
-fn Author.new(tx: saved_state.Tx) -> Author {
+pub fn Author.new(tx: saved_state.Tx) -> Author {
   Author { user_id: tx.user_id, is_librarian: tx.role >= Role.staff.rank(), now: tx.now }
 }
 
-fn keeps_borrower(
-  projects: Projects,
-  before: Private<Loan>?,
-  after: Private<Loan>,
-  author: Author,
-) -> Bool {
+fn keeps_borrower(projects: Projects, before: Private<Loan>?, after: Private<Loan>) -> Bool {
   loan = inside(after)
-  earlier = before
-    else return after.owner == author.user_id
-      and projects.get(loan.project_id)?.owner == author.user_id
-
-  (earlier.owner == author.user_id or author.is_librarian)
-    and after.owner == earlier.owner
+  earlier = before else return projects.get(loan.project_id)?.owner == after.owner
+  after.owner == earlier.owner
     and loan.project_id == inside(earlier).project_id
     and loan.volume_number == inside(earlier).volume_number
+}
+
+// A librarian may change anyone's loan, but may not book for them.
+fn is_authors_to_make(before: Private<Loan>?, after: Private<Loan>, author: Author) -> Bool {
+  after.owner == author.user_id or (before is not none and author.is_librarian)
 }
 
 fn keeps_seals(

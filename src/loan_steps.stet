@@ -53,7 +53,8 @@ spec fn respects_seals(
 }
 
 spec fn State.allows(self, before: Private<Loan>?, after: Private<Loan>, author: Author) -> Bool {
-  keeps_borrower(@projects, before, after, author)
+  keeps_borrower(@projects, before, after)
+    and is_authors_to_make(before, after, author)
     and respects_seals(@projects, @volumes, before, after)
     and keeps_history(before, after, author, @corrections.size())
 }

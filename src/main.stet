@@ -14,6 +14,7 @@ import server/private_rows
 import server/saved_state
 import ./access
 import ./account
+import ./line
 import ./people
 import ./privacy
 import ./routes
@@ -21,11 +22,12 @@ import ./state { database }
 
 // Only the rules, and someone who has a Reader from access.reader_for, can look inside a private
 // row. `holds_on` gives just a loan's copy and days. This doesn't cover what's been read out of a
-// row.
+// row. The line reads everyone's, and says nothing of what it finds.
 claim never uses private_rows.read_as except [
   access.reader_for,
   state.State.rules,
   state.State.holds_on,
+  line.serve,
 ]
 
 // This looks inside a row with no Reader, so it's kept for the index that needs it.

@@ -59,6 +59,7 @@ pub data Model {
 pub fn Model.after(self, action: Action) -> Model? {
   var next = copy self
   next.apply(action) catch _ { return none }
+  next.serve()
   next
 }
 
@@ -120,7 +121,7 @@ fn Model.apply(edit self, action: Action) {
       var stocked = @volume(volume)
       need(stocked.in_service.size < 26)
       stocked.in_service.push(true)
-      @restock(volume, stocked)
+      @volumes[volume] = stocked
     }
     :list_translations(volume, translations) => {
       entry = @volume(volume)
@@ -143,7 +144,10 @@ fn Model.apply(edit self, action: Action) {
         @daybook.push((:corrected(other, :renamed), @today))
       }
     }
-    :pass_days(count) => @today += count
+    :pass_days(count) => for _ in 0..count {
+      @today += 1
+      @serve()
+    }
   }
 }
 
@@ -183,17 +187,24 @@ fn Model.set_in_service(edit self, volume: Int, copy_index: Int, is_in_service: 
   var changed = @volume(volume)
   need(copy_index < changed.in_service.size)
   changed.in_service[copy_index] = is_in_service
-  @restock(volume, changed)
+  @volumes[volume] = changed
 }
 
-fn Model.restock(edit self, volume: Int, changed: ModelVolume) {
-  @volumes[volume] = changed
+// ## The line
+
+fn Model.serve(edit self) {
   for i in 0..@loans.size {
     loan = copy @loans[i]
-    if @is_waiting(loan) and loan.volume == volume and not changed.in_service[loan.copy_index] {
+    if @is_waiting(loan) and @has_lost_its_copy(loan) {
       @loans[i] = @on_free_copy(ModelLoan { ..loan, first: max(loan.first, @today) }) else loan
     }
   }
+}
+
+fn Model.has_lost_its_copy(self, loan: ModelLoan) -> Bool {
+  on_copy = @loans.filter(it => (it.volume, it.copy_index) == (loan.volume, loan.copy_index))
+  not @volume(loan.volume).in_service[loan.copy_index]
+    or (loan.first <= @today and on_copy.any(it => @is_overdue(it)))
 }
 
 // ## Questions

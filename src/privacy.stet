@@ -81,7 +81,7 @@ pub fn loan_is_hidden(
 
   spec before = db
   match call {
-    :cancel => booking.cancel(user, edit db, edit tx, id)
+    :cancel => booking.cancel(user, edit db, edit tx, zone, id)
     :renew(last) => renewal.renew(user, edit db, edit tx, zone, id, last)
   } catch refusal {
     return proof_only(refusal is CallError(e) and e == calls.not_found() and identical(db, before))

@@ -9,6 +9,7 @@ import ../share/shelf { Promise }
 import ./access { Opened }
 import ./booking
 import ./cataloging
+import ./line
 import ./loan { Loan }
 import ./shelves { shelf_of }
 import ./state { State }
@@ -22,6 +23,8 @@ export mutation renew(
   last: Date,
 ) {
   today = zone.to_local(tx.now).date
+  _ = access.loan(db, user, id)  // A stranger is refused before anything is done.
+  line.catch_up(edit db, edit tx, zone)
   opened = access.loan(db, user, id)
   days = check_renewal(db, user, opened, last, today)
   db.save_loan(access.author(user, tx.now), id, Private(opened.owner, Loan { ..opened.row, days }))

@@ -9,6 +9,7 @@ import ./cataloging
 import ./comparison
 import ./copies
 import ./desk
+import ./line
 import ./loans
 import ./people
 import ./projects
@@ -46,6 +47,7 @@ pub fn add(edit router: backend.Router) {
   backend.add_sign_out(edit router, database)
   router.background(() => account_mail.send_codes(database))
   router.background(() => account_mail.send_links(database))
+  router.background(() => line.serve_daily())
 }
 
 // Says who sent each request.

@@ -10,7 +10,18 @@ pub State is saved_state.Stored {
 
   fn rules(before: State, after: State, edit tx: saved_state.Tx) {
     // A new table won't compile until it's listed here.
-    State { names, works, volumes, corrections, projects, loans: _, liftings, addresses } = after
+    State {
+      names,
+      works,
+      volumes,
+      corrections,
+      projects,
+      loans: _,
+      liftings,
+      addresses,
+      served_on: _,
+    } = after
+
     author = Author(tx)
     is_librarian = author.is_librarian
 
@@ -101,41 +112,47 @@ pub State is saved_state.Stored {
     proved require kept_liftings
 
     // The guards run on every change. The last line has the same five rules proved together.
-    guard_loans(before.loans, after, edit tx)
+    guard_loans(before, after, edit tx)
     if not tx.skips_proof {
       proved require after.keeps_loan_rules(before.loans, author)
     }
   }
 }
 
-fn guard_loans(before: Loans, after: State, edit tx: saved_state.Tx) {
+fn guard_loans(before: State, after: State, edit tx: saved_state.Tx) {
   State { volumes, corrections, projects, loans, .. } = after
   author = Author(tx)
   tx.guard_rule(
     "a loan is never removed",
-    loans.all_changes(before, (_, _, row) => row is not none),
+    loans.all_changes(before.loans, (_, _, row) => row is not none),
   )
 
-  only_own = loans.all_changes(
-    before,
-    (_, old_row, row) => keeps_borrower(projects, old_row, row else return true, author),
+  only_own = loans.all_changes(before.loans, (_, old_row, row) => {
+    stored = row else return true
+    keeps_borrower(projects, old_row, stored)
+      and (is_authors_to_make(old_row, stored, author)
+        or is_lines_doing(before, after, old_row, stored))
+  })
+
+  tx.guard_rule(
+    "only she or the line books for her, and only they or a librarian change it",
+    only_own,
   )
-  tx.guard_rule("she books in her own name, and only she or a librarian changes her loan", only_own)
 
   no_clashes = loans.all_changes(
-    before,
+    before.loans,
     (id, _, row) => not has_clash(loans, id, inside(row else return true)),
   )
   tx.guard_rule("no copy is promised twice for the same day", no_clashes)
 
   seals_hold = loans.all_changes(
-    before,
+    before.loans,
     (_, old_row, row) => keeps_seals(projects, volumes, old_row, row else return true),
   )
   tx.guard_rule("a sealed volume is never handed to her", seals_hold)
 
   history_stands = loans.all_changes(
-    before,
+    before.loans,
     (_, old_row, row) => keeps_history(old_row, row else return true, author, corrections.size()),
   )
   tx.guard_rule(

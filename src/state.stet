@@ -1,5 +1,6 @@
 // What the server saves. Rows are held in memory, and each change is synced to a log on disk before
 // the reply is sent. rules.stet has what every change must obey.
+part line_rules
 part loan_rules
 part loan_steps
 part rules
@@ -16,6 +17,14 @@ import ./loan { Loan }
 import ./roles { Role }
 import ./seal { Lifting, Project }
 
+pub data VolumeIndexes { has_withdrawn_copy: store.Index<Int> }
+
+pub VolumeIndexes is store.Indexes<Int, Volume> {
+  fn add_keys(edit self, number: Int, volume: Volume) {
+    if volume.copies.has(:withdrawn) { @has_withdrawn_copy.add(number) }
+  }
+}
+
 pub data ProjectIndexes { owner: store.Index<Text> }
 
 pub ProjectIndexes is store.Indexes<Text, Private<Project>> {
@@ -26,6 +35,7 @@ pub data LoanIndexes {
   owner: store.Index<Text>,
   open_by_volume: store.Index<Int>,
   out: store.Index<(Int, Int)>,
+  due: store.Index<Date>,
 }
 
 pub LoanIndexes is store.Indexes<Text, Private<Loan>> {
@@ -36,10 +46,11 @@ pub LoanIndexes is store.Indexes<Text, Private<Loan>> {
 
     // The store refuses a change that would have one copy out on two loans.
     if loan.stage is :out(_) { @out.add_unique((loan.volume_number, loan.copy_index)) }
+    if loan.stage is :out(_) { @due.add(loan.days.last) }
   }
 }
 
-pub type Volumes = store.Table<Int, Volume>
+pub type Volumes = store.Table<Int, Volume, store.InMemory, VolumeIndexes>
 pub type Projects = store.Table<Text, Private<Project>, store.InMemory, ProjectIndexes>
 pub type Loans = store.Table<Text, Private<Loan>, store.InMemory, LoanIndexes>
 
@@ -61,6 +72,8 @@ pub type State {
   // The email address of each translator who has a project, by account id. It's a copy of her
   // account's, which a query that reads this State can't reach.
   pub addresses: store.Table<Text, Private<Text>> = store.Table(),
+
+  pub served_on: Date? = none,  // the day on which the line was last served
 }
 
 pub State is store.Tables

@@ -203,6 +203,30 @@ test "she books in her own name, and only she or a librarian changes her loan" {
   expect not is_allowed("lena", db => db.loans.put("anns", loan_to("bo", 0, 10, 20)))
 }
 
+// Ann's booking of copy A is for March 10 to 20, and on the 12th Bo frees copy B.
+fn may_move_anns(before: State, first: Int = 12, last: Int = 20, stage: Stage = :booked) -> Bool {
+  is_allowed("bo", before, db => {
+    db.served_on = march(12)
+    db.loans.put("bos", loan_to("bo", 1, 10, 20, :canceled))
+    db.loans.put("anns", loan_to("ann", 1, first, last, stage))
+  })
+}
+
+test "the line moves only a booking that has lost its copy, with all the days that are left" {
+  var withdrawn = sample_state(), overdue = sample_state()
+  withdrawn.volumes.put(1, Volume { ..english_bovary(), copies: [:withdrawn, :in_service] })
+  overdue.loans.put("late", loan_to("bo", 0, 1, 9, :out(last_year)))
+  expect not may_move_anns(sample_state())
+  for stranded in [copy withdrawn, copy overdue] {
+    expect may_move_anns(stranded)
+    expect not may_move_anns(stranded, first: 13) and not may_move_anns(stranded, last: 19)
+    expect not may_move_anns(stranded, stage: :canceled)
+  }
+
+  overdue.loans.put("anns", loan_to("ann", 0, 13, 20))
+  expect not may_move_anns(overdue, first: 13)
+}
+
 test "no copy is promised twice for the same day" {
   expect is_allowed("bo", db => db.loans.put("new", loan_to("bo", 0, 21, 30)))
   expect not is_allowed("bo", db => db.loans.put("new", loan_to("bo", 0, 20, 30)))

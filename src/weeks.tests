@@ -230,10 +230,7 @@ fn Library.act(edit self, action: Action) -> Bool {
 
   expect expected is not none
   if expected is some(model) { @model = model }
-  if action is :add_copy(volume) | :restore(volume, _) | :withdraw(volume, _) {
-    @expect_nobody_waits_needlessly(volume)
-  }
-
+  for volume in volume_numbers { @expect_nobody_waits_needlessly(volume) }
   @expect_same_as_model()
   @expect_no_harm()
   true
