@@ -11,3 +11,8 @@ pub const max_open_loans = 40
 
 // How long before its first day a booking can be collected, if a copy is free.
 pub const max_days_early = 3
+
+pub const max_requests = 10
+
+// How far apart a request's earliest and latest first days can be.
+pub const max_days_apart = 84

@@ -6,6 +6,7 @@ import server/backend { Staff, Tx, User }
 import server/private_rows { Private, Reader }
 import ./holdings { Volume }
 import ./loan { Loan }
+import ./request { Request }
 import ./roles { Role }
 import ./seal { Lifting, Project }
 import ./state { Author, State }
@@ -110,4 +111,19 @@ pub fn loans_of(db: State, user: User, owner: Str) -> List<Opened<Loan>> {
   }
 
   db.loans.all_with_key(it => it.owner, owner).keys().map(id => loan(db, user, id))
+}
+
+// ## Requests
+
+pub fn request(db: State, user: User, id: Str) -> Opened<Request> {
+  stored = db.requests.get(id) else fail calls.not_found(not_in_line)
+  open(user, id, stored) else fail calls.not_found(not_in_line)
+}
+
+// The line may book a request while she's deciding to cancel it.
+const not_in_line = "That request isn't in line."
+
+// Oldest first.
+pub fn requests_of(db: State, user: User, owner: Str) -> List<Opened<Request>> {
+  db.requests.all_with_key(it => it.owner, owner).keys().map(id => request(db, user, id))
 }

@@ -15,6 +15,8 @@ import ./samples { stocked }
 import ./comparison { BookedSet, book_set, booked_set_of }
 import ./loans
 import ./renewal
+import ./requests
+import ./copies
 
 // This fails if a user can see or change what's another's, or use what's only for staff. It finds
 // each export by itself. What's meant to be shared is listed here.
@@ -58,6 +60,8 @@ fn guess_at(outsider: TestClient, project_id: Str, names: [Title], sets: [Booked
     _ = outsider.post_call(Server.comparison.cancel(project_id, Seen.of(set)))
     _ = outsider.post_call(Server.comparison.book(project_id, Seen.of(set), [4], march(50), 1))
   }
+
+  _ = outsider.post_call(Server.requests.ask_for_set(project_id, [4], 1, march(50), march(51)))
 }
 
 test "an outsider can't tell that she has a project" with scenarios {
@@ -186,13 +190,17 @@ fn set_up_users(name: Str) -> Customer {
     user.send(Server.loans.of_project(project_id)).loans.last()?.copy_index else 0,
   )
   user.send(Server.renewal.renew(loan_id, march(3)))
+
+  _ = admin.send(Server.copies.withdraw(11, 0))  // so that her request has to wait
+  user.send(Server.requests.ask_for_volume(project_id, 11, 2, march(1), march(3)))
+  user.send(Server.requests.ask_for_set(project_id, [4], 1, march(8), march(9)))
   Customer {
     people: [user],
     staff: [copy admin, copy clerk],  // They may see every user's data.
     staff_only: [
       "/_calls/cataloging/*", "/_calls/copies/*", "/_calls/desk/*", "/_calls/loans/current",
-      "/_calls/people/*", "/_calls/projects/everyones", "/_calls/samples/*", "/_calls/works/add",
-      "/_calls/works/update",
+      "/_calls/people/*", "/_calls/projects/everyones", "/_calls/requests/everyones",
+      "/_calls/samples/*", "/_calls/works/add", "/_calls/works/update",
     ],
     refused: [(signed_out, "/_calls/account/my_name"), (clerk, only_for_admins)],
     leavers: [(leaver, admin.new_call(Server.people.set_disabled(leaver_id, true)))],

@@ -51,15 +51,11 @@ export mutation book(
   today = zone.to_local(tx.now).date
   _ = access.own_project(db, user, project_id)
   line.catch_up(edit db, edit tx, zone)
-  volume = cataloging.find(db, volume_number)
-  if access.is_sealed(db, user, user.id, volume) {
-    fail calls.invalid("That volume is sealed for you. Book it in your comparison set.")
-  }
-
+  check_not_sealed(db, user, volume_number)
   days =
     Days.between(first, last) else fail calls.invalid("The last day can't be before the first.")
   check_days(days, today)
-  check_borrower(db, user, today, [volume_number], days)
+  check_borrower(db, current_loans(db, user, today), today, [volume_number], days)
   id = tx.new_id()
   if not reserve(
     edit db,
@@ -134,21 +130,29 @@ export mutation cancel(user: User, edit db: State, edit tx: Tx, zone: ServerZone
   line.serve(edit db, edit tx, zone)
 }
 
-pub fn check_days(days: Days, today: Date) {
-  if days.first < today { fail calls.invalid("That day has already passed.") }
+pub fn check_not_sealed(db: State, user: User, volume_number: Int) {
+  if access.is_sealed(db, user, user.id, cataloging.find(db, volume_number)) {
+    fail calls.invalid("That volume is sealed for you. Book it in your comparison set.")
+  }
+}
 
-  if days_from(today, days.first) > max_days_ahead {
+pub fn check_first_day(first: Date, today: Date) {
+  if first < today { fail calls.invalid("That day has already passed.") }
+
+  if days_from(today, first) > max_days_ahead {
     fail calls.invalid("You can book up to two years ahead.")
   }
+}
 
+pub fn check_days(days: Days, today: Date) {
+  check_first_day(days.first, today)
   if days.count() > 7 * max_loan_weeks {
     fail calls.invalid("A loan can last up to {max_loan_weeks} weeks.")
   }
 }
 
 // Refuses if what she already has stands in the way of booking these volumes.
-pub fn check_borrower(db: State, user: User, today: Date, volume_numbers: [Int], days: Days) {
-  current = current_loans(db, user, today)
+pub fn check_borrower(db: State, current: [Loan], today: Date, volume_numbers: [Int], days: Days) {
   for held in current {
     title = cataloging.find(db, held.volume_number).title
     if held.is_overdue(today) {
@@ -174,6 +178,6 @@ pub fn has_another_copy(db: State, opened: Opened<Loan>, days: Days) -> Bool {
   })
 }
 
-fn current_loans(db: State, user: User, today: Date) -> List<Loan> {
+pub fn current_loans(db: State, user: User, today: Date) -> List<Loan> {
   access.loans_of(db, user, user.id).map(it => it.row).filter(it => it.is_current(today))
 }

@@ -105,7 +105,7 @@ fn replace_set(
   booking.check_days(days, today)
 
   release(edit db, author, user, project_id, seen, :replaced, today)
-  booking.check_borrower(db, user, today, volume_numbers, days)
+  booking.check_borrower(db, booking.current_loans(db, user, today), today, volume_numbers, days)
   reserve_all(edit db, edit tx, author, project_id, volume_numbers, days, today)
 }
 
@@ -219,13 +219,7 @@ fn booked_set(db: State, user: User, project_id: Str, today: Date) -> BookedSet?
     }
   }
 
-  waiting = access.loans_of(db, user, user.id).filter(it => {
-    it.row.project_id == project_id
-      and it.row.is_in_set
-      and it.row.stage is :booked
-      and not it.row.is_missed(today)
-  })
-
+  waiting = access.loans_of(db, user, user.id).filter(it => it.row.is_waiting_in_set(project_id, today))
   BookedSet {
     days: (try waiting.first()).row.days,
     loan_ids: waiting.map(it => it.id),
@@ -233,7 +227,7 @@ fn booked_set(db: State, user: User, project_id: Str, today: Date) -> BookedSet?
   }
 }
 
-fn check_volumes(db: State, project: Project, volume_numbers: [Int]) {
+pub fn check_volumes(db: State, project: Project, volume_numbers: [Int]) {
   claim if succeeds { has_no_repeats(volume_numbers) }
 
   if volume_numbers.is_empty() { fail calls.invalid("Choose at least one volume.") }

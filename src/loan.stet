@@ -47,6 +47,11 @@ pub fn Loan.is_missed(self, today: Date) -> Bool { @stage is :booked and @days.l
 
 pub fn Loan.is_current(self, today: Date) -> Bool { @is_open() and not @is_missed(today) }
 
+// It's in that project's set, and she can still collect it.
+pub fn Loan.is_waiting_in_set(self, project_id: Str, today: Date) -> Bool {
+  @project_id == project_id and @is_in_set and @stage is :booked and not @is_missed(today)
+}
+
 pub fn Loan.clashes_with(self, other: Loan) -> Bool {
   // Two people who would both expect the same copy on some day always clash.
   claim every day: Date {

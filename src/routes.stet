@@ -14,6 +14,7 @@ import ./loans
 import ./people
 import ./projects
 import ./renewal
+import ./requests
 import ./reset
 import ./samples
 import ./state { database }
@@ -40,6 +41,7 @@ pub fn add(edit router: backend.Router) {
   people.add_routes(edit router)
   projects.add_routes(edit router)
   renewal.add_routes(edit router)
+  requests.add_routes(edit router)
   reset.add_routes(edit router)
   samples.add_routes(edit router)
   statement.add_routes(edit router)

@@ -19,6 +19,7 @@ pub State is saved_state.Stored {
       loans: _,
       liftings,
       addresses,
+      requests,
       served_on: _,
     } = after
 
@@ -110,6 +111,17 @@ pub State is saved_state.Stored {
       liftings_stand,
     )
     proved require kept_liftings
+
+    requests_are_hers = requests.all_changes(before.requests, (_, old_row, row) => {
+      stored = row else return true
+      old_row is none
+        and stored.owner == tx.user_id
+        and projects.get(inside(stored).project_id)?.owner == tx.user_id
+    })
+
+    kept_requests =
+      tx.keeps_rule("she asks in her own name, and a request is never edited", requests_are_hers)
+    proved require kept_requests
 
     // The guards run on every change. The last line has the same five rules proved together.
     guard_loans(before, after, edit tx)

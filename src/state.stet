@@ -14,6 +14,7 @@ import ../share/shelf { Promise }
 import ./correction { Change, Correction }
 import ./holdings { Name, Volume, Work }
 import ./loan { Loan }
+import ./request { Request }
 import ./roles { Role }
 import ./seal { Lifting, Project }
 
@@ -50,9 +51,16 @@ pub LoanIndexes is store.Indexes<Text, Private<Loan>> {
   }
 }
 
+pub data RequestIndexes { owner: store.Index<Text> }
+
+pub RequestIndexes is store.Indexes<Text, Private<Request>> {
+  fn add_keys(edit self, _id: Text, stored: Private<Request>) { @owner.add(stored.owner) }
+}
+
 pub type Volumes = store.Table<Int, Volume, store.InMemory, VolumeIndexes>
 pub type Projects = store.Table<Text, Private<Project>, store.InMemory, ProjectIndexes>
 pub type Loans = store.Table<Text, Private<Loan>, store.InMemory, LoanIndexes>
+pub type Requests = store.Table<Text, Private<Request>, store.InMemory, RequestIndexes>
 
 pub type State {
   pub names: store.Table<Text, Name> = store.Table(),  // by account id
@@ -73,6 +81,8 @@ pub type State {
   // account's, which a query that reads this State can't reach.
   pub addresses: store.Table<Text, Private<Text>> = store.Table(),
 
+  // The line. It's by id, and so oldest first.
+  pub requests: Requests = store.Table(),
   pub served_on: Date? = none,  // the day on which the line was last served
 }
 

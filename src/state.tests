@@ -203,6 +203,39 @@ test "she books in her own name, and only she or a librarian changes her loan" {
   expect not is_allowed("lena", db => db.loans.put("anns", loan_to("bo", 0, 10, 20)))
 }
 
+// A week of that volume, starting from March 21 to 25.
+fn request_by(owner: Str, is_set: Bool = false) -> Private<Request> {
+  first_days = Days { first: march(21), last: march(25) }
+  Private(owner, Request {
+    project_id: "{owner}s",
+    volume_numbers: [1],
+    is_set,
+    day_count: 7,
+    first_days,
+  })
+}
+
+fn with_anns_request(is_set: Bool = false) -> State {
+  var sample = sample_state()
+  sample.requests.put("asked", request_by("ann", is_set))
+  sample
+}
+
+test "she asks in her own name, and a request is never edited" {
+  expect is_allowed("ann", db => db.requests.put("asked", request_by("ann")))
+  expect not is_allowed(each("bo", "lena"), db => db.requests.put("asked", request_by("ann")))
+  expect not is_allowed(
+    "bo",
+    db => db.requests.put("asked", Private("bo", inside(request_by("ann")))),
+  )
+  user_id = each("ann", "bo")
+  expect not is_allowed(
+    user_id,
+    with_anns_request(),
+    db => db.requests.put("asked", request_by(user_id, true)),
+  )
+}
+
 // Ann's booking of copy A is for March 10 to 20, and on the 12th Bo frees copy B.
 fn may_move_anns(before: State, first: Int = 12, last: Int = 20, stage: Stage = :booked) -> Bool {
   is_allowed("bo", before, db => {

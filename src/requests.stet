@@ -1,0 +1,142 @@
+// Putting a request in line, canceling it, and listing requests. line.stet serves them.
+import calls
+import fields
+import time { Date }
+import server/backend { ServerZone, Staff, Tx, User }
+import server/private_rows { Private }
+import ../share/days { Days, days_from }
+import ../share/policy { max_days_apart, max_loan_weeks, max_requests }
+import ./access { Opened }
+import ./account
+import ./booking
+import ./cataloging
+import ./comparison { Weeks }
+import ./request { Request }
+import ./state { State }
+
+pub type DayCount = Int where 1 <= it <= 7 * max_loan_weeks, "A loan can last up to 12 weeks."
+
+export mutation ask_for_volume(
+  user: User,
+  edit db: State,
+  edit tx: Tx,
+  zone: ServerZone,
+  project_id: Text,
+  volume_number: Int,
+  day_count: DayCount,
+  earliest: Date,
+  latest: Date,
+) {
+  _ = access.own_project(db, user, project_id)
+  booking.check_not_sealed(db, user, volume_number)
+  first_days = check_first_days(earliest, latest, zone.to_local(tx.now).date)
+  request = Request {
+    project_id,
+    volume_numbers: [volume_number],
+    is_set: false,
+    day_count,
+    first_days,
+  }
+
+  join_line(user, edit db, edit tx, zone, request)
+}
+
+export mutation ask_for_set(
+  user: User,
+  edit db: State,
+  edit tx: Tx,
+  zone: ServerZone,
+  project_id: Text,
+  volume_numbers: List<Int>,
+  weeks: Weeks,
+  earliest: Date,
+  latest: Date,
+) {
+  comparison.check_volumes(db, access.own_project(db, user, project_id), volume_numbers)
+  first_days = check_first_days(earliest, latest, zone.to_local(tx.now).date)
+  request = Request { project_id, volume_numbers, is_set: true, day_count: 7 * weeks, first_days }
+  join_line(user, edit db, edit tx, zone, request)
+}
+
+fn check_first_days(earliest: Date, latest: Date, today: Date) -> Days {
+  booking.check_first_day(earliest, today)
+  first_days = Days.between(earliest, latest)
+    else fail calls.invalid("The latest first day can't be before the earliest.")
+  booking.check_first_day(latest, today)
+  if days_from(earliest, latest) > max_days_apart {
+    fail calls.invalid("Those first days can be up to {max_days_apart} days apart.")
+  }
+
+  first_days
+}
+
+fn join_line(user: User, edit db: State, edit tx: Tx, zone: ServerZone, request: Request) {
+  today = zone.to_local(tx.now).date
+  kept = booking.current_loans(db, user, today).filter(it => not request.would_replace(it, today))
+  days = request.starting(request.first_days.first)
+  booking.check_borrower(db, kept, today, request.volume_numbers, days)
+
+  // One that has lapsed is still saved if the line hasn't been served yet today.
+  hers = access.requests_of(db, user, user.id).filter(it => not it.row.has_lapsed(today))
+  if hers.first_where(it => request.replaces(it.row)) is some(older) {
+    db.requests.remove(older.id)
+  } else if hers.size >= max_requests {
+    fail calls.invalid("You can have up to {max_requests} requests in line.")
+  }
+
+  db.requests.insert(tx.new_id(), Private(user.id, request))
+}
+
+// She may cancel her own request, and a librarian anyone's.
+export mutation cancel(user: User, edit db: State, id: Text) {
+  db.requests.remove(access.request(db, user, id).id)
+}
+
+// ## Lists
+
+pub data AskedVolume { key number: Int, title: Text }
+
+pub data ListedRequest {
+  key id: Text,
+  translator: Text,  // her name and her email address
+  project_id: Text,
+  project_name: Text,
+  volumes: List<AskedVolume>,
+  is_set: Bool,
+  day_count: Int,
+  first_days: Days,
+}
+
+pub ListedRequest is fields.Fields
+
+// Oldest first.
+export query of_project(user: User, db: State, project_id: Text) -> List<ListedRequest> {
+  owner = access.project(db, user, project_id).owner
+  access.requests_of(db, user, owner)
+    .filter(it => it.row.project_id == project_id)
+    .map(opened => listed(db, user, opened))
+}
+
+// Oldest first.
+export query everyones(staff: Staff, db: State) -> List<ListedRequest> {
+  user = User.of_staff(staff)
+  db.requests.all().keys().map(id => listed(db, user, access.request(db, user, id)))
+}
+
+fn listed(db: State, user: User, opened: Opened<Request>) -> ListedRequest {
+  Opened { id, owner, row: Request { project_id, volume_numbers, is_set, day_count, first_days } } =
+    opened
+  ListedRequest {
+    id,
+    translator: account.name_and_address(db, user, owner),
+    project_id,
+    project_name: access.project(db, user, project_id).row.name,
+    volumes: volume_numbers.map(number => AskedVolume {
+      number,
+      title: cataloging.find(db, number).title,
+    }),
+    is_set,
+    day_count,
+    first_days,
+  }
+}

@@ -1,0 +1,137 @@
+import server/scenarios { TestClient, wait }
+import ./booking { Translator, march, translator }
+import ./comparison { book_set }
+import ./desk { hand }
+import ./main { play }
+import ./projects { begun }
+import ./samples { stocked }
+import ./copies
+
+with scenarios
+
+// `earliest` and `latest` are days of March.
+pub fn ask(who: Translator, volume_number: Int, day_count: DayCount, earliest: Int, latest: Int) {
+  who.client.send(
+    Server.requests.ask_for_volume(
+      who.project_id,
+      volume_number,
+      day_count,
+      march(earliest),
+      march(latest),
+    )
+  )
+}
+
+pub fn ask_set(who: Translator, volumes: List<Int>, weeks: Weeks, earliest: Int, latest: Int) {
+  who.client.send(
+    Server.requests.ask_for_set(who.project_id, volumes, weeks, march(earliest), march(latest))
+  )
+}
+
+pub fn requests_of(who: Translator) -> List<ListedRequest> {
+  who.client.send(Server.requests.of_project(who.project_id))
+}
+
+// The whole line, as each translator's name and the volumes that she asked for.
+pub fn whole_line(librarian: TestClient) -> List<(Text, List<Int>)> {
+  librarian.send(Server.requests.everyones())
+    .map(it => (Text(it.translator.cut(' ').0), it.volumes.map(volume => volume.number)))
+}
+
+// Withdraws the only copy of each, so that a request for it has to wait.
+fn withdraw_all(librarian: TestClient, volume_numbers: [Int]) {
+  for number in volume_numbers { _ = librarian.send(Server.copies.withdraw(number, 0)) }
+}
+
+test "her first days are in order, up to 84 days apart, and within the next two years" {
+  play(() => {
+    (librarian, ann) = (stocked(), translator("ann"))
+    withdraw_all(librarian, [2, 3])
+    for (earliest, latest, reason) in [
+      (0, 5, "already passed"),
+      (6, 5, "before the earliest"),
+      (1, 86, "84 days apart"),
+      (731, 732, "two years"),
+    ] {
+      expect ask(ann, 2, 7, earliest, latest) fails e and e.message.contains(reason)
+      expect ask_set(ann, [3], 1, earliest, latest) fails e and e.message.contains(reason)
+    }
+
+    expect whole_line(librarian) == []
+    ask(ann, 2, 84, 1, 85)
+    ask_set(ann, [3], 12, 731, 731)
+    expect requests_of(ann).map(it => (it.day_count, it.first_days.first, it.first_days.last))
+      == [(84, march(1), march(85)), (84, march(731), march(731))]
+  })
+}
+
+test "a request is refused for whatever else would refuse that booking on the earliest day" {
+  play(() => {
+    (librarian, ann, bo) = (stocked(), translator("ann"), translator("bo"))
+    withdraw_all(librarian, [2, 3])
+    expect ask(ann, 3, 7, 1, 20) fails e and e.message.contains("sealed for you")
+    expect ask(ann, 99, 7, 1, 20) fails e and e.kind is :not_found
+    expect ask_set(ann, [3, 5], 1, 1, 20) fails e and e.message.contains("no translation")
+    expect ask_set(ann, [3, 3], 1, 1, 20) fails e and e.message.contains("once")
+    expect ask_set(ann, [], 1, 1, 20) fails e and e.message.contains("at least one")
+    expect ask(Translator { ..ann, client: bo.client }, 2, 7, 1, 20) fails e
+      and e.kind is :not_found
+    expect ask(Translator { ..ann, client: librarian }, 2, 7, 1, 20) fails e
+      and e.kind is :forbidden
+
+    hand(librarian, bo.book(1, 1, 1))
+    expect ask(bo, 1, 7, 1, 20) fails e and e.message.contains("You already have")
+    wait(24h)
+    expect ask(bo, 2, 7, 2, 20) fails e and e.message.contains("It's overdue")
+
+    // The set that it would replace isn't in its way, and isn't among her 40.
+    for day in 2..=40 { _ = ann.book(10, day, day) }
+    book_set(ann, 2, volumes: [4])
+    expect ask(ann, 2, 7, 2, 20) fails e and e.message.contains("up to 40")
+    expect ask_set(ann, [3, 4], 1, 2, 20) fails e and e.message.contains("up to 40")
+    expect whole_line(librarian) == []
+    ask_set(ann, [3], 1, 2, 20)
+  })
+}
+
+test "she can have ten in line, and asking again replaces one and goes to the back" {
+  play(() => {
+    (librarian, ann, bo) = (stocked(), translator("ann"), translator("bo"))
+    dante = Translator { ..ann, project_id: begun(ann.client, "Inferno") }
+    singles = [2, 5, 7, 9, 11, 13, 14, 15]
+    withdraw_all(librarian, singles + [3, 6, 17, 20])
+    ask_set(ann, [3], 1, 1, 20)
+    ask_set(dante, [20], 1, 1, 20)
+    for number in singles { ask(ann, number, 7, 1, 20) }
+    ask(bo, 2, 7, 1, 20)
+    before = whole_line(librarian)
+    expect ask(dante, 17, 7, 1, 20) fails e and e.message.contains("up to 10 requests")
+    expect ask(ann, 2, 7, 1, 86) fails e and e.kind is :invalid
+    expect whole_line(librarian) == before and before.size == 11
+
+    ask(dante, 2, 3, 5, 9)
+    ask_set(ann, [3, 6], 2, 5, 9)
+    after = whole_line(librarian)
+    expect after[..2] == [("ann", [20]), ("ann", [5])]
+    expect after[8..] == [("bo", [2]), ("ann", [2]), ("ann", [3, 6])]
+    expect requests_of(dante).map(it => (it.is_set, it.day_count)) == [(true, 7), (false, 3)]
+  })
+}
+
+test "only she or a librarian cancels a request, and to anyone else it doesn't exist" {
+  play(() => {
+    (librarian, ann, bo) = (stocked(), translator("ann"), translator("bo"))
+    withdraw_all(librarian, [2])
+    ask(ann, 2, 7, 1, 20)
+    id = copy requests_of(ann)[0].id
+    replies =
+      [copy id, "no-such-request"].map(it => bo.client.post_call(Server.requests.cancel(it)))
+    expect replies[0].status() == 404 and replies[0].body == replies[1].body
+    expect requests_of(Translator { ..ann, client: bo.client }) fails e and e.kind is :not_found
+    expect whole_line(bo.client) fails e and e.kind is :forbidden
+    expect whole_line(librarian) == [("ann", [2])]
+
+    [copy ann.client, copy librarian][each(0, 1)].send(Server.requests.cancel(id))
+    expect whole_line(librarian) == []
+  })
+}
