@@ -192,8 +192,8 @@ fn set_up_users(name: Str) -> Customer {
   user.send(Server.renewal.renew(loan_id, march(3)))
 
   _ = admin.send(Server.copies.withdraw(11, 0))  // so that her request has to wait
-  user.send(Server.requests.ask_for_volume(project_id, 11, 2, march(1), march(3)))
-  user.send(Server.requests.ask_for_set(project_id, [4], 1, march(8), march(9)))
+  _ = user.send(Server.requests.ask_for_volume(project_id, 11, 2, march(1), march(3)))
+  _ = user.send(Server.requests.ask_for_set(project_id, [4], 1, march(8), march(9)))
   Customer {
     people: [user],
     staff: [copy admin, copy clerk],  // They may see every user's data.

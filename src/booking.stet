@@ -4,12 +4,13 @@ import time { Date }
 import server/backend { Now, ServerZone, Tx, User }
 import server/private_rows { Private }
 import ../share/days { Days, days_from }
-import ../share/policy { max_days_ahead, max_loan_weeks, max_open_loans }
+import ../share/policy { max_days_ahead, max_loan_weeks }
 import ../share/shelf { Promise, Shelf }
 import ./access { Opened }
 import ./cataloging
 import ./line
 import ./loan { Loan }
+import ./prospects
 import ./shelves { shelf_of }
 import ./state { Author, State }
 
@@ -45,7 +46,12 @@ export mutation book(
   claim if succeeds {
     Days.between(first, last) is some(days)
       and (days.first, days.last) == (first, last)
-      and adds_booking(old db, db, user.id, result, Wanted { project_id, volume_number, days })
+      and adds_booking(old db, db, result, Wanted {
+        owner: user.id,
+        project_id,
+        volume_number,
+        days,
+      })
   }
 
   today = zone.to_local(tx.now).date
@@ -61,7 +67,7 @@ export mutation book(
     edit db,
     access.author(user, tx.now),
     id,
-    Wanted { project_id, volume_number, days },
+    Wanted { owner: user.id, project_id, volume_number, days },
     today,
   ) {
     fail calls.invalid("No copy is free for all of those days.")
@@ -70,11 +76,17 @@ export mutation book(
   id
 }
 
-pub data Wanted { project_id: Text, volume_number: Int, days: Days, is_in_set: Bool = false }
+pub data Wanted {
+  owner: Text,
+  project_id: Text,
+  volume_number: Int,
+  days: Days,
+  is_in_set: Bool = false,
+}
 
 // The only change is a new booking in her name, which is for just what she wanted.
-spec fn adds_booking(before: State, after: State, owner: Str, id: Text, wanted: Wanted) -> Bool {
-  Wanted { project_id, volume_number, days, is_in_set } = wanted
+spec fn adds_booking(before: State, after: State, id: Text, wanted: Wanted) -> Bool {
+  Wanted { owner, project_id, volume_number, days, is_in_set } = wanted
   identical(after, State { ..before, loans: after.loans })
     and after.loans.differs_only_at(before.loans, id)
     and before.loans.row(id) is none
@@ -84,14 +96,10 @@ spec fn adds_booking(before: State, after: State, owner: Str, id: Text, wanted: 
 
 // Promises a copy under a new id, or returns false if none is free.
 pub fn reserve(edit db: State, author: Author, id: Str, wanted: Wanted, today: Date) -> Bool {
-  proved require db.projects.row(wanted.project_id)?.owner == author.user_id
+  proved require db.projects.row(wanted.project_id)?.owner == wanted.owner
   claim if succeeds { db.is_step_from(old db, author) }
   claim if succeeds {
-    if result {
-      adds_booking(old db, db, author.user_id, id, wanted)
-    } else {
-      identical(db, old db)
-    }
+    if result { adds_booking(old db, db, id, wanted) } else { identical(db, old db) }
   }
 
   // She's turned away only if every copy that's in service is taken.
@@ -103,10 +111,10 @@ pub fn reserve(edit db: State, author: Author, id: Str, wanted: Wanted, today: D
   }
 
   if db.loans.has(id) { panic("a new id is never one that's in use") }
-  Wanted { project_id, volume_number, days, is_in_set } = wanted
+  Wanted { owner, project_id, volume_number, days, is_in_set } = wanted
   copy_index = shelf_of(db, volume_number, today).free_copy(days) else return false
   loan = Loan { project_id, volume_number, copy_index, days, is_in_set }
-  db.save_loan(author, id, Private(author.user_id, loan))
+  db.save_loan(author, id, Private(owner, loan))
   true
 }
 
@@ -153,20 +161,8 @@ pub fn check_days(days: Days, today: Date) {
 
 // Refuses if what she already has stands in the way of booking these volumes.
 pub fn check_borrower(db: State, current: [Loan], today: Date, volume_numbers: [Int], days: Days) {
-  for held in current {
-    title = cataloging.find(db, held.volume_number).title
-    if held.is_overdue(today) {
-      fail calls.invalid("Please return “{title}” first. It's overdue.")
-    }
-
-    if volume_numbers.has(held.volume_number) and held.days.overlaps(days) {
-      fail calls.invalid("You already have “{title}” for some of those days.")
-    }
-  }
-
-  if current.size + volume_numbers.size > max_open_loans {
-    fail calls.invalid("You can have up to {max_open_loans} volumes out or booked at once.")
-  }
+  obstacle = prospects.from_loans(current, today, volume_numbers, days).first() else return
+  fail calls.invalid(prospects.explain(db, obstacle))
 }
 
 // Whether running this loan for those days would leave its borrower with two copies of the volume.

@@ -1,10 +1,11 @@
 // How a librarian enters and corrects volumes. A seal is only as good as a volume's list of parts,
 // so an entry that contradicts itself is refused.
 import calls { Edit }
-import server/backend { Staff, Tx }
+import server/backend { ServerZone, Staff, Tx }
 import ../share/languages { Language }
 import ../share/shelfmarks { max_copies }
 import ./holdings { Condition, Form, Kind, Note, Part, Remark, Title, Volume }
+import ./line
 import ./state { State }
 import ./works
 
@@ -50,6 +51,7 @@ export mutation update(
   _: Staff,
   edit db: State,
   edit tx: Tx,
+  zone: ServerZone,
   number: Int,
   change: Edit<Entry>,
 ) -> Entry {
@@ -58,6 +60,7 @@ export mutation update(
   db.volumes.put(number, volume)
   if volume.parts != saved.parts {
     db.record_correction(tx, :parts(number, saved.parts, volume.parts))
+    line.serve(edit db, edit tx, zone)
   }
 
   entry_of(volume)

@@ -134,7 +134,7 @@ fn reserve_all(
       adds_set(old db, db, author.user_id, project_id, volume_numbers[..done], days)
     }
 
-    wanted = Wanted { project_id, volume_number, days, is_in_set: true }
+    wanted = Wanted { owner: author.user_id, project_id, volume_number, days, is_in_set: true }
     if not booking.reserve(edit db, author, tx.new_id(), wanted, today) {
       taken.push("“{cataloging.find(db, volume_number).title}”")
     }
@@ -219,7 +219,8 @@ fn booked_set(db: State, user: User, project_id: Str, today: Date) -> BookedSet?
     }
   }
 
-  waiting = access.loans_of(db, user, user.id).filter(it => it.row.is_waiting_in_set(project_id, today))
+  waiting =
+    access.loans_of(db, user, user.id).filter(it => it.row.is_waiting_in_set(project_id, today))
   BookedSet {
     days: (try waiting.first()).row.days,
     loan_ids: waiting.map(it => it.id),

@@ -1,24 +1,43 @@
 // Serving the line, which is the only way in which one person's action books for another. It looks
-// inside everyone's rows (see main.stet), so nothing that it finds may be returned or put in a
-// refusal.
+// inside everyone's rows (see main.stet), so it returns only ids, and never refuses.
 import time { Date }
 import server/backend { ServerZone, Tx }
 import server/jobs
 import server/private_rows { Private }
 import ../share/days { Days }
 import ../share/shelf { Promise, Shelf }
+import ./booking { Wanted }
 import ./loan { Loan }
+import ./prospects { Prospect }
+import ./request { Request }
 import ./shelves { shelf_of }
 import ./state { Author, State, database }
 
+// A request that the line has booked. Only she or a librarian can open its loans.
+pub data Served { request_id: Text, loan_ids: List<Text> }
+
 // Call this last in any change that could free a copy, or clear something of a translator's own out
 // of her way.
-pub fn serve(edit db: State, edit tx: Tx, zone: ServerZone) fails nothing {
+pub fn serve(edit db: State, edit tx: Tx, zone: ServerZone) -> ignorable List<Served>
+    fails nothing {
   claim db.is_step_from(old db, Author(old tx))
 
   today = zone.to_local(tx.now).date
   db.served_on = today
-  move_stranded(edit db, Author(tx), today) catch _ { panic("no volume leaves the catalog") }
+  remove_lapsed(edit db, today)
+  var served = List<Served>()
+  loop {
+    invariant db.is_step_from(old db, Author(old tx))
+
+    has_freed_days = {
+      move_stranded(edit db, Author(tx), today)
+      book_requests(edit db, edit tx, today, edit served)
+    } catch _ {
+      panic("no volume leaves the catalog")
+    }
+
+    if not has_freed_days { return served }
+  }
 }
 
 // Serves the line as each day begins, until the server stops.
@@ -80,6 +99,55 @@ fn new_place(shelf: Shelf, booked: Promise, today: Date) -> Promise? {
   // Only the days that are left move, since a lapsed booking may still have the others.
   days = try Days.between(max(today, booked.days.first), booked.days.last)
   Promise { copy_index: try shelf.free_copy(days), days }
+}
+
+// ## Requests
+
+fn remove_lapsed(edit db: State, today: Date) {
+  for (id, stored) in db.requests.all().to_list() {
+    if inside(stored).has_lapsed(today) { db.requests.remove(id) }
+  }
+}
+
+// Books what it can, oldest first. A booking only takes days, so whatever was passed over still
+// can't be booked, unless a set gave up its old ones. This then stops, and returns true.
+fn book_requests(edit db: State, edit tx: Tx, today: Date, edit served: List<Served>) -> Bool {
+  for (request_id, stored) in db.requests.all().to_list() {
+    if tx.members.get(stored.owner)?.disabled != false { continue }
+    prospect = Prospect(db, private_rows.read_as(stored.owner), inside(stored), today)
+    days = prospect.earliest_days() else continue
+    for id in prospect.replaced_ids { replace_booking(edit db, Author(tx), id) }
+    loan_ids = book_volumes(edit db, edit tx, stored, days, today)
+    db.requests.remove(request_id)
+    served.push(Served { request_id, loan_ids })
+    if not prospect.replaced_ids.is_empty() { return true }
+  }
+
+  false
+}
+
+fn replace_booking(edit db: State, author: Author, id: Text) {
+  stored = db.loans.get(id) else panic("a loan is never removed")
+  db.save_loan(author, id, Private(stored.owner, Loan { ..inside(stored), stage: :replaced }))
+}
+
+fn book_volumes(
+  edit db: State,
+  edit tx: Tx,
+  stored: Private<Request>,
+  days: Days,
+  today: Date,
+) -> List<Text> {
+  Request { project_id, volume_numbers, is_set, .. } = inside(stored)
+  var loan_ids = List<Text>()
+  for volume_number in volume_numbers {
+    id = tx.new_id()
+    wanted = Wanted { owner: stored.owner, project_id, volume_number, days, is_in_set: is_set }
+    if not booking.reserve(edit db, Author(tx), id, wanted, today) { panic("a copy was free") }
+    loan_ids.push(id)
+  }
+
+  loan_ids
 }
 
 fn inside<T: Copy + Owned>(stored: Private<T>) -> T {

@@ -1,15 +1,75 @@
-// Serving the line.
-import server/scenarios { kill, move_clock, start, wait }
-import ./booking { promised, translator }
+// Serving the line. The numbered cases are those of the ticket that added it.
+import calls { Seen }
+import tasks
+import server/scenarios { TestClient, kill, move_clock, start, wait }
+import ../share/days { Days, days_from }
+import ./account { joined }
+import ./booking { Translator, march, promised, translator }
+import ./comparison { book_set, booked_set_of }
 import ./copies
-import ./desk { hand }
+import ./desk { find_translation_in, hand, statuses }
 import ./main { play }
+import ./loans
+import ./people { invited }
+import ./projects { begun }
+import ./renewal
+import ./requests { ask, ask_set, whole_line }
 import ./samples { stocked }
 
 with scenarios
 
-// These are volume numbers. Only the first has two copies.
-const source_text = 1
+// These are volume numbers. The source text, the new version and the Trésor have two copies.
+pub const source_text = 1
+pub const commentary = 2
+pub const manners = 3
+pub const new_version = 4
+pub const anthology = 6
+pub const tresor = 10
+
+// Ann, Bo and Cy translate Madame Bovary into English, and Di into German.
+pub data Cast {
+  librarian: TestClient,
+  ann: Translator,
+  bo: Translator,
+  cy: Translator,
+  di: Translator,
+}
+
+pub fn cast() -> Cast {
+  (librarian, client) = (stocked(), joined("di"))
+  di = Translator { project_id: begun(client, "Madame Bovary", :german), client }
+  Cast { librarian, ann: translator("ann"), bo: translator("bo"), cy: translator("cy"), di }
+}
+
+// Books a volume and hands it over. It returns the loan's id.
+pub fn lend(
+  librarian: TestClient,
+  who: Translator,
+  volume_number: Int,
+  last: Int,
+  copy_index: Int = 0,
+) -> Text {
+  id = who.book(volume_number, 1, last)
+  hand(librarian, id, copy_index)
+  id
+}
+
+pub fn take_back(librarian: TestClient, id: Str) { librarian.send(Server.desk.take_back([id])) }
+
+// What she has yet to collect, as the volume and two days of March.
+pub fn bookings(who: Translator) -> List<(Int, Int, Int)> {
+  who.client.send(Server.loans.of_project(who.project_id)).loans
+    .filter(it => it.status is :upcoming | :ready | :held | :delayed)
+    .map(
+      it => (
+        it.volume_number,
+        days_from(march(0), it.days.first),
+        days_from(march(0), it.days.last),
+      )
+    )
+}
+
+// ## Bookings that have lost their copy
 
 test "a canceled booking's copy goes to the earliest booking that has lost its own" {
   play(() => {
@@ -47,5 +107,185 @@ test "a new day is served before anyone books, even if it began while the server
     expect cy.book(source_text, 2, 3) fails e and e.message.contains("No copy is free")
     wait(5s)
     expect promised(librarian, source_text) == [(0, 1, 1), (1, 2, 9)]
+  })
+}
+
+test "case 6: a booking on a withdrawn copy comes before a request" {
+  play(() => {
+    Cast { librarian, ann, bo, cy, .. } = cast()
+    (id, _) = (bo.book(source_text, 8, 14), cy.book(source_text, 8, 14))
+    ask(ann, source_text, 7, 8, 8)
+    _ = librarian.send(Server.copies.withdraw(source_text, 1))
+    bo.client.send(Server.booking.cancel(id))
+    expect promised(librarian, source_text) == [(0, 8, 14)] and bookings(ann) == []
+    librarian.send(Server.copies.restore(source_text, 1))
+    expect bookings(ann) == [(source_text, 8, 14)] and bookings(cy) == [(source_text, 8, 14)]
+  })
+}
+
+test "case 7: a booking on an overdue copy comes before a request" {
+  play(() => {
+    Cast { librarian, ann, bo, cy, di } = cast()
+    (_, id) = (lend(librarian, bo, source_text, 7), lend(librarian, di, source_text, 20, 1))
+    _ = cy.book(source_text, 8, 14)
+    ask(ann, source_text, 3, 8, 12)
+    wait(8 * 24h)
+    take_back(librarian, id)
+    expect promised(librarian, source_text) == [(0, 1, 7), (1, 9, 14)]
+    expect bookings(cy) == [(source_text, 9, 14)]
+      and whole_line(librarian) == [("ann", [source_text])]
+  })
+}
+
+// ## Requests
+
+test "case 1: an early return goes to those in line, oldest first" {
+  play(() => {
+    Cast { librarian, ann, bo, cy, di } = cast()
+    id = lend(librarian, bo, commentary, 28)
+    expect ask(ann, commentary, 7, 1, 20) is none and ask(cy, commentary, 7, 1, 20) is none
+    asks_again = each(false, true)
+    if asks_again { ask(ann, commentary, 7, 1, 20) }
+    wait(9 * 24h)
+    take_back(librarian, id)
+    (older, newer) = if asks_again { (cy, ann) } else { (ann, cy) }
+    expect bookings(older) == [(commentary, 10, 16)] and bookings(newer) == [(commentary, 17, 23)]
+    expect whole_line(librarian) == []
+    expect di.book(commentary, 10, 12) fails e and e.message.contains("No copy is free")
+  })
+}
+
+test "case 1: a booking that races the return doesn't jump the line" {
+  play(() => {
+    Cast { librarian, ann, bo, cy, di } = cast()
+    id = lend(librarian, bo, commentary, 28)
+    for who in [copy ann, copy cy] { ask(who, commentary, 7, 1, 20) }
+    move_clock(9 * 24h)
+    simulate(only: [], () => {
+      replies = tasks.map_index(3, i => match i {
+        0 => librarian.post_call(Server.desk.take_back([id]))
+        1 => di.client.post_call(
+          Server.booking.book(commentary, di.project_id, march(10), march(12))
+        )
+        else => di.client.post_call(
+          Server.requests.ask_for_volume(di.project_id, commentary, 3, march(10), march(10))
+        )
+      })
+
+      expect replies.map(it => it.status()) == [200, 400, 200]
+      expect bookings(ann) == [(commentary, 10, 16)] and bookings(cy) == [(commentary, 17, 23)]
+      expect bookings(di) == []
+    })
+  })
+}
+
+test "case 3: a set that's booked gives its old weeks to an older request" {
+  play(() => {
+    Cast { librarian, ann, bo, cy, .. } = cast()
+    all_three = [manners, new_version, anthology]
+    book_set(bo, 8, volumes: [anthology])
+    book_set(ann, 36)
+    ask_set(cy, [manners], 1, 36, 36)
+    ask_set(ann, all_three, 2, 8, 15)
+    expect bookings(ann) == all_three.map(it => (it, 36, 49))
+    bo.client.send(Server.comparison.cancel(bo.project_id, Seen.of(booked_set_of(bo))))
+    expect bookings(ann) == all_three.map(it => (it, 8, 21))
+    expect statuses(ann.client, ann.project_id) == [:held, :held, :held]
+    expect bookings(cy) == [(manners, 36, 42)] and whole_line(librarian) == []
+  })
+}
+
+test "case 4: a set that can't be had whole is passed over, and keeps its place" {
+  play(() => {
+    Cast { librarian, ann, cy, di, .. } = cast()
+    ids = [manners, anthology].map(it => lend(librarian, di, it, 28))
+    ask_set(ann, [manners, anthology], 1, 1, 20)
+    ask_set(cy, [manners], 1, 1, 20)
+    wait(4 * 24h)
+    take_back(librarian, ids[0])
+    expect bookings(cy) == [(manners, 5, 11)] and bookings(ann) == []
+    wait(24h)
+    take_back(librarian, ids[1])
+    expect bookings(ann) == [(manners, 12, 18), (anthology, 12, 18)]
+  })
+}
+
+test "case 5: she's passed over while she has something overdue" {
+  play(() => {
+    Cast { librarian, ann, bo, cy, .. } = cast()
+    (bos, anns) = (bo.book(commentary, 1, 28), lend(librarian, ann, tresor, 3))
+    for who in [copy ann, copy cy] { ask(who, commentary, 7, 1, 20) }
+    wait(4 * 24h)
+    bo.client.send(Server.booking.cancel(bos))
+    expect bookings(cy) == [(commentary, 5, 11)] and bookings(ann) == []
+    wait(24h)
+    take_back(librarian, anns)
+    expect bookings(ann) == [(commentary, 12, 18)]
+  })
+}
+
+test "case 5: a volume that has become sealed waits until she lifts her seal" {
+  play(() => {
+    Cast { librarian, ann, bo, cy, .. } = cast()
+    id = bo.book(commentary, 1, 28)
+    for who in [copy ann, copy cy] { ask(who, commentary, 7, 1, 20) }
+    wait(4 * 24h)
+    find_translation_in(librarian, commentary)
+    bo.client.send(Server.booking.cancel(id))
+    expect whole_line(librarian) == [("ann", [commentary]), ("cy", [commentary])]
+    wait(48h)
+    cy.client.send(Server.projects.lift_seal(cy.project_id))
+    expect bookings(cy) == [(commentary, 7, 13)] and bookings(ann) == []
+  })
+}
+
+test "case 8: she gets her new weeks first, and a request that can be is booked at once" {
+  play(() => {
+    Cast { ann, cy, .. } = cast()
+    book_set(ann, 8, volumes: [manners])
+    ask_set(cy, [manners], 1, 8, 15)
+    book_set(ann, 15, volumes: [manners])
+    expect bookings(cy) == [(manners, 8, 14)]
+    expect ask(ann, tresor, 7, 3, 9) == Days.between(march(3), march(9))
+    expect bookings(ann) == [(manners, 15, 28), (tresor, 3, 9)]
+  })
+}
+
+test "a disabled translator is passed over, and is served as soon as she's enabled" {
+  play(() => {
+    (Cast { librarian, bo, cy, .. }, (client, flos_id)) = (cast(), invited("flo"))
+    flo = Translator { project_id: begun(client, "Inferno"), client }
+    id = bo.book(commentary, 1, 28)
+    for who in [copy flo, copy cy] { ask(who, commentary, 7, 1, 20) }
+    librarian.send(Server.people.set_disabled(flos_id, true))
+    bo.client.send(Server.booking.cancel(id))
+    expect promised(librarian, commentary) == [(0, 1, 7)] and bookings(cy) == [(commentary, 1, 7)]
+    librarian.send(Server.people.set_disabled(flos_id, false))
+    expect promised(librarian, commentary) == [(0, 1, 7), (0, 8, 14)]
+  })
+}
+
+test "a new day takes her under 40, and she's served before a renewal or an early handover" {
+  play(() => {
+    Cast { librarian, ann, bo, cy, .. } = cast()
+    (out, early) = (lend(librarian, bo, commentary, 2), cy.book(commentary, 5, 6))
+    blocker = cy.book(commentary, 3, 4)
+    ask(ann, commentary, 2, 3, 3)
+    for day in 1..=40 { _ = ann.book(tresor, day, day) }
+    cy.client.send(Server.booking.cancel(blocker))
+    is_renewal = each(true, false)
+    if not is_renewal { take_back(librarian, out) }
+    expect whole_line(librarian) == [("ann", [commentary])]
+
+    move_clock(24h)
+    if is_renewal {
+      expect bo.client.send(Server.renewal.renew(out, march(3))) fails e
+        and e.message.contains("promised")
+    } else {
+      expect hand(librarian, early) fails e and e.message.contains("promised")
+    }
+
+    wait(5s)
+    expect bookings(ann).last() == (commentary, 3, 4)
   })
 }

@@ -51,7 +51,7 @@ pub fn project_is_hidden(
     :one => _ = projects.one(user, db, zone, id)
     :bench => _ = projects.bench(user, db, id)
     :rename(change) => _ = projects.rename(user, edit db, id, change)
-    :lift_seal => projects.lift_seal(user, edit db, edit tx, id)
+    :lift_seal => projects.lift_seal(user, edit db, edit tx, zone, id)
     :list_loans => _ = loans.of_project(user, db, now, zone, id)
     :print_account => _ = statement.of_project(user, db, now, zone, id)
     :book(volume_number, first, last) =>

@@ -9,6 +9,7 @@ import ./access { Opened }
 import ./account
 import ./catalog { Listing }
 import ./holdings { Title, Work }
+import ./line
 import ./seal { Lifting, Project }
 import ./state { State }
 import ./works
@@ -109,7 +110,7 @@ export mutation rename(user: User, edit db: State, id: Text, change: Edit<Title>
   name
 }
 
-export mutation lift_seal(user: User, edit db: State, edit tx: Tx, id: Text) {
+export mutation lift_seal(user: User, edit db: State, edit tx: Tx, zone: ServerZone, id: Text) {
   // Nothing can stop her from lifting it, and no other seal is lifted with it.
   claim succeeds
     == ((old db).project_with_id(id) is some((owner, was))
@@ -137,6 +138,7 @@ export mutation lift_seal(user: User, edit db: State, edit tx: Tx, id: Text) {
   lifting = Lifting { handed_before: handed_so_far(db, user) }
   db.liftings.put(id, Private(user.id, lifting))
   db.projects.put(id, Private(user.id, Project { ..project, lifted_at: tx.now }))
+  line.serve(edit db, edit tx, zone)
 }
 
 spec fn was_handed(db: State, owner: Str, loan_id: Str) -> Bool {

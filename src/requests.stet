@@ -11,11 +11,13 @@ import ./account
 import ./booking
 import ./cataloging
 import ./comparison { Weeks }
+import ./line
 import ./request { Request }
 import ./state { State }
 
 pub type DayCount = Int where 1 <= it <= 7 * max_loan_weeks, "A loan can last up to 12 weeks."
 
+// Each of these two returns her days if it was booked at once, and none if she has to wait.
 export mutation ask_for_volume(
   user: User,
   edit db: State,
@@ -26,7 +28,7 @@ export mutation ask_for_volume(
   day_count: DayCount,
   earliest: Date,
   latest: Date,
-) {
+) -> Days? {
   _ = access.own_project(db, user, project_id)
   booking.check_not_sealed(db, user, volume_number)
   first_days = check_first_days(earliest, latest, zone.to_local(tx.now).date)
@@ -51,7 +53,7 @@ export mutation ask_for_set(
   weeks: Weeks,
   earliest: Date,
   latest: Date,
-) {
+) -> Days? {
   comparison.check_volumes(db, access.own_project(db, user, project_id), volume_numbers)
   first_days = check_first_days(earliest, latest, zone.to_local(tx.now).date)
   request = Request { project_id, volume_numbers, is_set: true, day_count: 7 * weeks, first_days }
@@ -70,7 +72,7 @@ fn check_first_days(earliest: Date, latest: Date, today: Date) -> Days {
   first_days
 }
 
-fn join_line(user: User, edit db: State, edit tx: Tx, zone: ServerZone, request: Request) {
+fn join_line(user: User, edit db: State, edit tx: Tx, zone: ServerZone, request: Request) -> Days? {
   today = zone.to_local(tx.now).date
   kept = booking.current_loans(db, user, today).filter(it => not request.would_replace(it, today))
   days = request.starting(request.first_days.first)
@@ -84,7 +86,10 @@ fn join_line(user: User, edit db: State, edit tx: Tx, zone: ServerZone, request:
     fail calls.invalid("You can have up to {max_requests} requests in line.")
   }
 
-  db.requests.insert(tx.new_id(), Private(user.id, request))
+  id = tx.new_id()
+  db.requests.insert(id, Private(user.id, request))
+  served = try line.serve(edit db, edit tx, zone).first_where(it => it.request_id == id)
+  access.loan(db, user, served.loan_ids[0]).row.days
 }
 
 // She may cancel her own request, and a librarian anyone's.

@@ -10,7 +10,13 @@ import ./copies
 with scenarios
 
 // `earliest` and `latest` are days of March.
-pub fn ask(who: Translator, volume_number: Int, day_count: DayCount, earliest: Int, latest: Int) {
+pub fn ask(
+  who: Translator,
+  volume_number: Int,
+  day_count: DayCount,
+  earliest: Int,
+  latest: Int,
+) -> ignorable Days? {
   who.client.send(
     Server.requests.ask_for_volume(
       who.project_id,
@@ -22,7 +28,13 @@ pub fn ask(who: Translator, volume_number: Int, day_count: DayCount, earliest: I
   )
 }
 
-pub fn ask_set(who: Translator, volumes: List<Int>, weeks: Weeks, earliest: Int, latest: Int) {
+pub fn ask_set(
+  who: Translator,
+  volumes: List<Int>,
+  weeks: Weeks,
+  earliest: Int,
+  latest: Int,
+) -> ignorable Days? {
   who.client.send(
     Server.requests.ask_for_set(who.project_id, volumes, weeks, march(earliest), march(latest))
   )

@@ -123,6 +123,15 @@ pub State is saved_state.Stored {
       tx.keeps_rule("she asks in her own name, and a request is never edited", requests_are_hers)
     proved require kept_requests
 
+    places_are_kept = requests.all_old_rows(before.requests, stored => {
+      stored.owner == tx.user_id or is_librarian or is_lapsed_or_booked(before, after, stored)
+    })
+
+    tx.guard_rule(
+      "a request stays until it's booked or lapses, or she or a librarian cancels it",
+      places_are_kept,
+    )
+
     // The guards run on every change. The last line has the same five rules proved together.
     guard_loans(before, after, edit tx)
     if not tx.skips_proof {

@@ -236,6 +236,50 @@ test "she asks in her own name, and a request is never edited" {
   )
 }
 
+fn serve_anns(edit db: State, booking: Private<Loan>) {
+  db.served_on = march(1)
+  db.requests.remove("asked")
+  db.loans.put("new", booking)
+}
+
+test "the line books only what she asked for, as her request leaves it" {
+  (user_id, asked, week) = (each("bo", "lena"), with_anns_request(), loan_to("ann", 0, 25, 31))
+  expect is_allowed(user_id, asked, db => serve_anns(edit db, week))
+  expect not is_allowed(user_id, db => serve_anns(edit db, week))
+  expect not is_allowed(user_id, with_anns_request(is_set: true), db => serve_anns(edit db, week))
+  for (first, last) in [(26, 32), (25, 30), (25, 32), (1, 7)] {
+    expect not is_allowed(user_id, asked, db => serve_anns(edit db, loan_to("ann", 0, first, last)))
+  }
+
+  expect not is_allowed(user_id, asked, db => {
+    serve_anns(edit db, week)
+    db.requests.put("asked", request_by("ann"))
+  })
+}
+
+test "the line replaces only the set that she asked to have replaced" {
+  (is_set, was_in_set) = (each(true, false), each(true, false))
+  had = Loan { ..inside(loan_to("ann", 0, 10, 20)), is_in_set: was_in_set }
+  var before = with_anns_request(is_set)
+  before.loans.put("anns", Private("ann", had))
+  expect (is_set and was_in_set) == is_allowed("bo", before, db => {
+    serve_anns(edit db, Private("ann", Loan {
+      ..inside(loan_to("ann", 0, 21, 27)),
+      is_in_set: is_set,
+    }))
+
+    db.loans.put("anns", Private("ann", Loan { ..had, stage: :replaced }))
+  })
+}
+
+test "a request stays until it's booked or lapses, or she or a librarian cancels it" {
+  (user_id, day) = (each("ann", "lena", "bo"), each(25, 26))
+  expect (user_id != "bo" or day == 26) == is_allowed(user_id, with_anns_request(), db => {
+    db.served_on = march(day)
+    db.requests.remove("asked")
+  })
+}
+
 // Ann's booking of copy A is for March 10 to 20, and on the 12th Bo frees copy B.
 fn may_move_anns(before: State, first: Int = 12, last: Int = 20, stage: Stage = :booked) -> Bool {
   is_allowed("bo", before, db => {

@@ -1,0 +1,108 @@
+// Whether a translator could book what she asked for, and what's in the way if she couldn't.
+import time { Date }
+import server/private_rows { Reader }
+import ../share/days { Days, days_from }
+import ../share/policy { max_days_ahead, max_open_loans }
+import ../share/shelf { Shelf }
+import ./cataloging
+import ./loan { Loan }
+import ./request { Request }
+import ./shelves { shelf_of }
+import ./state { State }
+
+// Something of her own that keeps her from booking. Each number is a volume's.
+pub type Obstacle =
+  | sealed(Int)
+  | no_translation(Int)  // It has been corrected, and no longer belongs in her set.
+  | overdue(Int)
+  | already_has(Int)
+  | too_many
+
+pub fn explain(db: State, obstacle: Obstacle) -> Text {
+  match obstacle {
+    :sealed(number) => "{quoted(db, number)} is sealed for you."
+    :no_translation(number) => "{quoted(db, number)} has no translation of your work into your language."
+    :overdue(number) => "Please return {quoted(db, number)} first. It's overdue."
+    :already_has(number) => "You already have {quoted(db, number)} for some of those days."
+    :too_many => "You can have up to {max_open_loans} volumes out or booked at once."
+  }
+}
+
+fn quoted(db: State, volume_number: Int) -> Text { "“{cataloging.find(db, volume_number).title}”" }
+
+// How her current loans stand in the way of booking these volumes, by hand or in line.
+pub fn from_loans(current: [Loan], today: Date, volume_numbers: [Int], days: Days) -> List<Obstacle> {
+  var found = List<Obstacle>()
+  for held in current {
+    if held.is_overdue(today) {
+      found.push(:overdue(held.volume_number))
+    } else if volume_numbers.has(held.volume_number) and held.days.overlaps(days) {
+      found.push(:already_has(held.volume_number))
+    }
+  }
+
+  if current.size + volume_numbers.size > max_open_loans { found.push(:too_many) }
+  found
+}
+
+// All that decides whether a request can be booked. `replaced_ids` is what she hasn't collected of
+// the set that it would replace, and `kept` and `shelves` leave that out.
+pub data Prospect {
+  request: Request,
+  today: Date,
+  from_catalog: List<Obstacle>,
+  kept: List<Loan>,
+  replaced_ids: List<Text>,
+  shelves: List<Shelf>,  // in the order of the request's volumes
+}
+
+// `reader` is for the translator who made the request.
+pub fn Prospect.new(db: State, reader: Reader, request: Request, today: Date) -> Prospect {
+  var kept = List<Loan>(), replaced_ids = List<Text>()
+  for row in db.loans.all_with_key(it => it.owner, reader.owner) {
+    stored = row.value()
+    loan = stored.read(reader) else panic("the index has only hers")
+    if request.would_replace(loan, today) {
+      replaced_ids.push(row.key())
+    } else if loan.is_current(today) {
+      kept.push(loan)
+    }
+  }
+
+  Prospect {
+    from_catalog: request.volume_numbers.filter_map(it => catalog_obstacle(db, reader, request, it)),
+    shelves: request.volume_numbers.map(it => shelf_of(db, it, today, ignoring: replaced_ids)),
+    request,
+    today,
+    kept,
+    replaced_ids,
+  }
+}
+
+fn catalog_obstacle(db: State, reader: Reader, request: Request, number: Int) -> Obstacle? {
+  volume = cataloging.find(db, number)
+  if not request.is_set {
+    return if state.is_sealed_for(db.projects, reader, volume) { :sealed(number) } else { none }
+  }
+
+  stored = db.projects.get(request.project_id) else panic("a project is never removed")
+  project = stored.read(reader) else panic("she asks only for her own projects")
+  if project.is_translated_in(volume) { none } else { :no_translation(number) }
+}
+
+// The earliest days that suit her, and that she could book herself.
+pub fn Prospect.earliest_days(self) -> Days? {
+  for first in max(@today, @request.first_days.first).through(@request.first_days.last) {
+    if days_from(@today, first) > max_days_ahead { break }  // The clock has been set back.
+    days = @request.starting(first)
+    if @shelves.all(shelf => shelf.free_copy(days) is not none) and @own_obstacles(days).is_empty() {
+      return days
+    }
+  }
+
+  none
+}
+
+fn Prospect.own_obstacles(self, days: Days) -> List<Obstacle> {
+  @from_catalog + from_loans(@kept, @today, @request.volume_numbers, days)
+}
