@@ -7,6 +7,7 @@ import server/private_rows { Private }
 import ../share/days { Days }
 import ../share/shelf { Promise, Shelf }
 import ./booking { Wanted }
+import ./line_mail
 import ./loan { Loan }
 import ./prospects { Prospect }
 import ./request { Request }
@@ -17,21 +18,20 @@ import ./state { Author, State, database }
 pub data Served { request_id: Text, loan_ids: List<Text> }
 
 // Call this last in any change that could free a copy, or clear something of a translator's own out
-// of her way.
-pub fn serve(edit db: State, edit tx: Tx, zone: ServerZone) -> ignorable List<Served>
+// of her way. `just_asked` is the id of a request that this change added, which needs no mail.
+pub fn serve(edit db: State, edit tx: Tx, zone: ServerZone, just_asked: Text? = none) -> ignorable List<Served>
     fails nothing {
   claim db.is_step_from(old db, Author(old tx))
 
   today = zone.to_local(tx.now).date
   db.served_on = today
-  remove_lapsed(edit db, today)
   var served = List<Served>()
   loop {
     invariant db.is_step_from(old db, Author(old tx))
 
     has_freed_days = {
       move_stranded(edit db, Author(tx), today)
-      book_requests(edit db, edit tx, today, edit served)
+      book_requests(edit db, edit tx, today, just_asked, edit served)
     } catch _ {
       panic("no volume leaves the catalog")
     }
@@ -103,24 +103,27 @@ fn new_place(shelf: Shelf, booked: Promise, today: Date) -> Promise? {
 
 // ## Requests
 
-fn remove_lapsed(edit db: State, today: Date) {
-  for (id, stored) in db.requests.all().to_list() {
-    if inside(stored).has_lapsed(today) { db.requests.remove(id) }
-  }
-}
-
 // Books what it can, oldest first. A booking only takes days, so whatever was passed over still
 // can't be booked, unless a set gave up its old ones. This then stops, and returns true.
-fn book_requests(edit db: State, edit tx: Tx, today: Date, edit served: List<Served>) -> Bool {
+fn book_requests(edit db: State, edit tx: Tx, today: Date, just_asked: Text?, edit served: List<Served>) -> Bool {
   for (request_id, stored) in db.requests.all().to_list() {
-    if tx.members.get(stored.owner)?.disabled != false { continue }
-    prospect = Prospect(db, private_rows.read_as(stored.owner), inside(stored), today)
+    (owner, request) = (stored.owner, inside(stored))
+    if request.has_lapsed(today) {
+      db.requests.remove(request_id)
+      line_mail.tell_lapsed(db, edit tx, owner, request)
+      continue
+    }
+
+    if tx.members.get(owner)?.disabled != false { continue }
+    prospect = Prospect(db, private_rows.read_as(owner), request, today)
     days = prospect.earliest_days() else continue
     for id in prospect.replaced_ids { replace_booking(edit db, Author(tx), id) }
     loan_ids = book_volumes(edit db, edit tx, stored, days, today)
     db.requests.remove(request_id)
     served.push(Served { request_id, loan_ids })
-    if not prospect.replaced_ids.is_empty() { return true }
+    has_replaced = not prospect.replaced_ids.is_empty()
+    if request_id != just_asked { line_mail.tell_booked(db, edit tx, owner, request, days, has_replaced) }
+    if has_replaced { return true }
   }
 
   false

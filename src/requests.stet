@@ -88,7 +88,7 @@ fn join_line(user: User, edit db: State, edit tx: Tx, zone: ServerZone, request:
 
   id = tx.new_id()
   db.requests.insert(id, Private(user.id, request))
-  served = try line.serve(edit db, edit tx, zone).first_where(it => it.request_id == id)
+  served = try line.serve(edit db, edit tx, zone, just_asked: id).first_where(it => it.request_id == id)
   access.loan(db, user, served.loan_ids[0]).row.days
 }
 

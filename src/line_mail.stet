@@ -1,0 +1,106 @@
+// The mail that tells her what became of a request. It's queued in the change that serves the line
+// and sent afterwards, so it can't hold up a booking.
+import error
+import json { Json }
+import smtp
+import system
+import time { Date }
+import zone
+import server/backend { Tx }
+import server/jobs
+import server/mail
+import ../share/days { Days }
+import ./cataloging
+import ./mail_settings { Mailer }
+import ./request { Request }
+import ./state { State, database }
+
+// The request has left the line by the time that this is sent, so it has all of its words.
+data Letter { address: Text, subject: Text, text: Text, project_id: Text }
+
+Letter is Json { is_saved = true }
+
+data Letters {}
+
+Letters is jobs.Queue {
+  name = "letters from the line"
+  Value = Letter
+  max_backlog_from_jobs = system.no_limit
+}
+
+pub fn tell_booked(
+  db: State,
+  edit tx: Tx,
+  owner: Str,
+  request: Request,
+  days: Days,
+  has_replaced: Bool,
+) {
+  var text = "Your request has been booked for {describe(days)}:\n\n{titles(db, request)}"
+  if has_replaced {
+    text += "\n\nThis replaces what you hadn't collected of the project's set."
+  }
+
+  add(edit tx, owner, request, "Your request has been booked", text)
+}
+
+pub fn tell_lapsed(db: State, edit tx: Tx, owner: Str, request: Request) {
+  length = if request.is_set {
+    (request.day_count / 7).with_noun("week", "weeks")
+  } else {
+    request.day_count.with_noun("day", "days")
+  }
+
+  text = "Your request for {length}, starting {describe(request.first_days)}, couldn't be booked and has lapsed:\n\n{titles(db, request)}"
+  add(edit tx, owner, request, "Your request has lapsed", text)
+}
+
+fn add(edit tx: Tx, owner: Str, request: Request, subject: Str, text: Str) {
+  member = tx.members.get(owner) else panic("an account that has been used is never removed")
+  Letters {}.add(edit tx, owner, Letter {
+    address: member.name,
+    subject,
+    text,
+    project_id: request.project_id,
+  })
+}
+
+fn titles(db: State, request: Request) -> Text {
+  request.volume_numbers.map(number => "- {cataloging.find(db, number).title}").join("\n")
+}
+
+fn describe(days: Days) -> Text {
+  if days.count() == 1 {
+    in_words(days.first)
+  } else {
+    "{in_words(days.first)} to {in_words(days.last)}"
+  }
+}
+
+fn in_words(day: Date) -> Text { zone.format("%B %-d, %Y", day.start_of_day()) }
+
+// Sends the letters until the server stops. If the settings are wrong, which account_mail.stet
+// logs, they wait for a start that has good ones.
+pub fn send_letters() {
+  (mailer, site_url) = (mail_settings.mailer(), mail_settings.site_url()) catch _ { return }
+  options = jobs.Options { give_up: :not_ever }
+  Letters {}.run_calls(database, :one_peer, job => send(mailer, site_url, job), options: options)
+}
+
+// If this fails, it's called again later.
+fn send(mailer: Mailer, site_url: Href, job: jobs.Job<Letter>) {
+  Letter { address, subject, text, project_id } = job.value
+  hers =
+    smtp.Address.parse_international(address) else fail jobs.give_up(error.other("bad address"))
+  link: Href = "{site_url}/projects/{project_id}"
+  message = smtp.Mail {
+    sender: smtp.Mailbox { name: "", address: mailer.sender },
+    to: [smtp.Mailbox { name: "", address: hers }],
+    subject,
+    text: "{text}\n\n{link}\n",
+  }
+
+  with mail.Transport = mailer.relay {
+    jobs.require_sent(mail.try_send(job.idempotency_key, message))
+  }
+}
