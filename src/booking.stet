@@ -70,7 +70,7 @@ export mutation book(
     Wanted { owner: user.id, project_id, volume_number, days },
     today,
   ) {
-    fail calls.invalid("No copy is free for all of those days.")
+    fail prospects.refusal(db, :no_free_copy(volume_number))
   }
 
   id
@@ -140,7 +140,7 @@ export mutation cancel(user: User, edit db: State, edit tx: Tx, zone: ServerZone
 
 pub fn check_not_sealed(db: State, user: User, volume_number: Int) {
   if access.is_sealed(db, user, user.id, cataloging.find(db, volume_number)) {
-    fail calls.invalid("That volume is sealed for you. Book it in your comparison set.")
+    fail prospects.refusal(db, :sealed(volume_number))
   }
 }
 
@@ -162,7 +162,7 @@ pub fn check_days(days: Days, today: Date) {
 // Refuses if what she already has stands in the way of booking these volumes.
 pub fn check_borrower(db: State, current: [Loan], today: Date, volume_numbers: [Int], days: Days) {
   obstacle = prospects.from_loans(current, today, volume_numbers, days).first() else return
-  fail calls.invalid(prospects.explain(db, obstacle))
+  fail prospects.refusal(db, obstacle)
 }
 
 // Whether running this loan for those days would leave its borrower with two copies of the volume.

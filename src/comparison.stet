@@ -15,6 +15,7 @@ import ./catalog { Listing }
 import ./cataloging
 import ./line
 import ./loan { Loan, Stage }
+import ./prospects
 import ./seal { Project }
 import ./shelves { shelf_of }
 import ./state { Author, State }
@@ -237,9 +238,8 @@ pub fn check_volumes(db: State, project: Project, volume_numbers: [Int]) {
   }
 
   for number in volume_numbers {
-    volume = cataloging.find(db, number)
-    if not project.is_translated_in(volume) {
-      fail calls.invalid("“{volume.title}” has no translation of your work into your language.")
+    if not project.is_translated_in(cataloging.find(db, number)) {
+      fail prospects.refusal(db, :no_translation(number))
     }
   }
 }

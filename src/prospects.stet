@@ -1,4 +1,5 @@
 // Whether a translator could book what she asked for, and what's in the way if she couldn't.
+import calls { CallError }
 import time { Date }
 import server/private_rows { Reader }
 import ../share/days { Days, days_from }
@@ -10,22 +11,32 @@ import ./request { Request }
 import ./shelves { shelf_of }
 import ./state { State }
 
-// Something of her own that keeps her from booking. Each number is a volume's.
+// What keeps her from booking. All but the last are her own.
 pub type Obstacle =
   | sealed(Int)
   | no_translation(Int)  // It has been corrected, and no longer belongs in her set.
   | overdue(Int)
   | already_has(Int)
   | too_many
+  | no_free_copy(Int)
 
-pub fn explain(db: State, obstacle: Obstacle) -> Text {
-  match obstacle {
-    :sealed(number) => "{quoted(db, number)} is sealed for you."
+pub fn Obstacle.volume_number(self) -> Int? {
+  match self {
+    :sealed(number) | :no_translation(number) | :overdue(number) | :already_has(number) | :no_free_copy(number) => number
+    :too_many => none
+  }
+}
+
+// What she's told if she tries to book by hand.
+pub fn refusal(db: State, obstacle: Obstacle) -> CallError {
+  calls.invalid(match obstacle {
+    :sealed(_) => "That volume is sealed for you. Book it in your comparison set."
     :no_translation(number) => "{quoted(db, number)} has no translation of your work into your language."
     :overdue(number) => "Please return {quoted(db, number)} first. It's overdue."
     :already_has(number) => "You already have {quoted(db, number)} for some of those days."
     :too_many => "You can have up to {max_open_loans} volumes out or booked at once."
-  }
+    :no_free_copy(_) => "No copy is free for all of those days."
+  })
 }
 
 fn quoted(db: State, volume_number: Int) -> Text { "“{cataloging.find(db, volume_number).title}”" }
@@ -92,7 +103,7 @@ fn catalog_obstacle(db: State, reader: Reader, request: Request, number: Int) ->
 
 // The earliest days that suit her, and that she could book herself.
 pub fn Prospect.earliest_days(self) -> Days? {
-  for first in max(@today, @request.first_days.first).through(@request.first_days.last) {
+  for first in @soonest().through(@request.first_days.last) {
     if days_from(@today, first) > max_days_ahead { break }  // The clock has been set back.
     days = @request.starting(first)
     if @shelves.all(shelf => shelf.free_copy(days) is not none) and @own_obstacles(days).is_empty() {
@@ -102,6 +113,20 @@ pub fn Prospect.earliest_days(self) -> Days? {
 
   none
 }
+
+// What would be in its way if it began as early as it still could.
+pub fn Prospect.obstacles(self) -> List<Obstacle> {
+  days = @request.starting(@soonest())
+  var found = @own_obstacles(days)
+  if not found.is_empty() { return found }
+  for i, shelf in @shelves {
+    if shelf.free_copy(days) is none { found.push(:no_free_copy(@request.volume_numbers[i])) }
+  }
+
+  found
+}
+
+fn Prospect.soonest(self) -> Date { max(@today, @request.first_days.first) }
 
 fn Prospect.own_obstacles(self, days: Days) -> List<Obstacle> {
   @from_catalog + from_loans(@kept, @today, @request.volume_numbers, days)

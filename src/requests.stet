@@ -2,7 +2,7 @@
 import calls
 import fields
 import time { Date }
-import server/backend { ServerZone, Staff, Tx, User }
+import server/backend { Now, ServerZone, Staff, Tx, User }
 import server/private_rows { Private }
 import ../share/days { Days, days_from }
 import ../share/policy { max_days_apart, max_loan_weeks, max_requests }
@@ -12,6 +12,7 @@ import ./booking
 import ./cataloging
 import ./comparison { Weeks }
 import ./line
+import ./prospects { Obstacle, Prospect }
 import ./request { Request }
 import ./state { State }
 
@@ -88,7 +89,8 @@ fn join_line(user: User, edit db: State, edit tx: Tx, zone: ServerZone, request:
 
   id = tx.new_id()
   db.requests.insert(id, Private(user.id, request))
-  served = try line.serve(edit db, edit tx, zone, just_asked: id).first_where(it => it.request_id == id)
+  served =
+    try line.serve(edit db, edit tx, zone, just_asked: id).first_where(it => it.request_id == id)
   access.loan(db, user, served.loan_ids[0]).row.days
 }
 
@@ -101,6 +103,9 @@ export mutation cancel(user: User, edit db: State, id: Text) {
 
 pub data AskedVolume { key number: Int, title: Text }
 
+// `title` is that of the volume that it's about, if any.
+pub data Reason { obstacle: Obstacle, title: Text }
+
 pub data ListedRequest {
   key id: Text,
   translator: Text,  // her name and her email address
@@ -110,38 +115,51 @@ pub data ListedRequest {
   is_set: Bool,
   day_count: Int,
   first_days: Days,
+  reasons: List<Reason>,  // what it's waiting for
 }
 
 pub ListedRequest is fields.Fields
 
 // Oldest first.
-export query of_project(user: User, db: State, project_id: Text) -> List<ListedRequest> {
+export query of_project(
+  user: User,
+  db: State,
+  now: Now,
+  zone: ServerZone,
+  project_id: Text,
+) -> List<ListedRequest> {
   owner = access.project(db, user, project_id).owner
   access.requests_of(db, user, owner)
     .filter(it => it.row.project_id == project_id)
-    .map(opened => listed(db, user, opened))
+    .map(opened => listed(db, user, zone.to_local(now).date, opened))
 }
 
 // Oldest first.
-export query everyones(staff: Staff, db: State) -> List<ListedRequest> {
-  user = User.of_staff(staff)
-  db.requests.all().keys().map(id => listed(db, user, access.request(db, user, id)))
+export query everyones(staff: Staff, db: State, now: Now, zone: ServerZone) -> List<ListedRequest> {
+  (user, today) = (User.of_staff(staff), zone.to_local(now).date)
+  db.requests.all().keys().map(id => listed(db, user, today, access.request(db, user, id)))
 }
 
-fn listed(db: State, user: User, opened: Opened<Request>) -> ListedRequest {
-  Opened { id, owner, row: Request { project_id, volume_numbers, is_set, day_count, first_days } } =
-    opened
+fn listed(db: State, user: User, today: Date, opened: Opened<Request>) -> ListedRequest {
+  Opened { id, owner, row: request } = opened
+  Request { project_id, volume_numbers, is_set, day_count, first_days } = request
+  reader = access.reader_for(user, owner) else fail calls.not_found()
+  reasons = Prospect(db, reader, request, today).obstacles().map(obstacle => Reason {
+    obstacle,
+    title: if obstacle.volume_number() is some(number) { title_of(db, number) } else { "" },
+  })
+
   ListedRequest {
     id,
     translator: account.name_and_address(db, user, owner),
     project_id,
     project_name: access.project(db, user, project_id).row.name,
-    volumes: volume_numbers.map(number => AskedVolume {
-      number,
-      title: cataloging.find(db, number).title,
-    }),
+    volumes: volume_numbers.map(number => AskedVolume { number, title: title_of(db, number) }),
     is_set,
     day_count,
     first_days,
+    reasons,
   }
 }
+
+fn title_of(db: State, volume_number: Int) -> Text { cataloging.find(db, volume_number).title }

@@ -1,7 +1,11 @@
+import calls { Edit }
+import test_tabs { css }
 import server/scenarios { TestClient, wait }
 import ./booking { Translator, march, translator }
+import ./cataloging
 import ./comparison { book_set }
-import ./desk { hand }
+import ./desk { find_translation_in, hand }
+import ./line { Cast, anthology, cast, commentary, lend, manners, new_version, tresor }
 import ./main { play }
 import ./projects { begun }
 import ./samples { stocked }
@@ -144,6 +148,82 @@ test "only she or a librarian cancels a request, and to anyone else it doesn't e
     expect whole_line(librarian) == [("ann", [2])]
 
     [copy ann.client, copy librarian][each(0, 1)].send(Server.requests.cancel(id))
+    expect whole_line(librarian) == []
+  })
+}
+
+// ## Through the page
+
+fn reasons_shown(who: Translator) -> List<Text> {
+  who.client.open_tab("/projects/{who.project_id}").texts(css(".reasons span"))
+}
+
+test "case 3: her screen says which volume she's waiting for, and Bo is told of no request"
+    with test_tabs {
+  play(() => {
+    Cast { ann, bo, cy, .. } = cast()
+    book_set(bo, 8, volumes: [anthology])
+    book_set(ann, 36)
+    ask_set(cy, [manners], 1, 36, 36)
+    ask_set(ann, [manners, new_version, anthology], 2, 8, 15)
+    hers = ann.client.open_tab("/projects/{ann.project_id}")
+    expect hers.texts(css("#requests cite")) == [
+      "Madame Bovary: Provincial Manners",
+      "Madame Bovary: A New Version",
+      "A Century of French Writing",
+    ]
+    expect hers.texts(css(".asked-days > *")) == ["2 weeks", "starting Mar 8 – Mar 15, 2027"]
+    expect hers.texts(css(".reasons span"))
+      == ["Waiting for a copy of “A Century of French Writing”."]
+
+    bos = bo.client.open_tab("/projects/{bo.project_id}/comparison")
+    bos.click("Cancel the set")
+    bos.click("Cancel it")
+    wait(15s)
+    expect hers.is_visible("3 volumes are booked for Mar 8 – Mar 21, 2027.")
+    expect hers.count(css("#requests")) == 0 and bos.count(css("#requests")) == 0
+    for secret in ["ann@", "cy@", `"ann"`, `"cy"`, ann.project_id, cy.project_id, "first_days"] {
+      expect not bos.received_text().contains(secret)
+    }
+  })
+}
+
+test "case 5: anything of her own that's in the way is shown in place of the copies"
+    with test_tabs {
+  play(() => {
+    Cast { librarian, ann, bo, .. } = cast()
+    _ = (bo.book(commentary, 1, 28), lend(librarian, ann, tresor, 3))
+    ask(ann, commentary, 7, 1, 20)
+    expect reasons_shown(ann) == ["Waiting for a copy of “Lire Madame Bovary”."]
+    wait(4 * 24h)
+    overdue = "“Trésor de la langue du XIXe siècle” is overdue, and has to come back first."
+    expect reasons_shown(ann) == [overdue]
+    find_translation_in(librarian, commentary)
+    expect reasons_shown(ann) == ["“Lire Madame Bovary” is sealed.", overdue]
+  })
+}
+
+test "her screen says if her own loans or a correction keep a set waiting" with test_tabs {
+  play(() => {
+    Cast { librarian, ann, bo, .. } = cast()
+    book_set(bo, 1, volumes: [anthology])
+    ask_set(ann, [manners, anthology], 1, 1, 1)
+    ann.client.send(Server.projects.lift_seal(ann.project_id))
+    _ = ann.book(manners, 7, 9)
+    for day in 1..=38 { _ = ann.book(tresor, day, day) }
+    entry = librarian.send(Server.cataloging.entry(anthology))
+    var corrected = copy entry
+    corrected.parts.remove(1)
+    _ = librarian.send(Server.cataloging.update(anthology, Edit.of(entry, corrected)))
+    expect reasons_shown(ann) == [
+      "“A Century of French Writing” no longer lists a translation for this project.",
+      "“Madame Bovary: Provincial Manners” is already in this borrower’s name for some of those days.",
+      "It would pass the limit of 40 volumes out or booked.",
+    ]
+
+    tab = ann.client.open_tab("/projects/{ann.project_id}")
+    tab.click("Cancel the request for the set")
+    tab.click("Cancel the request")
     expect whole_line(librarian) == []
   })
 }

@@ -52,7 +52,7 @@ pub view CancelButton(loan: ListedLoan) {
 
     is_sure = await dialog.confirm(
       "Cancel the booking of “{loan.title}”?",
-      detail: "Anyone can then book its days.",
+      detail: "Its days can then go to someone else.",
       accept: "Cancel the booking",
       decline: "Keep it",
       is_destructive: true,

@@ -5,17 +5,20 @@ import locale
 import widgets/dialog
 import ../../src/loans { ListedLoan }
 import ../../src/projects { Summary }
+import ../../src/requests
 import ./layout { Field, Shell }
 import ./loan_cells { is_waiting }
 import ./parts_list { PartsList }
 import ./project_loans { ProjectLoans }
 import ./projects_screen { Subject }
+import ./request_table { ProjectRequests }
 import ./timeline { describe_days }
 
 view ProjectScreen(id: Text) at "/projects/{id}" in Shell {
   live project = await Server.projects.one(id)
   live bench = await Server.projects.bench(id)
   live loan_list = await Server.loans.of_project(id)
+  live requests = await Server.requests.of_project(id)
   var is_renaming = false
 
   <title>{@project.name}</title>
@@ -46,6 +49,7 @@ view ProjectScreen(id: Text) at "/projects/{id}" in Shell {
     }
   </div>
   <ProjectLoans list={@loan_list}/>
+  if not @requests.is_empty() { <ProjectRequests requests={@requests}/> }
   <section class="ruled" id="tools">
     <header><h2>"Sources and tools"</h2></header>
     <PartsList
