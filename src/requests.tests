@@ -227,3 +227,52 @@ test "her screen says if her own loans or a correction keep a set waiting" with 
     expect whole_line(librarian) == []
   })
 }
+
+test "she's offered a place in line when no copy is free, for the project that she chose"
+    with test_tabs {
+  play(() => {
+    Cast { ann, bo, .. } = cast()
+    dante = Translator { ..ann, project_id: begun(ann.client, "Inferno") }
+    _ = bo.book(commentary, 8, 28)
+    tab = ann.client.open_tab("/volumes/2")
+    tab.type("For the project", "My Inferno")
+    tab.type("Last day", "2027-03-07")
+    expect not tab.is_visible("Wait in line")
+    tab.type("Last day", "2027-03-09")
+    tab.click("Wait in line")
+    expect tab.value("Earliest first day") == "2027-03-01"
+      and tab.value("Latest first day") == "2027-03-29"
+    tab.type("Latest first day", "2027-05-25")
+    tab.click("Put it in line")
+    expect tab.is_visible("Those first days can be up to 84 days apart.")
+
+    tab.type("Latest first day", "2027-03-20")
+    tab.set_network(each(:ok, :lost_reply(1)))
+    tab.click("Put it in line")
+    wait(45s)
+    expect tab.address() == "/projects/{dante.project_id}" and requests_of(ann) == []
+    expect tab.texts(css(".asked-days > *")) == ["9 days", "starting Mar 1 – Mar 20, 2027"]
+  })
+}
+
+test "the planner offers a place in line for the ticked volumes, and says if she needn't wait"
+    with test_tabs {
+  play(() => {
+    Cast { ann, bo, .. } = cast()
+    book_set(bo, 1, volumes: [anthology])
+    tab = ann.client.open_tab("/projects/{ann.project_id}/comparison")
+    tab.click("Madame Bovary: A New Version")
+    tab.click("Wait in line")
+    has_to_wait = each(true, false)
+    tab.type("Latest first day", if has_to_wait { "2027-03-14" } else { "2027-03-15" })
+    tab.click("Put it in line")
+    if has_to_wait {
+      expect tab.texts(css("#requests cite"))
+        == ["Madame Bovary: Provincial Manners", "A Century of French Writing"]
+      expect tab.texts(css(".asked-days > *")) == ["3 weeks", "starting Mar 1 – Mar 14, 2027"]
+    } else {
+      expect tab.is_visible("There was no need to wait. It’s booked for Mar 15 – Apr 4, 2027.")
+      expect tab.is_visible("2 volumes are booked for Mar 15 – Apr 4, 2027.")
+    }
+  })
+}

@@ -9,12 +9,18 @@ import ../../share/shelf { next_free_days }
 import ../../src/booking { Availability }
 import ../../src/catalog { Listing }
 import ../../src/projects { Summary }
+import ../../src/requests { DayCount }
 import ./layout { Field }
+import ./request_dialog { RequestDialog }
 import ./timeline { CopyTracks, Timeline, describe_days, window_for }
 
 pub view BorrowPanel(listing: Listing, availability: Availability, own_projects: List<Summary>) {
   var first: Date? = availability.today
   var last: Date? = availability.today.plus_days(usual_loan_days - 1)
+  var chosen_id: Text? = none
+  var is_asking = false
+  live choices = likeliest_first(own_projects, listing)
+  live project_id = @chosen_id else (@choices.first()?.id else "")
   live may_book = not listing.is_sealed and not own_projects.is_empty()
   live wanted = if @may_book and @first is some(first) and @last is some(last) {
     Days.between(first, last)
@@ -24,13 +30,13 @@ pub view BorrowPanel(listing: Listing, availability: Availability, own_projects:
 
   live window = window_for(availability.today, @wanted)
 
-  action book(project_id: Text) {
+  action book(id: Text) {
     skip if running
 
     (some(from), some(until)) = (@first, @last) else return
-    _ = await Server.booking.book(listing.number, project_id, from, until)
+    _ = await Server.booking.book(listing.number, id, from, until)
     toasts.show("Booked. Collect it at the desk from {locale.date(from)}.", kind: :success)
-    router.push("/projects/{project_id}")
+    router.push("/projects/{id}")
   }
 
   <section class="ruled">
@@ -52,12 +58,12 @@ pub view BorrowPanel(listing: Listing, availability: Availability, own_projects:
       </p>
     } else {
       // allow(unchecked-edit): the dates are only suggestions, and nothing is replaced.
-      <form class="card borrow" on.submit={book(form)}>
+      <form class="card borrow" on.submit={book(@project_id)}>
         <div class="fields">
           <label>
             "For the project"
-            <select name="project_id">
-              for project in likeliest_first(own_projects, listing) {
+            <select value={@project_id} on.change={@chosen_id = value}>
+              for project in @choices {
                 <option value={project.id}>{project.name}</option>
               }
             </select>
@@ -71,9 +77,20 @@ pub view BorrowPanel(listing: Listing, availability: Availability, own_projects:
             availability={availability}
             days={days}
             on.choose={(@first, @last) = (value.first, value.last)}
+            on.wait={@is_asking = true}
           />
         }
       </form>
+      if @is_asking and @wanted is some(days) and DayCount.of(days.count()) is some(day_count) {
+        <RequestDialog
+          project_id={@project_id}
+          asked={:volume(listing.number, day_count)}
+          titles={[listing.title]}
+          first={days.first}
+          today={availability.today}
+          on.close={@is_asking = false}
+        />
+      }
     }
   </section>
 }
@@ -85,7 +102,7 @@ fn likeliest_first(own_projects: [Summary], listing: Listing) -> List<Summary> {
   })
 }
 
-view Verdict(availability: Availability, days: Days, on.choose: Days) {
+view Verdict(availability: Availability, days: Days, on.choose: Days, on.wait) {
   <p class="row" role="status">
     if availability.shelf.free_copy(days) is not none {
       <span class="muted">
@@ -97,6 +114,9 @@ view Verdict(availability: Availability, days: Days, on.choose: Days) {
         <button type="button" class="link" on.click={on.choose(free)}>
           "Try {describe_days(free)}"
         </button>
+      }
+      if DayCount.of(days.count()) is not none {
+        <button type="button" class="link" on.click={on.wait()}>"Wait in line"</button>
       }
     }
   </p>

@@ -11,6 +11,7 @@ import ../../src/comparison { Candidate, Plan, Weeks }
 import ../../src/projects
 import ./layout { Field, Shell }
 import ./parts_list { with_dots }
+import ./request_dialog { RequestDialog }
 import ./timeline { CopyTracks, Timeline, describe_days, window_for }
 
 view ComparisonScreen(id: Text) at "/projects/{id}/comparison" in Shell {
@@ -42,6 +43,7 @@ view Planner(project_id: Text, plan: Plan) {
   var weeks: Weeks? = Weeks.of((plan.booked?.days.count() else 21).ceil_div(7))
   var ticked: List<Int> = plan.booked?.volume_numbers
     else plan.candidates.filter(it => it.own.is_empty()).map(it => it.listing.number)
+  var is_asking = false
   live decision = calls.deciding_on(plan.booked)
   live chosen = plan.candidates.filter(it => @ticked.has(it.listing.number))
   live wanted = if @first is some(first) and @weeks is some(weeks) {
@@ -116,7 +118,7 @@ view Planner(project_id: Text, plan: Plan) {
       }
     </Timeline>
     if @wanted is some(days) and days.first >= plan.today and not @chosen.is_empty() {
-      <Verdict chosen={@chosen} days={days} today={plan.today} on.choose={@first = value.first}/>
+      <Verdict chosen={@chosen} days={days} today={plan.today} on.choose={@first = value.first} on.wait={@is_asking = true}/>
     }
     <footer>
       <button class="primary">
@@ -127,6 +129,16 @@ view Planner(project_id: Text, plan: Plan) {
       }
     </footer>
   </form>
+  if @is_asking and @first is some(first) and @weeks is some(weeks) {
+    <RequestDialog
+      project_id={project_id}
+      asked={:set(@chosen.map(it => it.listing.number), weeks)}
+      titles={@chosen.map(it => it.listing.title)}
+      first={first}
+      today={plan.today}
+      on.close={@is_asking = false}
+    />
+  }
 }
 
 view CandidateHeading(candidate: Candidate, is_ticked: Bool, wanted: Days?, on.tick: Bool) {
@@ -158,7 +170,7 @@ view CandidateHeading(candidate: Candidate, is_ticked: Bool, wanted: Days?, on.t
   </div>
 }
 
-view Verdict(chosen: List<Candidate>, days: Days, today: Date, on.choose: Days) {
+view Verdict(chosen: List<Candidate>, days: Days, today: Date, on.choose: Days, on.wait) {
   live taken = chosen.count(it => it.shelf.free_copy(days) is none)
 
   <p class="row" role="status">
@@ -175,6 +187,7 @@ view Verdict(chosen: List<Candidate>, days: Days, today: Date, on.choose: Days) 
           "Try {describe_days(free)}"
         </button>
       }
+      <button type="button" class="link" on.click={on.wait()}>"Wait in line"</button>
     }
   </p>
 }
