@@ -45,7 +45,7 @@ fn lend(librarian: TestClient, who: Translator, volume_number: Int) {
   today = who.client.send(Server.booking.availability(volume_number)).today
   id = who.client.send(Server.booking.book(volume_number, who.project_id, today, today))
   hand(librarian, id)
-  librarian.send(Server.desk.take_back([id]))
+  _ = librarian.send(Server.desk.take_back([id]))
 }
 
 fn account_of(who: Translator) -> BrowserTab {

@@ -62,25 +62,38 @@ fn record_handover(
   db.save_loan(author, loan_id, Private(opened.owner, loan))
 }
 
+// A booking that the line has just made. `translator` is her name and her email address.
+pub data NextBorrower { title: Text, translator: Text, days: Days }
+
+// Returns whom the line has booked those volumes for, in the order in which it did.
 export mutation take_back(
   staff: Staff,
   edit db: State,
   edit tx: Tx,
   zone: ServerZone,
   loan_ids: List<Text>,
-) {
-  author = access.at_desk(staff, tx)
+) -> List<NextBorrower> {
+  (author, librarian) = (access.at_desk(staff, tx), User.of_staff(staff))
   for id in loan_ids {
     invariant db.follows(old db, author)
 
-    Opened { owner, row: loan, .. } = access.loan(db, User.of_staff(staff), id)
+    Opened { owner, row: loan, .. } = access.loan(db, librarian, id)
     db.save_loan(author, id, Private(owner, Loan {
       ..loan,
       stage: :returned(out_since(loan), tx.now),
     }))
   }
 
-  line.serve(edit db, edit tx, zone)
+  booked_ids = line.serve(edit db, edit tx, zone).flat_map(it => it.loan_ids)
+  returned = Set.of(loan_ids.map(id => access.loan(db, librarian, id).row.volume_number))
+  booked_ids
+    .map(id => access.loan(db, librarian, id))
+    .filter(it => returned.has(it.row.volume_number))
+    .map(it => NextBorrower {
+      title: cataloging.find(db, it.row.volume_number).title,
+      translator: account.name_and_address(db, librarian, it.owner),
+      days: it.row.days,
+    })
 }
 
 // Refuses a loan that isn't out, as when another librarian has just taken it back.

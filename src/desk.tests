@@ -46,7 +46,7 @@ test "only a librarian records a handover or a return, and each only once" {
     expect ann.client.send(Server.desk.take_back([id])) fails e and e.kind is :forbidden
     expect ann.client.send(Server.loans.current()) fails e and e.kind is :forbidden
 
-    librarian.send(Server.desk.take_back([id]))
+    _ = librarian.send(Server.desk.take_back([id]))
     expect librarian.send(Server.desk.take_back([id])) fails e
       and e.message.contains("no longer out")
     expect statuses(ann.client, ann.project_id) == [:returned]
@@ -113,7 +113,7 @@ test "an overdue copy goes to nobody else, and its borrower books nothing until 
     expect bo.book(2, 50, 55) fails e and e.message.contains("No copy is free")
     expect ann.book(1, 3, 9) fails e and e.message.contains("Please return “Lire Madame Bovary”")
 
-    librarian.send(Server.desk.take_back([anns]))
+    _ = librarian.send(Server.desk.take_back([anns]))
     hand(librarian, bos)
     _ = ann.book(1, 3, 9)
   })
@@ -145,7 +145,7 @@ test "she isn't handed a second copy, early or while her first is overdue" {
     expect statuses(ann.client, ann.project_id) == [:overdue, :delayed]
     expect hand(librarian, next, 1) fails e
       and e.message.contains("ann (ann@example.com) already has")
-    librarian.send(Server.desk.take_back([first]))
+    _ = librarian.send(Server.desk.take_back([first]))
     hand(librarian, next, 1)
   })
 }

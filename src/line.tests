@@ -54,7 +54,7 @@ pub fn lend(
   id
 }
 
-pub fn take_back(librarian: TestClient, id: Str) { librarian.send(Server.desk.take_back([id])) }
+pub fn take_back(librarian: TestClient, id: Str) { _ = librarian.send(Server.desk.take_back([id])) }
 
 // What she has yet to collect, as the volume and two days of March.
 pub fn bookings(who: Translator) -> List<(Int, Int, Int)> {

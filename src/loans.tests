@@ -28,7 +28,8 @@ test "the desk counts what needs attention, and sorts each loan into its tray" {
     expect tab.address() == "/desk" and tab.is_visible("Thursday, March 4, 2027")
     expect not tab.is_visible("Enter volumes, or load the samples")
     expect tab.texts(css(".stats dd")) == ["1", "2", "1", "0", "1"]
-    expect tab.texts(css("[role=tab]")) == ["To hand over (1)", "Out (4)", "Booked (3)"]
+    expect tab.texts(css("[role=tab]"))
+      == ["To hand over (1)", "Out (4)", "Booked (3)", "In line (0)"]
     expect tab.texts(css("tbody .part-number")) == ["0011-A"]
     tab.click("Out (4)")
     expect tab.texts(css(".loan-status"))

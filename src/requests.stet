@@ -101,8 +101,6 @@ export mutation cancel(user: User, edit db: State, id: Text) {
 
 // ## Lists
 
-pub data AskedVolume { key number: Int, title: Text }
-
 // `title` is that of the volume that it's about, if any.
 pub data Reason { obstacle: Obstacle, title: Text }
 
@@ -111,7 +109,8 @@ pub data ListedRequest {
   translator: Text,  // her name and her email address
   project_id: Text,
   project_name: Text,
-  volumes: List<AskedVolume>,
+  volume_numbers: List<Int>,
+  titles: List<Text>,  // in the same order
   is_set: Bool,
   day_count: Int,
   first_days: Days,
@@ -154,7 +153,8 @@ fn listed(db: State, user: User, today: Date, opened: Opened<Request>) -> Listed
     translator: account.name_and_address(db, user, owner),
     project_id,
     project_name: access.project(db, user, project_id).row.name,
-    volumes: volume_numbers.map(number => AskedVolume { number, title: title_of(db, number) }),
+    titles: volume_numbers.map(number => title_of(db, number)),
+    volume_numbers,
     is_set,
     day_count,
     first_days,

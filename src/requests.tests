@@ -51,7 +51,7 @@ pub fn requests_of(who: Translator) -> List<ListedRequest> {
 // The whole line, as each translator's name and the volumes that she asked for.
 pub fn whole_line(librarian: TestClient) -> List<(Text, List<Int>)> {
   librarian.send(Server.requests.everyones())
-    .map(it => (Text(it.translator.cut(' ').0), it.volumes.map(volume => volume.number)))
+    .map(it => (Text(it.translator.cut(' ').0), it.volume_numbers))
 }
 
 // Withdraws the only copy of each, so that a request for it has to wait.
@@ -174,7 +174,7 @@ test "case 3: her screen says which volume she's waiting for, and Bo is told of 
     ]
     expect hers.texts(css(".asked-days > *")) == ["2 weeks", "starting Mar 8 – Mar 15, 2027"]
     expect hers.texts(css(".reasons span"))
-      == ["Waiting for a copy of “A Century of French Writing”."]
+      == ["Waiting for “A Century of French Writing” to be free."]
 
     bos = bo.client.open_tab("/projects/{bo.project_id}/comparison")
     bos.click("Cancel the set")
@@ -194,7 +194,7 @@ test "case 5: anything of her own that's in the way is shown in place of the cop
     Cast { librarian, ann, bo, .. } = cast()
     _ = (bo.book(commentary, 1, 28), lend(librarian, ann, tresor, 3))
     ask(ann, commentary, 7, 1, 20)
-    expect reasons_shown(ann) == ["Waiting for a copy of “Lire Madame Bovary”."]
+    expect reasons_shown(ann) == ["Waiting for “Lire Madame Bovary” to be free."]
     wait(4 * 24h)
     overdue = "“Trésor de la langue du XIXe siècle” is overdue, and has to come back first."
     expect reasons_shown(ann) == [overdue]
@@ -274,5 +274,54 @@ test "the planner offers a place in line for the ticked volumes, and says if she
       expect tab.is_visible("There was no need to wait. It’s booked for Mar 15 – Apr 4, 2027.")
       expect tab.is_visible("2 volumes are booked for Mar 15 – Apr 4, 2027.")
     }
+  })
+}
+
+test "case 1: the desk shows the line oldest first, and says whom a return was booked for"
+    with test_tabs {
+  play(() => {
+    Cast { librarian, ann, bo, cy, di } = cast()
+    _ = (lend(librarian, bo, commentary, 28), lend(librarian, di, manners, 28))
+    ask(cy, commentary, 7, 1, 20)
+    ask_set(bo, [manners], 1, 1, 20)
+    ask(ann, commentary, 7, 1, 20)
+    wait(9 * 24h)
+    tab = librarian.open_tab("/desk")
+    tab.click("In line (3)")
+    expect tab.texts(css("tr:has(a) td:nth-child(2) span"))
+      == ["cy (cy@example.com)", "bo (bo@example.com)", "ann (ann@example.com)"]
+    tab.type(css("input[type=search]"), "provincial")
+    expect tab.texts(css("tbody cite")) == ["Madame Bovary: Provincial Manners"]
+    tab.click("Cancel the request for the set")
+    tab.click("Cancel the request")
+
+    tab.click("Out (2)")
+    tab.click("Take back Madame Bovary: Provincial Manners")
+    expect not tab.has_text(css("body"), "The line has just booked")
+    tab.click("Take back Lire Madame Bovary")
+    wait(1m)
+    expect tab.is_visible(
+      "The line has just booked “Lire Madame Bovary” for cy (cy@example.com), Mar 10 – Mar 16, 2027; and “Lire Madame Bovary” for ann (ann@example.com), Mar 17 – Mar 23, 2027."
+    )
+    tab.click("In line (0)")
+    expect tab.is_visible("Nobody is waiting.")
+
+    _ = librarian.post("/_calls/sign_out", "")
+    wait(1m)
+    expect not tab.has_text(css("body"), "The line has just booked")
+  })
+}
+
+test "a return names only those who were booked for that volume" {
+  play(() => {
+    Cast { librarian, ann, cy, di, .. } = cast()
+    id = lend(librarian, di, manners, 28)
+    book_set(ann, 36, volumes: [anthology])
+    ask_set(cy, [anthology], 1, 36, 36)
+    ask_set(ann, [manners, new_version], 1, 2, 2)
+    expect librarian.send(Server.desk.take_back([id]))
+        .map(it => (it.title, it.translator, it.days.first))
+      == [("Madame Bovary: Provincial Manners", "ann (ann@example.com)", march(2))]
+    expect whole_line(librarian) == []
   })
 }

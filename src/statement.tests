@@ -23,7 +23,7 @@ test "the account has what was handed over, in that order, on each side of the s
     wait(1h)
     hand(librarian, ann.book(6, 3, 9))  // This is later on the same day.
     wait(24h)
-    librarian.send(Server.desk.take_back([source]))
+    _ = librarian.send(Server.desk.take_back([source]))
 
     tab = ann.client.open_tab("/projects/{ann.project_id}")
     tab.click("Account of borrowing")
@@ -48,7 +48,7 @@ test "it owns up to a translation that she had for another project, or that was 
     (librarian, dante) = (stocked(), translator("ann", "Inferno"))
     earlier = dante.book(3, 1, 9)
     hand(librarian, earlier)
-    librarian.send(Server.desk.take_back([earlier]))
+    _ = librarian.send(Server.desk.take_back([earlier]))
     ann = Translator { ..dante, project_id: begun(dante.client, "Madame Bovary") }
     hand(librarian, ann.book(2, 1, 9))
     find_translation_in(librarian, 2)
@@ -82,7 +82,7 @@ test "a long account isn't cut into pages" {
     for _ in 0..27 {
       id = ann.book(1, 1, 1)
       hand(librarian, id)
-      librarian.send(Server.desk.take_back([id]))
+      _ = librarian.send(Server.desk.take_back([id]))
     }
 
     expect ann.client.open_tab("/projects/{ann.project_id}/account").count(css("#before cite"))
@@ -186,7 +186,7 @@ test "whatever the clock does, each account has the order that things happened i
           today = dante.client.send(Server.booking.availability(3)).today
           id = dante.client.send(Server.booking.book(3, dante.project_id, today, today))
           hand(librarian, id)
-          librarian.send(Server.desk.take_back([id]))
+          _ = librarian.send(Server.desk.take_back([id]))
           handed.push(id)
         }
         :lift => {

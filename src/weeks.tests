@@ -176,7 +176,7 @@ fn Library.send(edit self, action: Action) {
     :cancel(loan) => @borrower(loan).send(Server.booking.cancel(@loan_ids[loan]))
     :hand_over(loan, copy_index) => hand(@librarian, @loan_ids[loan], copy_index)
     :renew(loan, last) => @borrower(loan).send(Server.renewal.renew(@loan_ids[loan], march(last)))
-    :take_back(loan) => @librarian.send(Server.desk.take_back([@loan_ids[loan]]))
+    :take_back(loan) => _ = @librarian.send(Server.desk.take_back([@loan_ids[loan]]))
     :lose(loan) => _ = @librarian.send(Server.copies.record_lost(@loan_ids[loan]))
     :withdraw(volume, copy_index) => _ = @librarian.send(Server.copies.withdraw(volume, copy_index))
     :restore(volume, copy_index) => @librarian.send(Server.copies.restore(volume, copy_index))

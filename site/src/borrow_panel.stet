@@ -81,18 +81,18 @@ pub view BorrowPanel(listing: Listing, availability: Availability, own_projects:
           />
         }
       </form>
-      if @is_asking and @wanted is some(days) and DayCount.of(days.count()) is some(day_count) {
-        <RequestDialog
-          project_id={@project_id}
-          asked={:volume(listing.number, day_count)}
-          titles={[listing.title]}
-          first={days.first}
-          today={availability.today}
-          on.close={@is_asking = false}
-        />
-      }
     }
   </section>
+  if @is_asking and @wanted is some(days) and DayCount.of(days.count()) is some(day_count) {
+    <RequestDialog
+      project_id={@project_id}
+      asked={:volume(listing.number, day_count)}
+      titles={[listing.title]}
+      first={days.first}
+      today={availability.today}
+      on.close={@is_asking = false}
+    />
+  }
 }
 
 fn likeliest_first(own_projects: [Summary], listing: Listing) -> List<Summary> {

@@ -1,4 +1,4 @@
-// The librarian's desk: what to hand over, what's out, and what's booked for later.
+// The librarian's desk: what to hand over, what's out, what's booked for later, and who is in line.
 import locale
 import time { Date }
 import extra/data_table
@@ -7,8 +7,10 @@ import widgets/toasts
 import ../../src/catalog
 import ../../src/desk { Handover }
 import ../../src/loans { ListedLoan, Status }
+import ../../src/requests
 import ./layout { Shell }
 import ./loan_cells { CancelButton, LoanStatus, LoanVolume }
+import ./request_table { WholeLine }
 import ./stock_controls { LostButton }
 import ./timeline { describe_days }
 
@@ -16,6 +18,7 @@ table Tray | label: Str     | when_empty: Str {
   ready    | "To hand over" | "Nothing is waiting to be collected."
   out      | "Out"          | "Every copy is in."
   booked   | "Booked"       | "Nothing else is booked."
+  line     | "In line"      | "Nobody is waiting."
 }
 
 table tray_for(status: Status) -> Tray {
@@ -26,11 +29,14 @@ table tray_for(status: Status) -> Tray {
 
 view DeskScreen(edit tray: Tray = :ready) at "/desk" in Shell {
   live list = await Server.loans.current()
+  live line = await Server.requests.everyones()
   live has_no_volumes = await Server.catalog.is_empty()
 
   fn in_tray(which: Tray) -> List<ListedLoan> {
     @list.loans.filter(it => tray_for(it.status) == which)
   }
+
+  fn size_of(which: Tray) -> Int { if which is :line { @line.size } else { in_tray(which).size } }
 
   fn count(status: Status) -> Int { @list.loans.count(it => it.status == status) }
 
@@ -62,10 +68,14 @@ view DeskScreen(edit tray: Tray = :ready) at "/desk" in Shell {
     selected={@tray}
     on.select={@tray = value}
   >
-    view label(which) { "{which.label} ({in_tray(which).size})" }
+    view label(which) { "{which.label} ({size_of(which)})" }
   </tabs.Tabs>
   <tabs.Panel id="trays">
-    <TrayTable key={@tray} tray={@tray} loans={in_tray(@tray)} today={@list.today}/>
+    if @tray is :line {
+      <WholeLine requests={@line} empty={@tray.when_empty}/>
+    } else {
+      <TrayTable key={@tray} tray={@tray} loans={in_tray(@tray)} today={@list.today}/>
+    }
   </tabs.Panel>
 }
 
@@ -144,8 +154,12 @@ fn verb_for(tray: Tray) -> Str {
 fn record(tray: Tray, loans: List<ListedLoan>) {
   volumes = loans.size.with_noun("volume", "volumes")
   if tray is :out {
-    await Server.desk.take_back(loans.map(it => it.id))
+    next = await Server.desk.take_back(loans.map(it => it.id))
     toasts.show("Took back {volumes}.", kind: :success)
+    if not next.is_empty() {
+      bookings = next.map(it => "“{it.title}” for {it.translator}, {describe_days(it.days)}")
+      toasts.show("The line has just booked {bookings.join("; and ")}.", duration: 0s)
+    }
   } else {
     await Server.desk.hand_over(loans.map(it => Handover {
       loan_id: it.id,

@@ -15,7 +15,9 @@ pub view Layout(children: view()) {
   // An invisible screen keeps its typing and its scroll position.
   <div class.signed-out={Server.session_ended}>children()</div>
   <dialog.ConfirmDialog/>
-  <toasts.ToastList/>
+
+  // A toast at the desk may name a translator, and stays until it's dismissed.
+  if not Server.session_ended { <toasts.ToastList/> }
   <tooltips.Tooltips/>
 
   // The last title wins, and the screen's may be private.
