@@ -18,7 +18,16 @@ pub data ModelLoan {
   stage: ModelStage = :booked,
 }
 
-// A person, a project or a loan is known by its place in a list, and a volume by its number.
+pub data ModelRequest {
+  project: Int,
+  volumes: List<Int>,
+  is_set: Bool,
+  length: Int,  // in weeks, for a set
+  earliest: Int,
+  latest: Int,
+}
+
+// A person, a project, a loan or a request is known by its place in a list, and a volume by its number.
 pub type Action =
   | begin(owner: Int, subject: Subject)
   | lift(project: Int)
@@ -35,6 +44,9 @@ pub type Action =
   | add_copy(volume: Int)
   | list_translations(volume: Int, translations: List<Subject>)
   | rename_work(subject: Subject)
+  | ask(ModelRequest)
+  | cancel_request(request: Int)
+  | set_disabled(owner: Int, is_disabled: Bool)
   | pass_days(count: Int)
 
 // What the desk's daybook would record.
@@ -51,6 +63,9 @@ pub data Model {
   volumes: Map<Int, ModelVolume>,
   projects: List<ModelProject> = [],
   loans: List<ModelLoan> = [],
+  line: List<ModelRequest> = [],
+  disabled: List<Int> = [],
+  mail: List<(Int, Bool)> = [],  // whom each was sent to, and whether it tells of a booking
   today: Int = 1,
   daybook: List<(Event, Int)> = [],  // each event and its day, oldest first
 }
@@ -59,8 +74,14 @@ pub data Model {
 pub fn Model.after(self, action: Action) -> Model? {
   var next = copy self
   next.apply(action) catch _ { return none }
-  next.serve()
+  next.serve(just_asked: if action is :ask(request) { request } else { none })
   next
+}
+
+pub fn Model.accepts(self, action: Action) -> Bool {
+  var next = copy self
+  next.apply(action) catch _ { return false }
+  true
 }
 
 type Refusal {}
@@ -144,6 +165,12 @@ fn Model.apply(edit self, action: Action) {
         @daybook.push((:corrected(other, :renamed), @today))
       }
     }
+    :ask(request) => @ask(request)
+    :cancel_request(i) => _ = @line.remove(i)
+    :set_disabled(owner, is_disabled) => {
+      @disabled.retain(it => it != owner)
+      if is_disabled { @disabled.push(owner) }
+    }
     :pass_days(count) => for _ in 0..count {
       @today += 1
       @serve()
@@ -192,7 +219,60 @@ fn Model.set_in_service(edit self, volume: Int, copy_index: Int, is_in_service: 
 
 // ## The line
 
-fn Model.serve(edit self) {
+fn Model.ask(edit self, request: ModelRequest) {
+  need(request.earliest <= request.latest <= min(request.earliest + 84, @today + 730))
+  need(@with_spare_copies().accepts(by_hand(request, request.earliest)))
+  (owner, projects) = (@asker(request), copy @projects)
+  @line.retain(it => {
+    is_same = if request.is_set { it.project == request.project } else { it.volumes == request.volumes }
+    not (projects[it.project].owner == owner and it.is_set == request.is_set and is_same)
+  })
+
+  need(@line.count(it => @asker(it) == owner) < 10)
+  @line.push(request)
+}
+
+// The same library, but with a copy of each volume that's always free.
+pub fn Model.with_spare_copies(self) -> Model {
+  var roomy = copy self
+  for number in @volumes.keys() {
+    roomy.volumes[number] = ModelVolume { ..@volume(number), in_service: @volume(number).in_service + [true] }
+  }
+
+  roomy
+}
+
+// How she would book it herself, from that day.
+pub fn by_hand(request: ModelRequest, first: Int) -> Action {
+  if request.is_set { return :book_set(request.project, request.volumes, first, request.length) }
+  :book(request.project, request.volumes[0], first, first + request.length - 1)
+}
+
+fn Model.serve(edit self, just_asked: ModelRequest? = none) {
+  today = @today
+  for request in @line.filter(it => it.latest < today) { @mail.push((@asker(request), false)) }
+  @line.retain(it => today <= it.latest)
+  loop {
+    @move_bookings()
+    (i, booking) = @next_in_line() else return
+    request = @line.remove(i)
+    @apply(booking) catch _ { panic("it was accepted") }
+    if request != just_asked { @mail.push((@asker(request), true)) }
+  }
+}
+
+fn Model.next_in_line(self) -> (Int, Action)? {
+  for i, request in @line {
+    if @disabled.has(@asker(request)) { continue }
+    for first in request.earliest..=request.latest {
+      if @accepts(by_hand(request, first)) { return (i, by_hand(request, first)) }
+    }
+  }
+
+  none
+}
+
+fn Model.move_bookings(edit self) {
   for i in 0..@loans.size {
     loan = copy @loans[i]
     if @is_waiting(loan) and @has_lost_its_copy(loan) {
@@ -214,6 +294,8 @@ pub fn Model.volume(self, number: Int) -> ModelVolume {
 }
 
 pub fn Model.owner(self, loan: ModelLoan) -> Int { @projects[loan.project].owner }
+
+pub fn Model.asker(self, request: ModelRequest) -> Int { @projects[request.project].owner }
 
 pub fn Model.is_sealed(self, owner: Int, volume: Int) -> Bool {
   @volume(volume).translations.any(subject => @projects.has(ModelProject { owner, subject }))

@@ -2,21 +2,27 @@
 // server has to accept just what the model does, and show the same things after each step.
 import calls { Edit, Seen }
 import time { Date }
-import server/scenarios { TestClient, kill, start, wait }
+import server/scenarios { Checkpoint, TestClient, checkpoint, kill, start, wait }
 import ../share/days { Days }
 import ../share/languages { Language }
 import ./account { joined, signed_in }
 import ./booking { Translator, march }
 import ./cataloging { PartEntry }
-import ./comparison { book_set, booked_set_of }
+import ./comparison { Weeks, book_set, booked_set_of }
 import ./copies
 import ./corrections { correct_work }
 import ./desk { hand }
+import ./line_mail { mail_to }
 import ./loans { ListedLoan, Status }
 import ./main { play }
-import ./model { Action, Model, ModelCorrection, ModelLoan, ModelProject, ModelVolume, Subject }
+import ./model {
+  Action, Model, ModelCorrection, ModelLoan, ModelProject, ModelRequest, ModelVolume, Subject,
+  by_hand,
+}
+import ./people { id_of }
 import ./projects { begun, work_id }
 import ./renewal
+import ./requests { DayCount, ListedRequest, ask, ask_set }
 import ./samples { stocked }
 import ./catalog
 import ./statement
@@ -43,6 +49,10 @@ type Step =
   | add_copy(volume: Small)
   | correct_entry(volume: Small, subject: Subject)
   | rename_work(subject: Subject)
+  | ask(project: Small, volume: Small, start: Small, length: Small)
+  | ask_set(project: Small, choice: Small, start: Small)
+  | cancel_request(request: Small)
+  | disable(who: Small)  // or enables whoever is disabled
   | pass_days(count: Small)
 
 const names: List<Text> = ["ann", "bo", "cy"]
@@ -108,10 +118,58 @@ fn action_for(model: Model, step: Step) -> Action? {
       :list_translations(number, if listed.has(subject) { others } else { others + [subject] })
     }
     :rename_work(subject) => :rename_work(subject)
+    :ask(project, volume, start, length) => {
+      (earliest, latest) = first_days(today, start)
+      volumes: List<Int> = [[1, 2, 2, 1, 3, 6][volume]]
+      :ask(ModelRequest {
+        project: project % projects,
+        volumes,
+        is_set: false,
+        length: [3, 1, 2, 7, 14, 84][length],
+        earliest,
+        latest,
+      })
+    }
+    :ask_set(project, choice, start) => {
+      (earliest, latest) = first_days(today, start)
+      volumes = chosen_set(model, model.projects[project % projects].subject, choice)
+      :ask(ModelRequest {
+        project: project % projects,
+        volumes,
+        is_set: true,
+        length: 1 + start % 2,
+        earliest,
+        latest,
+      })
+    }
+    :cancel_request(request) => if request < model.line.size {
+      :cancel_request(request)
+    } else {
+      return none
+    }
+    :disable(who) => :set_disabled(model.disabled.first() else (who % 3), model.disabled.is_empty())
     :pass_days(count) => :pass_days([1, 1, 2, 3, 5, 8][count])
   }
 
-  action
+  if actor(model, action) is some(owner) and model.disabled.has(owner) { none } else { action }
+}
+
+fn first_days(today: Int, start: Small) -> (Int, Int) {
+  earliest = today + [0, 0, 1, 4, 8, 0][start]
+  (earliest, earliest + [12, 3, 20, 0, 8, 85][start])
+}
+
+// The translator who does it, unless a librarian does.
+fn actor(model: Model, action: Action) -> Int? {
+  match action {
+    :begin(owner, _) => owner
+    :lift(project) | :book(project, _, _, _) | :book_set(project, _, _, _) | :cancel_set(project) =>
+      model.projects[project].owner
+    :cancel(loan) | :renew(loan, _) => model.owner(model.loans[loan])
+    :ask(request) => model.asker(request)
+    :cancel_request(i) => model.asker(model.line[i])
+    else => none
+  }
 }
 
 // Usually all of her translations, or all but one. The last two choices are ones to refuse.
@@ -153,6 +211,12 @@ fn Library.translator(self, project: Int) -> Translator {
   Translator { client: @people[@model.projects[project].owner], project_id: @project_ids[project] }
 }
 
+// A librarian looks for someone who has been disabled.
+fn Library.reader(self, project: Int) -> TestClient {
+  owner = @model.projects[project].owner
+  if @model.disabled.has(owner) { @librarian } else { @people[owner] }
+}
+
 fn Library.borrower(self, loan: Int) -> TestClient { @people[@model.owner(@model.loans[loan])] }
 
 fn Library.send(edit self, action: Action) {
@@ -163,12 +227,9 @@ fn Library.send(edit self, action: Action) {
     }
     :lift(project) =>
       @translator(project).client.send(Server.projects.lift_seal(@project_ids[project]))
-    :book(project, volume, first, last) =>
-      @loan_ids.push(@translator(project).book(volume, first, last))
-    :book_set(project, volumes, first, weeks) => {
+    :book(project, volume, first, last) => _ = @translator(project).book(volume, first, last)
+    :book_set(project, volumes, first, weeks) =>
       book_set(@translator(project), first, weeks, volumes)
-      @loan_ids.extend(booked_set_of(@translator(project))?.loan_ids else [])
-    }
     :cancel_set(project) => {
       who = @translator(project)
       who.client.send(Server.comparison.cancel(who.project_id, Seen.of(booked_set_of(who))))
@@ -187,10 +248,25 @@ fn Library.send(edit self, action: Action) {
       id = work_id(@librarian, describe(subject).0)
       correct_work(@librarian, id, work => { work.author = "Author {@model.daybook.size}" })
     }
+    :ask(ModelRequest { project, volumes, is_set, length, earliest, latest }) => if is_set {
+      _ = ask_set(@translator(project), volumes, length, earliest, latest)
+    } else {
+      _ = ask(@translator(project), volumes[0], length, earliest, latest)
+    }
+    :cancel_request(i) => {
+      id = copy @librarian.send(Server.requests.everyones())[i].id
+      @reader(@model.line[i].project).send(Server.requests.cancel(id))
+    }
+    :set_disabled(owner, is_disabled) => {
+      @librarian.send(Server.people.set_disabled(id_of(@librarian, names[owner]), is_disabled))
+      if not is_disabled { @people[owner] = signed_in(names[owner]) }
+    }
     :pass_days(count) => {
       wait(24h * count)
       @librarian = signed_in("admin")  // A session doesn't last for ever.
-      @people = names.map(name => signed_in(name))
+      for owner, name in names {
+        if not @model.disabled.has(owner) { @people[owner] = signed_in(name) }
+      }
     }
   }
 }
@@ -230,24 +306,42 @@ fn Library.act(edit self, action: Action) -> Bool {
 
   expect expected is not none
   if expected is some(model) { @model = model }
+  @note_new_loans()
   for volume in volume_numbers { @expect_nobody_waits_needlessly(volume) }
   @expect_same_as_model()
   @expect_no_harm()
   true
 }
 
+// Ids sort in the order in which they were made. A loan that has already been replaced isn't
+// listed.
+fn Library.note_new_loans(edit self) {
+  listed =
+    @project_ids.flat_map(id => @librarian.send(Server.loans.of_project(id)).loans.map(it => it.id))
+  var new_ids = listed.filter(id => not @loan_ids.has(id)).sorted().reversed()
+  for i in @loan_ids.size..@model.loans.size {
+    is_listed = @model.loans[i].stage is not :replaced
+    @loan_ids.push(if is_listed { new_ids.pop() else "missing" } else { "replaced" })
+  }
+}
+
 // ## What it shows
 
 fn Library.expect_same_as_model(self) {
   for project, id in @project_ids {
-    listed = @translator(project).client.send(Server.loans.of_project(id)).loans
+    listed = @reader(project).send(Server.loans.of_project(id)).loans
     expected = @model.loans_where(it => it.project == project and it.stage is not :replaced)
     expect listed.map(it => it.id) == expected.map(i => @loan_ids[i])
     for at, i in expected { expect_same_loan(@model, i, listed[at]) }
     @expect_same_account(project)
   }
 
+  line = @librarian.send(Server.requests.everyones())
+  expect line.size == @model.line.size
+  for i, listed in line { @expect_same_request(@model.line[i], listed) }
+
   for owner, reader in @people {
+    if @model.disabled.has(owner) { continue }
     listings = reader.send(Server.catalog.search("Bovary"))
     for listing in listings.filter(it => volume_numbers.has(it.number)) {
       expect listing.is_sealed == @model.is_sealed(owner, listing.number)
@@ -255,8 +349,40 @@ fn Library.expect_same_as_model(self) {
   }
 }
 
+fn Library.expect_same_request(self, request: ModelRequest, listed: ListedRequest) {
+  expect (listed.project_id, listed.is_set) == (@project_ids[request.project], request.is_set)
+  expect listed.volume_numbers == request.volumes
+  expect listed.day_count == request.length * if request.is_set { 7 } else { 1 }
+  expect listed.first_days == Days { first: march(request.earliest), last: march(request.latest) }
+
+  // If nothing of her own is in the way, it names each volume that she couldn't book by itself.
+  soonest = max(@model.today, request.earliest)
+  taken = listed.reasons.filter_map(it => if it.obstacle is :no_free_copy(number) {
+    number
+  } else {
+    none
+  })
+
+  if @model.with_spare_copies().accepts(by_hand(request, soonest)) {
+    expect listed.reasons.size == taken.size
+    expect taken == request.volumes.filter(
+      it => not @model.accepts(by_hand(ModelRequest { ..request, volumes: [it] }, soonest))
+    )
+  } else {
+    expect taken.is_empty() and not listed.reasons.is_empty()
+  }
+}
+
+fn Library.expect_same_mail(self, since: Checkpoint) {
+  wait(1m)
+  for owner, name in names {
+    expect mail_to(name, since).map(it => it.starts_with("Your request has been booked")).sorted()
+      == @model.mail.filter(it => it.0 == owner).map(it => it.1).sorted()
+  }
+}
+
 fn Library.expect_same_account(self, project: Int) {
-  account = @translator(project).client.send(Server.statement.of_project(@project_ids[project]))
+  account = @reader(project).send(Server.statement.of_project(@project_ids[project]))
   (before, after) = @model.account(project)
   expect account.before.map(it => it.id) == before.map(i => @loan_ids[i])
   expect account.after.map(it => it.id) == after.map(i => @loan_ids[i])
@@ -296,14 +422,14 @@ fn expect_same_loan(model: Model, i: Int, listed: ListedLoan) {
   expect listed.days == Days { first: march(loan.first), last: march(loan.last) }
   expect listed.status == expected_status(model, i)
   if listed.status is :ready {
-    expect model.after(:hand_over(i, listed.copy_index)) is not none
+    expect model.accepts(:hand_over(i, listed.copy_index))
   } else {
     expect listed.copy_index == loan.copy_index
   }
 
   renewed_until = listed.renewable_until.map(last => days.days_from(march(0), last))
-  expect renewed_until is none or model.after(:renew(i, renewed_until else 0)) is not none
-  expect model.after(:renew(i, (renewed_until else loan.last) + 1)) is none
+  expect renewed_until is none or model.accepts(:renew(i, renewed_until else 0))
+  expect not model.accepts(:renew(i, (renewed_until else loan.last) + 1))
 }
 
 fn expected_status(model: Model, i: Int) -> Status {
@@ -313,7 +439,7 @@ fn expected_status(model: Model, i: Int) -> Status {
   match loan.stage {
     :booked if not model.is_waiting(loan) => :missed
     :booked if is_sealed => :held
-    :booked if copy_indexes.any(it => model.after(:hand_over(i, it)) is not none) => :ready
+    :booked if copy_indexes.any(it => model.accepts(:hand_over(i, it))) => :ready
     :booked if loan.first <= model.today => :delayed
     :booked if not model.volume(loan.volume).in_service[loan.copy_index] => :delayed
     :booked => :upcoming
@@ -354,10 +480,7 @@ fn Library.expect_nobody_waits_needlessly(self, volume: Int) {
   }
 }
 
-type Steps = List<Step> where 40 <= it.size <= 80
-
-test "the library does just what a plain model does" (steps: Steps) with scenarios {
-  set_time_limit(5m)
+fn play_steps(first_actions: [Action], steps: [Step]) {
   play(() => {
     var library = Library {
       librarian: stocked(),
@@ -365,7 +488,8 @@ test "the library does just what a plain model does" (steps: Steps) with scenari
       model: sample_model(),
     }
 
-    for action in opening { expect library.act(action) }
+    since = checkpoint()
+    for action in first_actions { expect library.act(action) }
     for step in steps {
       action = action_for(library.model, step) else continue
       is_accepted = library.act(action)
@@ -375,8 +499,78 @@ test "the library does just what a plain model does" (steps: Steps) with scenari
       }
     }
 
+    library.expect_same_mail(since)
     kill()
     start([])
     library.expect_same_as_model()
   })
+}
+
+type Steps = List<Step> where 40 <= it.size <= 80
+
+test "the library does just what a plain model does" (steps: Steps) with scenarios {
+  set_time_limit(5m)
+  play_steps(opening, steps)
+}
+
+// Most copies are taken, and everyone is waiting for something that another has.
+const crowd: List<Action> = [
+  :book(2, 2, 1, 20),
+  :hand_over(0, 0),
+  :book(2, 1, 1, 4),
+  :hand_over(1, 0),
+  :book(1, 1, 1, 20),
+  :book(0, 1, 6, 16),
+  :book_set(1, [3, 6], 3, 3),
+  :book_set(0, [3, 4], 24, 2),
+  :ask(ModelRequest {
+    project: 2,
+    volumes: [3],
+    is_set: false,
+    length: 5,
+    earliest: 22,
+    latest: 26,
+  }),
+  :ask(ModelRequest {
+    project: 0,
+    volumes: [3, 4, 6],
+    is_set: true,
+    length: 1,
+    earliest: 3,
+    latest: 16,
+  }),
+  :ask(ModelRequest {
+    project: 1,
+    volumes: [2],
+    is_set: false,
+    length: 7,
+    earliest: 1,
+    latest: 20,
+  }),
+  :ask(ModelRequest {
+    project: 3,
+    volumes: [2],
+    is_set: false,
+    length: 4,
+    earliest: 2,
+    latest: 12,
+  }),
+  :ask(ModelRequest { project: 3, volumes: [6], is_set: true, length: 1, earliest: 5, latest: 20 }),
+]
+
+// Each step comes after a request, so that the line is seldom empty.
+type Asking = (Small, Small, Small, Small)
+type BusySteps = List<(Asking, Step)> where 15 <= it.size <= 25
+
+test "a busy line is served just as a plain model serves it" (steps: BusySteps) with scenarios {
+  set_time_limit(5m)
+  play_steps(opening + crowd, steps.flat_map((((project, volume, start, length), step)) => {
+    asking: Step = if length == 5 {
+      :ask_set(project, volume, start)
+    } else {
+      :ask(project, volume, start, length)
+    }
+
+    [asking, step]
+  }))
 }
