@@ -121,7 +121,7 @@ pub fn request(db: State, user: User, id: Str) -> Opened<Request> {
 }
 
 // The line may book a request while she's deciding to cancel it.
-const not_in_line = "That request isn't in line."
+pub const not_in_line = "That request isn't in line."
 
 // Oldest first.
 pub fn requests_of(db: State, user: User, owner: Str) -> List<Opened<Request>> {

@@ -22,7 +22,7 @@ import ./copies
 // each export by itself. What's meant to be shared is listed here.
 test "each route keeps users apart" with scenarios {
   set_time_limit(5m)
-  access_test.run(play_stocked, set_up_users, [
+  access_test.run(play_with_spare_anthology, set_up_users, [
     :shared("/_calls/account/join"),
     :shared("/_calls/reset/*"),
     :shared("/_calls/catalog/*"),
@@ -153,6 +153,31 @@ test "an outsider can't tell that she has lifted her seal" with scenarios {
   })
 }
 
+test "an outsider can't tell that she's in line" with scenarios {
+  set_time_limit(5m)
+  kind = each(0, 1)
+  two_worlds.run(play_stocked, worlds => {
+    (ann, cy, bo) = (translator("ann"), translator("cy"), translator("bo"))
+    _ = cy.book(2, 1, 28)
+    book_set(cy, 1, volumes: [3])
+    request = [
+      Server.requests.ask_for_volume(ann.project_id, 2, 7, march(1), march(20)),
+      Server.requests.ask_for_set(ann.project_id, [3, 4], 1, march(1), march(8)),
+    ][kind]
+    _ = worlds.secretly(
+      owner: ann.client,
+      outsiders: [copy bo.client, anonymous()],
+      () => ann.client.post_call(request),
+    )
+
+    id = ann.client.send(Server.requests.of_project(ann.project_id)).first()?.id
+      else "no-such-request"
+    _ = bo.client.post_call(Server.requests.cancel(id))
+    guess_at(bo.client, ann.project_id, ["My Madame Bovary"], [none])
+    _ = bo.client.send(Server.requests.ask_for_volume(bo.project_id, 2, 7, march(1), march(20)))
+  })
+}
+
 // This sends generated requests, moves the clock and restarts the server.
 test "no request breaks a rule, or panics" (seed: request_search.Seed) with scenarios {
   set_time_limit(10m)
@@ -168,6 +193,14 @@ const only_for_admins = """
 fn play_stocked(scene: fn()) {
   play(() => {
     _ = stocked()
+    scene()
+  })
+}
+
+// The test books the same set for both users, so each needs a copy of its volumes.
+fn play_with_spare_anthology(scene: fn()) {
+  play(() => {
+    stocked().send(Server.copies.add(6))
     scene()
   })
 }

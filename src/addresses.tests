@@ -7,6 +7,7 @@ import ./comparison { book_set }
 import ./desk { find_translation_in, hand }
 import ./main { play }
 import ./projects { begun }
+import ./requests { ask }
 import ./samples { stocked }
 import ./loans
 import ./copies
@@ -59,6 +60,7 @@ fn fill_the_trays(librarian: TestClient, who: Translator, copy_index: Int) -> Li
   book_set(who, 1, volumes: [4])
   held = who.client.send(Server.loans.of_project(who.project_id)).loans.last()?.id else ""
   _ = (who.book(8, 1, 9), who.book(12, 20, 29))
+  ask(who, 11, 7, 1, 9)
   [held, who.book(1, 2, 9)]
 }
 
@@ -66,6 +68,7 @@ test "whatever names her to a librarian has her address, and not her namesake's"
   play(() => {
     librarian = stocked()
     people = [("ann", ann_lee("ann")), ("lee", ann_lee("lee"))]
+    _ = librarian.send(Server.copies.withdraw(11, 0))  // so that they wait in line for it
     var refused = List<List<Text>>()
     for copy_index, (_, who) in people { refused.push(fill_the_trays(librarian, who, copy_index)) }
 
@@ -78,7 +81,9 @@ test "whatever names her to a librarian has her address, and not her namesake's"
     for i, (name, who) in people {
       (hers, the_others) = ("{name}@example.com", "{people[1 - i].0}@example.com")
       var shown = List<Text>()
-      for path in ["/desk?tray=ready", "/desk?tray=out", "/desk?tray=booked", "/projects"] {
+      for path in [
+        "/desk?tray=ready", "/desk?tray=out", "/desk?tray=booked", "/desk?tray=line", "/projects",
+      ] {
         tab.visit(path)
         rows = tab.texts(css("tr:has([href='/projects/{who.project_id}'])"))
         expect not rows.is_empty()

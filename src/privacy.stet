@@ -1,14 +1,16 @@
-// Proves that a stranger who has the id of her project or her loan can do nothing with it, and
+// Proves that a stranger who has the id of her project, loan or request can do nothing with it, and
 // can't even tell that it exists. Nothing calls this code.
 import calls { CallError, Edit, Seen }
 import time { Date }
 import server/backend { Now, ServerZone, Tx, User }
+import ./access
 import ./booking
 import ./comparison { BookedSet, Weeks }
 import ./holdings { Title }
 import ./loans
 import ./projects
 import ./renewal
+import ./requests { DayCount }
 import ./roles { Role }
 import ./state { State }
 import ./statement
@@ -26,6 +28,9 @@ pub type ProjectCall =
   | plan_set
   | book_set(seen: Seen<BookedSet?>, volume_numbers: List<Int>, first: Date, weeks: Weeks)
   | cancel_set(seen: Seen<BookedSet?>)
+  | ask(volume_number: Int, day_count: DayCount, earliest: Date, latest: Date)
+  | ask_for_set(volume_numbers: List<Int>, weeks: Weeks, earliest: Date, latest: Date)
+  | list_requests
 
 // The same for a loan's id.
 pub type LoanCall = cancel | renew(last: Date)
@@ -60,6 +65,11 @@ pub fn project_is_hidden(
     :book_set(seen, volume_numbers, first, weeks) =>
       comparison.book(user, edit db, edit tx, zone, id, seen, volume_numbers, first, weeks)
     :cancel_set(seen) => comparison.cancel(user, edit db, edit tx, zone, id, seen)
+    :ask(number, day_count, earliest, latest) =>
+      _ = requests.ask_for_volume(user, edit db, edit tx, zone, id, number, day_count, earliest, latest)
+    :ask_for_set(numbers, weeks, earliest, latest) =>
+      _ = requests.ask_for_set(user, edit db, edit tx, zone, id, numbers, weeks, earliest, latest)
+    :list_requests => _ = requests.of_project(user, db, now, zone, id)
   } catch refusal {
     return proof_only(refusal is CallError(e) and e == calls.not_found() and identical(db, before))
   }
@@ -85,6 +95,20 @@ pub fn loan_is_hidden(
     :renew(last) => renewal.renew(user, edit db, edit tx, zone, id, last)
   } catch refusal {
     return proof_only(refusal is CallError(e) and e == calls.not_found() and identical(db, before))
+  }
+
+  proof_only(false)
+}
+
+pub fn request_is_hidden(user: User, edit db: State, id: Text) -> ProofOnly<Bool> fails nothing {
+  claim result
+
+  if db.requests.get(id) is some(stored) and is_insider(user, stored.owner) { return proof_only(true) }
+
+  spec before = db
+  requests.cancel(user, edit db, id) catch refusal {
+    missing = calls.not_found(access.not_in_line)
+    return proof_only(refusal is CallError(e) and e == missing and identical(db, before))
   }
 
   proof_only(false)
