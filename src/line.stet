@@ -19,8 +19,12 @@ pub data Served { request_id: Text, loan_ids: List<Text> }
 
 // Call this last in any change that could free a copy, or clear something of a translator's own out
 // of her way. `just_asked` is the id of a request that this change added, which needs no mail.
-pub fn serve(edit db: State, edit tx: Tx, zone: ServerZone, just_asked: Text? = none) -> ignorable List<Served>
-    fails nothing {
+pub fn serve(
+  edit db: State,
+  edit tx: Tx,
+  zone: ServerZone,
+  just_asked: Text? = none,
+) -> ignorable List<Served> fails nothing {
   claim db.is_step_from(old db, Author(old tx))
 
   today = zone.to_local(tx.now).date
@@ -105,7 +109,13 @@ fn new_place(shelf: Shelf, booked: Promise, today: Date) -> Promise? {
 
 // Books what it can, oldest first. A booking only takes days, so whatever was passed over still
 // can't be booked, unless a set gave up its old ones. This then stops, and returns true.
-fn book_requests(edit db: State, edit tx: Tx, today: Date, just_asked: Text?, edit served: List<Served>) -> Bool {
+fn book_requests(
+  edit db: State,
+  edit tx: Tx,
+  today: Date,
+  just_asked: Text?,
+  edit served: List<Served>,
+) -> Bool {
   for (request_id, stored) in db.requests.all().to_list() {
     (owner, request) = (stored.owner, inside(stored))
     if request.has_lapsed(today) {
@@ -122,7 +132,10 @@ fn book_requests(edit db: State, edit tx: Tx, today: Date, just_asked: Text?, ed
     db.requests.remove(request_id)
     served.push(Served { request_id, loan_ids })
     has_replaced = not prospect.replaced_ids.is_empty()
-    if request_id != just_asked { line_mail.tell_booked(db, edit tx, owner, request, days, has_replaced) }
+    if request_id != just_asked {
+      line_mail.tell_booked(db, edit tx, owner, request, days, has_replaced)
+    }
+
     if has_replaced { return true }
   }
 

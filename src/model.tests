@@ -27,7 +27,8 @@ pub data ModelRequest {
   latest: Int,
 }
 
-// A person, a project, a loan or a request is known by its place in a list, and a volume by its number.
+// A person, a project, a loan or a request is known by its place in a list, and a volume by its
+// number.
 pub type Action =
   | begin(owner: Int, subject: Subject)
   | lift(project: Int)
@@ -224,7 +225,12 @@ fn Model.ask(edit self, request: ModelRequest) {
   need(@with_spare_copies().accepts(by_hand(request, request.earliest)))
   (owner, projects) = (@asker(request), copy @projects)
   @line.retain(it => {
-    is_same = if request.is_set { it.project == request.project } else { it.volumes == request.volumes }
+    is_same = if request.is_set {
+      it.project == request.project
+    } else {
+      it.volumes == request.volumes
+    }
+
     not (projects[it.project].owner == owner and it.is_set == request.is_set and is_same)
   })
 
@@ -236,7 +242,10 @@ fn Model.ask(edit self, request: ModelRequest) {
 pub fn Model.with_spare_copies(self) -> Model {
   var roomy = copy self
   for number in @volumes.keys() {
-    roomy.volumes[number] = ModelVolume { ..@volume(number), in_service: @volume(number).in_service + [true] }
+    roomy.volumes[number] = ModelVolume {
+      ..@volume(number),
+      in_service: @volume(number).in_service + [true],
+    }
   }
 
   roomy
@@ -244,7 +253,10 @@ pub fn Model.with_spare_copies(self) -> Model {
 
 // How she would book it herself, from that day.
 pub fn by_hand(request: ModelRequest, first: Int) -> Action {
-  if request.is_set { return :book_set(request.project, request.volumes, first, request.length) }
+  if request.is_set {
+    return :book_set(request.project, request.volumes, first, request.length)
+  }
+
   :book(request.project, request.volumes[0], first, first + request.length - 1)
 }
 

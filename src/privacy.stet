@@ -65,8 +65,8 @@ pub fn project_is_hidden(
     :book_set(seen, volume_numbers, first, weeks) =>
       comparison.book(user, edit db, edit tx, zone, id, seen, volume_numbers, first, weeks)
     :cancel_set(seen) => comparison.cancel(user, edit db, edit tx, zone, id, seen)
-    :ask(number, day_count, earliest, latest) =>
-      _ = requests.ask_for_volume(user, edit db, edit tx, zone, id, number, day_count, earliest, latest)
+    :ask(number, day_count, earliest, latest) => _ =
+      requests.ask_for_volume(user, edit db, edit tx, zone, id, number, day_count, earliest, latest)
     :ask_for_set(numbers, weeks, earliest, latest) =>
       _ = requests.ask_for_set(user, edit db, edit tx, zone, id, numbers, weeks, earliest, latest)
     :list_requests => _ = requests.of_project(user, db, now, zone, id)
@@ -103,7 +103,9 @@ pub fn loan_is_hidden(
 pub fn request_is_hidden(user: User, edit db: State, id: Text) -> ProofOnly<Bool> fails nothing {
   claim result
 
-  if db.requests.get(id) is some(stored) and is_insider(user, stored.owner) { return proof_only(true) }
+  if db.requests.get(id) is some(stored) and is_insider(user, stored.owner) {
+    return proof_only(true)
+  }
 
   spec before = db
   requests.cancel(user, edit db, id) catch refusal {

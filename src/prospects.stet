@@ -22,7 +22,11 @@ pub type Obstacle =
 
 pub fn Obstacle.volume_number(self) -> Int? {
   match self {
-    :sealed(number) | :no_translation(number) | :overdue(number) | :already_has(number) | :no_free_copy(number) => number
+    :sealed(number)
+      | :no_translation(number)
+      | :overdue(number)
+      | :already_has(number)
+      | :no_free_copy(number) => number
     :too_many => none
   }
 }
@@ -31,7 +35,8 @@ pub fn Obstacle.volume_number(self) -> Int? {
 pub fn refusal(db: State, obstacle: Obstacle) -> CallError {
   calls.invalid(match obstacle {
     :sealed(_) => "That volume is sealed for you. Book it in your comparison set."
-    :no_translation(number) => "{quoted(db, number)} has no translation of your work into your language."
+    :no_translation(number) =>
+      "{quoted(db, number)} has no translation of your work into your language."
     :overdue(number) => "Please return {quoted(db, number)} first. It's overdue."
     :already_has(number) => "You already have {quoted(db, number)} for some of those days."
     :too_many => "You can have up to {max_open_loans} volumes out or booked at once."
@@ -42,7 +47,12 @@ pub fn refusal(db: State, obstacle: Obstacle) -> CallError {
 fn quoted(db: State, volume_number: Int) -> Text { "“{cataloging.find(db, volume_number).title}”" }
 
 // How her current loans stand in the way of booking these volumes, by hand or in line.
-pub fn from_loans(current: [Loan], today: Date, volume_numbers: [Int], days: Days) -> List<Obstacle> {
+pub fn from_loans(
+  current: [Loan],
+  today: Date,
+  volume_numbers: [Int],
+  days: Days,
+) -> List<Obstacle> {
   var found = List<Obstacle>()
   for held in current {
     if held.is_overdue(today) {
@@ -81,7 +91,9 @@ pub fn Prospect.new(db: State, reader: Reader, request: Request, today: Date) ->
   }
 
   Prospect {
-    from_catalog: request.volume_numbers.filter_map(it => catalog_obstacle(db, reader, request, it)),
+    from_catalog: request.volume_numbers.filter_map(
+      it => catalog_obstacle(db, reader, request, it)
+    ),
     shelves: request.volume_numbers.map(it => shelf_of(db, it, today, ignoring: replaced_ids)),
     request,
     today,
@@ -106,7 +118,8 @@ pub fn Prospect.earliest_days(self) -> Days? {
   for first in @soonest().through(@request.first_days.last) {
     if days_from(@today, first) > max_days_ahead { break }  // The clock has been set back.
     days = @request.starting(first)
-    if @shelves.all(shelf => shelf.free_copy(days) is not none) and @own_obstacles(days).is_empty() {
+    if @shelves.all(shelf => shelf.free_copy(days) is not none)
+        and @own_obstacles(days).is_empty() {
       return days
     }
   }

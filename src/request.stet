@@ -26,5 +26,9 @@ pub fn Request.would_replace(self, loan: Loan, today: Date) -> Bool {
 // Both have to be the same translator's.
 pub fn Request.replaces(self, older: Request) -> Bool {
   @is_set == older.is_set
-    and if @is_set { @project_id == older.project_id } else { @volume_numbers == older.volume_numbers }
+    and if @is_set {
+      @project_id == older.project_id
+    } else {
+      @volume_numbers == older.volume_numbers
+    }
 }

@@ -118,7 +118,13 @@ view Planner(project_id: Text, plan: Plan) {
       }
     </Timeline>
     if @wanted is some(days) and days.first >= plan.today and not @chosen.is_empty() {
-      <Verdict chosen={@chosen} days={days} today={plan.today} on.choose={@first = value.first} on.wait={@is_asking = true}/>
+      <Verdict
+        chosen={@chosen}
+        days={days}
+        today={plan.today}
+        on.choose={@first = value.first}
+        on.wait={@is_asking = true}
+      />
     }
     <footer>
       <button class="primary">

@@ -36,7 +36,9 @@ view DeskScreen(edit tray: Tray = :ready) at "/desk" in Shell {
     @list.loans.filter(it => tray_for(it.status) == which)
   }
 
-  fn size_of(which: Tray) -> Int { if which is :line { @line.size } else { in_tray(which).size } }
+  fn size_of(which: Tray) -> Int {
+    if which is :line { @line.size } else { in_tray(which).size }
+  }
 
   fn count(status: Status) -> Int { @list.loans.count(it => it.status == status) }
 

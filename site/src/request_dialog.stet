@@ -13,19 +13,32 @@ import ./timeline { describe_days }
 pub type Asked = volume(number: Int, day_count: DayCount) | set(numbers: List<Int>, weeks: Weeks)
 
 // `first` is the first day that she tried to book.
-pub view RequestDialog(project_id: Text, asked: Asked, titles: List<Text>, first: Date, today: Date, on.close) {
+pub view RequestDialog(
+  project_id: Text,
+  asked: Asked,
+  titles: List<Text>,
+  first: Date,
+  today: Date,
+  on.close,
+) {
   var earliest: Date? = first
-  var latest: Date? = first.plus_days((max_days_ahead - days_from(today, first)).clamp(0, usual_loan_days))
+  var latest: Date? =
+    first.plus_days((max_days_ahead - days_from(today, first)).clamp(0, usual_loan_days))
 
   fn ask() {
     (some(from), some(until)) = (@earliest, @latest) else return
     booked: Days? = match asked {
-      :volume(number, day_count) => await Server.requests.ask_for_volume(project_id, number, day_count, from, until)
-      :set(numbers, weeks) => await Server.requests.ask_for_set(project_id, numbers, weeks, from, until)
+      :volume(number, day_count) =>
+        await Server.requests.ask_for_volume(project_id, number, day_count, from, until)
+      :set(numbers, weeks) =>
+        await Server.requests.ask_for_set(project_id, numbers, weeks, from, until)
     }
 
     if booked is some(days) {
-      toasts.show("There was no need to wait. It’s booked for {describe_days(days)}.", kind: :success)
+      toasts.show(
+        "There was no need to wait. It’s booked for {describe_days(days)}.",
+        kind: :success,
+      )
     } else {
       toasts.show("Your request is in line.", kind: :success)
     }
@@ -40,8 +53,12 @@ pub view RequestDialog(project_id: Text, asked: Asked, titles: List<Text>, first
         for i, title in titles key i { <cite>{title}</cite> }
         <small>
           match asked {
-            :volume(_, day_count) => "For {day_count.with_noun("day", "days")}. This replaces any request of yours for this volume."
-            :set(_, weeks) => "For {weeks.with_noun("week", "weeks")}. This replaces any request for this project’s set. Once it’s booked, it also replaces what you haven’t collected of that set."
+            :volume(
+              _, day_count,
+            ) => "For {day_count.with_noun("day", "days")}. This replaces any request of yours for this volume."
+            :set(
+              _, weeks,
+            ) => "For {weeks.with_noun("week", "weeks")}. This replaces any request for this project’s set. Once it’s booked, it also replaces what you haven’t collected of that set."
           }
         </small>
       </div>

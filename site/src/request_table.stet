@@ -26,7 +26,14 @@ pub view ProjectRequests(requests: List<ListedRequest>) {
 pub view WholeLine(requests: List<ListedRequest>, empty: Str) {
   live columns = [
     data_table.column("titles", "Volumes", sortable: false, cell_class: "wrap"),
-    data_table.column("translator", "Translator", sortable: false, filter: true, cell_class: "wrap", also_shows: ["project_name"]),
+    data_table.column(
+      "translator",
+      "Translator",
+      sortable: false,
+      filter: true,
+      cell_class: "wrap",
+      also_shows: ["project_name"],
+    ),
     data_table.column("first_days.first", "Days", sortable: false, width: 230),
     data_table.column("reasons", "Status", cell_class: "wrap", has_data: false),
     data_table.actions_column("Actions", width: 100),
@@ -56,14 +63,20 @@ view RequestCell(request: ListedRequest, field: Text) {
     </div>
     "reasons" => <div class="two-lines reasons">
       for i, reason in request.reasons key i { <span>{describe(reason)}</span> }
-      if request.reasons.is_empty() { <span>"It’s passed over only if the account is disabled."</span> }
+      if request.reasons.is_empty() {
+        <span>"It’s passed over only if the account is disabled."</span>
+      }
     </div>
     else => <CancelButton request={request}/>
   }
 }
 
 fn describe_length(day_count: Int, is_set: Bool) -> Text {
-  if is_set { (day_count / 7).with_noun("week", "weeks") } else { day_count.with_noun("day", "days") }
+  if is_set {
+    (day_count / 7).with_noun("week", "weeks")
+  } else {
+    day_count.with_noun("day", "days")
+  }
 }
 
 fn describe(reason: Reason) -> Text {
@@ -94,5 +107,11 @@ view CancelButton(request: ListedRequest) {
     if is_sure { await Server.requests.cancel(id) }
   }
 
-  <button class="ghost small" aria-label="Cancel the request for {@what}" on.click={cancel(request.id)}>"Cancel"</button>
+  <button
+    class="ghost small"
+    aria-label="Cancel the request for {@what}"
+    on.click={cancel(request.id)}
+  >
+    "Cancel"
+  </button>
 }
