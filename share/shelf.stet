@@ -14,6 +14,11 @@ pub fn Shelf.is_free(self, copy_index: Int, days: Days) -> Bool {
     and not @promises.any(it => it.copy_index == copy_index and it.days.overlaps(days))
 }
 
+// The same shelf, without the promises that have none of those days.
+pub fn Shelf.during(self, days: Days) -> Shelf {
+  Shelf { copies: @copies, promises: @promises.filter(it => it.days.overlaps(days)) }
+}
+
 pub fn Shelf.can_hand_over(self, copy_index: Int, days: Days) -> Bool {
   @copies.get(copy_index) == :on_shelf and @is_free(copy_index, days)
 }

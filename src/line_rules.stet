@@ -48,7 +48,7 @@ fn is_lapsed_or_booked(before: State, after: State, stored: Private<Request>) ->
   request = inside(stored)
   if request.has_lapsed(today) { return true }
   booked = after.loans
-    .all_with_key(it => it.owner, stored.owner)
+    .all_with_key(it => it.open_by_owner, stored.owner)
     .to_list()
     .filter(((id, row)) => not before.loans.has(id) and is_as_asked(inside(row), request, today))
     .map(((_, row)) => inside(row))

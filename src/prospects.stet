@@ -80,7 +80,7 @@ pub data Prospect {
 // `reader` is for the translator who made the request.
 pub fn Prospect.new(db: State, reader: Reader, request: Request, today: Date) -> Prospect {
   var kept = List<Loan>(), replaced_ids = List<Text>()
-  for row in db.loans.all_with_key(it => it.owner, reader.owner) {
+  for row in db.loans.all_with_key(it => it.open_by_owner, reader.owner) {
     stored = row.value()
     loan = stored.read(reader) else panic("the index has only hers")
     if request.would_replace(loan, today) {
@@ -115,11 +115,17 @@ fn catalog_obstacle(db: State, reader: Reader, request: Request, number: Int) ->
 
 // The earliest days that suit her, and that she could book herself.
 pub fn Prospect.earliest_days(self) -> Days? {
+  // A popular volume has many promises, and few of them are near her days.
+  reach = Days {
+    first: @request.first_days.first,
+    last: @request.starting(@request.first_days.last).last,
+  }
+
+  shelves = @shelves.map(shelf => shelf.during(reach))
   for first in @soonest().through(@request.first_days.last) {
     if days_from(@today, first) > max_days_ahead { break }  // The clock has been set back.
     days = @request.starting(first)
-    if @shelves.all(shelf => shelf.free_copy(days) is not none)
-        and @own_obstacles(days).is_empty() {
+    if shelves.all(shelf => shelf.free_copy(days) is not none) and @own_obstacles(days).is_empty() {
       return days
     }
   }

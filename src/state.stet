@@ -35,6 +35,7 @@ pub ProjectIndexes is store.Indexes<Text, Private<Project>> {
 pub data LoanIndexes {
   owner: store.Index<Text>,
   open_by_volume: store.Index<Int>,
+  open_by_owner: store.Index<Text>,
   out: store.Index<(Int, Int)>,
   due: store.Index<Date>,
 }
@@ -44,6 +45,7 @@ pub LoanIndexes is store.Indexes<Text, Private<Loan>> {
     @owner.add(stored.owner)
     loan = stored.read_for_index(@open_by_volume)
     if loan.is_open() { @open_by_volume.add(loan.volume_number) }
+    if loan.is_open() { @open_by_owner.add(stored.owner) }
 
     // The store refuses a change that would have one copy out on two loans.
     if loan.stage is :out(_) { @out.add_unique((loan.volume_number, loan.copy_index)) }
