@@ -16,6 +16,13 @@ pub fn Shelf.is_free(self, copy_index: Int, days: Days) -> Bool {
 
 // The same shelf, without the promises that have none of those days.
 pub fn Shelf.during(self, days: Days) -> Shelf {
+  claim result.copies == @copies
+  claim every wanted: Promise {
+    if days.has(wanted.days.first) and days.has(wanted.days.last) {
+      result.is_free(wanted.copy_index, wanted.days) == @is_free(wanted.copy_index, wanted.days)
+    }
+  }
+
   Shelf { copies: @copies, promises: @promises.filter(it => it.days.overlaps(days)) }
 }
 

@@ -48,6 +48,8 @@ pub fn project(db: State, user: User, id: Str) -> Opened<Project> {
 
 // For a change that only its translator may make.
 pub fn own_project(db: State, user: User, id: Str) -> Project {
+  claim if succeeds { identical(db.project_with_id(id), some((user.id, result))) }
+
   opened = project(db, user, id)
   if opened.owner != user.id {
     fail calls.forbidden("Only the project's translator can do that.")

@@ -43,7 +43,8 @@ export mutation book(
   first: Date,
   last: Date,
 ) -> Text {
-  claim if succeeds {
+  // On a new day, the line is served first.
+  claim if succeeds and old db.served_on == zone.to_local(old tx.now).date {
     Days.between(first, last) is some(days)
       and (days.first, days.last) == (first, last)
       and adds_booking(old db, db, result, Wanted {
@@ -97,6 +98,8 @@ spec fn adds_booking(before: State, after: State, id: Text, wanted: Wanted) -> B
 // Promises a copy under a new id, or returns false if none is free.
 pub fn reserve(edit db: State, author: Author, id: Str, wanted: Wanted, today: Date) -> Bool {
   proved require db.projects.row(wanted.project_id)?.owner == wanted.owner
+  proved require wanted.owner == author.user_id
+    or db.has_asked_for(wanted.owner, wanted.project_id, wanted.volume_number)
   claim if succeeds { db.is_step_from(old db, author) }
   claim if succeeds {
     if result { adds_booking(old db, db, id, wanted) } else { identical(db, old db) }
@@ -106,7 +109,7 @@ pub fn reserve(edit db: State, author: Author, id: Str, wanted: Wanted, today: D
   claim every copy_index: Int {
     number = wanted.volume_number
     if succeeds and not result and db.volumes.row(number)?.copies.get(copy_index) == :in_service {
-      db.is_taken(number, Promise { copy_index, days: wanted.days }, today)
+      db.is_taken(number, Promise { copy_index, days: wanted.days }, today, [])
     }
   }
 

@@ -91,8 +91,12 @@ fn replace_set(
     any days: Days {
       days.first == first
         and days.last.day_number() == first.day_number() + 7 * weeks - 1
-        and adds_set(old db, db, user.id, project_id, volume_numbers, days)
+        and adds_set(old db, db, user.id, project_id, volume_numbers, days, true)
     }
+  }
+
+  claim if succeeds {
+    db.is_step_from(old db, access.author(user, old tx.now)) and Author(tx) == Author(old tx)
   }
 
   // They replace what was waiting in this project's set, and nothing else changes.
@@ -123,16 +127,17 @@ fn reserve_all(
   proved require db.projects.row(project_id)?.owner == author.user_id
   proved require has_no_repeats(volume_numbers)
   claim if succeeds {
-    adds_set(old db, db, author.user_id, project_id, volume_numbers, days)
+    adds_set(old db, db, author.user_id, project_id, volume_numbers, days, true)
   }
 
   claim if succeeds { keeps_loans(old db, db) and db.is_step_from(old db, author) }
+  claim Author(tx) == Author(old tx)
 
   var taken = List<Text>()
   for done, volume_number in volume_numbers {
     invariant keeps_loans(old db, db) and db.is_step_from(old db, author)
     invariant if taken.is_empty() {
-      adds_set(old db, db, author.user_id, project_id, volume_numbers[..done], days)
+      adds_set(old db, db, author.user_id, project_id, volume_numbers[..done], days, true)
     }
 
     wanted = Wanted { owner: author.user_id, project_id, volume_number, days, is_in_set: true }
@@ -172,7 +177,7 @@ fn release(
   today: Date,
 ) {
   proved require author.user_id == user.id and stage is :canceled | :replaced
-  claim if succeeds { db.follows(old db, author) }
+  claim if succeeds { db.is_step_from(old db, author) }
 
   // It releases all that's waiting in this project's set, and changes nothing else.
   claim if succeeds {
@@ -186,7 +191,7 @@ fn release(
   )
   ids = booked?.loan_ids else []
   for done, id in ids {
-    invariant db.follows(old db, author)
+    invariant db.is_step_from(old db, author) and identical(db, State { ..old db, loans: db.loans })
     invariant every other: Text {
       if ids[..done].has(other) {
         has_moved_to(old db, db, user.id, other, stage)
@@ -202,7 +207,9 @@ fn release(
 fn end_booking(edit db: State, author: Author, user: User, id: Text, stage: Stage) {
   proved require author.user_id == user.id and stage is :canceled | :replaced
   claim if succeeds {
-    db.is_step_from(old db, author) and db.loans.differs_only_at(old db.loans, id)
+    db.is_step_from(old db, author)
+      and db.loans.differs_only_at(old db.loans, id)
+      and identical(db, State { ..old db, loans: db.loans })
   }
 
   claim if succeeds { has_moved_to(old db, db, user.id, id, stage) }

@@ -2,7 +2,13 @@
 part of comparison
 
 // It's in that project's set, and she hasn't collected it, canceled it or let it lapse.
-spec fn is_waiting_in_set(db: State, owner: Str, project_id: Str, id: Str, today: Date) -> Bool {
+pub spec fn is_waiting_in_set(
+  db: State,
+  owner: Str,
+  project_id: Str,
+  id: Str,
+  today: Date,
+) -> Bool {
   db.loan_of(owner, id) is some(loan)
     and loan.project_id == project_id
     and loan.is_in_set
@@ -10,7 +16,7 @@ spec fn is_waiting_in_set(db: State, owner: Str, project_id: Str, id: Str, today
     and not loan.days.last < today
 }
 
-spec fn has_moved_to(before: State, after: State, owner: Str, id: Str, stage: Stage) -> Bool {
+pub spec fn has_moved_to(before: State, after: State, owner: Str, id: Str, stage: Stage) -> Bool {
   before.loan_of(owner, id) is some(loan)
     and identical(after.loan_of(owner, id), some(Loan { ..loan, stage }))
 }
@@ -34,19 +40,20 @@ spec fn releases_set(
   }
 }
 
-spec fn adds_no_loan(before: State, after: State) -> Bool {
+pub spec fn adds_no_loan(before: State, after: State) -> Bool {
   every id: Text {
     if before.loans.row(id) is none { after.loans.row(id) is none }
   }
 }
 
-spec fn keeps_loans(before: State, after: State) -> Bool {
-  every id: Text {
+// All that has changed is that loans were added.
+pub spec fn keeps_loans(before: State, after: State) -> Bool {
+  identical(after, State { ..before, loans: after.loans }) and every id: Text {
     before.loans.row(id) is none or identical(after.loans.row(id), before.loans.row(id))
   }
 }
 
-spec fn has_no_repeats(numbers: [Int]) -> Bool {
+pub spec fn has_no_repeats(numbers: [Int]) -> Bool {
   every i in 0..numbers.size {
     every j in 0..i { numbers[i] != numbers[j] }
   }
@@ -57,15 +64,16 @@ spec fn new_volume(before: State, after: State, owner: Str, id: Str) -> Int? {
   if before.loans.row(id) is none { after.loan_of(owner, id)?.volume_number } else { none }
 }
 
-// There's one new loan for each of those volumes, and no other. Each is a booking in her set for
-// that project, and for just those days.
-spec fn adds_set(
+// There's one new loan for each of those volumes, and no other. Each is a booking for that
+// project, and for just those days.
+pub spec fn adds_set(
   before: State,
   after: State,
   owner: Str,
   project_id: Str,
   volume_numbers: [Int],
   days: Days,
+  is_in_set: Bool,
 ) -> Bool {
   has_each = every number in volume_numbers {
     any id: Text { new_volume(before, after, owner, id) == number }
@@ -76,7 +84,7 @@ spec fn adds_set(
       after.loan_of(owner, id) is some(loan)
         and volume_numbers.has(loan.volume_number)
         and (loan.project_id, loan.days) == (project_id, days)
-        and loan.is_in_set
+        and loan.is_in_set == is_in_set
         and loan.stage is :booked
     }
   }

@@ -1,12 +1,16 @@
 // Serving the line, which is the only way in which one person's action books for another. It looks
 // inside everyone's rows (see main.stet), so it returns only ids, and never refuses.
+part line_specs
+
 import time { Date }
 import server/backend { ServerZone, Tx }
 import server/jobs
+import server/members { Members }
 import server/private_rows { Private }
 import ../share/days { Days }
 import ../share/shelf { Promise, Shelf }
 import ./booking { Wanted }
+import ./comparison
 import ./line_mail
 import ./loan { Loan }
 import ./prospects { Prospect }
@@ -25,13 +29,18 @@ pub fn serve(
   zone: ServerZone,
   just_asked: Text? = none,
 ) -> ignorable List<Served> fails nothing {
-  claim db.is_step_from(old db, Author(old tx))
+  claim is_step(old db, db, old tx, tx)
+
+  // No request is left in line while it could be booked, or after it has lapsed.
+  claim every id: Text {
+    is_passed_over(db, tx.members, id, zone.to_local(old tx.now).date)
+  }
 
   today = zone.to_local(tx.now).date
   db.served_on = today
   var served = List<Served>()
   loop {
-    invariant db.is_step_from(old db, Author(old tx))
+    invariant is_step(old db, db, old tx, tx)
 
     has_freed_days = {
       move_stranded(edit db, Author(tx), today)
@@ -52,6 +61,9 @@ pub fn serve_daily() {
 
 // Call this before anyone takes a copy's days, since `serve_daily` may be late.
 pub fn catch_up(edit db: State, edit tx: Tx, zone: ServerZone) {
+  claim is_step(old db, db, old tx, tx)
+  claim if old db.served_on == zone.to_local(old tx.now).date { identical(db, old db) }
+
   if db.served_on != zone.to_local(tx.now).date { serve(edit db, edit tx, zone) }
 }
 
@@ -116,49 +128,180 @@ fn book_requests(
   just_asked: Text?,
   edit served: List<Served>,
 ) -> Bool {
-  for (request_id, stored) in db.requests.all().to_list() {
+  claim if succeeds { is_step(old db, db, old tx, tx) }
+  claim every id: Text {
+    if succeeds and not result { is_passed_over(db, tx.members, id, today) }
+  }
+
+  ids = db.requests.all().keys()
+  for done, request_id in ids {
+    invariant is_step(old db, db, old tx, tx)
+    invariant every i in 0..done { is_passed_over(db, tx.members, ids[i], today) }
+
+    spec before = db
+    stored = db.requests.get(request_id) else panic("only its own turn removes it")
     (owner, request) = (stored.owner, inside(stored))
     if request.has_lapsed(today) {
       db.requests.remove(request_id)
       line_mail.tell_lapsed(db, edit tx, owner, request)
-      continue
+    } else if tx.members.get(owner)?.disabled == false {
+      prospect = Prospect(db, private_rows.read_as(owner), request, today)
+      days = prospect.earliest_days() else continue
+      loan_ids = book(edit db, edit tx, request_id, stored, prospect.replaced_ids, days, today)
+      served.push(Served { request_id, loan_ids })
+      has_replaced = not prospect.replaced_ids.is_empty()
+      if request_id != just_asked {
+        line_mail.tell_booked(db, edit tx, owner, request, days, has_replaced)
+      }
+
+      if has_replaced { return true }
     }
 
-    if tx.members.get(owner)?.disabled != false { continue }
-    prospect = Prospect(db, private_rows.read_as(owner), request, today)
-    days = prospect.earliest_days() else continue
-    for id in prospect.replaced_ids { replace_booking(edit db, Author(tx), id) }
-    loan_ids = book_volumes(edit db, edit tx, stored, days, today)
-    db.requests.remove(request_id)
-    served.push(Served { request_id, loan_ids })
-    has_replaced = not prospect.replaced_ids.is_empty()
-    if request_id != just_asked {
-      line_mail.tell_booked(db, edit tx, owner, request, days, has_replaced)
+    prove every i in 0..done { is_passed_over(db, tx.members, ids[i], today) } by {
+      stays_passed_over(before, db, tx.members, ids[i], today)
     }
-
-    if has_replaced { return true }
   }
 
   false
 }
 
-fn replace_booking(edit db: State, author: Author, id: Text) {
-  stored = db.loans.get(id) else panic("a loan is never removed")
-  db.save_loan(author, id, Private(stored.owner, Loan { ..inside(stored), stage: :replaced }))
-}
-
-fn book_volumes(
+// Returns the new loans' ids.
+fn book(
   edit db: State,
   edit tx: Tx,
+  request_id: Text,
   stored: Private<Request>,
+  replaced_ids: [Text],
   days: Days,
   today: Date,
 ) -> List<Text> {
-  Request { project_id, volume_numbers, is_set, .. } = inside(stored)
+  proved require identical(db.requests.row(request_id), some(stored))
+  proved require every id: Text {
+    replaced_ids.has(id) == prospects.is_replaced(db, stored.owner, inside(stored), today, id)
+  }
+
+  // Nobody jumps the line.
+  proved require every older: Text {
+    if older < request_id { is_passed_over(db, tx.members, older, today) }
+  }
+
+  // She could have booked those days herself.
+  proved require tx.members.get(stored.owner)?.disabled == false
+    and are_her_days(db, stored.owner, inside(stored), days, today)
+
+  // She gets just what she asked for, and it leaves the line, so she gets it once.
+  claim if succeeds {
+    Request { project_id, volume_numbers, is_set, .. } = inside(stored)
+    comparison.adds_set(old db, db, stored.owner, project_id, volume_numbers, days, is_set)
+      and releases(old db, db, stored.owner, inside(stored), today)
+      and db.requests.row(request_id) is none
+      and db.requests.differs_only_at(old db.requests, request_id)
+  }
+
+  claim if succeeds { is_step(old db, db, old tx, tx) }
+
+  release(edit db, Author(tx), stored.owner, inside(stored), replaced_ids, today)
+  loan_ids = reserve_each(edit db, edit tx, stored.owner, inside(stored), days, today)
+  db.requests.remove(request_id)
+  loan_ids
+}
+
+fn release(
+  edit db: State,
+  author: Author,
+  owner: Text,
+  request: Request,
+  ids: [Text],
+  today: Date,
+) {
+  proved require not request.is_set or db.has_asked_for_set(owner, request.project_id)
+  proved require every id: Text {
+    ids.has(id) == prospects.is_replaced(db, owner, request, today, id)
+  }
+
+  claim db.is_step_from(old db, author) and identical(db, State { ..old db, loans: db.loans })
+  claim releases(old db, db, owner, request, today) and comparison.adds_no_loan(old db, db)
+
+  for done, id in ids {
+    invariant db.is_step_from(old db, author) and identical(db, State { ..old db, loans: db.loans })
+    invariant every other: Text {
+      if ids[..done].has(other) {
+        comparison.has_moved_to(old db, db, owner, other, :replaced)
+      } else {
+        identical(db.loans.row(other), (old db).loans.row(other))
+      }
+    }
+
+    replace_booking(edit db, author, owner, id)
+  }
+}
+
+fn replace_booking(edit db: State, author: Author, owner: Text, id: Text) {
+  proved require db.loan_of(owner, id) is some(loan)
+    and loan.is_in_set
+    and db.has_asked_for_set(owner, loan.project_id)
+  claim db.is_step_from(old db, author) and identical(db, State { ..old db, loans: db.loans })
+  claim db.loans.differs_only_at(old db.loans, id)
+    and comparison.has_moved_to(old db, db, owner, id, :replaced)
+
+  stored = db.loans.get(id) else panic("a loan is never removed")
+  loan = inside(stored)
+  if loan.stage is not :booked { panic("her set has each booking once") }
+  prove identical(db.loan_of(owner, id), some(loan))
+  replaced = Loan { ..loan, stage: :replaced }
+  spec expected = replaced
+  prove (old db).loan_of(owner, id) is some(was)
+    and identical(expected, Loan { ..was, stage: :replaced })
+  db.save_loan(author, id, Private(owner, replaced))
+  prove identical(db.loan_of(owner, id), some(expected))
+}
+
+fn reserve_each(
+  edit db: State,
+  edit tx: Tx,
+  owner: Text,
+  request: Request,
+  days: Days,
+  today: Date,
+) -> List<Text> {
+  proved require every number in request.volume_numbers {
+    db.has_asked_for(owner, request.project_id, number)
+  }
+
+  claim if succeeds {
+    is_step(old db, db, old tx, tx) and comparison.keeps_loans(old db, db)
+  }
+
+  claim if succeeds {
+    comparison.adds_set(
+      old db,
+      db,
+      owner,
+      request.project_id,
+      request.volume_numbers,
+      days,
+      request.is_set,
+    )
+  }
+
+  Request { project_id, volume_numbers, is_set, .. } = request
+  if db.projects.get(project_id)?.owner != owner { panic("she asks only for her own projects") }
+  prove comparison.has_no_repeats(volume_numbers)
   var loan_ids = List<Text>()
-  for volume_number in volume_numbers {
+  for done, volume_number in volume_numbers {
+    invariant is_step(old db, db, old tx, tx) and comparison.keeps_loans(old db, db)
+    invariant comparison.adds_set(
+      old db,
+      db,
+      owner,
+      project_id,
+      volume_numbers[..done],
+      days,
+      is_set,
+    )
+
     id = tx.new_id()
-    wanted = Wanted { owner: stored.owner, project_id, volume_number, days, is_in_set: is_set }
+    wanted = Wanted { owner, project_id, volume_number, days, is_in_set: is_set }
     if not booking.reserve(edit db, Author(tx), id, wanted, today) { panic("a copy was free") }
     loan_ids.push(id)
   }

@@ -138,7 +138,9 @@ export mutation lift_seal(user: User, edit db: State, edit tx: Tx, zone: ServerZ
   lifting = Lifting { handed_before: handed_so_far(db, user) }
   db.liftings.put(id, Private(user.id, lifting))
   db.projects.put(id, Private(user.id, Project { ..project, lifted_at: tx.now }))
+  spec lifted = db
   line.serve(edit db, edit tx, zone)
+  proof state.follows_across_projects(old db, lifted, db, state.Author(old tx))
 }
 
 spec fn was_handed(db: State, owner: Str, loan_id: Str) -> Bool {

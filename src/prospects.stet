@@ -1,11 +1,14 @@
 // Whether a translator could book what she asked for, and what's in the way if she couldn't.
+part prospects_specs
+
 import calls { CallError }
 import time { Date }
 import server/private_rows { Reader }
 import ../share/days { Days, days_from }
 import ../share/policy { max_days_ahead, max_open_loans }
-import ../share/shelf { Shelf }
+import ../share/shelf { Promise, Shelf }
 import ./cataloging
+import ./comparison
 import ./loan { Loan }
 import ./request { Request }
 import ./shelves { shelf_of }
@@ -53,6 +56,10 @@ pub fn from_loans(
   volume_numbers: [Int],
   days: Days,
 ) -> List<Obstacle> {
+  claim result.is_empty()
+    == (current.size + volume_numbers.size <= 40
+      and every loan in current { not is_in_her_way(loan, volume_numbers, days, today) })
+
   var found = List<Obstacle>()
   for held in current {
     if held.is_overdue(today) {
@@ -79,30 +86,89 @@ pub data Prospect {
 
 // `reader` is for the translator who made the request.
 pub fn Prospect.new(db: State, reader: Reader, request: Request, today: Date) -> Prospect {
-  var kept = List<Loan>(), replaced_ids = List<Text>()
-  for row in db.loans.all_with_key(it => it.open_by_owner, reader.owner) {
-    stored = row.value()
-    loan = stored.read(reader) else panic("the index has only hers")
-    if request.would_replace(loan, today) {
-      replaced_ids.push(row.key())
-    } else if loan.is_current(today) {
-      kept.push(loan)
+  claim if succeeds { identical(result.request, request) and result.today == today }
+  claim every id: Text {
+    if succeeds {
+      result.replaced_ids.has(id) == is_replaced(db, reader.owner, request, today, id)
     }
   }
 
-  Prospect {
-    from_catalog: request.volume_numbers.filter_map(
-      it => catalog_obstacle(db, reader, request, it)
-    ),
-    shelves: request.volume_numbers.map(it => shelf_of(db, it, today, ignoring: replaced_ids)),
-    request,
-    today,
-    kept,
-    replaced_ids,
+  claim every days: Days {
+    if succeeds and result.is_clear_on(days) {
+      not has_own_obstacle(db, reader.owner, request, days, today)
+    }
   }
+
+  claim every days: Days {
+    if succeeds and not (result.is_clear_on(days) and result.has_room_on(days)) {
+      is_blocked(db, reader.owner, request, days, today)
+    }
+  }
+
+  hers = open_loans(db, reader)
+  replaced_ids = hers.filter(it => request.would_replace(it.1, today)).map(it => it.0)
+  kept = hers.filter(it => it.1.is_current(today) and not request.would_replace(it.1, today))
+  prove every id: Text {
+    if kept_loan(db, reader.owner, request, today, id) is some(loan) { kept.has((id, loan)) }
+  }
+
+  prove every (id, loan) in kept { kept_loan(db, reader.owner, request, today, id) == loan }
+  prove if kept.size + request.volume_numbers.size > 40 {
+    are_too_many(db, reader.owner, request, today, kept.map(it => it.0))
+  }
+
+  from_catalog = request.volume_numbers.filter_map(it => catalog_obstacle(db, reader, request, it))
+  prove from_catalog.is_empty()
+    == every number in request.volume_numbers { not is_barred(db, reader.owner, request, number) }
+
+  shelves = request.volume_numbers.map(it => shelf_of(db, it, today, ignoring: replaced_ids))
+  prove every days: Days {
+    every i, shelf in shelves {
+      has_free_copy(shelf, days)
+        or has_no_free_copy(db, reader.owner, request, days, today, request.volume_numbers[i])
+    }
+  } by {
+    shelf_is_complete(
+      db,
+      reader.owner,
+      request,
+      days,
+      today,
+      request.volume_numbers[i],
+      shelf,
+      replaced_ids,
+    )
+  }
+
+  Prospect { request, today, from_catalog, kept: kept.map(it => it.1), replaced_ids, shelves }
+}
+
+// Each has its id.
+fn open_loans(db: State, reader: Reader) -> List<(Text, Loan)> {
+  claim every (id, loan) in result { db.loan_of(reader.owner, id) == loan }
+  claim every id: Text {
+    if db.loan_of(reader.owner, id) is some(loan) and loan.is_open() { result.has((id, loan)) }
+  }
+
+  claim every i in 0..result.size {
+    every j in 0..i { result[i].0 != result[j].0 }
+  }
+
+  rows = db.loans.all_with_key(it => it.open_by_owner, reader.owner).to_list()
+  prove every id: Text {
+    if db.loans.row(id) is some(stored) and db.loan_of(reader.owner, id)?.is_open() == true {
+      any i in 0..rows.size { rows[i].0 == id and identical(rows[i].1, stored) }
+    }
+  }
+
+  rows.map(((id, stored)) => (id, stored.read(reader) else panic("the index has only hers")))
 }
 
 fn catalog_obstacle(db: State, reader: Reader, request: Request, number: Int) -> Obstacle? {
+  claim if succeeds {
+    (result is not none) == is_barred(db, reader.owner, request, number)
+  }
+
   volume = cataloging.find(db, number)
   if not request.is_set {
     return if state.is_sealed_for(db.projects, reader, volume) { :sealed(number) } else { none }
@@ -115,6 +181,13 @@ fn catalog_obstacle(db: State, reader: Reader, request: Request, number: Int) ->
 
 // The earliest days that suit her, and that she could book herself.
 pub fn Prospect.earliest_days(self) -> Days? {
+  claim if result is some(days) { suits(@request, days, @today) and @is_clear_on(days) }
+  claim every days: Days {
+    if suits(@request, days, @today) and @is_clear_on(days) and @has_room_on(days) {
+      result is some(earliest) and earliest.first <= days.first
+    }
+  }
+
   // A popular volume has many promises, and few of them are near her days.
   reach = Days {
     first: @request.first_days.first,
@@ -122,9 +195,21 @@ pub fn Prospect.earliest_days(self) -> Days? {
   }
 
   shelves = @shelves.map(shelf => shelf.during(reach))
-  for first in @soonest().through(@request.first_days.last) {
-    if days_from(@today, first) > max_days_ahead { break }  // The clock has been set back.
-    days = @request.starting(first)
+  latest = min(days_from(@today, @request.first_days.last), max_days_ahead)
+  for ahead in days_from(@today, @soonest())..=latest {
+    invariant every days: Days {
+      if suits(@request, days, @today) and @is_clear_on(days) and @has_room_on(days) {
+        ahead <= days_from(@today, days.first)
+      }
+    }
+
+    days = @request.starting(@today.plus_days(ahead) else panic("that's one of her days"))
+    prove every other: Days {
+      if suits(@request, other, @today) and days_from(@today, other.first) == ahead {
+        identical(other, days)
+      }
+    }
+
     if shelves.all(shelf => shelf.free_copy(days) is not none) and @own_obstacles(days).is_empty() {
       return days
     }

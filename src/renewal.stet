@@ -12,7 +12,7 @@ import ./cataloging
 import ./line
 import ./loan { Loan }
 import ./shelves { shelf_of }
-import ./state { State }
+import ./state { Author, State }
 
 export mutation renew(
   user: User,
@@ -22,12 +22,20 @@ export mutation renew(
   id: Text,
   last: Date,
 ) {
-  today = zone.to_local(tx.now).date
   _ = access.loan(db, user, id)  // A stranger is refused before anything is done.
   line.catch_up(edit db, edit tx, zone)
+  extend(edit db, access.author(user, tx.now), user, id, last, zone.to_local(tx.now).date)
+}
+
+fn extend(edit db: State, author: Author, user: User, id: Text, last: Date, today: Date) {
+  proved require author.user_id == user.id and author.is_librarian == access.is_librarian(user)
+  claim if succeeds { db.is_step_from(old db, author) }
+
   opened = access.loan(db, user, id)
   days = check_renewal(db, user, opened, last, today)
-  db.save_loan(access.author(user, tx.now), id, Private(opened.owner, Loan { ..opened.row, days }))
+  prove opened.owner == author.user_id or author.is_librarian
+  prove identical(db.loan_of(opened.owner, id), some(opened.row)) and opened.row.stage is :out(_)
+  db.save_loan(author, id, Private(opened.owner, Loan { ..opened.row, days }))
 }
 
 // The latest day that a loan can be renewed until, if it can be at all.

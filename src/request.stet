@@ -10,7 +10,7 @@ pub data Request {
   is_set: Bool,
   day_count: Int,
   first_days: Days,
-}
+} where Set.of(volume_numbers).size == volume_numbers.size
 
 pub fn Request.has_lapsed(self, today: Date) -> Bool { @first_days.last < today }
 

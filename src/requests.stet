@@ -74,10 +74,15 @@ fn check_first_days(earliest: Date, latest: Date, today: Date) -> Days {
 }
 
 fn join_line(user: User, edit db: State, edit tx: Tx, zone: ServerZone, request: Request) -> Days? {
+  proved require db.projects.row(request.project_id)?.owner == user.id
+
   today = zone.to_local(tx.now).date
   kept = booking.current_loans(db, user, today).filter(it => not request.would_replace(it, today))
   days = request.starting(request.first_days.first)
   booking.check_borrower(db, kept, today, request.volume_numbers, days)
+
+  id = tx.new_id()
+  if db.requests.has(id) { panic("a new id is never one that's in use") }
 
   // One that has lapsed is still saved if the line hasn't been served yet today.
   hers = access.requests_of(db, user, user.id).filter(it => not it.row.has_lapsed(today))
@@ -87,8 +92,8 @@ fn join_line(user: User, edit db: State, edit tx: Tx, zone: ServerZone, request:
     fail calls.invalid("You can have up to {max_requests} requests in line.")
   }
 
-  id = tx.new_id()
   db.requests.insert(id, Private(user.id, request))
+  prove db.request_of(user.id, id)?.project_id == request.project_id
   served =
     try line.serve(edit db, edit tx, zone, just_asked: id).first_where(it => it.request_id == id)
   access.loan(db, user, served.loan_ids[0]).row.days

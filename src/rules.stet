@@ -132,10 +132,11 @@ pub State is saved_state.Stored {
       places_are_kept,
     )
 
-    // The guards run on every change. The last line has the same five rules proved together.
+    // The guards run on every change. The last line has the same five rules proved together, though
+    // it leaves the line's dates to the guards.
     guard_loans(before, after, edit tx)
     if not tx.skips_proof {
-      proved require after.keeps_loan_rules(before.loans, author)
+      proved require after.keeps_loan_rules(before, author)
     }
   }
 }

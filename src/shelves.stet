@@ -19,7 +19,15 @@ pub fn shelf_of(db: State, volume_number: Int, today: Date, ignoring: [Text] = [
   // A copy that's in service is shown as free unless it's taken.
   claim every wanted: Promise {
     if succeeds and db.volumes.row(volume_number)?.copies.get(wanted.copy_index) == :in_service {
-      result.is_free(wanted.copy_index, wanted.days) or db.is_taken(volume_number, wanted, today)
+      result.is_free(wanted.copy_index, wanted.days)
+        or db.is_taken(volume_number, wanted, today, ignoring)
+    }
+  }
+
+  // A copy that it shows as withdrawn or overdue isn't there to be collected.
+  claim if succeeds {
+    every copy_index, it in result.copies {
+      if it is :withdrawn | :overdue { db.is_away(volume_number, copy_index) }
     }
   }
 
@@ -45,6 +53,10 @@ pub fn shelf_of(db: State, volume_number: Int, today: Date, ignoring: [Text] = [
 
     invariant every i, it in copies {
       if it is :on_shelf { db.is_in(volume_number, i) }
+    }
+
+    invariant every i, it in copies {
+      if it is :withdrawn | :overdue { db.is_away(volume_number, i) }
     }
 
     copies.push(

@@ -138,6 +138,12 @@ pub spec fn State.loan_of(self, owner: Str, id: Str) -> Loan? {
   if stored.owner == owner { inside(stored) } else { none }
 }
 
+// The request with that id, if it's hers.
+pub spec fn State.request_of(self, owner: Str, id: Str) -> Request? {
+  stored = try @requests.row(id)
+  if stored.owner == owner { inside(stored) } else { none }
+}
+
 // The part of an open loan that any code may know. It says nothing of the borrower or her project.
 pub data Hold { loan_id: Text, promise: Promise, is_out: Bool }
 
@@ -174,17 +180,28 @@ pub spec fn State.is_in(self, volume_number: Int, copy_index: Int) -> Bool {
   }
 }
 
-// A loan has that copy on some of those days, or is overdue with it.
-pub spec fn State.is_taken(self, volume_number: Int, wanted: Promise, today: Date) -> Bool {
+// That loan has the copy on some of those days, or is overdue with it.
+pub spec fn State.takes(self, id: Str, volume_number: Int, wanted: Promise, today: Date) -> Bool {
+  stored = @loans.row(id) else return false
+  loan = inside(stored)
+  (loan.volume_number, loan.copy_index) == (volume_number, wanted.copy_index) and match loan.stage {
+    :booked => loan.days.overlaps(wanted.days)
+    :out(_) => loan.days.overlaps(wanted.days) or loan.days.last < today
+    else => false
+  }
+}
+
+// Some loan does, other than a booking that's among `ignoring`.
+pub spec fn State.is_taken(
+  self,
+  volume_number: Int,
+  wanted: Promise,
+  today: Date,
+  ignoring: [Text],
+) -> Bool {
   any id: Text {
-    @loans.row(id) is some(stored)
-      and (inside(stored).volume_number, inside(stored).copy_index)
-        == (volume_number, wanted.copy_index)
-      and match inside(stored).stage {
-        :booked => inside(stored).days.overlaps(wanted.days)
-        :out(_) => inside(stored).days.overlaps(wanted.days) or inside(stored).days.last < today
-        else => false
-      }
+    @takes(id, volume_number, wanted, today)
+      and (not ignoring.has(id) or @hold_of(id, volume_number)?.is_out == true)
   }
 }
 
