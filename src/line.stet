@@ -147,7 +147,8 @@ fn book_requests(
     } else if tx.members.get(owner)?.disabled == false {
       prospect = Prospect(db, private_rows.read_as(owner), request, today)
       days = prospect.earliest_days() else continue
-      loan_ids = book(edit db, edit tx, request_id, stored, prospect.replaced_ids, days, today)
+      loan_ids =
+        book_request(edit db, edit tx, request_id, stored, prospect.replaced_ids, days, today)
       served.push(Served { request_id, loan_ids })
       has_replaced = not prospect.replaced_ids.is_empty()
       if request_id != just_asked {
@@ -166,7 +167,7 @@ fn book_requests(
 }
 
 // Returns the new loans' ids.
-fn book(
+fn book_request(
   edit db: State,
   edit tx: Tx,
   request_id: Text,

@@ -1,10 +1,11 @@
 // Serving the line. The numbered cases are those of the ticket that added it.
-import calls { Seen }
+import calls { Edit, Seen }
 import tasks
 import server/scenarios { TestClient, kill, move_clock, start, wait }
 import ../share/days { Days, days_from }
 import ./account { joined }
 import ./booking { Translator, march, promised, translator }
+import ./cataloging
 import ./comparison { book_set, booked_set_of }
 import ./copies
 import ./desk { find_translation_in, hand, statuses }
@@ -287,5 +288,49 @@ test "a new day takes her under 40, and she's served before a renewal or an earl
 
     wait(5s)
     expect bookings(ann).last() == (commentary, 3, 4)
+  })
+}
+
+test "a new day is served before anyone books a set" {
+  play(() => {
+    Cast { ann, bo, cy, .. } = cast()
+    book_set(bo, 3, volumes: [manners])
+    ask_set(ann, [manners], 1, 3, 3)
+    for day in 1..=40 { _ = ann.book(tresor, day, day) }
+    bo.client.send(Server.comparison.cancel(bo.project_id, Seen.of(booked_set_of(bo))))
+    move_clock(24h)
+    call = Server.comparison.book(cy.project_id, Seen.of(none), [manners], march(3), 1)
+    expect cy.client.send(call) fails e and e.message.starts_with("Nothing was changed")
+  })
+}
+
+test "handing over another copy gives the promised one to the line" {
+  play(() => {
+    Cast { librarian, ann, bo, cy, .. } = cast()
+    (id, passing) = (bo.book(source_text, 1, 5), bo.book(source_text, 6, 10))
+    _ = cy.book(source_text, 6, 10)  // This is on copy B.
+    bo.client.send(Server.booking.cancel(passing))
+    expect ask(ann, source_text, 7, 1, 1) is none
+    hand(librarian, id, 1)
+    expect bookings(ann) == [(source_text, 1, 7)]
+  })
+}
+
+test "a new copy, a loss and a correction each serve the line at once" {
+  play(() => {
+    Cast { librarian, ann, bo, cy, di } = cast()
+    (_, late) = (bo.book(commentary, 1, 28), lend(librarian, cy, tresor, 1))
+    for who in [copy ann, copy cy, copy di] { ask(who, commentary, 7, 2, 20) }
+    entry = librarian.send(Server.cataloging.entry(commentary))
+    find_translation_in(librarian, commentary)
+    wait(24h)
+
+    librarian.send(Server.copies.add(commentary))
+    expect bookings(di) == [(commentary, 2, 8)]
+    mistaken = librarian.send(Server.cataloging.entry(commentary))
+    _ = librarian.send(Server.cataloging.update(commentary, Edit.of(mistaken, entry)))
+    expect bookings(ann) == [(commentary, 9, 15)] and bookings(cy) == []
+    _ = librarian.send(Server.copies.record_lost(late))
+    expect bookings(cy) == [(commentary, 16, 22)]
   })
 }

@@ -93,6 +93,8 @@ fn join_line(user: User, edit db: State, edit tx: Tx, zone: ServerZone, request:
   }
 
   db.requests.insert(id, Private(user.id, request))
+
+  // The proof of the rule that she asks only for her own projects needs this.
   prove db.request_of(user.id, id)?.project_id == request.project_id
   served =
     try line.serve(edit db, edit tx, zone, just_asked: id).first_where(it => it.request_id == id)

@@ -64,7 +64,7 @@ view RequestCell(request: ListedRequest, field: Text) {
     "reasons" => <div class="two-lines reasons">
       for i, reason in request.reasons key i { <span>{describe(reason)}</span> }
       if request.reasons.is_empty() {
-        <span>"It’s passed over only if the account is disabled."</span>
+        <span>"Nothing is in its way, unless the account is disabled."</span>
       }
     </div>
     else => <CancelButton request={request}/>
