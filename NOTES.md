@@ -60,7 +60,7 @@
 - A request that can't be booked is passed over and keeps its place, and so is a disabled translator's. It lapses once its latest first day has passed.
 - She's mailed when a request lapses or is booked after waiting, with its titles and days. There's no mail if it's booked as she asks, replaced or canceled, or if a booking moves. Mail that can't be sent is tried again until it is, also after a restart.
 - Her project's screen lists its requests, and what each is waiting for if it began as early as it still could: anything of her own that's in the way, or else the volumes that have no free copy.
-- The desk shows the whole line, oldest first. After a return, it says whom the line has just booked that volume for.
+- The desk shows the whole line, oldest first, with what each request is waiting for. After a return, it says whom the line has just booked that volume for.
 - She can't begin a project for the same work and language as one of hers that's still sealed.
 - Her account lists what was handed to her, and not what she only booked. Before and after go by the order in which things were recorded, and the lines on each side by their dates. It includes her loans for other projects, if the volume has an earlier translation of the work or is among the account's corrections.
 - Her account has a section of corrections, unless there are none. They're in the order in which they were made, each with its date and its librarian, and marked if she made it herself. "After" goes by the order in which things were recorded, and a correction after the lifting counts too. It lists only these:

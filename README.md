@@ -1,6 +1,6 @@
 # Retranslator's Lending Library
 
-A catalog and lending desk for a translators' center. A translator names her project and borrows source editions, commentaries and dictionaries. Earlier translations into her language stay sealed, even inside an anthology, until she says that her draft is finished. She books them as a set for her comparison weeks, and can print a dated account of what she had before and after, which owns up to any correction of the catalog that bears on it. Librarians keep the catalog, and record handovers and returns.
+A catalog and lending desk for a translators' center. A translator names her project and borrows source editions, commentaries and dictionaries. Earlier translations into her language stay sealed, even inside an anthology, until she says that her draft is finished. She books them as a set for her comparison weeks, and can print a dated account of what she had before and after, which owns up to any correction of the catalog that bears on it. If no copy is free she can wait in line, and is mailed when her request is booked or lapses. Librarians keep the catalog, and record handovers and returns.
 
     ADMIN_EMAIL=you@example.com ADMIN_PASSWORD=choose-one stet run --watch
 
@@ -9,7 +9,7 @@ Open http://127.0.0.1:8081, sign in as that head librarian, and load the sample 
     stet prove --thorough
     stet test --thorough --scripts
 
-NOTES.md has the rules and the open questions. Start reading at src/seal.stet, src/rules.stet and src/access.stet. The other files in src/ export what the screens in site/src/ call, and share/ has what both sides use.
+NOTES.md has the rules and the open questions. Start reading at src/seal.stet, src/rules.stet, src/access.stet and src/line.stet. Most other files in src/ export what the screens in site/src/ call, and share/ has what both sides use.
 
 ## What's proved
 These hold for every mutation, including any that's added later. The server also checks them on every change.
@@ -17,7 +17,9 @@ These hold for every mutation, including any that's added later. The server also
 - Only she lifts her seal. It's dated then, and that date never changes. A project is never removed, and keeps its owner, work and language.
 - The change that lifts a seal also saves a record for her account, which is never rewritten or removed. What's in it is under Lifting, below.
 - No change promises a copy for a day on which another loan has it.
-- She books only in her own name and for her own projects, and only she or a librarian changes her loan.
+- A booking is for one of her own projects, and she made it herself, unless she had that volume in line for that project.
+- Only she or a librarian changes her loan, with two exceptions, which are for the line. A booking whose copy is withdrawn or out can move, and keeps its last day. One in a set can be replaced if she had that project's set in line.
+- She asks only in her own name and for her own projects, and a request is never edited.
 - Only a librarian records a handover or a return. It's dated then, and is never rewritten or removed.
 - Only a librarian changes the catalog, and no work, volume or copy leaves it.
 - Each change to a work, or to a volume's list of parts, is recorded with what it was before and after, who made it and when. No other record is added, and none is changed or removed.
@@ -25,14 +27,16 @@ These hold for every mutation, including any that's added later. The server also
 - Only a librarian sets someone else's name. A saved email address is that of its owner's account.
 
 These are about particular calls.
-- **A set.** If `comparison.book` accepts it, she has one new booking in that project's set for each volume that she chose, for the weeks that she chose. What was waiting in that set is released, and no other loan, project or entry changes. `comparison.cancel` does just the releasing.
-- **One volume.** If `booking.book` accepts it, it adds just the booking that she asked for. `reserve`, which finds the copy here and for a set, finds none only if each is withdrawn, overdue, or promised for some of those days.
+- **The line.** `line.serve` leaves no request in line that has lapsed, or that she could book herself, unless she's disabled. When it books one, no older request could be booked. Which changes call it is only tested.
+- **What the line books** is one loan of each volume that she asked for, at her length, from a first day that suits her. She couldn't have begun sooner. She isn't disabled, has nothing overdue and doesn't have that volume on those days. A single volume isn't sealed for her, and a set's are all translations for her project. The request then leaves the line, a set replaces what was waiting in that project's set, and that booking changes no other loan. That it keeps her within 40, and gives her no copy that's withdrawn or overdue, is only tested.
+- **A set.** `comparison.book` and `comparison.cancel` also serve the line, so this is about their steps `replace_set` and `release`. If the first accepts a set, she has one new booking in that project's set for each volume that she chose, for the weeks that she chose. What was waiting in that set is released, and no other loan, project or entry changes. The second does just the releasing.
+- **One volume.** If `booking.book` accepts it, it adds just the booking that she asked for, provided that the line has already been served that day. `reserve`, which finds the copy here, for a set and for the line, finds none only if each is withdrawn, overdue, or promised for some of those days.
 - **Her account.** `statement.of_project` lists each handover for the project once, and each that she had for another project of a volume that has an earlier translation or is among its corrections. It lists no other loan. Once the seal is lifted, each is before it just if it's among the loans that were recorded then, whatever the clock said. A seal that an earlier release lifted has no such record, so its account goes by the dates, and a tie counts as after. Each line has its volume's title and its loan's dates, and says whether it was lost, for another project, an earlier translation or of a corrected volume. The seal's date is the saved one.
 - **Its corrections** are just the recorded ones that NOTES.md says it lists, once each and in the order in which they were made, whatever the clock said. Each has its date, its librarian's name and whether she made it herself. It has the work before and after, or else the volume and the translations that were taken off and added. A translation is known by its part's id. If two parts share one, how many came or went is proved, and which of them is named is only tested.
 - **Lifting.** `projects.lift_seal` accepts just when the project is hers and still sealed, and changes no other project. It records just the loans that she has been handed so far.
 - **A copy that's out** isn't handed to anyone else by a mutation that uses `save_loan`, as they all do today. The store checks this on every change too.
-- **Strangers.** A call with the id of someone else's project or loan changes nothing, and gets the same refusal as for one that doesn't exist, unless it's a librarian's. That covers the exports that src/privacy.stet lists, which today is every one that lets a translator pass such an id.
-- **Looking inside.** `reader_for` lets a caller look inside a project, a loan or a saved address only if it's hers or she's a librarian. The compiler checks that there's no other way in, but for the rules, the loans' index, and `holds_on`, which gives just a loan's id, copy and days, and whether it's out. Whose a project or a loan is isn't hidden from the code, and nor are the accounts, so only tests keep a reply from saying who has a copy, or giving away an address.
+- **Strangers.** A call with the id of someone else's project, loan or request changes nothing, and gets the same refusal as for one that doesn't exist, unless it's a librarian's. That covers the exports that src/privacy.stet lists, which today is every one that lets a translator pass such an id.
+- **Looking inside.** `reader_for` lets a caller look inside a project, a loan, a request or a saved address only if it's hers or she's a librarian. The compiler checks that there's no other way in, but for the rules, the loans' index, `line.serve`, which returns only ids and can't refuse, and `holds_on`, which gives just a loan's id, copy and days, and whether it's out. Whose a project, a loan or a request is isn't hidden from the code, and nor are the accounts, so only tests keep a reply from saying who has a copy or is in line, or giving away an address.
 
 Where the proofs stop:
 - They trust Stet's store and its sign-in, and their dates come from the server's clock.
@@ -41,15 +45,18 @@ Where the proofs stop:
 - They end at what the server saves and returns, so they don't cover the screens or the paper.
 
 ## What's only tested
-- That a fair request is accepted, beyond the two cases above, and the lending policy: lengths, limits, renewals, overdue copies, one copy at a time, and moving bookings off a withdrawn copy. src/weeks.tests plays generated weeks, in which people have several projects and entries are corrected. The server has to accept just what the plain model in src/model.tests does, and show the same loans, seals, accounts and corrections.
+- That a fair request is accepted, beyond the two cases above, and the lending policy: lengths, limits, renewals, overdue copies, one copy at a time, which requests may join the line, and moving bookings off a withdrawn or overdue copy. src/weeks.tests plays generated weeks, in which people have several projects, wait in line and are disabled, and entries are corrected. The server has to accept just what the plain model in src/model.tests does, and show the same loans, line, seals, accounts and corrections.
+- That the line is served by each change that could free something, at each midnight, and before anyone books on a new day.
+- That a move keeps all the days that a booking has left, and that another translator's change takes her request out of the line only by booking it or when it has lapsed. The server also checks those two on every change that's another translator's, or nobody's.
+- That she's mailed, also after an outage or a crash. A crash just as the relay takes a mail can send it twice. What a request is waiting for, and whom a return was booked for, are only tested too.
 - That a refused set disturbs nothing. That rests on each mutation being one transaction, and is tested with races, crashes and those weeks.
 - That the printed account never changes its work or its earlier translations without listing a correction. src/corrections.tests compares it before and after each of a generated run of them.
 - That her address is saved, and shown with her name.
-- That no other reply tells an outsider her address, that she has a project, what she's translating, who has a copy or a set, or that a seal was lifted. How long a reply takes isn't tested.
+- That no other reply tells an outsider her address, that she has a project, what she's translating, who has a copy or a set, that she's in line, or that a seal was lifted. How long a reply takes isn't tested, and anyone can see that days which came free were taken at once.
 - That a set has only translations of her work, and that the desk records the loans and copies that it was given.
 - The order of her account's lines, their shelfmarks and translators' names, the sentence that sums it up, the seal's offset from UTC, and all else that the screens show.
 
-A seal is only as good as the catalog. Nothing can notice a translation that a librarian didn't list. **Corrections made before this release, the first to record them, aren't known,** so no account lists them.
+A seal is only as good as the catalog. Nothing can notice a translation that a librarian didn't list. **Corrections made before the first release that recorded them aren't known,** so no account lists them.
 
 ## Stet's parts
 The page uses the starter's look, data_table, dialog, toasts, tooltips, tabs, combobox and icons. It leaves out tree_view, since the catalog's contents are two levels of links that are always open, like a manual's. There's no part for charts, so the chart of promises and the exploded view are drawn by hand.
@@ -61,8 +68,8 @@ For a hosting service, run `stet release --verify --target x86_64-linux-gnu` and
 - HOST=0.0.0.0 serves other machines, and PORT is 8080 by default. HOSTS lists the names that people call it by, separated by commas, such as notes.example.com or a router's nas.lan or nas.fritz.box. The server refuses any other, apart from an address or a local name such as localhost.
 - STET_BEHIND_PROXY=https says that a proxy in front of it handles TLS. With no proxy, as on a local network, set it to `none`. Passwords and cookies then travel unencrypted.
 - DATA is the folder that it saves in, which has to be on a disk that lasts. After the first start, set DATA_THERE=1, so that it won't start empty if that disk is missing. Back it up with `out/backup --from FOLDER --to NEW_FOLDER`, and never with cp.
-- TZ is the center's time zone, such as Europe/Berlin. Due dates and accounts go by it. Without it, the server uses the machine's.
+- TZ is the center's time zone, such as Europe/Berlin. Due dates, accounts and the line's midnight go by it. Without it, the server uses the machine's.
 - ADMIN_EMAIL and ADMIN_PASSWORD add a head librarian. Use an address that's yours, since its mail can reset the password. If no head librarian can sign in, a new address adds another. Any of them can demote or disable the rest.
-- SMTP is the mail relay's HOST:PORT, and SMTP_LOGIN is user:password@HOST if it needs a login. MAIL_FROM is the sender's address, and SITE_URL is where a mail's links lead.
+- SMTP is the mail relay's HOST:PORT, and SMTP_LOGIN is user:password@HOST if it needs a login. MAIL_FROM is the sender's address, and SITE_URL is where a mail's links lead. The line's mail is kept until it can be sent.
 
-Back up before upgrading. This release opens older data, but an earlier release won't start on what this one has saved.
+Back up before upgrading. This release opens older data, with an empty line, but an earlier release won't start on what this one has saved.
