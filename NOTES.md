@@ -1,14 +1,13 @@
 # Notes
 
 ## Open questions
-- **Should an eleventh request be accepted if it could be booked at once?** It's refused like any other, since she can book those days by hand.
-- **Should a disabled translator be mailed when her request lapses?** She is, since the ticket makes no exception, though she can't sign in to ask again.
+- **Should lending at the desk move someone's booking of that copy to another that's free?** It doesn't, since only the line moves a booking. The loan is refused, and the librarian is told the last day that would fit.
 
 ## Rules that always hold
 ### Who may see and do what
 - A **visitor** sees only the sign-in form.
 - A **translator** reads the catalog, begins projects, books volumes for them or waits in line for those, cancels and renews her own loans, cancels her own requests, lifts her own seals, and prints her own accounts.
-- A **librarian** also keeps the catalog, sees every project, records handovers and returns, and can cancel or renew anyone's loan and cancel anyone's request. A librarian who translates isn't handed a volume that's sealed for her either.
+- A **librarian** also keeps the catalog, sees every project, records handovers and returns, lends a copy at the desk, and can cancel or renew anyone's loan and cancel anyone's request. A librarian who translates isn't handed a volume that's sealed for her either.
 - A librarian can invite and disable translators, and a **head librarian** also gives out roles.
 - Only she and the librarians see her project, her loans, her requests and her email address. To anyone else they don't exist.
 - Others see the days for which a copy is taken, and never who has it or what for.
@@ -32,6 +31,8 @@
 - A copy that's out isn't handed to anyone else until it's back.
 - A set is booked whole, or not at all. If it's refused, everything stays as it was, including the set that it would have replaced.
 - Nobody books or asks in someone else's name. Serving the line is the only way in which one person's action books for another, or one translator's changes another's booking.
+- Lending a copy at the desk is the only other way to make a loan in someone else's name. Only a librarian does it, and the loan is out from that moment, so she can't book ahead for anyone.
+- If lending at the desk is refused, it leaves no booking, no mail and no line on her account. If it's accepted, it's recorded once.
 - Only a librarian records a handover or a return. Each is dated when it's recorded, and is never changed or removed.
 - Only a librarian changes the catalog. No work, volume or copy is ever removed from it, so an old loan always has its volume.
 
@@ -46,19 +47,23 @@
 - There's no quota on how many projects she begins, or how often she books and cancels.
 - A sealed volume can be booked only in a comparison set, and its librarian's note is hidden from her. A translation into another language isn't sealed.
 - A project has one set waiting at a time. Booking another replaces what she hasn't collected. She can also cancel one volume of it.
-- A booking can be collected up to three days early if a copy is free, and until its last day, after which it has lapsed. If its copy is late, the desk offers another that's free.
+- A booking can be collected up to three days early if a copy is free, and until its last day, after which it has lapsed. If its copy is late, the desk offers another that's free. If there's none, its status is "Booked, but no copy". The desk's figure of that name counts those bookings, and not the line.
+- To lend a copy at the desk, a librarian gives its shelfmark, in either case and with or without leading zeros, a project, and a last day. The form offers 28 days, counting today. That very copy is then out to the project's translator, as an ordinary loan outside any set. Her bookings and requests stay as they are.
+- That's refused, with the reason, for an unknown shelfmark, a copy that's out or withdrawn, a last day that's past, or a disabled translator. Her limits on length, number, copies and anything overdue apply, as they do to a booking. It's also refused if the volume is sealed for her, or if that copy is promised for any of those days. The form keeps what was entered.
+- If she has already booked that volume for some of those days, the desk hands over her booking instead, or cancels it first.
+- She's mailed the title, shelfmark and last day of a copy that's lent at the desk, as reliably as for a request.
 - The desk records the copies that were ticked, or else none. A row that leaves its tray, as when it's canceled, loses its tick.
 - An early return frees the rest of a loan's days.
 - She can renew until four weeks from today, or the day before that copy's next booking, as often as she likes. An overdue loan can't be renewed.
 - There are no fines. While she has something overdue she can't book or change a set, and nobody can book that copy.
 - Wherever no copy is free for a volume or a set, she's offered a place in line. A request has her project, the volumes, the length (in weeks, for a set), and the earliest and latest first day that would suit her. Those are from 0 to 84 days apart, and neither is past or over two years ahead. It's also refused for whatever would refuse that booking on the earliest day, except that no copy is free.
-- She can have 10 requests in line. Asking again for the same single volume, for any of her projects, or for the same project's set, replaces the request and goes to the back.
+- She can have 10 requests in line, and an eleventh is refused even if it could be booked at once. Asking again for the same single volume, for any of her projects, or for the same project's set, replaces the request and goes to the back.
 - A request holds no copy, isn't among her 40, and is never on her account. Booking by hand leaves it in line.
-- The line is served as soon as anything allows it, including a new request or a new day, and before anyone books, renews or is handed a copy. When she moves her own set, she gets her new weeks before the line gets the old ones.
+- The line is served as soon as anything allows it, including a new request or a new day, and before anyone books, renews, or is handed or lent a copy. When she moves her own set, she gets her new weeks before the line gets the old ones.
   1. First come bookings whose copy is withdrawn or lost, or is overdue once their days have begun. Earliest booked first, each moves to a copy that's free for the days that it has left, if there is one.
   2. Then the oldest request that she could now book herself, under every rule, is booked for her. It gets its full length, from the earliest first day that's possible and suits her. A set is booked whole, and replaces what she hasn't collected of that project's set. Then it starts again from 1.
 - A request that can't be booked is passed over and keeps its place, and so is a disabled translator's. It lapses once its latest first day has passed.
-- She's mailed when a request lapses or is booked after waiting, with its titles and days. There's no mail if it's booked as she asks, replaced or canceled, or if a booking moves. Mail that can't be sent is tried again until it is, also after a restart.
+- She's mailed when a request lapses or is booked after waiting, with its titles and days, even if she has been disabled. There's no mail if it's booked as she asks, replaced or canceled, or if a booking moves. Mail that can't be sent is tried again until it is, also after a restart.
 - Her project's screen lists its requests, and what each is waiting for if it began as early as it still could: anything of her own that's in the way, or else the volumes that have no free copy.
 - The desk shows the whole line, oldest first, with what each request is waiting for. After a return, it says whom the line has just booked that volume for.
 - She can't begin a project for the same work and language as one of hers that's still sealed.
