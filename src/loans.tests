@@ -7,6 +7,7 @@ import ./copies
 import ./desk { find_translation_in, hand, statuses }
 import ./main { play }
 import ./projects { begun }
+import ./requests { ask }
 import ./samples { stocked }
 
 with scenarios, test_tabs
@@ -39,6 +40,23 @@ test "the desk counts what needs attention, and sorts each loan into its tray" {
     tab.click("Booked (3)")
     expect tab.texts(css(".loan-status")) == ["Held under seal", "Booked", "Booked"]
     expect tab.count(css("button", text: "Hand over")) == 0
+  })
+}
+
+test "“Booked, but no copy” counts the bookings that have lost theirs, and not the line" {
+  play(() => {
+    (librarian, ann) = (stocked(), translator("ann"))
+    _ = ann.book(2, 1, 9)
+    _ = librarian.send(Server.copies.withdraw(2, 0))
+    for name in ["bo", "cy"] { ask(translator(name), 2, 7, 1, 20) }
+
+    desk = librarian.open_tab("/desk")
+    expect desk.texts(css(".stats dt"))[3] == "Booked, but no copy"
+    expect desk.texts(css(".stats dd"))[3] == "1" and desk.is_visible("In line (2)")
+    desk.click("Booked (1)")
+    for tab in [copy desk, ann.client.open_tab("/projects/{ann.project_id}")] {
+      expect tab.texts(css(".loan-status")) == ["Booked, but no copy"]
+    }
   })
 }
 

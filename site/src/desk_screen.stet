@@ -60,7 +60,7 @@ view DeskScreen(edit tray: Tray = :ready) at "/desk" in Shell {
       <dt>"Out, but now sealed"</dt>
       <dd class.danger={count(:recalled) > 0}>"{count(:recalled)}"</dd>
     </div>
-    <div><dt>"Waiting for a copy"</dt><dd>"{count(:delayed)}"</dd></div>
+    <div><dt>"Booked, but no copy"</dt><dd>"{count(:delayed)}"</dd></div>
     <div><dt>"Held under seal"</dt><dd>"{count(:held)}"</dd></div>
   </dl>
   <tabs.Tabs

@@ -27,7 +27,7 @@ fn describe(loan: ListedLoan, today: Date) -> Text {
     :upcoming => "Booked"
     :ready => "Ready to collect"
     :held => "Held under seal"
-    :delayed => "Waiting for a copy"
+    :delayed => "Booked, but no copy"
     :out => "Out"
     :recalled => "Now sealed: return unread"
     :overdue => "{days_from(loan.days.last, today).with_noun("day", "days")} overdue"
