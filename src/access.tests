@@ -233,7 +233,7 @@ fn set_up_users(name: Str) -> Customer {
     staff_only: [
       "/_calls/cataloging/*", "/_calls/copies/*", "/_calls/desk/*", "/_calls/loans/current",
       "/_calls/people/*", "/_calls/projects/everyones", "/_calls/requests/everyones",
-      "/_calls/samples/*", "/_calls/works/add", "/_calls/works/update",
+      "/_calls/samples/*", "/_calls/walk_up/*", "/_calls/works/add", "/_calls/works/update",
     ],
     refused: [(signed_out, "/_calls/account/my_name"), (clerk, only_for_admins)],
     leavers: [(leaver, admin.new_call(Server.people.set_disabled(leaver_id, true)))],

@@ -20,6 +20,7 @@ import ./reset
 import ./samples
 import ./state { database }
 import ./statement
+import ./walk_up
 import ./works
 
 // To keep one user from filling the server, add `calls_per_tenant` (`stet doc OVERLOAD`).
@@ -46,6 +47,7 @@ pub fn add(edit router: backend.Router) {
   reset.add_routes(edit router)
   samples.add_routes(edit router)
   statement.add_routes(edit router)
+  walk_up.add_routes(edit router)
   works.add_routes(edit router)
   backend.add_sign_out(edit router, database)
   router.background(() => account_mail.send_codes(database))
