@@ -16,9 +16,17 @@ fn keeps_borrower(projects: Projects, before: Private<Loan>?, after: Private<Loa
     and loan.volume_number == inside(earlier).volume_number
 }
 
-// A librarian may change anyone's loan, but may not book for them.
+// A librarian may change anyone's loan, and lend them a copy at once, but may not book for them.
 fn is_authors_to_make(before: Private<Loan>?, after: Private<Loan>, author: Author) -> Bool {
-  after.owner == author.user_id or (before is not none and author.is_librarian)
+  is_new_booking = before is none and inside(after).handed_at() is none
+  after.owner == author.user_id or (author.is_librarian and not is_new_booking)
+}
+
+// A loan that's handed over as it's made can't stand in for a booking of later days, or of a set.
+fn keeps_desk_terms(before: Private<Loan>?, after: Private<Loan>, today: Date?) -> Bool {
+  loan = inside(after)
+  if before is not none or loan.handed_at() is none { return true }
+  loan.stage is :out(_) and loan.days.first == today and not loan.is_in_set
 }
 
 fn keeps_seals(

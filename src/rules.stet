@@ -132,6 +132,12 @@ pub State is saved_state.Stored {
       places_are_kept,
     )
 
+    desk_terms_hold = after.loans.all_changes(
+      before.loans,
+      (_, old_row, row) => keeps_desk_terms(old_row, row else return true, after.served_on),
+    )
+    tx.guard_rule("a copy that's lent at the desk is out from today, in no set", desk_terms_hold)
+
     // The guards run on every change. The last line has the same five rules proved together, though
     // it leaves the line's dates to the guards.
     guard_loans(before, after, edit tx)

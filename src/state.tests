@@ -203,6 +203,31 @@ test "she books in her own name, and only she or a librarian changes her loan" {
   expect not is_allowed("lena", db => db.loans.put("anns", loan_to("bo", 0, 10, 20)))
 }
 
+// Bo's seal is lifted, and copy A is free until the 10th.
+fn may_lend(user_id: Str, stored: Private<Loan>) -> Bool {
+  is_allowed(user_id, db => {
+    db.served_on = march(1)
+    db.loans.put("new", stored)
+  })
+}
+
+test "only a librarian makes a loan in someone else's name, and it's out from that moment" {
+  lent = loan_to("bo", 0, 1, 9, :out(now))
+  expect may_lend("lena", lent) and not may_lend(each("ann", "bo"), lent)
+  for stage in [Stage.booked, :canceled, :out(last_year), :returned(now, now)] {
+    expect not may_lend("lena", loan_to("bo", 0, 1, 9, stage))
+  }
+
+  expect not may_lend("lena", loan_to("bo", 0, each(0, 2), 9, :out(now)))
+  expect not may_lend("lena", Private("bo", Loan { ..inside(lent), is_in_set: true }))
+  expect not may_lend("lena", Private("bo", Loan { ..inside(lent), project_id: "anns" }))
+}
+
+test "a loan at the desk keeps her seal, and other people's bookings" {
+  expect not may_lend("lena", loan_to("ann", 0, 1, 9, :out(now)))
+  expect not may_lend("lena", loan_to("bo", 0, 1, 10, :out(now)))
+}
+
 // A week of that volume, starting from March 21 to 25.
 fn request_by(owner: Str, is_set: Bool = false) -> Private<Request> {
   first_days = Days { first: march(21), last: march(25) }
