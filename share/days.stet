@@ -1,6 +1,7 @@
 // A run of whole days, by the library's calendar.
 import json { Json }
 import time { Date }
+import zone
 
 // Both `first` and `last` are included.
 pub data Days { first: Date, last: Date } where first.day_number() <= last.day_number()
@@ -34,3 +35,6 @@ pub fn Days.overlaps(self, other: Days) -> Bool {
 
 // This is negative if `to` is the earlier.
 pub fn days_from(from: Date, to: Date) -> Int { Int(to.day_number()) - from.day_number() }
+
+// For the server's mail and messages. The page has the reader's own locale.
+pub fn in_words(day: Date) -> Text { zone.format("%B %-d, %Y", day.start_of_day()) }

@@ -17,6 +17,7 @@ import ./loans
 import ./renewal
 import ./requests
 import ./copies
+import ./walk_up
 
 // This fails if a user can see or change what's another's, or use what's only for staff. It finds
 // each export by itself. What's meant to be shared is listed here.
@@ -62,6 +63,7 @@ fn guess_at(outsider: TestClient, project_id: Str, names: [Title], sets: [Booked
   }
 
   _ = outsider.post_call(Server.requests.ask_for_set(project_id, [4], 1, march(50), march(51)))
+  _ = outsider.post_call(Server.walk_up.lend("0010-A", project_id, march(9)))
 }
 
 test "an outsider can't tell that she has a project" with scenarios {
@@ -130,6 +132,22 @@ test "an outsider can see that a copy is taken, but not who has it or what for" 
     _ = bo.book(10, 1, 9)
     book_set(bo, 1)
     bo.client.send(Server.comparison.cancel(bo.project_id, Seen.of(booked_set_of(bo))))
+  })
+}
+
+test "an outsider can't tell to whom a copy was lent at the desk" with scenarios {
+  set_time_limit(5m)
+  two_worlds.run(play_stocked, worlds => {
+    (ann, cy, bo) = (translator("ann"), translator("cy", "Inferno"), translator("bo"))
+    admin = signed_in("admin")
+    _ = worlds.secretly_either(
+      owner: admin,
+      outsiders: [copy bo.client, anonymous()],
+      () => admin.post_call(Server.walk_up.lend("0010-A", ann.project_id, march(9))),
+      () => admin.post_call(Server.walk_up.lend("0010-A", cy.project_id, march(9))),
+    )
+
+    guess_at(bo.client, ann.project_id, ["My Madame Bovary"], [none])
   })
 }
 
@@ -223,6 +241,9 @@ fn set_up_users(name: Str) -> Customer {
     user.send(Server.loans.of_project(project_id)).loans.last()?.copy_index else 0,
   )
   user.send(Server.renewal.renew(loan_id, march(3)))
+
+  shelfmark = if name == access_test.names[0] { "0012-A" } else { "0012-B" }
+  _ = admin.send(Server.walk_up.lend(shelfmark, project_id, march(9)))
 
   _ = admin.send(Server.copies.withdraw(11, 0))  // so that her request has to wait
   _ = user.send(Server.requests.ask_for_volume(project_id, 11, 2, march(1), march(3)))

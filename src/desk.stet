@@ -11,6 +11,7 @@ import ./access { Opened }
 import ./account
 import ./booking
 import ./cataloging
+import ./holdings { Volume }
 import ./line
 import ./loan { Loan }
 import ./shelves { shelf_of }
@@ -135,12 +136,7 @@ fn check_handover(
     fail calls.invalid("“{volume.title}” has already been handed over.")
   }
 
-  if access.is_sealed(db, librarian, owner, volume) {
-    fail calls.invalid(
-      "“{volume.title}” is sealed for {account.name_and_address(db, librarian, owner)}, who has to lift the seal first."
-    )
-  }
-
+  check_not_sealed(db, librarian, owner, volume)
   days = days_if_collected(loan, today)
     else fail calls.invalid("“{volume.title}” isn't booked for today.")
   if not shelf_of(db, loan.volume_number, today, ignoring: [id]).can_hand_over(copy_index, days) {
@@ -156,6 +152,14 @@ fn check_handover(
   }
 
   days
+}
+
+pub fn check_not_sealed(db: State, librarian: User, owner: Str, volume: Volume) {
+  if access.is_sealed(db, librarian, owner, volume) {
+    fail calls.invalid(
+      "“{volume.title}” is sealed for {account.name_and_address(db, librarian, owner)}, who has to lift the seal first."
+    )
+  }
 }
 
 // A loan runs from the day that it's collected. That can be a little early, if a copy is free.

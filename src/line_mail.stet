@@ -4,12 +4,10 @@ import error
 import json { Json }
 import smtp
 import system
-import time { Date }
-import zone
 import server/backend { Tx }
 import server/jobs
 import server/mail
-import ../share/days { Days }
+import ../share/days { Days, in_words }
 import ./cataloging
 import ./mail_settings { Mailer }
 import ./request { Request }
@@ -76,8 +74,6 @@ fn describe(days: Days) -> Text {
     "{in_words(days.first)} to {in_words(days.last)}"
   }
 }
-
-fn in_words(day: Date) -> Text { zone.format("%B %-d, %Y", day.start_of_day()) }
 
 // Sends the letters until the server stops. If the settings are wrong, which account_mail.stet
 // logs, they wait for a start that has good ones.

@@ -1,7 +1,19 @@
 // Lending a copy that a translator has taken off the shelf and brought to the desk.
 import calls
-import server/backend { Staff }
+import time { Date }
+import server/backend { ServerZone, Staff, Tx, User }
+import server/private_rows { Private }
+import ../share/days { Days, in_words }
+import ../share/policy { max_open_loans }
 import ../share/shelfmarks { part_number, shelfmark }
+import ./access
+import ./account
+import ./booking
+import ./cataloging
+import ./desk
+import ./line
+import ./loan { Loan }
+import ./prospects
 import ./state { State }
 
 pub data ShelvedCopy { volume_number: Int, copy_index: Int, title: Text }
@@ -21,4 +33,99 @@ fn find_copy(db: State, typed: Str) -> Lookup {
   }
 
   :found(ShelvedCopy { volume_number, copy_index, title: volume.title })
+}
+
+// `translator` is her name and her email address.
+pub data Lent { loan_id: Text, shelfmark: Text, translator: Text }
+
+// Records that very copy as out to the project's translator, from now.
+export mutation lend(
+  staff: Staff,
+  edit db: State,
+  edit tx: Tx,
+  zone: ServerZone,
+  typed: Text,
+  project_id: Text,
+  last: Date,
+) -> Lent {
+  (librarian, today) = (User.of_staff(staff), zone.to_local(tx.now).date)
+  ShelvedCopy { volume_number, copy_index, .. } = match find_copy(db, typed) {
+    :found(shelved) => shelved
+    :unknown(reason) => fail calls.invalid(reason)
+  }
+
+  owner = access.project(db, librarian, project_id).owner
+  translator = account.name_and_address(db, librarian, owner)
+  if tx.members.get(owner)?.disabled != false {
+    fail calls.invalid("The account of {translator} is disabled.")
+  }
+
+  days = Days.between(today, last) else fail calls.invalid("That last day has already passed.")
+  booking.check_days(days, today)
+  loan = Loan {
+    project_id,
+    volume_number,
+    copy_index,
+    days,
+    stage: :out(tx.now),
+    corrections_before: db.corrections.size(),
+  }
+
+  // The line goes first. There's no need to serve it afterwards, since a new loan frees nothing.
+  line.catch_up(edit db, edit tx, zone)
+  check_on_shelf(db, librarian, loan)
+  desk.check_not_sealed(db, librarian, owner, cataloging.find(db, volume_number))
+  check_borrower(db, librarian, owner, loan, today)
+  check_unpromised(db, loan, today)
+
+  loan_id = tx.new_id()
+  if db.loans.has(loan_id) { panic("a new id is never one that's in use") }
+  db.save_loan(access.at_desk(staff, tx), loan_id, Private(owner, loan))
+  Lent { loan_id, shelfmark: shelfmark(volume_number, copy_index), translator }
+}
+
+fn check_on_shelf(db: State, librarian: User, loan: Loan) {
+  Loan { volume_number, copy_index, .. } = loan
+  mark = shelfmark(volume_number, copy_index)
+  if cataloging.find(db, volume_number).copies[copy_index] is :withdrawn {
+    fail calls.invalid("{mark} is withdrawn.")
+  }
+
+  out = db.holds_on(volume_number)
+    .first_where(it => it.is_out and it.promise.copy_index == copy_index)
+  if out is some(hold) {
+    borrower =
+      account.name_and_address(db, librarian, access.loan(db, librarian, hold.loan_id).owner)
+    fail calls.invalid("{mark} is already out to {borrower}.")
+  }
+}
+
+// These are her limits on a booking, in words for the desk.
+fn check_borrower(db: State, librarian: User, owner: Str, loan: Loan, today: Date) {
+  current =
+    access.loans_of(db, librarian, owner).map(it => it.row).filter(it => it.is_current(today))
+  obstacle =
+    prospects.from_loans(current, today, [loan.volume_number], loan.days).first() else return
+  she = account.name_and_address(db, librarian, owner)
+  fail calls.invalid(match obstacle {
+    :overdue(number) => "{she} has to return {prospects.quoted(db, number)} first. It's overdue."
+    :already_has(number) =>
+      "{she} already has {prospects.quoted(db, number)}, out or booked, for some of those days."
+    :too_many => "{she} can have up to {max_open_loans} volumes out or booked at once."
+    :sealed(_) | :no_translation(_) | :no_free_copy(_) => panic("that doesn't come from her loans")
+  })
+}
+
+// Only the line moves a booking, so one of this copy is in the way even if another copy is free.
+fn check_unpromised(db: State, loan: Loan, today: Date) {
+  Loan { volume_number, copy_index, days, .. } = loan
+  in_the_way = db.holds_on(volume_number)
+    .filter(it => it.promise.copy_index == copy_index and it.promise.days.overlaps(days))
+  first = in_the_way.map(it => it.promise.days.first).min() else return
+  mark = shelfmark(volume_number, copy_index)
+  if today < first and first.plus_days(-1) is some(last) {
+    fail calls.invalid("{mark} is booked, so it can only be lent until {in_words(last)}.")
+  }
+
+  fail calls.invalid("{mark} is booked by someone else for today.")
 }

@@ -1,10 +1,48 @@
 // The numbered cases are those of the ticket that added lending at the desk.
-import server/scenarios
-import ./booking { translator }
+import tasks
+import server/scenarios { TestClient, move_clock, wait }
+import ./account { signed_in }
+import ./booking { Translator, march, promised, translator }
+import ./copies
+import ./line { Cast, bookings, cast, commentary, source_text, take_back, tresor }
+import ./loans { LoanList }
 import ./main { play }
+import ./people { id_of, invited }
+import ./projects { begun }
+import ./renewal
+import ./requests { ListedRequest, ask, whole_line }
 import ./samples { stocked }
+import ./statement { Statement }
 
 with scenarios
+
+// Returns the loan's id.
+pub fn lend_copy(librarian: TestClient, typed: Str, who: Translator, last: Int = 28) -> Text {
+  librarian.send(Server.walk_up.lend(typed, who.project_id, march(last))).loan_id
+}
+
+// Returns the reason, once it has checked that no loan, request or account of hers has changed.
+fn refusal(librarian: TestClient, typed: Str, who: Translator, last: Int = 28) -> Text {
+  before = records(librarian, who)
+  _ = lend_copy(librarian, typed, who, last) catch e {
+    expect e.kind is :invalid and records(librarian, who) == before
+    return e.message
+  }
+
+  "It was accepted."
+}
+
+fn records(librarian: TestClient, who: Translator) -> (LoanList, List<ListedRequest>, Statement) {
+  (
+    librarian.send(Server.loans.of_project(who.project_id)),
+    librarian.send(Server.requests.everyones()),
+    librarian.send(Server.statement.of_project(who.project_id)),
+  )
+}
+
+fn account_of(who: Translator) -> Statement {
+  who.client.send(Server.statement.of_project(who.project_id))
+}
 
 test "a librarian finds a copy by its shelfmark, or is told what's wrong with that" {
   play(() => {
@@ -26,5 +64,164 @@ test "a librarian finds a copy by its shelfmark, or is told what's wrong with th
 
     expect translator("ann").client.send(Server.walk_up.look_up("1-b")) fails e
       and e.kind is :forbidden
+  })
+}
+
+test "case 2: she has that very copy, and renews and returns it like any other" {
+  play(() => {
+    (librarian, ann) = (stocked(), translator("ann"))
+    id = lend_copy(librarian, "1-b", ann, 10)
+    listed = ann.client.send(Server.loans.of_project(ann.project_id)).loans
+    expect listed.map(it => (it.shelfmark, it.status, it.is_in_set)) == [("0001-B", :out, false)]
+    expect librarian.send(Server.booking.availability(1)).shelf.copies == [:on_shelf, :out]
+    expect promised(librarian, 1) == [(1, 1, 10)]
+
+    wait(7 * 24h)
+    ann.client.send(Server.renewal.renew(id, march(36)))
+    expect promised(librarian, 1) == [(1, 1, 36)]
+    wait(14 * 24h)
+    take_back(librarian, id)
+    expect account_of(ann).before.map(it => (it.shelfmark, it.handed, it.closed))
+      == [("0001-B", march(1), some(march(22)))]
+  })
+}
+
+test "case 3: her account has each loan on its own side of the seal" {
+  play(() => {
+    (librarian, ann) = (stocked(), translator("ann"))
+    _ = lend_copy(librarian, "0010-A", ann)
+    ann.client.send(Server.projects.lift_seal(ann.project_id))
+    _ = lend_copy(librarian, "0011-A", ann)
+    expect account_of(ann).before.map(it => it.shelfmark) == ["0010-A"]
+    expect account_of(ann).after.map(it => it.shelfmark) == ["0011-A"]
+  })
+}
+
+test "case 4: each refusal has its own reason, and changes nothing" {
+  play(() => {
+    (librarian, ann, bo) = (stocked(), translator("ann"), translator("bo"))
+    _ = lend_copy(librarian, "0010-A", bo)
+    _ = librarian.send(Server.copies.withdraw(11, 0))
+    for (typed, last, reason) in [
+      ("9999-A", 28, "No volume has the number 9999."),
+      ("0002-B", 28, "“Lire Madame Bovary” has no copy 0002-B."),
+      ("0010-A", 28, "0010-A is already out to bo (bo@example.com)."),
+      ("0011-A", 28, "0011-A is withdrawn."),
+      ("0002-A", 0, "That last day has already passed."),
+      ("0002-A", 85, "A loan can last up to 12 weeks."),
+    ] {
+      expect refusal(librarian, typed, ann, last) == reason
+    }
+
+    _ = (lend_copy(librarian, "0002-A", ann, 1), lend_copy(librarian, "0001-A", ann, 84))
+    expect promised(librarian, 2) == [(0, 1, 1)] and promised(librarian, 1) == [(0, 1, 84)]
+    wait(30 * 24h)  // Bo's days are over, but he still has the copy.
+    expect refusal(signed_in("admin"), "0010-A", translator("cy"), 40).contains("already out to bo")
+  })
+}
+
+test "case 5: her usual limits apply, and a disabled translator is lent nothing" {
+  play(() => {
+    (librarian, ann, bo) = (stocked(), translator("ann"), translator("bo"))
+    _ = ann.book(source_text, 8, 14)
+    expect refusal(librarian, "0001-B", ann, 8)
+      == "ann (ann@example.com) already has “Madame Bovary: mœurs de province”, out or booked, for some of those days."
+    _ = lend_copy(librarian, "0001-B", ann, 7)
+    expect promised(librarian, source_text) == [(0, 8, 14), (1, 1, 7)]
+
+    wait(8 * 24h)
+    expect refusal(librarian, "0011-A", ann)
+      == "ann (ann@example.com) has to return “Madame Bovary: mœurs de province” first. It's overdue."
+    librarian.send(Server.people.set_disabled(id_of(librarian, "bo"), true))
+    expect refusal(librarian, "0011-A", bo) == "The account of bo (bo@example.com) is disabled."
+  })
+}
+
+test "her limits count the loans of all her projects" {
+  play(() => {
+    (librarian, ann) = (stocked(), translator("ann"))
+    dante = Translator { ..ann, project_id: begun(ann.client, "Inferno") }
+    for day in 1..=39 { _ = dante.book(tresor, day, day) }
+    expect refusal(librarian, "0010-B", ann).contains("already has “Trésor")
+    _ = lend_copy(librarian, "0001-A", ann)
+    expect refusal(librarian, "0002-A", ann)
+      == "ann (ann@example.com) can have up to 40 volumes out or booked at once."
+  })
+}
+
+test "case 7: a translator can't lend, to herself or to anyone else" {
+  play(() => {
+    (librarian, ann, bo) = (stocked(), translator("ann"), translator("bo"))
+    replies = [copy ann.project_id, copy bo.project_id, "no-such-project"].map(
+      id => ann.client.post_call(Server.walk_up.lend("0002-A", id, march(28)))
+    )
+    expect replies.all(it => it.status() == 403 and it.body == replies[0].body)
+    expect librarian.send(Server.loans.current()).loans == []
+  })
+}
+
+test "a volume that any project of hers seals isn't lent, even to a librarian by herself" {
+  play(() => {
+    (_, (lena, _)) = (stocked(), invited("lena", :staff))
+    emma = Translator { client: lena, project_id: begun(lena, "Madame Bovary") }
+    dante = Translator { ..emma, project_id: begun(lena, "Inferno") }
+    for who in [copy emma, copy dante] {
+      expect refusal(lena, each("0003-A", "0006-A"), who)
+        .ends_with("is sealed for lena (lena@example.com), who has to lift the seal first.")
+    }
+
+    lena.send(Server.projects.lift_seal(emma.project_id))
+    _ = lend_copy(lena, "0003-A", dante)
+    expect account_of(emma).after.map(it => it.shelfmark) == ["0003-A"]
+  })
+}
+
+test "a copy isn't lent for days that are promised, though another copy is free" {
+  play(() => {
+    Cast { librarian, ann, bo, cy, .. } = cast()
+    _ = (bo.book(source_text, 20, 25), cy.book(source_text, 8, 14), bo.book(commentary, 1, 1))
+    expect refusal(librarian, "0001-A", ann, each(8, 28))
+      == "0001-A is booked, so it can only be lent until March 7, 2027."
+    expect refusal(librarian, "0002-A", ann) == "0002-A is booked by someone else for today."
+    _ = lend_copy(librarian, "0001-A", ann, 7)
+    expect promised(librarian, source_text) == [(0, 20, 25), (0, 8, 14), (0, 1, 7)]
+    wait(24h)
+    _ = lend_copy(librarian, "0002-A", ann)  // Bo's booking has lapsed.
+  })
+}
+
+test "a new day is served before a copy is lent, and her own request stays in line" {
+  play(() => {
+    Cast { librarian, ann, bo, cy, .. } = cast()
+    blocker = bo.book(commentary, 3, 4)
+    for who in [copy ann, copy cy] { ask(who, commentary, 2, 3, 3) }
+    for day in 1..=40 { _ = ann.book(tresor, day, day) }
+    librarian.send(Server.people.set_disabled(id_of(librarian, "cy"), true))
+    bo.client.send(Server.booking.cancel(blocker))
+
+    move_clock(24h)  // This takes Ann under 40.
+    expect lend_copy(librarian, "0002-A", bo, 3) fails e and e.message.contains("until March 2")
+    librarian.send(Server.people.set_disabled(id_of(librarian, "cy"), false))
+    _ = lend_copy(librarian, "0002-A", cy, 2)
+    expect promised(librarian, commentary) == [(0, 3, 4), (0, 2, 2)]
+    expect bookings(ann).last() == (commentary, 3, 4)
+    expect whole_line(librarian) == [("cy", [commentary])]
+  })
+}
+
+test "when two librarians and a booking race for one copy, just one has it" {
+  play(() => {
+    (Cast { librarian, ann, bo, cy, .. }, (lena, _)) = (cast(), invited("lena", :staff))
+    simulate(only: [], () => {
+      replies = tasks.map_index(3, i => match i {
+        0 => librarian.post_call(Server.walk_up.lend("2-a", ann.project_id, march(10)))
+        1 => lena.post_call(Server.walk_up.lend("2-a", bo.project_id, march(11)))
+        else => cy.client.post_call(Server.booking.book(2, cy.project_id, march(1), march(12)))
+      })
+
+      expect replies.map(it => it.status()).sorted() == [200, 400, 400]
+      winner = replies.find_where(it => it.status() == 200) else panic("one was accepted")
+      expect promised(librarian, commentary) == [(0, 1, 10 + winner)]
+    })
   })
 }
