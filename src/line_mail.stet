@@ -1,5 +1,5 @@
-// The mail that tells her what became of a request. It's queued in the change that serves the line
-// and sent afterwards, so it can't hold up a booking.
+// The mail that tells her what became of a request, or what the desk has lent in her name. It's
+// queued in the change that it tells of and sent afterwards, so it can't hold that up.
 import error
 import json { Json }
 import smtp
@@ -8,7 +8,9 @@ import server/backend { Tx }
 import server/jobs
 import server/mail
 import ../share/days { Days, in_words }
+import ../share/shelfmarks { shelfmark }
 import ./cataloging
+import ./loan { Loan }
 import ./mail_settings { Mailer }
 import ./request { Request }
 import ./state { State, database }
@@ -39,7 +41,7 @@ pub fn tell_booked(
     text += "\n\nThis replaces what you hadn't collected of the project's set."
   }
 
-  add(edit tx, owner, request, "Your request has been booked", text)
+  add(edit tx, owner, request.project_id, "Your request has been booked", text)
 }
 
 pub fn tell_lapsed(db: State, edit tx: Tx, owner: Str, request: Request) {
@@ -50,17 +52,23 @@ pub fn tell_lapsed(db: State, edit tx: Tx, owner: Str, request: Request) {
   }
 
   text = "Your request for {length}, starting {describe(request.first_days)}, couldn't be booked and has lapsed:\n\n{titles(db, request)}"
-  add(edit tx, owner, request, "Your request has lapsed", text)
+  add(edit tx, owner, request.project_id, "Your request has lapsed", text)
 }
 
-fn add(edit tx: Tx, owner: Str, request: Request, subject: Str, text: Str) {
+pub fn tell_lent(db: State, edit tx: Tx, owner: Str, loan: Loan) {
+  text = """
+    This copy has been lent to you at the desk, until {in_words(loan.days.last)}:
+
+    - {cataloging.find(db, loan.volume_number).title} ({shelfmark(loan.volume_number, loan.copy_index)})
+
+    If you didn't borrow it, please tell a librarian.
+    """
+  add(edit tx, owner, loan.project_id, "A copy has been lent to you", text)
+}
+
+fn add(edit tx: Tx, owner: Str, project_id: Str, subject: Str, text: Str) {
   member = tx.members.get(owner) else panic("an account that has been used is never removed")
-  Letters {}.add(edit tx, owner, Letter {
-    address: member.name,
-    subject,
-    text,
-    project_id: request.project_id,
-  })
+  Letters {}.add(edit tx, owner, Letter { address: member.name, subject, text, project_id })
 }
 
 fn titles(db: State, request: Request) -> Text {

@@ -12,6 +12,7 @@ import ./booking
 import ./cataloging
 import ./desk
 import ./line
+import ./line_mail
 import ./loan { Loan }
 import ./prospects
 import ./state { State }
@@ -81,6 +82,7 @@ export mutation lend(
   loan_id = tx.new_id()
   if db.loans.has(loan_id) { panic("a new id is never one that's in use") }
   db.save_loan(access.at_desk(staff, tx), loan_id, Private(owner, loan))
+  line_mail.tell_lent(db, edit tx, owner, loan)
   Lent { loan_id, shelfmark: shelfmark(volume_number, copy_index), translator }
 }
 

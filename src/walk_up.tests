@@ -1,10 +1,11 @@
 // The numbered cases are those of the ticket that added lending at the desk.
 import tasks
-import server/scenarios { TestClient, move_clock, wait }
+import server/scenarios { TestClient, checkpoint, kill, move_clock, set_peer, start, wait }
 import ./account { signed_in }
 import ./booking { Translator, march, promised, translator }
 import ./copies
 import ./line { Cast, bookings, cast, commentary, source_text, take_back, tresor }
+import ./line_mail { mail_to }
 import ./loans { LoanList }
 import ./main { play }
 import ./people { id_of, invited }
@@ -21,11 +22,14 @@ pub fn lend_copy(librarian: TestClient, typed: Str, who: Translator, last: Int =
   librarian.send(Server.walk_up.lend(typed, who.project_id, march(last))).loan_id
 }
 
-// Returns the reason, once it has checked that no loan, request or account of hers has changed.
+// Returns the reason, once it has checked that nothing of hers has changed, and nobody was mailed.
 fn refusal(librarian: TestClient, typed: Str, who: Translator, last: Int = 28) -> Text {
-  before = records(librarian, who)
+  wait(1m)  // for any mail that's on its way
+  (before, since) = (records(librarian, who), checkpoint())
   _ = lend_copy(librarian, typed, who, last) catch e {
+    wait(1m)
     expect e.kind is :invalid and records(librarian, who) == before
+    expect since.outgoing_calls("MAIL").is_empty()
     return e.message
   }
 
@@ -152,11 +156,14 @@ test "her limits count the loans of all her projects" {
 test "case 7: a translator can't lend, to herself or to anyone else" {
   play(() => {
     (librarian, ann, bo) = (stocked(), translator("ann"), translator("bo"))
+    since = checkpoint()
     replies = [copy ann.project_id, copy bo.project_id, "no-such-project"].map(
       id => ann.client.post_call(Server.walk_up.lend("0002-A", id, march(28)))
     )
     expect replies.all(it => it.status() == 403 and it.body == replies[0].body)
+    wait(1m)
     expect librarian.send(Server.loans.current()).loans == []
+    expect since.outgoing_calls("MAIL").is_empty()
   })
 }
 
@@ -223,5 +230,52 @@ test "when two librarians and a booking race for one copy, just one has it" {
       winner = replies.find_where(it => it.status() == 200) else panic("one was accepted")
       expect promised(librarian, commentary) == [(0, 1, 10 + winner)]
     })
+  })
+}
+
+// ## Her mail
+
+const anns_mail = """
+  This copy has been lent to you at the desk, until March 28, 2027:
+
+  - Lire Madame Bovary (0002-A)
+
+  If you didn't borrow it, please tell a librarian.
+  """
+
+test "case 6: the loan is saved while the relay is down, and its mail follows" {
+  play(() => {
+    (librarian, ann) = (stocked(), translator("ann"))
+    since = checkpoint()
+    set_peer("smtp", :down)
+    _ = lend_copy(librarian, "2-a", ann)
+    wait(4 * 24h)  // That's longer than a queue usually keeps trying.
+    expect promised(librarian, commentary) == [(0, 1, 28)] and mail_to("ann", since) == []
+
+    kill()
+    set_peer("smtp", :ok)
+    start([])
+    wait(1h)
+    expect mail_to("ann", since) == [anns_mail] and not since.was_logged("Lire Madame Bovary")
+    expect since.places_reached("https://app.example/projects/{ann.project_id}")
+      == [:mail("ann@example.com")]
+  })
+}
+
+test "a loan that's sent again after a crash or a failing disk is saved once, with its mail" {
+  play(() => {
+    (librarian, ann) = (stocked(), translator("ann"))
+    (same_call, since) = (librarian.with_header("idempotency-key", "first-loan"), checkpoint())
+    call = Server.walk_up.lend("0002-A", ann.project_id, march(28))
+    _ = simulate(() => same_call.post_call(call))
+    wait(15m)
+    expect mail_to("ann", since).is_empty() == promised(librarian, commentary).is_empty()
+
+    _ = same_call.send(call)
+    wait(15m)
+    expect promised(librarian, commentary) == [(0, 1, 28)]
+
+    // A crash just as the relay takes a mail has it sent again.
+    expect Set.of(mail_to("ann", since)) == Set.of([Text(anns_mail)])
   })
 }
