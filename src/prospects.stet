@@ -47,7 +47,9 @@ pub fn refusal(db: State, obstacle: Obstacle) -> CallError {
   })
 }
 
-pub fn quoted(db: State, volume_number: Int) -> Text { "“{cataloging.find(db, volume_number).title}”" }
+pub fn quoted(db: State, volume_number: Int) -> Text {
+  "“{cataloging.find(db, volume_number).title}”"
+}
 
 // How her current loans stand in the way of booking these volumes, by hand or in line.
 pub fn from_loans(

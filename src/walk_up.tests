@@ -1,13 +1,16 @@
 // The numbered cases are those of the ticket that added lending at the desk.
 import tasks
-import server/scenarios { TestClient, checkpoint, kill, move_clock, set_peer, start, wait }
-import ./account { signed_in }
+import test_tabs { BrowserTab, css }
+import server/scenarios {
+  TestClient, becomes_true, checkpoint, kill, move_clock, set_peer, start, wait,
+}
+import ./account { joined_as, signed_in }
 import ./booking { Translator, march, promised, translator }
 import ./copies
 import ./line { Cast, bookings, cast, commentary, source_text, take_back, tresor }
 import ./line_mail { mail_to }
 import ./loans { LoanList }
-import ./main { play }
+import ./main { play, play_with }
 import ./people { id_of, invited }
 import ./projects { begun }
 import ./renewal
@@ -277,5 +280,108 @@ test "a loan that's sent again after a crash or a failing disk is saved once, wi
 
     // A crash just as the relay takes a mail has it sent again.
     expect Set.of(mail_to("ann", since)) == Set.of([Text(anns_mail)])
+  })
+}
+
+// ## Through the page
+
+// Opens the form, and chooses the first project that's offered for those words.
+fn filled_in(librarian: TestClient, shelfmark: Str, words: Str) -> BrowserTab {
+  desk = librarian.open_tab("/desk")
+  desk.click("Lend a copy")
+  desk.type("Shelfmark", shelfmark)
+  desk.type("Project", words)
+  desk.press("down")
+  desk.press("enter")
+  desk
+}
+
+test "cases 1 and 6: one press lends it, once, even if the reply is lost" with test_tabs {
+  play(() => {
+    (librarian, ann, _) = (stocked(), translator("ann"), translator("bo"))
+    (desk, since) = (filled_in(librarian, "0002-A", "ann"), checkpoint())
+    expect desk.texts(css(".looked-up")) == ["Lire Madame Bovary"]
+    expect desk.value("Last day") == "2027-03-28"
+    desk.set_network(each(:ok, :lost_reply(1)))
+    desk.click("Lend it")
+    expect becomes_true(45s, () => {
+      desk.is_visible("Lent 0002-A to ann (ann@example.com), until Mar 28, 2027.")
+    })
+
+    wait(1m)
+    hers = ann.client.open_tab("/projects/{ann.project_id}")
+    expect not desk.is_visible("Lend it")
+    desk.click("Out (1)")
+    for tab in [copy desk, copy hers] {
+      expect tab.texts(css(".loan-status")) == ["Out"]
+      expect tab.is_visible("0002-A") and tab.is_visible("Mar 1 – Mar 28, 2027")
+    }
+
+    hers.click("Account of borrowing")
+    expect hers.texts(css("#before cite")) == ["Lire Madame Bovary"]
+    expect hers.texts(css("#before td:first-child")) == ["Mar 1, 2027"]
+    expect mail_to("ann", since) == [anns_mail] and mail_to("bo", since) == []
+
+    desk.click("Lend a copy")  // The next loan starts afresh.
+    expect desk.value("Shelfmark") == "" and desk.value("Project") == ""
+  })
+}
+
+test "after a refusal the form keeps what was entered, so one field can be mended" with test_tabs {
+  play(() => {
+    (librarian, ann, bo) = (stocked(), translator("ann"), translator("bo"))
+    _ = bo.book(source_text, 8, 14)
+    desk = filled_in(librarian, "1-c", "ann")
+    unknown = "“Madame Bovary: mœurs de province” has no copy 0001-C."
+    expect desk.texts(css(".looked-up")) == [unknown]
+    desk.type("Last day", "2027-03-10")
+    desk.click("Lend it")
+    expect desk.texts(css(".form-error")) == [unknown]
+
+    desk.type("Shelfmark", "1-a")
+    desk.click("Lend it")
+    wait(15s)
+    expect desk.texts(css(".form-error"))
+      == ["0001-A is booked, so it can only be lent until March 7, 2027."]
+    expect ["Shelfmark", "Project", "Last day"].map(it => desk.value(it))
+      == ["1-a", "ann (ann@example.com): My Madame Bovary, into English", "2027-03-10"]
+
+    desk.type("Shelfmark", "1-b")
+    desk.click("Lend it")
+    expect promised(librarian, source_text) == [(0, 8, 14), (1, 1, 10)]
+    expect account_of(ann).before.map(it => it.shelfmark) == ["0001-B"]
+  })
+}
+
+test "a project is found by its translator's name or address, and is never guessed" with test_tabs {
+  play(() => {
+    (librarian, ann, namesake) =
+      (stocked(), joined_as("ann", "Ann Léger"), joined_as("al", "Ann Léger"))
+    _ = (translator("bo"), begun(namesake, "Madame Bovary"))
+    (english, _) = (begun(ann, "Madame Bovary"), begun(ann, "Madame Bovary", :german))
+    desk = librarian.open_tab("/desk")
+    desk.click("Lend a copy")
+    desk.type("Shelfmark", "2-a")
+    for (words, count) in [("leger ann", 3), ("AL@", 1), ("Bo", 1), ("cy", 0), ("ann@", 2)] {
+      desk.type("Project", words)
+      expect desk.count(css("[role=option]")) == count
+    }
+
+    desk.click("Lend it")
+    expect desk.is_visible("Choose one of the options.")
+    desk.type("Project", "Ann Léger (ann@example.com): My Madame Bovary, into English")
+    desk.click("Lend it")
+    expect librarian.send(Server.loans.current()).loans.map(it => it.project_id) == [english]
+  })
+}
+
+test "the form offers 28 days from the library's own today, even overnight" with test_tabs {
+  play_with(["TZ=JST-9"], () => {
+    (librarian, _) = (stocked(), translator("ann"))
+    desk = filled_in(librarian, "2-a", "ann")
+    wait(7h)  // A scene starts at 18:00 there.
+    expect desk.value("Last day") == "2027-03-29"
+    desk.click("Lend it")
+    expect promised(librarian, commentary) == [(0, 2, 29)]
   })
 }

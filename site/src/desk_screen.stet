@@ -9,6 +9,7 @@ import ../../src/desk { Handover }
 import ../../src/loans { ListedLoan, Status }
 import ../../src/requests
 import ./layout { Shell }
+import ./lend_dialog { LendDialog }
 import ./loan_cells { CancelButton, LoanStatus, LoanVolume }
 import ./request_table { WholeLine }
 import ./stock_controls { LostButton }
@@ -31,6 +32,7 @@ view DeskScreen(edit tray: Tray = :ready) at "/desk" in Shell {
   live list = await Server.loans.current()
   live line = await Server.requests.everyones()
   live has_no_volumes = await Server.catalog.is_empty()
+  var is_lending = false
 
   fn in_tray(which: Tray) -> List<ListedLoan> {
     @list.loans.filter(it => tray_for(it.status) == which)
@@ -43,7 +45,11 @@ view DeskScreen(edit tray: Tray = :ready) at "/desk" in Shell {
   fn count(status: Status) -> Int { @list.loans.count(it => it.status == status) }
 
   <title>"Desk"</title>
-  <hgroup><p class="eyebrow">{locale.date(@list.today, :full)}</p><h1>"Desk"</h1></hgroup>
+  <header>
+    <hgroup><p class="eyebrow">{locale.date(@list.today, :full)}</p><h1>"Desk"</h1></hgroup>
+    <button on.click={@is_lending = true}>"Lend a copy"</button>
+  </header>
+  if @is_lending { <LendDialog today={@list.today} on.close={@is_lending = false}/> }
   if @has_no_volumes {
     <p class="note">
       <b>"Start here"</b>
