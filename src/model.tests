@@ -37,6 +37,7 @@ pub type Action =
   | cancel_set(project: Int)
   | cancel(loan: Int)
   | hand_over(loan: Int, copy_index: Int)
+  | lend(project: Int, volume: Int, copy_index: Int, last: Int)
   | renew(loan: Int, last: Int)
   | take_back(loan: Int)
   | lose(loan: Int)
@@ -58,6 +59,7 @@ pub type Event =
   | lifted(project: Int)
   | corrected(subject: Subject, what: ModelCorrection)
 
+pub type ModelMail = booked | lapsed | lent
 pub type ModelCorrection = renamed | added(volume: Int) | taken_off(volume: Int)
 
 pub data Model {
@@ -66,7 +68,7 @@ pub data Model {
   loans: List<ModelLoan> = [],
   line: List<ModelRequest> = [],
   disabled: List<Int> = [],
-  mail: List<(Int, Bool)> = [],  // whom each was sent to, and whether it tells of a booking
+  mail: List<(Int, ModelMail)> = [],  // whom each was sent to, and what it tells of
   today: Int = 1,
   daybook: List<(Event, Int)> = [],  // each event and its day, oldest first
 }
@@ -128,6 +130,15 @@ fn Model.apply(edit self, action: Action) {
       @run(i, loan)
       @daybook.push((:handed(i), @today))
     }
+    :lend(project, volume, copy_index, last) => {
+      loan = ModelLoan { project, volume, copy_index, first: @today, last, is_in_set: false, stage: :out }
+      need(not @disabled.has(@owner(loan)) and not @is_sealed(@owner(loan), volume))
+      need(not @is_out(volume, copy_index) and @is_free(loan))
+      @need_within_limits(loan)
+      @daybook.push((:handed(@loans.size), @today))
+      @loans.push(loan)
+      @mail.push((@owner(loan), :lent))
+    }
     :renew(i, last) => {
       need(@loans[i].stage is :out and @today <= @loans[i].last < last <= @today + 28)
       @run(i, ModelLoan { ..@loans[i], last })
@@ -180,11 +191,15 @@ fn Model.apply(edit self, action: Action) {
 }
 
 fn Model.book(edit self, loan: ModelLoan) {
+  @need_within_limits(loan)
+  @loans.push(@on_free_copy(loan) else fail Refusal {})
+}
+
+fn Model.need_within_limits(self, loan: ModelLoan) {
   need(@today <= loan.first <= @today + 730 and loan.first <= loan.last < loan.first + 84)
   hers = @current().filter(it => @owner(it) == @owner(loan))
   need(hers.size < 40 and not hers.any(it => @is_overdue(it)))
   need(not hers.any(it => it.volume == loan.volume and share_a_day(it, loan)))
-  @loans.push(@on_free_copy(loan) else fail Refusal {})
 }
 
 fn Model.release_set(edit self, project: Int, stage: ModelStage) {
@@ -262,14 +277,14 @@ pub fn by_hand(request: ModelRequest, first: Int) -> Action {
 
 fn Model.serve(edit self, just_asked: ModelRequest? = none) {
   today = @today
-  for request in @line.filter(it => it.latest < today) { @mail.push((@asker(request), false)) }
+  for request in @line.filter(it => it.latest < today) { @mail.push((@asker(request), :lapsed)) }
   @line.retain(it => today <= it.latest)
   loop {
     @move_bookings()
     (i, booking) = @next_in_line() else return
     request = @line.remove(i)
     @apply(booking) catch _ { panic("it was accepted") }
-    if request != just_asked { @mail.push((@asker(request), true)) }
+    if request != just_asked { @mail.push((@asker(request), :booked)) }
   }
 }
 

@@ -16,8 +16,8 @@ import ./line_mail { mail_to }
 import ./loans { ListedLoan, Status }
 import ./main { play }
 import ./model {
-  Action, Model, ModelCorrection, ModelLoan, ModelProject, ModelRequest, ModelVolume, Subject,
-  by_hand,
+  Action, Model, ModelCorrection, ModelLoan, ModelMail, ModelProject, ModelRequest, ModelVolume,
+  Subject, by_hand,
 }
 import ./people { id_of }
 import ./projects { begun, work_id }
@@ -26,6 +26,7 @@ import ./requests { DayCount, ListedRequest, ask, ask_set }
 import ./samples { stocked }
 import ./catalog
 import ./statement
+import ./walk_up { lend_copy }
 
 // ## The steps
 
@@ -41,6 +42,7 @@ type Step =
   | cancel_set(project: Small)
   | cancel(loan: Small)
   | hand_over(loan: Small, copy_index: Small)
+  | lend(project: Small, volume: Small, copy_index: Small, length: Small)
   | renew(loan: Small, days: Small)
   | take_back(loan: Small)
   | lose(loan: Small)
@@ -98,6 +100,12 @@ fn action_for(model: Model, step: Step) -> Action? {
     :cancel(loan) => :cancel(try pick(model, loan, it => model.is_waiting(it)))
     :hand_over(loan, copy_index) =>
       :hand_over(try pick(model, loan, it => model.is_waiting(it)), [0, 1, 0, 1, 0, 2][copy_index])
+    :lend(project, volume, copy_index, length) => :lend(
+      project % projects,
+      volume_numbers[volume],
+      [0, 0, 1, 0, 1, 2][copy_index],
+      today + [2, 0, 6, 83, 84, -1][length],
+    )
     :renew(loan, days) =>
       :renew(try pick(model, loan, it => it.stage is :out), today + [3, 0, 7, 12, 28, 29][days])
     :take_back(loan) => :take_back(try pick(model, loan, it => it.stage is :out))
@@ -236,6 +244,8 @@ fn Library.send(edit self, action: Action) {
     }
     :cancel(loan) => @borrower(loan).send(Server.booking.cancel(@loan_ids[loan]))
     :hand_over(loan, copy_index) => hand(@librarian, @loan_ids[loan], copy_index)
+    :lend(project, volume, copy_index, last) =>
+      _ = lend_copy(@librarian, "{volume}-{Char(u8(97 + copy_index))}", @translator(project), last)
     :renew(loan, last) => @borrower(loan).send(Server.renewal.renew(@loan_ids[loan], march(last)))
     :take_back(loan) => _ = @librarian.send(Server.desk.take_back([@loan_ids[loan]]))
     :lose(loan) => _ = @librarian.send(Server.copies.record_lost(@loan_ids[loan]))
@@ -376,9 +386,14 @@ fn Library.expect_same_request(self, request: ModelRequest, listed: ListedReques
 fn Library.expect_same_mail(self, since: Checkpoint) {
   wait(1m)
   for owner, name in names {
-    expect mail_to(name, since).map(it => it.starts_with("Your request has been booked")).sorted()
-      == @model.mail.filter(it => it.0 == owner).map(it => it.1).sorted()
+    expect mail_to(name, since).map(it => kind_of(it).name).sorted()
+      == @model.mail.filter(it => it.0 == owner).map(it => it.1.name).sorted()
   }
+}
+
+fn kind_of(mail: Str) -> ModelMail {
+  if mail.starts_with("Your request has been booked") { return :booked }
+  if mail.starts_with("This copy has been lent") { :lent } else { :lapsed }
 }
 
 fn Library.expect_same_account(self, project: Int) {
@@ -572,5 +587,16 @@ test "a busy line is served just as a plain model serves it" (steps: BusySteps) 
     }
 
     [asking, step]
+  }))
+}
+
+// Each step comes after someone has walked up to the desk, so that many such loans are out.
+type WalkUp = (Small, Small, Small, Small)
+type WalkUpSteps = List<(WalkUp, Step)> where 15 <= it.size <= 25
+
+test "a busy desk lends just what a plain model does" (steps: WalkUpSteps) with scenarios {
+  set_time_limit(5m)
+  play_steps(opening, steps.flat_map((((project, volume, copy_index, length), step)) => {
+    [Step.lend(project, volume, copy_index, length), step]
   }))
 }
