@@ -131,7 +131,16 @@ fn Model.apply(edit self, action: Action) {
       @daybook.push((:handed(i), @today))
     }
     :lend(project, volume, copy_index, last) => {
-      loan = ModelLoan { project, volume, copy_index, first: @today, last, is_in_set: false, stage: :out }
+      loan = ModelLoan {
+        project,
+        volume,
+        copy_index,
+        first: @today,
+        last,
+        is_in_set: false,
+        stage: :out,
+      }
+
       need(not @disabled.has(@owner(loan)) and not @is_sealed(@owner(loan), volume))
       need(not @is_out(volume, copy_index) and @is_free(loan))
       @need_within_limits(loan)

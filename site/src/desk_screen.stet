@@ -49,7 +49,9 @@ view DeskScreen(edit tray: Tray = :ready) at "/desk" in Shell {
     <hgroup><p class="eyebrow">{locale.date(@list.today, :full)}</p><h1>"Desk"</h1></hgroup>
     <button on.click={@is_lending = true}>"Lend a copy"</button>
   </header>
-  if @is_lending { <LendDialog today={@list.today} on.close={@is_lending = false}/> }
+  if @is_lending {
+    <LendDialog today={@list.today} on.close={@is_lending = false}/>
+  }
   if @has_no_volumes {
     <p class="note">
       <b>"Start here"</b>

@@ -28,6 +28,7 @@ pub view LendDialog(today: Date, on.close) {
 
   <dialog.Dialog aria-label="Lend a copy" on.close={on.close()}>
     <h2>"Lend a copy"</h2>
+    // allow(unchecked-edit): the last day is only a suggestion, and nothing is replaced.
     <form on.submit={await lend(form)}>
       <div>
         <Field label="Shelfmark" value={edit @shelfmark} required autocomplete="off"/>
