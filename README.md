@@ -1,6 +1,6 @@
 # Retranslator's Lending Library
 
-A catalog and lending desk for a translators' center. A translator names her project and borrows source editions, commentaries and dictionaries. Earlier translations into her language stay sealed, even inside an anthology, until she says that her draft is finished. She books them as a set for her comparison weeks, and can print a dated account of what she had before and after, which owns up to any correction of the catalog that bears on it. If no copy is free she can wait in line, and is mailed when her request is booked or lapses. Librarians keep the catalog, and record handovers and returns.
+A catalog and lending desk for a translators' center. A translator names her project and borrows source editions, commentaries and dictionaries. Earlier translations into her language stay sealed, even inside an anthology, until she says that her draft is finished. She books them as a set for her comparison weeks, and can print a dated account of what she had before and after, which owns up to any correction of the catalog that bears on it. If no copy is free she can wait in line, and is mailed when her request is booked or lapses. Librarians keep the catalog, record handovers and returns, and can lend a copy on the spot to someone who brings it to the desk.
 
     ADMIN_EMAIL=you@example.com ADMIN_PASSWORD=choose-one stet run --watch
 
@@ -17,7 +17,7 @@ These hold for every mutation, including any that's added later. The server also
 - Only she lifts her seal. It's dated then, and that date never changes. A project is never removed, and keeps its owner, work and language.
 - The change that lifts a seal also saves a record for her account, which is never rewritten or removed. What's in it is under Lifting, below.
 - No change promises a copy for a day on which another loan has it.
-- A booking is for one of her own projects, and she made it herself, unless she had that volume in line for that project.
+- A loan is for one of her own projects. She made it herself, unless she had that volume in line for that project, or a librarian handed it over in the change that made it.
 - Only she or a librarian changes her loan, with two exceptions, which are for the line. A booking whose copy is withdrawn or out can move, and keeps its last day. One in a set can be replaced if she had that project's set in line.
 - She asks only in her own name and for her own projects, and a request is never edited.
 - Only a librarian records a handover or a return. It's dated then, and is never rewritten or removed.
@@ -31,6 +31,7 @@ These are about particular calls.
 - **What the line books** is one loan of each volume that she asked for, at her length, from a first day that suits her. She couldn't have begun sooner. She isn't disabled, has nothing overdue and doesn't have that volume on those days. A single volume isn't sealed for her, and a set's are all translations for her project. The request then leaves the line, a set replaces what was waiting in that project's set, and that booking changes no other loan. That it keeps her within 40, and gives her no copy that's withdrawn or overdue, is only tested.
 - **A set.** `comparison.book` and `comparison.cancel` also serve the line, so this is about their steps `replace_set` and `release`. If the first accepts a set, she has one new booking in that project's set for each volume that she chose, for the weeks that she chose. What was waiting in that set is released, and no other loan, project or entry changes. The second does just the releasing.
 - **One volume.** If `booking.book` accepts it, it adds just the booking that she asked for, provided that the line has already been served that day. `reserve`, which finds the copy here, for a set and for the line, finds none only if each is withdrawn, overdue, or promised for some of those days.
+- **Lending at the desk.** If `walk_up.lend` accepts, the copy that it read from the shelfmark is out to that project's translator, for that project and in no set, from now until the last day that was given. That's within 12 weeks, and the copy isn't withdrawn. She isn't disabled, has nothing overdue, and has no other copy of that volume for those days. No other loan or request changes, provided that the line has already been served that day. Reading the shelfmark, and keeping her within 40, are only tested.
 - **Her account.** `statement.of_project` lists each handover for the project once, and each that she had for another project of a volume that has an earlier translation or is among its corrections. It lists no other loan. Once the seal is lifted, each is before it just if it's among the loans that were recorded then, whatever the clock said. A seal that an earlier release lifted has no such record, so its account goes by the dates, and a tie counts as after. Each line has its volume's title and its loan's dates, and says whether it was lost, for another project, an earlier translation or of a corrected volume. The seal's date is the saved one.
 - **Its corrections** are just the recorded ones that NOTES.md says it lists, once each and in the order in which they were made, whatever the clock said. Each has its date, its librarian's name and whether she made it herself. It has the work before and after, or else the volume and the translations that were taken off and added. A translation is known by its part's id. If two parts share one, how many came or went is proved, and which of them is named is only tested.
 - **Lifting.** `projects.lift_seal` accepts just when the project is hers and still sealed, and changes no other project. It records just the loans that she has been handed so far.
@@ -45,11 +46,12 @@ Where the proofs stop:
 - They end at what the server saves and returns, so they don't cover the screens or the paper.
 
 ## What's only tested
-- That a fair request is accepted, beyond the two cases above, and the lending policy: lengths, limits, renewals, overdue copies, one copy at a time, which requests may join the line, and moving bookings off a withdrawn or overdue copy. src/weeks.tests plays generated weeks, in which people have several projects, wait in line and are disabled, and entries are corrected. The server has to accept just what the plain model in src/model.tests does, and show the same loans, line, seals, accounts and corrections.
-- That the line is served by each change that could free something, at each midnight, and before anyone books on a new day.
+- That a fair request is accepted, beyond the two cases above, and the lending policy: lengths, limits, renewals, overdue copies, one copy at a time, which requests may join the line, and moving bookings off a withdrawn or overdue copy. src/weeks.tests plays generated weeks, in which people have several projects, wait in line, borrow at the desk and are disabled, and entries are corrected. The server has to accept just what the plain model in src/model.tests does, and show the same loans, line, seals, accounts and corrections.
+- That the line is served by each change that could free something, at each midnight, and before anyone books or is lent a copy on a new day.
 - That a move keeps all the days that a booking has left, and that another translator's change takes her request out of the line only by booking it or when it has lapsed. The server also checks those two on every change that's another translator's, or nobody's.
-- That she's mailed, also after an outage or a crash. A crash just as the relay takes a mail can send it twice. What a request is waiting for, and whom a return was booked for, are only tested too.
-- That a refused set disturbs nothing. That rests on each mutation being one transaction, and is tested with races, crashes and those weeks.
+- That a change other than `walk_up.lend` can't make a loan that's out at once but begins on another day, or is in a set. The server checks that on every change.
+- That she's mailed about a request or a loan at the desk, also after an outage or a crash. A crash just as the relay takes a mail can send it twice. What a request is waiting for, and whom a return was booked for, are only tested too.
+- That a refused set, or a refused loan at the desk, disturbs nothing, and that a loan which is sent again is recorded once. That rests on each mutation being one transaction, and is tested with races, crashes and those weeks.
 - That the printed account never changes its work or its earlier translations without listing a correction. src/corrections.tests compares it before and after each of a generated run of them.
 - That her address is saved, and shown with her name.
 - That no other reply tells an outsider her address, that she has a project, what she's translating, who has a copy or a set, that she's in line, or that a seal was lifted. How long a reply takes isn't tested, and anyone can see that days which came free were taken at once.
@@ -70,6 +72,6 @@ For a hosting service, run `stet release --verify --target x86_64-linux-gnu` and
 - DATA is the folder that it saves in, which has to be on a disk that lasts. After the first start, set DATA_THERE=1, so that it won't start empty if that disk is missing. Back it up with `out/backup --from FOLDER --to NEW_FOLDER`, and never with cp.
 - TZ is the center's time zone, such as Europe/Berlin. Due dates, accounts and the line's midnight go by it. Without it, the server uses the machine's.
 - ADMIN_EMAIL and ADMIN_PASSWORD add a head librarian. Use an address that's yours, since its mail can reset the password. If no head librarian can sign in, a new address adds another. Any of them can demote or disable the rest.
-- SMTP is the mail relay's HOST:PORT, and SMTP_LOGIN is user:password@HOST if it needs a login. MAIL_FROM is the sender's address, and SITE_URL is where a mail's links lead. The line's mail is kept until it can be sent.
+- SMTP is the mail relay's HOST:PORT, and SMTP_LOGIN is user:password@HOST if it needs a login. MAIL_FROM is the sender's address, and SITE_URL is where a mail's links lead. Mail about the line, or a loan at the desk, is kept until it can be sent.
 
 Back up before upgrading. This release opens older data, with an empty line, but an earlier release won't start on what this one has saved.
