@@ -30,3 +30,27 @@ Each of these was seen. None breaks a written rule, but each could hurt someone.
 - The page, in scenes: a double click on "Hand over", dates in the years 1 and 9999, a typed last day kept overnight, two librarians correcting one entry, and the line replacing a set while its planner was open.
 - Size: 2,000 more works, 6,000 more volumes, 60 translators, 1,800 loans out and 600 requests in line. A loan or a return took under 20 ms, no query that was timed took over 0.25 s, and a restart kept all of those loans and requests. In Chromium, an account of 331 lines had them all, and the slowest screen was a chapter of 1,000 works, at 4.3 s.
 - Not tried: upgrading older data, restoring a backup, and a crash just as the relay takes a mail.
+
+## January 9, 2027, of 110e6d7
+The code is the same as in the review above, so its two bugs stand. This one looked elsewhere.
+
+### Bugs
+**1. An open "Correct a work" form turns into the form for another work when someone adds a work to that chapter.**
+- Input: with the sample holdings, Ann begins a project on Les Fleurs du mal. A librarian opens the French chapter and presses "Correct" beside Madame Bovary. Meanwhile, from another session, a librarian adds the French work `Le Père Goriot` by `Balzac, Honoré de`. The first then types the title `Madame Bovary: mœurs de province`, and saves.
+- Right answer: the form stays on Madame Bovary, which nobody else has touched, and the save retitles that work. Les Fleurs du mal and Ann's account stay as they were.
+- What it did: the form stayed open, but its fields became those of Les Fleurs du mal, with no notice. The save retitled Baudelaire's work and left Flaubert's alone. Ann's account then read "Madame Bovary: mœurs de province (Baudelaire, Charles)", and listed the correction, which can never be removed.
+- If she has already typed something, the form still changes works, and her typing is thrown out. There's a notice then, which quotes it but doesn't say that the work has changed. That was seen in Chromium too, on the built server.
+
+### For the owner to decide
+Each of these was seen.
+- **While her seal is on, her project's screen doesn't say that her set has lost a copy.** Ann booked 0003, 0004 and 0006 for March 8–28, and the only copy of 0003 was recorded as lost on March 1. On March 8 her screen still said "3 volumes are booked", each "Held under seal". She had no mail, and the desk's "Booked, but no copy" was 0. That status appeared only once she had lifted the seal, which can't be undone. An overdue copy did the same. NOTES.md gives the status with no exception for a seal, and most sets are booked under one. Should it show both?
+- **A recall is easy to miss.** Ann had 0003-A out for Inferno, and began Madame Bovary into English. The new project's screen said "3 volumes are held back" and "Nothing is out or booked", and she had no mail. "Now sealed: return unread" was on the Inferno project's screen. When the loan was also overdue, that said only "2 days overdue", and the desk's "Out, but now sealed" was 0. Nothing then warns her off reading it.
+- **A later booking can take the spare copy from an earlier one whose own copy is already overdue.** On March 1, Bo booked 0001-A for March 10–20. It was due back on March 3, and wasn't returned. On March 9, Cy booked 0001-B from March 10. On March 10, Cy's was ready and Bo had no copy. That follows NOTES.md, since a booking moves only once its days have begun.
+- **Nobody can correct a person's name,** which is printed on her account. No screen changes it, and inviting her again is refused. The first librarian is "Head librarian" for good, on each correction that she makes.
+
+### What was tried, and held
+- Upgrading the data of a54f550 and of c3ec61a, each after a kill. Loans, seals and accounts were the same afterwards, and the line and the desk's loans worked. Each older release then refused to start, as README.md says. So did this one on a log that was cut short, a folder in use, an empty one with DATA_THERE, or a misspelled TZ.
+- Mail: titles with line breaks, control characters or 200 emoji, and a relay that was down or refusing for 30 hours, after which the mail came once, within ten minutes. A kill just as the relay took a mail sent it twice, as README.md says, with the same message id.
+- In Chromium: an account printed on three A4 pages from dark mode, a phone's width, a browser in another time zone, double clicks on buttons that can't be undone, adding and removing parts, a session that ends under an open form, and a librarian demoted with the desk open. In scenes: a desk and an account left open overnight, and changing a set that's partly collected.
+- Two small things: "Correct a work" opens in the window's top left corner. With 2,000 works, typing in an entry of 100 parts took about 0.2 s a key, and with 300 parts about 0.9 s.
+- Not tried: restoring a backup, since `stet deploy backup` couldn't write out/backup with this toolchain.
