@@ -1,7 +1,13 @@
 import test_tabs { css, open_tab }
-import server/scenarios { anonymous }
+import server/scenarios { TestClient, anonymous, wait }
 import ./account { join_by_form, joined, signed_in }
+import ./booking { translator }
+import ./corrections { correct_work }
 import ./main { play }
+import ./people { invited }
+import ./projects { work_id }
+import ./samples { stocked }
+import ./statement
 
 with scenarios
 
@@ -102,5 +108,57 @@ test "a sign-out clears every tab" with test_tabs {
     expect tab.has_text(css("main"), "Madame Bovary")
     open_tab("/").click("Sign out")
     expect tab.is_visible("Sign in") and not tab.has_text(css("body"), "Madame Bovary")
+  })
+}
+
+// ## Correcting a work while the catalog changes
+
+fn french_titles(reader: TestClient) -> List<Text> {
+  reader.send(Server.works.list())
+    .filter(it => it.work.language is :french)
+    .map(it => it.work.title)
+}
+
+test "a correction is saved on the work that she chose, though another is added above it"
+    with test_tabs {
+  play(() => {
+    (librarian, (colleague, _)) = (stocked(), invited("lena", :staff))
+    ann = translator("ann", "Les Fleurs du mal")
+    (title, types_first) = ("Madame Bovary: mœurs de province", each(false, true))
+    tab = librarian.open_tab("/catalog/french")
+    tab.click("Correct Madame Bovary")
+    if types_first { tab.type("Original title", title) }
+    goriot = Work { author: "Balzac, Honoré de", title: "Le Père Goriot", language: :french }
+    _ = colleague.send(Server.works.add(goriot))
+    wait(15s)
+    if not types_first { tab.type("Original title", title) }
+    tab.click("Save")
+    expect french_titles(librarian)
+      == ["Le Père Goriot", "Les Fleurs du mal", title, "Un cœur simple"]
+    expect ann.client.send(Server.statement.of_project(ann.project_id)).corrections.is_empty()
+  })
+}
+
+test "the form stays on its work when another moves down the chapter" with test_tabs {
+  play(() => {
+    (librarian, (colleague, _)) = (stocked(), invited("lena", :staff))
+    tab = librarian.open_tab("/catalog/french")
+    tab.click("Correct Madame Bovary")
+    fleurs = work_id(colleague, "Les Fleurs du mal")
+    correct_work(colleague, fleurs, work => { work.author = "Verlaine, Paul" })
+    wait(15s)
+    expect tab.value("Original title") == "Madame Bovary"
+  })
+}
+
+test "the form for correcting a work is in the middle of the window" with test_tabs {
+  play(() => {
+    tab = stocked().open_tab("/catalog/french")
+    tab.resize(1200, 800)
+    tab.click("Correct Madame Bovary")
+    wait(1s)
+    box = tab.bounding_box(css("dialog"))
+    expect (box.x + box.width / 2.0 - 600.0).abs() < 10.0
+    expect (box.y + box.height / 2.0 - 400.0).abs() < 10.0
   })
 }
