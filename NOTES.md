@@ -13,6 +13,9 @@
 - Others see the days for which a copy is taken, and never who has it or what for.
 - Anyone with an email address may join, as a translator. Two people may have the same name, so her address goes with it wherever a librarian sees whose project, loan or request it is, and on her account.
 
+### Forms
+- A form saves only to the thing that it was opened on. It stays with that, and keeps what was typed, whatever happens to other things meanwhile. The form for booking a volume keeps its project until she chooses another.
+
 ### The seal
 - A volume is sealed for her if any part of it translates her work into her language, and she hasn't lifted that project's seal.
 - A sealed volume is never handed to her. The seal follows her across her projects, so a volume that one seals can't be borrowed for another.

@@ -41,8 +41,9 @@ pub data Listing {
 
 pub Listing is fields.Fields
 
-// `work` is none for the section of tools.
-pub data Section { key number: Text, work: ListedWork?, volume_numbers: List<Int> }
+// `work` is none for the section of tools. `number` is no key, since it changes when a work is
+// added or moved.
+pub data Section { number: Text, work: ListedWork?, volume_numbers: List<Int> }
 pub data Chapter { key language: Language, number: Int, sections: List<Section> }
 pub data OpenChapter { chapter: Chapter, listings: List<Listing> }
 

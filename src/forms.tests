@@ -3,6 +3,7 @@
 import test_tabs { BrowserTab, css }
 import server/scenarios { TestClient, wait }
 import ../share/languages { Language }
+import ./account { joined }
 import ./booking { Translator, translator }
 import ./cataloging
 import ./corrections { correct_work }
@@ -152,6 +153,19 @@ test "each form saves to what it was opened on, whatever happens meanwhile" (
 
 test "a booking or a request stays with its project when she begins a likelier one" {
   expect_saves_in_place(each(:book, :wait_in_line), [:begin_project])
+}
+
+test "with no project yet, the form for booking keeps the first that she begins" {
+  play(() => {
+    (_, ann) = (stocked(), joined("ann"))
+    tab = ann.open_tab("/volumes/1")
+    first = begun(ann, "Inferno")
+    wait(15s)
+    _ = begun(ann, "Madame Bovary")
+    wait(15s)
+    tab.click("Book a copy")
+    expect tab.address() == "/projects/{first}"
+  })
 }
 
 test "each dialog is in the middle of the window" {

@@ -151,14 +151,17 @@ test "the form stays on its work when another moves down the chapter" with test_
   })
 }
 
-test "the form for correcting a work is in the middle of the window" with test_tabs {
+test "the form keeps her typing when its own work is moved to another chapter" with test_tabs {
   play(() => {
-    tab = stocked().open_tab("/catalog/french")
-    tab.resize(1200, 800)
+    (librarian, (colleague, _)) = (stocked(), invited("lena", :staff))
+    tab = librarian.open_tab("/catalog/french")
     tab.click("Correct Madame Bovary")
-    wait(1s)
-    box = tab.bounding_box(css("dialog"))
-    expect (box.x + box.width / 2.0 - 600.0).abs() < 10.0
-    expect (box.y + box.height / 2.0 - 400.0).abs() < 10.0
+    tab.type("Date", "1856")
+    correct_work(colleague, work_id(colleague, "Madame Bovary"), work => {
+      work.language = :german
+    })
+
+    wait(15s)
+    expect (tab.value("Original title"), tab.value("Date")) == ("Madame Bovary", "1856")
   })
 }

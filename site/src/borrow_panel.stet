@@ -17,10 +17,12 @@ import ./timeline { CopyTracks, Timeline, describe_days, window_for }
 pub view BorrowPanel(listing: Listing, availability: Availability, own_projects: List<Summary>) {
   var first: Date? = availability.today
   var last: Date? = availability.today.plus_days(usual_loan_days - 1)
-  var chosen_id: Text? = none
+  var chosen_id: Text? = likeliest_first(own_projects, listing).first()?.id
   var is_asking = false
   live choices = likeliest_first(own_projects, listing)
-  live project_id = @chosen_id else (@choices.first()?.id else "")
+
+  // If she had no project when this opened, it's the first that she begins. Only she changes it.
+  live project_id = @chosen_id else (own_projects.last()?.id else "")
   live may_book = not listing.is_sealed and not own_projects.is_empty()
   live wanted = if @may_book and @first is some(first) and @last is some(last) {
     Days.between(first, last)

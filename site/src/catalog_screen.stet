@@ -55,7 +55,7 @@ view ChapterContents(chapter: Chapter) {
       </a>
     </h2>
     <ol>
-      for section in chapter.sections {
+      for section in chapter.sections key section.work?.id {
         <li>
           <a href="/catalog/{chapter.language.name}#section-{section.number}">
             <span class="part-number">{section.number}</span>

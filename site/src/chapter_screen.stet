@@ -10,6 +10,12 @@ view ChapterScreen(language: Language) at "/catalog/{language}" in Shell {
   live chapters = await Server.catalog.contents()
   live open = await Server.catalog.chapter(language)
   live is_librarian = await Server.account.is_librarian()
+  var correcting_id: Text? = none
+
+  // This looks in every chapter, since someone else may correct the work's language.
+  live correcting = @chapters
+    .flat_map(chapter => chapter.sections.filter_map(section => section.work))
+    .first_where(listed => listed.id == @correcting_id)
 
   <title>"{language.label()} · Catalog"</title>
   <nav class="thumb-index" aria-label="Chapters">
@@ -26,18 +32,20 @@ view ChapterScreen(language: Language) at "/catalog/{language}" in Shell {
   <hgroup>
     <p class="eyebrow">"Chapter {@open.chapter.number}"</p><h1>{language.label()}</h1>
   </hgroup>
-  for section in @open.chapter.sections {
+  if @correcting is some(listed) {
+    <EditWorkDialog listed={listed} on.close={@correcting_id = none}/>
+  }
+  for section in @open.chapter.sections key section.work?.id {
     <CatalogSection
       section={section}
       may_edit={@is_librarian}
       listings={@open.listings.filter(it => section.volume_numbers.has(it.number))}
+      on.correct={@correcting_id = value}
     />
   }
 }
 
-view CatalogSection(section: Section, listings: List<Listing>, may_edit: Bool) {
-  var is_editing = false
-
+view CatalogSection(section: Section, listings: List<Listing>, may_edit: Bool, on.correct: Text) {
   <section class="ruled" id="section-{section.number}">
     <header>
       <h2>
@@ -52,16 +60,13 @@ view CatalogSection(section: Section, listings: List<Listing>, may_edit: Bool) {
           <button
             class="small"
             aria-label="Correct {listed.work.title}"
-            on.click={@is_editing = true}
+            on.click={on.correct(listed.id)}
           >
             "Correct"
           </button>
         }
       }
     </header>
-    if @is_editing and section.work is some(listed) {
-      <EditWorkDialog listed={listed} on.close={@is_editing = false}/>
-    }
     <PartsList
       listings={listings}
       label="Section {section.number}"
