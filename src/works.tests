@@ -1,11 +1,15 @@
 import test_tabs { css, open_tab }
+import server/members
+import server/saved_state
 import server/scenarios { TestClient, anonymous, wait }
 import ./account { join_by_form, joined, signed_in }
 import ./booking { translator }
 import ./corrections { correct_work }
+import ./holdings { Name, Title }
 import ./main { play }
 import ./people { invited }
 import ./projects { work_id }
+import ./roles { Role }
 import ./samples { stocked }
 import ./statement
 
@@ -48,6 +52,78 @@ test "a hyphen, a full stop or an invisible character doesn't make it another wo
     )
 
     expect librarian.send(Server.works.add(again)) fails e and e.message.contains("already in")
+  })
+}
+
+fn by(author: Name, title: Title) -> Work { Work { author, title, language: :english } }
+
+const already_there = "That work is already in the catalog."
+
+test "nor do spaces or punctuation inside a word, whether it's added or typed over another" {
+  play(() => {
+    librarian = stocked()
+    _ = librarian.send(Server.works.add(by("Tolstoy, Lev", "Smert' Ivana Il'icha")))
+    _ = librarian.send(Server.works.add(by("Eliot, T. S.", "The Waste Land")))
+    inferno = work_id(librarian, "Inferno")
+    for again in [
+      by("Tolstoy, Lev", "Smert Ivana Ilicha"),
+      by("Tolstoy, Lev", "Smert\u{2b9} Ivana Il\u{2b9}icha"),  // as library catalogs print it
+      by("Eliot, TS", "The Waste Land"),
+      by("TS Eliot", "The Waste Land"),
+      by("Eliot, T. S.", "The Wasteland"),
+    ] {
+      expect librarian.send(Server.works.add(again)) fails e and e.message == already_there
+      expect correct_work(librarian, inferno, work => { work = again }) fails e
+        and e.message == already_there
+    }
+
+    _ = librarian.send(Server.works.add(by("Tolstoi, Lev", "Smert Ivana Ilicha")))
+  })
+}
+
+// An earlier release took these for two works.
+fn save_both_wakes() {
+  with saved_state.Store = state.database.open(state.store_options) {
+    members.add_admin_from_env_with(
+      "ADMIN_EMAIL",
+      "ADMIN_PASSWORD",
+      state.database,
+      Role.admin.rank(),
+      (draft, _) => {
+        draft.state.works.insert("plain", by("Joyce, James", "Finnegans Wake"))
+        draft.state.works.insert("marked", by("Joyce, James", "Finnegan's Wake"))
+        draft.state.works.insert("other", by("Joyce, James", "Ulysses"))
+      },
+    )
+  }
+}
+
+fn start_with_both_wakes() -> u8 {
+  save_both_wakes() catch e { panic("couldn't save the works: {e}") }
+  main.main()
+}
+
+test "two entries that were already saved for one work both stay, and can be corrected" {
+  settings: [Str] = ["ADMIN_EMAIL=admin@example.com", "ADMIN_PASSWORD=a-password"]
+  scenarios.run(start_with_both_wakes, settings: settings, () => {
+    librarian = signed_in("admin")
+    for id in ["plain", "marked"] {
+      correct_work(librarian, id, work => { work.written = "1939" })
+    }
+
+    correct_work(librarian, "marked", work => { work.author = "James Joyce" })
+    listed = librarian.send(Server.works.list()).filter(it => it.work.written == "1939")
+    expect listed.map(it => it.work.title) == ["Finnegan's Wake", "Finnegans Wake"]
+
+    expect librarian.send(Server.works.add(by("Joyce, James", "Finnegans-Wake"))) fails e
+      and e.message == already_there
+    expect correct_work(librarian, "plain", work => { work.title = "Ulysses" }) fails e
+      and e.message == already_there
+
+    // Once it has become another work, it can't go back.
+    correct_work(librarian, "marked", work => { work.title = "Dubliners" })
+    expect correct_work(librarian, "marked", work => { work.title = "Finnegan's Wake" }) fails e
+      and e.message == already_there
   })
 }
 
