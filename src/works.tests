@@ -136,6 +136,8 @@ const gaps: List<Text> = [
   " – ",
   "’",
   "'",
+  "\u{2b9}",
+  "\u{2bf}",
   ": ",
   "/",
   "«",
@@ -174,6 +176,62 @@ test "two titles are the same work just if they have the same words" (one: Typed
 
   plain = one.map(it => TypedWord { word: it.word, gap: 0, invisible: 0 })
   expect spelling_key(work_titled(one)) == spelling_key(work_titled(plain))
+}
+
+fn is_same_work(one: Work, other: Work) -> Bool { spelling_key(one) == spelling_key(other) }
+
+// How someone types a letter. It ends a word if it has a gap, and that word's `place` orders an
+// author's names.
+data Keystroke { form: u8, gap: u8?, place: u8 }
+
+// A letter, as two people type it.
+type TypedTwice = List<(u8, Keystroke, Keystroke)> where 1 <= it.size <= 12
+
+const letter_forms: List<List<Text>> = [["e", "E", "é"], ["l", "L", "ł"], ["ж", "Ж"], ["1"]]
+
+fn typed_work(strokes: [(u8, Keystroke)]) -> Work {
+  var pieces = List<(u8, Text)>(), word = ""
+  for (letter, stroke) in strokes {
+    forms = letter_forms[letter % letter_forms.size]
+    word.add(forms[stroke.form % forms.size])
+    gap = stroke.gap else continue
+    pieces.push((stroke.place, replace(edit word, "") + gaps[gap % gaps.size]))
+  }
+
+  pieces.push((128, word + " "))
+  by(pieces.sorted_by(it => it.0).map(it => it.1).join(""), pieces.map(it => it.1).join(""))
+}
+
+test "the same letters are one work, wherever the gaps are and however the names are ordered" (
+  typed: TypedTwice,
+) {
+  (one, other) = (typed.map(it => (it.0, it.1)), typed.map(it => (it.0, it.2)))
+  expect is_same_work(typed_work(one), typed_work(other))
+}
+
+// Each way of writing those names one after another.
+fn orders(names: [Text]) -> List<Text> {
+  if names.is_empty() { return [""] }
+  var found = List<Text>()
+  for i, name in names {
+    found.append(orders(names[..i] + names[i + 1..]).map(it => name + it))
+  }
+
+  found
+}
+
+test "two authors are the same just if their names can be put in orders that read alike" {
+  names: List<Text> = ["a", "b", "ab", "ba", "abb"]
+  pairs = names.flat_map(first => names.map(second => "{first} {second}"))
+  authors = names + pairs + pairs.flat_map(pair => names.map(third => "{pair} {third}"))
+  readings = authors.map(author => orders(author.words().list().map(it => Text(it))))
+  for i, one in authors {
+    for j, other in authors {
+      is_same = readings[i].any(it => readings[j].has(it))
+      expect (one, other, is_same_work(by(one, "Poems"), by(other, "Poems")))
+        == (one, other, is_same)
+    }
+  }
 }
 
 test "a sign-out clears every tab" with test_tabs {
