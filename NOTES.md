@@ -78,7 +78,8 @@
 - What one save changed is one row of that section, and a volume there has today's title.
 - If a volume in that section lists no such translation today, the account's summary also counts her loans of it before the lifting, or so far, and points to the section.
 - Dates come from the server's clock, and a wrong one stays. They're printed in the server's present time zone, and a seal's time is followed by the offset from UTC that applied there at that moment.
-- A work is refused if another has the same words in its title and its author's name, whatever their case, accents and punctuation. Another spelling, such as Tolstoi for Tolstoy, makes another work, and a seal on one misses the other.
+- A work is refused if another has the same title and author. Spaces and punctuation never tell two works apart, even inside a word, and nor do case, accents or the order of the author's names. README.md has the rule's limits.
+- Two entries for one work that are already saved both stay. Either can be corrected, even to the other's very words, so long as that doesn't make it the same as a work that it wasn't before.
 - An entry is refused if it calls a translation the original, or is a translation or a facing-page edition that lists none.
 - A search can have up to 500 characters.
 - The sample holdings can only be loaded into an empty catalog.

@@ -63,6 +63,14 @@ Where the proofs stop:
 
 A seal is only as good as the catalog. Nothing can notice a translation that a librarian didn't list, or listed under a second entry for the same work. **Corrections made before the first release that recorded them aren't known,** so no account lists them.
 
+## When two entries are one work
+A work is refused if another has the same title and author, whatever their spaces, punctuation, case and accents, and the order of the author's names. That's only tested, and it has limits:
+- **Another spelling is another work,** and a seal on one misses the other. So Tolstoi is accepted beside Tolstoy, and so are initials for a name, another script, a subtitle, a missing "The", or "and" for "&".
+- Names change places only where a space or punctuation parts them. "EliotTS" and "TSEliot" are two authors, though each is the same as "Eliot, T. S.".
+- Symbols count as punctuation, and the language and date aren't compared. "Poems 1–2" is refused beside the same author's "Poems 12", so add a word to one.
+- Two authors with just the same letters in another order are told apart, as Lin Yi and Li Yin are. If they have more than about eight names each, they may be taken for one.
+- Entries that were already saved aren't compared or merged. If two are one work, both stay, and a translation has to be listed under each to be sealed for both.
+
 ## Stet's parts
 The page uses the starter's look, data_table, dialog, toasts, tooltips, tabs, combobox and icons. It leaves out tree_view, since the catalog's contents are two levels of links that are always open, like a manual's. There's no part for charts, so the chart of promises and the exploded view are drawn by hand.
 

@@ -30,8 +30,8 @@ export query list(_: User, db: State) -> List<ListedWork> { in_order(db) }
 
 // allow(mass-assignment): a librarian sets every field of a work.
 export mutation add(_: Staff, edit db: State, edit tx: Tx, work: Work) -> Text {
+  check_is_only_entry(db, work)
   id = tx.new_id()
-  check_is_only_entry(db, id, work)
   db.works.insert(id, work)
   id
 }
@@ -46,32 +46,79 @@ export mutation update(
 ) -> Work {
   saved = find(db, id)
   work = change.over(saved)
-  check_is_only_entry(db, id, work)
+  check_is_only_entry(db, work, was: saved)
   db.works.put(id, work)
   if work != saved { db.record_correction(tx, :work(id, saved, work)) }
   work
 }
 
-// If a work were entered twice, a seal on one entry would miss the translations under the other.
-fn check_is_only_entry(db: State, id: Str, work: Work) {
-  for row in db.works.all() {
-    if row.key() != id and spelling_key(row.value()) == spelling_key(work) {
+// If a work were entered twice, a seal on one entry would miss the translations under the other. A
+// correction may still match what it matched before, which is its own entry, and any second one
+// that an earlier release let in.
+fn check_is_only_entry(db: State, work: Work, was: Work? = none) {
+  for other in db.works.all().values() {
+    if is_same_work(work, other) and not (was is some(saved) and is_same_work(saved, other)) {
       fail calls.invalid("That work is already in the catalog.", field: "title")
     }
   }
 }
 
 // This ignores case, accents, punctuation, spacing and the order of the author's names.
-fn spelling_key(work: Work) -> (List<Text>, List<Text>) {
-  (plain_words(work.author).sorted(), plain_words(work.title))
+fn is_same_work(one: Work, other: Work) -> Bool {
+  plain_words(one.title).join("") == plain_words(other.title).join("")
+    and can_read_alike(plain_words(one.author), plain_words(other.author))
 }
+
+// Two lists of names, partway through being written out. The names that are left are sorted, and
+// `ahead` is what the leader has written and the follower hasn't yet.
+data Reading { ahead: Text, leader: List<Text>, follower: List<Text> }
+
+// The search can double with each name, so it has to stop somewhere. This is enough for eight.
+const max_readings = 10_000
+
+// Whether the two can be put in orders that have the same letters. Sorting the names wouldn't do,
+// since "TS" is one name and "T. S." is two. Nor would sorting the letters, or Lin Yi is Li Yin.
+fn can_read_alike(names: [Text], others: [Text]) -> Bool {
+  if letters_of(names) != letters_of(others) { return false }
+
+  var to_try: List<Reading> = [
+    Reading { ahead: "", leader: names.sorted(), follower: others.sorted() },
+  ]
+  var seen = Set<Reading>()
+  while to_try.pop() is some(reading) {
+    Reading { ahead, leader, follower } = reading
+
+    // If in doubt they're the same, since a refusal is noticed and a second entry isn't.
+    if follower.is_empty() or seen.size > max_readings { return true }
+    for i, name in follower {
+      if not ahead.starts_with(name) and not name.starts_with(ahead) { continue }
+      rest = follower[..i] + follower[i + 1..]
+      next = if name.size <= ahead.size {
+        Reading { ahead: ahead[name.size..], leader, follower: rest }
+      } else {
+        Reading { ahead: name[ahead.size..], leader: rest, follower: leader }
+      }
+
+      if seen.add(next) { to_try.push(next) }
+    }
+  }
+
+  false
+}
+
+fn letters_of(names: [Text]) -> List<Char> { names.join("").chars.list().sorted() }
 
 fn plain_words(text: Str) -> List<Text> {
   var plain = ""
   for c in text_search.fold(text).chars {
     if unicode.is_default_ignorable(c) { continue }
-    plain.push_char(if unicode.is_punctuation_or_symbol(c) { ' ' } else { c })
+    plain.push_char(if is_punctuation(c) { ' ' } else { c })
   }
 
   unicode.words(plain).map(word => Text(word))
+}
+
+// Romanized titles have primes and half rings for apostrophes, which Unicode counts as letters.
+fn is_punctuation(c: Char) -> Bool {
+  unicode.is_punctuation_or_symbol(c) or c is '\u{2b9}'..='\u{2bf}'
 }

@@ -172,13 +172,11 @@ fn work_titled(typed: Typed) -> Work {
 
 test "two titles are the same work just if they have the same words" (one: Typed, other: Typed) {
   has_same_words = one.map(it => it.word % words.size) == other.map(it => it.word % words.size)
-  expect (spelling_key(work_titled(one)) == spelling_key(work_titled(other))) == has_same_words
+  expect is_same_work(work_titled(one), work_titled(other)) == has_same_words
 
   plain = one.map(it => TypedWord { word: it.word, gap: 0, invisible: 0 })
-  expect spelling_key(work_titled(one)) == spelling_key(work_titled(plain))
+  expect is_same_work(work_titled(one), work_titled(plain))
 }
-
-fn is_same_work(one: Work, other: Work) -> Bool { spelling_key(one) == spelling_key(other) }
 
 // How someone types a letter. It ends a word if it has a gap, and that word's `place` orders an
 // author's names.
@@ -231,6 +229,14 @@ test "two authors are the same just if their names can be put in orders that rea
       expect (one, other, is_same_work(by(one, "Poems"), by(other, "Poems")))
         == (one, other, is_same)
     }
+  }
+}
+
+test "the same letters in another order are another author, unless there are very many names" {
+  expect not is_same_work(by("Lin Yi", "Poems"), by("Li Yin", "Poems"))
+  expect is_same_work(by("Fontaine, Jean dela", "Fables"), by("LaFontaine, Jean de", "Fables"))
+  for (initials, is_same) in [("a b c d e f g", false), ("a b c d e f g h j k l m n o p q", true)] {
+    expect is_same_work(by("{initials} Yi", "Poems"), by("{initials} Iy", "Poems")) == is_same
   }
 }
 
