@@ -1,0 +1,98 @@
+// What she and the desk are told when something is wrong with a loan, or several things are.
+import test_tabs { BrowserTab, css, in_row }
+import server/scenarios { TestClient, wait }
+import ./account { joined }
+import ./booking { Translator, translator }
+import ./comparison { book_set }
+import ./copies
+import ./desk { hand }
+import ./line { take_back }
+import ./loans
+import ./main { play }
+import ./projects { begun }
+import ./samples { stocked }
+import ./walk_up { lend_copy }
+
+with scenarios, test_tabs
+
+const held = "Held under seal"
+const no_copy = "Booked, but no copy"
+
+fn screen_of(who: Translator) -> BrowserTab { who.client.open_tab("/projects/{who.project_id}") }
+
+fn shown(tab: BrowserTab, row: Str) -> List<Text> { tab.texts(in_row(row, css(".loan-status"))) }
+
+fn figure(desk: BrowserTab, label: Str) -> Text {
+  at = desk.texts(css(".stats dt")).find(label) else panic("no such figure")
+  copy desk.texts(css(".stats dd"))[at]
+}
+
+// ## A set that has lost a copy
+
+// Di has the only copy of 0003 until March 5, and Ann's set has it from March 8. Returns Di's loan.
+fn set_after_di(librarian: TestClient, ann: Translator) -> Text {
+  client = joined("di")
+  di = Translator { project_id: begun(client, "Madame Bovary", :german), client }
+  id = lend_copy(librarian, "0003-A", di, 5)
+  book_set(ann, 8, weeks: 3)
+  id
+}
+
+fn set_statuses(tab: BrowserTab) -> List<List<Text>> {
+  [
+    "Madame Bovary: Provincial Manners",
+    "Madame Bovary: A New Version",
+    "A Century of French Writing",
+  ].map(it => shown(tab, it))
+}
+
+// The titles in the question that she's asked before lifting the seal, which she then keeps.
+fn named_before_lifting(hers: BrowserTab) -> List<Text> {
+  hers.click("Lift the seal")
+  named = hers.texts(css("dialog cite"))
+  hers.click("Keep it sealed")
+  named
+}
+
+test "a held booking whose copy is lost says so, and so does the question before she lifts the seal" {
+  play(() => {
+    (librarian, ann) = (stocked(), translator("ann"))
+    dis = set_after_di(librarian, ann)
+    (hers, desk) = (screen_of(ann), librarian.open_tab("/desk?tray=booked"))
+    _ = librarian.send(Server.copies.record_lost(dis))
+    wait(15s)
+    for tab in [copy hers, copy desk] {
+      expect set_statuses(tab) == [[held, no_copy], [held], [held]]
+    }
+
+    expect (figure(desk, held), figure(desk, no_copy)) == ("3", "1")
+    expect named_before_lifting(hers) == ["Madame Bovary: Provincial Manners"]
+    expect hers.is_visible("Sealed while drafting")
+
+    librarian.send(Server.copies.add(3))
+    wait(15s)
+    for tab in [copy hers, copy desk] { expect set_statuses(tab) == [[held], [held], [held]] }
+    expect (figure(desk, held), figure(desk, no_copy)) == ("3", "0")
+    expect named_before_lifting(hers).is_empty()
+  })
+}
+
+test "a held booking whose copy is late says so from its first day, until that's back" {
+  play(() => {
+    (librarian, ann) = (stocked(), translator("ann"))
+    dis = set_after_di(librarian, ann)
+    wait(24h * 6)
+    (hers, desk) = (screen_of(ann), librarian.open_tab("/desk?tray=booked"))
+    for tab in [copy hers, copy desk] { expect set_statuses(tab) == [[held], [held], [held]] }
+    wait(24h)
+    for tab in [copy hers, copy desk] {
+      expect set_statuses(tab) == [[held, no_copy], [held], [held]]
+    }
+
+    take_back(librarian, dis)
+    wait(15s)
+    for tab in [copy hers, copy desk] { expect set_statuses(tab) == [[held], [held], [held]] }
+    anns = copy ann.client.send(Server.loans.of_project(ann.project_id)).loans[0].id
+    expect hand(librarian, anns) fails e and e.message.contains("is sealed for ann")
+  })
+}
