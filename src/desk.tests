@@ -16,7 +16,7 @@ pub fn hand(librarian: TestClient, loan_id: Str, copy_index: Int = 0) {
 }
 
 pub fn statuses(reader: TestClient, project_id: Str) -> List<Status> {
-  reader.send(Server.loans.of_project(project_id)).loans.map(it => it.status)
+  reader.send(Server.loans.of_project(project_id)).loans.flat_map(it => it.statuses)
 }
 
 // Has the librarian find an English Madame Bovary at the back of a volume.
@@ -126,7 +126,7 @@ test "if her copy is late, the desk offers another" {
     hand(librarian, anns)
     wait(24h)
     offered = copy bo.client.send(Server.loans.of_project(bo.project_id)).loans[0]
-    expect offered.status == :ready and offered.copy_index == 1
+    expect offered.statuses == [:ready] and offered.copy_index == 1
     expect hand(librarian, bos, each(-1, 0, 2)) fails e and e.kind is :invalid
     hand(librarian, bos, 1)
     expect promised(librarian, 1) == [(0, 1, 1), (1, 2, 9)]

@@ -114,7 +114,7 @@ fn saved_to(librarian: TestClient, ann: Translator) -> List<Text> {
 
     for loan in ann.client.send(Server.loans.of_project(project.id)).loans {
       if loan.volume_number == 1 { found.push("a booking for {into}") }
-      if loan.status is :canceled { found.push("the booking of {loan.shelfmark}") }
+      if loan.statuses == [:canceled] { found.push("the booking of {loan.shelfmark}") }
     }
   }
 

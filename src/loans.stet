@@ -25,7 +25,8 @@ pub type Status =
   | missed
   | canceled
 
-// If a loan is ready, `copy_index` is the copy to fetch.
+// `statuses` has all that holds of a loan, so that no warning hides another. If it's ready,
+// `copy_index` is the copy to fetch.
 pub data ListedLoan {
   key id: Text,
   translator: Text,  // her name and her email address
@@ -37,7 +38,7 @@ pub data ListedLoan {
   title: Text,
   days: Days,
   is_in_set: Bool,
-  status: Status,
+  statuses: List<Status>,
   closed: Date?,
   renewable_until: Date?,
 }
@@ -112,7 +113,7 @@ fn listed(
     title: volume.title,
     days: loan.days,
     is_in_set: loan.is_in_set,
-    status: status_of(loan, today, facts),
+    statuses: statuses_of(loan, today, facts),
     closed: loan.closed_at().map(moment => zone.to_local(moment).date),
     renewable_until: renewal.offer(db, user, opened, today),
   }
@@ -120,11 +121,14 @@ fn listed(
 
 data Facts { is_sealed: Bool, has_copy_to_fetch: Bool, is_copy_withdrawn: Bool }
 
-fn status_of(loan: Loan, today: Date, facts: Facts) -> Status {
-  // Nobody is told that a sealed volume is waiting for them.
-  claim if facts.is_sealed { result != :ready }
+fn statuses_of(loan: Loan, today: Date, facts: Facts) -> List<Status> {
+  claim not result.is_empty()
 
-  match loan.stage {
+  // Nobody is told that a sealed volume is waiting for them.
+  claim if facts.is_sealed { not result.has(:ready) }
+  claim result.has(:held) == (facts.is_sealed and loan.stage is :booked and today <= loan.days.last)
+
+  status: Status = match loan.stage {
     :booked if loan.is_missed(today) => :missed
     :booked if facts.is_sealed => :held
     :booked if facts.has_copy_to_fetch => :ready
@@ -137,4 +141,13 @@ fn status_of(loan: Loan, today: Date, facts: Facts) -> Status {
     :lost(_, _) => :lost
     :canceled | :replaced => :canceled
   }
+
+  [status]
+}
+
+// A seal neither hides a warning nor makes one up. This covers a status that's added later.
+pub proof fn seal_hides_nothing(loan: Loan, today: Date, facts: Facts, status: Status) {
+  require status is not (:upcoming | :ready | :out | :held | :recalled)
+  claim statuses_of(loan, today, Facts { ..facts, is_sealed: true }).has(status)
+    == statuses_of(loan, today, Facts { ..facts, is_sealed: false }).has(status)
 }

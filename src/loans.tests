@@ -35,6 +35,9 @@ test "the desk counts what needs attention, and sorts each loan into its tray" {
     tab.click("Out (4)")
     expect tab.texts(css(".loan-status"))
       == ["2 days overdue", "1 day overdue", "Out", "Now sealed: return unread"]
+    tab.click("Status")
+    expect tab.texts(css(".loan-status"))
+      == ["Out", "Now sealed: return unread", "2 days overdue", "1 day overdue"]
     tab.type(css("input[type=search]"), "0010-a")
     expect tab.texts(css("tbody .part-number")) == ["0010-A"]
     tab.click("Booked (3)")
@@ -123,7 +126,7 @@ test "a booking that's held under seal shows the copy that she was promised" {
     hand(librarian, bo.book(4, 1, 2))
     book_set(ann, 3, volumes: [4])
     listed = ann.client.send(Server.loans.of_project(ann.project_id)).loans
-    expect listed.map(it => (it.status, it.copy_index)) == [(:held, 0)]
+    expect listed.map(it => (it.statuses, it.copy_index)) == [([:held], 0)]
   })
 }
 
@@ -177,7 +180,7 @@ test "whatever happens after the ticks, the desk records no copy that wasn't tic
 
     wait(15s)
     desk.click("Hand over {expected.0} selected")
-    out = librarian.send(Server.loans.current()).loans.filter(it => it.status is :out)
+    out = librarian.send(Server.loans.current()).loans.filter(it => it.statuses == [:out])
     expect out.map(it => it.shelfmark) == expected.1
   })
 }

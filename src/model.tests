@@ -275,6 +275,11 @@ pub fn Model.with_spare_copies(self) -> Model {
   roomy
 }
 
+// The same library, but with every seal lifted.
+pub fn Model.without_seals(self) -> Model {
+  Model { ..self, projects: @projects.map(it => ModelProject { ..it, is_lifted: true }) }
+}
+
 // How she would book it herself, from that day.
 pub fn by_hand(request: ModelRequest, first: Int) -> Action {
   if request.is_set {

@@ -435,8 +435,8 @@ fn expect_same_loan(model: Model, i: Int, listed: ListedLoan) {
   loan = model.loans[i]
   expect (listed.volume_number, listed.is_in_set) == (loan.volume, loan.is_in_set)
   expect listed.days == Days { first: march(loan.first), last: march(loan.last) }
-  expect listed.status == expected_status(model, i)
-  if listed.status is :ready {
+  expect listed.statuses == expected_statuses(model, i)
+  if listed.statuses.has(:ready) {
     expect model.accepts(:hand_over(i, listed.copy_index))
   } else {
     expect listed.copy_index == loan.copy_index
@@ -447,19 +447,29 @@ fn expect_same_loan(model: Model, i: Int, listed: ListedLoan) {
   expect not model.accepts(:renew(i, (renewed_until else loan.last) + 1))
 }
 
+fn expected_statuses(model: Model, i: Int) -> List<Status> {
+  loan = model.loans[i]
+  unsealed = expected_status(model.without_seals(), i)
+  if not model.is_sealed(model.owner(loan), loan.volume) { return [unsealed] }
+  match unsealed {
+    :upcoming | :ready => [:held]
+    :delayed => [:held, unsealed]
+    :out => [:recalled]
+    else => [unsealed]
+  }
+}
+
 fn expected_status(model: Model, i: Int) -> Status {
   loan = model.loans[i]
-  is_sealed = model.is_sealed(model.owner(loan), loan.volume)
   copy_indexes = List.filled_by(model.volume(loan.volume).in_service.size, it => it)
   match loan.stage {
     :booked if not model.is_waiting(loan) => :missed
-    :booked if is_sealed => :held
     :booked if copy_indexes.any(it => model.accepts(:hand_over(i, it))) => :ready
     :booked if loan.first <= model.today => :delayed
     :booked if not model.volume(loan.volume).in_service[loan.copy_index] => :delayed
     :booked => :upcoming
     :out if model.is_overdue(loan) => :overdue
-    :out => if is_sealed { :recalled } else { :out }
+    :out => :out
     :returned => :returned
     :lost => :lost
     :canceled | :replaced => :canceled
@@ -479,7 +489,7 @@ fn Library.expect_no_harm(self) {
   }
 
   current = @librarian.send(Server.loans.current()).loans
-  out = current.filter(it => it.status is :out | :overdue | :recalled)
+  out = current.filter(it => it.statuses[0] is :out | :overdue | :recalled)
   expect Set.of(out.map(it => it.shelfmark)).size == out.size
   expect Set.of(out.map(it => (it.translator, it.volume_number))).size == out.size
 }

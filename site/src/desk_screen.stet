@@ -10,7 +10,7 @@ import ../../src/loans { ListedLoan, Status }
 import ../../src/requests
 import ./layout { Shell }
 import ./lend_dialog { LendDialog }
-import ./loan_cells { CancelButton, LoanStatus, LoanVolume }
+import ./loan_cells { CancelButton, LoanStatus, LoanVolume, is_out }
 import ./request_table { WholeLine }
 import ./stock_controls { LostButton }
 import ./timeline { describe_days }
@@ -22,10 +22,9 @@ table Tray | label: Str     | when_empty: Str {
   line     | "In line"      | "Nobody is waiting."
 }
 
-table tray_for(status: Status) -> Tray {
-  :ready                        => :ready
-  :out or :recalled or :overdue => :out
-  else                          => :booked
+fn tray_for(loan: ListedLoan) -> Tray {
+  if is_out(loan) { return :out }
+  if loan.statuses.has(:ready) { :ready } else { :booked }
 }
 
 view DeskScreen(edit tray: Tray = :ready) at "/desk" in Shell {
@@ -35,14 +34,14 @@ view DeskScreen(edit tray: Tray = :ready) at "/desk" in Shell {
   var is_lending = false
 
   fn in_tray(which: Tray) -> List<ListedLoan> {
-    @list.loans.filter(it => tray_for(it.status) == which)
+    @list.loans.filter(it => tray_for(it) == which)
   }
 
   fn size_of(which: Tray) -> Int {
     if which is :line { @line.size } else { in_tray(which).size }
   }
 
-  fn count(status: Status) -> Int { @list.loans.count(it => it.status == status) }
+  fn count(status: Status) -> Int { @list.loans.count(it => it.statuses.has(status)) }
 
   <title>"Desk"</title>
   <header>
@@ -97,7 +96,7 @@ view TrayTable(tray: Tray, loans: List<ListedLoan>, today: Date) {
       "project_name",
     ]),
     data_table.column(@date_field, "Days"),
-    data_table.column("status", "Status", searchable: false),
+    data_table.column("statuses", "Status", searchable: false),
     data_table.actions_column("Actions", width: 190),
   ]
   live table = data_table.table(
@@ -113,7 +112,7 @@ view TrayTable(tray: Tray, loans: List<ListedLoan>, today: Date) {
       match field {
         "title" => <LoanVolume loan={loan}/>
         "translator" => <Borrower loan={loan}/>
-        "status" => <LoanStatus loan={loan} today={today}/>
+        "statuses" => <LoanStatus loan={loan} today={today}/>
         "actions" => <RowButtons tray={tray} loan={loan}/>
         else => "{describe_days(loan.days)}"
       }

@@ -8,7 +8,9 @@ import ../../src/loans { ListedLoan, Status }
 import ../../src/renewal
 
 // It's booked, and can still be collected.
-pub fn is_waiting(loan: ListedLoan) -> Bool { loan.status is :upcoming | :ready | :held | :delayed }
+pub fn is_waiting(loan: ListedLoan) -> Bool { loan.statuses.any(it => it is :upcoming | :ready | :held | :delayed) }
+
+pub fn is_out(loan: ListedLoan) -> Bool { loan.statuses.any(it => it is :out | :recalled | :overdue) }
 
 pub view LoanVolume(loan: ListedLoan) {
   <div class="two-lines">
@@ -18,12 +20,16 @@ pub view LoanVolume(loan: ListedLoan) {
 }
 
 pub view LoanStatus(loan: ListedLoan, today: Date) {
-  <span class="badge loan-status {tone(loan.status)}">{describe(loan, today)}</span>
+  <div class="two-lines">
+    for status in loan.statuses {
+      <span class="badge loan-status {tone(status)}">{describe(status, loan, today)}</span>
+    }
+  </div>
 }
 
-fn describe(loan: ListedLoan, today: Date) -> Text {
+fn describe(status: Status, loan: ListedLoan, today: Date) -> Text {
   closed = locale.date(loan.closed else today)
-  match loan.status {
+  match status {
     :upcoming => "Booked"
     :ready => "Ready to collect"
     :held => "Held under seal"

@@ -26,7 +26,7 @@ view LoanTable(loans: List<ListedLoan>, today: Date, label: Str) {
   live columns = [
     data_table.column("title", "Volume", cell_class: "wrap"),
     data_table.column("days.first", "Days", width: 230),
-    data_table.column("status", "Status", width: 220),
+    data_table.column("statuses", "Status", width: 220),
     data_table.actions_column("Actions", width: 170),
   ]
   live table = data_table.table(loans, it => it.id, @columns)
@@ -40,7 +40,7 @@ view LoanTable(loans: List<ListedLoan>, today: Date, label: Str) {
       match field {
         "title" => <LoanVolume loan={loan}/>
         "days.first" => "{describe_days(loan.days)}"
-        "status" => <LoanStatus loan={loan} today={today}/>
+        "statuses" => <LoanStatus loan={loan} today={today}/>
         else => if is_waiting(loan) {
           <CancelButton loan={loan}/>
         } else {
@@ -52,4 +52,4 @@ view LoanTable(loans: List<ListedLoan>, today: Date, label: Str) {
   if @table.page_count > 1 { <data_table.Footer table={@table}/> }
 }
 
-fn is_past(loan: ListedLoan) -> Bool { loan.status is :returned | :lost | :missed | :canceled }
+fn is_past(loan: ListedLoan) -> Bool { loan.statuses.any(it => it is :returned | :lost | :missed | :canceled) }

@@ -7,7 +7,7 @@ import ../../src/loans { ListedLoan }
 import ../../src/projects { Summary }
 import ../../src/requests
 import ./layout { Field, Shell }
-import ./loan_cells { is_waiting }
+import ./loan_cells { is_out, is_waiting }
 import ./parts_list { PartsList }
 import ./project_loans { ProjectLoans }
 import ./projects_screen { Subject }
@@ -113,7 +113,7 @@ view SealPanel(project: Summary, volume_count: Int) {
 
 view SetPanel(project: Summary, loans: List<ListedLoan>) {
   live waiting = loans.filter(it => it.is_in_set and is_waiting(it))
-  live out = loans.count(it => it.is_in_set and it.status is :out | :recalled | :overdue)
+  live out = loans.count(it => it.is_in_set and is_out(it))
 
   <div class="card panel">
     <Icon name={icons.calendar_range}/>
