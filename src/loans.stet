@@ -93,9 +93,8 @@ fn listed(
   Opened { id, owner, row: loan } = opened
   volume = cataloging.find(db, loan.volume_number)
   is_sealed = access.is_sealed(db, user, owner, volume)
-  may_collect = loan.stage is :booked and not is_sealed
-  to_fetch = if may_collect { desk.copy_to_fetch(db, opened, today) } else { none }
-  copy_index = to_fetch else loan.copy_index
+  to_fetch = if loan.stage is :booked { desk.copy_to_fetch(db, opened, today) } else { none }
+  copy_index = if is_sealed { loan.copy_index } else { to_fetch else loan.copy_index }
   facts = Facts {
     is_sealed,
     has_copy_to_fetch: to_fetch is not none,
@@ -128,21 +127,28 @@ fn statuses_of(loan: Loan, today: Date, facts: Facts) -> List<Status> {
   claim if facts.is_sealed { not result.has(:ready) }
   claim result.has(:held) == (facts.is_sealed and loan.stage is :booked and today <= loan.days.last)
 
-  status: Status = match loan.stage {
+  status = status_if_unsealed(loan, today, facts)
+  if not facts.is_sealed { return [status] }
+  match status {
+    :upcoming | :ready => [:held]
+    :delayed => [:held, status]
+    :out => [:recalled]
+    else => [status]
+  }
+}
+
+fn status_if_unsealed(loan: Loan, today: Date, facts: Facts) -> Status {
+  match loan.stage {
     :booked if loan.is_missed(today) => :missed
-    :booked if facts.is_sealed => :held
     :booked if facts.has_copy_to_fetch => :ready
     :booked if facts.is_copy_withdrawn or loan.days.has(today) => :delayed
     :booked => :upcoming
     :out(_) if loan.is_overdue(today) => :overdue
-    :out(_) if facts.is_sealed => :recalled
     :out(_) => :out
     :returned(_, _) => :returned
     :lost(_, _) => :lost
     :canceled | :replaced => :canceled
   }
-
-  [status]
 }
 
 // A seal neither hides a warning nor makes one up. This covers a status that's added later.

@@ -96,3 +96,22 @@ test "a held booking whose copy is late says so from its first day, until that's
     expect hand(librarian, anns) fails e and e.message.contains("is sealed for ann")
   })
 }
+
+test "the question follows a loss while it's open, names only that set, and doesn't stop her" {
+  play(() => {
+    (librarian, ann) = (stocked(), translator("ann"))
+    dis = set_after_di(librarian, ann)
+    _ = ann.book(2, 8, 14)
+    book_set(Translator { ..ann, project_id: begun(ann.client, "Inferno") }, 8, volumes: [20])
+    for number in [2, 20] { _ = librarian.send(Server.copies.withdraw(number, 0)) }
+    hers = screen_of(ann)
+    hers.click("Lift the seal")
+    expect hers.count(css("dialog cite")) == 0 and hers.is_focused("Keep it sealed")
+    _ = librarian.send(Server.copies.record_lost(dis))
+    wait(15s)
+    expect hers.texts(css("dialog cite")) == ["Madame Bovary: Provincial Manners"]
+    hers.click("My draft is finished")
+    expect hers.is_visible("Seal lifted") and hers.count(css("dialog")) == 0
+    expect set_statuses(hers) == [[no_copy], ["Booked"], ["Booked"]]
+  })
+}

@@ -43,7 +43,7 @@ view ProjectScreen(id: Text) at "/projects/{id}" in Shell {
     <RenameDialog project={@project} on.close={@is_renaming = false}/>
   }
   <div class="panels">
-    <SealPanel project={@project} volume_count={@bench.translations.size}/>
+    <SealPanel project={@project} volume_count={@bench.translations.size} loans={@loan_list.loans}/>
     if not @bench.translations.is_empty() {
       <SetPanel project={@project} loans={@loan_list.loans}/>
     }
@@ -70,17 +70,13 @@ view ProjectScreen(id: Text) at "/projects/{id}" in Shell {
   </section>
 }
 
-view SealPanel(project: Summary, volume_count: Int) {
-  action lift() {
+view SealPanel(project: Summary, volume_count: Int, loans: List<ListedLoan>) {
+  var is_asking = false
+
+  action answer(is_sure: Bool) {
     skip if running
 
-    is_sure = await dialog.confirm(
-      "Lift the seal?",
-      detail: "This records that your draft is finished, as of now. The date can never be changed, and the seal can’t be put back.",
-      accept: "My draft is finished",
-      decline: "Keep it sealed",
-    )
-
+    @is_asking = false
     if is_sure { await Server.projects.lift_seal(project.id) }
   }
 
@@ -106,9 +102,36 @@ view SealPanel(project: Summary, volume_count: Int) {
           }
         </p>
       </div>
-      if project.is_mine { <button on.click={lift()}>"Lift the seal"</button> }
+      if project.is_mine { <button disabled={answer.running} on.click={@is_asking = true}>"Lift the seal"</button> }
     }
   </div>
+  if @is_asking and project.lifted is none {
+    <LiftDialog loans={loans} on.answer={answer(value)}/>
+  }
+}
+
+// This isn't a `dialog.confirm`, whose words would stay as they were if a copy were lost meanwhile.
+view LiftDialog(loans: List<ListedLoan>, on.answer: Bool) {
+  live without_copy = loans.filter(it => it.is_in_set and it.statuses.has(:delayed))
+
+  <dialog.AlertDialog aria-label="Lift the seal?" on.close={on.answer(false)}>
+    <h2>"Lift the seal?"</h2>
+    <p>
+      "This records that your draft is finished, as of now. The date can never be changed, and the seal can’t be put back."
+    </p>
+    if not @without_copy.is_empty() {
+      <div class="alert warning" role="alert">
+        <div class="two-lines">
+          <strong>"Your set has no copy of"</strong>
+          for loan in @without_copy { <cite>{loan.title}</cite> }
+        </div>
+      </div>
+    }
+    <footer>
+      <button type="button" on.click={on.answer(false)}>"Keep it sealed"</button>
+      <button class="primary" on.click={on.answer(true)}>"My draft is finished"</button>
+    </footer>
+  </dialog.AlertDialog>
 }
 
 view SetPanel(project: Summary, loans: List<ListedLoan>) {
