@@ -115,3 +115,67 @@ test "the question follows a loss while it's open, names only that set, and does
     expect set_statuses(hers) == [[no_copy], ["Booked"], ["Booked"]]
   })
 }
+
+// ## A translation that she has at home
+
+const recalled = "Now sealed: return unread"
+
+fn recall_figures(desk: BrowserTab) -> (Text, Text) {
+  (figure(desk, "Overdue"), figure(desk, "Out, but now sealed"))
+}
+
+fn recalls(tab: BrowserTab) -> List<Text> { tab.texts(css(".recall li")) }
+
+test "a project that seals a volume which she has out warns her off it, even once it's overdue" {
+  play(() => {
+    (librarian, dante) = (stocked(), translator("ann", "Inferno"))
+    id = lend_copy(librarian, "0003-A", dante, 5)
+    flaubert = Translator { ..dante, project_id: begun(dante.client, "Madame Bovary") }
+    wait(24h * 6)
+    (sealing, borrowing) = (screen_of(flaubert), screen_of(dante))
+    desk = librarian.open_tab("/desk?tray=out")
+    for tab in [copy borrowing, copy desk] {
+      expect shown(tab, "0003-A") == [recalled, "2 days overdue"]
+    }
+
+    expect recall_figures(desk) == ("1", "1") and desk.is_visible("Out (1)")
+    expect recalls(sealing) == ["Madame Bovary: Provincial Manners 0003-A"]
+    expect recalls(borrowing).is_empty()
+
+    if each(true, false) {
+      take_back(librarian, id)
+      wait(15s)
+      expect recall_figures(desk) == ("0", "0")
+    } else {
+      dante.client.send(Server.projects.lift_seal(flaubert.project_id))
+      wait(15s)
+      expect recall_figures(desk) == ("1", "0")
+      for tab in [copy borrowing, copy desk] { expect shown(tab, "0003-A") == ["2 days overdue"] }
+    }
+
+    expect sealing.count(css(".recall")) == 0
+  })
+}
+
+test "each project that seals it warns her as soon as it's begun, and a librarian sees that too" {
+  play(() => {
+    (librarian, dante) = (stocked(), translator("ann", "Inferno"))
+    for mark in ["0003-A", "0006-A", "0010-B"] { _ = lend_copy(librarian, mark, dante, 5) }
+    [flaubert, baudelaire] = ["Madame Bovary", "Les Fleurs du mal"].map(title => {
+      Translator { ..dante, project_id: begun(dante.client, title) }
+    }) else panic("there are two")
+
+    anthology = "A Century of French Writing 0006-A"
+    for reader in [copy dante.client, copy librarian] {
+      tab = reader.open_tab("/projects/{flaubert.project_id}")
+      expect recalls(tab) == ["Madame Bovary: Provincial Manners 0003-A", anthology]
+      expect tab.has_text(css(".recall"), "return them unread")
+    }
+
+    dante.client.send(Server.projects.lift_seal(flaubert.project_id))
+    expect recalls(screen_of(flaubert)).is_empty()
+    tab = screen_of(baudelaire)
+    expect recalls(tab) == [anthology] and tab.has_text(css(".recall"), "return it unread")
+    expect recalls(screen_of(translator("bo"))).is_empty()
+  })
+}
