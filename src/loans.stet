@@ -127,6 +127,10 @@ fn statuses_of(loan: Loan, today: Date, facts: Facts) -> List<Status> {
   claim if facts.is_sealed { not result.has(:ready) }
   claim result.has(:held) == (facts.is_sealed and loan.stage is :booked and today <= loan.days.last)
 
+  // Each of these is said just when it's so, whatever else is.
+  claim result.has(:recalled) == (facts.is_sealed and loan.stage is :out(_))
+  claim result.has(:overdue) == (loan.stage is :out(_) and loan.days.last < today)
+
   status = status_if_unsealed(loan, today, facts)
   if not facts.is_sealed { return [status] }
   match status {

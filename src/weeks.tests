@@ -455,6 +455,7 @@ fn expected_statuses(model: Model, i: Int) -> List<Status> {
     :upcoming | :ready => [:held]
     :delayed => [:held, unsealed]
     :out => [:recalled]
+    :overdue => [:recalled, unsealed]
     else => [unsealed]
   }
 }
