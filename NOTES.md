@@ -20,6 +20,7 @@
 - A volume is sealed for her if any part of it translates her work into her language, and she hasn't lifted that project's seal.
 - A sealed volume is never handed to her. The seal follows her across her projects, so a volume that one seals can't be borrowed for another.
 - Seals go by the catalog as it is today. A volume that becomes sealed while she has it is recalled: she and the desk are told that it should come back, it can't be renewed, and her account says that she had it.
+- While she has a volume that's sealed for her, she and the desk are told so. Neither a seal nor lateness hides another warning about a loan.
 - Nobody but she can lift her seal, not even a librarian.
 - The seal is dated at the moment that she lifts it. That date is never changed, and the seal is never put back. What she had been handed by then is recorded with it, and never changed either.
 - A project is never removed, and never changes its owner, work, language or starting date.
@@ -52,6 +53,7 @@
 - A project has one set waiting at a time. Booking another replaces what she hasn't collected. She can also cancel one volume of it.
 - A booking can be collected up to three days early if a copy is free, and until its last day, after which it has lapsed. If its copy is late, the desk offers another that's free. If there's none, its status is "Booked, but no copy". The desk's figure of that name counts those bookings, and not the line.
 - A booking that's held under seal also says "Booked, but no copy" just when it would without the seal, and counts in both of the desk's figures. The question before she lifts a seal names any such volumes in that project's set, and follows changes while it's open. She may still lift it.
+- The screen of each project that seals a volume which she has out names that volume and its shelfmark, and says to return it unread, whichever project she borrowed it for. A loan that's both recalled and overdue says both, and counts in both of the desk's figures.
 - To lend a copy at the desk, a librarian gives its shelfmark, in either case and with or without leading zeros, a project, and a last day. The form offers 28 days, counting today. That very copy is then out to the project's translator, as an ordinary loan outside any set. Her bookings and requests stay as they are.
 - That's refused, with the reason, for an unknown shelfmark, a copy that's out or withdrawn, a last day that's past, or a disabled translator. Her limits on length, number, copies and anything overdue apply, as they do to a booking. It's also refused if the volume is sealed for her, or if that copy is promised for any of those days. The form keeps what was entered.
 - If she has already booked that volume for some of those days, the desk hands over her booking instead, or cancels it first.

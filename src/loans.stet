@@ -72,6 +72,34 @@ export query current(staff: Staff, db: State, now: Now, zone: ServerZone) -> Loa
   loan_list(db, user, now, zone, open.filter(it => it.row.is_current(today)))
 }
 
+// A copy that she has out, and should return unread.
+pub data Recall { key loan_id: Text, title: Text, shelfmark: Text }
+
+// What she has out that this project seals, whichever project she borrowed it for.
+export query recalled_by(user: User, db: State, project_id: Text) -> List<Recall> {
+  claim every id: Text {
+    if succeeds { result.any(it => it.loan_id == id) == is_recalled_by(db, project_id, id) }
+  }
+
+  Opened { owner, row: project, .. } = access.project(db, user, project_id)
+  access.loans_of(db, user, owner).filter_map(opened => {
+    Loan { volume_number, copy_index, stage, .. } = opened.row
+    if stage is not :out(_) { return none }
+    volume = cataloging.find(db, volume_number)
+    if not project.seals(volume) { return none }
+    shelfmark = shelfmarks.shelfmark(volume_number, copy_index)
+    some(Recall { loan_id: opened.id, title: volume.title, shelfmark })
+  })
+}
+
+spec fn is_recalled_by(db: State, project_id: Str, loan_id: Str) -> Bool {
+  db.project_with_id(project_id) is some((owner, project))
+    and db.loan_of(owner, loan_id) is some(loan)
+    and loan.stage is :out(_)
+    and db.volumes.row(loan.volume_number) is some(volume)
+    and project.seals(volume)
+}
+
 fn loan_list(
   db: State,
   user: User,
@@ -137,6 +165,7 @@ fn statuses_of(loan: Loan, today: Date, facts: Facts) -> List<Status> {
     :upcoming | :ready => [:held]
     :delayed => [:held, status]
     :out => [:recalled]
+    :overdue => [:recalled, status]
     else => [status]
   }
 }

@@ -23,6 +23,7 @@ pub type ProjectCall =
   | rename(change: Edit<Title>)
   | lift_seal
   | list_loans
+  | list_recalls
   | print_account
   | book(volume_number: Int, first: Date, last: Date)
   | plan_set
@@ -58,6 +59,7 @@ pub fn project_is_hidden(
     :rename(change) => _ = projects.rename(user, edit db, id, change)
     :lift_seal => projects.lift_seal(user, edit db, edit tx, zone, id)
     :list_loans => _ = loans.of_project(user, db, now, zone, id)
+    :list_recalls => _ = loans.recalled_by(user, db, id)
     :print_account => _ = statement.of_project(user, db, now, zone, id)
     :book(volume_number, first, last) =>
       _ = booking.book(user, edit db, edit tx, zone, volume_number, id, first, last)

@@ -344,6 +344,7 @@ fn Library.expect_same_as_model(self) {
     expect listed.map(it => it.id) == expected.map(i => @loan_ids[i])
     for at, i in expected { expect_same_loan(@model, i, listed[at]) }
     @expect_same_account(project)
+    @expect_same_recalls(project)
   }
 
   line = @librarian.send(Server.requests.everyones())
@@ -358,6 +359,19 @@ fn Library.expect_same_as_model(self) {
     }
   }
 }
+
+fn Library.expect_same_recalls(self, project: Int) {
+  ModelProject { owner, is_lifted, .. } = @model.projects[project]
+  at_home = @model.loans_where(it => it.stage is :out and @model.owner(it) == owner)
+  sealed = at_home.filter(
+    i => not is_lifted and @model.is_translation_for(project, @model.loans[i].volume)
+  )
+  listed = @reader(project).send(Server.loans.recalled_by(@project_ids[project]))
+  expect listed.map(it => (it.loan_id, it.shelfmark))
+    == sealed.map(i => (@loan_ids[i], shelfmark_of(@model.loans[i])))
+}
+
+fn shelfmark_of(loan: ModelLoan) -> Text { "000{loan.volume}-{Char(u8(65 + loan.copy_index))}" }
 
 fn Library.expect_same_request(self, request: ModelRequest, listed: ListedRequest) {
   expect (listed.project_id, listed.is_set) == (@project_ids[request.project], request.is_set)
@@ -406,7 +420,7 @@ fn Library.expect_same_account(self, project: Int) {
   lines = account.before + account.after
   for at, i in before + after {
     (line, loan) = (lines[at], @model.loans[i])
-    expect line.shelfmark == "000{loan.volume}-{Char(u8(65 + loan.copy_index))}"
+    expect line.shelfmark == shelfmark_of(loan)
     expect line.handed == @model.day_of(:handed(i)).map(day => march(day))
     expect line.closed == @model.day_of(:closed(i)).map(day => march(day))
     expect line.is_lost == (loan.stage is :lost)

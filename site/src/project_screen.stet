@@ -3,7 +3,7 @@ import editing { Draft }
 import icons { Icon }
 import locale
 import widgets/dialog
-import ../../src/loans { ListedLoan }
+import ../../src/loans { ListedLoan, Recall }
 import ../../src/projects { Summary }
 import ../../src/requests
 import ./layout { Field, Shell }
@@ -18,6 +18,7 @@ view ProjectScreen(id: Text) at "/projects/{id}" in Shell {
   live project = await Server.projects.one(id)
   live bench = await Server.projects.bench(id)
   live loan_list = await Server.loans.of_project(id)
+  live recalls = await Server.loans.recalled_by(id)
   live requests = await Server.requests.of_project(id)
   var is_renaming = false
 
@@ -42,6 +43,7 @@ view ProjectScreen(id: Text) at "/projects/{id}" in Shell {
   if @is_renaming {
     <RenameDialog project={@project} on.close={@is_renaming = false}/>
   }
+  if not @recalls.is_empty() { <RecallWarning project={@project} recalls={@recalls}/> }
   <div class="panels">
     <SealPanel project={@project} volume_count={@bench.translations.size} loans={@loan_list.loans}/>
     if not @bench.translations.is_empty() {
@@ -68,6 +70,28 @@ view ProjectScreen(id: Text) at "/projects/{id}" in Shell {
       empty="The library has none."
     />
   </section>
+}
+
+view RecallWarning(project: Summary, recalls: List<Recall>) {
+  live count = recalls.size.with_noun("volume", "volumes")
+  live them = if recalls.size == 1 { "it" } else { "them" }
+
+  <div class="alert danger recall" role="alert">
+    <div>
+      <strong>
+        if project.is_mine {
+          "You have {@count} out that this project seals. Please return {@them} unread."
+        } else {
+          "{project.translator} has {@count} out that this project seals, and should return {@them} unread."
+        }
+      </strong>
+      <ul>
+        for recall in recalls {
+          <li><cite>{recall.title}</cite> " " <span class="part-number">{recall.shelfmark}</span></li>
+        }
+      </ul>
+    </div>
+  </div>
 }
 
 view SealPanel(project: Summary, volume_count: Int, loans: List<ListedLoan>) {
