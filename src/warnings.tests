@@ -179,3 +179,51 @@ test "each project that seals it warns her as soon as it's begun, and a libraria
     expect recalls(screen_of(translator("bo"))).is_empty()
   })
 }
+
+// ## A booking that waits for her own copy
+
+const waiting = "Waiting for her other copy to come back"
+
+test "a booking whose copy is in waits for her other one, and isn't counted as having none" {
+  play(() => {
+    (librarian, ann) = (stocked(), translator("ann"))
+    (booked, lent) = (ann.book(1, 8, 14), lend_copy(librarian, "0001-B", ann, 7))
+    wait(24h * 7)
+    (hers, desk) = (screen_of(ann), librarian.open_tab("/desk?tray=booked"))
+    for tab in [copy hers, copy desk] { expect shown(tab, "0001-A") == [waiting] }
+    expect figure(desk, no_copy) == "0"
+      and hers.is_visible("Cancel Madame Bovary: mœurs de province")
+    expect hand(librarian, booked) fails e and e.message.contains("already has")
+
+    take_back(librarian, lent)
+    wait(15s)
+    desk.click("To hand over (1)")
+    for tab in [copy hers, copy desk] { expect shown(tab, "0001-A") == ["Ready to collect"] }
+  })
+}
+
+test "if the copy that she still has is the only one, her booking has no copy" {
+  play(() => {
+    (librarian, ann) = (stocked(), translator("ann"))
+    _ = (ann.book(2, 8, 14), lend_copy(librarian, "0002-A", ann, 7))
+    wait(24h * 7)
+    desk = librarian.open_tab("/desk?tray=booked")
+    expect screen_of(ann).texts(css(".loan-status")) == ["1 day overdue", no_copy]
+    expect shown(desk, "0002-A") == [no_copy] and figure(desk, no_copy) == "1"
+  })
+}
+
+test "it waits for her other copy from when it could be collected, and says so under seal too" {
+  play(() => {
+    (librarian, dante) = (stocked(), translator("ann", "Inferno"))
+    _ = (dante.book(4, 8, 14), lend_copy(librarian, "0004-B", dante, 7))
+    wait(24h * 3)
+    hers = screen_of(dante)
+    expect shown(hers, "0004-A") == ["Booked"]
+    wait(24h)
+    expect shown(hers, "0004-A") == [waiting]
+    _ = begun(dante.client, "Madame Bovary")
+    wait(15s)
+    expect shown(hers, "0004-A") == [held, waiting] and shown(hers, "0004-B") == [recalled]
+  })
+}
