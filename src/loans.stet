@@ -17,6 +17,7 @@ pub type Status =
   | ready    // It can be handed over now.
   | held     // It's booked, and waits for her to lift a seal.
   | delayed  // Its copy is late or withdrawn, and no other can take its place yet.
+  | blocked  // A copy could be handed over, but for another that she still has.
   | out
   | recalled  // She has it, and it has since become sealed for her.
   | overdue

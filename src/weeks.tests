@@ -467,7 +467,7 @@ fn expected_statuses(model: Model, i: Int) -> List<Status> {
   if not model.is_sealed(model.owner(loan), loan.volume) { return [unsealed] }
   match unsealed {
     :upcoming | :ready => [:held]
-    :delayed => [:held, unsealed]
+    :delayed | :blocked => [:held, unsealed]
     :out => [:recalled]
     :overdue => [:recalled, unsealed]
     else => [unsealed]
@@ -480,6 +480,7 @@ fn expected_status(model: Model, i: Int) -> Status {
   match loan.stage {
     :booked if not model.is_waiting(loan) => :missed
     :booked if copy_indexes.any(it => model.accepts(:hand_over(i, it))) => :ready
+    :booked if copy_indexes.any(it => model.waits_for_her_copy(i, it)) => :blocked
     :booked if loan.first <= model.today => :delayed
     :booked if not model.volume(loan.volume).in_service[loan.copy_index] => :delayed
     :booked => :upcoming
@@ -505,6 +506,12 @@ fn Library.expect_no_harm(self) {
 
   current = @librarian.send(Server.loans.current()).loans
   out = current.filter(it => it.statuses[0] is :out | :overdue | :recalled)
+  for loan in current.filter(it => it.statuses.has(:delayed)) {
+    // Nobody is told that there's no copy while hers is on the shelf.
+    shelf = @librarian.send(Server.booking.availability(loan.volume_number)).shelf
+    expect shelf.copies[loan.copy_index] is not :on_shelf
+  }
+
   expect Set.of(out.map(it => it.shelfmark)).size == out.size
   expect Set.of(out.map(it => (it.translator, it.volume_number))).size == out.size
 }
@@ -624,4 +631,23 @@ test "a busy desk lends just what a plain model does" (steps: WalkUpSteps) with 
   play_steps(opening, steps.flat_map((((project, volume, copy_index, length), step)) => {
     [Step.lend(project, volume, copy_index, length), step]
   }))
+}
+
+// Each of them has one copy of a volume, and a booking of it that begins when that's due back.
+const second_bookings: List<Action> = [
+  :book(0, 1, 4, 30),
+  :lend(0, 1, 1, 3),
+  :book(2, 4, 6, 30),
+  :lend(2, 4, 0, 5),
+  :book(1, 2, 5, 30),
+  :lend(1, 2, 0, 4),
+]
+
+type FewSteps = List<Step> where 8 <= it.size <= 12
+
+test "a booking behind her own loan has just the statuses that a plain model gives it" (
+  steps: FewSteps,
+) with scenarios {
+  set_time_limit(5m)
+  play_steps(opening + second_bookings, steps.flat_map(step => [step, Step.pass_days(0)]))
 }

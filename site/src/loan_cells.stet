@@ -8,7 +8,7 @@ import ../../src/loans { ListedLoan, Status }
 import ../../src/renewal
 
 // It's booked, and can still be collected.
-pub fn is_waiting(loan: ListedLoan) -> Bool { loan.statuses.any(it => it is :upcoming | :ready | :held | :delayed) }
+pub fn is_waiting(loan: ListedLoan) -> Bool { loan.statuses.any(it => it is :upcoming | :ready | :held | :delayed | :blocked) }
 
 pub fn is_out(loan: ListedLoan) -> Bool { loan.statuses.any(it => it is :out | :recalled | :overdue) }
 
@@ -34,6 +34,7 @@ fn describe(status: Status, loan: ListedLoan, today: Date) -> Text {
     :ready => "Ready to collect"
     :held => "Held under seal"
     :delayed => "Booked, but no copy"
+    :blocked => "Waiting for her other copy to come back"
     :out => "Out"
     :recalled => "Now sealed: return unread"
     :overdue => "{days_from(loan.days.last, today).with_noun("day", "days")} overdue"
@@ -46,7 +47,7 @@ fn describe(status: Status, loan: ListedLoan, today: Date) -> Text {
 
 table tone(status: Status) -> Literal {
   :ready                => "success"
-  :held or :delayed     => "warning"
+  :held or :delayed or :blocked     => "warning"
   :recalled or :overdue => "danger"
   :out                  => "hue-1"
   else                  => ""
