@@ -52,7 +52,8 @@
 - A sealed volume can be booked only in a comparison set, and its librarian's note is hidden from her. A translation into another language isn't sealed.
 - A project has one set waiting at a time. Booking another replaces what she hasn't collected. She can also cancel one volume of it.
 - A booking can be collected up to three days early if a copy is free, and until its last day, after which it has lapsed. If its copy is late, the desk offers another that's free. If there's none, its status is "Booked, but no copy". The desk's figure of that name counts those bookings, and not the line.
-- A booking that's held under seal also says "Booked, but no copy" just when it would without the seal, and counts in both of the desk's figures. The question before she lifts a seal names any such volumes in that project's set, and follows changes while it's open. She may still lift it.
+- If a copy could be handed over but for one that she still has, the status is "Waiting for her other copy to come back", which isn't counted as having no copy. That includes the three days on which she could collect it early. If the one that she has is the only copy that would do, it's as for any copy that's out.
+- A booking that's held under seal also has either of those two statuses just when it would without the seal. One with no copy counts in both of the desk's figures. The question before she lifts a seal names any volumes with no copy in that project's set, and follows changes while it's open. She may still lift it.
 - The screen of each project that seals a volume which she has out names that volume and its shelfmark, and says to return it unread, whichever project she borrowed it for. A loan that's both recalled and overdue says both, and counts in both of the desk's figures.
 - To lend a copy at the desk, a librarian gives its shelfmark, in either case and with or without leading zeros, a project, and a last day. The form offers 28 days, counting today. That very copy is then out to the project's translator, as an ordinary loan outside any set. Her bookings and requests stay as they are.
 - That's refused, with the reason, for an unknown shelfmark, a copy that's out or withdrawn, a last day that's past, or a disabled translator. Her limits on length, number, copies and anything overdue apply, as they do to a booking. It's also refused if the volume is sealed for her, or if that copy is promised for any of those days. The form keeps what was entered.

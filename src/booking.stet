@@ -12,7 +12,7 @@ import ./line
 import ./loan { Loan }
 import ./prospects
 import ./shelves { shelf_of }
-import ./state { Author, State }
+import ./state { Author, Hold, State }
 
 // `own` has the promises that are to the reader who asks.
 pub data Availability { today: Date, shelf: Shelf, own: List<Promise> }
@@ -170,7 +170,12 @@ pub fn check_borrower(db: State, current: [Loan], today: Date, volume_numbers: [
 
 // Whether running this loan for those days would leave its borrower with two copies of the volume.
 pub fn has_another_copy(db: State, opened: Opened<Loan>, days: Days) -> Bool {
-  db.holds_on(opened.row.volume_number).any(hold => {
+  not other_copies(db, opened, days).is_empty()
+}
+
+// Its borrower's other loans of the volume that are out, or are booked for some of those days.
+pub fn other_copies(db: State, opened: Opened<Loan>, days: Days) -> List<Hold> {
+  db.holds_on(opened.row.volume_number).filter(hold => {
     hold.loan_id != opened.id
       and (hold.is_out or hold.promise.days.overlaps(days))
       and db.loans.get(hold.loan_id)?.owner == opened.owner

@@ -168,11 +168,21 @@ fn days_if_collected(loan: Loan, today: Date) -> Days? {
   Days.between(today, loan.days.last)
 }
 
-// The copy to fetch for a booking today. That's the promised one, or else any other that's free.
-pub fn copy_to_fetch(db: State, opened: Opened<Loan>, today: Date) -> Int? {
+// Whether a booking could be handed over today, leaving aside any seal.
+pub type Readiness = ready(copy_index: Int) | once_hers_is_back | not_ready
+
+pub fn readiness(db: State, opened: Opened<Loan>, today: Date) -> Readiness {
+  if opened.row.stage is not :booked { return :not_ready }
+  days = days_if_collected(opened.row, today) else return :not_ready
+  copy_index = copy_to_fetch(db, opened, days, today) else return :not_ready
+  hers = booking.other_copies(db, opened, days)
+  if hers.is_empty() { return :ready(copy_index) }
+  if hers.all(it => it.is_out) { :once_hers_is_back } else { :not_ready }
+}
+
+// That's the promised one, or else any other that's free.
+fn copy_to_fetch(db: State, opened: Opened<Loan>, days: Days, today: Date) -> Int? {
   Opened { id, row: loan, .. } = opened
-  days = try days_if_collected(loan, today)
-  if booking.has_another_copy(db, opened, days) { return none }
   shelf = shelf_of(db, loan.volume_number, today, ignoring: [id])
   if shelf.can_hand_over(loan.copy_index, days) { return loan.copy_index }
   for copy_index in 0..shelf.copies.size {

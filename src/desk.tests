@@ -142,7 +142,7 @@ test "she isn't handed a second copy, early or while her first is overdue" {
     expect hand(librarian, next, 1) fails e
       and e.message.contains("ann (ann@example.com) already has")
     wait(48h)
-    expect statuses(ann.client, ann.project_id) == [:overdue, :delayed]
+    expect statuses(ann.client, ann.project_id) == [:overdue, :blocked]
     expect hand(librarian, next, 1) fails e
       and e.message.contains("ann (ann@example.com) already has")
     _ = librarian.send(Server.desk.take_back([first]))

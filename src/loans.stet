@@ -7,7 +7,7 @@ import ../share/shelfmarks
 import ./access { Opened }
 import ./account
 import ./cataloging
-import ./desk
+import ./desk { Readiness }
 import ./loan { Loan }
 import ./renewal
 import ./state { State }
@@ -79,7 +79,9 @@ pub data Recall { key loan_id: Text, title: Text, shelfmark: Text }
 // What she has out that this project seals, whichever project she borrowed it for.
 export query recalled_by(user: User, db: State, project_id: Text) -> List<Recall> {
   claim every id: Text {
-    if succeeds { result.any(it => it.loan_id == id) == is_recalled_by(db, project_id, id) }
+    if succeeds {
+      result.any(it => it.loan_id == id) == is_recalled_by(db, project_id, id)
+    }
   }
 
   Opened { owner, row: project, .. } = access.project(db, user, project_id)
@@ -122,11 +124,16 @@ fn listed(
   Opened { id, owner, row: loan } = opened
   volume = cataloging.find(db, loan.volume_number)
   is_sealed = access.is_sealed(db, user, owner, volume)
-  to_fetch = if loan.stage is :booked { desk.copy_to_fetch(db, opened, today) } else { none }
-  copy_index = if is_sealed { loan.copy_index } else { to_fetch else loan.copy_index }
+  readiness = desk.readiness(db, opened, today)
+  copy_index = if not is_sealed and readiness is :ready(to_fetch) {
+    to_fetch
+  } else {
+    loan.copy_index
+  }
+
   facts = Facts {
     is_sealed,
-    has_copy_to_fetch: to_fetch is not none,
+    readiness,
     is_copy_withdrawn: volume.copies.get(loan.copy_index) == :withdrawn,
   }
 
@@ -147,16 +154,21 @@ fn listed(
   }
 }
 
-data Facts { is_sealed: Bool, has_copy_to_fetch: Bool, is_copy_withdrawn: Bool }
+data Facts { is_sealed: Bool, readiness: Readiness, is_copy_withdrawn: Bool }
 
 fn statuses_of(loan: Loan, today: Date, facts: Facts) -> List<Status> {
   claim not result.is_empty()
 
   // Nobody is told that a sealed volume is waiting for them.
   claim if facts.is_sealed { not result.has(:ready) }
-  claim result.has(:held) == (facts.is_sealed and loan.stage is :booked and today <= loan.days.last)
+
+  // Nor that there's no copy while one is waiting for them.
+  claim if result.has(:delayed) { facts.readiness is :not_ready }
 
   // Each of these is said just when it's so, whatever else is.
+  spec is_waiting = loan.stage is :booked and today <= loan.days.last
+  claim result.has(:held) == (is_waiting and facts.is_sealed)
+  claim result.has(:blocked) == (is_waiting and facts.readiness is :once_hers_is_back)
   claim result.has(:recalled) == (facts.is_sealed and loan.stage is :out(_))
   claim result.has(:overdue) == (loan.stage is :out(_) and loan.days.last < today)
 
@@ -164,7 +176,7 @@ fn statuses_of(loan: Loan, today: Date, facts: Facts) -> List<Status> {
   if not facts.is_sealed { return [status] }
   match status {
     :upcoming | :ready => [:held]
-    :delayed => [:held, status]
+    :delayed | :blocked => [:held, status]
     :out => [:recalled]
     :overdue => [:recalled, status]
     else => [status]
@@ -174,7 +186,8 @@ fn statuses_of(loan: Loan, today: Date, facts: Facts) -> List<Status> {
 fn status_if_unsealed(loan: Loan, today: Date, facts: Facts) -> Status {
   match loan.stage {
     :booked if loan.is_missed(today) => :missed
-    :booked if facts.has_copy_to_fetch => :ready
+    :booked if facts.readiness is :ready(_) => :ready
+    :booked if facts.readiness is :once_hers_is_back => :blocked
     :booked if facts.is_copy_withdrawn or loan.days.has(today) => :delayed
     :booked => :upcoming
     :out(_) if loan.is_overdue(today) => :overdue

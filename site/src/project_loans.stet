@@ -26,7 +26,7 @@ view LoanTable(loans: List<ListedLoan>, today: Date, label: Str) {
   live columns = [
     data_table.column("title", "Volume", cell_class: "wrap"),
     data_table.column("days.first", "Days", width: 230),
-    data_table.column("statuses", "Status", width: 220),
+    data_table.column("statuses", "Status", width: 290),
     data_table.actions_column("Actions", width: 170),
   ]
   live table = data_table.table(loans, it => it.id, @columns)
