@@ -170,6 +170,7 @@ test "each project that seals it warns her as soon as it's begun, and a libraria
       tab = reader.open_tab("/projects/{flaubert.project_id}")
       expect recalls(tab) == ["Madame Bovary: Provincial Manners 0003-A", anthology]
       expect tab.has_text(css(".recall"), "return them unread")
+      expect tab.has_text(css("#loans"), "Nothing is out or booked for this project.")
     }
 
     dante.client.send(Server.projects.lift_seal(flaubert.project_id))

@@ -34,7 +34,7 @@ view LoanTable(loans: List<ListedLoan>, today: Date, label: Str) {
   <data_table.Table
     table={@table}
     label={label}
-    empty="Nothing is out or booked. Open a volume below to book it."
+    empty="Nothing is out or booked for this project. Open a volume below to book it."
   >
     view cell(loan, field) {
       match field {
