@@ -5,7 +5,6 @@ import server/scenarios { TestClient, wait }
 import ../share/languages { Language }
 import ./account { joined }
 import ./booking { Translator, translator }
-import ./cataloging
 import ./corrections { correct_work }
 import ./holdings { Work }
 import ./loans

@@ -361,10 +361,13 @@ pub fn Model.is_current(self, loan: ModelLoan) -> Bool { loan.stage is :out or @
 // Whether that copy is in, and could be handed over for booking `i` if she had returned her own.
 pub fn Model.waits_for_her_copy(self, i: Int, copy_index: Int) -> Bool {
   loan = @loans[i]
-  hers = @loans_where(it => it.stage is :out and it.volume == loan.volume and @owner(it) == @owner(loan))
+  hers =
+    @loans_where(it => it.stage is :out and it.volume == loan.volume and @owner(it) == @owner(loan))
   var returned = copy self
   for other in hers { returned.loans[other].stage = :returned }
-  not hers.is_empty() and not @is_out(loan.volume, copy_index) and returned.accepts(:hand_over(i, copy_index))
+  not hers.is_empty()
+    and not @is_out(loan.volume, copy_index)
+    and returned.accepts(:hand_over(i, copy_index))
 }
 
 pub fn Model.day_of(self, event: Event) -> Int? { @daybook.first_where(it => it.0 == event)?.1 }

@@ -79,7 +79,8 @@ test "case 2: she has that very copy, and renews and returns it like any other" 
     (librarian, ann) = (stocked(), translator("ann"))
     id = lend_copy(librarian, "1-b", ann, 10)
     listed = ann.client.send(Server.loans.of_project(ann.project_id)).loans
-    expect listed.map(it => (it.shelfmark, it.statuses, it.is_in_set)) == [("0001-B", [:out], false)]
+    expect listed.map(it => (it.shelfmark, it.statuses, it.is_in_set))
+      == [("0001-B", [:out], false)]
     expect librarian.send(Server.booking.availability(1)).shelf.copies == [:on_shelf, :out]
     expect promised(librarian, 1) == [(1, 1, 10)]
 

@@ -33,9 +33,7 @@ view DeskScreen(edit tray: Tray = :ready) at "/desk" in Shell {
   live has_no_volumes = await Server.catalog.is_empty()
   var is_lending = false
 
-  fn in_tray(which: Tray) -> List<ListedLoan> {
-    @list.loans.filter(it => tray_for(it) == which)
-  }
+  fn in_tray(which: Tray) -> List<ListedLoan> { @list.loans.filter(it => tray_for(it) == which) }
 
   fn size_of(which: Tray) -> Int {
     if which is :line { @line.size } else { in_tray(which).size }

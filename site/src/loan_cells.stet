@@ -8,9 +8,13 @@ import ../../src/loans { ListedLoan, Status }
 import ../../src/renewal
 
 // It's booked, and can still be collected.
-pub fn is_waiting(loan: ListedLoan) -> Bool { loan.statuses.any(it => it is :upcoming | :ready | :held | :delayed | :blocked) }
+pub fn is_waiting(loan: ListedLoan) -> Bool {
+  loan.statuses.any(it => it is :upcoming | :ready | :held | :delayed | :blocked)
+}
 
-pub fn is_out(loan: ListedLoan) -> Bool { loan.statuses.any(it => it is :out | :recalled | :overdue) }
+pub fn is_out(loan: ListedLoan) -> Bool {
+  loan.statuses.any(it => it is :out | :recalled | :overdue)
+}
 
 pub view LoanVolume(loan: ListedLoan) {
   <div class="two-lines">
@@ -46,11 +50,11 @@ fn describe(status: Status, loan: ListedLoan, today: Date) -> Text {
 }
 
 table tone(status: Status) -> Literal {
-  :ready                => "success"
-  :held or :delayed or :blocked     => "warning"
-  :recalled or :overdue => "danger"
-  :out                  => "hue-1"
-  else                  => ""
+  :ready                        => "success"
+  :held or :delayed or :blocked => "warning"
+  :recalled or :overdue         => "danger"
+  :out                          => "hue-1"
+  else                          => ""
 }
 
 pub view CancelButton(loan: ListedLoan) {

@@ -52,4 +52,6 @@ view LoanTable(loans: List<ListedLoan>, today: Date, label: Str) {
   if @table.page_count > 1 { <data_table.Footer table={@table}/> }
 }
 
-fn is_past(loan: ListedLoan) -> Bool { loan.statuses.any(it => it is :returned | :lost | :missed | :canceled) }
+fn is_past(loan: ListedLoan) -> Bool {
+  loan.statuses.any(it => it is :returned | :lost | :missed | :canceled)
+}

@@ -87,7 +87,9 @@ view RecallWarning(project: Summary, recalls: List<Recall>) {
       </strong>
       <ul>
         for recall in recalls {
-          <li><cite>{recall.title}</cite> " " <span class="part-number">{recall.shelfmark}</span></li>
+          <li>
+            <cite>{recall.title}</cite> " " <span class="part-number">{recall.shelfmark}</span>
+          </li>
         }
       </ul>
     </div>
@@ -126,7 +128,9 @@ view SealPanel(project: Summary, volume_count: Int, loans: List<ListedLoan>) {
           }
         </p>
       </div>
-      if project.is_mine { <button disabled={answer.running} on.click={@is_asking = true}>"Lift the seal"</button> }
+      if project.is_mine {
+        <button disabled={answer.running} on.click={@is_asking = true}>"Lift the seal"</button>
+      }
     }
   </div>
   if @is_asking and project.lifted is none {

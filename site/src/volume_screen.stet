@@ -31,7 +31,12 @@ view VolumeScreen(number: Int) at "/volumes/{number}" in Shell {
     <ExplodedView listing={@listing}/>
     <Contents listing={@listing}/>
   </div>
-  <BorrowPanel key={number} listing={@listing} availability={@availability} own_projects={@own_projects}/>
+  <BorrowPanel
+    key={number}
+    listing={@listing}
+    availability={@availability}
+    own_projects={@own_projects}
+  />
   if @is_librarian {
     <StockControls volume_number={number} shelf={@availability.shelf}/>
   }
