@@ -37,6 +37,8 @@ These are about particular calls. To *serve the line* is to book the waiting req
 - **Before and after.** Her account gives the seal's saved date. A loan is before the seal just if it had been handed over when she lifted it, whatever the clock said. A seal that an earlier release lifted has no record of that, so its account goes by the dates, and a tie counts as after.
 - **Her account's corrections** are just the recorded ones that NOTES.md says it lists, once each and in the order in which they were made. Each has its date, its librarian's name and whether she made it herself. It has the work before and after, or else the volume and the translations that were taken off and added. Typing over a volume's title or a translator's name changes her account and isn't listed. If two parts of a volume share an id, which of them is named is only tested.
 - **Lifting.** `projects.lift_seal` accepts just when the project is hers and still sealed, and changes no other project. It records just the loans that she has been handed so far.
+- **What she should return unread** (`loans.recalled_by`). A project's list has just the loans that she has out, for any project, whose volume it seals. Their titles and shelfmarks are only tested.
+- **A loan's statuses** (`loans.statuses_of`). A loan that's out is recalled just if it's sealed for her, and overdue just if its last day has passed, so it can be both. A booking that hasn't lapsed is held just if it's sealed, and is then never called ready. A seal makes no difference to whether it says that it has no copy, or waits for her other one. It never says that it has no copy if one was found that she could be handed, now or once hers is back. Finding that copy, and passing in whether the volume is sealed, are only tested.
 - **A copy that's out** isn't handed to anyone else. That's proved of every change that saves loans by `save_loan`, as they all do today, and the store checks it on every change.
 - **Strangers.** If a translator makes a call with the id of someone else's project, loan or request, nothing changes, and she gets the same refusal as if it didn't exist. That covers the calls that src/privacy.stet lists, which today are all that let her pass such an id.
 - **Looking inside.** Only she or a librarian can open her project, loan, request or saved address (`reader_for`). The compiler checks that the only other ways in are the rules, the loans' index, the line, which returns only ids and can't refuse, and `holds_on`, which gives just a loan's id, copy and days, and whether it's out. The code can still see whose each one is, and everyone's account. So only tests keep a reply from saying who has a copy or is in line, or giving away an address.
@@ -49,13 +51,15 @@ Where the proofs stop:
 - They end at what the server saves and returns, so they don't cover the screens, the paper or the mail.
 
 ## What's only tested
-- That a fair booking, loan or request is accepted, and the lending policy: lengths, limits, renewals, overdue copies, one copy at a time, which requests may join the line, and moving bookings off a withdrawn or overdue copy. src/weeks.tests plays generated weeks, in which people have several projects, wait in line, borrow at the desk and are disabled, and entries are corrected. The server has to accept just what the plain model in src/model.tests does, and show the same loans, line, seals, accounts and corrections.
+- That a fair booking, loan or request is accepted, and the lending policy: lengths, limits, renewals, overdue copies, one copy at a time, which requests may join the line, and moving bookings off a withdrawn or overdue copy. src/weeks.tests plays generated weeks, in which people have several projects, wait in line, borrow at the desk and are disabled, and entries are corrected. The server has to accept just what the plain model in src/model.tests does, and show the same loans, statuses, recalls, line, seals, accounts and corrections.
 - That the line is served by each change that could free something, at each midnight, and before anyone books or is lent a copy on a new day.
 - That a move keeps all the days that a booking has left, and that serving the line removes a request only by booking it or when it has lapsed. The server also checks those two as it saves, except in a change that she or a librarian makes, such as a return.
 - That a change other than `walk_up.lend` can't make a loan that's out at once but begins on another day, or is in a set. The server checks that on every change.
 - That she, and nobody else, is mailed about a request or a loan at the desk, also after an outage or a crash. A crash just as the relay takes a mail can send it twice. What a request is waiting for, and whom a return was booked for, are only tested too.
 - That a refused set, or a refused loan at the desk, disturbs nothing, and that a loan which is sent again is recorded once. That rests on each mutation being one transaction, and is tested with races, crashes and those weeks.
 - That the printed account never changes its work or its earlier translations without listing a correction. src/corrections.tests compares it before and after each of a generated run of them.
+- That a form saves only to the thing that it was opened on. src/forms.tests leaves each form that it lists open through a generated run of other changes.
+- That her screen and the desk show and count each of a loan's warnings, and that the question before lifting names what her set has no copy of.
 - That her address is saved, and shown with her name.
 - That no other reply tells an outsider her address, that she has a project, what she's translating, who has a copy or a set, that she's in line, or that a seal was lifted. How long a reply takes isn't tested, and anyone can see that days which came free were taken at once.
 - That a set has only translations of her work, and that the desk records the loans and copies that it was given.

@@ -60,7 +60,9 @@ pub fn take_back(librarian: TestClient, id: Str) { _ = librarian.send(Server.des
 // What she has yet to collect, as the volume and two days of March.
 pub fn bookings(who: Translator) -> List<(Int, Int, Int)> {
   who.client.send(Server.loans.of_project(who.project_id)).loans
-    .filter(it => it.statuses[0] is :upcoming | :ready | :held | :delayed | :blocked)
+    .filter(
+      it => it.statuses.any(status => status is :upcoming | :ready | :held | :delayed | :blocked)
+    )
     .map(
       it => (
         it.volume_number,

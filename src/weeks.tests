@@ -505,7 +505,7 @@ fn Library.expect_no_harm(self) {
   }
 
   current = @librarian.send(Server.loans.current()).loans
-  out = current.filter(it => it.statuses[0] is :out | :overdue | :recalled)
+  out = current.filter(it => it.statuses.any(status => status is :out | :overdue | :recalled))
   for loan in current.filter(it => it.statuses.has(:delayed)) {
     // Nobody is told that there's no copy while hers is on the shelf.
     shelf = @librarian.send(Server.booking.availability(loan.volume_number)).shelf
