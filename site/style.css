@@ -120,6 +120,7 @@ tr:has(.sealed) { --row-background: var(--warning-soft) }
 @media (max-width: 40rem) { .stats { grid-template-columns: repeat(3, 1fr); gap: .75rem } }
 @media (max-width: 40rem) { td:has(> .reasons) { flex: 1 1 100% } }
 .looked-up { min-height: 1.6rem; margin: .4rem 0 0; overflow-wrap: anywhere }
+.loan-statuses { display: grid; gap: .25rem; justify-items: start }
 .row-buttons { display: flex; gap: .4rem; justify-content: end }
 
 /* The planner, and the steps on a project's screen */

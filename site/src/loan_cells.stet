@@ -24,7 +24,7 @@ pub view LoanVolume(loan: ListedLoan) {
 }
 
 pub view LoanStatus(loan: ListedLoan, today: Date) {
-  <div class="two-lines">
+  <div class="loan-statuses">
     for status in loan.statuses {
       <span class="badge loan-status {tone(status)}">{describe(status, loan, today)}</span>
     }
