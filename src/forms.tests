@@ -144,9 +144,17 @@ fn expect_saves_in_place(form: Form, meanwhiles: [Meanwhile]) {
 }
 
 test "each form saves to what it was opened on, whatever happens meanwhile" (
+  form: Form,
   meanwhiles: Meanwhiles,
 ) {
   set_time_limit(5m)
+  expect_saves_in_place(form, meanwhiles)
+}
+
+test "each form stays put when a row is added above it in every list" {
+  meanwhiles: List<Meanwhile> = [
+    :add_work(true), :change_author(true), :begin_project, :book_earlier,
+  ]
   expect_saves_in_place(Form.all[each(0..Form.all.size)], meanwhiles)
 }
 
