@@ -4,19 +4,19 @@ import server/access_test { Customer }
 import server/request_search
 import server/scenarios { TestClient, anonymous }
 import server/two_worlds
-import ./account { joined, signed_in }
-import ./booking { march, translator }
-import ./desk { hand }
+import ./booking
+import ./comparison { BookedSet }
+import ./copies
+import ./helpers {
+  begun, book_set, booked_set_of, hand, invited, joined, march, play, signed_in, stocked,
+  translator, work_id,
+}
 import ./holdings { Title }
-import ./main { play }
-import ./people { invited }
-import ./projects { begun, work_id }
-import ./samples { stocked }
-import ./comparison { BookedSet, book_set, booked_set_of }
 import ./loans
+import ./people
+import ./projects
 import ./renewal
 import ./requests
-import ./copies
 import ./walk_up
 
 // This fails if a user can see or change what's another's, or use what's only for staff. It finds

@@ -1,16 +1,12 @@
 // How two translators who have the same name are told apart.
 import test_tabs { css }
 import server/scenarios { TestClient, wait }
-import ./account { joined_as }
-import ./booking { Translator, translator }
-import ./comparison { book_set }
-import ./desk { find_translation_in, hand }
-import ./main { play }
-import ./projects { begun }
-import ./requests { ask }
-import ./samples { stocked }
-import ./loans
 import ./copies
+import ./helpers {
+  Translator, ask, begun, book_set, find_translation_in, hand, joined_as, play, stocked, translator,
+}
+import ./loans
+import ./projects
 
 with scenarios, test_tabs
 

@@ -1,36 +1,10 @@
 import tasks
 import test_tabs { css, role }
-import server/scenarios { TestClient, kill, start, wait }
-import ./account { joined }
-import ./main { play }
-import ./projects { begun }
-import ./samples { stocked }
+import server/scenarios { kill, start, wait }
+import ./helpers { Translator, begun, march, play, promised, stocked, translator }
+import ./projects
 
 with scenarios
-
-// A scene begins on March 1, so `march(1)` is its first day, and `march(32)` is April 1.
-pub fn march(day: Int) -> Date {
-  Date.of(2027, 3, 1)?.plus_days(day - 1) else panic("no such day")
-}
-
-// Someone who has a project.
-pub data Translator { client: TestClient, project_id: Text }
-
-pub fn translator(name: Str, title: Str = "Madame Bovary") -> Translator {
-  client = joined(name)
-  Translator { project_id: begun(client, title), client }
-}
-
-pub fn Translator.book(self, volume_number: Int, first: Int, last: Int) -> Text {
-  @client.send(Server.booking.book(volume_number, @project_id, march(first), march(last)))
-}
-
-// The days that a volume is promised for, as the copy and two days of March.
-pub fn promised(reader: TestClient, volume_number: Int) -> List<(Int, Int, Int)> {
-  reader.send(Server.booking.availability(volume_number)).shelf.promises.map(it => {
-    (it.copy_index, days_from(march(0), it.days.first), days_from(march(0), it.days.last))
-  })
-}
 
 test "a copy is promised to one person at a time, to the day" {
   play(() => {

@@ -1,8 +1,7 @@
 import test_tabs { css }
 import server/scenarios
-import ./account { joined, signed_in }
-import ./main { play }
-import ./samples { stocked }
+import ./helpers { joined, play, signed_in, stocked }
+import ./samples
 
 with scenarios, test_tabs
 

@@ -1,8 +1,8 @@
 import test_tabs { css }
 import server/scenarios { TestClient }
-import ./account { joined, signed_in }
+import ./helpers { joined, play, signed_in }
 import ./holdings { Work }
-import ./main { play }
+import ./works
 
 with scenarios
 

@@ -1,27 +1,15 @@
 import tasks
 import test_tabs { css }
 import server/scenarios { move_clock, wait }
-import ./account { signed_in }
-import ./booking { Translator, march, promised, translator }
+import ./booking
 import ./copies
-import ./desk { hand, statuses }
-import ./main { play }
-import ./projects { begun }
-import ./samples { stocked }
+import ./helpers {
+  Translator, all_three, begun, book_set, booked_set_of, hand, march, play, promised, signed_in,
+  statuses, stocked, translator,
+}
+import ./projects
 
 with scenarios
-
-// Volumes 3, 4 and 6 have Madame Bovary in English, and only volume 4 has two copies.
-const all_three: List<Int> = [3, 4, 6]
-
-pub fn booked_set_of(who: Translator) -> BookedSet? {
-  who.client.send(Server.comparison.plan(who.project_id)).booked
-}
-
-pub fn book_set(who: Translator, first: Int, weeks: Weeks = 2, volumes: List<Int> = all_three) {
-  seen = Seen.of(booked_set_of(who))
-  who.client.send(Server.comparison.book(who.project_id, seen, volumes, march(first), weeks))
-}
 
 fn all_promises(who: Translator) -> List<List<(Int, Int, Int)>> {
   all_three.map(number => promised(who.client, number))

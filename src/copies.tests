@@ -1,10 +1,6 @@
 import test_tabs { css }
 import server/scenarios { wait }
-import ./booking { promised, translator }
-import ./comparison { book_set }
-import ./desk { hand, statuses }
-import ./main { play }
-import ./samples { stocked }
+import ./helpers { book_set, hand, play, promised, statuses, stocked, translator }
 
 with scenarios
 

@@ -4,22 +4,17 @@ import tasks
 import test_tabs { BrowserTab, css }
 import server/scenarios { TestClient, kill, move_clock, start, wait }
 import ../share/languages { Language }
-import ./account { signed_in }
-import ./booking { Translator, translator }
+import ./booking
 import ./cataloging { Entry, PartEntry }
-import ./desk { find_translation_in, hand }
-import ./holdings { Form, Work }
-import ./main { play }
-import ./people { invited }
-import ./projects { begun, work_id }
-import ./samples { stocked }
-import ./works
+import ./desk
+import ./helpers {
+  Translator, anthology, begun, correct_work, find_translation_in, hand, invited, play, signed_in,
+  stocked, translator, work_id,
+}
+import ./projects
 import ./statement
 
 with scenarios, test_tabs
-
-// A Century of French Writing. Its second part is Alec Tennant's chapter of Madame Bovary.
-const anthology = 6
 
 fn correct_entry(librarian: TestClient, volume_number: Int, correct: fn(edit Entry)) {
   entry = librarian.send(Server.cataloging.entry(volume_number))
@@ -30,14 +25,6 @@ fn correct_entry(librarian: TestClient, volume_number: Int, correct: fn(edit Ent
 
 fn take_chapter_off(librarian: TestClient) {
   correct_entry(librarian, anthology, entry => { _ = entry.parts.remove(1) })
-}
-
-pub fn correct_work(librarian: TestClient, id: Str, correct: fn(edit Work)) {
-  listed = librarian.send(Server.works.list()).first_where(it => it.id == id)
-  work = listed?.work else panic("no such work")
-  var corrected = copy work
-  correct(edit corrected)
-  _ = librarian.send(Server.works.update(id, Edit.of(work, corrected)))
 }
 
 // She's handed the volume, and brings it back.

@@ -1,37 +1,13 @@
-import calls { Edit }
 import tasks
-import server/scenarios { TestClient, wait }
-import ./booking { march, promised, translator }
-import ./cataloging { PartEntry }
+import server/scenarios { wait }
+import ./booking
+import ./helpers {
+  begun, find_translation_in, hand, invited, march, play, promised, statuses, stocked, translator,
+}
 import ./loans { Status }
-import ./main { play }
-import ./people { invited }
-import ./projects { begun, work_id }
-import ./samples { stocked }
+import ./projects
 
 with scenarios
-
-pub fn hand(librarian: TestClient, loan_id: Str, copy_index: Int = 0) {
-  librarian.send(Server.desk.hand_over([Handover { loan_id, copy_index }]))
-}
-
-pub fn statuses(reader: TestClient, project_id: Str) -> List<Status> {
-  reader.send(Server.loans.of_project(project_id)).loans.flat_map(it => it.statuses)
-}
-
-// Has the librarian find an English Madame Bovary at the back of a volume.
-pub fn find_translation_in(librarian: TestClient, volume_number: Int) {
-  entry = librarian.send(Server.cataloging.entry(volume_number))
-  var corrected = copy entry
-  corrected.parts.push(PartEntry {
-    id: 99,
-    work_id: work_id(librarian, "Madame Bovary"),
-    form: :translation,
-    language: :english,
-  })
-
-  _ = librarian.send(Server.cataloging.update(volume_number, Edit.of(entry, corrected)))
-}
 
 test "only a librarian records a handover or a return, and each only once" {
   play(() => {
@@ -57,17 +33,17 @@ test "only a librarian records a handover or a return, and each only once" {
 test "a volume that's sealed after it was booked waits for her, and one that's out is recalled" {
   play(() => {
     (librarian, ann) = (stocked(), translator("ann"))
-    (commentary, anthology) = (ann.book(2, 1, 20), ann.book(23, 1, 20))
-    hand(librarian, commentary)
+    (collected, waiting) = (ann.book(2, 1, 20), ann.book(23, 1, 20))
+    hand(librarian, collected)
     find_translation_in(librarian, 2)
     gogol = begun(ann.client, "Shinel")
     expect statuses(ann.client, ann.project_id) == [:recalled, :held]
-    expect hand(librarian, anthology) fails e and e.message.contains("is sealed for ann")
+    expect hand(librarian, waiting) fails e and e.message.contains("is sealed for ann")
 
     ann.client.send(Server.projects.lift_seal(ann.project_id))
-    expect hand(librarian, anthology) fails e and e.message.contains("is sealed for ann")
+    expect hand(librarian, waiting) fails e and e.message.contains("is sealed for ann")
     ann.client.send(Server.projects.lift_seal(gogol))
-    hand(librarian, anthology)
+    hand(librarian, waiting)
   })
 }
 

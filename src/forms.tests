@@ -3,17 +3,13 @@
 import test_tabs { BrowserTab, css }
 import server/scenarios { TestClient, wait }
 import ../share/languages { Language }
-import ./account { joined }
-import ./booking { Translator, translator }
-import ./corrections { correct_work }
+import ./catalog
+import ./helpers { Translator, begun, correct_work, joined, play, stocked, translator, work_id }
 import ./holdings { Work }
 import ./loans
-import ./main { play }
-import ./projects { begun, work_id }
+import ./projects
 import ./requests
-import ./samples { stocked }
 import ./works
-import ./catalog
 
 with scenarios, test_tabs
 

@@ -1,76 +1,24 @@
 // Serving the line. The numbered cases are those of the ticket that added it.
 import calls { Edit, Seen }
 import tasks
-import server/scenarios { TestClient, kill, move_clock, start, wait }
-import ../share/days { Days, days_from }
-import ./account { joined }
-import ./booking { Translator, march, promised, translator }
+import server/scenarios { kill, move_clock, start, wait }
+import ../share/days { Days }
+import ./booking
 import ./cataloging
-import ./comparison { book_set, booked_set_of }
+import ./comparison
 import ./copies
-import ./desk { find_translation_in, hand, statuses }
-import ./main { play }
-import ./loans
-import ./people { invited }
-import ./projects { begun }
+import ./desk
+import ./helpers {
+  Cast, Translator, all_three, anthology, ask, ask_set, begun, book_set, booked_set_of, bookings,
+  cast, commentary, find_translation_in, hand, invited, lend, manners, march, play, promised,
+  source_text, statuses, stocked, take_back, translator, tresor, whole_line,
+}
+import ./people
+import ./projects
 import ./renewal
-import ./requests { ask, ask_set, whole_line }
-import ./samples { stocked }
+import ./requests
 
 with scenarios
-
-// These are volume numbers. The source text, the new version and the Trésor have two copies.
-pub const source_text = 1
-pub const commentary = 2
-pub const manners = 3
-pub const new_version = 4
-pub const anthology = 6
-pub const tresor = 10
-
-// Ann, Bo and Cy translate Madame Bovary into English, and Di into German.
-pub data Cast {
-  librarian: TestClient,
-  ann: Translator,
-  bo: Translator,
-  cy: Translator,
-  di: Translator,
-}
-
-pub fn cast() -> Cast {
-  (librarian, client) = (stocked(), joined("di"))
-  di = Translator { project_id: begun(client, "Madame Bovary", :german), client }
-  Cast { librarian, ann: translator("ann"), bo: translator("bo"), cy: translator("cy"), di }
-}
-
-// Books a volume and hands it over. It returns the loan's id.
-pub fn lend(
-  librarian: TestClient,
-  who: Translator,
-  volume_number: Int,
-  last: Int,
-  copy_index: Int = 0,
-) -> Text {
-  id = who.book(volume_number, 1, last)
-  hand(librarian, id, copy_index)
-  id
-}
-
-pub fn take_back(librarian: TestClient, id: Str) { _ = librarian.send(Server.desk.take_back([id])) }
-
-// What she has yet to collect, as the volume and two days of March.
-pub fn bookings(who: Translator) -> List<(Int, Int, Int)> {
-  who.client.send(Server.loans.of_project(who.project_id)).loans
-    .filter(
-      it => it.statuses.any(status => status is :upcoming | :ready | :held | :delayed | :blocked)
-    )
-    .map(
-      it => (
-        it.volume_number,
-        days_from(march(0), it.days.first),
-        days_from(march(0), it.days.last),
-      )
-    )
-}
 
 // ## Bookings that have lost their copy
 
@@ -185,7 +133,6 @@ test "case 1: a booking that races the return doesn't jump the line" {
 test "case 3: a set that's booked gives its old weeks to an older request" {
   play(() => {
     Cast { librarian, ann, bo, cy, .. } = cast()
-    all_three = [manners, new_version, anthology]
     book_set(bo, 8, volumes: [anthology])
     book_set(ann, 36)
     ask_set(cy, [manners], 1, 36, 36)

@@ -1,17 +1,11 @@
-import server/scenarios { Checkpoint, checkpoint, kill, last_as_reply, set_peer, start, wait }
-import ./comparison { book_set }
-import ./line { Cast, anthology, bookings, cast, commentary, lend, manners, take_back, tresor }
-import ./main { play, play_with }
-import ./requests { ask, ask_set, requests_of, whole_line }
+import server/scenarios { checkpoint, kill, set_peer, start, wait }
 import ./desk
+import ./helpers {
+  Cast, anthology, ask, ask_set, book_set, bookings, cast, commentary, lend, mail_to, manners, play,
+  play_with, requests_of, take_back, tresor, whole_line,
+}
 
 with scenarios
-
-// The text of each mail that has reached her, without its link.
-pub fn mail_to(name: Str, since: Checkpoint) -> List<Text> {
-  since.outgoing_calls("MAIL {name}@example.com")
-    .map(call => Text(last_as_reply([call]).body.replace("\r\n", "\n").cut_text("\n\nhttps:").0))
-}
 
 const anns_week =
   "Your request has been booked for March 10, 2027 to March 16, 2027:\n\n- Lire Madame Bovary"

@@ -1,14 +1,11 @@
 // What the desk and a project's screen show of loans.
 import test_tabs { css, in_row }
 import server/scenarios { wait }
-import ./booking { Translator, translator }
-import ./comparison { book_set }
+import ./booking
 import ./copies
-import ./desk { find_translation_in, hand, statuses }
-import ./main { play }
-import ./projects { begun }
-import ./requests { ask }
-import ./samples { stocked }
+import ./helpers {
+  Translator, ask, begun, book_set, find_translation_in, hand, play, statuses, stocked, translator,
+}
 
 with scenarios, test_tabs
 

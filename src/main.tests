@@ -1,26 +1,11 @@
 // Scenes run the real main on a simulated network, disk and clock.
 import server/members
 import server/scenarios
-import ./account { joined, signed_in }  // so that stet eval has `joined`
+import ./helpers { joined, signed_in }  // so that stet eval has `joined`
 import ./holdings { Work }
+import ./projects
 import ./roles { Role }
 import ./seal { Project }
-import ./projects
-
-// Starts the server and runs a scene.
-pub fn play(scene: fn()) { play_with([], scene) }
-
-pub fn play_with(more_settings: [Str], scene: fn()) {
-  settings: [Str] = [
-    "ADMIN_EMAIL=admin@example.com",
-    "ADMIN_PASSWORD=a-password",
-    "SMTP={scenarios.mail_relay_address("smtp")}",
-    "MAIL_FROM=app@example.com",
-    "SITE_URL=https://app.example",
-  ]
-
-  scenarios.run(main, settings: settings + more_settings, scene)
-}
 
 // An earlier release saved a project with no address.
 fn save_older_project() {

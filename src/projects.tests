@@ -1,20 +1,9 @@
 import test_tabs { css }
 import server/scenarios { TestClient, kill, start, wait }
-import ./account { joined }
-import ./main { play }
-import ./samples { stocked }
+import ./catalog
+import ./helpers { begun, joined, play, stocked }
 
 with scenarios
-
-// Begins a project on one of the sample works, and returns its id.
-pub fn begun(translator: TestClient, title: Str, language: Language = :english) -> Text {
-  translator.send(Server.projects.begin("My {title}", work_id(translator, title), language))
-}
-
-pub fn work_id(reader: TestClient, title: Str) -> Text {
-  listed = reader.send(Server.works.list())
-  copy (listed.first_where(it => it.work.title == title) else panic("no such work")).id
-}
 
 fn sealed_for(reader: TestClient) -> List<Int> {
   reader.send(Server.catalog.search("")).filter(it => it.is_sealed).map(it => it.number)

@@ -1,9 +1,8 @@
 import test_tabs { css }
 import server/scenarios { wait }
-import ./booking { Translator, march, promised, translator }
-import ./desk { find_translation_in, hand }
-import ./main { play }
-import ./samples { stocked }
+import ./helpers {
+  Translator, find_translation_in, hand, march, play, promised, stocked, translator,
+}
 import ./loans
 
 with scenarios

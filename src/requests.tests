@@ -1,58 +1,17 @@
 import calls { Edit }
 import test_tabs { css }
 import server/scenarios { TestClient, wait }
-import ./booking { Translator, march, translator }
 import ./cataloging
-import ./comparison { book_set }
-import ./desk { find_translation_in, hand }
-import ./line { Cast, anthology, cast, commentary, lend, manners, new_version, tresor }
-import ./main { play }
-import ./projects { begun }
-import ./samples { stocked }
 import ./copies
+import ./desk
+import ./helpers {
+  Cast, Translator, anthology, ask, ask_set, begun, book_set, cast, commentary, find_translation_in,
+  hand, lend, manners, march, new_version, play, requests_of, stocked, translator, tresor,
+  whole_line,
+}
+import ./projects
 
 with scenarios
-
-// `earliest` and `latest` are days of March.
-pub fn ask(
-  who: Translator,
-  volume_number: Int,
-  day_count: DayCount,
-  earliest: Int,
-  latest: Int,
-) -> ignorable Days? {
-  who.client.send(
-    Server.requests.ask_for_volume(
-      who.project_id,
-      volume_number,
-      day_count,
-      march(earliest),
-      march(latest),
-    )
-  )
-}
-
-pub fn ask_set(
-  who: Translator,
-  volumes: List<Int>,
-  weeks: Weeks,
-  earliest: Int,
-  latest: Int,
-) -> ignorable Days? {
-  who.client.send(
-    Server.requests.ask_for_set(who.project_id, volumes, weeks, march(earliest), march(latest))
-  )
-}
-
-pub fn requests_of(who: Translator) -> List<ListedRequest> {
-  who.client.send(Server.requests.of_project(who.project_id))
-}
-
-// The whole line, as each translator's name and the volumes that she asked for.
-pub fn whole_line(librarian: TestClient) -> List<(Text, List<Int>)> {
-  librarian.send(Server.requests.everyones())
-    .map(it => (Text(it.translator.cut(' ').0), it.volume_numbers))
-}
 
 // Withdraws the only copy of each, so that a request for it has to wait.
 fn withdraw_all(librarian: TestClient, volume_numbers: [Int]) {

@@ -1,9 +1,9 @@
 // These tests break each rule in rules.stet on purpose. The mutations never do, so nothing else
 // would notice if a rule were weakened or removed.
 
-import ../share/languages { Language }
 import ../share/days { Days }
-import ./booking { march }
+import ../share/languages { Language }
+import ./helpers { march }
 import ./holdings { Part }
 import ./loan { Stage }
 

@@ -1,11 +1,12 @@
 import test_tabs { css }
 import server/scenarios { move_clock, wait }
-import ./account { signed_in }
-import ./booking { Translator, march, translator }
-import ./desk { find_translation_in, hand }
-import ./main { play, play_with }
-import ./projects { begun }
-import ./samples { stocked }
+import ./booking
+import ./desk
+import ./helpers {
+  Translator, begun, find_translation_in, hand, march, play, play_with, signed_in, stocked,
+  translator,
+}
+import ./projects
 
 with scenarios, test_tabs
 

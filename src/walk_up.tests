@@ -4,26 +4,21 @@ import test_tabs { BrowserTab, css }
 import server/scenarios {
   TestClient, becomes_true, checkpoint, kill, move_clock, set_peer, start, wait,
 }
-import ./account { joined_as, signed_in }
-import ./booking { Translator, march, promised, translator }
+import ./booking
 import ./copies
-import ./line { Cast, bookings, cast, commentary, source_text, take_back, tresor }
-import ./line_mail { mail_to }
+import ./helpers {
+  Cast, Translator, ask, begun, bookings, cast, commentary, id_of, invited, joined_as, lend_copy,
+  mail_to, march, play, play_with, promised, signed_in, source_text, stocked, take_back, translator,
+  tresor, whole_line,
+}
 import ./loans { LoanList }
-import ./main { play, play_with }
-import ./people { id_of, invited }
-import ./projects { begun }
+import ./people
+import ./projects
 import ./renewal
-import ./requests { ListedRequest, ask, whole_line }
-import ./samples { stocked }
+import ./requests { ListedRequest }
 import ./statement { Statement }
 
 with scenarios
-
-// Returns the loan's id.
-pub fn lend_copy(librarian: TestClient, typed: Str, who: Translator, last: Int = 28) -> Text {
-  librarian.send(Server.walk_up.lend(typed, who.project_id, march(last))).loan_id
-}
 
 // Returns the reason, once it has checked that nothing of hers has changed, and nobody was mailed.
 fn refusal(librarian: TestClient, typed: Str, who: Translator, last: Int = 28) -> Text {

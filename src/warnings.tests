@@ -1,17 +1,12 @@
 // What she and the desk are told when something is wrong with a loan, or several things are.
 import test_tabs { BrowserTab, css, in_row }
 import server/scenarios { TestClient, wait }
-import ./account { joined }
-import ./booking { Translator, translator }
-import ./comparison { book_set }
 import ./copies
-import ./desk { hand }
-import ./line { take_back }
+import ./helpers {
+  Translator, begun, book_set, hand, joined, lend_copy, play, stocked, take_back, translator,
+}
 import ./loans
-import ./main { play }
-import ./projects { begun }
-import ./samples { stocked }
-import ./walk_up { lend_copy }
+import ./projects
 
 with scenarios, test_tabs
 
@@ -165,10 +160,10 @@ test "each project that seals it warns her as soon as it's begun, and a libraria
       Translator { ..dante, project_id: begun(dante.client, title) }
     }) else panic("there are two")
 
-    anthology = "A Century of French Writing 0006-A"
+    in_both = "A Century of French Writing 0006-A"
     for reader in [copy dante.client, copy librarian] {
       tab = reader.open_tab("/projects/{flaubert.project_id}")
-      expect recalls(tab) == ["Madame Bovary: Provincial Manners 0003-A", anthology]
+      expect recalls(tab) == ["Madame Bovary: Provincial Manners 0003-A", in_both]
       expect tab.has_text(css(".recall"), "return them unread")
       expect tab.has_text(css("#loans"), "Nothing is out or booked for this project.")
     }
@@ -176,7 +171,7 @@ test "each project that seals it warns her as soon as it's begun, and a libraria
     dante.client.send(Server.projects.lift_seal(flaubert.project_id))
     expect recalls(screen_of(flaubert)).is_empty()
     tab = screen_of(baudelaire)
-    expect recalls(tab) == [anthology] and tab.has_text(css(".recall"), "return it unread")
+    expect recalls(tab) == [in_both] and tab.has_text(css(".recall"), "return it unread")
     expect recalls(screen_of(translator("bo"))).is_empty()
   })
 }

@@ -5,28 +5,26 @@ import time { Date }
 import server/scenarios { Checkpoint, TestClient, checkpoint, kill, start, wait }
 import ../share/days { Days }
 import ../share/languages { Language }
-import ./account { joined, signed_in }
-import ./booking { Translator, march }
+import ./booking
+import ./catalog
 import ./cataloging { PartEntry }
-import ./comparison { Weeks, book_set, booked_set_of }
+import ./comparison
 import ./copies
-import ./corrections { correct_work }
-import ./desk { hand }
-import ./line_mail { mail_to }
+import ./desk
+import ./helpers {
+  Translator, ask, ask_set, begun, book_set, booked_set_of, correct_work, hand, id_of, joined, lend,
+  lend_copy, mail_to, march, play, signed_in, stocked, take_back, translator, work_id,
+}
 import ./loans { ListedLoan, Status }
-import ./main { play }
 import ./model {
   Action, Model, ModelCorrection, ModelLoan, ModelMail, ModelProject, ModelRequest, ModelVolume,
   Subject, by_hand,
 }
-import ./people { id_of }
-import ./projects { begun, work_id }
+import ./people
+import ./projects
 import ./renewal
-import ./requests { DayCount, ListedRequest, ask, ask_set }
-import ./samples { stocked }
-import ./catalog
+import ./requests { ListedRequest }
 import ./statement
-import ./walk_up { lend_copy }
 
 // ## The steps
 

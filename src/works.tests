@@ -2,15 +2,12 @@ import test_tabs { css, open_tab }
 import server/members
 import server/saved_state
 import server/scenarios { TestClient, anonymous, wait }
-import ./account { join_by_form, joined, signed_in }
-import ./booking { translator }
-import ./corrections { correct_work }
+import ./helpers {
+  correct_work, invited, join_by_form, joined, play, signed_in, stocked, translator, work_id,
+}
 import ./holdings { Name, Title }
-import ./main { play }
-import ./people { invited }
-import ./projects { work_id }
+import ./main
 import ./roles { Role }
-import ./samples { stocked }
 import ./statement
 
 with scenarios
