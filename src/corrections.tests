@@ -1,41 +1,19 @@
 // What her account says about corrections to the catalog.
-import calls { Edit }
 import tasks
 import test_tabs { BrowserTab, css }
 import server/scenarios { TestClient, kill, move_clock, start, wait }
 import ../share/languages { Language }
-import ./booking
-import ./cataloging { Entry, PartEntry }
-import ./desk
+import ./cataloging { PartEntry }
 import ./helpers {
-  Translator, anthology, begun, correct_work, find_translation_in, hand, invited, play, signed_in,
-  stocked, translator, work_id,
+  Translator, anthology, begun, borrow_and_return, correct_entry, correct_work, find_translation_in,
+  hand, invited, play, signed_in, stocked, take_chapter_off, translator, work_id,
 }
 import ./projects
 import ./statement
 
 with scenarios, test_tabs
 
-fn correct_entry(librarian: TestClient, volume_number: Int, correct: fn(edit Entry)) {
-  entry = librarian.send(Server.cataloging.entry(volume_number))
-  var corrected = copy entry
-  correct(edit corrected)
-  _ = librarian.send(Server.cataloging.update(volume_number, Edit.of(entry, corrected)))
-}
-
-fn take_chapter_off(librarian: TestClient) {
-  correct_entry(librarian, anthology, entry => { _ = entry.parts.remove(1) })
-}
-
-// She's handed the volume, and brings it back.
-fn lend(librarian: TestClient, who: Translator, volume_number: Int) {
-  today = who.client.send(Server.booking.availability(volume_number)).today
-  id = who.client.send(Server.booking.book(volume_number, who.project_id, today, today))
-  hand(librarian, id)
-  _ = librarian.send(Server.desk.take_back([id]))
-}
-
-fn account_of(who: Translator) -> BrowserTab {
+fn account_tab(who: Translator) -> BrowserTab {
   who.client.open_tab("/projects/{who.project_id}/account")
 }
 
@@ -56,7 +34,7 @@ test "it says that a translation was taken off a volume that she was then handed
     wait(24h)
     ann.client.send(Server.projects.lift_seal(ann.project_id))
 
-    tab = account_of(ann)
+    tab = account_tab(ann)
     expect tab.texts(css("#before cite")) == ["A Century of French Writing"]
     expect tab.count(css("#before b")) == 0
     expect tab.texts(css("#corrections h2")) == ["Corrections to the catalog"]
@@ -85,7 +63,7 @@ test "a translation that's put back is counted again, and both corrections outla
       start([])
     }
 
-    tab = account_of(ann)
+    tab = account_tab(ann)
     expect tab.texts(css("#before b")) == ["Earlier translation by Alec Tennant"]
     expect tab.texts(css(".finding")) == [summary("1 loan", "before the seal was lifted")]
     expect tab.texts(css("#corrections td:first-child")) == ["Mar 2, 2027", "Mar 4, 2027"]
@@ -101,7 +79,7 @@ test "it has a volume that she had for another project, and that was corrected b
     wait(24h)
     take_chapter_off(librarian)
     wait(24h)
-    tab = account_of(Translator { ..dante, project_id: begun(dante.client, "Madame Bovary") })
+    tab = account_tab(Translator { ..dante, project_id: begun(dante.client, "Madame Bovary") })
     expect tab.texts(css("#corrections .change")) == ["Translation by Alec Tennant taken off"]
     expect tab.texts(css("#before cite")) == ["A Century of French Writing"]
     expect tab.count(css("small", text: "Borrowed for another project")) == 1
@@ -117,11 +95,11 @@ test "the summary counts each such loan before the lifting, and none after it" {
   play(() => {
     (librarian, ann) = (stocked(), translator("ann"))
     take_chapter_off(librarian)
-    for number in [anthology, 1, anthology, 2] { lend(librarian, ann, number) }
+    for number in [anthology, 1, anthology, 2] { borrow_and_return(librarian, ann, number) }
     find_translation_in(librarian, 2)
     ann.client.send(Server.projects.lift_seal(ann.project_id))
-    lend(librarian, ann, anthology)
-    expect account_of(ann).texts(css(".finding"))
+    borrow_and_return(librarian, ann, anthology)
+    expect account_tab(ann).texts(css(".finding"))
       == ["{summary("1 loan", "before the seal was lifted")} {caveat("2 loans were")}"]
   })
 }
@@ -133,7 +111,7 @@ test "it says that her work was retitled" {
       work.title = "Salammbô"
     })
 
-    tab = account_of(ann)
+    tab = account_tab(ann)
     expect tab.texts(css("hgroup cite")) == ["Salammbô"]
     expect tab.texts(css("#corrections .change"))
       == ["Title changed from “Madame Bovary” to “Salammbô”"]
@@ -151,7 +129,7 @@ test "a correction isn't listed if it came before she began, or she never had th
     bo = translator("bo")
     hand(signed_in("admin"), bo.book(anthology, 2, 9))
     for who in [bo, Translator { ..ann, client: signed_in("ann") }] {
-      tab = account_of(who)
+      tab = account_tab(who)
       expect tab.has_text(css(".finding"), "no loan") and tab.count(css("#corrections")) == 0
     }
   })
@@ -169,11 +147,11 @@ test "other corrections aren't listed, and a retitling is, though the clock was 
     })
 
     correct_work(librarian, work_id(librarian, "Inferno"), work => { work.title = "Commedia" })
-    expect account_of(ann).count(css("#corrections")) == 0
+    expect account_tab(ann).count(css("#corrections")) == 0
 
     move_clock(-48h)
     correct_work(signed_in("admin"), bovary, work => { work.title = "Salammbô" })
-    tab = account_of(Translator { ..ann, client: signed_in("ann") })
+    tab = account_tab(Translator { ..ann, client: signed_in("ann") })
     expect tab.texts(css("hgroup cite")) == ["Salammbô"]
     expect tab.texts(css("#corrections td:first-child")) == ["Feb 28, 2027"]
     expect tab.texts(css("#corrections .change"))
@@ -189,7 +167,7 @@ test "a change of author or language is listed, even after the lifting, but not 
     ann = translator("ann")
     ann.client.send(Server.projects.lift_seal(ann.project_id))
     correct_work(librarian, bovary, work => { (work.author, work.language) = ("Colet", :latin) })
-    expect account_of(ann).texts(css("#corrections .change"))
+    expect account_tab(ann).texts(css("#corrections .change"))
       == ["Author changed from “Flaubert, G.” to “Colet”", "Language changed from French to Latin"]
   })
 }
@@ -199,20 +177,20 @@ test "a librarian may correct an entry for her own project, and its account says
     (_, (client, _), ann) = (stocked(), invited("di", :staff), translator("ann"))
     di = Translator { project_id: begun(client, "Madame Bovary"), client }
     take_chapter_off(di.client)
-    lend(di.client, di, anthology)
-    lend(di.client, ann, anthology)
-    expect account_of(di).texts(css("#corrections td:last-child :is(span, b)"))
+    borrow_and_return(di.client, di, anthology)
+    borrow_and_return(di.client, ann, anthology)
+    expect account_tab(di).texts(css("#corrections td:last-child :is(span, b)"))
       == ["di", "This project’s own translator"]
-    expect account_of(ann).texts(css("#corrections td:last-child")) == ["di"]
+    expect account_tab(ann).texts(css("#corrections td:last-child")) == ["di"]
   })
 }
 
 fn changes_to_anthology(correct: fn(edit List<PartEntry>)) -> List<Text> {
   (librarian, ann) = (stocked(), translator("ann"))
   ann.client.send(Server.projects.lift_seal(ann.project_id))
-  lend(librarian, ann, anthology)
+  borrow_and_return(librarian, ann, anthology)
   correct_entry(librarian, anthology, entry => correct(edit entry.parts))
-  account_of(ann).texts(css("#corrections .change"))
+  account_tab(ann).texts(css("#corrections .change"))
 }
 
 type PartEdit = work | language | form | name | order | replacement | swap | same_id
@@ -252,7 +230,7 @@ test "a long list of corrections isn't cut into pages" {
       correct_work(librarian, bovary, work => { work.title = "Title {n}" })
     }
 
-    expect account_of(ann).count(css("#corrections .change")) == 27
+    expect account_tab(ann).count(css("#corrections .change")) == 27
   })
 }
 
@@ -329,7 +307,7 @@ fn make_slip(librarian: TestClient, bovary: Str, slip: Slip, new_id: Int) {
 data Printout { work: List<Text>, translations: List<Text>, changes: List<Text> }
 
 fn printout(who: Translator) -> Printout {
-  tab = account_of(who)
+  tab = account_tab(who)
   printed = Printout {
     work: tab.texts(css("hgroup p:has(cite)")),
     translations: tab.texts(css("#before b, #after b")).sorted(),
@@ -348,7 +326,7 @@ test "no correction changes the work or the translations on her account, unless 
   play(() => {
     var librarian = stocked(), ann = translator("ann", "Inferno")
     (inferno, bovary) = (copy ann.project_id, work_id(librarian, "Madame Bovary"))
-    lend(librarian, ann, anthology)
+    borrow_and_return(librarian, ann, anthology)
     ann.project_id = begun(ann.client, "Madame Bovary")
     for step, happening in happenings {
       // A sealed volume, a second lifting or an entry that contradicts itself is refused.
@@ -363,7 +341,7 @@ test "no correction changes the work or the translations on her account, unless 
         }
         :borrow(volume, is_for_inferno) => {
           who = if is_for_inferno { Translator { ..ann, project_id: inferno } } else { ann }
-          lend(librarian, who, volume_numbers[volume])
+          borrow_and_return(librarian, who, volume_numbers[volume])
         }
         :lift => ann.client.send(Server.projects.lift_seal(ann.project_id))
         :set_clock_back => {

@@ -2,6 +2,8 @@
 import calls { Edit, Seen }
 import test_tabs { BrowserTab }
 import time { Date }
+import server/members
+import server/saved_state
 import server/scenarios {
   Checkpoint, Reply, TestClient, anonymous, as_user, becomes_true, checkpoint, last_as_reply,
 }
@@ -10,7 +12,7 @@ import ../share/joining { anyone_may_join }
 import ../share/languages { Language }
 import ./account
 import ./booking
-import ./cataloging { PartEntry }
+import ./cataloging { Entry, PartEntry }
 import ./comparison { BookedSet, Weeks }
 import ./desk { Handover }
 import ./holdings { Work }
@@ -22,6 +24,7 @@ import ./requests { DayCount, ListedRequest }
 import ./reset
 import ./roles { Role }
 import ./samples
+import ./state { Author, State, database }
 import ./walk_up
 import ./works
 
@@ -30,16 +33,40 @@ import ./works
 // Starts the server and runs a scene.
 pub fn play(scene: fn()) { play_with([], scene) }
 
+const admin_settings: [Str] = ["ADMIN_EMAIL=admin@example.com", "ADMIN_PASSWORD=a-password"]
+
 pub fn play_with(more_settings: [Str], scene: fn()) {
-  settings: [Str] = [
-    "ADMIN_EMAIL=admin@example.com",
-    "ADMIN_PASSWORD=a-password",
+  mail_settings: [Str] = [
     "SMTP={scenarios.mail_relay_address("smtp")}",
     "MAIL_FROM=app@example.com",
     "SITE_URL=https://app.example",
   ]
 
-  scenarios.run(main.main, settings: settings + more_settings, scene)
+  scenarios.run(main.main, settings: admin_settings + mail_settings + more_settings, scene)
+}
+
+// Starts the server on rows that no call would save today. `save` adds them in the admin's name.
+pub fn play_on_older_data(save: concurrent fn(edit State, Author), scene: fn()) {
+  scenarios.run(() => {
+    save_as_admin(save) catch e { panic("couldn't save the older data: {e}") }
+    main.main()
+  }, settings: admin_settings, scene)
+}
+
+fn save_as_admin(save: concurrent fn(edit State, Author)) {
+  with saved_state.Store = database.open(state.store_options) {
+    members.add_admin_from_env_with(
+      "ADMIN_EMAIL",
+      "ADMIN_PASSWORD",
+      database,
+      Role.admin.rank(),
+      (draft, admin) => save(edit draft.state, Author {
+        user_id: admin.id,
+        is_librarian: true,
+        now: draft.tx.now,
+      }),
+    )
+  }
 }
 
 // ## Accounts
@@ -146,18 +173,24 @@ pub fn correct_work(librarian: TestClient, id: Str, correct: fn(edit Work)) {
   _ = librarian.send(Server.works.update(id, Edit.of(work, corrected)))
 }
 
-// Has the librarian find an English Madame Bovary at the back of a volume.
-pub fn find_translation_in(librarian: TestClient, volume_number: Int) {
+pub fn correct_entry(librarian: TestClient, volume_number: Int, correct: fn(edit Entry)) {
   entry = librarian.send(Server.cataloging.entry(volume_number))
   var corrected = copy entry
-  corrected.parts.push(PartEntry {
-    id: 99,
-    work_id: work_id(librarian, "Madame Bovary"),
-    form: :translation,
-    language: :english,
-  })
-
+  correct(edit corrected)
   _ = librarian.send(Server.cataloging.update(volume_number, Edit.of(entry, corrected)))
+}
+
+// Has the librarian take the chapter of Madame Bovary off the anthology's entry.
+pub fn take_chapter_off(librarian: TestClient) {
+  correct_entry(librarian, anthology, entry => { _ = entry.parts.remove(1) })
+}
+
+// Has the librarian find an English Madame Bovary at the back of a volume.
+pub fn find_translation_in(librarian: TestClient, volume_number: Int) {
+  bovary = work_id(librarian, "Madame Bovary")
+  correct_entry(librarian, volume_number, entry => {
+    entry.parts.push(PartEntry { id: 99, work_id: bovary, form: :translation, language: :english })
+  })
 }
 
 // ## Translators and their projects
@@ -250,12 +283,12 @@ pub fn hand(librarian: TestClient, loan_id: Str, copy_index: Int = 0) {
 pub fn take_back(librarian: TestClient, id: Str) { _ = librarian.send(Server.desk.take_back([id])) }
 
 // Returns the loan's id.
-pub fn lend_copy(librarian: TestClient, typed: Str, who: Translator, last: Int = 28) -> Text {
+pub fn lend_at_desk(librarian: TestClient, typed: Str, who: Translator, last: Int = 28) -> Text {
   librarian.send(Server.walk_up.lend(typed, who.project_id, march(last))).loan_id
 }
 
-// Books a volume and hands it over. It returns the loan's id.
-pub fn lend(
+// She books a volume from March 1, and is handed it. This returns the loan's id.
+pub fn book_and_collect(
   librarian: TestClient,
   who: Translator,
   volume_number: Int,
@@ -264,6 +297,19 @@ pub fn lend(
 ) -> Text {
   id = who.book(volume_number, 1, last)
   hand(librarian, id, copy_index)
+  id
+}
+
+// She books a volume for today, is handed it, and brings it back. This returns the loan's id.
+pub fn borrow_and_return(
+  librarian: TestClient,
+  who: Translator,
+  volume_number: Int,
+) -> ignorable Text {
+  today = who.client.send(Server.booking.availability(volume_number)).today
+  id = who.client.send(Server.booking.book(volume_number, who.project_id, today, today))
+  hand(librarian, id)
+  take_back(librarian, id)
   id
 }
 

@@ -1,5 +1,5 @@
 // Serving the line. The numbered cases are those of the ticket that added it.
-import calls { Edit, Seen }
+import calls { Seen }
 import tasks
 import server/scenarios { kill, move_clock, start, wait }
 import ../share/days { Days }
@@ -9,9 +9,10 @@ import ./comparison
 import ./copies
 import ./desk
 import ./helpers {
-  Cast, Translator, all_three, anthology, ask, ask_set, begun, book_set, booked_set_of, bookings,
-  cast, commentary, find_translation_in, hand, invited, lend, manners, march, play, promised,
-  source_text, statuses, stocked, take_back, translator, tresor, whole_line,
+  Cast, Translator, all_three, anthology, ask, ask_set, begun, book_and_collect, book_set,
+  booked_set_of, bookings, cast, commentary, correct_entry, find_translation_in, hand, invited,
+  manners, march, play, promised, source_text, statuses, stocked, take_back, translator, tresor,
+  whole_line,
 }
 import ./people
 import ./projects
@@ -77,7 +78,10 @@ test "case 6: a booking on a withdrawn copy comes before a request" {
 test "case 7: a booking on an overdue copy comes before a request" {
   play(() => {
     Cast { librarian, ann, bo, cy, di } = cast()
-    (_, id) = (lend(librarian, bo, source_text, 7), lend(librarian, di, source_text, 20, 1))
+    (_, id) = (
+      book_and_collect(librarian, bo, source_text, 7),
+      book_and_collect(librarian, di, source_text, 20, 1),
+    )
     _ = cy.book(source_text, 8, 14)
     ask(ann, source_text, 3, 8, 12)
     wait(8 * 24h)
@@ -93,7 +97,7 @@ test "case 7: a booking on an overdue copy comes before a request" {
 test "case 1: an early return goes to those in line, oldest first" {
   play(() => {
     Cast { librarian, ann, bo, cy, di } = cast()
-    id = lend(librarian, bo, commentary, 28)
+    id = book_and_collect(librarian, bo, commentary, 28)
     expect ask(ann, commentary, 7, 1, 20) is none and ask(cy, commentary, 7, 1, 20) is none
     asks_again = each(false, true)
     if asks_again { ask(ann, commentary, 7, 1, 20) }
@@ -109,7 +113,7 @@ test "case 1: an early return goes to those in line, oldest first" {
 test "case 1: a booking that races the return doesn't jump the line" {
   play(() => {
     Cast { librarian, ann, bo, cy, di } = cast()
-    id = lend(librarian, bo, commentary, 28)
+    id = book_and_collect(librarian, bo, commentary, 28)
     for who in [copy ann, copy cy] { ask(who, commentary, 7, 1, 20) }
     move_clock(9 * 24h)
     simulate(only: [], () => {
@@ -148,7 +152,7 @@ test "case 3: a set that's booked gives its old weeks to an older request" {
 test "case 4: a set that can't be had whole is passed over, and keeps its place" {
   play(() => {
     Cast { librarian, ann, cy, di, .. } = cast()
-    ids = [manners, anthology].map(it => lend(librarian, di, it, 28))
+    ids = [manners, anthology].map(it => book_and_collect(librarian, di, it, 28))
     ask_set(ann, [manners, anthology], 1, 1, 20)
     ask_set(cy, [manners], 1, 1, 20)
     wait(4 * 24h)
@@ -163,7 +167,7 @@ test "case 4: a set that can't be had whole is passed over, and keeps its place"
 test "case 5: she's passed over while she has something overdue" {
   play(() => {
     Cast { librarian, ann, bo, cy, .. } = cast()
-    (bos, anns) = (bo.book(commentary, 1, 28), lend(librarian, ann, tresor, 3))
+    (bos, anns) = (bo.book(commentary, 1, 28), book_and_collect(librarian, ann, tresor, 3))
     for who in [copy ann, copy cy] { ask(who, commentary, 7, 1, 20) }
     wait(4 * 24h)
     bo.client.send(Server.booking.cancel(bos))
@@ -218,7 +222,7 @@ test "a disabled translator is passed over, and is served as soon as she's enabl
 test "a new day takes her under 40, and she's served before a renewal or an early handover" {
   play(() => {
     Cast { librarian, ann, bo, cy, .. } = cast()
-    (out, early) = (lend(librarian, bo, commentary, 2), cy.book(commentary, 5, 6))
+    (out, early) = (book_and_collect(librarian, bo, commentary, 2), cy.book(commentary, 5, 6))
     blocker = cy.book(commentary, 3, 4)
     ask(ann, commentary, 2, 3, 3)
     for day in 1..=40 { _ = ann.book(tresor, day, day) }
@@ -268,7 +272,7 @@ test "handing over another copy gives the promised one to the line" {
 test "a new copy, a loss and a correction each serve the line at once" {
   play(() => {
     Cast { librarian, ann, bo, cy, di } = cast()
-    (_, late) = (bo.book(commentary, 1, 28), lend(librarian, cy, tresor, 1))
+    (_, late) = (bo.book(commentary, 1, 28), book_and_collect(librarian, cy, tresor, 1))
     for who in [copy ann, copy cy, copy di] { ask(who, commentary, 7, 2, 20) }
     entry = librarian.send(Server.cataloging.entry(commentary))
     find_translation_in(librarian, commentary)
@@ -276,8 +280,7 @@ test "a new copy, a loss and a correction each serve the line at once" {
 
     librarian.send(Server.copies.add(commentary))
     expect bookings(di) == [(commentary, 2, 8)]
-    mistaken = librarian.send(Server.cataloging.entry(commentary))
-    _ = librarian.send(Server.cataloging.update(commentary, Edit.of(mistaken, entry)))
+    correct_entry(librarian, commentary, mistaken => { mistaken = entry })
     expect bookings(ann) == [(commentary, 9, 15)] and bookings(cy) == []
     _ = librarian.send(Server.copies.record_lost(late))
     expect bookings(cy) == [(commentary, 16, 22)]

@@ -1,8 +1,8 @@
 import server/scenarios { checkpoint, kill, set_peer, start, wait }
 import ./desk
 import ./helpers {
-  Cast, anthology, ask, ask_set, book_set, bookings, cast, commentary, lend, mail_to, manners, play,
-  play_with, requests_of, take_back, tresor, whole_line,
+  Cast, anthology, ask, ask_set, book_and_collect, book_set, bookings, cast, commentary, mail_to,
+  manners, play, play_with, requests_of, take_back, tresor, whole_line,
 }
 
 with scenarios
@@ -13,7 +13,7 @@ const anns_week =
 test "case 1: each is mailed only her own days" {
   play(() => {
     Cast { librarian, ann, bo, cy, .. } = cast()
-    (id, since) = (lend(librarian, bo, commentary, 28), checkpoint())
+    (id, since) = (book_and_collect(librarian, bo, commentary, 28), checkpoint())
     for who in [copy ann, copy cy] { ask(who, commentary, 7, 1, 20) }
     wait(9 * 24h)
     take_back(librarian, id)
@@ -32,7 +32,7 @@ test "case 1: each is mailed only her own days" {
 test "case 2: mail waits for the relay, and a request lapses though nobody uses the site" {
   play(() => {
     Cast { librarian, ann, bo, cy, .. } = cast()
-    (id, since) = (lend(librarian, bo, commentary, 28), checkpoint())
+    (id, since) = (book_and_collect(librarian, bo, commentary, 28), checkpoint())
     ask(ann, commentary, 7, 1, 20)
     ask(cy, commentary, 7, 1, 16)
     wait(9 * 24h)
@@ -96,7 +96,7 @@ test "a request lapses at the library's own midnight" {
 test "after a crash or a failing disk, she has the booking and its mail, or else her place" {
   play(() => {
     Cast { librarian, ann, bo, .. } = cast()
-    (id, since) = (lend(librarian, bo, commentary, 28), checkpoint())
+    (id, since) = (book_and_collect(librarian, bo, commentary, 28), checkpoint())
     ask(ann, commentary, 7, 10, 10)
     _ = simulate(() => librarian.post_call(Server.desk.take_back([id])))
     wait(15m)

@@ -1,13 +1,11 @@
-import calls { Edit }
 import test_tabs { css }
 import server/scenarios { TestClient, wait }
-import ./cataloging
 import ./copies
 import ./desk
 import ./helpers {
-  Cast, Translator, anthology, ask, ask_set, begun, book_set, cast, commentary, find_translation_in,
-  hand, lend, manners, march, new_version, play, requests_of, stocked, translator, tresor,
-  whole_line,
+  Cast, Translator, anthology, ask, ask_set, begun, book_and_collect, book_set, cast, commentary,
+  find_translation_in, hand, manners, march, new_version, play, requests_of, stocked,
+  take_chapter_off, translator, tresor, whole_line,
 }
 import ./projects
 
@@ -151,7 +149,7 @@ test "case 5: anything of her own that's in the way is shown in place of the cop
     with test_tabs {
   play(() => {
     Cast { librarian, ann, bo, .. } = cast()
-    _ = (bo.book(commentary, 1, 28), lend(librarian, ann, tresor, 3))
+    _ = (bo.book(commentary, 1, 28), book_and_collect(librarian, ann, tresor, 3))
     ask(ann, commentary, 7, 1, 20)
     expect reasons_shown(ann) == ["Waiting for “Lire Madame Bovary” to be free."]
     wait(4 * 24h)
@@ -170,10 +168,7 @@ test "her screen says if her own loans or a correction keep a set waiting" with 
     ann.client.send(Server.projects.lift_seal(ann.project_id))
     _ = ann.book(manners, 7, 9)
     for day in 1..=38 { _ = ann.book(tresor, day, day) }
-    entry = librarian.send(Server.cataloging.entry(anthology))
-    var corrected = copy entry
-    corrected.parts.remove(1)
-    _ = librarian.send(Server.cataloging.update(anthology, Edit.of(entry, corrected)))
+    take_chapter_off(librarian)
     expect reasons_shown(ann) == [
       "“A Century of French Writing” no longer lists a translation for this project.",
       "“Madame Bovary: Provincial Manners” is already in this borrower’s name for some of those days.",
@@ -240,7 +235,10 @@ test "case 1: the desk shows the line oldest first, and says whom a return was b
     with test_tabs {
   play(() => {
     Cast { librarian, ann, bo, cy, di } = cast()
-    _ = (lend(librarian, bo, commentary, 28), lend(librarian, di, manners, 28))
+    _ = (
+      book_and_collect(librarian, bo, commentary, 28),
+      book_and_collect(librarian, di, manners, 28),
+    )
     ask(cy, commentary, 7, 1, 20)
     ask_set(bo, [manners], 1, 1, 20)
     ask(ann, commentary, 7, 1, 20)
@@ -274,7 +272,7 @@ test "case 1: the desk shows the line oldest first, and says whom a return was b
 test "a return names only those who were booked for that volume" {
   play(() => {
     Cast { librarian, ann, cy, di, .. } = cast()
-    id = lend(librarian, di, manners, 28)
+    id = book_and_collect(librarian, di, manners, 28)
     book_set(ann, 36, volumes: [anthology])
     ask_set(cy, [anthology], 1, 36, 36)
     ask_set(ann, [manners, new_version], 1, 2, 2)

@@ -1,10 +1,9 @@
 import test_tabs { css }
 import server/scenarios { move_clock, wait }
-import ./booking
 import ./desk
 import ./helpers {
-  Translator, begun, find_translation_in, hand, march, play, play_with, signed_in, stocked,
-  translator,
+  Translator, begun, borrow_and_return, find_translation_in, hand, march, play, play_with,
+  signed_in, stocked, translator,
 }
 import ./projects
 
@@ -80,11 +79,7 @@ test "a period in which nothing was borrowed takes one line" {
 test "a long account isn't cut into pages" {
   play(() => {
     (librarian, ann) = (stocked(), translator("ann"))
-    for _ in 0..27 {
-      id = ann.book(1, 1, 1)
-      hand(librarian, id)
-      _ = librarian.send(Server.desk.take_back([id]))
-    }
+    for _ in 0..27 { borrow_and_return(librarian, ann, 1) }
 
     expect ann.client.open_tab("/projects/{ann.project_id}/account").count(css("#before cite"))
       == 27
@@ -183,13 +178,7 @@ test "whatever the clock does, each account has the order that things happened i
     var handed = List<Text>(), handed_by_lifting = Map<Text, List<Text>>()
     for happening in happenings {
       match happening {
-        :borrow => {
-          today = dante.client.send(Server.booking.availability(3)).today
-          id = dante.client.send(Server.booking.book(3, dante.project_id, today, today))
-          hand(librarian, id)
-          _ = librarian.send(Server.desk.take_back([id]))
-          handed.push(id)
-        }
+        :borrow => handed.push(borrow_and_return(librarian, dante, 3))
         :lift => {
           id = begun(dante.client, "Madame Bovary")
           dante.client.send(Server.projects.lift_seal(id))

@@ -7,7 +7,7 @@ import server/scenarios {
 import ./booking
 import ./copies
 import ./helpers {
-  Cast, Translator, ask, begun, bookings, cast, commentary, id_of, invited, joined_as, lend_copy,
+  Cast, Translator, ask, begun, bookings, cast, commentary, id_of, invited, joined_as, lend_at_desk,
   mail_to, march, play, play_with, promised, signed_in, source_text, stocked, take_back, translator,
   tresor, whole_line,
 }
@@ -24,7 +24,7 @@ with scenarios
 fn refusal(librarian: TestClient, typed: Str, who: Translator, last: Int = 28) -> Text {
   wait(1m)  // for any mail that's on its way
   (before, since) = (records(librarian, who), checkpoint())
-  _ = lend_copy(librarian, typed, who, last) catch e {
+  _ = lend_at_desk(librarian, typed, who, last) catch e {
     wait(1m)
     expect e.kind is :invalid and records(librarian, who) == before
     expect since.outgoing_calls("MAIL").is_empty()
@@ -42,7 +42,7 @@ fn records(librarian: TestClient, who: Translator) -> (LoanList, List<ListedRequ
   )
 }
 
-fn account_of(who: Translator) -> Statement {
+fn statement_of(who: Translator) -> Statement {
   who.client.send(Server.statement.of_project(who.project_id))
 }
 
@@ -72,7 +72,7 @@ test "a librarian finds a copy by its shelfmark, or is told what's wrong with th
 test "case 2: she has that very copy, and renews and returns it like any other" {
   play(() => {
     (librarian, ann) = (stocked(), translator("ann"))
-    id = lend_copy(librarian, "1-b", ann, 10)
+    id = lend_at_desk(librarian, "1-b", ann, 10)
     listed = ann.client.send(Server.loans.of_project(ann.project_id)).loans
     expect listed.map(it => (it.shelfmark, it.statuses, it.is_in_set))
       == [("0001-B", [:out], false)]
@@ -84,7 +84,7 @@ test "case 2: she has that very copy, and renews and returns it like any other" 
     expect promised(librarian, 1) == [(1, 1, 36)]
     wait(14 * 24h)
     take_back(librarian, id)
-    expect account_of(ann).before.map(it => (it.shelfmark, it.handed, it.closed))
+    expect statement_of(ann).before.map(it => (it.shelfmark, it.handed, it.closed))
       == [("0001-B", march(1), some(march(22)))]
   })
 }
@@ -92,18 +92,18 @@ test "case 2: she has that very copy, and renews and returns it like any other" 
 test "case 3: her account has each loan on its own side of the seal" {
   play(() => {
     (librarian, ann) = (stocked(), translator("ann"))
-    _ = lend_copy(librarian, "0010-A", ann)
+    _ = lend_at_desk(librarian, "0010-A", ann)
     ann.client.send(Server.projects.lift_seal(ann.project_id))
-    _ = lend_copy(librarian, "0011-A", ann)
-    expect account_of(ann).before.map(it => it.shelfmark) == ["0010-A"]
-    expect account_of(ann).after.map(it => it.shelfmark) == ["0011-A"]
+    _ = lend_at_desk(librarian, "0011-A", ann)
+    expect statement_of(ann).before.map(it => it.shelfmark) == ["0010-A"]
+    expect statement_of(ann).after.map(it => it.shelfmark) == ["0011-A"]
   })
 }
 
 test "case 4: each refusal has its own reason, and changes nothing" {
   play(() => {
     (librarian, ann, bo) = (stocked(), translator("ann"), translator("bo"))
-    _ = lend_copy(librarian, "0010-A", bo)
+    _ = lend_at_desk(librarian, "0010-A", bo)
     _ = librarian.send(Server.copies.withdraw(11, 0))
     for (typed, last, reason) in [
       ("9999-A", 28, "No volume has the number 9999."),
@@ -116,7 +116,7 @@ test "case 4: each refusal has its own reason, and changes nothing" {
       expect refusal(librarian, typed, ann, last) == reason
     }
 
-    _ = (lend_copy(librarian, "0002-A", ann, 1), lend_copy(librarian, "0001-A", ann, 84))
+    _ = (lend_at_desk(librarian, "0002-A", ann, 1), lend_at_desk(librarian, "0001-A", ann, 84))
     expect promised(librarian, 2) == [(0, 1, 1)] and promised(librarian, 1) == [(0, 1, 84)]
     wait(30 * 24h)  // Bo's days are over, but he still has the copy.
     expect refusal(signed_in("admin"), "0010-A", translator("cy"), 40).contains("already out to bo")
@@ -129,7 +129,7 @@ test "case 5: her usual limits apply, and a disabled translator is lent nothing"
     _ = ann.book(source_text, 8, 14)
     expect refusal(librarian, "0001-B", ann, 8)
       == "ann (ann@example.com) already has “Madame Bovary: mœurs de province”, out or booked, for some of those days."
-    _ = lend_copy(librarian, "0001-B", ann, 7)
+    _ = lend_at_desk(librarian, "0001-B", ann, 7)
     expect promised(librarian, source_text) == [(0, 8, 14), (1, 1, 7)]
 
     wait(8 * 24h)
@@ -146,7 +146,7 @@ test "her limits count the loans of all her projects" {
     dante = Translator { ..ann, project_id: begun(ann.client, "Inferno") }
     for day in 1..=39 { _ = dante.book(tresor, day, day) }
     expect refusal(librarian, "0010-B", ann).contains("already has “Trésor")
-    _ = lend_copy(librarian, "0001-A", ann)
+    _ = lend_at_desk(librarian, "0001-A", ann)
     expect refusal(librarian, "0002-A", ann)
       == "ann (ann@example.com) can have up to 40 volumes out or booked at once."
   })
@@ -177,8 +177,8 @@ test "a volume that any project of hers seals isn't lent, even to a librarian by
     }
 
     lena.send(Server.projects.lift_seal(emma.project_id))
-    _ = lend_copy(lena, "0003-A", dante)
-    expect account_of(emma).after.map(it => it.shelfmark) == ["0003-A"]
+    _ = lend_at_desk(lena, "0003-A", dante)
+    expect statement_of(emma).after.map(it => it.shelfmark) == ["0003-A"]
   })
 }
 
@@ -189,10 +189,10 @@ test "a copy isn't lent for days that are promised, though another copy is free"
     expect refusal(librarian, "0001-A", ann, each(8, 28))
       == "0001-A is booked, so it can only be lent until March 7, 2027."
     expect refusal(librarian, "0002-A", ann) == "0002-A is booked by someone else for today."
-    _ = lend_copy(librarian, "0001-A", ann, 7)
+    _ = lend_at_desk(librarian, "0001-A", ann, 7)
     expect promised(librarian, source_text) == [(0, 20, 25), (0, 8, 14), (0, 1, 7)]
     wait(24h)
-    _ = lend_copy(librarian, "0002-A", ann)  // Bo's booking has lapsed.
+    _ = lend_at_desk(librarian, "0002-A", ann)  // Bo's booking has lapsed.
   })
 }
 
@@ -206,9 +206,9 @@ test "a new day is served before a copy is lent, and her own request stays in li
     bo.client.send(Server.booking.cancel(blocker))
 
     move_clock(24h)  // This takes Ann under 40.
-    expect lend_copy(librarian, "0002-A", bo, 3) fails e and e.message.contains("until March 2")
+    expect lend_at_desk(librarian, "0002-A", bo, 3) fails e and e.message.contains("until March 2")
     librarian.send(Server.people.set_disabled(id_of(librarian, "cy"), false))
-    _ = lend_copy(librarian, "0002-A", cy, 2)
+    _ = lend_at_desk(librarian, "0002-A", cy, 2)
     expect promised(librarian, commentary) == [(0, 3, 4), (0, 2, 2)]
     expect bookings(ann).last() == (commentary, 3, 4)
     expect whole_line(librarian) == [("cy", [commentary])]
@@ -247,7 +247,7 @@ test "case 6: the loan is saved while the relay is down, and its mail follows" {
     (librarian, ann) = (stocked(), translator("ann"))
     since = checkpoint()
     set_peer("smtp", :down)
-    _ = lend_copy(librarian, "2-a", ann)
+    _ = lend_at_desk(librarian, "2-a", ann)
     wait(4 * 24h)  // That's longer than a queue usually keeps trying.
     expect promised(librarian, commentary) == [(0, 1, 28)] and mail_to("ann", since) == []
 
@@ -345,7 +345,7 @@ test "after a refusal the form keeps what was entered, so one field can be mende
     desk.type("Shelfmark", "1-b")
     desk.click("Lend it")
     expect promised(librarian, source_text) == [(0, 8, 14), (1, 1, 10)]
-    expect account_of(ann).before.map(it => it.shelfmark) == ["0001-B"]
+    expect statement_of(ann).before.map(it => it.shelfmark) == ["0001-B"]
   })
 }
 

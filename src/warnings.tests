@@ -3,7 +3,7 @@ import test_tabs { BrowserTab, css, in_row }
 import server/scenarios { TestClient, wait }
 import ./copies
 import ./helpers {
-  Translator, begun, book_set, hand, joined, lend_copy, play, stocked, take_back, translator,
+  Translator, begun, book_set, hand, joined, lend_at_desk, play, stocked, take_back, translator,
 }
 import ./loans
 import ./projects
@@ -28,7 +28,7 @@ fn figure(desk: BrowserTab, label: Str) -> Text {
 fn set_after_di(librarian: TestClient, ann: Translator) -> Text {
   client = joined("di")
   di = Translator { project_id: begun(client, "Madame Bovary", :german), client }
-  id = lend_copy(librarian, "0003-A", di, 5)
+  id = lend_at_desk(librarian, "0003-A", di, 5)
   book_set(ann, 8, weeks: 3)
   id
 }
@@ -124,7 +124,7 @@ fn recalls(tab: BrowserTab) -> List<Text> { tab.texts(css(".recall li")) }
 test "a project that seals a volume which she has out warns her off it, even once it's overdue" {
   play(() => {
     (librarian, dante) = (stocked(), translator("ann", "Inferno"))
-    id = lend_copy(librarian, "0003-A", dante, 5)
+    id = lend_at_desk(librarian, "0003-A", dante, 5)
     flaubert = Translator { ..dante, project_id: begun(dante.client, "Madame Bovary") }
     wait(24h * 6)
     (sealing, borrowing) = (screen_of(flaubert), screen_of(dante))
@@ -155,7 +155,7 @@ test "a project that seals a volume which she has out warns her off it, even onc
 test "each project that seals it warns her as soon as it's begun, and a librarian sees that too" {
   play(() => {
     (librarian, dante) = (stocked(), translator("ann", "Inferno"))
-    for mark in ["0003-A", "0006-A", "0010-B"] { _ = lend_copy(librarian, mark, dante, 5) }
+    for mark in ["0003-A", "0006-A", "0010-B"] { _ = lend_at_desk(librarian, mark, dante, 5) }
     [flaubert, baudelaire] = ["Madame Bovary", "Les Fleurs du mal"].map(title => {
       Translator { ..dante, project_id: begun(dante.client, title) }
     }) else panic("there are two")
@@ -183,7 +183,7 @@ const waiting = "Waiting for her other copy to come back"
 test "a booking whose copy is in waits for her other one, and isn't counted as having none" {
   play(() => {
     (librarian, ann) = (stocked(), translator("ann"))
-    (booked, lent) = (ann.book(1, 8, 14), lend_copy(librarian, "0001-B", ann, 7))
+    (booked, lent) = (ann.book(1, 8, 14), lend_at_desk(librarian, "0001-B", ann, 7))
     wait(24h * 7)
     (hers, desk) = (screen_of(ann), librarian.open_tab("/desk?tray=booked"))
     for tab in [copy hers, copy desk] { expect shown(tab, "0001-A") == [waiting] }
@@ -201,7 +201,7 @@ test "a booking whose copy is in waits for her other one, and isn't counted as h
 test "if the copy that she still has is the only one, her booking has no copy" {
   play(() => {
     (librarian, ann) = (stocked(), translator("ann"))
-    _ = (ann.book(2, 8, 14), lend_copy(librarian, "0002-A", ann, 7))
+    _ = (ann.book(2, 8, 14), lend_at_desk(librarian, "0002-A", ann, 7))
     wait(24h * 7)
     desk = librarian.open_tab("/desk?tray=booked")
     expect screen_of(ann).texts(css(".loan-status")) == ["1 day overdue", no_copy]
@@ -212,7 +212,7 @@ test "if the copy that she still has is the only one, her booking has no copy" {
 test "it waits for her other copy from when it could be collected, and says so under seal too" {
   play(() => {
     (librarian, dante) = (stocked(), translator("ann", "Inferno"))
-    _ = (dante.book(4, 8, 14), lend_copy(librarian, "0004-B", dante, 7))
+    _ = (dante.book(4, 8, 14), lend_at_desk(librarian, "0004-B", dante, 7))
     wait(24h * 3)
     hers = screen_of(dante)
     expect shown(hers, "0004-A") == ["Booked"]

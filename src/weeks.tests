@@ -1,6 +1,6 @@
 // Plays generated weeks at the library, on the server and on the plain model in model.tests. The
 // server has to accept just what the model does, and show the same things after each step.
-import calls { Edit, Seen }
+import calls { Seen }
 import time { Date }
 import server/scenarios { Checkpoint, TestClient, checkpoint, kill, start, wait }
 import ../share/days { Days }
@@ -12,8 +12,9 @@ import ./comparison
 import ./copies
 import ./desk
 import ./helpers {
-  Translator, ask, ask_set, begun, book_set, booked_set_of, correct_work, hand, id_of, joined, lend,
-  lend_copy, mail_to, march, play, signed_in, stocked, take_back, translator, work_id,
+  Translator, ask, ask_set, begun, book_set, booked_set_of, correct_entry, correct_work, hand,
+  id_of, joined, lend_at_desk, mail_to, march, play, signed_in, stocked, take_back, translator,
+  work_id,
 }
 import ./loans { ListedLoan, Status }
 import ./model {
@@ -242,8 +243,8 @@ fn Library.send(edit self, action: Action) {
     }
     :cancel(loan) => @borrower(loan).send(Server.booking.cancel(@loan_ids[loan]))
     :hand_over(loan, copy_index) => hand(@librarian, @loan_ids[loan], copy_index)
-    :lend(project, volume, copy_index, last) =>
-      _ = lend_copy(@librarian, "{volume}-{Char(u8(97 + copy_index))}", @translator(project), last)
+    :lend(project, volume, copy_index, last) => _ =
+      lend_at_desk(@librarian, "{volume}-{Char(u8(97 + copy_index))}", @translator(project), last)
     :renew(loan, last) => @borrower(loan).send(Server.renewal.renew(@loan_ids[loan], march(last)))
     :take_back(loan) => _ = @librarian.send(Server.desk.take_back([@loan_ids[loan]]))
     :lose(loan) => _ = @librarian.send(Server.copies.record_lost(@loan_ids[loan]))
@@ -280,26 +281,22 @@ fn Library.send(edit self, action: Action) {
 }
 
 fn Library.list_translations(self, volume: Int, translations: [Subject]) {
-  entry = @librarian.send(Server.cataloging.entry(volume))
-  var corrected = copy entry
-  for subject in Subject.all {
-    (title, language) = describe(subject)
-    id = work_id(@librarian, title)
-    if not translations.has(subject) {
-      corrected.parts.retain(
-        it => (it.work_id, it.form, it.language) != (id, :translation, language)
-      )
-    } else if not @model.volume(volume).translations.has(subject) {
-      corrected.parts.push(PartEntry {
-        id: 10 + Int(subject),
-        work_id: id,
-        form: :translation,
-        language,
-      })
+  correct_entry(@librarian, volume, entry => {
+    for subject in Subject.all {
+      (title, language) = describe(subject)
+      id = work_id(@librarian, title)
+      if not translations.has(subject) {
+        entry.parts.retain(it => (it.work_id, it.form, it.language) != (id, :translation, language))
+      } else if not @model.volume(volume).translations.has(subject) {
+        entry.parts.push(PartEntry {
+          id: 10 + Int(subject),
+          work_id: id,
+          form: :translation,
+          language,
+        })
+      }
     }
-  }
-
-  _ = @librarian.send(Server.cataloging.update(volume, Edit.of(entry, corrected)))
+  })
 }
 
 // Returns whether it was accepted.

@@ -1,13 +1,11 @@
 import test_tabs { css, open_tab }
-import server/members
-import server/saved_state
 import server/scenarios { TestClient, anonymous, wait }
 import ./helpers {
-  correct_work, invited, join_by_form, joined, play, signed_in, stocked, translator, work_id,
+  correct_work, invited, join_by_form, joined, play, play_on_older_data, signed_in, stocked,
+  translator, work_id,
 }
 import ./holdings { Name, Title }
-import ./main
-import ./roles { Role }
+import ./state { Author }
 import ./statement
 
 with scenarios
@@ -79,30 +77,14 @@ test "nor do spaces or punctuation inside a word, whether it's added or typed ov
 }
 
 // An earlier release took these for two works.
-fn save_both_wakes() {
-  with saved_state.Store = state.database.open(state.store_options) {
-    members.add_admin_from_env_with(
-      "ADMIN_EMAIL",
-      "ADMIN_PASSWORD",
-      state.database,
-      Role.admin.rank(),
-      (draft, _) => {
-        draft.state.works.insert("plain", by("Joyce, James", "Finnegans Wake"))
-        draft.state.works.insert("marked", by("Joyce, James", "Finnegan's Wake"))
-        draft.state.works.insert("other", by("Joyce, James", "Ulysses"))
-      },
-    )
-  }
-}
-
-fn start_with_both_wakes() -> u8 {
-  save_both_wakes() catch e { panic("couldn't save the works: {e}") }
-  main.main()
+fn save_both_wakes(edit db: State, _: Author) {
+  db.works.insert("plain", by("Joyce, James", "Finnegans Wake"))
+  db.works.insert("marked", by("Joyce, James", "Finnegan's Wake"))
+  db.works.insert("other", by("Joyce, James", "Ulysses"))
 }
 
 test "two entries that were already saved for one work both stay, and can be corrected" {
-  settings: [Str] = ["ADMIN_EMAIL=admin@example.com", "ADMIN_PASSWORD=a-password"]
-  scenarios.run(start_with_both_wakes, settings: settings, () => {
+  play_on_older_data(save_both_wakes, () => {
     librarian = signed_in("admin")
     for id in ["plain", "marked"] {
       correct_work(librarian, id, work => { work.written = "1939" })
