@@ -1,4 +1,4 @@
-// Serving the line. The numbered cases are those of the ticket that added it.
+// Serving the line.
 import calls { Seen }
 import tasks
 import server/scenarios { kill, move_clock, start, wait }
@@ -62,7 +62,7 @@ test "a new day is served before anyone books, even if it began while the server
   })
 }
 
-test "case 6: a booking on a withdrawn copy comes before a request" {
+test "a booking on a withdrawn copy comes before a request" {
   play(() => {
     Cast { librarian, ann, bo, cy, .. } = cast()
     (id, _) = (bo.book(source_text, 8, 14), cy.book(source_text, 8, 14))
@@ -75,7 +75,7 @@ test "case 6: a booking on a withdrawn copy comes before a request" {
   })
 }
 
-test "case 7: a booking on an overdue copy comes before a request" {
+test "a booking on an overdue copy comes before a request" {
   play(() => {
     Cast { librarian, ann, bo, cy, di } = cast()
     (_, id) = (
@@ -94,7 +94,7 @@ test "case 7: a booking on an overdue copy comes before a request" {
 
 // ## Requests
 
-test "case 1: an early return goes to those in line, oldest first" {
+test "an early return goes to those in line, oldest first" {
   play(() => {
     Cast { librarian, ann, bo, cy, di } = cast()
     id = book_and_collect(librarian, bo, commentary, 28)
@@ -110,7 +110,7 @@ test "case 1: an early return goes to those in line, oldest first" {
   })
 }
 
-test "case 1: a booking that races the return doesn't jump the line" {
+test "a booking that races a return doesn't jump the line" {
   play(() => {
     Cast { librarian, ann, bo, cy, di } = cast()
     id = book_and_collect(librarian, bo, commentary, 28)
@@ -134,7 +134,7 @@ test "case 1: a booking that races the return doesn't jump the line" {
   })
 }
 
-test "case 3: a set that's booked gives its old weeks to an older request" {
+test "a set that's booked gives its old weeks to an older request" {
   play(() => {
     Cast { librarian, ann, bo, cy, .. } = cast()
     book_set(bo, 8, volumes: [anthology])
@@ -149,7 +149,7 @@ test "case 3: a set that's booked gives its old weeks to an older request" {
   })
 }
 
-test "case 4: a set that can't be had whole is passed over, and keeps its place" {
+test "a set that can't be had whole is passed over, and keeps its place" {
   play(() => {
     Cast { librarian, ann, cy, di, .. } = cast()
     ids = [manners, anthology].map(it => book_and_collect(librarian, di, it, 28))
@@ -164,7 +164,7 @@ test "case 4: a set that can't be had whole is passed over, and keeps its place"
   })
 }
 
-test "case 5: she's passed over while she has something overdue" {
+test "she's passed over while she has something overdue" {
   play(() => {
     Cast { librarian, ann, bo, cy, .. } = cast()
     (bos, anns) = (bo.book(commentary, 1, 28), book_and_collect(librarian, ann, tresor, 3))
@@ -178,7 +178,7 @@ test "case 5: she's passed over while she has something overdue" {
   })
 }
 
-test "case 5: a volume that has become sealed waits until she lifts her seal" {
+test "a volume that has become sealed waits until she lifts her seal" {
   play(() => {
     Cast { librarian, ann, bo, cy, .. } = cast()
     id = bo.book(commentary, 1, 28)
@@ -193,7 +193,7 @@ test "case 5: a volume that has become sealed waits until she lifts her seal" {
   })
 }
 
-test "case 8: she gets her new weeks first, and a request that can be is booked at once" {
+test "moving her set comes before the line, and a request that needn't wait is booked at once" {
   play(() => {
     Cast { ann, cy, .. } = cast()
     book_set(ann, 8, volumes: [manners])

@@ -10,7 +10,7 @@ with scenarios
 const anns_week =
   "Your request has been booked for March 10, 2027 to March 16, 2027:\n\n- Lire Madame Bovary"
 
-test "case 1: each is mailed only her own days" {
+test "when the line books for two people, each is mailed only her own days" {
   play(() => {
     Cast { librarian, ann, bo, cy, .. } = cast()
     (id, since) = (book_and_collect(librarian, bo, commentary, 28), checkpoint())
@@ -29,7 +29,7 @@ test "case 1: each is mailed only her own days" {
   })
 }
 
-test "case 2: mail waits for the relay, and a request lapses though nobody uses the site" {
+test "mail waits for the relay, and a request lapses though nobody uses the site" {
   play(() => {
     Cast { librarian, ann, bo, cy, .. } = cast()
     (id, since) = (book_and_collect(librarian, bo, commentary, 28), checkpoint())

@@ -115,7 +115,7 @@ fn reasons_shown(who: Translator) -> List<Text> {
   who.client.open_tab("/projects/{who.project_id}").texts(css(".reasons span"))
 }
 
-test "case 3: her screen says which volume she's waiting for, and Bo is told of no request"
+test "her screen says which volume she's waiting for, and its borrower is told of no request"
     with test_tabs {
   play(() => {
     Cast { ann, bo, cy, .. } = cast()
@@ -145,7 +145,7 @@ test "case 3: her screen says which volume she's waiting for, and Bo is told of 
   })
 }
 
-test "case 5: anything of her own that's in the way is shown in place of the copies"
+test "a request shows anything of her own that's in its way, in place of the copies"
     with test_tabs {
   play(() => {
     Cast { librarian, ann, bo, .. } = cast()
@@ -231,8 +231,7 @@ test "the planner offers a place in line for the ticked volumes, and says if she
   })
 }
 
-test "case 1: the desk shows the line oldest first, and says whom a return was booked for"
-    with test_tabs {
+test "the desk shows the line oldest first, and says whom a return was booked for" with test_tabs {
   play(() => {
     Cast { librarian, ann, bo, cy, di } = cast()
     _ = (

@@ -1,4 +1,4 @@
-// The numbered cases are those of the ticket that added lending at the desk.
+// Lending a copy at the desk.
 import tasks
 import test_tabs { BrowserTab, css }
 import server/scenarios {
@@ -69,7 +69,7 @@ test "a librarian finds a copy by its shelfmark, or is told what's wrong with th
   })
 }
 
-test "case 2: she has that very copy, and renews and returns it like any other" {
+test "she has the very copy that she's lent, and renews and returns it like any other" {
   play(() => {
     (librarian, ann) = (stocked(), translator("ann"))
     id = lend_at_desk(librarian, "1-b", ann, 10)
@@ -89,7 +89,7 @@ test "case 2: she has that very copy, and renews and returns it like any other" 
   })
 }
 
-test "case 3: her account has each loan on its own side of the seal" {
+test "her account has each loan from the desk on its own side of the seal" {
   play(() => {
     (librarian, ann) = (stocked(), translator("ann"))
     _ = lend_at_desk(librarian, "0010-A", ann)
@@ -100,7 +100,7 @@ test "case 3: her account has each loan on its own side of the seal" {
   })
 }
 
-test "case 4: each refusal has its own reason, and changes nothing" {
+test "each refusal has its own reason, and changes nothing" {
   play(() => {
     (librarian, ann, bo) = (stocked(), translator("ann"), translator("bo"))
     _ = lend_at_desk(librarian, "0010-A", bo)
@@ -123,7 +123,7 @@ test "case 4: each refusal has its own reason, and changes nothing" {
   })
 }
 
-test "case 5: her usual limits apply, and a disabled translator is lent nothing" {
+test "her usual limits apply, and a disabled translator is lent nothing" {
   play(() => {
     (librarian, ann, bo) = (stocked(), translator("ann"), translator("bo"))
     _ = ann.book(source_text, 8, 14)
@@ -152,7 +152,7 @@ test "her limits count the loans of all her projects" {
   })
 }
 
-test "case 7: a translator can't lend, to herself or to anyone else" {
+test "a translator can't lend, to herself or to anyone else" {
   play(() => {
     (librarian, ann, bo) = (stocked(), translator("ann"), translator("bo"))
     since = checkpoint()
@@ -242,7 +242,7 @@ const anns_mail = """
   If you didn't borrow it, please tell a librarian.
   """
 
-test "case 6: the loan is saved while the relay is down, and its mail follows" {
+test "a loan is saved while the relay is down, and its mail follows" {
   play(() => {
     (librarian, ann) = (stocked(), translator("ann"))
     since = checkpoint()
@@ -292,7 +292,7 @@ fn filled_in(librarian: TestClient, shelfmark: Str, words: Str) -> BrowserTab {
   desk
 }
 
-test "cases 1 and 6: one press lends it, once, even if the reply is lost" with test_tabs {
+test "one press lends a copy, once, even if the reply is lost" with test_tabs {
   play(() => {
     (librarian, ann, _) = (stocked(), translator("ann"), translator("bo"))
     (desk, since) = (filled_in(librarian, "0002-A", "ann"), checkpoint())
