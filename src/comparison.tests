@@ -4,8 +4,8 @@ import server/scenarios { move_clock, wait }
 import ./booking
 import ./copies
 import ./helpers {
-  Translator, all_three, begun, book_set, booked_set_of, hand, march, play, promised, signed_in,
-  statuses, stocked, translator,
+  Cast, Translator, all_three, anthology, begun, book_set, booked_set_of, bookings, cast, hand,
+  manners, march, new_version, play, promised, signed_in, statuses, stocked, translator,
 }
 import ./projects
 
@@ -47,6 +47,18 @@ test "if one volume is taken, nothing is booked, and the set that she had stands
 
     book_set(ann, 16)  // Her own set isn't in the way.
     expect all_promises(ann) == [[(0, 16, 29)], [(0, 16, 29)], [(0, 30, 35), (0, 16, 29)]]
+  })
+}
+
+test "a change that's refused names each volume that's taken, and she keeps her set" {
+  play(() => {
+    Cast { ann, di, .. } = cast()
+    book_set(ann, 36)
+    _ = (di.book(manners, 8, 14), di.book(anthology, 8, 14))
+    expect book_set(ann, 8) fails e
+      and e.message
+        == "Nothing was changed, because no copy of “Madame Bovary: Provincial Manners” or “A Century of French Writing” is free for those weeks."
+    expect bookings(ann) == all_three.map(it => (it, 36, 49))
   })
 }
 
@@ -184,6 +196,23 @@ test "she's told if someone takes a volume while her set is on its way" with tes
     _ = bo.book(6, 21, 22)
     wait(20s)
     expect tab.has_text(css("form"), "Nothing was changed") and booked_set_of(ann) is none
+  })
+}
+
+test "her change is refused if a librarian cancels part of her set while it's on its way"
+    with test_tabs {
+  play(() => {
+    (librarian, ann) = (stocked(), translator("ann"))
+    book_set(ann, 8)
+    anthologys_id = copy (booked_set_of(ann)?.loan_ids.last() else "")
+    tab = ann.client.open_tab("/projects/{ann.project_id}/comparison")
+    tab.type("First day", "2027-03-15")
+    tab.set_network(:late_request(5s))
+    tab.click("Change the set")
+    librarian.send(Server.booking.cancel(anthologys_id))
+    wait(20s)
+    expect tab.is_visible("Your set has changed since you saw it. Look again, and then decide.")
+    expect bookings(ann) == [(manners, 8, 21), (new_version, 8, 21)]
   })
 }
 

@@ -1,9 +1,14 @@
+import test_tabs { css }
 import server/scenarios { checkpoint, kill, set_peer, start, wait }
+import ./booking
 import ./desk
 import ./helpers {
-  Cast, anthology, ask, ask_set, book_and_collect, book_set, bookings, cast, commentary, mail_to,
-  manners, play, play_with, requests_of, take_back, tresor, whole_line,
+  Cast, all_three, anthology, ask, ask_set, book_and_collect, book_set, booked_set_of, bookings,
+  cast, commentary, hand, id_of, mail_to, manners, new_version, play, play_with, promised,
+  requests_of, statuses, take_back, tresor, whole_line,
 }
+import ./people
+import ./projects
 
 with scenarios
 
@@ -75,6 +80,51 @@ test "only those who waited are mailed, and a set's mail has each title" {
 
         This replaces what you hadn't collected of the project's set.
         """,
+    ]
+  })
+}
+
+test "a set from the line replaces only what she hadn't collected, and its mail says so" {
+  play(() => {
+    (Cast { librarian, ann, di, .. }, since) = (cast(), checkpoint())
+    book_set(ann, 1)
+    ann.client.send(Server.projects.lift_seal(ann.project_id))
+    collected = copy (booked_set_of(ann)?.loan_ids.first() else "")
+    hand(librarian, collected)
+    dis = di.book(anthology, 15, 28)
+    expect ask_set(ann, [new_version, anthology], 1, 15, 15) is none
+    di.client.send(Server.booking.cancel(dis))
+
+    expect statuses(ann.client, ann.project_id) == [:out, :upcoming, :upcoming]
+    expect all_three.map(it => promised(librarian, it))
+      == [[(0, 1, 14)], [(0, 15, 21)], [(0, 15, 21)]]
+    expect bookings(ann) == [(new_version, 15, 21), (anthology, 15, 21)]
+    wait(1m)
+    expect mail_to("ann", since).map(it => Text(it.lines().last() else ""))
+      == ["This replaces what you hadn't collected of the project's set."]
+    expect ann.client.send(Server.booking.cancel(collected)) fails e
+      and e.message == "That has been handed over, so it can't be canceled."
+  })
+}
+
+test "a disabled translator's request stays in line until it lapses, and she's mailed then"
+    with test_tabs {
+  play(() => {
+    (Cast { librarian, ann, bo, .. }, since) = (cast(), checkpoint())
+    bos = bo.book(commentary, 1, 28)
+    ask(ann, commentary, 1, 5, 5)
+    librarian.send(Server.people.set_disabled(id_of(librarian, "ann"), true))
+    bo.client.send(Server.booking.cancel(bos))
+    desk = librarian.open_tab("/desk?tray=line")
+    expect desk.texts(css(".reasons span"))
+      == ["Nothing is in its way, unless the account is disabled."]
+    desk.close()  // Days pass slowly in a scene with an open tab.
+
+    wait(4 * 24h)
+    expect whole_line(librarian) == [("ann", [commentary])] and mail_to("ann", since) == []
+    wait(24h)
+    expect mail_to("ann", since) == [
+      "Your request for 1 day, starting March 5, 2027, couldn't be booked and has lapsed:\n\n- Lire Madame Bovary",
     ]
   })
 }

@@ -4,7 +4,8 @@ import server/scenarios { wait }
 import ./booking
 import ./copies
 import ./helpers {
-  Translator, ask, begun, book_set, find_translation_in, hand, play, statuses, stocked, translator,
+  Translator, ask, begun, book_set, commentary, find_translation_in, hand, manners, play, statuses,
+  stocked, translator,
 }
 
 with scenarios, test_tabs
@@ -57,6 +58,25 @@ test "“Booked, but no copy” counts the bookings that have lost theirs, and n
     for tab in [copy desk, ann.client.open_tab("/projects/{ann.project_id}")] {
       expect tab.texts(css(".loan-status")) == ["Booked, but no copy"]
     }
+  })
+}
+
+test "a booking that she never collected is over, even under seal, and the desk doesn't count it" {
+  play(() => {
+    (librarian, ann) = (stocked(), translator("ann"))
+    _ = ann.book(commentary, 1, 2)
+    book_set(ann, 1, weeks: 1, volumes: [manners])
+    wait(7 * 24h)
+
+    hers = ann.client.open_tab("/projects/{ann.project_id}")
+    hers.click("2 earlier bookings")
+    expect hers.texts(css("#loans details .part-number")) == ["0003-A", "0002-A"]
+    expect hers.texts(css(".loan-status")) == ["Not collected", "Not collected"]
+    expect hers.is_visible("No set of earlier translations is booked.")
+    desk = librarian.open_tab("/desk")
+    expect desk.texts(css(".stats dd")) == ["0", "0", "0", "0", "0"]
+    expect desk.texts(css("[role=tab]"))
+      == ["To hand over (0)", "Out (0)", "Booked (0)", "In line (0)"]
   })
 }
 

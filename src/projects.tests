@@ -1,7 +1,8 @@
 import test_tabs { css }
 import server/scenarios { TestClient, kill, start, wait }
 import ./catalog
-import ./helpers { begun, joined, play, stocked }
+import ./helpers { begun, joined, play, stocked, translator }
+import ./works
 
 with scenarios
 
@@ -101,6 +102,27 @@ test "she begins a project, sees what's sealed, and lifts the seal" with test_ta
     tab.type("Project name", "Emma")
     tab.click("Save")
     expect tab.texts(css("h1")) == ["Emma"]
+  })
+}
+
+test "a work with no volume gives her only its language's tools, and no set to book"
+    with test_tabs {
+  play(() => {
+    librarian = stocked()
+    goriot = Work { author: "Balzac, Honoré de", title: "Le Père Goriot", language: :french }
+    _ = librarian.send(Server.works.add(goriot))
+    ann = translator("ann", "Le Père Goriot")
+    tab = ann.client.open_tab("/catalog/french")
+    expect tab.has_text(
+      css("section", showing: "Le Père Goriot"),
+      "The library has no volume of this yet.",
+    )
+
+    tab.visit("/projects/{ann.project_id}")
+    expect tab.texts(css("#tools .part-number")) == ["0010", "0011"]
+    expect tab.texts(css(".panel h2")) == ["Sealed while drafting"]
+    tab.visit("/projects/{ann.project_id}/comparison")
+    expect tab.is_visible("The library has no earlier translation into English.")
   })
 }
 

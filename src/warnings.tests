@@ -176,6 +176,18 @@ test "each project that seals it warns her as soon as it's begun, and a libraria
   })
 }
 
+test "the warning asks her to return it, and tells a librarian who should" {
+  play(() => {
+    (librarian, dante) = (stocked(), translator("ann", "Inferno"))
+    _ = lend_at_desk(librarian, "0003-A", dante)
+    address = "/projects/{begun(dante.client, "Madame Bovary")}"
+    expect dante.client.open_tab(address).texts(css(".recall strong"))
+      == ["You have 1 volume out that this project seals. Please return it unread."]
+    expect librarian.open_tab(address).texts(css(".recall strong"))
+      == ["ann has 1 volume out that this project seals, and should return it unread."]
+  })
+}
+
 // ## A booking that waits for her own copy
 
 const waiting = "Waiting for her other copy to come back"
