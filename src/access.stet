@@ -2,6 +2,7 @@
 // test the user themselves. Everyone who is signed in may read the catalog, and an export that
 // takes `Staff` is for librarians.
 import calls
+import time { Date }
 import server/backend { Staff, Tx, User }
 import server/private_rows { Private, Reader }
 import ./holdings { Volume }
@@ -113,6 +114,11 @@ pub fn loans_of(db: State, user: User, owner: Str) -> List<Opened<Loan>> {
   }
 
   db.loans.all_with_key(it => it.owner, owner).keys().map(id => loan(db, user, id))
+}
+
+// What she has out, and what she has booked and can still collect.
+pub fn current_loans(db: State, user: User, owner: Str, today: Date) -> List<Loan> {
+  loans_of(db, user, owner).map(it => it.row).filter(it => it.is_current(today))
 }
 
 // ## Requests

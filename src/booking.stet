@@ -3,16 +3,15 @@ import calls
 import time { Date }
 import server/backend { Now, ServerZone, Tx, User }
 import server/private_rows { Private }
-import ../share/days { Days, days_from }
-import ../share/policy { max_days_ahead, max_loan_weeks }
+import ../share/days { Days }
 import ../share/shelf { Promise, Shelf }
-import ./access { Opened }
+import ./access
 import ./cataloging
 import ./line
 import ./loan { Loan }
-import ./prospects
+import ./refusals
 import ./shelves { shelf_of }
-import ./state { Author, Hold, State }
+import ./state { Author, State }
 
 // `own` has the promises that are to the reader who asks.
 pub data Availability { today: Date, shelf: Shelf, own: List<Promise> }
@@ -25,7 +24,8 @@ export query availability(
   volume_number: Int,
 ) -> Availability {
   today = zone.to_local(now).date
-  own = current_loans(db, user, today).filter(it => it.volume_number == volume_number)
+  own = access.current_loans(db, user, user.id, today)
+    .filter(it => it.volume_number == volume_number)
   Availability {
     today,
     shelf: shelf_of(db, volume_number, today),
@@ -58,11 +58,12 @@ export mutation book(
   today = zone.to_local(tx.now).date
   _ = access.own_project(db, user, project_id)
   line.catch_up(edit db, edit tx, zone)
-  check_not_sealed(db, user, volume_number)
+  borrower = refusals.herself(user)
+  refusals.check_not_sealed(db, borrower, cataloging.find(db, volume_number))
   days =
     Days.between(first, last) else fail calls.invalid("The last day can't be before the first.")
-  check_days(days, today)
-  check_borrower(db, current_loans(db, user, today), today, [volume_number], days)
+  refusals.check_days(days, today)
+  refusals.check_loans(db, borrower, [volume_number], days, today)
   id = tx.new_id()
   if not reserve(
     edit db,
@@ -71,7 +72,7 @@ export mutation book(
     Wanted { owner: user.id, project_id, volume_number, days },
     today,
   ) {
-    fail prospects.refusal(db, :no_free_copy(volume_number))
+    fail calls.invalid("No copy is free for all of those days.")
   }
 
   id
@@ -139,49 +140,4 @@ export mutation cancel(user: User, edit db: State, edit tx: Tx, zone: ServerZone
   }))
 
   line.serve(edit db, edit tx, zone)
-}
-
-pub fn check_not_sealed(db: State, user: User, volume_number: Int) {
-  if access.is_sealed(db, user, user.id, cataloging.find(db, volume_number)) {
-    fail prospects.refusal(db, :sealed(volume_number))
-  }
-}
-
-pub fn check_first_day(first: Date, today: Date) {
-  if first < today { fail calls.invalid("That day has already passed.") }
-
-  if days_from(today, first) > max_days_ahead {
-    fail calls.invalid("You can book up to two years ahead.")
-  }
-}
-
-pub fn check_days(days: Days, today: Date) {
-  check_first_day(days.first, today)
-  if days.count() > 7 * max_loan_weeks {
-    fail calls.invalid("A loan can last up to {max_loan_weeks} weeks.")
-  }
-}
-
-// Refuses if what she already has stands in the way of booking these volumes.
-pub fn check_borrower(db: State, current: [Loan], today: Date, volume_numbers: [Int], days: Days) {
-  obstacle = prospects.from_loans(current, today, volume_numbers, days).first() else return
-  fail prospects.refusal(db, obstacle)
-}
-
-// Whether running this loan for those days would leave its borrower with two copies of the volume.
-pub fn has_another_copy(db: State, opened: Opened<Loan>, days: Days) -> Bool {
-  not other_copies(db, opened, days).is_empty()
-}
-
-// Its borrower's other loans of the volume that are out, or are booked for some of those days.
-pub fn other_copies(db: State, opened: Opened<Loan>, days: Days) -> List<Hold> {
-  db.holds_on(opened.row.volume_number).filter(hold => {
-    hold.loan_id != opened.id
-      and (hold.is_out or hold.promise.days.overlaps(days))
-      and db.loans.get(hold.loan_id)?.owner == opened.owner
-  })
-}
-
-pub fn current_loans(db: State, user: User, today: Date) -> List<Loan> {
-  access.loans_of(db, user, user.id).map(it => it.row).filter(it => it.is_current(today))
 }

@@ -34,6 +34,8 @@ pub fn find(db: State, number: Int) -> Volume {
   db.volumes.get(number) else fail calls.not_found("That volume isn't in the catalog.")
 }
 
+pub fn title_of(db: State, number: Int) -> Text { find(db, number).title }
+
 export query entry(_: Staff, db: State, number: Int) -> Entry { entry_of(find(db, number)) }
 
 export mutation add(_: Staff, edit db: State, entry: Entry, copy_count: CopyCount) -> Int {

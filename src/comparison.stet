@@ -15,8 +15,7 @@ import ./catalog { Listing }
 import ./cataloging
 import ./line
 import ./loan { Loan, Stage }
-import ./prospects
-import ./seal { Project }
+import ./refusals
 import ./shelves { shelf_of }
 import ./state { Author, State }
 
@@ -105,12 +104,12 @@ fn replace_set(
   }
 
   (author, today) = (access.author(user, tx.now), zone.to_local(tx.now).date)
-  check_volumes(db, access.own_project(db, user, project_id), volume_numbers)
+  refusals.check_set(db, access.own_project(db, user, project_id), volume_numbers)
   days = Days.starting(first, 7 * weeks) else fail calls.invalid("That's too far ahead.")
-  booking.check_days(days, today)
+  refusals.check_days(days, today)
 
   release(edit db, author, user, project_id, seen, :replaced, today)
-  booking.check_borrower(db, booking.current_loans(db, user, today), today, volume_numbers, days)
+  refusals.check_loans(db, refusals.herself(user), volume_numbers, days, today)
   reserve_all(edit db, edit tx, author, project_id, volume_numbers, days, today)
 }
 
@@ -142,7 +141,7 @@ fn reserve_all(
 
     wanted = Wanted { owner: author.user_id, project_id, volume_number, days, is_in_set: true }
     if not booking.reserve(edit db, author, tx.new_id(), wanted, today) {
-      taken.push("“{cataloging.find(db, volume_number).title}”")
+      taken.push("“{cataloging.title_of(db, volume_number)}”")
     }
   }
 
@@ -233,20 +232,5 @@ fn booked_set(db: State, user: User, project_id: Str, today: Date) -> BookedSet?
     days: (try waiting.first()).row.days,
     loan_ids: waiting.map(it => it.id),
     volume_numbers: waiting.map(it => it.row.volume_number),
-  }
-}
-
-pub fn check_volumes(db: State, project: Project, volume_numbers: [Int]) {
-  claim if succeeds { has_no_repeats(volume_numbers) }
-
-  if volume_numbers.is_empty() { fail calls.invalid("Choose at least one volume.") }
-  if Set.of(volume_numbers).size < volume_numbers.size {
-    fail calls.invalid("Choose each volume once.")
-  }
-
-  for number in volume_numbers {
-    if not project.is_translated_in(cataloging.find(db, number)) {
-      fail prospects.refusal(db, :no_translation(number))
-    }
   }
 }

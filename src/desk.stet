@@ -9,11 +9,10 @@ import ../share/shelf { Promise }
 import ../share/shelfmarks { shelfmark }
 import ./access { Opened }
 import ./account
-import ./booking
 import ./cataloging
-import ./holdings { Volume }
 import ./line
 import ./loan { Loan }
+import ./refusals
 import ./shelves { shelf_of }
 import ./state { Author, State }
 
@@ -91,7 +90,7 @@ export mutation take_back(
     .map(id => access.loan(db, librarian, id))
     .filter(it => returned.has(it.row.volume_number))
     .map(it => NextBorrower {
-      title: cataloging.find(db, it.row.volume_number).title,
+      title: cataloging.title_of(db, it.row.volume_number),
       translator: account.name_and_address(db, librarian, it.owner),
       days: it.row.days,
     })
@@ -136,7 +135,7 @@ fn check_handover(
     fail calls.invalid("“{volume.title}” has already been handed over.")
   }
 
-  check_not_sealed(db, librarian, owner, volume)
+  refusals.check_not_sealed(db, refusals.at_desk(librarian, owner), volume)
   days = days_if_collected(loan, today)
     else fail calls.invalid("“{volume.title}” isn't booked for today.")
   if not shelf_of(db, loan.volume_number, today, ignoring: [id]).can_hand_over(copy_index, days) {
@@ -145,21 +144,13 @@ fn check_handover(
     )
   }
 
-  if booking.has_another_copy(db, opened, days) {
+  if refusals.has_another_copy(db, opened, days) {
     fail calls.invalid(
       "{account.name_and_address(db, librarian, owner)} already has “{volume.title}”, out or booked."
     )
   }
 
   days
-}
-
-pub fn check_not_sealed(db: State, librarian: User, owner: Str, volume: Volume) {
-  if access.is_sealed(db, librarian, owner, volume) {
-    fail calls.invalid(
-      "“{volume.title}” is sealed for {account.name_and_address(db, librarian, owner)}, who has to lift the seal first."
-    )
-  }
 }
 
 // A loan runs from the day that it's collected. That can be a little early, if a copy is free.
@@ -175,7 +166,7 @@ pub fn readiness(db: State, opened: Opened<Loan>, today: Date) -> Readiness {
   if opened.row.stage is not :booked { return :not_ready }
   days = days_if_collected(opened.row, today) else return :not_ready
   copy_index = copy_to_fetch(db, opened, days, today) else return :not_ready
-  hers = booking.other_copies(db, opened, days)
+  hers = refusals.other_copies(db, opened, days)
   if hers.is_empty() { return :ready(copy_index) }
   if hers.all(it => it.is_out) { :once_hers_is_back } else { :not_ready }
 }

@@ -59,7 +59,7 @@ pub fn tell_lent(db: State, edit tx: Tx, owner: Str, loan: Loan) {
   text = """
     This copy has been lent to you at the desk, until {in_words(loan.days.last)}:
 
-    - {cataloging.find(db, loan.volume_number).title} ({shelfmark(loan.volume_number, loan.copy_index)})
+    - {cataloging.title_of(db, loan.volume_number)} ({shelfmark(loan.volume_number, loan.copy_index)})
 
     If you didn't borrow it, please tell a librarian.
     """
@@ -72,7 +72,7 @@ fn add(edit tx: Tx, owner: Str, project_id: Str, subject: Str, text: Str) {
 }
 
 fn titles(db: State, request: Request) -> Text {
-  request.volume_numbers.map(number => "- {cataloging.find(db, number).title}").join("\n")
+  request.volume_numbers.map(number => "- {cataloging.title_of(db, number)}").join("\n")
 }
 
 fn describe(days: Days) -> Text {

@@ -1,7 +1,7 @@
 // Whether a translator could book what she asked for, and what's in the way if she couldn't.
+// refusals.stet words that for a call that's refused.
 part prospects_specs
 
-import calls { CallError }
 import time { Date }
 import server/private_rows { Reader }
 import ../share/days { Days, days_from }
@@ -34,21 +34,15 @@ pub fn Obstacle.volume_number(self) -> Int? {
   }
 }
 
-// What she's told if she tries to book by hand.
-pub fn refusal(db: State, obstacle: Obstacle) -> CallError {
-  calls.invalid(match obstacle {
-    :sealed(_) => "That volume is sealed for you. Book it in your comparison set."
-    :no_translation(number) =>
-      "{quoted(db, number)} has no translation of your work into your language."
-    :overdue(number) => "Please return {quoted(db, number)} first. It's overdue."
-    :already_has(number) => "You already have {quoted(db, number)} for some of those days."
-    :too_many => "You can have up to {max_open_loans} volumes out or booked at once."
-    :no_free_copy(_) => "No copy is free for all of those days."
-  })
-}
+// The obstacles that come from what she already has, and so can refuse a loan at the desk too.
+pub type LoanObstacle = overdue(Int) | already_has(Int) | too_many
 
-pub fn quoted(db: State, volume_number: Int) -> Text {
-  "“{cataloging.find(db, volume_number).title}”"
+fn LoanObstacle.as_obstacle(self) -> Obstacle {
+  match self {
+    :overdue(number) => :overdue(number)
+    :already_has(number) => :already_has(number)
+    :too_many => :too_many
+  }
 }
 
 // How her current loans stand in the way of booking these volumes, by hand or in line.
@@ -57,12 +51,12 @@ pub fn from_loans(
   today: Date,
   volume_numbers: [Int],
   days: Days,
-) -> List<Obstacle> {
+) -> List<LoanObstacle> {
   claim result.is_empty()
     == (current.size + volume_numbers.size <= 40
       and every loan in current { not is_in_her_way(loan, volume_numbers, days, today) })
 
-  var found = List<Obstacle>()
+  var found = List<LoanObstacle>()
   for held in current {
     if held.is_overdue(today) {
       found.push(:overdue(held.volume_number))
@@ -235,5 +229,6 @@ pub fn Prospect.obstacles(self) -> List<Obstacle> {
 fn Prospect.soonest(self) -> Date { max(@today, @request.first_days.first) }
 
 fn Prospect.own_obstacles(self, days: Days) -> List<Obstacle> {
-  @from_catalog + from_loans(@kept, @today, @request.volume_numbers, days)
+  @from_catalog
+    + from_loans(@kept, @today, @request.volume_numbers, days).map(it => it.as_obstacle())
 }

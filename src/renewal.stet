@@ -7,10 +7,10 @@ import ../share/days { Days, days_from }
 import ../share/policy { usual_loan_days }
 import ../share/shelf { Promise }
 import ./access { Opened }
-import ./booking
 import ./cataloging
 import ./line
 import ./loan { Loan }
+import ./refusals
 import ./shelves { shelf_of }
 import ./state { Author, State }
 
@@ -84,7 +84,7 @@ fn check_renewal(db: State, user: User, opened: Opened<Loan>, last: Date, today:
     fail calls.invalid("That copy is promised to someone for some of those days.")
   }
 
-  if booking.has_another_copy(db, opened, days) {
+  if refusals.has_another_copy(db, opened, days) {
     fail calls.invalid("Another copy is booked for the same borrower on some of those days.")
   }
 

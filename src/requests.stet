@@ -8,11 +8,11 @@ import ../share/days { Days, days_from }
 import ../share/policy { max_days_apart, max_loan_weeks, max_requests }
 import ./access { Opened }
 import ./account
-import ./booking
-import ./cataloging
+import ./cataloging { title_of }
 import ./comparison { Weeks }
 import ./line
 import ./prospects { Obstacle, Prospect }
+import ./refusals
 import ./request { Request }
 import ./state { State }
 
@@ -31,7 +31,7 @@ export mutation ask_for_volume(
   latest: Date,
 ) -> Days? {
   _ = access.own_project(db, user, project_id)
-  booking.check_not_sealed(db, user, volume_number)
+  refusals.check_not_sealed(db, refusals.herself(user), cataloging.find(db, volume_number))
   first_days = check_first_days(earliest, latest, zone.to_local(tx.now).date)
   request = Request {
     project_id,
@@ -55,17 +55,17 @@ export mutation ask_for_set(
   earliest: Date,
   latest: Date,
 ) -> Days? {
-  comparison.check_volumes(db, access.own_project(db, user, project_id), volume_numbers)
+  refusals.check_set(db, access.own_project(db, user, project_id), volume_numbers)
   first_days = check_first_days(earliest, latest, zone.to_local(tx.now).date)
   request = Request { project_id, volume_numbers, is_set: true, day_count: 7 * weeks, first_days }
   join_line(user, edit db, edit tx, zone, request)
 }
 
 fn check_first_days(earliest: Date, latest: Date, today: Date) -> Days {
-  booking.check_first_day(earliest, today)
+  refusals.check_first_day(earliest, today)
   first_days = Days.between(earliest, latest)
     else fail calls.invalid("The latest first day can't be before the earliest.")
-  booking.check_first_day(latest, today)
+  refusals.check_first_day(latest, today)
   if days_from(earliest, latest) > max_days_apart {
     fail calls.invalid("Those first days can be up to {max_days_apart} days apart.")
   }
@@ -77,9 +77,8 @@ fn join_line(user: User, edit db: State, edit tx: Tx, zone: ServerZone, request:
   proved require db.projects.row(request.project_id)?.owner == user.id
 
   today = zone.to_local(tx.now).date
-  kept = booking.current_loans(db, user, today).filter(it => not request.would_replace(it, today))
   days = request.starting(request.first_days.first)
-  booking.check_borrower(db, kept, today, request.volume_numbers, days)
+  refusals.check_loans(db, refusals.herself(user), request.volume_numbers, days, today, request)
 
   id = tx.new_id()
   if db.requests.has(id) { panic("a new id is never one that's in use") }
@@ -168,5 +167,3 @@ fn listed(db: State, user: User, today: Date, opened: Opened<Request>) -> Listed
     reasons,
   }
 }
-
-fn title_of(db: State, volume_number: Int) -> Text { cataloging.find(db, volume_number).title }

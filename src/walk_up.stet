@@ -4,17 +4,14 @@ import time { Date }
 import server/backend { ServerZone, Staff, Tx, User }
 import server/private_rows { Private }
 import ../share/days { Days, in_words }
-import ../share/policy { max_open_loans }
 import ../share/shelfmarks { part_number, shelfmark }
 import ./access { Opened }
 import ./account
-import ./booking
 import ./cataloging
-import ./desk
 import ./line
 import ./line_mail
 import ./loan { Loan }
-import ./prospects
+import ./refusals
 import ./state { Author, State }
 
 pub data ShelvedCopy { volume_number: Int, copy_index: Int, title: Text }
@@ -78,7 +75,7 @@ export mutation lend(
   }
 
   days = Days.between(today, last) else fail calls.invalid("That last day has already passed.")
-  booking.check_days(days, today)
+  refusals.check_days(days, today)
   loan = Loan {
     project_id,
     volume_number,
@@ -118,8 +115,9 @@ fn record_loan(edit db: State, author: Author, librarian: User, opened: Opened<L
 
   Opened { id, owner, row: loan } = opened
   check_on_shelf(db, librarian, loan)
-  desk.check_not_sealed(db, librarian, owner, cataloging.find(db, loan.volume_number))
-  check_borrower(db, librarian, owner, loan, today)
+  borrower = refusals.at_desk(librarian, owner)
+  refusals.check_not_sealed(db, borrower, cataloging.find(db, loan.volume_number))
+  refusals.check_loans(db, borrower, [loan.volume_number], loan.days, today)
   check_unpromised(db, loan, today)
   if db.loans.has(id) { panic("a new id is never one that's in use") }
   db.save_loan(author, id, Private(owner, loan))
@@ -162,22 +160,6 @@ fn check_on_shelf(db: State, librarian: User, loan: Loan) {
       account.name_and_address(db, librarian, access.loan(db, librarian, hold.loan_id).owner)
     fail calls.invalid("{mark} is already out to {borrower}.")
   }
-}
-
-// These are her limits on a booking, in words for the desk.
-fn check_borrower(db: State, librarian: User, owner: Str, loan: Loan, today: Date) {
-  current =
-    access.loans_of(db, librarian, owner).map(it => it.row).filter(it => it.is_current(today))
-  obstacle =
-    prospects.from_loans(current, today, [loan.volume_number], loan.days).first() else return
-  she = account.name_and_address(db, librarian, owner)
-  fail calls.invalid(match obstacle {
-    :overdue(number) => "{she} has to return {prospects.quoted(db, number)} first. It's overdue."
-    :already_has(number) =>
-      "{she} already has {prospects.quoted(db, number)}, out or booked, for some of those days."
-    :too_many => "{she} can have up to {max_open_loans} volumes out or booked at once."
-    :sealed(_) | :no_translation(_) | :no_free_copy(_) => panic("that doesn't come from her loans")
-  })
 }
 
 // Only the line moves a booking, so one of this copy is in the way even if another copy is free.
