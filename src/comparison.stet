@@ -1,21 +1,18 @@
 // Booking a project's earlier translations as one set, for her comparison weeks. A mutation is one
 // transaction, so a refusal here leaves everything as it was.
-part comparison_specs
-
 import calls { Seen }
 import time { Date }
 import server/backend { Now, ServerZone, Tx, User }
-import server/private_rows { Private }
 import ../share/days { Days }
 import ../share/policy { max_loan_weeks }
 import ../share/shelf { Promise, Shelf }
-import ./access { Opened }
-import ./booking { Wanted }
+import ./access
 import ./catalog { Listing }
 import ./cataloging
 import ./line
-import ./loan { Loan, Stage }
+import ./loan { Stage }
 import ./refusals
+import ./sets
 import ./shelves { shelf_of }
 import ./state { Author, State }
 
@@ -90,7 +87,7 @@ fn replace_set(
     any days: Days {
       days.first == first
         and days.last.day_number() == first.day_number() + 7 * weeks - 1
-        and adds_set(old db, db, user.id, project_id, volume_numbers, days, true)
+        and sets.adds_set(old db, db, user.id, project_id, volume_numbers, days, true)
     }
   }
 
@@ -100,7 +97,7 @@ fn replace_set(
 
   // They replace what was waiting in this project's set, and nothing else changes.
   claim if succeeds {
-    releases_set(old db, db, user.id, project_id, :replaced, zone.to_local(old tx.now).date)
+    sets.releases_set(old db, db, user.id, project_id, :replaced, zone.to_local(old tx.now).date)
   }
 
   (author, today) = (access.author(user, tx.now), zone.to_local(tx.now).date)
@@ -108,46 +105,14 @@ fn replace_set(
   days = Days.starting(first, 7 * weeks) else fail calls.invalid("That's too far ahead.")
   refusals.check_days(days, today)
 
-  release(edit db, author, user, project_id, seen, :replaced, today)
+  release_as_seen(edit db, author, user, project_id, seen, :replaced, today)
   refusals.check_loans(db, refusals.herself(user), volume_numbers, days, today)
-  reserve_all(edit db, edit tx, author, project_id, volume_numbers, days, today)
-}
-
-// Books every volume of the set, or else refuses and names each one that has no free copy.
-fn reserve_all(
-  edit db: State,
-  edit tx: Tx,
-  author: Author,
-  project_id: Str,
-  volume_numbers: [Int],
-  days: Days,
-  today: Date,
-) {
-  proved require db.projects.row(project_id)?.owner == author.user_id
-  proved require has_no_repeats(volume_numbers)
-  claim if succeeds {
-    adds_set(old db, db, author.user_id, project_id, volume_numbers, days, true)
-  }
-
-  claim if succeeds { keeps_loans(old db, db) and db.is_step_from(old db, author) }
-  claim Author(tx) == Author(old tx)
-
-  var taken = List<Text>()
-  for done, volume_number in volume_numbers {
-    invariant keeps_loans(old db, db) and db.is_step_from(old db, author)
-    invariant if taken.is_empty() {
-      adds_set(old db, db, author.user_id, project_id, volume_numbers[..done], days, true)
-    }
-
-    wanted = Wanted { owner: author.user_id, project_id, volume_number, days, is_in_set: true }
-    if not booking.reserve(edit db, author, tx.new_id(), wanted, today) {
-      taken.push("“{cataloging.title_of(db, volume_number)}”")
-    }
-  }
-
-  if not taken.is_empty() {
+  reserved =
+    sets.reserve_each(edit db, edit tx, user.id, project_id, volume_numbers, days, true, today)
+  if not reserved.without_copy.is_empty() {
+    titles = reserved.without_copy.map(number => "“{cataloging.title_of(db, number)}”")
     fail calls.invalid(
-      "Nothing was changed, because no copy of {taken.join(" or ")} is free for those weeks."
+      "Nothing was changed, because no copy of {titles.join(" or ")} is free for those weeks."
     )
   }
 }
@@ -162,11 +127,12 @@ export mutation cancel(
 ) {
   _ = access.own_project(db, user, project_id)
   (author, today) = (access.author(user, tx.now), zone.to_local(tx.now).date)
-  release(edit db, author, user, project_id, seen, :canceled, today)
+  release_as_seen(edit db, author, user, project_id, seen, :canceled, today)
   line.serve(edit db, edit tx, zone)
 }
 
-fn release(
+// Refuses if her set is no longer as she saw it.
+fn release_as_seen(
   edit db: State,
   author: Author,
   user: User,
@@ -180,7 +146,8 @@ fn release(
 
   // It releases all that's waiting in this project's set, and changes nothing else.
   claim if succeeds {
-    releases_set(old db, db, user.id, project_id, stage, today) and adds_no_loan(old db, db)
+    sets.releases_set(old db, db, user.id, project_id, stage, today)
+      and sets.adds_no_loan(old db, db)
   }
 
   booked = booked_set(db, user, project_id, today)
@@ -188,41 +155,15 @@ fn release(
     booked,
     message: "Your set has changed since you saw it. Look again, and then decide.",
   )
-  ids = booked?.loan_ids else []
-  for done, id in ids {
-    invariant db.is_step_from(old db, author) and identical(db, State { ..old db, loans: db.loans })
-    invariant every other: Text {
-      if ids[..done].has(other) {
-        has_moved_to(old db, db, user.id, other, stage)
-      } else {
-        identical(db.loans.row(other), (old db).loans.row(other))
-      }
-    }
-
-    end_booking(edit db, author, user, id, stage)
-  }
-}
-
-fn end_booking(edit db: State, author: Author, user: User, id: Text, stage: Stage) {
-  proved require author.user_id == user.id and stage is :canceled | :replaced
-  claim if succeeds {
-    db.is_step_from(old db, author)
-      and db.loans.differs_only_at(old db.loans, id)
-      and identical(db, State { ..old db, loans: db.loans })
-  }
-
-  claim if succeeds { has_moved_to(old db, db, user.id, id, stage) }
-
-  Opened { owner, row: loan, .. } = access.loan(db, user, id)
-  if owner != user.id or loan.stage is not :booked { panic("her set has only her own bookings") }
-  db.save_loan(author, id, Private(owner, Loan { ..loan, stage }))
+  reader = access.reader_for(user, user.id) else panic("she may read her own rows")
+  sets.release(edit db, author, reader, project_id, booked?.loan_ids else [], stage, today)
 }
 
 fn booked_set(db: State, user: User, project_id: Str, today: Date) -> BookedSet? {
   claim every id: Text {
     if succeeds {
       (result is some(set) and set.loan_ids.has(id))
-        == is_waiting_in_set(db, user.id, project_id, id, today)
+        == sets.is_waiting_in_set(db, user.id, project_id, id, today)
     }
   }
 

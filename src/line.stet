@@ -9,12 +9,11 @@ import server/members { Members }
 import server/private_rows { Private }
 import ../share/days { Days }
 import ../share/shelf { Promise, Shelf }
-import ./booking { Wanted }
-import ./comparison
 import ./line_mail
 import ./loan { Loan }
 import ./prospects { Prospect }
 import ./request { Request }
+import ./sets
 import ./shelves { shelf_of }
 import ./state { Author, State, database }
 
@@ -193,7 +192,7 @@ fn book_request(
   // She gets just what she asked for, and it leaves the line, so she gets it once.
   claim if succeeds {
     Request { project_id, volume_numbers, is_set, .. } = inside(stored)
-    comparison.adds_set(old db, db, stored.owner, project_id, volume_numbers, days, is_set)
+    sets.adds_set(old db, db, stored.owner, project_id, volume_numbers, days, is_set)
       and releases(old db, db, stored.owner, inside(stored), today)
       and db.requests.row(request_id) is none
       and db.requests.differs_only_at(old db.requests, request_id)
@@ -201,113 +200,19 @@ fn book_request(
 
   claim if succeeds { is_step(old db, db, old tx, tx) }
 
-  release(edit db, Author(tx), stored.owner, inside(stored), replaced_ids, today)
-  loan_ids = reserve_each(edit db, edit tx, stored.owner, inside(stored), days, today)
-  db.requests.remove(request_id)
-  loan_ids
-}
-
-fn release(
-  edit db: State,
-  author: Author,
-  owner: Text,
-  request: Request,
-  ids: [Text],
-  today: Date,
-) {
-  proved require not request.is_set or db.has_asked_for_set(owner, request.project_id)
-  proved require every id: Text {
-    ids.has(id) == prospects.is_replaced(db, owner, request, today, id)
-  }
-
-  claim db.is_step_from(old db, author) and identical(db, State { ..old db, loans: db.loans })
-  claim releases(old db, db, owner, request, today) and comparison.adds_no_loan(old db, db)
-
-  for done, id in ids {
-    invariant db.is_step_from(old db, author) and identical(db, State { ..old db, loans: db.loans })
-    invariant every other: Text {
-      if ids[..done].has(other) {
-        comparison.has_moved_to(old db, db, owner, other, :replaced)
-      } else {
-        identical(db.loans.row(other), (old db).loans.row(other))
-      }
-    }
-
-    replace_booking(edit db, author, owner, id)
-  }
-}
-
-fn replace_booking(edit db: State, author: Author, owner: Text, id: Text) {
-  proved require db.loan_of(owner, id) is some(loan)
-    and loan.is_in_set
-    and db.has_asked_for_set(owner, loan.project_id)
-  claim db.is_step_from(old db, author) and identical(db, State { ..old db, loans: db.loans })
-  claim db.loans.differs_only_at(old db.loans, id)
-    and comparison.has_moved_to(old db, db, owner, id, :replaced)
-
-  stored = db.loans.get(id) else panic("a loan is never removed")
-  loan = inside(stored)
-  if loan.stage is not :booked { panic("her set has each booking once") }
-  prove identical(db.loan_of(owner, id), some(loan))
-  replaced = Loan { ..loan, stage: :replaced }
-  spec expected = replaced
-  prove (old db).loan_of(owner, id) is some(was)
-    and identical(expected, Loan { ..was, stage: :replaced })
-  db.save_loan(author, id, Private(owner, replaced))
-  prove identical(db.loan_of(owner, id), some(expected))
-}
-
-fn reserve_each(
-  edit db: State,
-  edit tx: Tx,
-  owner: Text,
-  request: Request,
-  days: Days,
-  today: Date,
-) -> List<Text> {
-  proved require every number in request.volume_numbers {
-    db.has_asked_for(owner, request.project_id, number)
-  }
-
-  claim if succeeds {
-    is_step(old db, db, old tx, tx) and comparison.keeps_loans(old db, db)
-  }
-
-  claim if succeeds {
-    comparison.adds_set(
-      old db,
-      db,
-      owner,
-      request.project_id,
-      request.volume_numbers,
-      days,
-      request.is_set,
-    )
-  }
-
-  Request { project_id, volume_numbers, is_set, .. } = request
+  owner = stored.owner
+  Request { project_id, volume_numbers, is_set, .. } = inside(stored)
   if db.projects.get(project_id)?.owner != owner { panic("she asks only for her own projects") }
-  prove comparison.has_no_repeats(volume_numbers)
-  var loan_ids = List<Text>()
-  for done, volume_number in volume_numbers {
-    invariant is_step(old db, db, old tx, tx) and comparison.keeps_loans(old db, db)
-    invariant comparison.adds_set(
-      old db,
-      db,
-      owner,
-      project_id,
-      volume_numbers[..done],
-      days,
-      is_set,
-    )
-
-    id = tx.new_id()
-    wanted = Wanted { owner, project_id, volume_number, days, is_in_set: is_set }
-    if not booking.reserve(edit db, Author(tx), id, wanted, today) { panic("a copy was free") }
-    loan_ids.push(id)
+  if is_set {
+    reader = private_rows.read_as(owner)
+    sets.release(edit db, Author(tx), reader, project_id, replaced_ids, :replaced, today)
   }
 
-  loan_ids
+  reserved =
+    sets.reserve_each(edit db, edit tx, owner, project_id, volume_numbers, days, is_set, today)
+  if not reserved.without_copy.is_empty() { panic("a copy was free") }
+  db.requests.remove(request_id)
+  reserved.loan_ids
 }
 
 fn inside<T: Copy + Owned>(stored: Private<T>) -> T {

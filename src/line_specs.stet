@@ -24,7 +24,7 @@ spec fn are_her_days(db: State, owner: Str, request: Request, days: Days, today:
 spec fn releases(before: State, after: State, owner: Str, request: Request, today: Date) -> Bool {
   every id: Text {
     if prospects.is_replaced(before, owner, request, today, id) {
-      comparison.has_moved_to(before, after, owner, id, :replaced)
+      sets.has_moved_to(before, after, owner, id, :replaced)
     } else {
       before.loans.row(id) is none or identical(after.loans.row(id), before.loans.row(id))
     }

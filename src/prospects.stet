@@ -8,9 +8,9 @@ import ../share/days { Days, days_from }
 import ../share/policy { max_days_ahead, max_open_loans }
 import ../share/shelf { Promise, Shelf }
 import ./cataloging
-import ./comparison
 import ./loan { Loan }
 import ./request { Request }
+import ./sets
 import ./shelves { shelf_of }
 import ./state { State }
 

@@ -11,7 +11,7 @@ pub spec fn suits(request: Request, days: Days, today: Date) -> Bool {
 
 // It's what she hasn't collected of the set that her request would replace.
 pub spec fn is_replaced(db: State, owner: Str, request: Request, today: Date, id: Str) -> Bool {
-  request.is_set and comparison.is_waiting_in_set(db, owner, request.project_id, id, today)
+  request.is_set and sets.is_waiting_in_set(db, owner, request.project_id, id, today)
 }
 
 // A loan that she has out or booked, and would still have.

@@ -8,12 +8,12 @@ import ../share/policy { max_days_ahead, max_loan_weeks, max_open_loans }
 import ./access { Opened }
 import ./account
 import ./cataloging { title_of }
-import ./comparison
 import ./holdings { Volume }
 import ./loan { Loan }
 import ./prospects { LoanObstacle }
 import ./request { Request }
 import ./seal { Project }
+import ./sets
 import ./state { Hold, State }
 
 // Who would borrow, and who is asking. A librarian who lends to herself is still at the desk.
@@ -58,7 +58,7 @@ pub fn check_not_sealed(db: State, borrower: Borrower, volume: Volume) {
 }
 
 pub fn check_set(db: State, project: Project, volume_numbers: [Int]) {
-  claim if succeeds { comparison.has_no_repeats(volume_numbers) }
+  claim if succeeds { sets.has_no_repeats(volume_numbers) }
 
   if volume_numbers.is_empty() { fail calls.invalid("Choose at least one volume.") }
   if Set.of(volume_numbers).size < volume_numbers.size {

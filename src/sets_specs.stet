@@ -1,5 +1,5 @@
-// What the claims in comparison.stet mean. These look at the saved rows, before and after a change.
-part of comparison
+// What the claims about a set mean. These look at the saved rows, before and after a change.
+part of sets
 
 // It's in that project's set, and she hasn't collected it, canceled it or let it lapse.
 pub spec fn is_waiting_in_set(
@@ -16,6 +16,12 @@ pub spec fn is_waiting_in_set(
     and not loan.days.last < today
 }
 
+// She may cancel or replace her own set, and the line may replace one that she has asked it to.
+spec fn may_release(db: State, author: Author, owner: Str, project_id: Str, stage: Stage) -> Bool {
+  (author.user_id == owner and stage is :canceled | :replaced)
+    or (db.has_asked_for_set(owner, project_id) and stage is :replaced)
+}
+
 pub spec fn has_moved_to(before: State, after: State, owner: Str, id: Str, stage: Stage) -> Bool {
   before.loan_of(owner, id) is some(loan)
     and identical(after.loan_of(owner, id), some(Loan { ..loan, stage }))
@@ -23,7 +29,7 @@ pub spec fn has_moved_to(before: State, after: State, owner: Str, id: Str, stage
 
 // Each loan that was waiting in the set now has that stage. The other loans that there were, and
 // the other tables, are as they were.
-spec fn releases_set(
+pub spec fn releases_set(
   before: State,
   after: State,
   owner: Str,
@@ -47,7 +53,7 @@ pub spec fn adds_no_loan(before: State, after: State) -> Bool {
 }
 
 // All that has changed is that loans were added.
-pub spec fn keeps_loans(before: State, after: State) -> Bool {
+spec fn keeps_loans(before: State, after: State) -> Bool {
   identical(after, State { ..before, loans: after.loans }) and every id: Text {
     before.loans.row(id) is none or identical(after.loans.row(id), before.loans.row(id))
   }
