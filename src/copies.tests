@@ -23,7 +23,7 @@ test "a withdrawn copy's bookings move where there's room, and the rest wait" wi
     expect tab.is_visible("0001-A is withdrawn, and 1 booking is waiting for a copy.")
     expect tab.texts(css(".standing")) == ["withdrawn", "in"]
     expect promised(librarian, 1) == [(1, 10, 19), (0, 20, 29), (1, 25, 35)]
-    expect statuses(ann.client, ann.project_id) == [:upcoming, :delayed]
+    expect statuses(ann.client, ann.project_id) == [:upcoming, :no_copy]
     expect translator("cy").book(1, 30, 31) fails e and e.message.contains("No copy is free")
 
     tab.click("Put 0001-A back")

@@ -1,10 +1,11 @@
 import tasks
 import server/scenarios { wait }
+import ../share/loan_status { Status }
 import ./booking
 import ./helpers {
   begun, find_translation_in, hand, invited, march, play, promised, statuses, stocked, translator,
 }
-import ./loans { Status }
+import ./loans
 import ./projects
 
 with scenarios
@@ -84,7 +85,7 @@ test "an overdue copy goes to nobody else, and its borrower books nothing until 
     expect librarian.send(Server.booking.availability(2)).shelf.copies == [:out]
     wait(24h)
     expect statuses(ann.client, ann.project_id) == [:overdue]
-    expect statuses(bo.client, bo.project_id) == [:delayed]
+    expect statuses(bo.client, bo.project_id) == [:no_copy]
     expect hand(librarian, bos) fails e and e.message.contains("0002-A is out")
     expect bo.book(2, 50, 55) fails e and e.message.contains("No copy is free")
     expect ann.book(1, 3, 9) fails e and e.message.contains("Please return “Lire Madame Bovary”")
@@ -118,7 +119,7 @@ test "she isn't handed a second copy, early or while her first is overdue" {
     expect hand(librarian, next, 1) fails e
       and e.message.contains("ann (ann@example.com) already has")
     wait(48h)
-    expect statuses(ann.client, ann.project_id) == [:overdue, :blocked]
+    expect statuses(ann.client, ann.project_id) == [:overdue, :awaits_her_copy]
     expect hand(librarian, next, 1) fails e
       and e.message.contains("ann (ann@example.com) already has")
     _ = librarian.send(Server.desk.take_back([first]))

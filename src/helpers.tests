@@ -10,13 +10,14 @@ import server/scenarios {
 import ../share/days { Days, days_from }
 import ../share/joining { anyone_may_join }
 import ../share/languages { Language }
+import ../share/loan_status { Status, phase_of }
 import ./account
 import ./booking
 import ./cataloging { Entry, PartEntry }
 import ./comparison { BookedSet, Weeks }
 import ./desk { Handover }
 import ./holdings { Work }
-import ./loans { Status }
+import ./loans
 import ./main
 import ./people
 import ./projects
@@ -329,9 +330,7 @@ pub fn statuses(reader: TestClient, project_id: Str) -> List<Status> {
 // What she has yet to collect, as the volume and two days of March.
 pub fn bookings(who: Translator) -> List<(Int, Int, Int)> {
   who.client.send(Server.loans.of_project(who.project_id)).loans
-    .filter(
-      it => it.statuses.any(status => status is :upcoming | :ready | :held | :delayed | :blocked)
-    )
+    .filter(it => phase_of(it.statuses) is :booked)
     .map(
       it => (
         it.volume_number,

@@ -3,6 +3,7 @@ import fields
 import time { Date }
 import server/backend { Now, ServerZone, Staff, User }
 import ../share/days { Days }
+import ../share/loan_status { Status }
 import ../share/shelfmarks
 import ./access { Opened }
 import ./account
@@ -11,20 +12,6 @@ import ./desk { Readiness }
 import ./loan { Loan }
 import ./renewal
 import ./state { State }
-
-pub type Status =
-  | upcoming
-  | ready    // It can be handed over now.
-  | held     // It's booked, and waits for her to lift a seal.
-  | delayed  // Its copy is late or withdrawn, and no other can take its place yet.
-  | blocked  // A copy could be handed over, but for another that she still has.
-  | out
-  | recalled  // She has it, and it has since become sealed for her.
-  | overdue
-  | returned
-  | lost
-  | missed
-  | canceled
 
 // `statuses` has all that holds of a loan, so that no warning hides another. If it's ready,
 // `copy_index` is the copy to fetch.
@@ -163,20 +150,25 @@ fn statuses_of(loan: Loan, today: Date, facts: Facts) -> List<Status> {
   claim if facts.is_sealed { not result.has(:ready) }
 
   // Nor that there's no copy while one is waiting for them.
-  claim if result.has(:delayed) { facts.readiness is :not_ready }
+  claim if result.has(:no_copy) { facts.readiness is :not_ready }
 
   // Each of these is said just when it's so, whatever else is.
   spec is_waiting = loan.stage is :booked and today <= loan.days.last
   claim result.has(:held) == (is_waiting and facts.is_sealed)
-  claim result.has(:blocked) == (is_waiting and facts.readiness is :once_hers_is_back)
+  claim result.has(:awaits_her_copy) == (is_waiting and facts.readiness is :once_hers_is_back)
   claim result.has(:recalled) == (facts.is_sealed and loan.stage is :out(_))
   claim result.has(:overdue) == (loan.stage is :out(_) and loan.days.last < today)
+
+  // Each status has the loan's own phase, so the screens list it in the right place.
+  claim every it in result {
+    (it.phase is :booked) == is_waiting and (it.phase is :out) == (loan.stage is :out(_))
+  }
 
   status = status_if_unsealed(loan, today, facts)
   if not facts.is_sealed { return [status] }
   match status {
     :upcoming | :ready => [:held]
-    :delayed | :blocked => [:held, status]
+    :no_copy | :awaits_her_copy => [:held, status]
     :out => [:recalled]
     :overdue => [:recalled, status]
     else => [status]
@@ -187,8 +179,8 @@ fn status_if_unsealed(loan: Loan, today: Date, facts: Facts) -> Status {
   match loan.stage {
     :booked if loan.is_missed(today) => :missed
     :booked if facts.readiness is :ready(_) => :ready
-    :booked if facts.readiness is :once_hers_is_back => :blocked
-    :booked if facts.is_copy_withdrawn or loan.days.has(today) => :delayed
+    :booked if facts.readiness is :once_hers_is_back => :awaits_her_copy
+    :booked if facts.is_copy_withdrawn or loan.days.has(today) => :no_copy
     :booked => :upcoming
     :out(_) if loan.is_overdue(today) => :overdue
     :out(_) => :out

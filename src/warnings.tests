@@ -3,7 +3,8 @@ import test_tabs { BrowserTab, css, in_row }
 import server/scenarios { TestClient, wait }
 import ./copies
 import ./helpers {
-  Translator, begun, book_set, hand, joined, lend_at_desk, play, stocked, take_back, translator,
+  Translator, begun, book_set, hand, joined, lend_at_desk, play, statuses, stocked, take_back,
+  translator,
 }
 import ./loans
 import ./projects
@@ -233,5 +234,16 @@ test "it waits for her other copy from when it could be collected, and says so u
     _ = begun(dante.client, "Madame Bovary")
     wait(15s)
     expect shown(hers, "0004-A") == [held, waiting] and shown(hers, "0004-B") == [recalled]
+  })
+}
+
+test "a page from before a deploy is sent the statuses by the names that it knows" {
+  play(() => {
+    (librarian, ann) = (stocked(), translator("ann"))
+    _ = (ann.book(1, 2, 9), lend_at_desk(librarian, "0001-B", ann, 1), ann.book(2, 1, 9))
+    _ = librarian.send(Server.copies.withdraw(2, 0))
+    expect statuses(ann.client, ann.project_id) == [:awaits_her_copy, :out, :no_copy]
+    reply = ann.client.post_call(Server.loans.of_project(ann.project_id))
+    expect [0, 2].map(i => reply.text_at("loans.{i}.statuses.0")) == ["blocked", "delayed"]
   })
 }

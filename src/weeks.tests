@@ -5,6 +5,7 @@ import time { Date }
 import server/scenarios { Checkpoint, TestClient, checkpoint, kill, start, wait }
 import ../share/days { Days }
 import ../share/languages { Language }
+import ../share/loan_status { Status, phase_of }
 import ./booking
 import ./catalog
 import ./cataloging { PartEntry }
@@ -16,7 +17,7 @@ import ./helpers {
   id_of, joined, lend_at_desk, mail_to, march, play, signed_in, stocked, take_back, translator,
   work_id,
 }
-import ./loans { ListedLoan, Status }
+import ./loans { ListedLoan }
 import ./model {
   Action, Model, ModelCorrection, ModelLoan, ModelMail, ModelProject, ModelRequest, ModelVolume,
   Subject, by_hand,
@@ -462,7 +463,7 @@ fn expected_statuses(model: Model, i: Int) -> List<Status> {
   if not model.is_sealed(model.owner(loan), loan.volume) { return [unsealed] }
   match unsealed {
     :upcoming | :ready => [:held]
-    :delayed | :blocked => [:held, unsealed]
+    :no_copy | :awaits_her_copy => [:held, unsealed]
     :out => [:recalled]
     :overdue => [:recalled, unsealed]
     else => [unsealed]
@@ -475,9 +476,9 @@ fn expected_status(model: Model, i: Int) -> Status {
   match loan.stage {
     :booked if not model.is_waiting(loan) => :missed
     :booked if copy_indexes.any(it => model.accepts(:hand_over(i, it))) => :ready
-    :booked if copy_indexes.any(it => model.waits_for_her_copy(i, it)) => :blocked
-    :booked if loan.first <= model.today => :delayed
-    :booked if not model.volume(loan.volume).in_service[loan.copy_index] => :delayed
+    :booked if copy_indexes.any(it => model.waits_for_her_copy(i, it)) => :awaits_her_copy
+    :booked if loan.first <= model.today => :no_copy
+    :booked if not model.volume(loan.volume).in_service[loan.copy_index] => :no_copy
     :booked => :upcoming
     :out if model.is_overdue(loan) => :overdue
     :out => :out
@@ -500,8 +501,8 @@ fn Library.expect_no_harm(self) {
   }
 
   current = @librarian.send(Server.loans.current()).loans
-  out = current.filter(it => it.statuses.any(status => status is :out | :overdue | :recalled))
-  for loan in current.filter(it => it.statuses.has(:delayed)) {
+  out = current.filter(it => phase_of(it.statuses) is :out)
+  for loan in current.filter(it => it.statuses.has(:no_copy)) {
     // Nobody is told that there's no copy while hers is on the shelf.
     shelf = @librarian.send(Server.booking.availability(loan.volume_number)).shelf
     expect shelf.copies[loan.copy_index] is not :on_shelf

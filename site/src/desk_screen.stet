@@ -4,13 +4,14 @@ import time { Date }
 import extra/data_table
 import widgets/tabs
 import widgets/toasts
+import ../../share/loan_status { Status, phase_of }
 import ../../src/catalog
 import ../../src/desk { Handover }
-import ../../src/loans { ListedLoan, Status }
+import ../../src/loans { ListedLoan }
 import ../../src/requests
 import ./layout { Shell }
 import ./lend_dialog { LendDialog }
-import ./loan_cells { CancelButton, LoanStatus, LoanVolume, is_out }
+import ./loan_cells { CancelButton, LoanStatus, LoanVolume }
 import ./request_table { WholeLine }
 import ./stock_controls { LostButton }
 import ./timeline { describe_days }
@@ -23,7 +24,7 @@ table Tray | label: Str     | when_empty: Str {
 }
 
 fn tray_for(loan: ListedLoan) -> Tray {
-  if is_out(loan) { return :out }
+  if phase_of(loan.statuses) is :out { return :out }
   if loan.statuses.has(:ready) { :ready } else { :booked }
 }
 
@@ -65,7 +66,7 @@ view DeskScreen(edit tray: Tray = :ready) at "/desk" in Shell {
       <dt>"Out, but now sealed"</dt>
       <dd class.danger={count(:recalled) > 0}>"{count(:recalled)}"</dd>
     </div>
-    <div><dt>"Booked, but no copy"</dt><dd>"{count(:delayed)}"</dd></div>
+    <div><dt>"Booked, but no copy"</dt><dd>"{count(:no_copy)}"</dd></div>
     <div><dt>"Held under seal"</dt><dd>"{count(:held)}"</dd></div>
   </dl>
   <tabs.Tabs

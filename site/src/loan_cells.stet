@@ -3,18 +3,10 @@ import locale
 import time { Date }
 import widgets/dialog
 import ../../share/days { days_from }
+import ../../share/loan_status { Status }
 import ../../src/booking
-import ../../src/loans { ListedLoan, Status }
+import ../../src/loans { ListedLoan }
 import ../../src/renewal
-
-// It's booked, and can still be collected.
-pub fn is_waiting(loan: ListedLoan) -> Bool {
-  loan.statuses.any(it => it is :upcoming | :ready | :held | :delayed | :blocked)
-}
-
-pub fn is_out(loan: ListedLoan) -> Bool {
-  loan.statuses.any(it => it is :out | :recalled | :overdue)
-}
 
 pub view LoanVolume(loan: ListedLoan) {
   <div class="two-lines">
@@ -37,8 +29,8 @@ fn describe(status: Status, loan: ListedLoan, today: Date) -> Text {
     :upcoming => "Booked"
     :ready => "Ready to collect"
     :held => "Held under seal"
-    :delayed => "Booked, but no copy"
-    :blocked => "Waiting for her other copy to come back"
+    :no_copy => "Booked, but no copy"
+    :awaits_her_copy => "Waiting for her other copy to come back"
     :out => "Out"
     :recalled => "Now sealed: return unread"
     :overdue => "{days_from(loan.days.last, today).with_noun("day", "days")} overdue"
@@ -50,11 +42,11 @@ fn describe(status: Status, loan: ListedLoan, today: Date) -> Text {
 }
 
 table tone(status: Status) -> Literal {
-  :ready                        => "success"
-  :held or :delayed or :blocked => "warning"
-  :recalled or :overdue         => "danger"
-  :out                          => "hue-1"
-  else                          => ""
+  :ready                                => "success"
+  :held or :no_copy or :awaits_her_copy => "warning"
+  :recalled or :overdue                 => "danger"
+  :out                                  => "hue-1"
+  else                                  => ""
 }
 
 pub view CancelButton(loan: ListedLoan) {

@@ -1,14 +1,16 @@
 // The loans of one project.
 import time { Date }
 import extra/data_table
+import ../../share/loan_status { phase_of }
 import ../../src/loans { ListedLoan, LoanList }
-import ./loan_cells { CancelButton, LoanStatus, LoanVolume, RenewButton, is_waiting }
+import ./loan_cells { CancelButton, LoanStatus, LoanVolume, RenewButton }
 import ./timeline { describe_days }
 
 pub view ProjectLoans(list: LoanList) {
-  live current =
-    list.loans.filter(it => not is_past(it)).sorted_by(it => (it.days.first, it.volume_number))
-  live past = list.loans.filter(it => is_past(it)).reversed()
+  live current = list.loans
+    .filter(it => phase_of(it.statuses) is not :over)
+    .sorted_by(it => (it.days.first, it.volume_number))
+  live past = list.loans.filter(it => phase_of(it.statuses) is :over).reversed()
 
   <section class="ruled" id="loans">
     <header><h2>"Out and booked"</h2></header>
@@ -41,7 +43,7 @@ view LoanTable(loans: List<ListedLoan>, today: Date, label: Str) {
         "title" => <LoanVolume loan={loan}/>
         "days.first" => "{describe_days(loan.days)}"
         "statuses" => <LoanStatus loan={loan} today={today}/>
-        else => if is_waiting(loan) {
+        else => if phase_of(loan.statuses) is :booked {
           <CancelButton loan={loan}/>
         } else {
           <RenewButton loan={loan}/>
@@ -50,8 +52,4 @@ view LoanTable(loans: List<ListedLoan>, today: Date, label: Str) {
     }
   </data_table.Table>
   if @table.page_count > 1 { <data_table.Footer table={@table}/> }
-}
-
-fn is_past(loan: ListedLoan) -> Bool {
-  loan.statuses.any(it => it is :returned | :lost | :missed | :canceled)
 }

@@ -3,11 +3,11 @@ import editing { Draft }
 import icons { Icon }
 import locale
 import widgets/dialog
+import ../../share/loan_status { phase_of }
 import ../../src/loans { ListedLoan, Recall }
 import ../../src/projects { Summary }
 import ../../src/requests
 import ./layout { Field, Shell }
-import ./loan_cells { is_out, is_waiting }
 import ./parts_list { PartsList }
 import ./project_loans { ProjectLoans }
 import ./projects_screen { Subject }
@@ -140,7 +140,7 @@ view SealPanel(project: Summary, volume_count: Int, loans: List<ListedLoan>) {
 
 // This isn't a `dialog.confirm`, whose words would stay as they were if a copy were lost meanwhile.
 view LiftDialog(loans: List<ListedLoan>, on.answer: Bool) {
-  live without_copy = loans.filter(it => it.is_in_set and it.statuses.has(:delayed))
+  live without_copy = loans.filter(it => it.is_in_set and it.statuses.has(:no_copy))
 
   <dialog.AlertDialog aria-label="Lift the seal?" on.close={on.answer(false)}>
     <h2>"Lift the seal?"</h2>
@@ -163,8 +163,8 @@ view LiftDialog(loans: List<ListedLoan>, on.answer: Bool) {
 }
 
 view SetPanel(project: Summary, loans: List<ListedLoan>) {
-  live waiting = loans.filter(it => it.is_in_set and is_waiting(it))
-  live out = loans.count(it => it.is_in_set and is_out(it))
+  live waiting = loans.filter(it => it.is_in_set and phase_of(it.statuses) is :booked)
+  live out = loans.count(it => it.is_in_set and phase_of(it.statuses) is :out)
 
   <div class="card panel">
     <Icon name={icons.calendar_range}/>
