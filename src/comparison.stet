@@ -107,8 +107,8 @@ fn replace_set(
 
   release_as_seen(edit db, author, user, project_id, seen, :replaced, today)
   refusals.check_loans(db, refusals.herself(user), volume_numbers, days, today)
-  reserved =
-    sets.reserve_each(edit db, edit tx, user.id, project_id, volume_numbers, days, true, today)
+  order = sets.Order { owner: user.id, project_id, volume_numbers, days, is_in_set: true }
+  reserved = sets.reserve_each(edit db, edit tx, author, order, today)
   if not reserved.without_copy.is_empty() {
     titles = reserved.without_copy.map(number => "“{cataloging.title_of(db, number)}”")
     fail calls.invalid(

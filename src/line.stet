@@ -208,8 +208,8 @@ fn book_request(
     sets.release(edit db, Author(tx), reader, project_id, replaced_ids, :replaced, today)
   }
 
-  reserved =
-    sets.reserve_each(edit db, edit tx, owner, project_id, volume_numbers, days, is_set, today)
+  order = sets.Order { owner, project_id, volume_numbers, days, is_in_set: is_set }
+  reserved = sets.reserve_each(edit db, edit tx, Author(tx), order, today)
   if not reserved.without_copy.is_empty() { panic("a copy was free") }
   db.requests.remove(request_id)
   reserved.loan_ids

@@ -56,49 +56,61 @@ fn end_booking(edit db: State, author: Author, reader: Reader, id: Text, stage: 
   stored = db.loans.get(id) else panic("a loan is never removed")
   loan = copy (stored.read(reader) else panic("her set has only her own bookings"))
   if loan.stage is not :booked { panic("her set has each booking once") }
-  db.save_loan(author, id, Private(reader.owner, Loan { ..loan, stage }))
+  prove identical(db.loan_of(reader.owner, id), some(loan))
+  ended = Loan { ..loan, stage }
+  spec expected = ended
+  prove (old db).loan_of(reader.owner, id) is some(was)
+    and identical(expected, Loan { ..was, stage })
+  db.save_loan(author, id, Private(reader.owner, ended))
+  prove identical(db.loan_of(reader.owner, id), some(expected))
+}
+
+// The line books a single volume in this way too, and that isn't in a set.
+pub data Order {
+  owner: Text,
+  project_id: Text,
+  volume_numbers: List<Int>,
+  days: Days,
+  is_in_set: Bool,
 }
 
 // `without_copy` has the numbers of the volumes that couldn't be booked.
 pub data Reserved { loan_ids: List<Text> = [], without_copy: List<Int> = [] }
 
 // Books each volume that has a free copy. If any has none, the caller has to fail, which undoes the
-// rest. The line books a single volume with this too.
+// rest.
 pub fn reserve_each(
   edit db: State,
   edit tx: Tx,
-  owner: Str,
-  project_id: Str,
-  volume_numbers: [Int],
-  days: Days,
-  is_in_set: Bool,
+  author: Author,
+  order: Order,
   today: Date,
 ) -> Reserved {
-  proved require db.projects.row(project_id)?.owner == owner and has_no_repeats(volume_numbers)
-  proved require every number in volume_numbers {
-    owner == tx.user_id or db.has_asked_for(owner, project_id, number)
+  proved require db.projects.row(order.project_id)?.owner == order.owner
+  proved require has_no_repeats(order.volume_numbers)
+  proved require every number in order.volume_numbers {
+    order.owner == author.user_id or db.has_asked_for(order.owner, order.project_id, number)
   }
 
   claim if succeeds and result.without_copy.is_empty() {
+    Order { owner, project_id, volume_numbers, days, is_in_set } = order
     adds_set(old db, db, owner, project_id, volume_numbers, days, is_in_set)
   }
 
-  claim if succeeds {
-    keeps_loans(old db, db) and db.is_step_from(old db, Author(old tx))
-  }
-
+  claim if succeeds { keeps_loans(old db, db) and db.is_step_from(old db, author) }
   claim Author(tx) == Author(old tx) and identical(tx.members, old tx.members)
 
+  Order { owner, project_id, volume_numbers, days, is_in_set } = order
   var reserved = Reserved {}
   for done, volume_number in volume_numbers {
-    invariant keeps_loans(old db, db) and db.is_step_from(old db, Author(old tx))
+    invariant keeps_loans(old db, db) and db.is_step_from(old db, author)
     invariant if reserved.without_copy.is_empty() {
       adds_set(old db, db, owner, project_id, volume_numbers[..done], days, is_in_set)
     }
 
     id = tx.new_id()
     wanted = Wanted { owner, project_id, volume_number, days, is_in_set }
-    if booking.reserve(edit db, Author(tx), id, wanted, today) {
+    if booking.reserve(edit db, author, id, wanted, today) {
       reserved.loan_ids.push(id)
     } else {
       reserved.without_copy.push(volume_number)
