@@ -16,7 +16,7 @@ import ./booking
 import ./cataloging { Entry, PartEntry }
 import ./comparison { BookedSet, Weeks }
 import ./desk { Handover }
-import ./holdings { Work }
+import ./holdings { Name, Title, Work }
 import ./loans
 import ./main
 import ./people
@@ -160,6 +160,9 @@ pub const tresor = 10
 
 // The volumes that have Madame Bovary in English.
 pub const all_three: List<Int> = [manners, new_version, anthology]
+
+// A work in English, which isn't in the catalog until it's added.
+pub fn work_by(author: Name, title: Title) -> Work { Work { author, title, language: :english } }
 
 pub fn work_id(reader: TestClient, title: Str) -> Text {
   listed = reader.send(Server.works.list())

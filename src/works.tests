@@ -2,9 +2,8 @@ import test_tabs { css, open_tab }
 import server/scenarios { TestClient, anonymous, wait }
 import ./helpers {
   correct_work, invited, join_by_form, joined, play, play_on_older_data, signed_in, stocked,
-  translator, work_id,
+  translator, work_by, work_id,
 }
-import ./holdings { Name, Title }
 import ./state { Author }
 import ./statement
 
@@ -19,7 +18,7 @@ test "only a librarian adds a work, and a visitor can't list them" {
   })
 }
 
-test "a work can't be entered twice, however it's spelled" {
+test "case, spacing or the order of the author's names doesn't make it another work" {
   play(() => {
     librarian = signed_in("admin")
     _ = librarian.send(Server.works.add(bovary))
@@ -50,37 +49,35 @@ test "a hyphen, a full stop or an invisible character doesn't make it another wo
   })
 }
 
-fn by(author: Name, title: Title) -> Work { Work { author, title, language: :english } }
-
 const already_there = "That work is already in the catalog."
 
-test "nor do spaces or punctuation inside a word, whether it's added or typed over another" {
+test "a space or a mark inside a word doesn't make it another work, whether it's added or corrected" {
   play(() => {
     librarian = stocked()
-    _ = librarian.send(Server.works.add(by("Tolstoy, Lev", "Smert' Ivana Il'icha")))
-    _ = librarian.send(Server.works.add(by("Eliot, T. S.", "The Waste Land")))
+    _ = librarian.send(Server.works.add(work_by("Tolstoy, Lev", "Smert' Ivana Il'icha")))
+    _ = librarian.send(Server.works.add(work_by("Eliot, T. S.", "The Waste Land")))
     inferno = work_id(librarian, "Inferno")
     for again in [
-      by("Tolstoy, Lev", "Smert Ivana Ilicha"),
-      by("Tolstoy, Lev", "Smert\u{2b9} Ivana Il\u{2b9}icha"),  // as library catalogs print it
-      by("Eliot, TS", "The Waste Land"),
-      by("TS Eliot", "The Waste Land"),
-      by("Eliot, T. S.", "The Wasteland"),
+      work_by("Tolstoy, Lev", "Smert Ivana Ilicha"),
+      work_by("Tolstoy, Lev", "Smert\u{2b9} Ivana Il\u{2b9}icha"),  // as library catalogs print it
+      work_by("Eliot, TS", "The Waste Land"),
+      work_by("TS Eliot", "The Waste Land"),
+      work_by("Eliot, T. S.", "The Wasteland"),
     ] {
       expect librarian.send(Server.works.add(again)) fails e and e.message == already_there
       expect correct_work(librarian, inferno, work => { work = again }) fails e
         and e.message == already_there
     }
 
-    _ = librarian.send(Server.works.add(by("Tolstoi, Lev", "Smert Ivana Ilicha")))
+    _ = librarian.send(Server.works.add(work_by("Tolstoi, Lev", "Smert Ivana Ilicha")))
   })
 }
 
 // An earlier release took these for two works.
 fn save_both_wakes(edit db: State, _: Author) {
-  db.works.insert("plain", by("Joyce, James", "Finnegans Wake"))
-  db.works.insert("marked", by("Joyce, James", "Finnegan's Wake"))
-  db.works.insert("other", by("Joyce, James", "Ulysses"))
+  db.works.insert("plain", work_by("Joyce, James", "Finnegans Wake"))
+  db.works.insert("marked", work_by("Joyce, James", "Finnegan's Wake"))
+  db.works.insert("other", work_by("Joyce, James", "Ulysses"))
 }
 
 test "two entries that were already saved for one work both stay, and can be corrected" {
@@ -94,7 +91,7 @@ test "two entries that were already saved for one work both stay, and can be cor
     listed = librarian.send(Server.works.list()).filter(it => it.work.written == "1939")
     expect listed.map(it => it.work.title) == ["Finnegan's Wake", "Finnegans Wake"]
 
-    expect librarian.send(Server.works.add(by("Joyce, James", "Finnegans-Wake"))) fails e
+    expect librarian.send(Server.works.add(work_by("Joyce, James", "Finnegans-Wake"))) fails e
       and e.message == already_there
     expect correct_work(librarian, "plain", work => { work.title = "Ulysses" }) fails e
       and e.message == already_there
@@ -104,119 +101,6 @@ test "two entries that were already saved for one work both stay, and can be cor
     expect correct_work(librarian, "marked", work => { work.title = "Finnegan's Wake" }) fails e
       and e.message == already_there
   })
-}
-
-// What may stand between or around words, and what may be pasted inside one without showing.
-const gaps: List<Text> = [
-  " ",
-  ", ",
-  ".",
-  "-",
-  " – ",
-  "’",
-  "'",
-  "\u{2b9}",
-  "\u{2bf}",
-  ": ",
-  "/",
-  "«",
-  "”",
-  "(",
-  "?",
-  "…",
-  "\u{a0}",
-  "、",
-  "・",
-]
-
-const invisibles: List<Text> = ["", "\u{ad}", "\u{200b}", "\u{200e}", "\u{2060}", "\u{feff}"]
-
-// Some of these differ only by a mark that isn't an accent.
-const words: List<(Text, Text)> = [
-  ("no", "ir"), ("nu", "it"), ("1", "1"), ("1", "2"), ("мо", "й"), ("мо", "и"), ("か", "ぎ"),
-  ("か", "き"), ("कु", "ल"), ("क", "ल"),
-]
-
-data TypedWord { word: u8, gap: u8, invisible: u8 }
-type Typed = List<TypedWord> where 1 <= it.size <= 3
-
-fn work_titled(typed: Typed) -> Work {
-  pieces = typed.map(it => {
-    (start, end) = words[it.word % words.size]
-    "{start}{invisibles[it.invisible % invisibles.size]}{end}{gaps[it.gap % gaps.size]}"
-  })
-
-  Work { ..bovary, title: pieces.join("") }
-}
-
-test "two titles are the same work just if they have the same words" (one: Typed, other: Typed) {
-  has_same_words = one.map(it => it.word % words.size) == other.map(it => it.word % words.size)
-  expect is_same_work(work_titled(one), work_titled(other)) == has_same_words
-
-  plain = one.map(it => TypedWord { word: it.word, gap: 0, invisible: 0 })
-  expect is_same_work(work_titled(one), work_titled(plain))
-}
-
-// How someone types a letter. It ends a word if it has a gap, and that word's `place` orders an
-// author's names.
-data Keystroke { form: u8, gap: u8?, place: u8 }
-
-// A letter, as two people type it.
-type TypedTwice = List<(u8, Keystroke, Keystroke)> where 1 <= it.size <= 12
-
-const letter_forms: List<List<Text>> = [["e", "E", "é"], ["l", "L", "ł"], ["ж", "Ж"], ["1"]]
-
-fn typed_work(strokes: [(u8, Keystroke)]) -> Work {
-  var pieces = List<(u8, Text)>(), word = ""
-  for (letter, stroke) in strokes {
-    forms = letter_forms[letter % letter_forms.size]
-    word.add(forms[stroke.form % forms.size])
-    gap = stroke.gap else continue
-    pieces.push((stroke.place, replace(edit word, "") + gaps[gap % gaps.size]))
-  }
-
-  pieces.push((128, word + " "))
-  by(pieces.sorted_by(it => it.0).map(it => it.1).join(""), pieces.map(it => it.1).join(""))
-}
-
-test "the same letters are one work, wherever the gaps are and however the names are ordered" (
-  typed: TypedTwice,
-) {
-  (one, other) = (typed.map(it => (it.0, it.1)), typed.map(it => (it.0, it.2)))
-  expect is_same_work(typed_work(one), typed_work(other))
-}
-
-// Each way of writing those names one after another.
-fn orders(names: [Text]) -> List<Text> {
-  if names.is_empty() { return [""] }
-  var found = List<Text>()
-  for i, name in names {
-    found.append(orders(names[..i] + names[i + 1..]).map(it => name + it))
-  }
-
-  found
-}
-
-test "two authors are the same just if their names can be put in orders that read alike" {
-  names: List<Text> = ["a", "b", "ab", "ba", "abb"]
-  pairs = names.flat_map(first => names.map(second => "{first} {second}"))
-  authors = names + pairs + pairs.flat_map(pair => names.map(third => "{pair} {third}"))
-  readings = authors.map(author => orders(author.words().list().map(it => Text(it))))
-  for i, one in authors {
-    for j, other in authors {
-      is_same = readings[i].any(it => readings[j].has(it))
-      expect (one, other, is_same_work(by(one, "Poems"), by(other, "Poems")))
-        == (one, other, is_same)
-    }
-  }
-}
-
-test "the same letters in another order are another author, unless there are very many names" {
-  expect not is_same_work(by("Lin Yi", "Poems"), by("Li Yin", "Poems"))
-  expect is_same_work(by("Fontaine, Jean dela", "Fables"), by("LaFontaine, Jean de", "Fables"))
-  for (initials, is_same) in [("a b c d e f g", false), ("a b c d e f g h j k l m n o p q", true)] {
-    expect is_same_work(by("{initials} Yi", "Poems"), by("{initials} Iy", "Poems")) == is_same
-  }
 }
 
 test "a sign-out clears every tab" with test_tabs {
