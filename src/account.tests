@@ -1,6 +1,6 @@
-import test_tabs { open_tab }
+import test_tabs { css, open_tab }
 import server/scenarios { anonymous, checkpoint }
-import ./helpers { joined, mailed_code, play, post_join, sign_in_by_form }
+import ./helpers { join_by_form, joined, mailed_code, play, post_join, sign_in_by_form, stocked }
 
 test "signing in takes the right password, which its owner can change" with scenarios, test_tabs {
   play(() => {
@@ -24,5 +24,16 @@ test "nobody joins without the code that was mailed to their address" with scena
     refusal = if anyone_may_join { "That code is wrong" } else { "You need an invitation" }
     expect post_join("bo", code).contains(refusal)
     expect anonymous().send(Server.account.sign_in("bo@example.com", "a-password")) fails _
+  })
+}
+
+test "a sign-out clears every tab" with scenarios, test_tabs {
+  play(() => {
+    _ = stocked()
+    tab = open_tab("/catalog")
+    join_by_form(tab, "ann")
+    expect tab.has_text(css("main"), "Madame Bovary")
+    open_tab("/").click("Sign out")
+    expect tab.is_visible("Sign in") and not tab.has_text(css("body"), "Madame Bovary")
   })
 }

@@ -4,11 +4,14 @@ import test_tabs { BrowserTab, css }
 import server/scenarios { TestClient, wait }
 import ../share/languages { Language }
 import ./catalog
-import ./helpers { Translator, begun, correct_work, joined, play, stocked, translator, work_id }
+import ./helpers {
+  Translator, begun, correct_work, invited, joined, play, stocked, translator, work_id,
+}
 import ./holdings { Work }
 import ./loans
 import ./projects
 import ./requests
+import ./statement
 import ./works
 
 with scenarios, test_tabs
@@ -156,6 +159,52 @@ test "each form stays put when a row is added above it in every list" {
 
 test "a booking or a request stays with its project when she begins a likelier one" {
   expect_saves_in_place(each(:book, :wait_in_line), [:begin_project])
+}
+
+// The tests above type first, and look only at what's saved.
+test "“Correct a work” keeps its work when another is added above it or moves below it" {
+  play(() => {
+    (librarian, (colleague, _)) = (stocked(), invited("lena", :staff))
+    ann = translator("ann", "Les Fleurs du mal")
+    (title, types_first, is_added) =
+      ("Madame Bovary: mœurs de province", each(false, true), each(false, true))
+    tab = librarian.open_tab("/catalog/french")
+    tab.click("Correct Madame Bovary")
+    if types_first { tab.type("Original title", title) }
+    happen(colleague, ann, 0, if is_added { :add_work(true) } else { :change_author(false) })
+    wait(15s)
+    expect tab.value("Original title") == if types_first { title } else { "Madame Bovary" }
+    if not types_first { tab.type("Original title", title) }
+    tab.click("Save")
+
+    french = librarian.send(Server.works.list()).filter(it => it.work.language is :french)
+    expected: List<Text> = if is_added {
+      ["Tome 0", "Les Fleurs du mal", title, "Un cœur simple"]
+    } else {
+      [title, "Un cœur simple", "Les Fleurs du mal"]
+    }
+
+    expect french.map(it => it.work.title) == expected
+
+    // Ann's account lists the change to her own work's author, and nothing else.
+    expect ann.client.send(Server.statement.of_project(ann.project_id)).corrections.size
+      == if is_added { 0 } else { 1 }
+  })
+}
+
+test "“Correct a work” keeps her typing when its own work is moved to another chapter" {
+  play(() => {
+    (librarian, (colleague, _)) = (stocked(), invited("lena", :staff))
+    tab = librarian.open_tab("/catalog/french")
+    tab.click("Correct Madame Bovary")
+    tab.type("Date", "1856")
+    correct_work(colleague, work_id(colleague, "Madame Bovary"), work => {
+      work.language = :german
+    })
+
+    wait(15s)
+    expect (tab.value("Original title"), tab.value("Date")) == ("Madame Bovary", "1856")
+  })
 }
 
 test "with no project yet, the form for booking keeps the first that she begins" {

@@ -1,11 +1,8 @@
-import test_tabs { css, open_tab }
-import server/scenarios { TestClient, anonymous, wait }
+import server/scenarios { anonymous }
 import ./helpers {
-  correct_work, invited, join_by_form, joined, play, play_on_older_data, signed_in, stocked,
-  translator, work_by, work_id,
+  correct_work, joined, play, play_on_older_data, signed_in, stocked, work_by, work_id,
 }
 import ./state { Author }
-import ./statement
 
 with scenarios
 
@@ -100,71 +97,5 @@ test "two entries that were already saved for one work both stay, and can be cor
     correct_work(librarian, "marked", work => { work.title = "Dubliners" })
     expect correct_work(librarian, "marked", work => { work.title = "Finnegan's Wake" }) fails e
       and e.message == already_there
-  })
-}
-
-test "a sign-out clears every tab" with test_tabs {
-  play(() => {
-    _ = signed_in("admin").send(Server.works.add(bovary))
-    tab = open_tab("/catalog")
-    join_by_form(tab, "ann")
-    expect tab.has_text(css("main"), "Madame Bovary")
-    open_tab("/").click("Sign out")
-    expect tab.is_visible("Sign in") and not tab.has_text(css("body"), "Madame Bovary")
-  })
-}
-
-// ## Correcting a work while the catalog changes
-
-fn french_titles(reader: TestClient) -> List<Text> {
-  reader.send(Server.works.list())
-    .filter(it => it.work.language is :french)
-    .map(it => it.work.title)
-}
-
-test "a correction is saved on the work that she chose, though another is added above it"
-    with test_tabs {
-  play(() => {
-    (librarian, (colleague, _)) = (stocked(), invited("lena", :staff))
-    ann = translator("ann", "Les Fleurs du mal")
-    (title, types_first) = ("Madame Bovary: mœurs de province", each(false, true))
-    tab = librarian.open_tab("/catalog/french")
-    tab.click("Correct Madame Bovary")
-    if types_first { tab.type("Original title", title) }
-    goriot = Work { author: "Balzac, Honoré de", title: "Le Père Goriot", language: :french }
-    _ = colleague.send(Server.works.add(goriot))
-    wait(15s)
-    if not types_first { tab.type("Original title", title) }
-    tab.click("Save")
-    expect french_titles(librarian)
-      == ["Le Père Goriot", "Les Fleurs du mal", title, "Un cœur simple"]
-    expect ann.client.send(Server.statement.of_project(ann.project_id)).corrections.is_empty()
-  })
-}
-
-test "the form stays on its work when another moves down the chapter" with test_tabs {
-  play(() => {
-    (librarian, (colleague, _)) = (stocked(), invited("lena", :staff))
-    tab = librarian.open_tab("/catalog/french")
-    tab.click("Correct Madame Bovary")
-    fleurs = work_id(colleague, "Les Fleurs du mal")
-    correct_work(colleague, fleurs, work => { work.author = "Verlaine, Paul" })
-    wait(15s)
-    expect tab.value("Original title") == "Madame Bovary"
-  })
-}
-
-test "the form keeps her typing when its own work is moved to another chapter" with test_tabs {
-  play(() => {
-    (librarian, (colleague, _)) = (stocked(), invited("lena", :staff))
-    tab = librarian.open_tab("/catalog/french")
-    tab.click("Correct Madame Bovary")
-    tab.type("Date", "1856")
-    correct_work(colleague, work_id(colleague, "Madame Bovary"), work => {
-      work.language = :german
-    })
-
-    wait(15s)
-    expect (tab.value("Original title"), tab.value("Date")) == ("Madame Bovary", "1856")
   })
 }
