@@ -9,7 +9,7 @@ import server/members { Members }
 import server/private_rows { Private }
 import ../share/days { Days }
 import ../share/shelf { Promise, Shelf }
-import ./line_mail
+import ./lending_mail
 import ./loan { Loan }
 import ./prospects { Prospect }
 import ./request { Request }
@@ -142,7 +142,7 @@ fn book_requests(
     (owner, request) = (stored.owner, inside(stored))
     if request.has_lapsed(today) {
       db.requests.remove(request_id)
-      line_mail.tell_lapsed(db, edit tx, owner, request)
+      lending_mail.tell_lapsed(db, edit tx, owner, request)
     } else if tx.members.get(owner)?.disabled == false {
       prospect = Prospect(db, private_rows.read_as(owner), request, today)
       days = prospect.earliest_days() else continue
@@ -151,7 +151,7 @@ fn book_requests(
       served.push(Served { request_id, loan_ids })
       has_replaced = not prospect.replaced_ids.is_empty()
       if request_id != just_asked {
-        line_mail.tell_booked(db, edit tx, owner, request, days, has_replaced)
+        lending_mail.tell_booked(db, edit tx, owner, request, days, has_replaced)
       }
 
       if has_replaced { return true }

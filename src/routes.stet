@@ -10,7 +10,7 @@ import ./comparison
 import ./copies
 import ./desk
 import ./line
-import ./line_mail
+import ./lending_mail
 import ./loans
 import ./people
 import ./projects
@@ -53,7 +53,7 @@ pub fn add(edit router: backend.Router) {
   router.background(() => account_mail.send_codes(database))
   router.background(() => account_mail.send_links(database))
   router.background(() => line.serve_daily())
-  router.background(() => line_mail.send_letters())
+  router.background(() => lending_mail.send_letters())
 }
 
 // Says who sent each request.

@@ -9,7 +9,7 @@ import ./access { Opened }
 import ./account
 import ./cataloging
 import ./line
-import ./line_mail
+import ./lending_mail
 import ./loan { Loan }
 import ./refusals
 import ./state { Author, State }
@@ -95,7 +95,7 @@ export mutation lend(
     Opened { id: loan_id, owner, row: loan },
     today,
   )
-  line_mail.tell_lent(db, edit tx, owner, loan)
+  lending_mail.tell_lent(db, edit tx, owner, loan)
   Lent { loan_id, shelfmark: shelfmark(volume_number, copy_index), translator }
 }
 

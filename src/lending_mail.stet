@@ -6,12 +6,11 @@ import smtp
 import system
 import server/backend { Tx }
 import server/jobs
-import server/mail
 import ../share/days { Days, in_words }
 import ../share/shelfmarks { shelfmark }
 import ./cataloging
 import ./loan { Loan }
-import ./mail_settings { Mailer }
+import ./outgoing_mail { Mailer }
 import ./request { Request }
 import ./state { State, database }
 
@@ -23,7 +22,7 @@ Letter is Json { is_saved = true }
 data Letters {}
 
 Letters is jobs.Queue {
-  name = "letters from the line"
+  name = "letters from the line"  // Unsent mail is saved under this, the desk's too, so it stays.
   Value = Letter
   max_backlog_from_jobs = system.no_limit
 }
@@ -86,7 +85,7 @@ fn describe(days: Days) -> Text {
 // Sends the letters until the server stops. If the settings are wrong, which account_mail.stet
 // logs, they wait for a start that has good ones.
 pub fn send_letters() {
-  (mailer, site_url) = (mail_settings.mailer(), mail_settings.site_url()) catch _ { return }
+  (mailer, site_url) = (outgoing_mail.mailer(), outgoing_mail.site_url()) catch _ { return }
   options = jobs.Options { give_up: :not_ever }
   Letters {}.run_calls(database, :one_peer, job => send(mailer, site_url, job), options: options)
 }
@@ -97,14 +96,5 @@ fn send(mailer: Mailer, site_url: Href, job: jobs.Job<Letter>) {
   hers =
     smtp.Address.parse_international(address) else fail jobs.give_up(error.other("bad address"))
   link: Href = "{site_url}/projects/{project_id}"
-  message = smtp.Mail {
-    sender: smtp.Mailbox { name: "", address: mailer.sender },
-    to: [smtp.Mailbox { name: "", address: hers }],
-    subject,
-    text: "{text}\n\n{link}\n",
-  }
-
-  with mail.Transport = mailer.relay {
-    jobs.require_sent(mail.try_send(job.idempotency_key, message))
-  }
+  mailer.send(hers, subject, "{text}\n\n{link}\n", key: job.idempotency_key)
 }
