@@ -5,7 +5,7 @@ import calls
 
 pub type Role = member | staff | admin
 
-// The gap is for roles that you add later, since a saved rank can't change its meaning.
+// The gap is for a role that's added later, since a saved rank can't change its meaning.
 pub table Role.rank(self) -> Int {
   :member => 0
   :staff  => 1

@@ -12,7 +12,8 @@ import ../../src/projects { Summary }
 import ../../src/requests { DayCount }
 import ./layout { Field }
 import ./request_dialog { RequestDialog }
-import ./timeline { CopyTracks, Timeline, describe_days, window_for }
+import ./timeline { CopyTracks, Timeline, window_for }
+import ./wording { describe_days }
 
 pub view BorrowPanel(listing: Listing, availability: Availability, own_projects: List<Summary>) {
   var first: Date? = availability.today

@@ -10,9 +10,9 @@ import ../../share/shelf { next_free_days }
 import ../../src/comparison { Candidate, Plan, Weeks }
 import ../../src/projects
 import ./layout { Field, Shell }
-import ./parts_list { with_dots }
 import ./request_dialog { RequestDialog }
-import ./timeline { CopyTracks, Timeline, describe_days, window_for }
+import ./timeline { CopyTracks, Timeline, window_for }
+import ./wording { describe_days, with_dots }
 
 view ComparisonScreen(id: Text) at "/projects/{id}/comparison" in Shell {
   live project = await Server.projects.one(id)

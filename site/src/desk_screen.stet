@@ -14,7 +14,7 @@ import ./lend_dialog { LendDialog }
 import ./loan_cells { CancelButton, LoanStatus, LoanVolume }
 import ./request_table { WholeLine }
 import ./stock_controls { LostButton }
-import ./timeline { describe_days }
+import ./wording { describe_days }
 
 table Tray | label: Str     | when_empty: Str {
   ready    | "To hand over" | "Nothing is waiting to be collected."

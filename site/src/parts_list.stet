@@ -1,8 +1,8 @@
 // A table of volumes, as a manual lists its parts.
-import icons { Icon }
 import extra/data_table
 import ../../share/shelfmarks { part_number }
-import ../../src/catalog { ListedPart, Listing }
+import ../../src/catalog { Listing }
+import ./wording { Sealed, describe_part, with_dots }
 
 // With a `work_id`, each row says what its volume has of that work, and counts the other parts.
 pub view PartsList(listings: List<Listing>, label: Str, empty: Str, work_id: Text? = none) {
@@ -33,10 +33,6 @@ pub view PartsList(listings: List<Listing>, label: Str, empty: Str, work_id: Tex
   if @table.page_count > 1 { <data_table.Footer table={@table}/> }
 }
 
-pub view Sealed() {
-  <span class="badge warning sealed"><Icon name={icons.lock}/>"Sealed"</span>
-}
-
 pub view VolumeName(listing: Listing) {
   <div class="two-lines">
     <a href="/volumes/{listing.number}"><cite>{listing.title}</cite></a>
@@ -52,7 +48,7 @@ view Contains(listing: Listing, work_id: Text?) {
     for i, part in @shown key i {
       <span>
         if work_id is none { <cite>"{part.title}: "</cite> }
-        {with_dots([describe(part), part.extent])}
+        {with_dots([describe_part(part), part.extent])}
       </span>
     }
     if listing.tool_for is some(language) { <span>"A tool for {language.label()}"</span> }
@@ -61,17 +57,3 @@ view Contains(listing: Listing, work_id: Text?) {
     }
   </div>
 }
-
-pub fn describe(part: ListedPart) -> Text {
-  (noun, verb) = match part.form {
-    :original => ("text", ", edited by")
-    :translation => ("translation", " by")
-    :commentary => ("commentary", " by")
-  }
-
-  name = "{part.language.label()} {noun}"
-  if part.credit.is_blank() { name } else { "{name}{verb} {part.credit}" }
-}
-
-// Joins the pieces that aren't blank.
-pub fn with_dots(pieces: [Str]) -> Text { pieces.filter(it => not it.is_blank()).join(" · ") }

@@ -4,7 +4,7 @@ import extra/data_table
 import ../../share/loan_status { phase_of }
 import ../../src/loans { ListedLoan, LoanList }
 import ./loan_cells { CancelButton, LoanStatus, LoanVolume, RenewButton }
-import ./timeline { describe_days }
+import ./wording { describe_days }
 
 pub view ProjectLoans(list: LoanList) {
   live current = list.loans

@@ -10,9 +10,8 @@ import ../../src/requests
 import ./layout { Field, Shell }
 import ./parts_list { PartsList }
 import ./project_loans { ProjectLoans }
-import ./projects_screen { Subject }
 import ./request_table { ProjectRequests }
-import ./timeline { describe_days }
+import ./wording { Subject, describe_days }
 
 view ProjectScreen(id: Text) at "/projects/{id}" in Shell {
   live project = await Server.projects.one(id)

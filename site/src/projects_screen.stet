@@ -10,6 +10,7 @@ import ../../src/projects { Summary }
 import ../../src/works
 import ./layout { Field, Shell }
 import ./pickers { LanguageOptions, work_options }
+import ./wording { Subject }
 
 view ProjectsScreen() at "/projects" in Shell {
   live mine = await Server.projects.mine()
@@ -46,13 +47,6 @@ view JobCard(project: Summary) {
     <Subject project={project}/>
     <SealBadge project={project}/>
   </a>
-}
-
-pub view Subject(project: Summary) {
-  <p>
-    <cite>{project.work.title}</cite>
-    " ({project.work.author}), from {project.work.language.label()} into {project.language.label()}"
-  </p>
 }
 
 view SealBadge(project: Summary) {

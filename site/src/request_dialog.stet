@@ -8,7 +8,7 @@ import ../../share/policy { max_days_ahead, max_days_apart, usual_loan_days }
 import ../../src/comparison { Weeks }
 import ../../src/requests { DayCount }
 import ./layout { Field }
-import ./timeline { describe_days }
+import ./wording { describe_days }
 
 pub type Asked = volume(number: Int, day_count: DayCount) | set(numbers: List<Int>, weeks: Weeks)
 

@@ -3,7 +3,7 @@ import extra/data_table
 import widgets/dialog
 import ../../share/policy { max_open_loans }
 import ../../src/requests { ListedRequest, Reason }
-import ./timeline { describe_days }
+import ./wording { describe_days }
 
 pub view ProjectRequests(requests: List<ListedRequest>) {
   live columns = [

@@ -5,8 +5,7 @@ import extra/data_table { Query }
 import ../../src/statement { Line, Statement }
 import ./corrections_section { CorrectionsSection, corrections_heading }
 import ./layout { Shell }
-import ./parts_list { with_dots }
-import ./projects_screen { Subject }
+import ./wording { Subject, with_dots }
 
 view StatementScreen(id: Text) at "/projects/{id}/account" in Shell {
   live statement = await Server.statement.of_project(id)

@@ -4,6 +4,7 @@ import time { Date }
 import ../../share/days { Days, days_from }
 import ../../share/shelf { Promise, Shelf, Standing }
 import ../../share/shelfmarks { shelfmark }
+import ./wording { describe_days }
 
 const weeks_shown = 20
 
@@ -12,12 +13,6 @@ pub fn window_for(today: Date, wanted: Days?) -> Days {
   is_near = days_from(today.monday(), wanted?.last else today) < 7 * weeks_shown
   first = if is_near { today } else { wanted?.first.plus_days(-28) else today }
   Days.starting(first.monday(), 7 * weeks_shown) else Days { first, last: first }
-}
-
-pub fn describe_days(days: Days) -> Text {
-  if days.first == days.last { return locale.date(days.first) }
-  is_one_year = days.first.year == days.last.year
-  "{locale.date(days.first, if is_one_year { :month_and_day } else { :medium })} – {locale.date(days.last)}"
 }
 
 pub view Timeline(window: Days, children: view()) {

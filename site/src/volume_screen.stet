@@ -7,8 +7,8 @@ import ../../src/projects
 import ./borrow_panel { BorrowPanel }
 import ./exploded_view { ExplodedView }
 import ./layout { Shell }
-import ./parts_list { Sealed, describe, with_dots }
 import ./stock_controls { StockControls }
+import ./wording { Sealed, describe_part, with_dots }
 
 view VolumeScreen(number: Int) at "/volumes/{number}" in Shell {
   live listing = await Server.catalog.volume(number)
@@ -50,7 +50,7 @@ view Contents(listing: Listing) {
         <li>
           <div class="two-lines">
             <span><cite>{part.title}</cite><small>" {part.author}"</small></span>
-            <span>{with_dots([describe(part), part.extent])}</span>
+            <span>{with_dots([describe_part(part), part.extent])}</span>
             if part.is_sealed { <Sealed/> }
           </div>
         </li>
