@@ -30,7 +30,7 @@ spec fn is_barred(db: State, owner: Str, request: Request, number: Int) -> Bool 
 }
 
 // It's overdue, or would leave her with two copies of a volume.
-spec fn is_in_her_way(loan: Loan, volume_numbers: [Int], days: Days, today: Date) -> Bool {
+pub spec fn is_in_her_way(loan: Loan, volume_numbers: [Int], days: Days, today: Date) -> Bool {
   (loan.stage is :out(_) and loan.days.last < today)
     or (volume_numbers.has(loan.volume_number) and loan.days.overlaps(days))
 }

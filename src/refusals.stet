@@ -85,6 +85,12 @@ pub fn check_loans(
   today: Date,
   request: Request? = none,
 ) {
+  claim every id: Text {
+    if succeeds and request is none and db.loan_of(borrower.id, id) is some(loan) {
+      not (loan.is_current(today) and prospects.is_in_her_way(loan, volume_numbers, days, today))
+    }
+  }
+
   var current = access.current_loans(db, borrower.caller, borrower.id, today)
   if request is some(asked) { current.retain(it => not asked.would_replace(it, today)) }
   obstacle = prospects.from_loans(current, today, volume_numbers, days).first() else return
