@@ -1,10 +1,13 @@
 // Scenes run the real main on a simulated network, disk and clock.
 import server/scenarios
-import ./helpers { joined, play_on_older_data, signed_in }  // so that stet eval has `joined`
+import ./helpers { joined, play, play_on_older_data, signed_in }  // so that stet eval has `joined`
 import ./holdings { Work }
 import ./projects
 import ./seal { Project }
 import ./state { Author, State }
+
+// `stet eval src/main.stet` looks in this file for the way to start a scene.
+fn play_for_eval(scene: fn()) { play(scene) }
 
 // An earlier release saved a project with no address.
 fn save_older_project(edit db: State, admin: Author) {
